@@ -36,17 +36,22 @@ pub type Flaw = partial_cells | too_close(side: Side, gap: Int)
 
 pub data Fault { nest: Size, parent: Size, flaw: Flaw }
 
-pub spec fn span_fits(nest: Span, ratio: Ratio, parent: Span, margin: Margin) -> Bool {
-  nest.low % ratio == 0
-    and nest.high % ratio == 0
-    and (parent.low + margin) * ratio <= nest.low
-    and nest.high <= (parent.high - margin) * ratio
+pub spec fn is_whole(area: Area, ratio: Ratio) -> Bool {
+  area.x.low % ratio == 0
+    and area.x.high % ratio == 0
+    and area.y.low % ratio == 0
+    and area.y.high % ratio == 0
+}
+
+pub spec fn keeps_margin(nest: Span, ratio: Ratio, parent: Span, margin: Margin) -> Bool {
+  (parent.low + margin) * ratio <= nest.low and nest.high <= (parent.high - margin) * ratio
 }
 
 // The nest covers a whole number of its parent's cells, and keeps the margin on every side.
 pub spec fn fits_in(nest: Grid, parent: Area, margin: Margin) -> Bool {
-  span_fits(nest.area.x, nest.ratio, parent.x, margin)
-    and span_fits(nest.area.y, nest.ratio, parent.y, margin)
+  is_whole(nest.area, nest.ratio)
+    and keeps_margin(nest.area.x, nest.ratio, parent.x, margin)
+    and keeps_margin(nest.area.y, nest.ratio, parent.y, margin)
 }
 
 pub spec fn all_fit(grids: [Grid], margin: Margin) -> Bool {
@@ -101,4 +106,187 @@ pub fn Layout.faults(self, margin: Margin) -> List<Fault> {
   }
 
   faults
+}
+
+// Why a request was refused.
+pub type Obstacle = misfit(Fault) | too_large
+
+// What an edit has to respect. With `may_grow`, the grids around the edited one may be enlarged.
+// With `keeps_center`, the outermost grid then grows by the same amount on opposite sides.
+pub data Rules { margin: Margin, may_grow: Bool = false, keeps_center: Bool = false }
+
+fn span_between(low: i128, high: i128) -> Span {
+  require low < high
+
+  Span {
+    low: Line.of(low) else fail Obstacle.too_large,
+    high: Line.of(high) else fail Obstacle.too_large,
+  }
+}
+
+// Converts a span of a parent's cells to the cells of its nest.
+fn Span.refined(self, ratio: Ratio) -> Span {
+  claim if succeeds { result.low == @low * ratio and result.high == @high * ratio }
+
+  span_between(i128(@low) * ratio, i128(@high) * ratio)
+}
+
+pub fn Area.refined(self, ratio: Ratio) -> Area {
+  claim if succeeds {
+    result.x.low == @x.low * ratio and result.x.high == @x.high * ratio
+  }
+
+  claim if succeeds {
+    result.y.low == @y.low * ratio and result.y.high == @y.high * ratio
+  }
+
+  Area { x: @x.refined(ratio), y: @y.refined(ratio) }
+}
+
+pub spec fn covers(outer: Area, inner: Area) -> Bool {
+  outer.x.low <= inner.x.low
+    and inner.x.high <= outer.x.high
+    and outer.y.low <= inner.y.low
+    and inner.y.high <= outer.y.high
+}
+
+// Whether the grid at `inner` is nested in the one at `outer`, at any depth.
+pub spec fn is_inside(grids: [Grid], inner: Size, outer: Size) -> Bool {
+  decreases inner
+
+  grid = grids.get(inner) else return false
+  parent = grid.parent else return false
+  parent < inner and (parent == outer or is_inside(grids, parent, outer))
+}
+
+// Returns the smallest span that holds both this one and `held` with a margin around it.
+fn Span.stretched(self, held: Span, margin: Margin) -> Span {
+  span_between(min(@low, held.low - margin), max(@high, held.high + margin))
+}
+
+// Returns the smallest span that holds this one, and has the same center as `original`.
+fn Span.centered_on(self, original: Span) -> Span {
+  extra = max(max(original.low - @low, @high - original.high), 0)
+  span_between(original.low - extra, original.high + extra)
+}
+
+// Every nest fits, except that the one at `index` may be too close to its parent's edge.
+spec fn only_lacks_room(grids: [Grid], index: Size, margin: Margin) -> Bool {
+  every at, grid in grids {
+    if grid.parent is some(parent) {
+      parent < grids.size
+        and is_whole(grid.area, grid.ratio)
+        and (at == index or fits_in(grid, grids[parent].area, margin))
+    }
+  }
+}
+
+// Returns the smallest area that this grid can grow to, so that `nest` keeps the margin in it.
+fn Grid.area_around(self, nest: Grid, rules: Rules) -> Area {
+  claim if succeeds { covers(result, @area) }
+  claim if succeeds and @parent is not none { is_whole(result, @ratio) }
+  claim if succeeds and is_whole(nest.area, nest.ratio) { fits_in(nest, result, rules.margin) }
+
+  x = @area.x.stretched(nest.area.x.coarsened(nest.ratio), rules.margin)
+  y = @area.y.stretched(nest.area.y.coarsened(nest.ratio), rules.margin)
+  if @parent is none and rules.keeps_center {
+    return Area { x: x.centered_on(@area.x), y: y.centered_on(@area.y) }
+  }
+
+  Area { x: x.coarsened(@ratio), y: y.coarsened(@ratio) }.refined(@ratio)
+}
+
+// The grid is as it was, or else it's around the grid at `edited` and has only grown.
+pub spec fn is_kept(before: [Grid], after: [Grid], at: Size, edited: Size, may_grow: Bool) -> Bool {
+  at < before.size
+    and at < after.size
+    and (after[at] == before[at]
+      or (may_grow
+        and is_inside(before, edited, at)
+        and after[at].parent == before[at].parent
+        and after[at].ratio == before[at].ratio
+        and covers(after[at].area, before[at].area)))
+}
+
+proof fn parent_is_around(grids: [Grid], inner: Size, middle: Size, outer: Size) {
+  require outer < middle < grids.size, grids[middle].parent == outer
+  require inner == middle or is_inside(grids, inner, middle)
+  claim is_inside(grids, inner, outer)
+  decreases inner
+
+  if inner != middle and grids[inner].parent is some(parent) {
+    parent_is_around(grids, parent, middle, outer)
+  }
+}
+
+// Enlarges each grid around the one at `index` as far as it needs, from the inside out.
+fn Layout.with_room_for(self, index: Size, rules: Rules) -> Layout {
+  require index < @grids.size
+  claim if succeeds {
+    result.grids.size == @grids.size
+      and result.grids[index] == @grids[index]
+      and every at in 0..@grids.size { is_kept(@grids, result.grids, at, index, true) }
+  }
+
+  claim never fails Obstacle.misfit(_)
+
+  // If only the grid at `index` lacked room, nothing does now.
+  claim if succeeds and only_lacks_room(@grids, index, rules.margin) {
+    all_fit(result.grids, rules.margin)
+  }
+
+  var grids = copy @grids, nest = index
+  while grids[nest].parent is some(parent) {
+    invariant grids.size == @grids.size and nest <= index and grids[index] == @grids[index]
+    invariant nest == index or is_inside(@grids, index, nest)
+    invariant every at in 0..@grids.size { is_kept(@grids, grids, at, index, true) }
+    invariant if only_lacks_room(@grids, index, rules.margin) {
+      only_lacks_room(grids, nest, rules.margin)
+    }
+
+    proof parent_is_around(@grids, index, nest, parent)
+    grids[parent].area = grids[parent].area_around(grids[nest], rules)
+    nest = parent
+  }
+
+  Layout { grids }
+}
+
+fn Layout.refuse_faults(self, margin: Margin) {
+  claim succeeds == all_fit(@grids, margin)
+
+  if @faults(margin).first() is some(fault) { fail Obstacle.misfit(fault) }
+}
+
+// Returns the layout in which the grid at `index` covers `cells`, which are its parent's cells, or
+// its own if it's the outermost.
+pub fn Layout.with_moved(self, index: Size, cells: Area, rules: Rules) -> Layout {
+  require index < @grids.size
+  claim if succeeds {
+    result.grids.size == @grids.size and all_fit(result.grids, rules.margin)
+  }
+
+  claim if succeeds {
+    result.grids[index] == Grid { ..@grids[index], area: cells.refined(@grids[index].ratio) }
+  }
+
+  claim if succeeds {
+    every at in 0..@grids.size {
+      at == index or is_kept(@grids, result.grids, at, index, rules.may_grow)
+    }
+  }
+
+  // In a sound layout whose parents may grow, a grid without nests always finds room.
+  claim if rules.may_grow
+      and all_fit(@grids, rules.margin)
+      and every grid in @grids { grid.parent != index } {
+    never fails Obstacle.misfit(_)
+  }
+
+  var grids = copy @grids
+  grids[index].area = cells.refined(grids[index].ratio)
+  var moved = Layout { grids }
+  if rules.may_grow { moved = moved.with_room_for(index, rules) }
+  moved.refuse_faults(rules.margin)
+  moved
 }

@@ -22,3 +22,81 @@ test "a nest can't end inside a cell of its parent" {
   expect flaws(area(15, 104, 15, 75)) == [:partial_cells]
   expect flaws(area(15, 105, 15, 73)) == [:partial_cells]
 }
+
+// Grid 0 holds 1 and 3, and grid 1 holds 2.
+fn family() -> Layout {
+  Layout {
+    grids: [
+      Grid { parent: none, ratio: 1, area: area(0, 60, 0, 40) },
+      Grid { parent: 0, ratio: 3, area: area(30, 90, 30, 90) },
+      Grid { parent: 1, ratio: 5, area: area(200, 300, 200, 300) },
+      Grid { parent: 0, ratio: 2, area: area(80, 100, 20, 40) },
+    ],
+  }
+}
+
+const fixed = Rules { margin: 5 }
+const growing = Rules { margin: 5, may_grow: true }
+
+fn areas(layout: Layout) -> List<Area> { layout.grids.map(grid => grid.area) }
+
+test "moving a grid leaves its nest and its neighbor alone" {
+  moved = family().with_moved(1, area(8, 25, 11, 35), fixed)
+  var expected = areas(family())
+  expected[1] = area(24, 75, 33, 105)
+  expect areas(moved) == expected
+}
+
+test "a grid can't be moved away from its nest, even if parents may grow" {
+  obstacle = Obstacle.misfit(Fault { nest: 2, parent: 1, flaw: :too_close(:west, 4) })
+  expect family().with_moved(1, area(12, 30, 10, 30), each(fixed, growing)) fails obstacle
+}
+
+test "parents grow only when allowed, and only on the sides that need it" {
+  wanted = area(10, 60, 40, 60)
+  expect family().with_moved(2, wanted, fixed) fails :misfit(Fault { nest: 2, parent: 1, .. })
+  expect areas(family().with_moved(2, wanted, growing))
+    == [area(-4, 60, 0, 40), area(3, 90, 30, 90), area(50, 300, 200, 300), area(80, 100, 20, 40)]
+}
+
+test "an outermost grid that keeps its center grows on both sides" {
+  moved = family().with_moved(2, area(10, 60, 40, 60), Rules { ..growing, keeps_center: true })
+  expect moved.grids[0].area == area(-4, 64, 0, 40)
+}
+
+test "an area that's too far away to count its cells is refused" {
+  expect family().with_moved(2, area(0, 1 << 60, 0, 1), growing) fails :too_large
+}
+
+type Near = Int where -40 <= it <= 120
+type Length = Int where 1 <= it <= 60
+
+// Each way of taking one row of `step` cells off an area.
+fn trimmed(whole: Area, step: Int) -> List<Area> {
+  (x, y) = (whole.x, whole.y)
+  [
+    area(x.low + step, x.high, y.low, y.high),
+    area(x.low, x.high - step, y.low, y.high),
+    area(x.low, x.high, y.low + step, y.high),
+    area(x.low, x.high, y.low, y.high - step),
+  ]
+}
+
+test "growing always makes room for an innermost grid, with no row to spare" (
+  west: Near,
+  south: Near,
+  width: Length,
+  height: Length,
+) {
+  moved = family().with_moved(2, area(west, west + width, south, south + height), growing)
+  for at in 0..2 {
+    for side, smaller in trimmed(moved.grids[at].area, moved.grids[at].ratio) {
+      if edges(moved.grids[at].area)[side] == edges(family().grids[at].area)[side] { continue }
+      var grids = copy moved.grids
+      grids[at].area = smaller
+      expect not Layout { grids }.faults(5).is_empty()
+    }
+  }
+}
+
+fn edges(of: Area) -> List<Int> { [of.x.low, of.x.high, of.y.low, of.y.high] }
