@@ -90,7 +90,13 @@ fn Grid.flaw(self, parent: Area, margin: Margin) -> Flaw? {
 pub fn Layout.faults(self, margin: Margin) -> List<Fault> {
   claim result.is_empty() == all_fit(@grids, margin)
 
-  // No grid is blamed wrongly.
+  // No nest is missed, and none is blamed wrongly.
+  claim every at, grid in @grids {
+    if grid.parent is some(parent) and not fits_in(grid, @grids[parent].area, margin) {
+      any fault in result { fault.nest == at }
+    }
+  }
+
   claim every fault in result {
     fault.parent < fault.nest < @grids.size
       and @grids[fault.nest].parent == fault.parent
@@ -109,7 +115,7 @@ pub fn Layout.faults(self, margin: Margin) -> List<Fault> {
 }
 
 // Why a request was refused.
-pub type Obstacle = misfit(Fault) | too_large
+pub type Obstacle = misfit(Fault) | too_large | is_outermost | has_nest(nest: Size, parent: Size)
 
 // What an edit has to respect. With `may_grow`, the grids around the edited one may be enlarged.
 // With `keeps_center`, the outermost grid then grows by the same amount on opposite sides.
@@ -289,4 +295,68 @@ pub fn Layout.with_moved(self, index: Size, cells: Area, rules: Rules) -> Layout
   if rules.may_grow { moved = moved.with_room_for(index, rules) }
   moved.refuse_faults(rules.margin)
   moved
+}
+
+// Returns the layout with one more grid at its end, which covers `cells` of the grid at `parent`.
+pub fn Layout.with_added(self, parent: Size, ratio: Ratio, cells: Area, rules: Rules) -> Layout {
+  require parent < @grids.size
+  claim if succeeds {
+    result.grids.size == @grids.size + 1 and all_fit(result.grids, rules.margin)
+  }
+
+  claim if succeeds {
+    result.grids[@grids.size] == Grid { parent, ratio, area: cells.refined(ratio) }
+  }
+
+  claim if succeeds {
+    spec before = @grids + [Grid { parent, ratio, area: cells }]
+    every at in 0..@grids.size {
+      is_kept(before, result.grids, at, @grids.size, rules.may_grow)
+    }
+  }
+
+  grids = @grids + [Grid { parent, ratio, area: cells }]
+  Layout { grids }.with_moved(@grids.size, cells, rules)
+}
+
+// Returns the index that a grid has once the one at `removed` is gone.
+fn index_without(index: Size, removed: Size) -> Size {
+  if index > removed { index - 1 } else { index }
+}
+
+// Returns the layout without the grid at `index`. The later grids move down one place.
+pub fn Layout.without(self, index: Size, margin: Margin) -> Layout {
+  require index < @grids.size
+  claim if succeeds {
+    result.grids.size == @grids.size - 1 and all_fit(result.grids, margin)
+  }
+
+  // Every other grid keeps its ground, its cells and its parent.
+  claim if succeeds {
+    every at, grid in result.grids {
+      was = @grids[if at < index { at } else { at + 1 }]
+      grid.area == was.area and grid.ratio == was.ratio and match grid.parent {
+        some(parent) => was.parent == (if parent < index { parent } else { parent + 1 })
+        none => was.parent is none
+      }
+    }
+  }
+
+  if index == 0 { fail Obstacle.is_outermost }
+  if @grids.find_where(grid => grid.parent == index) is some(nest) {
+    fail Obstacle.has_nest(nest, index)
+  }
+
+  // This comes before the renumbering, so that a fault names the grids as the file does.
+  if @faults(margin).first_where(fault => fault.nest != index) is some(fault) {
+    fail Obstacle.misfit(fault)
+  }
+
+  var grids = @grids.map(grid => Grid {
+    ..grid,
+    parent: grid.parent.map(parent => index_without(parent, index)),
+  })
+
+  _ = grids.remove(index)
+  Layout { grids }
 }

@@ -100,3 +100,33 @@ test "growing always makes room for an innermost grid, with no row to spare" (
 }
 
 fn edges(of: Area) -> List<Int> { [of.x.low, of.x.high, of.y.low, of.y.high] }
+
+test "a new grid comes last, and may enlarge its parent" {
+  added = family().with_added(3, 4, area(85, 98, 25, 35), growing)
+  expect added.grids[4] == Grid { parent: 3, ratio: 4, area: area(340, 392, 100, 140) }
+  expect added.grids[3].area == area(80, 104, 20, 40)
+  expect added.grids[..3] == family().grids[..3]
+  expect family().with_added(3, 4, area(85, 98, 25, 35), fixed) fails Obstacle.misfit(Fault {
+    nest: 4,
+    parent: 3,
+    flaw: :too_close(:east, 2),
+  })
+}
+
+test "removing a grid renumbers the parents of later ones" {
+  added = family().with_added(3, 4, area(85, 95, 25, 35), fixed)
+  expect added.without(2, 5).grids.map(grid => grid.parent) == [none, 0, 0, 2]
+  expect added.without(4, 5) == family()
+}
+
+test "a grid that holds others can't be removed" {
+  expect family().without(0, 5) fails :is_outermost
+  expect family().without(1, 5) fails :has_nest(2, 1)
+}
+
+test "a faulty grid can be removed, but not left behind" {
+  var grids = family().grids
+  grids[3].area = area(80, 120, 20, 40)
+  expect Layout { grids }.without(3, 5).grids == family().grids[..3]
+  expect Layout { grids }.without(2, 5) fails :misfit(Fault { nest: 3, .. })
+}
