@@ -1,0 +1,65 @@
+fn list_of(runs: [(Count, Str)]) -> Values {
+  var items = runs.map(((count, value)) => run_of(count, value, Gap {}))
+  items[items.size - 1].gap = Gap { after: " ! note\n" }
+  Values { items }
+}
+
+fn after_set(runs: [(Count, Str)], column: Int, value: Str) -> Text {
+  var list = list_of(runs)
+  list.set(column, value)
+  list.text()
+}
+
+fn after_remove(runs: [(Count, Str)], column: Int) -> Text {
+  var list = list_of(runs)
+  list.remove(column)
+  list.text()
+}
+
+test "setting one column splits a repeat around it" {
+  expect after_set([(5, "a")], 1, "b") == "a, b, 3*a, ! note\n"
+  expect after_set([(5, "a")], 4, "b") == "4*a, b, ! note\n"
+  expect after_set([(5, "a")], 1, "a") == "5*a, ! note\n"
+}
+
+test "a new column joins a repeat, but doesn't start one" {
+  expect after_set([(2, "a")], 2, "a") == "3*a, ! note\n"
+  expect after_set([(2, "a")], 2, "b") == "2*a, b, ! note\n"
+  expect after_set([(1, "a")], 1, "a") == "a, a, ! note\n"
+  expect after_set([(1, "a")], 3, "b") == "a, 2*, b, ! note\n"
+}
+
+test "removing a column shortens a repeat, and keeps the comment" {
+  expect after_remove([(3, "a")], 1) == "2*a, ! note\n"
+  expect after_remove([(2, "a"), (1, "b")], 1) == "a, b, ! note\n"
+  expect after_remove([(2, "a"), (1, "b")], 2) == "2*a, ! note\n"
+}
+
+test "a huge repeat is edited without being expanded" {
+  expect after_set([(2_000_000_000, "a")], 1, "b") == "a, b, 1999999998*a, ! note\n"
+}
+
+type Word = a | b | c
+type Column = Int where 0 <= it <= 8
+type Few = Int where 1 <= it <= 4
+type Step = fill(Column, Few, Word) | remove(Few)
+
+test "a list agrees with a plain list of its columns" (steps: List<Step>) {
+  var list = Values {}, model = List<Text?>.filled(12, none)
+  for step in steps {
+    match step {
+      :fill(column, count, word) => {
+        list.fill(column, count, word.name)
+        for at in column..column + count { model[at] = word.name }
+      }
+      :remove(column) => {
+        list.remove(column)
+        _ = model.remove(column)
+        model.push(none)
+      }
+    }
+
+    for column, value in model { expect list.get(column) == value }
+    expect list.size() == (model.find_last_where(value => value is not none) else -1) + 1
+  }
+}
