@@ -1,0 +1,187 @@
+// Reads a Fortran namelist file into a form that can be edited, and written back byte for byte.
+import scan { Scanner }
+import ./values { Count, Gap, Item, Values }
+
+// One `name = values`. `label` is its text up to the equals sign, and `lead` is the rest before the
+// first value. `name(3) = …` has a `first_column` of 2.
+data Assignment { name: Text, label: Text, lead: Text, first_column: Size, values: Values }
+
+// One `&name … /`. `opening` is all the text from the last group's values to this one's first name.
+pub type Group { pub readonly name: Text, opening: Text, assignments: List<Assignment> }
+
+pub type Namelist { pub groups: List<Group>, closing: Text }
+
+pub data SyntaxError { line: Int, message: Text }
+
+const blanks = ascii_set(" \t")
+const whitespace = ascii_set(" \t\r\n")
+const digits = ascii_set("0123456789")
+const name_characters = ascii_set_where(c => c is 'a'..='z' | 'A'..='Z' | '0'..='9' | '_' | '%')
+const value_ends = ascii_set(" \t\r\n,/!&='\"")
+
+fn error(scanner: Scanner, message: Str) -> SyntaxError {
+  SyntaxError { line: scanner.error(message).line, message }
+}
+
+fn is_at_letter(scanner: Scanner) -> Bool { scanner.peek_byte() is some(c) and c.is_letter() }
+
+// Consumes whitespace and comments, and returns them.
+fn read_filler(edit scanner: Scanner) -> Text {
+  start = scanner.offset()
+  scanner.skip_while(whitespace)
+  while scanner.eat("!") {
+    _ = scanner.eat_until('\n')
+    scanner.skip_while(whitespace)
+  }
+
+  scanner.text_since(start)
+}
+
+fn read_gap(edit scanner: Scanner) -> Gap {
+  before = read_filler(edit scanner)
+  if not scanner.eat(",") { return Gap { has_comma: false, after: before } }
+  Gap { before, after: read_filler(edit scanner) }
+}
+
+fn is_at_group_end(scanner: Scanner) -> Bool {
+  scanner.is_at_end() or scanner.peek_byte() == '/' or scanner.peek_byte() == '&'
+}
+
+// Consumes `name =` or `name(…) =` if it comes next, and returns the name and the subscript.
+fn read_label(edit scanner: Scanner) -> (Text, Text)? {
+  if not is_at_letter(scanner) { return none }
+
+  var ahead = copy scanner, subscript = ""
+  name = ahead.eat_while(name_characters).lower_ascii()
+  ahead.skip_while(blanks)
+  if ahead.eat("(") {
+    subscript = ahead.eat_until(')')
+    if not ahead.eat(")") { return none }
+  }
+
+  ahead.skip_while(whitespace)
+  if not ahead.eat("=") { return none }
+  scanner = ahead
+  (name, subscript)
+}
+
+fn is_at_label(scanner: Scanner) -> Bool {
+  var ahead = copy scanner
+  read_label(edit ahead) is not none
+}
+
+// Fortran's counts and subscripts are positive 32-bit integers.
+fn parse_count(text: Str) -> Count? { Count.of(try i32.of(try text.trim().to_int())) }
+
+// Returns the column at which a subscript such as "3", "2:4" or ":" starts.
+fn first_column(subscript: Str) -> Size? {
+  (first, last) = subscript.cut(':')
+  if last is some(bound) and not bound.is_blank() and parse_count(bound) is none { return none }
+  if first.is_blank() { 0 } else { (try parse_count(first)) - 1 }
+}
+
+// Consumes a quoted string, or a bare word such as a number. It's none for a skipped column.
+fn read_value(edit scanner: Scanner) -> Text? {
+  start = scanner.offset()
+  if scanner.peek_byte() is some(mark) and mark is '\'' | '"' {
+    quote = "{Char(mark)}"
+    opening = copy scanner
+
+    // A doubled quote stands for itself, so it reads as one string straight after another.
+    while scanner.eat(quote) {
+      _ = scanner.eat_until_text(quote)
+      if not scanner.eat(quote) { fail error(opening, "a string isn't closed") }
+    }
+  } else {
+    _ = scanner.eat_until_one_of(value_ends)
+  }
+
+  if scanner.offset() == start { none } else { scanner.text_since(start) }
+}
+
+fn read_item(edit scanner: Scanner) -> Item {
+  var item = Item { value: none }, ahead = copy scanner
+  count = ahead.eat_while(digits)
+  if ahead.eat("*") {
+    item.count = parse_count(count) else fail error(scanner, "a repeat has no usable count")
+    item.repeat = "{count}*"
+    scanner = ahead
+  }
+
+  item.value = read_value(edit scanner)
+  end = scanner.offset()
+  item.gap = read_gap(edit scanner)
+  if scanner.offset() == end and not is_at_group_end(scanner) {
+    fail error(scanner, "expected a comma or a space after a value")
+  }
+
+  item
+}
+
+fn read_assignment(edit scanner: Scanner) -> Assignment {
+  start = scanner.offset()
+  (name, subscript) = read_label(edit scanner) else fail error(scanner, "expected NAME = VALUE")
+  var assignment = Assignment {
+    name,
+    label: scanner.text_since(start),
+    first_column: first_column(subscript)
+      else fail error(scanner, "only subscripts such as (2) and (2:4) are supported"),
+    lead: read_filler(edit scanner),
+    values: Values {},
+  }
+
+  while not is_at_group_end(scanner) and not is_at_label(scanner) {
+    assignment.values.items.push(read_item(edit scanner))
+  }
+
+  assignment
+}
+
+// Skips free text as far as a line that starts a group, and consumes and returns the group's name.
+fn read_group_name(edit scanner: Scanner) -> Text? {
+  while not scanner.is_at_end() {
+    scanner.skip_while(whitespace)
+    if scanner.eat("&") and is_at_letter(scanner) {
+      return scanner.eat_while(name_characters).lower_ascii()
+    }
+
+    _ = scanner.eat_until('\n')
+  }
+
+  none
+}
+
+fn read_group_end(edit scanner: Scanner) -> Bool {
+  scanner.eat("/")
+    or (scanner.eat("&") and scanner.eat_while(name_characters).lower_ascii() == "end")
+}
+
+// The file is read as Latin-1, so that comments in any encoding come back unchanged.
+pub fn parse(bytes: [u8]) -> Namelist {
+  text = Text.from_latin1(bytes)
+  var scanner = scan.new(text), groups = List<Group>(), start: Size = 0
+  _ = scanner.eat("\u{ef}\u{bb}\u{bf}")  // UTF-8's byte-order mark
+  while read_group_name(edit scanner) is some(name) {
+    heading = copy scanner
+    _ = read_gap(edit scanner)
+    var group = Group { name, opening: scanner.text_since(start), assignments: [] }
+    while not is_at_group_end(scanner) { group.assignments.push(read_assignment(edit scanner)) }
+
+    start = scanner.offset()
+    if not read_group_end(edit scanner) { fail error(heading, "&{name} isn't closed by a /") }
+    groups.push(group)
+  }
+
+  Namelist { groups, closing: scanner.text_since(start) }
+}
+
+pub fn Namelist.bytes(self) -> List<u8> {
+  var text = ""
+  for group in @groups {
+    text.add(group.opening)
+    for each in group.assignments { text.add("{each.label}{each.lead}{each.values.text()}") }
+  }
+
+  text.add(@closing)
+  text.char_list().map(char => u8(Int(char)))
+}
