@@ -1,6 +1,6 @@
 // Reads a Fortran namelist file into a form that can be edited, and written back byte for byte.
 import scan { Scanner }
-import ./values { Count, Gap, Item, Values }
+import ./values { Count, Gap, Item, Values, skipped }
 
 // One `name = values`. `label` is its text up to the equals sign, and `lead` is the rest before the
 // first value. `name(3) = …` has a `first_column` of 2.
@@ -184,4 +184,80 @@ pub fn Namelist.bytes(self) -> List<u8> {
 
   text.add(@closing)
   text.char_list().map(char => u8(Int(char)))
+}
+
+// Returns the names of the group's settings, in lower case.
+pub fn Group.names(self) -> List<Text> { Set.of(@assignments.map(each => each.name)).keys() }
+
+// Returns the comments in a piece of filler, each with the line break and indentation after it.
+fn comments_in(filler: Str) -> Str { filler[filler.find_or_end('!')..] }
+
+// Returns a setting's values as the model sees them, with later assignments laid over earlier ones.
+// The list has the comments of them all. A setting that isn't there has an empty list.
+pub fn Group.get(self, name: Str) -> Values {
+  pieces = @assignments.filter(each => each.name == name)
+  first = pieces.first() else return Values {}
+
+  var list = copy first.values
+  if first.first_column > 0 { list.items.insert(0, skipped(first.first_column)) }
+  for piece in pieces[1..] {
+    list.overlay(piece.first_column, piece.values)
+    list.add_comments(comments_in(piece.lead))
+    for item in piece.values.items {
+      list.add_comments("{comments_in(item.gap.before)}{comments_in(item.gap.after)}")
+    }
+  }
+
+  list
+}
+
+// Adds a setting with no values on a line of its own, and returns the gap that should end it.
+fn Group.add_setting(edit self, name: Str) -> Gap {
+  edit filler = if edit @assignments.last() is some(last) {
+    if edit last.values.items.last() is some(item) { item.gap.after } else { last.lead }
+  } else {
+    @opening
+  }
+
+  var ending = Gap {}
+  if filler.find_last('\n') is some(at) {
+    ending.after = "{if filler[..at].ends_with("\r") { "\r" } else { "" }}{filler[at..]}"
+    filler.truncate(at + 1)
+  }
+
+  filler.add(" ")
+  @assignments.push(Assignment {
+    name,
+    label: "{name} =",
+    lead: " ",
+    first_column: 0,
+    values: Values {},
+  })
+
+  ending
+}
+
+// Changes a setting's values, adding the setting if it isn't there. If it was assigned in pieces or
+// with a subscript, a change makes it one plain list, since the subscripts might be wrong now.
+pub fn Group.change<E>(edit self, name: Str, change: fn(edit Values) fails E) fails E {
+  before = @get(name)
+  var list = copy before
+  change(edit list)
+  if list == before { return }
+
+  if not @assignments.any(each => each.name == name) {
+    list.items[list.items.size - 1].gap = @add_setting(name)
+  }
+
+  at = @assignments.find_where(each => each.name == name) else panic("the setting was just added")
+  later = @assignments.split_off(at + 1)
+  edit assignment = @assignments[at]
+  if assignment.label.has('(') { assignment.label = "{assignment.label.cut('(').0.trim()} =" }
+  assignment.first_column = 0
+  assignment.values = list
+  @assignments.append(later.filter(each => each.name != name))
+}
+
+pub fn Group.set(edit self, name: Str, column: Size, value: Str) {
+  @change(name, (edit list) => list.set(column, value))
 }

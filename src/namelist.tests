@@ -41,3 +41,80 @@ test "a damaged file is refused, or else written back unchanged" (damage: List<(
   file = parse(bytes) catch _ { return }
   expect file.bytes() == bytes
 }
+
+fn edited(text: Str, change: fn(edit Group)) -> Text {
+  var file = parse(text)
+  change(edit file.groups[0])
+  Text.from_latin1(file.bytes())
+}
+
+fn without_column(settings: Str, column: Int) -> Text {
+  edited(settings, (edit group) => group.change("a", (edit list) => list.remove(column)))
+}
+
+test "an edit keeps the spacing, the case of names and the comments" {
+  text = "&g\n A   = 1,   2, ! why\n b = 3\n/"
+  expect edited(text, (edit group) => group.set("a", 2, "9")) == text.replace("2,", "2,   9,")
+  expect edited(text, (edit group) => group.set("b", 1, "9")) == text.replace("3", "3, 9")
+}
+
+test "a new setting gets a line of its own" {
+  expect edited("&g\r\n a = 1 ! why\r\n/", (edit group) => group.set("b", 0, "9"))
+    == "&g\r\n a = 1 ! why\r\n b = 9,\r\n/"
+  expect edited("&g/", (edit group) => group.set("b", 1, "9")) == "&g b = 1*, 9, /"
+}
+
+test "removing a column keeps the others in place" {
+  expect without_column("&g a = 1 2, , 4 /", 1) == "&g a = 1 1*, 4 /"
+  expect without_column("&g a = 1,\n  2,\n  3,\n/", 2) == "&g a = 1,\n  2,\n/"
+  expect without_column("&g a = 1, ! x\n  2, ! y\n  3 /", 1) == "&g a = 1, ! x\n  ! y\n  3 /"
+}
+
+test "a setting in pieces becomes one list, but only when it changes" {
+  text = "&g\n a(2:3) = 2, 3,\n b = 0,\n a(1) = 1, ! outer\n A(3) = 4,\n/"
+  expect edited(text, (edit group) => group.set("a", 2, "4")) == text
+  expect without_column(text, 1) == "&g\n a = 1, 4,\n ! outer\n b = 0,\n /"
+}
+
+table Piece | text: Str {
+  one       | " 1"
+  two       | " 2"
+  repeat    | " 2*3"
+  skip      | " 2*"
+  comma     | ","
+  line      | "\n"
+  comment   | " ! c, d\n"
+  again     | " a = "
+  third     | " a(3) ="
+  other     | " b = 7 a(2:) = "
+}
+
+type Column = Int where 1 <= it <= 6
+
+test "however a list is written, an edit reads back as just that edit" (
+  pieces: List<Piece>,
+  column: Column,
+  removes: Bool,
+) {
+  text = "&g a ={pieces.map(piece => piece.text).join("")} z = 8 /"
+  before = parse(text).groups[0]
+  written = if removes {
+    without_column(text, column)
+  } else {
+    edited(text, (edit group) => group.set("a", column, "9"))
+  }
+
+  after = parse(written).groups[0]
+  for at in 0..before.get("a").size() + 8 {
+    expected = if not removes and at == column {
+      some("9")
+    } else {
+      before.get("a").get(if removes and at >= column { at + 1 } else { at })
+    }
+
+    expect after.get("a").get(at) == expected
+  }
+
+  expect after.get("b").get(0) == before.get("b").get(0) and after.get("z").get(0) == "8"
+  expect written.count("! c, d\n") == text.count("! c, d\n")
+}

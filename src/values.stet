@@ -22,6 +22,8 @@ fn run_of(count: Count, take value: Text?, take gap: Gap) -> Item {
   Item { count, repeat, value, gap }
 }
 
+pub fn skipped(count: Count) -> Item { run_of(count, none, Gap {}) }
+
 pub fn Values.text(self) -> Text {
   var text = "", follows_comma = true
   for item in @items {
@@ -91,7 +93,7 @@ fn Values.split_at(edit self, column: Int) -> Size {
 }
 
 // Gives a value to `count` columns, starting at `column`.
-pub fn Values.fill(edit self, column: Int, count: Count, value: Str) {
+fn Values.fill(edit self, column: Int, count: Count, value: Str) {
   require column >= 0
 
   width = @items.sum(item => item.count)
@@ -112,6 +114,22 @@ pub fn Values.fill(edit self, column: Int, count: Count, value: Str) {
 
 pub fn Values.set(edit self, column: Int, value: Str) {
   if @get(column) != value { @fill(column, 1, value) }
+}
+
+// Copies in the values that `other` gives, with its first column at `column`.
+pub fn Values.overlay(edit self, column: Int, other: Values) {
+  var at = column
+  for item in other.items {
+    if item.value is some(value) { @fill(at, item.count, value) }
+    at += item.count
+  }
+}
+
+// Adds comments after the last value. They have to end with a line break.
+pub fn Values.add_comments(edit self, comments: Str) {
+  if comments.is_empty() { return }
+  if @items.is_empty() { @items.push(skipped(1)) }
+  @items[@items.size - 1].gap.after.add(comments)
 }
 
 // Removes a column, so that the later ones move down. Comments are kept.
