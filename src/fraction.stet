@@ -1,0 +1,108 @@
+// Exact fractions. A cell can be a third of 10 km, and with floats an edge that lies just on a
+// line of cells could snap to the next one.
+import big { Integer }
+
+// Always in lowest terms with a positive denominator, so equal numbers compare equal.
+pub type Fraction { numerator: Integer, denominator: Integer }
+
+fn reduced(numerator: Integer, denominator: Integer) -> Fraction {
+  var divisor = numerator.magnitude.gcd(denominator.magnitude).to_integer()
+  if denominator.negative { divisor = divisor.neg() }
+  Fraction {
+    numerator: quotient(numerator, divisor, :down),
+    denominator: quotient(denominator, divisor, :down),
+  }
+}
+
+fn quotient(dividend: Integer, divisor: Integer, rounding: Round) -> Integer {
+  dividend.div_rounded(divisor, rounding) else panic("nothing is divided by zero")
+}
+
+fn power_of_ten(exponent: Size) -> Integer { Integer.from_int(10).pow(exponent) }
+
+pub fn Fraction.new(numerator: Int, denominator: Int = 1) -> Fraction {
+  require denominator != 0
+
+  reduced(Integer.from_int(numerator), Integer.from_int(denominator))
+}
+
+pub fn Fraction.plus(self, other: Fraction) -> Fraction {
+  sum = @numerator.mul(other.denominator).add(other.numerator.mul(@denominator))
+  reduced(sum, @denominator.mul(other.denominator))
+}
+
+pub fn Fraction.minus(self, other: Fraction) -> Fraction { @plus(other.times(-1)) }
+
+pub fn Fraction.times(self, factor: Int) -> Fraction {
+  reduced(@numerator.mul_int(factor), @denominator)
+}
+
+pub fn Fraction.scaled_by(self, factor: Fraction) -> Fraction {
+  reduced(@numerator.mul(factor.numerator), @denominator.mul(factor.denominator))
+}
+
+pub fn Fraction.divided_by(self, divisor: Fraction) -> Fraction {
+  require not divisor.numerator.is_zero()
+
+  reduced(@numerator.mul(divisor.denominator), @denominator.mul(divisor.numerator))
+}
+
+pub fn Fraction.is_below(self, other: Fraction) -> Bool { @minus(other).numerator.negative }
+
+// Returns none if the whole number doesn't fit in an Int.
+pub fn Fraction.to_int(self, rounding: Round) -> Int? {
+  quotient(@numerator, @denominator, rounding).to_int()
+}
+
+// Writes the number with at most this many decimal places.
+pub fn Fraction.to_places(self, places: Size, rounding: Round) -> Text {
+  units = quotient(@numerator.mul(power_of_ten(places)), @denominator, rounding)
+  digits = units.magnitude.decimal().pad_start(places + 1, '0')
+  var text = "{digits.first_bytes(digits.size - places)}.{digits.last_bytes(places)}"
+  while text.ends_with("0") { _ = text.pop() }
+  "{if units.negative { "-" } else { "" }}{text.trim_suffix(".")}"
+}
+
+// Returns the fewest decimal places at which a step of this size spans `units` in the last place.
+pub fn Fraction.places_to_resolve(self, units: Int) -> Size {
+  require @numerator.sign() > 0
+
+  var places: Size = 0
+  while @numerator.mul(power_of_ten(places)).compare(@denominator.mul_int(units)) < 0 {
+    places += 1
+  }
+
+  places
+}
+
+// This is exact for any number that has a finite decimal form, as one that was read does.
+pub Fraction is Shown {
+  fn text(self) -> Text {
+    @to_places(Size(@denominator.magnitude.bit_length()), :half_even)
+  }
+}
+
+pub Fraction is FromText {
+  misfit = "must be a number, such as -1500, 2.5 or 3e4"
+
+  fn read(text: Str) -> Fraction? { parse(text) }
+}
+
+// No Fortran real has a larger exponent, and a huge one would take all the memory.
+const max_exponent = 4932
+
+// Reads a number as Fortran writes it, such as `27000`, `-.5`, `9000.`, `3e3` or `1.D+3`.
+pub fn parse(text: Str) -> Fraction? {
+  lowered = text.lower_ascii().replace("d", "e")
+  (mantissa, exponent_text) = lowered.cut('e')
+  exponent = if exponent_text is some(digits) { try digits.to_int() } else { 0 }
+  if not (-max_exponent <= exponent <= max_exponent) { return none }
+
+  (whole, after_point) = mantissa.cut('.')
+  decimals = after_point else ""
+  if not decimals.bytes.all(c => c.is_digit()) { return none }
+
+  units = try Integer.parse_decimal("{whole}{decimals}")
+  shift = exponent - decimals.size
+  reduced(units.mul(power_of_ten(max(shift, 0))), power_of_ten(max(-shift, 0)))
+}
