@@ -211,6 +211,16 @@ pub fn Group.get(self, name: Str) -> Values {
   list
 }
 
+// Returns one column of a setting, as `get` would, but without copying the list.
+pub fn Group.value(self, name: Str, column: Size) -> Text? {
+  for _, piece in reverse @assignments {
+    if piece.name != name or column < piece.first_column { continue }
+    if piece.values.get(column - piece.first_column) is some(value) { return value }
+  }
+
+  none
+}
+
 // Adds a setting with no values on a line of its own, and returns the gap that should end it.
 fn Group.add_setting(edit self, name: Str) -> Gap {
   edit filler = if edit @assignments.last() is some(last) {

@@ -109,12 +109,12 @@ test "however a list is written, an edit reads back as just that edit" (
     expected = if not removes and at == column {
       some("9")
     } else {
-      before.get("a").get(if removes and at >= column { at + 1 } else { at })
+      before.value("a", if removes and at >= column { at + 1 } else { at })
     }
 
-    expect after.get("a").get(at) == expected
+    expect after.value("a", at) == expected
   }
 
-  expect after.get("b").get(0) == before.get("b").get(0) and after.get("z").get(0) == "8"
+  expect after.value("b", 0) == before.value("b", 0) and after.value("z", 0) == "8"
   expect written.count("! c, d\n") == text.count("! c, d\n")
 }

@@ -1,0 +1,158 @@
+// What the settings of a WRF namelist say about its grids.
+import ./fraction { Fraction }
+import ./ground { Axis, Footprint, Lattice }
+import ./layout { Area, Grid, Layout, Line, Margin, Ratio, Span }
+import ./namelist { Group, Namelist }
+
+// A setting is missing, or has a value that makes no sense.
+pub data Invalid { message: Text }
+
+// `grid_group` is the index of the group that describes the grids. `lattice` is the outermost
+// grid's. Without ref_x and ref_y, that grid `is_centered` on the map's origin.
+pub type Config {
+  pub readonly file: Namelist,
+  pub readonly grid_group: Size,
+  pub readonly layout: Layout,
+  pub readonly lattice: Lattice,
+  pub readonly is_centered: Bool,
+}
+
+// The settings that describe each direction.
+pub table Direction | first: Str | last: Str | start: Str       | cell: Str | reference: Str {
+  x                 | "s_we"     | "e_we"    | "i_parent_start" | "dx"      | "ref_x"
+  y                 | "s_sn"     | "e_sn"    | "j_parent_start" | "dy"      | "ref_y"
+}
+
+pub fn Direction.span(self, area: Area) -> Span {
+  match self {
+    :x => area.x
+    :y => area.y
+  }
+}
+
+// WRF's usual boundary zone.
+const default_margin = 5
+
+const max_integer = 0x7fff_ffff
+
+fn invalid(name: Str, index: Size, problem: Str) -> Invalid {
+  Invalid { message: "{name} for grid {index + 1} {problem}" }
+}
+
+fn has(group: Group, name: Str) -> Bool { group.get(name).size() > 0 }
+
+fn parse_integer(text: Str, low: Int, high: Int) -> Int? {
+  claim if result is some(number) { low <= number <= high }
+
+  number = try text.to_int()
+  if low <= number <= high { number } else { none }
+}
+
+// Reads the value in a grid's column.
+fn integer(group: Group, name: Str, index: Size, low: Int, high: Int = max_integer) -> Int {
+  claim if succeeds { low <= result <= high }
+
+  text = group.value(name, index) else fail invalid(name, index, "is missing")
+  allowed = if low == high { "{low}" } else { "a whole number from {low} to {high}" }
+  parse_integer(text, low, high) else fail invalid(name, index, "has to be {allowed}, not {text}")
+}
+
+// Reads a setting that has one value for the whole model, from whichever group has it.
+fn single_integer(file: Namelist, name: Str, low: Int) -> Int? {
+  group = try file.groups.first_where(each => has(each, name))
+  parse_integer(group.value(name, 0) else "", low, max_integer)
+    else fail Invalid { message: "{name} has to be a whole number from {low} to {max_integer}" }
+}
+
+pub fn real(group: Group, name: Str, index: Size) -> Fraction {
+  text = group.value(name, index) else fail invalid(name, index, "is missing")
+  fraction.parse(text) else fail invalid(name, index, "has to be a number, not {text}")
+}
+
+// Reads a grid's span. `parent` is its parent's span, unless it's the outermost.
+fn read_span(group: Group, direction: Direction, index: Size, ratio: Ratio, parent: Span?) -> Span {
+  if group.value(direction.first, index) is not none {
+    _ = integer(group, direction.first, index, 1, 1)
+  }
+
+  // The file counts the points at the corners of cells, from 1.
+  cells = integer(group, direction.last, index, 2) - 1
+  outer = parent else return Span { low: 0, high: cells }
+  start = integer(group, direction.start, index, -max_integer)
+  low = (i128(outer.low) + start - 1) * ratio
+  too_fine = invalid("parent_grid_ratio", index, "makes more cells than can be counted")
+  Span { low: Line.of(low) else fail too_fine, high: Line.of(low + cells) else fail too_fine }
+}
+
+// Reads the grid that comes after `earlier`.
+fn read_grid(group: Group, earlier: [Grid]) -> Grid {
+  index = earlier.size
+  if group.value("grid_id", index) is not none {
+    _ = integer(group, "grid_id", index, index + 1, index + 1)
+  }
+
+  var parent: Size? = none, ratio: Ratio = 1
+  if index > 0 {
+    parent = integer(group, "parent_id", index, 1, index) - 1
+    ratio = integer(group, "parent_grid_ratio", index, 1)
+  }
+
+  outer = parent.map(at => earlier[at].area)
+  x = read_span(group, :x, index, ratio, outer?.x)
+  y = read_span(group, :y, index, ratio, outer?.y)
+  Grid { parent, ratio, area: Area { x, y } }
+}
+
+// The reference point is the map's origin. The file gives its place among the centers of the
+// outermost grid's cells, counted from 1.
+fn read_axis(group: Group, direction: Direction, outermost: Area, is_centered: Bool) -> Axis {
+  cell = real(group, direction.cell, 0)
+  if not Fraction(0).is_below(cell) { fail invalid(direction.cell, 0, "has to be above 0") }
+
+  cells_to_origin = if is_centered {
+    Fraction(direction.span(outermost).high, 2)
+  } else {
+    real(group, direction.reference, 0).minus(Fraction(1, 2))
+  }
+
+  Axis { corner: cell.scaled_by(cells_to_origin).times(-1), cell }
+}
+
+pub fn read(bytes: [u8]) -> Config {
+  file = namelist.parse(bytes)
+  grid_group = file.groups.find_where(group => has(group, "e_we"))
+    else fail Invalid { message: "there are no grids here, since no group sets e_we" }
+  group = file.groups[grid_group]
+  if file.groups[grid_group + 1..].first_where(each => has(each, "e_we")) is some(other) {
+    fail Invalid { message: "both &{group.name} and &{other.name} describe grids" }
+  }
+
+  var grids = List<Grid>()
+  for _ in 0..(single_integer(file, "max_dom", 1) else 1) { grids.push(read_grid(group, grids)) }
+
+  is_centered = not has(group, "ref_x") and not has(group, "ref_y")
+  lattice = Lattice {
+    x: read_axis(group, :x, grids[0].area, is_centered),
+    y: read_axis(group, :y, grids[0].area, is_centered),
+  }
+
+  Config { file, grid_group, layout: Layout { grids }, lattice, is_centered }
+}
+
+pub fn Config.footprints(self) -> List<Footprint> { ground.footprints(@layout, @lattice) }
+
+// Returns the margin that nests have to keep, given the one that the user asked for, if any.
+pub fn Config.margin(self, asked: Margin?) -> Margin {
+  asked else single_integer(@file, "spec_bdy_width", 0) else default_margin
+}
+
+// Returns a grid's e_we or e_sn.
+pub fn point_count(grid: Grid, direction: Direction) -> Int {
+  span = direction.span(grid.area)
+  span.high - span.low + 1
+}
+
+// Returns a nest's i_parent_start or j_parent_start.
+pub fn parent_start(nest: Grid, parent: Grid, direction: Direction) -> Int {
+  direction.span(nest.area).coarsened(nest.ratio).low - direction.span(parent.area).low + 1
+}
