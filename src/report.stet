@@ -1,0 +1,45 @@
+// The words and tables that the user sees. Grids are numbered from 1 here, as in the file.
+import unicode
+import ./config { Config, parent_start, point_count }
+import ./ground { cell_text }
+import ./layout { Fault }
+
+pub fn grid_table(settings: Config) -> Text {
+  heading = "grid parent ratio i_start j_start e_we e_sn dx dy west east south north"
+  var rows: List<List<Text>> = [heading.words().map(word => Text(word))]
+  grids = settings.layout.grids
+  for index, footprint in settings.footprints() {
+    grid = grids[index]
+    var row: List<Text> = ["{index + 1}"]
+    if grid.parent is some(parent) {
+      (i, j) = (parent_start(grid, grids[parent], :x), parent_start(grid, grids[parent], :y))
+      row.append(["{parent + 1}", "{grid.ratio}", "{i}", "{j}"])
+    } else {
+      row.grow_by(4, "-")
+    }
+
+    (dx, dy) = (footprint.lattice.x.cell, footprint.lattice.y.cell)
+    (west, east) = footprint.bounds.x.edge_texts(dx)
+    (south, north) = footprint.bounds.y.edge_texts(dy)
+    row.append(["{point_count(grid, :x)}", "{point_count(grid, :y)}", cell_text(dx), cell_text(dy)])
+    row.append([west, east, south, north])
+    rows.push(row)
+  }
+
+  unicode.format_table(rows, List.filled(rows[0].size, unicode.Align.right))
+}
+
+fn cells(count: Int) -> Text { count.with_noun("cell", "cells") }
+
+// Says what's wrong with a nest. `verb` is "is" or "would be".
+pub fn fault_text(fault: Fault, margin: Int, verb: Str) -> Text {
+  (nest, parent) = ("grid {fault.nest + 1}", "grid {fault.parent + 1}")
+  match fault.flaw {
+    :partial_cells => "{nest} doesn't cover a whole number of {parent}'s cells: its e_we - 1 and "
+      + "e_sn - 1 have to be multiples of its parent_grid_ratio"
+    :too_close(side, gap) => {
+      place = if gap < 0 { "{cells(-gap)} outside" } else { "only {cells(gap)} inside" }
+      "{nest} {verb} {place} the {side.name} edge of {parent}, and has to be {margin} inside"
+    }
+  }
+}
