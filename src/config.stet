@@ -64,7 +64,7 @@ fn single_integer(file: Namelist, name: Str, low: Int) -> Int? {
     else fail Invalid { message: "{name} has to be a whole number from {low} to {max_integer}" }
 }
 
-pub fn real(group: Group, name: Str, index: Size) -> Fraction {
+fn real(group: Group, name: Str, index: Size) -> Fraction {
   text = group.value(name, index) else fail invalid(name, index, "is missing")
   fraction.parse(text) else fail invalid(name, index, "has to be a number, not {text}")
 }
@@ -140,6 +140,15 @@ pub fn read(bytes: [u8]) -> Config {
 }
 
 pub fn Config.footprints(self) -> List<Footprint> { ground.footprints(@layout, @lattice) }
+
+// Whether this is a namelist.wps. A namelist.input doesn't say where on the earth its grids lie.
+pub fn Config.is_wps(self) -> Bool { @file.groups[@grid_group].name == "geogrid" }
+
+// Returns ref_x or ref_y, even if the file leaves them to their defaults.
+pub fn Config.reference(self, direction: Direction) -> Fraction {
+  axis = if direction is :x { @lattice.x } else { @lattice.y }
+  Fraction(1, 2).minus(axis.corner.divided_by(axis.cell))
+}
 
 // Returns the margin that nests have to keep, given the one that the user asked for, if any.
 pub fn Config.margin(self, asked: Margin?) -> Margin {

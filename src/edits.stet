@@ -1,0 +1,148 @@
+// Carries out one request, from the bytes of a settings file to its new bytes.
+import ./config { Config, Direction, parent_start, point_count }
+import ./fraction { Fraction }
+import ./ground { Bounds, Extent, Footprint }
+import ./layout { Layout, Margin, Obstacle, Rules, all_fit }
+import ./namelist { Group, Namelist }
+
+// An edge that's left out stays where it is.
+pub data Edges { west: Fraction?, east: Fraction?, south: Fraction?, north: Fraction? }
+
+// Grids are given by index.
+pub type Request = move(grid: Size, edges: Edges)
+
+pub type Refusal =
+  | blocked(obstacle: Obstacle, margin: Margin)
+  | no_such_grid(grid: Size, count: Size)
+  | empty_area(Direction)
+  | off_center
+
+// `grown` has the grids that were enlarged to make room.
+pub data Outcome { bytes: List<u8>, settings: Config, grown: List<Size> }
+
+fn require_grid(settings: Config, grid: Size) {
+  claim succeeds == (grid < settings.layout.grids.size)
+
+  count = settings.layout.grids.size
+  if grid >= count { fail Refusal.no_such_grid(grid, count) }
+}
+
+fn extent(direction: Direction, low: Fraction, high: Fraction) -> Extent {
+  if not low.is_below(high) { fail Refusal.empty_area(direction) }
+  Extent { low, high }
+}
+
+fn Edges.applied_to(self, bounds: Bounds) -> Bounds {
+  Bounds {
+    x: extent(:x, @west else bounds.x.low, @east else bounds.x.high),
+    y: extent(:y, @south else bounds.y.low, @north else bounds.y.high),
+  }
+}
+
+fn plan(settings: Config, request: Request, rules: Rules) -> Layout {
+  footprints = settings.footprints()
+  match request {
+    :move(grid, edges) => {
+      require_grid(settings, grid)
+      wanted = edges.applied_to(footprints[grid].bounds)
+
+      // The outermost grid snaps to its own cells, since its nests lie on those.
+      lattice = footprints[footprints[grid].parent else grid].lattice
+      settings.layout.with_moved(grid, lattice.snapped(wanted), rules)
+    }
+  }
+}
+
+// Sets a column, but leaves a value that's already right as it was spelled.
+fn set_integer(edit group: Group, name: Str, index: Size, number: Int) {
+  if i32.of(number) is none { fail Obstacle.too_large }
+  if group.value(name, index)?.to_int() != number { group.set(name, index, "{number}") }
+}
+
+fn write_geometry(edit group: Group, planned: Layout) {
+  for index, grid in planned.grids {
+    for direction in Direction.all {
+      set_integer(edit group, direction.last, index, point_count(grid, direction))
+      parent = grid.parent else continue
+      start = parent_start(grid, planned.grids[parent], direction)
+      set_integer(edit group, direction.start, index, start)
+    }
+  }
+}
+
+// Keeps the map's origin on the same ground when the outermost grid changes.
+fn write_reference(edit group: Group, settings: Config, planned: Layout) {
+  (was, now) = (settings.layout.grids[0].area, planned.grids[0].area)
+  keeps_center = Direction.all.all(direction => {
+    direction.span(was).low + direction.span(was).high
+      == direction.span(now).low + direction.span(now).high
+  })
+
+  if settings.is_centered and keeps_center { return }
+  if settings.is_centered and not settings.is_wps() { fail Refusal.off_center }
+
+  for direction in Direction.all {
+    shift = direction.span(now).low - direction.span(was).low
+    if shift == 0 and not settings.is_centered { continue }
+    group.set(direction.reference, 0, "{settings.reference(direction).minus(Fraction(shift))}")
+  }
+}
+
+fn rewritten(settings: Config, planned: Layout) -> Namelist {
+  var file = copy settings.file
+  write_geometry(edit file.groups[settings.grid_group], planned)
+  write_reference(edit file.groups[settings.grid_group], settings, planned)
+  file
+}
+
+fn is_same_ground(a: Footprint, b: Footprint) -> Bool {
+  a.parent == b.parent
+    and a.ratio == b.ratio
+    and a.bounds == b.bounds
+    and a.lattice.x.cell == b.lattice.x.cell
+    and a.lattice.y.cell == b.lattice.y.cell
+}
+
+// Reads the new bytes as a later run would, so that a slip in writing them is never saved.
+fn read_back(bytes: [u8], expected: [Footprint], margin: Margin) -> Config {
+  claim if succeeds { all_fit(result.layout.grids, margin) }
+
+  settings = config.read(bytes)
+  found = settings.footprints()
+  is_right = found.size == expected.size
+    and every at, footprint in found { is_same_ground(footprint, expected[at]) }
+  if not is_right or not settings.layout.faults(margin).is_empty() {
+    panic("the edited file doesn't describe the planned grids")
+  }
+
+  settings
+}
+
+fn grown(before: Layout, after: Layout, request: Request) -> List<Size> {
+  :move(moved, _) = request
+  var found = List<Size>()
+  for at, grid in before.grids {
+    if at != moved and after.grids[at].area != grid.area { found.push(at) }
+  }
+
+  found
+}
+
+pub fn apply(bytes: [u8], request: Request, asked_margin: Margin?, may_grow: Bool) -> Outcome {
+  settings = config.read(bytes)
+  margin = settings.margin(asked_margin)
+
+  // Growing a centered grid evenly needs no ref_x, so it comes out the same in both kinds of file.
+  rules = Rules { margin, may_grow, keeps_center: settings.is_centered }
+  {
+    planned = plan(settings, request, rules)
+    edited = rewritten(settings, planned).bytes()
+    Outcome {
+      settings: read_back(edited, ground.footprints(planned, settings.lattice), margin),
+      bytes: edited,
+      grown: grown(settings.layout, planned, request),
+    }
+  } catch Obstacle(obstacle) {
+    fail Refusal.blocked(obstacle, margin)
+  }
+}

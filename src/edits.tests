@@ -1,0 +1,83 @@
+import ./samples { changed, input, wps }
+
+fn km(distance: Int) -> Fraction { Fraction(distance * 1000) }
+
+fn edges(west: Int, east: Int, south: Int, north: Int) -> Edges {
+  Edges { west: km(west), east: km(east), south: km(south), north: km(north) }
+}
+
+const same = Edges { west: none, east: none, south: none, north: none }
+
+fn after(text: Str, request: Request, may_grow: Bool = false) -> Text {
+  Text.from_latin1(apply(text, request, none, may_grow).bytes)
+}
+
+test "moving a grid snaps it outward, and offsets its nest to stay put" {
+  text = each(wps(), input())
+  expect after(text, :move(1, edges(-400, 700, -300, 500))) == changed(text, [
+    ("1, 31, 31", "1, 36, 16"),
+    ("1, 26, 31", "1, 29, 22"),
+    ("101, 121, 151", "101, 124, 151"),
+    ("81, 91, 91", "81, 94, 91"),
+  ])
+}
+
+test "an edge that's left out stays" {
+  expect after(wps(), :move(2, Edges { ..same, east: km(90) })) == changed(wps(), [("151", "121")])
+  expect after(wps(), :move(each(0..3), same)) == wps()
+  expect after(wps(), :move(2, Edges { ..same, west: km(180) })) fails :empty_area(:x)
+}
+
+test "a move splits the shorthand that it has to" {
+  text = changed(wps(), [("1, 31, 31", "1, 2*31")])
+  expect after(text, :move(2, Edges { ..same, west: km(-261) }))
+    == changed(wps(), [("1, 31, 31", "1, 31, 32"), ("151", "148")])
+}
+
+test "parents grow the same way in both kinds of file" {
+  text = each(wps(), input())
+  request = Request.move(2, Edges { ..same, east: km(1350) })
+  expect after(text, request) fails :blocked(:misfit(_), 5)
+  expect after(text, request, may_grow: true)
+    == changed(text, [("1, 31, 31", "1, 38, 31"), ("101, 121, 151", "115, 217, 541")])
+  expect apply(text, request, none, true).grown == [0, 1]
+}
+
+test "moving the outermost grid off its center pins the reference point" {
+  request = Request.move(0, Edges { ..same, west: km(-1080) })
+  moved = after(wps(), request)
+  expect moved == changed(wps(), [
+    ("1, 31, 31", "1, 21, 31"),
+    ("101,", "91,"),
+    ("GEOG/',\n", "GEOG/',\n ref_x = 40.5,\n ref_y = 40.5,\n"),
+  ])
+
+  // Once it's pinned, it grows only on the side that needs it.
+  expect after(moved, :move(1, Edges { ..same, west: km(-1080) }), may_grow: true)
+    == changed(moved, [
+      ("1, 21, 31", "1, 6, 91"),
+      ("91, 121", "96, 181"),
+      ("ref_x = 40.5", "ref_x = 45.5"),
+    ])
+}
+
+test "a namelist.input's outermost grid can be resized only about its center" {
+  expect after(input(), :move(0, Edges { ..same, west: km(-1080) })) fails :off_center
+  expect after(input(), :move(0, Edges { ..same, west: km(-1080), east: km(1080) }))
+    == changed(input(), [("1, 31, 31", "1, 21, 31"), ("101,", "81,")])
+}
+
+test "a move mends the grid's own partial cells, but is refused over another's" {
+  ragged = changed(wps(), [("151", "150")])
+  expect after(ragged, :move(2, same)) == wps()
+  expect after(ragged, :move(1, same)) fails :blocked(:misfit(_), _)
+}
+
+test "a size that the model can't hold is refused" {
+  expect after(
+    wps(),
+    :move(2, Edges { ..same, east: km(each(1 << 33, 1 << 50)) }),
+    may_grow: true,
+  ) fails :blocked(:too_large, _)
+  expect after(wps(), :move(3, same)) fails :no_such_grid(3, 3)
+}
