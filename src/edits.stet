@@ -2,7 +2,7 @@
 import ./config { Config, Direction, parent_start, point_count }
 import ./fraction { Fraction }
 import ./ground { Bounds, Extent, Footprint }
-import ./layout { Layout, Margin, Obstacle, Rules, all_fit }
+import ./layout { Fault, Layout, Margin, Obstacle, Rules, all_fit }
 import ./namelist { Group, Namelist }
 
 // An edge that's left out stays where it is.
@@ -11,8 +11,10 @@ pub data Edges { west: Fraction?, east: Fraction?, south: Fraction?, north: Frac
 // Grids are given by index.
 pub type Request = move(grid: Size, edges: Edges)
 
+// `needs_room` is a fault that would go away if parents were allowed to grow.
 pub type Refusal =
   | blocked(obstacle: Obstacle, margin: Margin)
+  | needs_room(fault: Fault, margin: Margin)
   | no_such_grid(grid: Size, count: Size)
   | empty_area(Direction)
   | off_center
@@ -128,6 +130,16 @@ fn grown(before: Layout, after: Layout, request: Request) -> List<Size> {
   found
 }
 
+// Names what's in the way. If growing wouldn't get past it, this names what would still be.
+fn refusal(obstacle: Obstacle, settings: Config, request: Request, rules: Rules) -> Refusal {
+  :misfit(fault) = obstacle else return :blocked(obstacle, rules.margin)
+  _ = plan(settings, request, Rules { ..rules, may_grow: true }) catch Obstacle(remaining) {
+    return :blocked(remaining, rules.margin)
+  }
+
+  :needs_room(fault, rules.margin)
+}
+
 pub fn apply(bytes: [u8], request: Request, asked_margin: Margin?, may_grow: Bool) -> Outcome {
   settings = config.read(bytes)
   margin = settings.margin(asked_margin)
@@ -143,6 +155,6 @@ pub fn apply(bytes: [u8], request: Request, asked_margin: Margin?, may_grow: Boo
       grown: grown(settings.layout, planned, request),
     }
   } catch Obstacle(obstacle) {
-    fail Refusal.blocked(obstacle, margin)
+    fail refusal(obstacle, settings, request, rules)
   }
 }

@@ -37,7 +37,7 @@ test "a move splits the shorthand that it has to" {
 test "parents grow the same way in both kinds of file" {
   text = each(wps(), input())
   request = Request.move(2, Edges { ..same, east: km(1350) })
-  expect after(text, request) fails :blocked(:misfit(_), 5)
+  expect after(text, request) fails :needs_room(_, 5)
   expect after(text, request, may_grow: true)
     == changed(text, [("1, 31, 31", "1, 38, 31"), ("101, 121, 151", "115, 217, 541")])
   expect apply(text, request, none, true).grown == [0, 1]

@@ -3,6 +3,8 @@ import cli
 import io
 import system
 import ./config { Invalid }
+import ./edits { Edges, Refusal, Request }
+import ./fraction { Fraction }
 import ./layout { Margin }
 import ./namelist { SyntaxError }
 import ./report
@@ -11,13 +13,31 @@ import ./report
 // dx and dy, usually meters, east and north of the point that ref_lat and ref_lon name.
 data Options {
   margin: Margin?,  // parent cells to keep around a nest (default: spec_bdy_width, or 5)
+  dry_run: Bool,    // print the result of an edit, but don't save it
   command: Command,
 }
 
 type Command =
-  | show(file: cli.File)  // list the grids, and check that they fit
+  | show(file: cli.File)                          // list the grids, and check that they fit
+  | move(file: cli.File, grid: GridNumber, Move)  // move or resize a grid; an edge left out stays
+
+type GridNumber = Size where it >= 1, "has to be 1 or more"
+
+data Move {
+  west: Fraction?,
+  east: Fraction?,
+  south: Fraction?,
+  north: Fraction?,
+  grow: Bool,  // enlarge the grids around it if it doesn't fit
+}
 
 Options is cli.Cli { margin as "--margin CELLS", command as "COMMAND" }
+
+Move is cli.Cli {
+  west as "--west X", east as "--east X", south as "--south Y", north as "--north Y"
+}
+
+claim never uses files except [files.read, io.update]
 
 const doesnt_fit: u8 = 1
 const cant_run: u8 = 2
@@ -39,9 +59,35 @@ fn show(path: Path, asked_margin: Margin?) -> u8 {
   if faults.is_empty() { 0 } else { doesnt_fit }
 }
 
+fn edit_file(path: Path, request: Request, may_grow: Bool, options: Options) -> u8 {
+  claim if options.dry_run { io.update never called }
+
+  var summary = ""
+  if options.dry_run {
+    summary = report.outcome_text(edits.apply(io.read(path), request, options.margin, may_grow))
+    summary.add("This was a dry run, so nothing was saved.")
+  } else {
+    // Runs that edit the same file take turns, and the file is replaced in one step.
+    io.update(path, contents => {
+      bytes = contents else fail io.error(path, :missing)
+      outcome = edits.apply(bytes, request, options.margin, may_grow)
+      summary = report.outcome_text(outcome)
+      summary.add(if outcome.bytes == bytes { "Nothing needed to change." } else { "Saved." })
+      outcome.bytes
+    })
+  }
+
+  Console.print(summary)
+  0
+}
+
 fn run(options: Options) -> u8 {
   match options.command {
     :show(file) => show(file.path(), options.margin)
+    :move(file, grid, move) => {
+      edges = Edges { west: move.west, east: move.east, south: move.south, north: move.north }
+      edit_file(file.path(), :move(grid - 1, edges), move.grow, options)
+    }
   }
 }
 
@@ -49,6 +95,8 @@ fn main() -> u8 {
   options = cli.read<Options>("nestgrid") catch e { return cli.report(e) }
   run(options) catch e {
     match e {
+      Refusal(refusal) =>
+        complain(doesnt_fit, "nothing was changed: {report.refusal_text(refusal)}")
       io.Error(error) => complain(cant_run, error.unquoted())
       SyntaxError(error) => complain(cant_run, "line {error.line}: {error.message}")
       Invalid(error) => complain(cant_run, error.message)

@@ -1,5 +1,7 @@
 // These tests run the real main on a simulated machine.
-import server/scenarios { CommandResult, run_command }
+import server/scenarios {
+  CommandResult, check_all_or_nothing, check_concurrent, read_file, run_command,
+}
 import ./samples { changed, input, wps }
 
 // Runs a test's commands on a machine that has this text in the file `f`.
@@ -42,4 +44,67 @@ test "a file that can't be used is reported" with scenarios {
     expect run_command("show f") == failure(2, "line 2: a string isn't closed")
     expect run_command("show g") == failure(2, "g: no such file or folder")
   })
+}
+
+test "move saves the file, and says what grew" with scenarios {
+  with_file(wps(), () => {
+    result = run_command("move f 3 --west -6e5 --grow")
+    expect result.exit_code == 0
+    expect result.stdout.ends_with("\nEnlarged grid 2 to make room.\nSaved.\n")
+    expect read_file("f") == changed(wps(), [("1, 31, 31", "1, 27, 6"), ("121, 151", "133, 262")])
+    expect run_command("move f 3 --west -6e5").stdout.ends_with("\nNothing needed to change.\n")
+  })
+}
+
+test "a dry run saves nothing" with scenarios {
+  with_file(wps(), () => {
+    result = run_command("move f 3 --east 0 --dry-run")
+    expect result.exit_code == 0 and result.stdout.contains(" 91    91 ")
+    expect read_file("f") == wps()
+  })
+}
+
+table Refused | arguments: Str                 | message: Str {
+  outside     | "move f 3 --north 423000"
+    | "grid 3 would be 2 cells outside the north edge of grid 2, and has to be 5 inside (--grow would enlarge grid 2)"
+  margin      | "move f 2 --margin 31"
+    | "grid 3 would be only 30 cells inside the west edge of grid 2, and has to be 31 inside"
+  nest        | "move f 2 --east 189000 --grow"
+    | "grid 3 would be only 1 cell inside the east edge of grid 2, and has to be 5 inside"
+  backward    | "move f 2 --south 9 --north 9" | "the south edge has to be south of the north edge"
+  unknown     | "move f 4"                     | "there's no grid 4, since max_dom is 3"
+  huge        | "move f 1 --west -1e30"        | "that area needs more cells than the model can count"
+}
+
+test "a refused request changes nothing, and names the obstacle" with scenarios {
+  refused = each(Refused.all)
+  with_file(wps(), () => {
+    expect run_command(refused.arguments) == failure(1, "nothing was changed: {refused.message}")
+    expect read_file("f") == wps()
+  })
+}
+
+test "a wrong command line or a missing file exits with 2" with scenarios {
+  with_file(wps(), () => {
+    expect run_command(each("move f 0", "move f 2 --west 5km", "show f --margin -1")).exit_code == 2
+    expect run_command("move g 1") == failure(2, "g: no such file or folder")
+    expect read_file("g") is none
+  })
+}
+
+table Concurrent | arguments: Str {
+  show           | "show f"
+  shrink         | "move f 2 --east 270000"
+  stretch        | "move f 3 --east 400000"
+}
+
+test "two commands at once act as if one ran after the other" (
+  first: Concurrent,
+  second: Concurrent,
+) with scenarios {
+  with_file(wps(), () => check_concurrent(first.arguments, second.arguments))
+}
+
+test "whatever fails, the file is the old one or the new one" with scenarios {
+  with_file(wps(), () => check_all_or_nothing("move f 3 --west -6e5 --grow"))
 }

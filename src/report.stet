@@ -1,8 +1,9 @@
 // The words and tables that the user sees. Grids are numbered from 1 here, as in the file.
 import unicode
 import ./config { Config, parent_start, point_count }
+import ./edits { Outcome, Refusal }
 import ./ground { cell_text }
-import ./layout { Fault }
+import ./layout { Fault, Obstacle }
 
 pub fn grid_table(settings: Config) -> Text {
   heading = "grid parent ratio i_start j_start e_we e_sn dx dy west east south north"
@@ -29,11 +30,13 @@ pub fn grid_table(settings: Config) -> Text {
   unicode.format_table(rows, List.filled(rows[0].size, unicode.Align.right))
 }
 
+fn named(index: Size) -> Text { "grid {index + 1}" }
+
 fn cells(count: Int) -> Text { count.with_noun("cell", "cells") }
 
 // Says what's wrong with a nest. `verb` is "is" or "would be".
 pub fn fault_text(fault: Fault, margin: Int, verb: Str) -> Text {
-  (nest, parent) = ("grid {fault.nest + 1}", "grid {fault.parent + 1}")
+  (nest, parent) = (named(fault.nest), named(fault.parent))
   match fault.flaw {
     :partial_cells => "{nest} doesn't cover a whole number of {parent}'s cells: its e_we - 1 and "
       + "e_sn - 1 have to be multiples of its parent_grid_ratio"
@@ -42,4 +45,31 @@ pub fn fault_text(fault: Fault, margin: Int, verb: Str) -> Text {
       "{nest} {verb} {place} the {side.name} edge of {parent}, and has to be {margin} inside"
     }
   }
+}
+
+fn obstacle_text(obstacle: Obstacle, margin: Int) -> Text {
+  match obstacle {
+    :misfit(fault) => fault_text(fault, margin, "would be")
+    :too_large => "that area needs more cells than the model can count"
+    :is_outermost => "grid 1 is the outermost grid, so it can't be removed"
+    :has_nest(nest, parent) => "{named(nest)} is nested in {named(parent)}, so remove it first"
+  }
+}
+
+pub fn refusal_text(refusal: Refusal) -> Text {
+  match refusal {
+    :blocked(obstacle, margin) => obstacle_text(obstacle, margin)
+    :needs_room(fault, margin) =>
+      "{fault_text(fault, margin, "would be")} (--grow would enlarge {named(fault.parent)})"
+    :no_such_grid(grid, count) => "there's no {named(grid)}, since max_dom is {count}"
+    :empty_area(:x) => "the west edge has to be west of the east edge"
+    :empty_area(:y) => "the south edge has to be south of the north edge"
+    :off_center => "grid 1 has to stay centered on (0, 0), since only a namelist.wps can place it"
+  }
+}
+
+pub fn outcome_text(outcome: Outcome) -> Text {
+  var text = grid_table(outcome.settings)
+  for grid in outcome.grown { text.add("Enlarged {named(grid)} to make room.\n") }
+  text
 }
