@@ -1,0 +1,67 @@
+// Which settings are lists with one column for each grid. A namelist doesn't say, so this goes by
+// how many values a setting has, and by WRF's names where that would mislead.
+
+// What the user said about settings that this module gets wrong.
+pub data Overrides { per_grid: List<Text> = [], leave: List<Text> = [] }
+
+fn name_set(names: Str) -> Set<Text> { Set.of(names.words().map(name => Text(name))) }
+
+// The grids are read from these, so they have to follow every edit.
+const structural = name_set("""
+  grid_id parent_id parent_grid_ratio i_parent_start j_parent_start e_we e_sn
+  """)
+
+// These have several values for some other reason.
+const other_lists = name_set("""
+  eta_levels press_levels z_levels press_pa fg_name constants_name ocean_z ocean_t ocean_s
+  move_id move_interval move_cd_x move_cd_y
+  """)
+
+// In a file with one grid, these look like single settings. A name that's wrongly here would stop
+// the model from reading the file, so those that differ between WRF's versions are left out.
+const known_per_grid = name_set("""
+  start_date start_year start_month start_day start_hour start_minute start_second
+  end_date end_year end_month end_day end_hour end_minute end_second
+  active_grid subgrid_ratio_x subgrid_ratio_y geog_data_res s_we s_sn s_vert e_vert
+  history_interval history_interval_d history_interval_h history_interval_m history_interval_s
+  frames_per_outfile input_from_file fine_input_stream iofields_filename parent_time_step_ratio
+  target_cfl target_hcfl max_step_increase_pct starting_time_step max_time_step min_time_step
+  mp_physics ra_lw_physics ra_sw_physics sf_sfclay_physics sf_surface_physics sf_urban_physics
+  sf_lake_physics bl_pbl_physics cu_physics shcu_physics radt bldt cudt topo_wind slope_rad
+  topo_shading prec_acc_dt grid_fdda gfdda_interval_m gfdda_end_h guv gt gq obs_nudge_opt chem_opt
+  diff_opt km_opt diff_6th_opt diff_6th_factor zdamp dampcoef khdif kvdif epssm time_step_sound
+  non_hydrostatic mix_full_fields moist_adv_opt scalar_adv_opt tke_adv_opt chem_adv_opt nested
+  """)
+
+// Only the outermost grid can have these kinds of boundary.
+const outer_boundaries = name_set("""
+  specified polar periodic_x periodic_y open_xs open_xe open_ys open_ye
+  symmetric_xs symmetric_xe symmetric_ys symmetric_ye
+  """)
+
+pub fn is_outer_boundary(name: Str) -> Bool { outer_boundaries.has(name) }
+
+// Such as auxhist2_interval_m and frames_per_auxinput4.
+fn is_stream_schedule(name: Str) -> Bool {
+  name.starts_with("frames_per_aux") or (name.starts_with("aux") and name.contains("_interval"))
+}
+
+fn is_known_per_grid(group: Str, name: Str) -> Bool {
+  // A namelist.wps has only the outermost grid's cell size.
+  if name == "dx" or name == "dy" { return group == "domains" }
+  known_per_grid.has(name) or is_outer_boundary(name) or is_stream_schedule(name)
+}
+
+// A setting of a file that has `grid_count` grids.
+pub data Setting { group: Str, name: Str, value_count: Int, grid_count: Size }
+
+pub fn is_per_grid(setting: Setting, overrides: Overrides) -> Bool {
+  if structural.has(setting.name) { return true }
+  if overrides.leave.has(setting.name) { return false }
+  if overrides.per_grid.has(setting.name) { return true }
+  if other_lists.has(setting.name) { return false }
+
+  // With several grids, a single value means that the file leaves the nests to the model's default.
+  setting.value_count > 1
+    or (setting.grid_count == 1 and is_known_per_grid(setting.group, setting.name))
+}
