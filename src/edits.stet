@@ -1,15 +1,24 @@
 // Carries out one request, from the bytes of a settings file to its new bytes.
-import ./config { Config, Direction, parent_start, point_count }
+import ./catalog { Overrides }
+import ./columns
+import ./config { Invalid, Config, Direction, parent_start, point_count }
 import ./fraction { Fraction }
 import ./ground { Bounds, Extent, Footprint }
-import ./layout { Fault, Layout, Margin, Obstacle, Rules, all_fit }
+import ./layout { Fault, Layout, Margin, Obstacle, Ratio, Rules, all_fit }
 import ./namelist { Group, Namelist }
 
 // An edge that's left out stays where it is.
 pub data Edges { west: Fraction?, east: Fraction?, south: Fraction?, north: Fraction? }
 
 // Grids are given by index.
-pub type Request = move(grid: Size, edges: Edges)
+pub type Request = move(grid: Size, edges: Edges) | add(parent: Size, ratio: Ratio, wanted: Bounds)
+
+// `margin` is none if the user leaves it to the file.
+pub data Choices {
+  margin: Margin? = none,
+  may_grow: Bool = false,
+  overrides: Overrides = Overrides {},
+}
 
 // `needs_room` is a fault that would go away if parents were allowed to grow.
 pub type Refusal =
@@ -19,8 +28,8 @@ pub type Refusal =
   | empty_area(Direction)
   | off_center
 
-// `grown` has the grids that were enlarged to make room.
-pub data Outcome { bytes: List<u8>, settings: Config, grown: List<Size> }
+// `grown` has the grids that were enlarged to make room, and `changed` names the edited settings.
+pub data Outcome { bytes: List<u8>, settings: Config, grown: List<Size>, changed: List<Text> }
 
 fn require_grid(settings: Config, grid: Size) {
   claim succeeds == (grid < settings.layout.grids.size)
@@ -29,7 +38,7 @@ fn require_grid(settings: Config, grid: Size) {
   if grid >= count { fail Refusal.no_such_grid(grid, count) }
 }
 
-fn extent(direction: Direction, low: Fraction, high: Fraction) -> Extent {
+pub fn extent(direction: Direction, low: Fraction, high: Fraction) -> Extent {
   if not low.is_below(high) { fail Refusal.empty_area(direction) }
   Extent { low, high }
 }
@@ -51,6 +60,10 @@ fn plan(settings: Config, request: Request, rules: Rules) -> Layout {
       // The outermost grid snaps to its own cells, since its nests lie on those.
       lattice = footprints[footprints[grid].parent else grid].lattice
       settings.layout.with_moved(grid, lattice.snapped(wanted), rules)
+    }
+    :add(parent, ratio, wanted) => {
+      require_grid(settings, parent)
+      settings.layout.with_added(parent, ratio, footprints[parent].lattice.snapped(wanted), rules)
     }
   }
 }
@@ -90,8 +103,20 @@ fn write_reference(edit group: Group, settings: Config, planned: Layout) {
   }
 }
 
-fn rewritten(settings: Config, planned: Layout) -> Namelist {
-  var file = copy settings.file
+fn rewritten(
+  settings: Config,
+  request: Request,
+  planned: Layout,
+  overrides: Overrides,
+) -> Namelist {
+  var file = match request {
+    :move(_, _) => copy settings.file
+    :add(parent, _, _) => {
+      nest = ground.footprints(planned, settings.lattice)[planned.grids.size - 1]
+      columns.added(settings, parent, nest, overrides)
+    }
+  }
+
   write_geometry(edit file.groups[settings.grid_group], planned)
   write_reference(edit file.groups[settings.grid_group], settings, planned)
   file
@@ -121,10 +146,10 @@ fn read_back(bytes: [u8], expected: [Footprint], margin: Margin) -> Config {
 }
 
 fn grown(before: Layout, after: Layout, request: Request) -> List<Size> {
-  :move(moved, _) = request
   var found = List<Size>()
   for at, grid in before.grids {
-    if at != moved and after.grids[at].area != grid.area { found.push(at) }
+    if request is :move(moved, _) and at == moved { continue }
+    if after.grids[at].area != grid.area { found.push(at) }
   }
 
   found
@@ -140,19 +165,43 @@ fn refusal(obstacle: Obstacle, settings: Config, request: Request, rules: Rules)
   :needs_room(fault, rules.margin)
 }
 
-pub fn apply(bytes: [u8], request: Request, asked_margin: Margin?, may_grow: Bool) -> Outcome {
+// A misspelled name would otherwise leave the list that the user meant to the usual rule.
+fn require_settings(file: Namelist, overrides: Overrides) {
+  for name in overrides.per_grid + overrides.leave {
+    if not file.groups.any(group => group.names().has(name)) {
+      fail Invalid { message: "the file has no setting named {name}" }
+    }
+  }
+}
+
+// Returns the names of the settings that an edit added or changed.
+fn changed_names(before: Namelist, after: Namelist) -> List<Text> {
+  var names = List<Text>()
+  for at, group in after.groups {
+    names.append(
+      group.names().filter(name => not group.get(name).has_same_values(before.groups[at].get(name)))
+    )
+  }
+
+  names
+}
+
+pub fn apply(bytes: [u8], request: Request, choices: Choices) -> Outcome {
   settings = config.read(bytes)
-  margin = settings.margin(asked_margin)
+  margin = settings.margin(choices.margin)
+  require_settings(settings.file, choices.overrides)
 
   // Growing a centered grid evenly needs no ref_x, so it comes out the same in both kinds of file.
-  rules = Rules { margin, may_grow, keeps_center: settings.is_centered }
+  rules = Rules { margin, may_grow: choices.may_grow, keeps_center: settings.is_centered }
   {
     planned = plan(settings, request, rules)
-    edited = rewritten(settings, planned).bytes()
+    file = rewritten(settings, request, planned, choices.overrides)
+    edited = file.bytes()
     Outcome {
       settings: read_back(edited, ground.footprints(planned, settings.lattice), margin),
       bytes: edited,
       grown: grown(settings.layout, planned, request),
+      changed: changed_names(settings.file, file),
     }
   } catch Obstacle(obstacle) {
     fail refusal(obstacle, settings, request, rules)

@@ -9,7 +9,7 @@ fn edges(west: Int, east: Int, south: Int, north: Int) -> Edges {
 const same = Edges { west: none, east: none, south: none, north: none }
 
 fn after(text: Str, request: Request, may_grow: Bool = false) -> Text {
-  Text.from_latin1(apply(text, request, none, may_grow).bytes)
+  Text.from_latin1(apply(text, request, Choices { may_grow }).bytes)
 }
 
 test "moving a grid snaps it outward, and offsets its nest to stay put" {
@@ -40,7 +40,7 @@ test "parents grow the same way in both kinds of file" {
   expect after(text, request) fails :needs_room(_, 5)
   expect after(text, request, may_grow: true)
     == changed(text, [("1, 31, 31", "1, 38, 31"), ("101, 121, 151", "115, 217, 541")])
-  expect apply(text, request, none, true).grown == [0, 1]
+  expect apply(text, request, Choices { may_grow: true }).grown == [0, 1]
 }
 
 test "moving the outermost grid off its center pins the reference point" {
@@ -80,4 +80,64 @@ test "a size that the model can't hold is refused" {
     may_grow: true,
   ) fails :blocked(:too_large, _)
   expect after(wps(), :move(3, same)) fails :no_such_grid(3, 3)
+}
+
+fn nest_in(parent: Size, ratio: Ratio = 3) -> Request {
+  square = Extent { low: km(-27), high: km(27) }
+  :add(parent, ratio, Bounds { x: square, y: square })
+}
+
+test "a new grid gets a column in each list of a namelist.wps" {
+  expect after(wps(), nest_in(1)) == changed(wps(), [
+    ("max_dom = 3", "max_dom = 4"),
+    ("3*'2026", "4*'2026"),
+    ("1, 1, 2,", "1, 1, 2, 2,"),
+    ("1, 2*3", "1, 3*3"),
+    ("1, 31, 31", "1, 31, 31, 58"),
+    ("1, 26, 31", "1, 26, 31, 43"),
+    ("151,", "151, 19,"),
+    ("91, 91,", "91, 91, 19,"),
+    ("'30s',", "'30s', '2m',"),
+  ])
+}
+
+test "a new grid in a namelist.input has its parent's physics, and a nest's boundary" {
+  added = after(input(), nest_in(0, 7))
+  expect added.contains("= 27000, 9000, 3000, 3857.143,\n dy")
+    and added.contains("= 1, 2, 3, 4,\n parent_id              = 0, 1, 2, 1,\n")
+    and added.contains("parent_time_step_ratio = 1, 3, 3, 7,\n")
+    and added.contains("= 2*1, 0, 1,  ! the finest")
+    and added.contains("= .true., 3*.false.,\n nested                 = .false., 3*.true.,\n")
+    and added.contains("0.65, 0.4, 0.2, 0.0,\n")
+}
+
+test "a first nest gets the lists that it needs" {
+  text = "&share\n end_date = 'd',\n/\n&geogrid\n e_we = 21,\n e_sn = 21,\n dx = 9e3, dy = 9e3\n/\n"
+  expect after(text, nest_in(0)) == """
+    &share
+     end_date = 'd', 'd',
+     max_dom = 2,
+    /
+    &geogrid
+     e_we = 21, 19,
+     e_sn = 21, 19,
+     dx = 9e3, dy = 9e3
+     parent_id = 1, 1,
+     parent_grid_ratio = 1, 3,
+     i_parent_start = 1, 8,
+     j_parent_start = 1, 8,
+    /
+
+    """
+}
+
+test "a new grid takes over a spare column" {
+  text = changed(wps(), [("max_dom = 3", "max_dom = 2")])
+  expect after(text, nest_in(1)) == changed(wps(), [
+    ("1, 31, 31", "1, 31, 58"),
+    ("1, 26, 31", "1, 26, 43"),
+    ("151,", "19,"),
+    ("91, 91,", "91, 19,"),
+    ("'30s'", "'2m'"),
+  ])
 }

@@ -2,24 +2,29 @@
 import cli
 import io
 import system
+import ./catalog { Overrides }
 import ./config { Invalid }
-import ./edits { Edges, Refusal, Request }
+import ./edits { Choices, Edges, Refusal, Request }
 import ./fraction { Fraction }
-import ./layout { Margin }
+import ./ground { Bounds }
+import ./layout { Margin, Ratio }
 import ./namelist { SyntaxError }
 import ./report
 
 // Edits the nested grids in a WRF namelist.wps or namelist.input. Coordinates are in the units of
 // dx and dy, usually meters, east and north of the point that ref_lat and ref_lon name.
 data Options {
-  margin: Margin?,  // parent cells to keep around a nest (default: spec_bdy_width, or 5)
-  dry_run: Bool,    // print the result of an edit, but don't save it
+  margin: Margin?,       // parent cells to keep around a nest (default: spec_bdy_width, or 5)
+  dry_run: Bool,         // print the result of an edit, but don't save it
+  per_grid: List<Text>,  // treat this setting as having a column for each grid
+  leave: List<Text>,     // treat this setting as not having one
   command: Command,
 }
 
 type Command =
   | show(file: cli.File)                          // list the grids, and check that they fit
   | move(file: cli.File, grid: GridNumber, Move)  // move or resize a grid; an edge left out stays
+  | add(file: cli.File, Add)                      // add a nest, which becomes the last grid
 
 type GridNumber = Size where it >= 1, "has to be 1 or more"
 
@@ -31,7 +36,30 @@ data Move {
   grow: Bool,  // enlarge the grids around it if it doesn't fit
 }
 
-Options is cli.Cli { margin as "--margin CELLS", command as "COMMAND" }
+data Add {
+  parent: GridNumber,
+  ratio: Ratio = 3,  // how many of its cells lie along one of its parent's
+  west: Fraction,
+  east: Fraction,
+  south: Fraction,
+  north: Fraction,
+  grow: Bool,  // enlarge the grids around it if it doesn't fit
+}
+
+Add is cli.Cli {
+  parent as "--parent GRID",
+  west as "--west X",
+  east as "--east X",
+  south as "--south Y",
+  north as "--north Y"
+}
+
+Options is cli.Cli {
+  margin as "--margin CELLS",
+  per_grid as "--per-grid NAME",
+  leave as "--leave NAME",
+  command as "COMMAND"
+}
 
 Move is cli.Cli {
   west as "--west X", east as "--east X", south as "--south Y", north as "--north Y"
@@ -62,15 +90,22 @@ fn show(path: Path, asked_margin: Margin?) -> u8 {
 fn edit_file(path: Path, request: Request, may_grow: Bool, options: Options) -> u8 {
   claim if options.dry_run { io.update never called }
 
+  overrides = Overrides {
+    per_grid: options.per_grid.map(name => name.lower_ascii()),
+    leave: options.leave.map(name => name.lower_ascii()),
+  }
+
+  choices = Choices { margin: options.margin, may_grow, overrides }
+
   var summary = ""
   if options.dry_run {
-    summary = report.outcome_text(edits.apply(io.read(path), request, options.margin, may_grow))
+    summary = report.outcome_text(edits.apply(io.read(path), request, choices))
     summary.add("This was a dry run, so nothing was saved.")
   } else {
     // Runs that edit the same file take turns, and the file is replaced in one step.
     io.update(path, contents => {
       bytes = contents else fail io.error(path, :missing)
-      outcome = edits.apply(bytes, request, options.margin, may_grow)
+      outcome = edits.apply(bytes, request, choices)
       summary = report.outcome_text(outcome)
       summary.add(if outcome.bytes == bytes { "Nothing needed to change." } else { "Saved." })
       outcome.bytes
@@ -87,6 +122,14 @@ fn run(options: Options) -> u8 {
     :move(file, grid, move) => {
       edges = Edges { west: move.west, east: move.east, south: move.south, north: move.north }
       edit_file(file.path(), :move(grid - 1, edges), move.grow, options)
+    }
+    :add(file, add) => {
+      wanted = Bounds {
+        x: edits.extent(:x, add.west, add.east),
+        y: edits.extent(:y, add.south, add.north),
+      }
+
+      edit_file(file.path(), :add(add.parent - 1, add.ratio, wanted), add.grow, options)
     }
   }
 }

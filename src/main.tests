@@ -50,7 +50,9 @@ test "move saves the file, and says what grew" with scenarios {
   with_file(wps(), () => {
     result = run_command("move f 3 --west -6e5 --grow")
     expect result.exit_code == 0
-    expect result.stdout.ends_with("\nEnlarged grid 2 to make room.\nSaved.\n")
+    expect result.stdout.ends_with(
+      "\nEnlarged grid 2 to make room.\nChanged i_parent_start, e_we.\nSaved.\n"
+    )
     expect read_file("f") == changed(wps(), [("1, 31, 31", "1, 27, 6"), ("121, 151", "133, 262")])
     expect run_command("move f 3 --west -6e5").stdout.ends_with("\nNothing needed to change.\n")
   })
@@ -73,6 +75,9 @@ table Refused | arguments: Str                 | message: Str {
     | "grid 3 would be only 1 cell inside the east edge of grid 2, and has to be 5 inside"
   backward    | "move f 2 --south 9 --north 9" | "the south edge has to be south of the north edge"
   unknown     | "move f 4"                     | "there's no grid 4, since max_dom is 3"
+  crowded     | "add f --parent 3 --west -270000 --east 0 --south 0 --north 1"
+    | "grid 4 would be only 0 cells inside the west edge of grid 3, and has to be 5 inside (--grow would enlarge grid 3)"
+  orphan      | "add f --parent 4 --west 0 --east 1 --south 0 --north 1" | "there's no grid 4, since max_dom is 3"
   huge        | "move f 1 --west -1e30"        | "that area needs more cells than the model can count"
 }
 
@@ -95,6 +100,7 @@ test "a wrong command line or a missing file exits with 2" with scenarios {
 table Concurrent | arguments: Str {
   show           | "show f"
   shrink         | "move f 2 --east 270000"
+  add            | "add f --parent 2 --west 300000 --east 400000 --south 0 --north 1"
   stretch        | "move f 3 --east 400000"
 }
 
@@ -107,4 +113,14 @@ test "two commands at once act as if one ran after the other" (
 
 test "whatever fails, the file is the old one or the new one" with scenarios {
   with_file(wps(), () => check_all_or_nothing("move f 3 --west -6e5 --grow"))
+}
+
+test "the user can say which settings have columns" with scenarios {
+  with_file(changed(wps(), [("dx =", "heights = 2, 10, flag = T, dx =")]), () => {
+    add = "add f --parent 1 --west 0 --east 1 --south 0 --north 1"
+    expect run_command("{add} --leave hieghts")
+      == failure(2, "the file has no setting named hieghts")
+    expect run_command("{add} --leave HEIGHTS --per-grid flag").exit_code == 0
+    expect (read_file("f") else "").contains("heights = 2, 10, flag = T, 2*, T, dx =")
+  })
 }

@@ -71,5 +71,6 @@ pub fn refusal_text(refusal: Refusal) -> Text {
 pub fn outcome_text(outcome: Outcome) -> Text {
   var text = grid_table(outcome.settings)
   for grid in outcome.grown { text.add("Enlarged {named(grid)} to make room.\n") }
+  if not outcome.changed.is_empty() { text.add("Changed {outcome.changed.join(", ")}.\n") }
   text
 }

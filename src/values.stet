@@ -59,6 +59,11 @@ pub fn Values.get(self, column: Int) -> Text? {
   @items[at].value
 }
 
+// Compares two lists as they're written, apart from their spacing and comments.
+pub fn Values.has_same_values(self, other: Values) -> Bool {
+  @items.map(item => (item.count, item.value)) == other.items.map(item => (item.count, item.value))
+}
+
 // Returns what this list puts between two values on a line.
 fn Values.separator(self) -> Gap {
   inner = @items.first_items(max(@items.size - 1, 0))

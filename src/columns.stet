@@ -1,0 +1,58 @@
+// Adds or removes one grid's column in every per-grid list of a file.
+import ./catalog { Overrides, Setting }
+import ./config { Config }
+import ./ground { Footprint, cell_text }
+import ./namelist { Group, Namelist }
+
+fn per_grid_names(group: Group, grid_count: Size, overrides: Overrides) -> List<Text> {
+  group.names().filter(name => {
+    setting = Setting { group: group.name, name, value_count: group.get(name).size(), grid_count }
+    catalog.is_per_grid(setting, overrides)
+  })
+}
+
+fn set_grid_count(edit file: Namelist, settings: Config, count: Size) {
+  at = file.groups.find_where(group => group.value("max_dom", 0) is not none)
+    else file.groups.find_where(group => group.name == "share")
+    else settings.grid_group
+  file.groups[at].set("max_dom", 0, "{count}")
+}
+
+// Returns the value that a new nest has in a list. It's its parent's, unless that can't be right.
+fn nest_value(group: Group, name: Str, index: Size, parent: Size, nest: Footprint) -> Text? {
+  match name {
+    "grid_id" => "{index + 1}"
+    "parent_id" => "{parent + 1}"
+    "parent_grid_ratio" | "parent_time_step_ratio" => "{nest.ratio}"
+    "dx" => cell_text(nest.lattice.x.cell)
+    "dy" => cell_text(nest.lattice.y.cell)
+    "nested" => ".true."
+    else => if catalog.is_outer_boundary(name) { ".false." } else { group.value(name, parent) }
+  }
+}
+
+// A file with one grid may lack the lists that a nest needs.
+fn start_nest_lists(edit group: Group) {
+  var names: List<Text> = ["parent_id", "parent_grid_ratio", "i_parent_start", "j_parent_start"]
+  if group.name == "domains" { names.append(["grid_id", "parent_time_step_ratio"]) }
+  for name in names {
+    if group.value(name, 0) is none { group.set(name, 0, "1") }
+  }
+}
+
+// Returns the file with a column for a new last grid. Its size and offsets are still its parent's.
+pub fn added(settings: Config, parent: Size, nest: Footprint, overrides: Overrides) -> Namelist {
+  var file = copy settings.file
+  index = settings.layout.grids.size
+  if index == 1 { start_nest_lists(edit file.groups[settings.grid_group]) }
+  for edit group in file.groups {
+    for name in per_grid_names(group, index, overrides) {
+      if nest_value(group, name, index, parent, nest) is some(value) {
+        group.set(name, index, value)
+      }
+    }
+  }
+
+  set_grid_count(edit file, settings, index + 1)
+  file
+}
