@@ -56,3 +56,43 @@ pub fn added(settings: Config, parent: Size, nest: Footprint, overrides: Overrid
   set_grid_count(edit file, settings, index + 1)
   file
 }
+
+// Returns the new form of a value that numbers a grid, if it changes. Only a spare column, past
+// max_dom, can still name the removed grid, and that then names the removed grid's parent.
+fn renumbered(value: Str, removed: Size, parent: Size) -> Text? {
+  number = try value.to_int()
+  if number > removed + 1 {
+    "{number - 1}"
+  } else if number == removed + 1 {
+    "{parent + 1}"
+  } else {
+    none
+  }
+}
+
+// Whether the file has the model move this grid as it runs.
+pub fn has_preset_move(settings: Config, index: Size) -> Bool {
+  moves = settings.file.groups[settings.grid_group].get("move_id")
+  moves.items.any(item => item.value?.to_int() == index + 1)
+}
+
+// Returns the file without a nest's column, and with the later grids renumbered.
+pub fn removed(settings: Config, index: Size, overrides: Overrides) -> Namelist {
+  var file = copy settings.file
+  grids = settings.layout.grids
+  parent = grids[index].parent else panic("the outermost grid is never removed")
+  for edit group in file.groups {
+    for name in per_grid_names(group, grids.size, overrides) {
+      group.change(name, (edit list) => list.remove(index))
+    }
+  }
+
+  for name in ["grid_id", "parent_id", "move_id"] {
+    file.groups[settings.grid_group].change(name, (edit list) => {
+      list.replace_each(value => renumbered(value, index, parent))
+    })
+  }
+
+  set_grid_count(edit file, settings, grids.size - 1)
+  file
+}

@@ -11,7 +11,10 @@ import ./namelist { Group, Namelist }
 pub data Edges { west: Fraction?, east: Fraction?, south: Fraction?, north: Fraction? }
 
 // Grids are given by index.
-pub type Request = move(grid: Size, edges: Edges) | add(parent: Size, ratio: Ratio, wanted: Bounds)
+pub type Request =
+  | move(grid: Size, edges: Edges)
+  | add(parent: Size, ratio: Ratio, wanted: Bounds)
+  | remove(grid: Size)
 
 // `margin` is none if the user leaves it to the file.
 pub data Choices {
@@ -27,6 +30,7 @@ pub type Refusal =
   | no_such_grid(grid: Size, count: Size)
   | empty_area(Direction)
   | off_center
+  | has_preset_move(grid: Size)
 
 // `grown` has the grids that were enlarged to make room, and `changed` names the edited settings.
 pub data Outcome { bytes: List<u8>, settings: Config, grown: List<Size>, changed: List<Text> }
@@ -64,6 +68,11 @@ fn plan(settings: Config, request: Request, rules: Rules) -> Layout {
     :add(parent, ratio, wanted) => {
       require_grid(settings, parent)
       settings.layout.with_added(parent, ratio, footprints[parent].lattice.snapped(wanted), rules)
+    }
+    :remove(grid) => {
+      require_grid(settings, grid)
+      if columns.has_preset_move(settings, grid) { fail Refusal.has_preset_move(grid) }
+      settings.layout.without(grid, rules.margin)
     }
   }
 }
@@ -115,6 +124,7 @@ fn rewritten(
       nest = ground.footprints(planned, settings.lattice)[planned.grids.size - 1]
       columns.added(settings, parent, nest, overrides)
     }
+    :remove(grid) => columns.removed(settings, grid, overrides)
   }
 
   write_geometry(edit file.groups[settings.grid_group], planned)
@@ -146,6 +156,8 @@ fn read_back(bytes: [u8], expected: [Footprint], margin: Margin) -> Config {
 }
 
 fn grown(before: Layout, after: Layout, request: Request) -> List<Size> {
+  if request is :remove(_) { return [] }
+
   var found = List<Size>()
   for at, grid in before.grids {
     if request is :move(moved, _) and at == moved { continue }

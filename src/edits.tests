@@ -141,3 +141,27 @@ test "a new grid takes over a spare column" {
     ("'30s'", "'2m'"),
   ])
 }
+
+test "removing the grid that was just added gives back the same file" {
+  text = each(wps(), input(), wps().replace("\n", "\r\n"))
+  expect after(after(text, nest_in(each(0..3))), :remove(3)) == text
+}
+
+test "removing a grid renumbers the later ones, and what refers to them" {
+  five = after(after(input(), nest_in(0)), nest_in(3, 5), may_grow: true)
+  four = after(changed(five, [("time_step  ", "move_id = 2*5, 2, time_step  ")]), :remove(2))
+  expect four.contains("= 1, 2, 3, 4,\n parent_id              = 0, 1, 1, 3,\n")
+    and four.contains("= 27000, 9000, 9000, 1800,\n dy")
+    and four.contains("= 180, 60, 180, 180,\n")
+    and four.contains("= 4*8,\n")
+    and four.contains("move_id = 2*4, 2,")
+    and four.contains("max_dom                = 4,")
+  expect after(four, :remove(3)) fails :has_preset_move(3)
+}
+
+test "spare columns move down with the rest" {
+  text = changed(input(), [("max_dom                = 3", "max_dom = 2")])
+  left = after(text, :remove(1))
+  expect left.contains("= 1, 2,\n parent_id              = 0, 1,\n")
+    and left.contains("= 101, 151,\n")
+}

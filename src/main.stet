@@ -25,6 +25,7 @@ type Command =
   | show(file: cli.File)                          // list the grids, and check that they fit
   | move(file: cli.File, grid: GridNumber, Move)  // move or resize a grid; an edge left out stays
   | add(file: cli.File, Add)                      // add a nest, which becomes the last grid
+  | remove(file: cli.File, grid: GridNumber)      // remove a nest, and renumber the later grids
 
 type GridNumber = Size where it >= 1, "has to be 1 or more"
 
@@ -131,6 +132,7 @@ fn run(options: Options) -> u8 {
 
       edit_file(file.path(), :add(add.parent - 1, add.ratio, wanted), add.grow, options)
     }
+    :remove(file, grid) => edit_file(file.path(), :remove(grid - 1), false, options)
   }
 }
 

@@ -32,7 +32,7 @@ test "show names every grid that doesn't fit" with scenarios {
     result = run_command("show f")
     expect result.exit_code == 1
     expect result.stderr.lines() == [
-      "nestgrid: grid 2 is only 4 cells inside the west edge of grid 1, and has to be 5 inside",
+      "nestgrid: grid 2 is only 4 cells inside the west edge of grid 1, and the margin is 5 cells",
       "nestgrid: grid 3 doesn't cover a whole number of grid 2's cells: its e_we - 1 and e_sn - 1 have to be multiples of its parent_grid_ratio",
     ]
     expect run_command("show f --margin 4").stderr.lines().size == 1
@@ -68,16 +68,18 @@ test "a dry run saves nothing" with scenarios {
 
 table Refused | arguments: Str                 | message: Str {
   outside     | "move f 3 --north 423000"
-    | "grid 3 would be 2 cells outside the north edge of grid 2, and has to be 5 inside (--grow would enlarge grid 2)"
+    | "grid 3 would be 2 cells outside the north edge of grid 2, and the margin is 5 cells (--grow would enlarge grid 2)"
   margin      | "move f 2 --margin 31"
-    | "grid 3 would be only 30 cells inside the west edge of grid 2, and has to be 31 inside"
+    | "grid 3 would be only 30 cells inside the west edge of grid 2, and the margin is 31 cells"
   nest        | "move f 2 --east 189000 --grow"
-    | "grid 3 would be only 1 cell inside the east edge of grid 2, and has to be 5 inside"
+    | "grid 3 would be only 1 cell inside the east edge of grid 2, and the margin is 5 cells"
   backward    | "move f 2 --south 9 --north 9" | "the south edge has to be south of the north edge"
   unknown     | "move f 4"                     | "there's no grid 4, since max_dom is 3"
   crowded     | "add f --parent 3 --west -270000 --east 0 --south 0 --north 1"
-    | "grid 4 would be only 0 cells inside the west edge of grid 3, and has to be 5 inside (--grow would enlarge grid 3)"
+    | "grid 4 would be right on the west edge of grid 3, and the margin is 5 cells (--grow would enlarge grid 3)"
   orphan      | "add f --parent 4 --west 0 --east 1 --south 0 --north 1" | "there's no grid 4, since max_dom is 3"
+  outermost   | "remove f 1"                   | "grid 1 is the outermost grid, so it can't be removed"
+  parent      | "remove f 2"                   | "grid 3 is nested in grid 2, so remove it first"
   huge        | "move f 1 --west -1e30"        | "that area needs more cells than the model can count"
 }
 
@@ -101,6 +103,7 @@ table Concurrent | arguments: Str {
   show           | "show f"
   shrink         | "move f 2 --east 270000"
   add            | "add f --parent 2 --west 300000 --east 400000 --south 0 --north 1"
+  remove         | "remove f 3"
   stretch        | "move f 3 --east 400000"
 }
 

@@ -41,8 +41,15 @@ pub fn fault_text(fault: Fault, margin: Int, verb: Str) -> Text {
     :partial_cells => "{nest} doesn't cover a whole number of {parent}'s cells: its e_we - 1 and "
       + "e_sn - 1 have to be multiples of its parent_grid_ratio"
     :too_close(side, gap) => {
-      place = if gap < 0 { "{cells(-gap)} outside" } else { "only {cells(gap)} inside" }
-      "{nest} {verb} {place} the {side.name} edge of {parent}, and has to be {margin} inside"
+      place = if gap < 0 {
+        "{cells(-gap)} outside"
+      } else if gap == 0 {
+        "right on"
+      } else {
+        "only {cells(gap)} inside"
+      }
+
+      "{nest} {verb} {place} the {side.name} edge of {parent}, and the margin is {cells(margin)}"
     }
   }
 }
@@ -64,6 +71,7 @@ pub fn refusal_text(refusal: Refusal) -> Text {
     :no_such_grid(grid, count) => "there's no {named(grid)}, since max_dom is {count}"
     :empty_area(:x) => "the west edge has to be west of the east edge"
     :empty_area(:y) => "the south edge has to be south of the north edge"
+    :has_preset_move(grid) => "move_id gives {named(grid)} a preset move, so take that out first"
     :off_center => "grid 1 has to stay centered on (0, 0), since only a namelist.wps can place it"
   }
 }

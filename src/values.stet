@@ -121,6 +121,13 @@ pub fn Values.set(edit self, column: Int, value: Str) {
   if @get(column) != value { @fill(column, 1, value) }
 }
 
+// Replaces each value for which `replacement` returns one. Repeats stay as they are.
+pub fn Values.replace_each(edit self, replacement: fn(Str) -> Text?) {
+  for edit item in @items {
+    if item.value is some(value) and replacement(value) is some(new) { item.value = new }
+  }
+}
+
 // Copies in the values that `other` gives, with its first column at `column`.
 pub fn Values.overlay(edit self, column: Int, other: Values) {
   var at = column
