@@ -1,11 +1,12 @@
 // Carries out one request, from the bytes of a settings file to its new bytes.
 import ./catalog { Overrides }
 import ./columns
-import ./config { Invalid, Config, Direction, parent_start, point_count }
+import ./config { Config, Direction, Invalid, parent_start, point_count }
 import ./fraction { Fraction }
 import ./ground { Bounds, Extent, Footprint }
 import ./layout { Fault, Layout, Margin, Obstacle, Ratio, Rules, all_fit }
 import ./namelist { Group, Namelist }
+import ./values { Values }
 
 // An edge that's left out stays where it is.
 pub data Edges { west: Fraction?, east: Fraction?, south: Fraction?, north: Fraction? }
@@ -78,19 +79,25 @@ fn plan(settings: Config, request: Request, rules: Rules) -> Layout {
 }
 
 // Sets a column, but leaves a value that's already right as it was spelled.
-fn set_integer(edit group: Group, name: Str, index: Size, number: Int) {
+fn set_integer(edit list: Values, index: Size, number: Int) {
   if i32.of(number) is none { fail Obstacle.too_large }
-  if group.value(name, index)?.to_int() != number { group.set(name, index, "{number}") }
+  if list.get(index)?.to_int() != number { list.set(index, "{number}") }
 }
 
 fn write_geometry(edit group: Group, planned: Layout) {
-  for index, grid in planned.grids {
-    for direction in Direction.all {
-      set_integer(edit group, direction.last, index, point_count(grid, direction))
-      parent = grid.parent else continue
-      start = parent_start(grid, planned.grids[parent], direction)
-      set_integer(edit group, direction.start, index, start)
-    }
+  for direction in Direction.all {
+    group.change(direction.last, (edit sizes) => {
+      for index, grid in planned.grids {
+        set_integer(edit sizes, index, point_count(grid, direction))
+      }
+    })
+
+    group.change(direction.start, (edit starts) => {
+      for index, grid in planned.grids {
+        parent = grid.parent else continue
+        set_integer(edit starts, index, parent_start(grid, planned.grids[parent], direction))
+      }
+    })
   }
 }
 

@@ -260,12 +260,14 @@ pub fn Group.change<E>(edit self, name: Str, change: fn(edit Values) fails E) fa
   }
 
   at = @assignments.find_where(each => each.name == name) else panic("the setting was just added")
-  later = @assignments.split_off(at + 1)
+  for other in reverse at + 1..@assignments.size {
+    if @assignments[other].name == name { _ = @assignments.remove(other) }
+  }
+
   edit assignment = @assignments[at]
   if assignment.label.has('(') { assignment.label = "{assignment.label.cut('(').0.trim()} =" }
   assignment.first_column = 0
   assignment.values = list
-  @assignments.append(later.filter(each => each.name != name))
 }
 
 pub fn Group.set(edit self, name: Str, column: Size, value: Str) {

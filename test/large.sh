@@ -1,0 +1,26 @@
+#!/bin/sh
+# Runs each command on 1,000 grids, each inside the last, with 300 other lists. WRF is usually built
+# for at most 21 grids.
+set -eu
+
+awk -v n=1000 'BEGIN {
+  print "&domains\n max_dom = " n "\n dx = 1000, dy = 1000"
+  print " parent_grid_ratio = " n "*1\n i_parent_start = " n "*6\n j_parent_start = " n "*6"
+  printf " parent_id ="; for (i = 0; i < n; i++) printf " %d,", i
+  printf "\n e_we ="; for (i = n; i > 0; i--) printf " %d,", 10 * i + 11
+  printf "\n e_sn ="; for (i = n; i > 0; i--) printf " %d,", 10 * i + 11
+  for (k = 0; k < 300; k++) {
+    printf "\n option%d =", k; for (i = 0; i < n; i++) printf " %d,", i
+  }
+  print "\n/"
+}' > large
+cp large original
+
+"$PROGRAM" add large --parent 1000 --west 0 --east 1 --south 0 --north 1 > out
+test "$(grep -c ' 998, 999, 999,$' large)" = 300
+"$PROGRAM" remove large 1001 > out
+cmp large original
+
+"$PROGRAM" move large 1000 --west -50000 --grow > out
+test "$(grep -c '^Enlarged' out)" = 999
+"$PROGRAM" show large > out
