@@ -29,6 +29,28 @@ END
 expect_exit 0 "$PROGRAM" show namelist.wps
 expect_text out '-90000'
 
+# A refusal leaves the file alone.
+cp namelist.wps original
+expect_exit 1 "$PROGRAM" move namelist.wps 2 --west -170000
+expect_text err 'west edge of grid 1'
+cmp namelist.wps original
+
+# An edit through a link changes the file that it names, and keeps that file's permissions.
+chmod 640 namelist.wps
+ln -s namelist.wps link
+expect_exit 0 "$PROGRAM" move link 2 --west -170000 --grow
+expect_text namelist.wps 'e_we = 49, 58,'
+test -L link
+ls -l namelist.wps | grep -q '^-rw-r-----'
+
+# No edit is lost when several run at once.
+for _ in 1 2 3 4 5 6; do
+  "$PROGRAM" add namelist.wps --parent 1 --west 0 --east 1 --south 0 --north 1 > /dev/null &
+done
+wait
+expect_text namelist.wps 'max_dom = 8'
+expect_text namelist.wps 'parent_id = 8*1,'
+
 expect_exit 2 "$PROGRAM" show missing
 expect_text err 'no such file or folder'
 
