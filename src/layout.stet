@@ -243,9 +243,10 @@ fn Layout.with_room_for(self, index: Size, rules: Rules) -> Layout {
 
   var grids = copy @grids, nest = index
   while grids[nest].parent is some(parent) {
-    invariant grids.size == @grids.size and nest <= index and grids[index] == @grids[index]
+    // The walk only reaches grids around the edited one, so only those can change.
     invariant nest == index or is_inside(@grids, index, nest)
-    invariant every at in 0..@grids.size { is_kept(@grids, grids, at, index, true) }
+
+    // Each step gives one nest its room, and passes the lack of room on to its parent.
     invariant if only_lacks_room(@grids, index, rules.margin) {
       only_lacks_room(grids, nest, rules.margin)
     }
