@@ -22,3 +22,23 @@
 5. After I add or remove a grid, every other grid still has its own value in every list.
 6. The rest of my file, including comments, stays as I wrote it.
 7. A crash, or two runs at once, never leaves half a file or loses an edit.
+
+## Other rules that a user would notice
+- Grid 1 snaps to its own cells. While the file has no `ref_x` and `ref_y`, `--grow` enlarges it
+  equally on opposite sides. With them, it grows only where it has to, like any other parent.
+- Moving grid 1 off its center adds `ref_x` and `ref_y` to a `namelist.wps`, so that the map stays
+  put. A `namelist.input` can't record that, so there it's refused.
+- `--grow` never enlarges the grid that's being moved. If one of its nests wouldn't fit, it's refused.
+- Grid 1, a grid with nests, and a grid that `move_id` names can't be removed. Removing a grid
+  renumbers the later ones, in `parent_id`, `grid_id` and `move_id` too.
+- A new grid comes last, with a ratio of 3 unless it's given. It doesn't copy its parent's `dx`,
+  `dy`, `parent_time_step_ratio` or kind of boundary, but gets a nest's.
+- Any setting with several values is a per-grid list, apart from those that WRF uses otherwise, such
+  as `eta_levels` and `fg_name`. With several grids, a setting with one value is left alone.
+- Columns past `max_dom` aren't grids. An add overwrites the first, and a remove shifts them down.
+- A list that's assigned in pieces, as in `e_we(2) = 91`, becomes one plain list when it changes.
+  Subscripts with a stride or several dimensions are refused.
+- A file is refused if `grid_id` doesn't count up from 1, or `s_we` or `s_sn` isn't 1. Cell sizes come
+  from grid 1's `dx` and `dy` and the ratios, whatever the file gives for the nests.
+- Sizes and offsets have to fit the model's 32-bit integers.
+- Printed edges are rounded inward by under a millionth of a cell, so they snap back to the same cells.
