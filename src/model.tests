@@ -1,5 +1,4 @@
 // Compares runs of edits with a slow model that works in meters, and reads files in its own way.
-import arrays
 import ./catalog { Overrides }
 import ./edits { Choices, Edges, Refusal, Request }
 import ./fraction { Fraction }
@@ -160,7 +159,13 @@ type Step =
   | remove(grid: Pick)
 
 fn pushed(edges: [Int; 4], pushes: [Push; 4], cell: Int) -> [Int; 4] {
-  arrays.map([0, 1, 2, 3], side => edges[side] + pushes[side] * cell / 4)
+  var moved = edges
+  for side in 0..4 { moved[side] += pushes[side] * cell / 4 }
+  moved
+}
+
+fn fractions(edges: [Int; 4]) -> [Fraction; 4] {
+  [Fraction(edges[0]), Fraction(edges[1]), Fraction(edges[2]), Fraction(edges[3])]
 }
 
 // Returns a step as a request, and the world that should come of it.
@@ -170,7 +175,7 @@ fn expectation(world: World, step: Step) -> (Request, Bool, World?)? {
       at = pick % world.patches.size
       patch = world.patches[at]
       wanted = pushed(patch.edges, pushes, world.patches[patch.parent].cell)
-      [west, east, south, north] = arrays.map(wanted, edge => Fraction(edge))
+      [west, east, south, north] = fractions(wanted)
       (:move(at, Edges { west, east, south, north }), may_grow, world.placed(at, wanted, may_grow))
     }
     :add(pick, is_finer, pushes, may_grow) => {
@@ -181,7 +186,7 @@ fn expectation(world: World, step: Step) -> (Request, Bool, World?)? {
         return none
       }
 
-      [west, east, south, north] = arrays.map(wanted, edge => Fraction(edge))
+      [west, east, south, north] = fractions(wanted)
       bounds = Bounds { x: Extent { low: west, high: east }, y: Extent { low: south, high: north } }
       larger = World {
         ..world,
