@@ -11,6 +11,9 @@
 - **May two nests of one parent overlap?** The spec doesn't forbid it, so they may.
 - **May an edit leave a fault that the file already had?** No. It's refused unless every grid fits
   afterward. An edit that mends the file's only faulty grid is accepted.
+- **How many grids may a file have?** The spec gives no limit, but a few repeats can describe
+  billions. It's 10,000, where WRF is usually built for 21. A larger `max_dom` makes the file
+  unusable, and an add that would pass the limit is refused.
 
 ## Rules that must always hold
 1. In a file that the program saves, every nest covers a whole number of its parent's cells, and

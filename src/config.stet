@@ -35,6 +35,10 @@ const default_margin = 5
 
 const max_integer = 0x7fff_ffff
 
+// WRF is usually built for at most 21 grids. Without a limit, a few repeats such as `2000000000*10`
+// could describe more grids than fit in memory.
+pub const max_grids = 10_000
+
 fn invalid(name: Str, index: Size, problem: Str) -> Invalid {
   Invalid { message: "{name} for grid {index + 1} {problem}" }
 }
@@ -58,10 +62,12 @@ fn integer(group: Group, name: Str, index: Size, low: Int, high: Int = max_integ
 }
 
 // Reads a setting that has one value for the whole model, from whichever group has it.
-fn single_integer(file: Namelist, name: Str, low: Int) -> Int? {
+fn single_integer(file: Namelist, name: Str, low: Int, high: Int = max_integer) -> Int? {
+  claim if succeeds and result is some(number) { low <= number <= high }
+
   group = try file.groups.first_where(each => has(each, name))
-  parse_integer(group.value(name, 0) else "", low, max_integer)
-    else fail Invalid { message: "{name} has to be a whole number from {low} to {max_integer}" }
+  parse_integer(group.value(name, 0) else "", low, high)
+    else fail Invalid { message: "{name} has to be a whole number from {low} to {high}" }
 }
 
 fn real(group: Group, name: Str, index: Size) -> Fraction {
@@ -119,6 +125,8 @@ fn read_axis(group: Group, direction: Direction, outermost: Area, is_centered: B
 }
 
 pub fn read(bytes: [u8]) -> Config {
+  claim if succeeds { result.layout.grids.size <= max_grids }
+
   file = namelist.parse(bytes)
   grid_group = file.groups.find_where(group => has(group, "e_we"))
     else fail Invalid { message: "there are no grids here, since no group sets e_we" }
@@ -128,7 +136,8 @@ pub fn read(bytes: [u8]) -> Config {
   }
 
   var grids = List<Grid>()
-  for _ in 0..(single_integer(file, "max_dom", 1) else 1) { grids.push(read_grid(group, grids)) }
+  count = single_integer(file, "max_dom", 1, max_grids) else 1
+  for _ in 0..count { grids.push(read_grid(group, grids)) }
 
   is_centered = not has(group, "ref_x") and not has(group, "ref_y")
   lattice = Lattice {

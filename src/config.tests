@@ -35,8 +35,8 @@ fn problem(from: Str, to: Str) -> Text {
 
 test "a setting that makes no sense is named" {
   expect problem("max_dom = 3", "max_dom = 4") == "parent_id for grid 4 is missing"
-  expect problem("max_dom = 3", "max_dom = 0")
-    == "max_dom has to be a whole number from 1 to 2147483647"
+  expect problem("max_dom = 3", each("max_dom = 0", "max_dom = 10001"))
+    == "max_dom has to be a whole number from 1 to 10000"
   expect problem("1, 1, 2,", "1, 1, 3,")
     == "parent_id for grid 3 has to be a whole number from 1 to 2, not 3"
   expect problem("dx = 27000", "dx = 0") == "dx for grid 1 has to be above 0"

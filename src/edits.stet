@@ -29,6 +29,7 @@ pub type Refusal =
   | blocked(obstacle: Obstacle, margin: Margin)
   | needs_room(fault: Fault, margin: Margin)
   | no_such_grid(grid: Size, count: Size)
+  | too_many_grids
   | empty_area(Direction)
   | off_center
   | has_preset_move(grid: Size)
@@ -68,6 +69,7 @@ fn plan(settings: Config, request: Request, rules: Rules) -> Layout {
     }
     :add(parent, ratio, wanted) => {
       require_grid(settings, parent)
+      if footprints.size >= config.max_grids { fail Refusal.too_many_grids }
       settings.layout.with_added(parent, ratio, footprints[parent].lattice.snapped(wanted), rules)
     }
     :remove(grid) => {

@@ -46,6 +46,18 @@ test "a file that can't be used is reported" with scenarios {
   })
 }
 
+test "repeats can't describe more grids than fit in memory" with scenarios {
+  text = """
+    &geogrid max_dom = 2000000000, dx = 1, dy = 1, e_we = 2000000000*10, e_sn = 2000000000*10,
+     parent_id = 2000000000*1, parent_grid_ratio = 2000000000*1,
+     i_parent_start = 2000000000*1, j_parent_start = 2000000000*1 /
+    """
+  with_file(text, () => {
+    expect run_command(each("show f", "move f 2", "remove f 2"))
+      == failure(2, "max_dom has to be a whole number from 1 to 10000")
+  })
+}
+
 test "move saves the file, and says what grew" with scenarios {
   with_file(wps(), () => {
     result = run_command("move f 3 --west -6e5 --grow")

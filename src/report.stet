@@ -1,6 +1,6 @@
 // The words and tables that the user sees. Grids are numbered from 1 here, as in the file.
 import unicode
-import ./config { Config, parent_start, point_count }
+import ./config { Config, max_grids, parent_start, point_count }
 import ./edits { Outcome, Refusal }
 import ./ground { cell_text }
 import ./layout { Fault, Obstacle }
@@ -69,6 +69,7 @@ pub fn refusal_text(refusal: Refusal) -> Text {
     :needs_room(fault, margin) =>
       "{fault_text(fault, margin, "would be")} (--grow would enlarge {named(fault.parent)})"
     :no_such_grid(grid, count) => "there's no {named(grid)}, since max_dom is {count}"
+    :too_many_grids => "a file can't have more than {max_grids} grids"
     :empty_area(:x) => "the west edge has to be west of the east edge"
     :empty_area(:y) => "the south edge has to be south of the north edge"
     :has_preset_move(grid) => "move_id gives {named(grid)} a preset move, so take that out first"

@@ -24,3 +24,18 @@ cmp large original
 "$PROGRAM" move large 1000 --west -50000 --grow > out
 test "$(grep -c '^Enlarged' out)" = 999
 "$PROGRAM" show large > out
+
+# The most grids that a file may have can be edited, but not added to.
+cat > full <<'END'
+&geogrid max_dom = 9999, dx = 1, dy = 1, e_we = 101, 2000000000*11, e_sn = 101, 2000000000*11,
+ parent_id = 2000000000*1, parent_grid_ratio = 2000000000*1,
+ i_parent_start = 2000000000*6, j_parent_start = 2000000000*6 /
+END
+"$PROGRAM" add full --parent 1 --west 0 --east 1 --south 0 --north 1 > out
+cp full original
+code=0
+"$PROGRAM" add full --parent 1 --west 0 --east 1 --south 0 --north 1 2> err || code=$?
+test "$code" = 1
+grep -q "can't have more than 10000 grids" err
+cmp full original
+"$PROGRAM" remove full 2 > out
