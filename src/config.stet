@@ -75,6 +75,10 @@ fn real(group: Group, name: Str, index: Size) -> Fraction {
   fraction.parse(text) else fail invalid(name, index, "has to be a number, not {text}")
 }
 
+fn too_fine(index: Size) -> Invalid {
+  invalid("parent_grid_ratio", index, "makes more cells than can be counted")
+}
+
 // Reads a grid's span. `parent` is its parent's span, unless it's the outermost.
 fn read_span(group: Group, direction: Direction, index: Size, ratio: Ratio, parent: Span?) -> Span {
   if group.value(direction.first, index) is not none {
@@ -86,8 +90,10 @@ fn read_span(group: Group, direction: Direction, index: Size, ratio: Ratio, pare
   outer = parent else return Span { low: 0, high: cells }
   start = integer(group, direction.start, index, -max_integer)
   low = (i128(outer.low) + start - 1) * ratio
-  too_fine = invalid("parent_grid_ratio", index, "makes more cells than can be counted")
-  Span { low: Line.of(low) else fail too_fine, high: Line.of(low + cells) else fail too_fine }
+  Span {
+    low: Line.of(low) else fail too_fine(index),
+    high: Line.of(low + cells) else fail too_fine(index),
+  }
 }
 
 // Reads the grid that comes after `earlier`.
@@ -107,6 +113,16 @@ fn read_grid(group: Group, earlier: [Grid]) -> Grid {
   x = read_span(group, :x, index, ratio, outer?.x)
   y = read_span(group, :y, index, ratio, outer?.y)
   Grid { parent, ratio, area: Area { x, y } }
+}
+
+// A nest's cells along one cell of the outermost grid have to be countable too. Otherwise a chain
+// of nests in that grid's corner could have cell sizes with any number of digits.
+fn refuse_too_fine(grids: [Grid]) {
+  var scales = List<Line>()
+  for index, grid in grids {
+    coarse = if grid.parent is some(parent) { scales[parent] } else { 1 }
+    scales.push(Line.of(i128(coarse) * grid.ratio) else fail too_fine(index))
+  }
 }
 
 // The reference point is the map's origin. The file gives its place among the centers of the
@@ -138,6 +154,7 @@ pub fn read(bytes: [u8]) -> Config {
   var grids = List<Grid>()
   count = single_integer(file, "max_dom", 1, max_grids) else 1
   for _ in 0..count { grids.push(read_grid(group, grids)) }
+  refuse_too_fine(grids)
 
   is_centered = not has(group, "ref_x") and not has(group, "ref_y")
   lattice = Lattice {

@@ -49,3 +49,15 @@ test "a setting that makes no sense is named" {
   expect problem("e_we", "size") == "there are no grids here, since no group sets e_we"
   expect problem("fg_name", "e_we") == "both &geogrid and &metgrid describe grids"
 }
+
+test "a chain of nests in the corner can't get finer without end" {
+  text = """
+    &geogrid max_dom = 3, parent_id = 1, 1, 2, parent_grid_ratio = 3*2000000000, dx = 1, dy = 1,
+     i_parent_start = 3*1, j_parent_start = 3*1, e_we = 3*11, e_sn = 3*11 /
+    """
+  expect read(text) fails Invalid {
+    message: "parent_grid_ratio for grid 3 makes more cells than can be counted",
+  }
+
+  expect read(changed(text, [("max_dom = 3", "max_dom = 2")])).layout.grids.size == 2
+}

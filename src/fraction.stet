@@ -67,10 +67,11 @@ pub fn Fraction.to_places(self, places: Size, rounding: Round) -> Text {
 pub fn Fraction.places_to_resolve(self, units: Int) -> Size {
   require @numerator.sign() > 0
 
-  var places: Size = 0
-  while @numerator.mul(power_of_ten(places)).compare(@denominator.mul_int(units)) < 0 {
-    places += 1
-  }
+  // A bit is worth a little over 0.30102 places, so the search starts just short of the answer.
+  needed = @denominator.mul_int(units)
+  missing_bits = needed.magnitude.bit_length() - @numerator.magnitude.bit_length() - 1
+  var places: Size = max(missing_bits, 0) * 30_102 / 100_000
+  while @numerator.mul(power_of_ten(places)).compare(needed) < 0 { places += 1 }
 
   places
 }

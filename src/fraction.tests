@@ -24,3 +24,12 @@ test "arithmetic agrees with whole numbers" (a: i16, b: i16, size: u8) {
   expect Fraction(a, d).is_below(Fraction(b, d)) == (a < b)
   expect Fraction(a, d).to_int(:floor) == Int(a).floor_div(d)
 }
+
+test "a step gets the fewest places that resolve it" (numerator: u32, denominator: u32, zeros: u8) {
+  step = Fraction(Int(numerator) + 1, Int(denominator) + 1).scaled_by(tenths(zeros))
+  places = step.places_to_resolve(1000)
+  expect not step.is_below(tenths(places).times(1000))
+  expect places == 0 or step.is_below(tenths(places - 1).times(1000))
+}
+
+fn tenths(places: Int) -> Fraction { parse("1e-{places}") else panic("it's a number") }

@@ -39,3 +39,8 @@ test "$code" = 1
 grep -q "can't have more than 10000 grids" err
 cmp full original
 "$PROGRAM" remove full 2 > out
+
+# The smallest cells that can be written take thousands of digits to print.
+sed 's/max_dom = 9999, dx = 1,/max_dom = 1000, dx = 1e-4932,/' full > tiny
+"$PROGRAM" show tiny > out
+test "$(wc -l < out)" -eq 1001
