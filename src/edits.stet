@@ -176,11 +176,11 @@ fn grown(before: Layout, after: Layout, request: Request) -> List<Size> {
   found
 }
 
-// Names what's in the way. If growing wouldn't get past it, this names what would still be.
+// Names what's in the way, and whether growing would get past it.
 fn refusal(obstacle: Obstacle, settings: Config, request: Request, rules: Rules) -> Refusal {
   :misfit(fault) = obstacle else return :blocked(obstacle, rules.margin)
-  _ = plan(settings, request, Rules { ..rules, may_grow: true }) catch Obstacle(remaining) {
-    return :blocked(remaining, rules.margin)
+  _ = plan(settings, request, Rules { ..rules, may_grow: true }) catch Obstacle(_) {
+    return :blocked(obstacle, rules.margin)
   }
 
   :needs_room(fault, rules.margin)

@@ -265,6 +265,19 @@ fn Layout.refuse_faults(self, margin: Margin) {
   if @faults(margin).first() is some(fault) { fail Obstacle.misfit(fault) }
 }
 
+// Returns one of the faults as they stand. It prefers a nest that still wouldn't fit if the grids
+// around the one at `index` grew, so that the user isn't sent to try that for nothing.
+fn Layout.worst_fault(self, index: Size, rules: Rules) -> Fault? {
+  require index < @grids.size
+  claim (result is none) == all_fit(@grids, rules.margin)
+
+  faults = @faults(rules.margin)
+  first = try faults.first()
+  grown = @with_room_for(index, rules) catch _ { return first }
+  lasting = grown.faults(rules.margin).first() else return first
+  faults.first_where(fault => fault.nest == lasting.nest) else first
+}
+
 // Returns the layout in which the grid at `index` covers `cells`, which are its parent's cells, or
 // its own if it's the outermost.
 pub fn Layout.with_moved(self, index: Size, cells: Area, rules: Rules) -> Layout {
@@ -292,10 +305,15 @@ pub fn Layout.with_moved(self, index: Size, cells: Area, rules: Rules) -> Layout
 
   var grids = copy @grids
   grids[index].area = cells.refined(grids[index].ratio)
-  var moved = Layout { grids }
-  if rules.may_grow { moved = moved.with_room_for(index, rules) }
-  moved.refuse_faults(rules.margin)
-  moved
+  asked = Layout { grids }
+  if not rules.may_grow {
+    if asked.worst_fault(index, rules) is some(fault) { fail Obstacle.misfit(fault) }
+    return asked
+  }
+
+  grown = asked.with_room_for(index, rules)
+  grown.refuse_faults(rules.margin)
+  grown
 }
 
 // Returns the layout with one more grid at its end, which covers `cells` of the grid at `parent`.

@@ -103,6 +103,20 @@ test "a refused request changes nothing, and names the obstacle" with scenarios 
   })
 }
 
+test "a refusal counts on a parent's growth only if that was allowed" with scenarios {
+  text = """
+    &geogrid max_dom = 3, parent_id = 3*1, parent_grid_ratio = 3*1, dx = 1, dy = 1,
+     i_parent_start = 1, 11, 29, j_parent_start = 1, 2*11, e_we = 41, 2*11, e_sn = 41, 2*11 /
+    """
+  (option, gap) = each(("", 2), (" --grow", 3))
+  with_file(text, () => {
+    expect run_command("move f 2 --west -16{option}") == failure(
+      1,
+      "nothing was changed: grid 3 would be only {gap} cells inside the east edge of grid 1, and the margin is 5 cells",
+    )
+  })
+}
+
 test "a wrong command line or a missing file exits with 2" with scenarios {
   with_file(wps(), () => {
     expect run_command(each("move f 0", "move f 2 --west 5km", "show f --margin -1")).exit_code == 2
