@@ -158,6 +158,7 @@ pub spec fn covers(outer: Area, inner: Area) -> Bool {
 
 // Whether the grid at `inner` is nested in the one at `outer`, at any depth.
 pub spec fn is_inside(grids: [Grid], inner: Size, outer: Size) -> Bool {
+  claim if result { outer < inner }
   decreases inner
 
   grid = grids.get(inner) else return false
@@ -167,6 +168,11 @@ pub spec fn is_inside(grids: [Grid], inner: Size, outer: Size) -> Bool {
 
 // Returns the smallest span that holds both this one and `held` with a margin around it.
 fn Span.stretched(self, held: Span, margin: Margin) -> Span {
+  claim succeeds == (held.low - margin >= -(1 << 60) and held.high + margin <= 1 << 60)
+  claim if succeeds {
+    result.low == min(@low, held.low - margin) and result.high == max(@high, held.high + margin)
+  }
+
   span_between(min(@low, held.low - margin), max(@high, held.high + margin))
 }
 
@@ -176,22 +182,39 @@ fn Span.centered_on(self, original: Span) -> Span {
   span_between(original.low - extra, original.high + extra)
 }
 
-// Every nest fits, except that the one at `index` may be too close to its parent's edge.
-spec fn only_lacks_room(grids: [Grid], index: Size, margin: Margin) -> Bool {
-  every at, grid in grids {
-    if grid.parent is some(parent) {
-      parent < grids.size
-        and is_whole(grid.area, grid.ratio)
-        and (at == index or fits_in(grid, grids[parent].area, margin))
-    }
-  }
+pub spec fn is_same_center(a: Area, b: Area) -> Bool {
+  a.x.low + a.x.high == b.x.low + b.x.high and a.y.low + a.y.high == b.y.low + b.y.high
+}
+
+spec fn holds(outer: Span, inner: Span, margin: Margin) -> Bool {
+  outer.low + margin <= inner.low and inner.high + margin <= outer.high
+}
+
+// The grid may grow to `area`, and `nest` would keep the margin in it.
+spec fn is_room(area: Area, grid: Grid, nest: Grid, rules: Rules) -> Bool {
+  covers(area, grid.area)
+    and is_whole(area, grid.ratio)
+    and keeps_margin(nest.area.x, nest.ratio, area.x, rules.margin)
+    and keeps_margin(nest.area.y, nest.ratio, area.y, rules.margin)
+    and (grid.parent is not none or not rules.keeps_center or is_same_center(area, grid.area))
 }
 
 // Returns the smallest area that this grid can grow to, so that `nest` keeps the margin in it.
 fn Grid.area_around(self, nest: Grid, rules: Rules) -> Area {
-  claim if succeeds { covers(result, @area) }
-  claim if succeeds and @parent is not none { is_whole(result, @ratio) }
-  claim if succeeds and is_whole(nest.area, nest.ratio) { fits_in(nest, result, rules.margin) }
+  proved require @parent is not none or @ratio == 1
+  claim if succeeds { is_room(result, self, nest, rules) }
+  claim every other: Area {
+    if is_room(other, self, nest, rules) { succeeds and covers(other, result) }
+  }
+
+  claim if fails { fails :too_large }
+
+  prove every other: Area {
+    if is_room(other, self, nest, rules) {
+      holds(other.x, nest.area.x.coarsened(nest.ratio), rules.margin)
+        and holds(other.y, nest.area.y.coarsened(nest.ratio), rules.margin)
+    }
+  }
 
   x = @area.x.stretched(nest.area.x.coarsened(nest.ratio), rules.margin)
   y = @area.y.stretched(nest.area.y.coarsened(nest.ratio), rules.margin)
@@ -225,33 +248,111 @@ proof fn parent_is_around(grids: [Grid], inner: Size, middle: Size, outer: Size)
   }
 }
 
+// The grid at `at` is the edited one, or is around it.
+pub spec fn is_on_path(grids: [Grid], edited: Size, at: Size) -> Bool {
+  at == edited or is_inside(grids, edited, at)
+}
+
+// The grids around a grid form one chain, so nothing on it lies between a grid and its parent.
+proof fn path_is_a_chain(grids: [Grid], edited: Size, inner: Size, outer: Size) {
+  require outer < inner, is_on_path(grids, edited, inner), is_on_path(grids, edited, outer)
+  claim inner < grids.size and grids[inner].parent is some(parent) and outer <= parent
+  decreases edited
+
+  if edited != inner and grids[edited].parent is some(parent) {
+    path_is_a_chain(grids, parent, inner, outer)
+  }
+}
+
+pub spec fn fits_at(grids: [Grid], at: Size, margin: Margin) -> Bool {
+  at < grids.size
+    and if grids[at].parent is some(parent) {
+      parent < grids.size and fits_in(grids[at], grids[parent].area, margin)
+    } else {
+      true
+    }
+}
+
+// `grown` is one way to enlarge the grids around the edited one, so that it and they all fit.
+pub spec fn makes_room(asked: [Grid], grown: [Grid], edited: Size, rules: Rules) -> Bool {
+  0 < asked.size == grown.size
+    and (not rules.keeps_center or is_same_center(grown[0].area, asked[0].area))
+    and every at in 0..asked.size { is_kept(asked, grown, at, edited, true) }
+    and every at in 0..asked.size {
+      if is_on_path(asked, edited, at) { fits_at(grown, at, rules.margin) }
+    }
+}
+
+pub spec fn covers_each(outer: [Grid], inner: [Grid]) -> Bool {
+  outer.size == inner.size and every at in 0..inner.size { covers(outer[at].area, inner[at].area) }
+}
+
+// `grown` makes room, and every other way to do that takes in all of its cells.
+pub spec fn is_least_growth(asked: [Grid], grown: [Grid], edited: Size, rules: Rules) -> Bool {
+  makes_room(asked, grown, edited, rules) and every other: List<Grid> {
+    if makes_room(asked, other, edited, rules) { covers_each(other, grown) }
+  }
+}
+
+// No grids whose cells can be counted would make room.
+pub spec fn has_no_room(asked: [Grid], edited: Size, rules: Rules) -> Bool {
+  every other: List<Grid> { not makes_room(asked, other, edited, rules) }
+}
+
+// Making room never crowds a grid that had room.
+proof fn growth_keeps_fit(asked: [Grid], grown: [Grid], edited: Size, rules: Rules, at: Size) {
+  require makes_room(asked, grown, edited, rules), at < asked.size
+  require is_on_path(asked, edited, at) or fits_at(asked, at, rules.margin)
+  claim fits_at(grown, at, rules.margin)
+
+  if not is_on_path(asked, edited, at) and asked[at].parent is some(parent) {
+    prove is_kept(asked, grown, at, edited, true) and is_kept(asked, grown, parent, edited, true)
+    prove grown[at] == asked[at] and covers(grown[parent].area, asked[parent].area)
+  }
+}
+
 // Enlarges each grid around the one at `index` as far as it needs, from the inside out.
 fn Layout.with_room_for(self, index: Size, rules: Rules) -> Layout {
   require index < @grids.size
+  proved require is_whole(@grids[index].area, @grids[index].ratio)
   claim if succeeds {
     result.grids.size == @grids.size
       and result.grids[index] == @grids[index]
       and every at in 0..@grids.size { is_kept(@grids, result.grids, at, index, true) }
   }
 
-  claim never fails Obstacle.misfit(_)
-
-  // If only the grid at `index` lacked room, nothing does now.
-  claim if succeeds and only_lacks_room(@grids, index, rules.margin) {
-    all_fit(result.grids, rules.margin)
-  }
+  claim if succeeds { is_least_growth(@grids, result.grids, index, rules) }
+  claim if fails { fails :too_large and has_no_room(@grids, index, rules) }
 
   var grids = copy @grids, nest = index
   while grids[nest].parent is some(parent) {
     // The walk only reaches grids around the edited one, so only those can change.
     invariant nest == index or is_inside(@grids, index, nest)
 
-    // Each step gives one nest its room, and passes the lack of room on to its parent.
-    invariant if only_lacks_room(@grids, index, rules.margin) {
-      only_lacks_room(grids, nest, rules.margin)
+    invariant not rules.keeps_center or is_same_center(grids[0].area, @grids[0].area)
+    invariant is_whole(grids[nest].area, grids[nest].ratio)
+    invariant every at in 0..nest { grids[at] == @grids[at] }
+    invariant every at in nest + 1..grids.size {
+      if is_on_path(@grids, index, at) {
+        fits_at(grids, at, rules.margin) and grids[at].parent is some(above) and above >= nest
+      }
+    }
+
+    invariant every other: List<Grid> {
+      if makes_room(@grids, other, index, rules) { covers_each(other, grids) }
     }
 
     proof parent_is_around(@grids, index, nest, parent)
+    prove every at in parent + 1..nest { not is_on_path(@grids, index, at) } by {
+      path_is_a_chain(@grids, index, nest, at)
+    }
+
+    prove every other: List<Grid> {
+      if makes_room(@grids, other, index, rules) {
+        is_room(other[parent].area, grids[parent], grids[nest], rules)
+      }
+    }
+
     grids[parent].area = grids[parent].area_around(grids[nest], rules)
     nest = parent
   }
@@ -269,6 +370,7 @@ fn Layout.refuse_faults(self, margin: Margin) {
 // around the one at `index` grew, so that the user isn't sent to try that for nothing.
 fn Layout.worst_fault(self, index: Size, rules: Rules) -> Fault? {
   require index < @grids.size
+  proved require is_whole(@grids[index].area, @grids[index].ratio)
   claim (result is none) == all_fit(@grids, rules.margin)
 
   faults = @faults(rules.margin)
@@ -276,6 +378,12 @@ fn Layout.worst_fault(self, index: Size, rules: Rules) -> Fault? {
   grown = @with_room_for(index, rules) catch _ { return first }
   lasting = grown.faults(rules.margin).first() else return first
   faults.first_where(fault => fault.nest == lasting.nest) else first
+}
+
+pub spec fn with_area(grids: [Grid], index: Size, area: Area) -> [Grid] {
+  require index < grids.size
+
+  grids.with_item_at(index, Grid { ..grids[index], area })
 }
 
 // Returns the layout in which the grid at `index` covers `cells`, which are its parent's cells, or
@@ -296,6 +404,11 @@ pub fn Layout.with_moved(self, index: Size, cells: Area, rules: Rules) -> Layout
     }
   }
 
+  // No parent grows more than it must.
+  claim if succeeds and rules.may_grow and cells.refined(@grids[index].ratio) returns area {
+    is_least_growth(with_area(@grids, index, area), result.grids, index, rules)
+  }
+
   // In a sound layout whose parents may grow, a grid without nests always finds room.
   claim if rules.may_grow
       and all_fit(@grids, rules.margin)
@@ -306,12 +419,21 @@ pub fn Layout.with_moved(self, index: Size, cells: Area, rules: Rules) -> Layout
   var grids = copy @grids
   grids[index].area = cells.refined(grids[index].ratio)
   asked = Layout { grids }
+  prove is_whole(asked.grids[index].area, asked.grids[index].ratio)
   if not rules.may_grow {
     if asked.worst_fault(index, rules) is some(fault) { fail Obstacle.misfit(fault) }
     return asked
   }
 
   grown = asked.with_room_for(index, rules)
+  prove every at in 0..@grids.size {
+    if at == index or fits_at(asked.grids, at, rules.margin) {
+      fits_at(grown.grids, at, rules.margin)
+    }
+  } by {
+    growth_keeps_fit(asked.grids, grown.grids, index, rules, at)
+  }
+
   grown.refuse_faults(rules.margin)
   grown
 }
@@ -334,7 +456,15 @@ pub fn Layout.with_added(self, parent: Size, ratio: Ratio, cells: Area, rules: R
     }
   }
 
+  claim if succeeds and rules.may_grow and cells.refined(ratio) returns area {
+    is_least_growth(@grids + [Grid { parent, ratio, area }], result.grids, @grids.size, rules)
+  }
+
   grids = @grids + [Grid { parent, ratio, area: cells }]
+  prove if cells.refined(ratio) returns area {
+    with_area(grids, @grids.size, area) == @grids + [Grid { parent, ratio, area }]
+  }
+
   Layout { grids }.with_moved(@grids.size, cells, rules)
 }
 
