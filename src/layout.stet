@@ -62,6 +62,31 @@ pub spec fn all_fit(grids: [Grid], margin: Margin) -> Bool {
   }
 }
 
+// How far a nest's edge lies inside its parent's, in the nest's cells.
+pub spec fn clearance(nest: Grid, parent: Area, side: Side) -> Int {
+  match side {
+    :west => nest.area.x.low - parent.x.low * nest.ratio
+    :east => parent.x.high * nest.ratio - nest.area.x.high
+    :south => nest.area.y.low - parent.y.low * nest.ratio
+    :north => parent.y.high * nest.ratio - nest.area.y.high
+  }
+}
+
+pub spec fn has_flaw(nest: Grid, parent: Area, margin: Margin, flaw: Flaw) -> Bool {
+  match flaw {
+    :partial_cells => not is_whole(nest.area, nest.ratio)
+    :too_close(side, gap) => gap < margin and gap * nest.ratio == clearance(nest, parent, side)
+  }
+}
+
+// The fault names a nest and its parent, and any side and distance in it are the true ones.
+pub spec fn is_true_fault(grids: [Grid], fault: Fault, margin: Margin) -> Bool {
+  fault.parent < fault.nest < grids.size
+    and grids[fault.nest].parent == fault.parent
+    and has_flaw(grids[fault.nest], grids[fault.parent].area, margin, fault.flaw)
+    and not fits_in(grids[fault.nest], grids[fault.parent].area, margin)
+}
+
 // Returns the cells of the parent that a nest's span touches.
 pub fn Span.coarsened(self, ratio: Ratio) -> Span {
   claim result.low * ratio <= @low < (result.low + 1) * ratio
@@ -74,6 +99,7 @@ fn Span.is_whole(self, ratio: Ratio) -> Bool { @low % ratio == 0 and @high % rat
 
 fn Grid.flaw(self, parent: Area, margin: Margin) -> Flaw? {
   claim (result is none) == fits_in(self, parent, margin)
+  claim if result is some(flaw) { has_flaw(self, parent, margin, flaw) }
 
   if not @area.x.is_whole(@ratio) or not @area.y.is_whole(@ratio) { return :partial_cells }
 
@@ -97,11 +123,7 @@ pub fn Layout.faults(self, margin: Margin) -> List<Fault> {
     }
   }
 
-  claim every fault in result {
-    fault.parent < fault.nest < @grids.size
-      and @grids[fault.nest].parent == fault.parent
-      and not fits_in(@grids[fault.nest], @grids[fault.parent].area, margin)
-  }
+  claim every fault in result { is_true_fault(@grids, fault, margin) }
 
   var faults = List<Fault>()
   for nest, grid in @grids {
@@ -137,7 +159,15 @@ fn Span.refined(self, ratio: Ratio) -> Span {
   span_between(i128(@low) * ratio, i128(@high) * ratio)
 }
 
+pub spec fn is_countable(cells: Area, ratio: Ratio) -> Bool {
+  -(1 << 60) <= cells.x.low * ratio
+    and cells.x.high * ratio <= 1 << 60
+    and -(1 << 60) <= cells.y.low * ratio
+    and cells.y.high * ratio <= 1 << 60
+}
+
 pub fn Area.refined(self, ratio: Ratio) -> Area {
+  claim if is_countable(self, ratio) { succeeds } else { fails :too_large }
   claim if succeeds {
     result.x.low == @x.low * ratio and result.x.high == @x.high * ratio
   }
@@ -362,6 +392,9 @@ fn Layout.with_room_for(self, index: Size, rules: Rules) -> Layout {
 
 fn Layout.refuse_faults(self, margin: Margin) {
   claim succeeds == all_fit(@grids, margin)
+  claim if fails obstacle {
+    obstacle is :misfit(fault) and is_true_fault(@grids, fault, margin)
+  }
 
   if @faults(margin).first() is some(fault) { fail Obstacle.misfit(fault) }
 }
@@ -372,6 +405,7 @@ fn Layout.worst_fault(self, index: Size, rules: Rules) -> Fault? {
   require index < @grids.size
   proved require is_whole(@grids[index].area, @grids[index].ratio)
   claim (result is none) == all_fit(@grids, rules.margin)
+  claim if result is some(fault) { is_true_fault(@grids, fault, rules.margin) }
 
   faults = @faults(rules.margin)
   first = try faults.first()
@@ -384,6 +418,28 @@ pub spec fn with_area(grids: [Grid], index: Size, area: Area) -> [Grid] {
   require index < grids.size
 
   grids.with_item_at(index, Grid { ..grids[index], area })
+}
+
+// The obstacle really keeps the grids from being as asked. If parents may grow, a fault is one
+// that's left once they've grown as far as the edited grid needs.
+pub spec fn is_in_the_way(obstacle: Obstacle, asked: [Grid], edited: Size, rules: Rules) -> Bool {
+  match obstacle {
+    :misfit(fault) if rules.may_grow => any grown: List<Grid> {
+      is_least_growth(asked, grown, edited, rules) and is_true_fault(grown, fault, rules.margin)
+    }
+    :misfit(fault) => is_true_fault(asked, fault, rules.margin)
+    :too_large => rules.may_grow and has_no_room(asked, edited, rules)
+    :is_outermost | :has_nest(_, _) => false
+  }
+}
+
+// Grids that all fit need no growth.
+proof fn no_needless_growth(asked: [Grid], edited: Size, rules: Rules) {
+  require asked.size > 0, all_fit(asked, rules.margin)
+  claim makes_room(asked, asked, edited, rules)
+  claim every grown: List<Grid> {
+    if is_least_growth(asked, grown, edited, rules) { grown == asked }
+  }
 }
 
 // Returns the layout in which the grid at `index` covers `cells`, which are its parent's cells, or
@@ -409,6 +465,18 @@ pub fn Layout.with_moved(self, index: Size, cells: Area, rules: Rules) -> Layout
     is_least_growth(with_area(@grids, index, area), result.grids, index, rules)
   }
 
+  // A move that fits is accepted just as it is, and a refusal names what's really in the way.
+  claim if cells.refined(@grids[index].ratio) returns area {
+    spec asked = with_area(@grids, index, area)
+    if all_fit(asked, rules.margin) { succeeds and result.grids == asked }
+  }
+
+  claim if fails obstacle and cells.refined(@grids[index].ratio) returns area {
+    is_in_the_way(obstacle, with_area(@grids, index, area), index, rules)
+  }
+
+  claim if not is_countable(cells, @grids[index].ratio) { fails :too_large }
+
   // In a sound layout whose parents may grow, a grid without nests always finds room.
   claim if rules.may_grow
       and all_fit(@grids, rules.margin)
@@ -425,6 +493,7 @@ pub fn Layout.with_moved(self, index: Size, cells: Area, rules: Rules) -> Layout
     return asked
   }
 
+  proof if all_fit(asked.grids, rules.margin) { no_needless_growth(asked.grids, index, rules) }
   grown = asked.with_room_for(index, rules)
   prove every at in 0..@grids.size {
     if at == index or fits_at(asked.grids, at, rules.margin) {
@@ -460,6 +529,21 @@ pub fn Layout.with_added(self, parent: Size, ratio: Ratio, cells: Area, rules: R
     is_least_growth(@grids + [Grid { parent, ratio, area }], result.grids, @grids.size, rules)
   }
 
+  // A grid that fits is added just as it is, and a refusal names what's really in the way.
+  claim if cells.refined(ratio) returns area {
+    spec asked = @grids + [Grid { parent, ratio, area }]
+    if all_fit(asked, rules.margin) { succeeds and result.grids == asked }
+  }
+
+  claim if fails obstacle and cells.refined(ratio) returns area {
+    is_in_the_way(obstacle, @grids + [Grid { parent, ratio, area }], @grids.size, rules)
+  }
+
+  claim if not is_countable(cells, ratio) { fails :too_large }
+
+  // In a sound layout whose parents may grow, a new grid always finds room.
+  claim if rules.may_grow and all_fit(@grids, rules.margin) { never fails Obstacle.misfit(_) }
+
   grids = @grids + [Grid { parent, ratio, area: cells }]
   prove if cells.refined(ratio) returns area {
     with_area(grids, @grids.size, area) == @grids + [Grid { parent, ratio, area }]
@@ -471,6 +555,20 @@ pub fn Layout.with_added(self, parent: Size, ratio: Ratio, cells: Area, rules: R
 // Returns the index that a grid has once the one at `removed` is gone.
 fn index_without(index: Size, removed: Size) -> Size {
   if index > removed { index - 1 } else { index }
+}
+
+pub spec fn prevents_removal(
+  obstacle: Obstacle,
+  grids: [Grid],
+  index: Size,
+  margin: Margin,
+) -> Bool {
+  match obstacle {
+    :is_outermost => index == 0
+    :has_nest(nest, parent) => parent == index and nest < grids.size and grids[nest].parent == index
+    :misfit(fault) => fault.nest != index and is_true_fault(grids, fault, margin)
+    :too_large => false
+  }
 }
 
 // Returns the layout without the grid at `index`. The later grids move down one place.
@@ -490,6 +588,14 @@ pub fn Layout.without(self, index: Size, margin: Margin) -> Layout {
       }
     }
   }
+
+  // Any nest that has none of its own can be removed, as long as the other grids fit.
+  claim succeeds
+    == (index > 0 and every at, grid in @grids {
+      grid.parent != index and (at == index or fits_at(@grids, at, margin))
+    })
+
+  claim if fails obstacle { prevents_removal(obstacle, @grids, index, margin) }
 
   if index == 0 { fail Obstacle.is_outermost }
   if @grids.find_where(grid => grid.parent == index) is some(nest) {
