@@ -1,17 +1,35 @@
 // Exact fractions. A cell can be a third of 10 km, and with floats an edge that lies just on a
 // line of cells could snap to the next one.
 import big { Integer }
+import ./rational { Rational, equals_add_alike, equals_compare_alike }
 
 // Always in lowest terms with a positive denominator, so equal numbers compare equal.
 pub type Fraction { numerator: Integer, denominator: Integer }
+  claim @denominator.value() > 0
+
+pub spec fn Fraction.value(self) -> Rational {
+  Rational { top: @numerator.value(), bottom: @denominator.value() }
+}
 
 fn reduced(numerator: Integer, denominator: Integer) -> Fraction {
+  require not denominator.is_zero()
+  claim result.value().top * denominator.value() == numerator.value() * result.value().bottom
+
   var divisor = numerator.magnitude.gcd(denominator.magnitude).to_integer()
   if denominator.negative { divisor = divisor.neg() }
   Fraction {
-    numerator: quotient(numerator, divisor, :down),
-    denominator: quotient(denominator, divisor, :down),
+    numerator: exact_quotient(numerator, divisor),
+    denominator: exact_quotient(denominator, divisor),
   }
+}
+
+// The library's gcd isn't proved, so this checks that it divides.
+fn exact_quotient(dividend: Integer, divisor: Integer) -> Integer {
+  claim result.value() * divisor.value() == dividend.value()
+
+  division = dividend.div_rem_truncated(divisor) else panic("nothing is divided by zero")
+  if not division.remainder.is_zero() { panic("a common divisor leaves no remainder") }
+  division.quotient
 }
 
 fn quotient(dividend: Integer, divisor: Integer, rounding: Round) -> Integer {
@@ -22,18 +40,38 @@ fn power_of_ten(exponent: Size) -> Integer { Integer.from_int(10).pow(exponent) 
 
 pub fn Fraction.new(numerator: Int, denominator: Int = 1) -> Fraction {
   require denominator != 0
+  claim result.value().top * denominator == numerator * result.value().bottom
 
   reduced(Integer.from_int(numerator), Integer.from_int(denominator))
 }
 
 pub fn Fraction.plus(self, other: Fraction) -> Fraction {
+  claim result.value().is_equal_to(@value().plus(other.value()))
+
   sum = @numerator.mul(other.denominator).add(other.numerator.mul(@denominator))
   reduced(sum, @denominator.mul(other.denominator))
 }
 
-pub fn Fraction.minus(self, other: Fraction) -> Fraction { @plus(other.times(-1)) }
+pub fn Fraction.minus(self, other: Fraction) -> Fraction {
+  claim result.value().is_equal_to(@value().plus(other.value().times(-1)))
+
+  opposite = other.times(-1)
+  difference = @plus(opposite)
+  proof {
+    equals_add_alike(opposite.value(), other.value().times(-1), @value())
+    equals_compare_alike(
+      difference.value(),
+      @value().plus(opposite.value()),
+      @value().plus(other.value().times(-1)),
+    )
+  }
+
+  difference
+}
 
 pub fn Fraction.times(self, factor: Int) -> Fraction {
+  claim result.value().is_equal_to(@value().times(factor))
+
   reduced(@numerator.mul_int(factor), @denominator)
 }
 
@@ -43,14 +81,26 @@ pub fn Fraction.scaled_by(self, factor: Fraction) -> Fraction {
 
 pub fn Fraction.divided_by(self, divisor: Fraction) -> Fraction {
   require not divisor.numerator.is_zero()
+  claim result.value().top * @value().bottom * divisor.value().top
+    == @value().top * divisor.value().bottom * result.value().bottom
 
   reduced(@numerator.mul(divisor.denominator), @denominator.mul(divisor.numerator))
 }
 
-pub fn Fraction.is_below(self, other: Fraction) -> Bool { @minus(other).numerator.negative }
+pub fn Fraction.is_below(self, other: Fraction) -> Bool {
+  claim result == @value().is_below(other.value())
+
+  @numerator.mul(other.denominator).compare(other.numerator.mul(@denominator)) < 0
+}
 
 // Returns none if the whole number doesn't fit in an Int.
 pub fn Fraction.to_int(self, rounding: Round) -> Int? {
+  claim if result is some(whole) {
+    big.is_rounded_quotient(whole, @value().top, @value().bottom, rounding)
+  }
+
+  claim if @value().top.abs() <= @value().bottom * (1 << 62) { result is not none }
+
   quotient(@numerator, @denominator, rounding).to_int()
 }
 
