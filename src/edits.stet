@@ -1,10 +1,15 @@
 // Carries out one request, from the bytes of a settings file to its new bytes.
+part promises
+
 import ./catalog { Overrides }
+import ./change { Change }
 import ./columns
 import ./config { Config, Direction, Invalid, parent_start, point_count }
 import ./fraction { Fraction }
-import ./ground { Bounds, Extent, Footprint }
-import ./layout { Fault, Layout, Margin, Obstacle, Ratio, Rules, all_fit }
+import ./ground { Bounds, Extent, Footprint, Lattice }
+import ./layout {
+  Area, Fault, Grid, Layout, Margin, Obstacle, Ratio, Rules, all_fit, is_same_center,
+}
 import ./namelist { Group, Namelist }
 import ./values { Values }
 
@@ -56,7 +61,16 @@ fn Edges.applied_to(self, bounds: Bounds) -> Bounds {
   }
 }
 
-fn plan(settings: Config, request: Request, rules: Rules) -> Layout {
+fn snapped(lattice: Lattice, wanted: Bounds, margin: Margin) -> Area {
+  lattice.snapped(wanted) catch obstacle { fail Refusal.blocked(obstacle, margin) }
+}
+
+// Puts a request in terms of cells.
+fn in_cells(settings: Config, request: Request, margin: Margin) -> Change {
+  claim if succeeds { request.means(result, settings.footprints()) }
+  claim if fails refusal { request.is_ruled_out_by(refusal, settings.footprints()) }
+  claim if fails :has_preset_move(grid) { columns.has_preset_move(settings, grid) }
+
   footprints = settings.footprints()
   match request {
     :move(grid, edges) => {
@@ -65,24 +79,96 @@ fn plan(settings: Config, request: Request, rules: Rules) -> Layout {
 
       // The outermost grid snaps to its own cells, since its nests lie on those.
       lattice = footprints[footprints[grid].parent else grid].lattice
-      settings.layout.with_moved(grid, lattice.snapped(wanted), rules)
+      :move(grid, snapped(lattice, wanted, margin))
     }
     :add(parent, ratio, wanted) => {
       require_grid(settings, parent)
       if footprints.size >= config.max_grids { fail Refusal.too_many_grids }
-      settings.layout.with_added(parent, ratio, footprints[parent].lattice.snapped(wanted), rules)
+      :add(parent, ratio, snapped(footprints[parent].lattice, wanted, margin))
     }
     :remove(grid) => {
       require_grid(settings, grid)
       if columns.has_preset_move(settings, grid) { fail Refusal.has_preset_move(grid) }
-      settings.layout.without(grid, rules.margin)
+      :remove(grid)
     }
   }
 }
 
+fn keeps_center(settings: Config, planned: Layout) -> Bool {
+  claim result == is_same_center(planned.grids[0].area, settings.layout.grids[0].area)
+
+  (was, now) = (settings.layout.grids[0].area, planned.grids[0].area)
+  was.x.low + was.x.high == now.x.low + now.x.high
+    and was.y.low + was.y.high == now.y.low + now.y.high
+}
+
+// Returns what would keep the file from describing these grids. An offset needs no check, since
+// that of a nest which fits is below its parent's size.
+fn unwritable(settings: Config, planned: Layout, margin: Margin) -> Refusal? {
+  claim if is_too_large(planned.grids) {
+    result == Refusal.blocked(:too_large, margin)
+  } else if is_off_center(settings, planned.grids) {
+    result == Refusal.off_center
+  } else {
+    result is none
+  }
+
+  for grid in planned.grids {
+    if i32.of(max(point_count(grid, :x), point_count(grid, :y))) is none {
+      return :blocked(:too_large, margin)
+    }
+  }
+
+  if settings.is_centered and not settings.is_wps() and not keeps_center(settings, planned) {
+    return :off_center
+  }
+
+  none
+}
+
+// Names what's in the way, and whether growing would get past it.
+fn refusal_for(obstacle: Obstacle, settings: Config, change: Change, rules: Rules) -> Refusal {
+  proved require change.named() < settings.layout.grids.size
+  proved require change.is_blocked_by(obstacle, settings.layout.grids, rules)
+  claim is_true_refusal(result, change, settings, rules)
+
+  blocked = Refusal.blocked(obstacle, rules.margin)
+  :misfit(fault) = obstacle else return blocked
+  if rules.may_grow { return blocked }
+
+  grown = change.applied_to(settings.layout, Rules { ..rules, may_grow: true }) catch _ {
+    return blocked
+  }
+
+  if unwritable(settings, grown, rules.margin) is not none { return blocked }
+  :needs_room(fault, rules.margin)
+}
+
+// Returns the grids as they're to be saved. Nothing after this refuses a request.
+fn plan(settings: Config, change: Change, rules: Rules) -> Layout {
+  spec grids = settings.layout.grids
+  proved require change.named() < grids.size
+  claim if succeeds {
+    all_fit(result.grids, rules.margin) and change.leads_to(result.grids, grids, rules)
+  }
+
+  claim if fails refusal { is_true_refusal(refusal, change, settings, rules) }
+
+  // A change that fits is accepted, unless the file couldn't describe it.
+  claim if change.fits(grids, rules.margin) and fails refusal {
+    refusal is :off_center | :blocked(:too_large, _)
+  }
+
+  planned = change.applied_to(settings.layout, rules) catch obstacle {
+    fail refusal_for(obstacle, settings, change, rules)
+  }
+
+  if unwritable(settings, planned, rules.margin) is some(reason) { fail reason }
+  planned
+}
+
 // Sets a column, but leaves a value that's already right as it was spelled.
 fn set_integer(edit list: Values, index: Size, number: Int) {
-  if i32.of(number) is none { fail Obstacle.too_large }
   if list.get(index)?.to_int() != number { list.set(index, "{number}") }
 }
 
@@ -105,15 +191,9 @@ fn write_geometry(edit group: Group, planned: Layout) {
 
 // Keeps the map's origin on the same ground when the outermost grid changes.
 fn write_reference(edit group: Group, settings: Config, planned: Layout) {
+  if settings.is_centered and keeps_center(settings, planned) { return }
+
   (was, now) = (settings.layout.grids[0].area, planned.grids[0].area)
-  keeps_center = Direction.all.all(direction => {
-    direction.span(was).low + direction.span(was).high
-      == direction.span(now).low + direction.span(now).high
-  })
-
-  if settings.is_centered and keeps_center { return }
-  if settings.is_centered and not settings.is_wps() { fail Refusal.off_center }
-
   for direction in Direction.all {
     shift = direction.span(now).low - direction.span(was).low
     if shift == 0 and not settings.is_centered { continue }
@@ -176,16 +256,6 @@ fn grown(before: Layout, after: Layout, request: Request) -> List<Size> {
   found
 }
 
-// Names what's in the way, and whether growing would get past it.
-fn refusal(obstacle: Obstacle, settings: Config, request: Request, rules: Rules) -> Refusal {
-  :misfit(fault) = obstacle else return :blocked(obstacle, rules.margin)
-  _ = plan(settings, request, Rules { ..rules, may_grow: true }) catch Obstacle(_) {
-    return :blocked(obstacle, rules.margin)
-  }
-
-  :needs_room(fault, rules.margin)
-}
-
 // A misspelled name would otherwise leave the list that the user meant to the usual rule.
 fn require_settings(file: Namelist, overrides: Overrides) {
   for name in overrides.per_grid + overrides.leave {
@@ -207,24 +277,44 @@ fn changed_names(before: Namelist, after: Namelist) -> List<Text> {
   names
 }
 
-pub fn apply(bytes: [u8], request: Request, choices: Choices) -> Outcome {
-  settings = config.read(bytes)
-  margin = settings.margin(choices.margin)
-  require_settings(settings.file, choices.overrides)
+fn Choices.rules(self, settings: Config) -> Rules {
+  claim if succeeds {
+    result.may_grow == @may_grow and result.margin == settings.margin(@margin)
+  }
 
   // Growing a centered grid evenly needs no ref_x, so it comes out the same in both kinds of file.
-  rules = Rules { margin, may_grow: choices.may_grow, keeps_center: settings.is_centered }
-  {
-    planned = plan(settings, request, rules)
-    file = rewritten(settings, request, planned, choices.overrides)
-    edited = file.bytes()
-    Outcome {
-      settings: read_back(edited, ground.footprints(planned, settings.lattice), margin),
-      bytes: edited,
-      grown: grown(settings.layout, planned, request),
-      changed: changed_names(settings.file, file),
+  Rules {
+    margin: settings.margin(@margin),
+    may_grow: @may_grow,
+    keeps_center: settings.is_centered,
+  }
+}
+
+pub fn apply(bytes: [u8], request: Request, choices: Choices) -> Outcome {
+  // Rule 4: a request is refused only for a reason that's true.
+  claim if fails Refusal(refusal) {
+    before = config.read(bytes)
+    rules = choices.rules(before)
+    request.is_ruled_out_by(refusal, before.footprints()) or any change: Change {
+      request.means(change, before.footprints()) and is_true_refusal(refusal, change, before, rules)
     }
-  } catch Obstacle(obstacle) {
-    fail refusal(obstacle, settings, request, rules)
+  }
+
+  claim if fails Refusal(:has_preset_move(grid)) {
+    columns.has_preset_move(config.read(bytes), grid)
+  }
+
+  settings = config.read(bytes)
+  rules = choices.rules(settings)
+  require_settings(settings.file, choices.overrides)
+
+  planned = plan(settings, in_cells(settings, request, rules.margin), rules)
+  file = rewritten(settings, request, planned, choices.overrides)
+  edited = file.bytes()
+  Outcome {
+    settings: read_back(edited, ground.footprints(planned, settings.lattice), rules.margin),
+    bytes: edited,
+    grown: grown(settings.layout, planned, request),
+    changed: changed_names(settings.file, file),
   }
 }

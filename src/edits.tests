@@ -165,3 +165,18 @@ test "spare columns move down with the rest" {
   expect left.contains("= 1, 2,\n parent_id              = 0, 1,\n")
     and left.contains("= 101, 151,\n")
 }
+
+test "growing isn't suggested if it would make a parent too large" {
+  far = Edges { ..same, west: km(1 << 40), east: km((1 << 40) + 900) }
+  expect after(wps(), :move(2, far)) fails :blocked(:misfit(Fault { nest: 2, .. }), 5)
+  expect after(wps(), :move(2, far), may_grow: true) fails :blocked(:too_large, 5)
+}
+
+test "the largest size that the model can hold is accepted, and no more" {
+  text = "&geogrid e_we = 2, e_sn = 2, dx = 1, dy = 1, ref_x = 0.5, ref_y = 0.5 /"
+  expect after(text, :move(0, Edges { ..same, north: Fraction(2_147_483_646) }))
+    == changed(text, [("e_sn = 2", "e_sn = 2147483647")])
+  expect after(text, :move(0, Edges { ..same, north: Fraction(2_147_483_647) })) fails :blocked(
+    :too_large, _,
+  )
+}

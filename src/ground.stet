@@ -149,6 +149,7 @@ pub data Footprint { parent: Size?, ratio: Ratio, lattice: Lattice, bounds: Boun
 // Returns where each grid lies, given the lattice of the outermost one.
 pub fn footprints(layout: Layout, outermost: Lattice) -> List<Footprint> {
   claim result.size == layout.grids.size
+  claim every at, footprint in result { footprint.parent == layout.grids[at].parent }
 
   var found = List<Footprint>()
   for grid in layout.grids {

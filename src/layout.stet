@@ -166,14 +166,20 @@ pub spec fn is_countable(cells: Area, ratio: Ratio) -> Bool {
     and cells.y.high * ratio <= 1 << 60
 }
 
-pub fn Area.refined(self, ratio: Ratio) -> Area {
-  claim if is_countable(self, ratio) { succeeds } else { fails :too_large }
-  claim if succeeds {
-    result.x.low == @x.low * ratio and result.x.high == @x.high * ratio
-  }
+pub spec fn scaled(cells: Area, ratio: Ratio) -> Area {
+  require is_countable(cells, ratio)
 
-  claim if succeeds {
-    result.y.low == @y.low * ratio and result.y.high == @y.high * ratio
+  Area {
+    x: Span { low: cells.x.low * ratio, high: cells.x.high * ratio },
+    y: Span { low: cells.y.low * ratio, high: cells.y.high * ratio },
+  }
+}
+
+pub fn Area.refined(self, ratio: Ratio) -> Area {
+  claim if is_countable(self, ratio) {
+    succeeds and result == scaled(self, ratio)
+  } else {
+    fails :too_large
   }
 
   Area { x: @x.refined(ratio), y: @y.refined(ratio) }
@@ -461,18 +467,28 @@ pub fn Layout.with_moved(self, index: Size, cells: Area, rules: Rules) -> Layout
   }
 
   // No parent grows more than it must.
-  claim if succeeds and rules.may_grow and cells.refined(@grids[index].ratio) returns area {
-    is_least_growth(with_area(@grids, index, area), result.grids, index, rules)
+  claim if succeeds and rules.may_grow and is_countable(cells, @grids[index].ratio) {
+    is_least_growth(
+      with_area(@grids, index, scaled(cells, @grids[index].ratio)),
+      result.grids,
+      index,
+      rules,
+    )
   }
 
   // A move that fits is accepted just as it is, and a refusal names what's really in the way.
-  claim if cells.refined(@grids[index].ratio) returns area {
-    spec asked = with_area(@grids, index, area)
+  claim if is_countable(cells, @grids[index].ratio) {
+    spec asked = with_area(@grids, index, scaled(cells, @grids[index].ratio))
     if all_fit(asked, rules.margin) { succeeds and result.grids == asked }
   }
 
-  claim if fails obstacle and cells.refined(@grids[index].ratio) returns area {
-    is_in_the_way(obstacle, with_area(@grids, index, area), index, rules)
+  claim if fails obstacle and is_countable(cells, @grids[index].ratio) {
+    is_in_the_way(
+      obstacle,
+      with_area(@grids, index, scaled(cells, @grids[index].ratio)),
+      index,
+      rules,
+    )
   }
 
   claim if not is_countable(cells, @grids[index].ratio) { fails :too_large }
@@ -525,18 +541,28 @@ pub fn Layout.with_added(self, parent: Size, ratio: Ratio, cells: Area, rules: R
     }
   }
 
-  claim if succeeds and rules.may_grow and cells.refined(ratio) returns area {
-    is_least_growth(@grids + [Grid { parent, ratio, area }], result.grids, @grids.size, rules)
+  claim if succeeds and rules.may_grow and is_countable(cells, ratio) {
+    is_least_growth(
+      @grids + [Grid { parent, ratio, area: scaled(cells, ratio) }],
+      result.grids,
+      @grids.size,
+      rules,
+    )
   }
 
   // A grid that fits is added just as it is, and a refusal names what's really in the way.
-  claim if cells.refined(ratio) returns area {
-    spec asked = @grids + [Grid { parent, ratio, area }]
+  claim if is_countable(cells, ratio) {
+    spec asked = @grids + [Grid { parent, ratio, area: scaled(cells, ratio) }]
     if all_fit(asked, rules.margin) { succeeds and result.grids == asked }
   }
 
-  claim if fails obstacle and cells.refined(ratio) returns area {
-    is_in_the_way(obstacle, @grids + [Grid { parent, ratio, area }], @grids.size, rules)
+  claim if fails obstacle and is_countable(cells, ratio) {
+    is_in_the_way(
+      obstacle,
+      @grids + [Grid { parent, ratio, area: scaled(cells, ratio) }],
+      @grids.size,
+      rules,
+    )
   }
 
   claim if not is_countable(cells, ratio) { fails :too_large }
@@ -545,8 +571,9 @@ pub fn Layout.with_added(self, parent: Size, ratio: Ratio, cells: Area, rules: R
   claim if rules.may_grow and all_fit(@grids, rules.margin) { never fails Obstacle.misfit(_) }
 
   grids = @grids + [Grid { parent, ratio, area: cells }]
-  prove if cells.refined(ratio) returns area {
-    with_area(grids, @grids.size, area) == @grids + [Grid { parent, ratio, area }]
+  prove if is_countable(cells, ratio) {
+    with_area(grids, @grids.size, scaled(cells, ratio))
+      == @grids + [Grid { parent, ratio, area: scaled(cells, ratio) }]
   }
 
   Layout { grids }.with_moved(@grids.size, cells, rules)
@@ -555,6 +582,24 @@ pub fn Layout.with_added(self, parent: Size, ratio: Ratio, cells: Area, rules: R
 // Returns the index that a grid has once the one at `removed` is gone.
 fn index_without(index: Size, removed: Size) -> Size {
   if index > removed { index - 1 } else { index }
+}
+
+// Every other grid keeps its ground, its cells and its parent.
+pub spec fn is_without(after: [Grid], before: [Grid], index: Size) -> Bool {
+  after.size == before.size - 1 and every at, grid in after {
+    was = before[if at < index { at } else { at + 1 }]
+    grid.area == was.area and grid.ratio == was.ratio and match grid.parent {
+      some(parent) => was.parent == (if parent < index { parent } else { parent + 1 })
+      none => was.parent is none
+    }
+  }
+}
+
+// Any nest that has none of its own can be removed, as long as the other grids fit.
+pub spec fn is_removable(grids: [Grid], index: Size, margin: Margin) -> Bool {
+  index > 0 and every at in 0..grids.size {
+    grids[at].parent != index and (at == index or fits_at(grids, at, margin))
+  }
 }
 
 pub spec fn prevents_removal(
@@ -578,23 +623,8 @@ pub fn Layout.without(self, index: Size, margin: Margin) -> Layout {
     result.grids.size == @grids.size - 1 and all_fit(result.grids, margin)
   }
 
-  // Every other grid keeps its ground, its cells and its parent.
-  claim if succeeds {
-    every at, grid in result.grids {
-      was = @grids[if at < index { at } else { at + 1 }]
-      grid.area == was.area and grid.ratio == was.ratio and match grid.parent {
-        some(parent) => was.parent == (if parent < index { parent } else { parent + 1 })
-        none => was.parent is none
-      }
-    }
-  }
-
-  // Any nest that has none of its own can be removed, as long as the other grids fit.
-  claim succeeds
-    == (index > 0 and every at, grid in @grids {
-      grid.parent != index and (at == index or fits_at(@grids, at, margin))
-    })
-
+  claim if succeeds { is_without(result.grids, @grids, index) }
+  claim succeeds == is_removable(@grids, index, margin)
   claim if fails obstacle { prevents_removal(obstacle, @grids, index, margin) }
 
   if index == 0 { fail Obstacle.is_outermost }

@@ -1,0 +1,67 @@
+// A move, an add or a remove, counted in cells, so that one claim can speak of all three.
+import ./layout {
+  Area, Grid, Layout, Margin, Obstacle, Ratio, Rules, all_fit, is_countable, is_in_the_way,
+  is_least_growth, is_removable, is_without, prevents_removal, scaled, with_area,
+}
+
+// `cells` are the parent's, or the outermost grid's own.
+pub type Change =
+  | move(grid: Size, cells: Area)
+  | add(parent: Size, ratio: Ratio, cells: Area)
+  | remove(grid: Size)
+
+// The grid that's moved, added to or removed.
+pub spec fn Change.named(self) -> Size {
+  match self {
+    :move(grid, _) | :add(grid, _, _) | :remove(grid) => grid
+  }
+}
+
+// The grids with one placed as asked, before any grow, and that one's index. It's none for a
+// remove, or if there's no such grid, or if its cells can't be counted.
+pub spec fn Change.as_asked(self, grids: [Grid]) -> ([Grid], Size)? {
+  match self {
+    :move(grid, cells) if grid < grids.size and is_countable(cells, grids[grid].ratio) =>
+      (with_area(grids, grid, scaled(cells, grids[grid].ratio)), grid)
+    :add(parent, ratio, cells)
+      if parent < grids.size <= Size.max_items() and is_countable(cells, ratio) =>
+        (grids + [Grid { parent, ratio, area: scaled(cells, ratio) }], grids.size)
+    else => none
+  }
+}
+
+// Every grid would fit after this change, with none enlarged.
+pub spec fn Change.fits(self, grids: [Grid], margin: Margin) -> Bool {
+  if self is :remove(grid) { return is_removable(grids, grid, margin) }
+  @as_asked(grids) is some((asked, _)) and all_fit(asked, margin)
+}
+
+// `after` is just what was asked for, apart from the least growth that makes room, if that's
+// allowed.
+pub spec fn Change.leads_to(self, after: [Grid], grids: [Grid], rules: Rules) -> Bool {
+  if self is :remove(grid) { return is_without(after, grids, grid) }
+  (asked, edited) = @as_asked(grids) else return false
+  if rules.may_grow { is_least_growth(asked, after, edited, rules) } else { after == asked }
+}
+
+pub spec fn Change.is_blocked_by(self, obstacle: Obstacle, grids: [Grid], rules: Rules) -> Bool {
+  if self is :remove(grid) { return prevents_removal(obstacle, grids, grid, rules.margin) }
+  (asked, edited) = @as_asked(grids) else return obstacle is :too_large
+  is_in_the_way(obstacle, asked, edited, rules)
+}
+
+pub fn Change.applied_to(self, before: Layout, rules: Rules) -> Layout {
+  proved require @named() < before.grids.size
+  claim if succeeds {
+    all_fit(result.grids, rules.margin) and @leads_to(result.grids, before.grids, rules)
+  }
+
+  claim if @fits(before.grids, rules.margin) { succeeds }
+  claim if fails obstacle { @is_blocked_by(obstacle, before.grids, rules) }
+
+  match self {
+    :move(grid, cells) => before.with_moved(grid, cells, rules)
+    :add(parent, ratio, cells) => before.with_added(parent, ratio, cells, rules)
+    :remove(grid) => before.without(grid, rules.margin)
+  }
+}
