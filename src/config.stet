@@ -165,7 +165,11 @@ pub fn read(bytes: [u8]) -> Config {
   Config { file, grid_group, layout: Layout { grids }, lattice, is_centered }
 }
 
-pub fn Config.footprints(self) -> List<Footprint> { ground.footprints(@layout, @lattice) }
+pub fn Config.footprints(self) -> List<Footprint> {
+  claim ground.are_footprints(result, @layout.grids, @lattice)
+
+  ground.footprints(@layout, @lattice)
+}
 
 // Whether this is a namelist.wps. A namelist.input doesn't say where on the earth its grids lie.
 pub fn Config.is_wps(self) -> Bool { @file.groups[@grid_group].name == "geogrid" }

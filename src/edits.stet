@@ -1,14 +1,17 @@
 // Carries out one request, from the bytes of a settings file to its new bytes.
-part promises
+part promises, edits_proofs
 
 import ./catalog { Overrides }
 import ./change { Change }
 import ./columns
 import ./config { Config, Direction, Invalid, parent_start, point_count }
 import ./fraction { Fraction }
-import ./ground { Bounds, Extent, Footprint, Lattice }
+import ./ground {
+  Bounds, Extent, Footprint, Lattice, are_footprints, cells_keep_ground, nest_just_covers,
+}
 import ./layout {
-  Area, Fault, Grid, Layout, Margin, Obstacle, Ratio, Rules, all_fit, is_same_center,
+  Area, Fault, Grid, Layout, Margin, Obstacle, Ratio, Rules, all_fit, covers, is_inside, is_kept,
+  is_on_path, is_same_center, scale,
 }
 import ./namelist { Group, Namelist }
 import ./values { Values }
@@ -229,14 +232,22 @@ fn is_same_ground(a: Footprint, b: Footprint) -> Bool {
     and a.lattice.y.cell == b.lattice.y.cell
 }
 
+fn is_as_expected(found: [Footprint], expected: [Footprint]) -> Bool {
+  claim if result { is_same_places(found, expected) }
+
+  found.size == expected.size
+    and every at, footprint in found { is_same_ground(footprint, expected[at]) }
+}
+
 // Reads the new bytes as a later run would, so that a slip in writing them is never saved.
 fn read_back(bytes: [u8], expected: [Footprint], margin: Margin) -> Config {
-  claim if succeeds { all_fit(result.layout.grids, margin) }
+  claim if succeeds {
+    saved = config.read(bytes)
+    all_fit(saved.layout.grids, margin) and is_same_places(saved.footprints(), expected)
+  }
 
   settings = config.read(bytes)
-  found = settings.footprints()
-  is_right = found.size == expected.size
-    and every at, footprint in found { is_same_ground(footprint, expected[at]) }
+  is_right = is_as_expected(settings.footprints(), expected)
   if not is_right or not settings.layout.faults(margin).is_empty() {
     panic("the edited file doesn't describe the planned grids")
   }
@@ -291,28 +302,68 @@ fn Choices.rules(self, settings: Config) -> Rules {
 }
 
 pub fn apply(bytes: [u8], request: Request, choices: Choices) -> Outcome {
+  spec before = config.read(bytes)
+
+  // Rule 1: in the new file, every nest is whole and keeps the margin.
+  claim if succeeds {
+    all_fit(config.read(result.bytes).layout.grids, before.margin(choices.margin))
+  }
+
+  // Rule 2: the other grids lie on the same ground in the new file as in the old.
+  claim if succeeds {
+    now = config.read(result.bytes).footprints()
+    request.keeps_others(before.footprints(), now, before.layout.grids, choices.may_grow)
+  }
+
+  // Rule 3: in the new file, the placed grid covers the wanted area, with no row to spare.
+  claim if succeeds {
+    request.is_met(before.footprints(), config.read(result.bytes).footprints())
+  }
+
+  // The new file has the change that was asked for, and parents grow no more than they must.
+  claim if succeeds {
+    any change: Change {
+      request.means(change, before.footprints()) and any planned: Layout {
+        change.leads_to(planned.grids, before.layout.grids, choices.rules(before))
+          and is_same_places(
+            config.read(result.bytes).footprints(),
+            ground.footprints(planned, before.lattice),
+          )
+      }
+    }
+  }
+
   // Rule 4: a request is refused only for a reason that's true.
   claim if fails Refusal(refusal) {
-    before = config.read(bytes)
     rules = choices.rules(before)
     request.is_ruled_out_by(refusal, before.footprints()) or any change: Change {
       request.means(change, before.footprints()) and is_true_refusal(refusal, change, before, rules)
     }
   }
 
-  claim if fails Refusal(:has_preset_move(grid)) {
-    columns.has_preset_move(config.read(bytes), grid)
-  }
+  claim if fails Refusal(:has_preset_move(grid)) { columns.has_preset_move(before, grid) }
 
   settings = config.read(bytes)
   rules = choices.rules(settings)
   require_settings(settings.file, choices.overrides)
 
-  planned = plan(settings, in_cells(settings, request, rules.margin), rules)
+  change = in_cells(settings, request, rules.margin)
+  planned = plan(settings, change, rules)
+  expected = ground.footprints(planned, settings.lattice)
+  proof {
+    was = settings.footprints()
+    keeps_ground(
+      request, change, settings.layout, planned.grids, rules, was, expected, settings.lattice,
+    )
+    meets_request(
+      request, change, settings.layout, planned.grids, rules, was, expected, settings.lattice,
+    )
+  }
+
   file = rewritten(settings, request, planned, choices.overrides)
   edited = file.bytes()
   Outcome {
-    settings: read_back(edited, ground.footprints(planned, settings.lattice), rules.margin),
+    settings: read_back(edited, expected, rules.margin),
     bytes: edited,
     grown: grown(settings.layout, planned, request),
     changed: changed_names(settings.file, file),

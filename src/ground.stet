@@ -1,6 +1,8 @@
 // Converts between a grid's cells and flat map coordinates.
+part ground_proofs
+
 import ./fraction { Fraction }
-import ./layout { Area, Layout, Line, Obstacle, Ratio, Span }
+import ./layout { Area, Grid, Layout, Line, Obstacle, Ratio, Span, covers, scale }
 import ./rational { Rational, equals_add_alike, equals_compare_alike, scaling_keeps_sign }
 
 // Lines of cells along one axis. Line 0 is at the coordinate `corner`.
@@ -33,47 +35,66 @@ pub spec fn Axis.reaches(self, coordinate: Fraction) -> Bool {
     and coordinate.value().is_at_most(@position(1 << 60))
 }
 
+// This axis cuts each cell of the coarse one into equal parts.
+pub spec fn Axis.divides(self, coarse: Axis, parts: Int) -> Bool {
+  @corner == coarse.corner and @cell.value().times(parts).is_equal_to(coarse.cell.value())
+}
+
+// The extent runs from the span's first line to its last.
+pub spec fn Axis.is_extent(self, extent: Extent, span: Span) -> Bool {
+  extent.low.value().is_equal_to(@position(span.low))
+    and extent.high.value().is_equal_to(@position(span.high))
+}
+
+pub spec fn Extent.covers(self, inner: Extent) -> Bool {
+  @low.value().is_at_most(inner.low.value()) and inner.high.value().is_at_most(@high.value())
+}
+
+pub spec fn Bounds.covers(self, inner: Bounds) -> Bool { @x.covers(inner.x) and @y.covers(inner.y) }
+
+// This extent covers the ground from `low` to `high`, with less than a cell to spare at each end.
+pub spec fn Extent.just_covers(self, low: Fraction, high: Fraction, cell: Fraction) -> Bool {
+  @low.value().is_at_most(low.value())
+    and low.value().is_below(@low.value().plus(cell.value()))
+    and @high.value().plus(cell.value().times(-1)).is_below(high.value())
+    and high.value().is_at_most(@high.value())
+}
+
 fn Axis.refined(self, ratio: Ratio) -> Axis {
-  Axis { corner: @corner, cell: @cell.divided_by(Fraction(ratio)) }
+  claim result.divides(self, ratio)
+
+  parts = Fraction(ratio)
+  cell = @cell.divided_by(parts)
+  proof scaling_keeps_sign(
+    cell.value().top * ratio * @cell.value().bottom - @cell.value().top * cell.value().bottom,
+    parts.value().bottom,
+    0,
+    1,
+  )
+  Axis { corner: @corner, cell }
+}
+
+fn Axis.coordinate(self, line: Line) -> Fraction {
+  claim result.value().is_equal_to(@position(line))
+
+  distance = @cell.times(line)
+  coordinate = @corner.plus(distance)
+  proof {
+    equals_add_alike(distance.value(), @cell.value().times(line), @corner.value())
+    equals_compare_alike(
+      coordinate.value(),
+      @corner.value().plus(distance.value()),
+      @position(line),
+    )
+  }
+
+  coordinate
 }
 
 fn Axis.extent(self, span: Span) -> Extent {
-  Extent { low: @corner.plus(@cell.times(span.low)), high: @corner.plus(@cell.times(span.high)) }
-}
+  claim @is_extent(result, span)
 
-// A coordinate is past a line just if the count of cells up to it is past the line's number.
-proof fn lines_compare_as_counts(
-  axis: Axis,
-  coordinate: Rational,
-  distance: Rational,
-  cells: Rational,
-  line: Int,
-) {
-  spec corner = axis.corner.value()
-  spec cell = axis.cell.value()
-
-  require distance.is_equal_to(coordinate.plus(corner.times(-1)))
-  require cells.top * distance.bottom * cell.top == distance.top * cell.bottom * cells.bottom
-
-  claim axis.position(line).is_at_most(coordinate) == (line * cells.bottom <= cells.top)
-  claim coordinate.is_at_most(axis.position(line)) == (cells.top <= line * cells.bottom)
-
-  prove cell.top > 0
-  length = cell.times(line)
-  excess = length.top * distance.bottom - distance.top * length.bottom
-  scaling_keeps_sign(
-    line * cells.bottom - cells.top,
-    distance.bottom * cell.top,
-    excess,
-    cells.bottom,
-  )
-  equals_compare_alike(distance, coordinate.plus(corner.times(-1)), length)
-}
-
-proof fn rounding_stays_in_range(whole: Int, number: Rational, limit: Int) {
-  require (whole - 1) * number.bottom < number.top < (whole + 1) * number.bottom
-  require number.top.abs() <= number.bottom * limit
-  claim whole.abs() <= limit
+  Extent { low: @coordinate(span.low), high: @coordinate(span.high) }
 }
 
 fn Axis.line_near(self, coordinate: Fraction, rounding: Round) -> Line {
@@ -146,17 +167,48 @@ pub fn Lattice.snapped(self, bounds: Bounds) -> Area {
 // One grid as it lies on the map.
 pub data Footprint { parent: Size?, ratio: Ratio, lattice: Lattice, bounds: Bounds }
 
+// The footprint is that of a grid with this area, and `scale` cells along one of the outermost's.
+pub spec fn Footprint.is_at(self, area: Area, scale: Int, outermost: Lattice) -> Bool {
+  opaque
+
+  @lattice.x.divides(outermost.x, scale)
+    and @lattice.y.divides(outermost.y, scale)
+    and @lattice.x.is_extent(@bounds.x, area.x)
+    and @lattice.y.is_extent(@bounds.y, area.y)
+}
+
+pub spec fn are_footprints(found: [Footprint], grids: [Grid], outermost: Lattice) -> Bool {
+  found.size == grids.size and every at, footprint in found {
+    footprint.parent == grids[at].parent
+      and footprint.ratio == grids[at].ratio
+      and footprint.is_at(grids[at].area, scale(grids, at), outermost)
+  }
+}
+
 // Returns where each grid lies, given the lattice of the outermost one.
 pub fn footprints(layout: Layout, outermost: Lattice) -> List<Footprint> {
   claim result.size == layout.grids.size
-  claim every at, footprint in result { footprint.parent == layout.grids[at].parent }
+  claim are_footprints(result, layout.grids, outermost)
 
   var found = List<Footprint>()
-  for grid in layout.grids {
+  for index, grid in layout.grids {
+    invariant found.size == index and every at, footprint in found {
+      footprint.parent == layout.grids[at].parent
+        and footprint.ratio == layout.grids[at].ratio
+        and footprint.is_at(layout.grids[at].area, scale(layout.grids, at), outermost)
+    }
+
     coarse = if grid.parent is some(parent) { found[parent].lattice } else { outermost }
     lattice = Lattice { x: coarse.x.refined(grid.ratio), y: coarse.y.refined(grid.ratio) }
     bounds = lattice.bounds(grid.area)
-    found.push(Footprint { parent: grid.parent, ratio: grid.ratio, lattice, bounds })
+    footprint = Footprint { parent: grid.parent, ratio: grid.ratio, lattice, bounds }
+    prove footprint.is_at(grid.area, scale(layout.grids, index), outermost) by {
+      parts = if grid.parent is some(parent) { scale(layout.grids, parent) } else { 1 }
+      divisions_compose(footprint.lattice.x, coarse.x, outermost.x, grid.ratio, parts)
+      divisions_compose(footprint.lattice.y, coarse.y, outermost.y, grid.ratio, parts)
+    }
+
+    found.push(footprint)
   }
 
   found

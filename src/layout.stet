@@ -28,6 +28,19 @@ pub fn is_tree(grids: [Grid]) -> Bool {
   }
 }
 
+// How many of a grid's cells lie along one cell of the outermost grid.
+pub spec fn scale(grids: [Grid], at: Size) -> Int {
+  claim result >= 1
+  decreases at
+
+  grid = grids.get(at) else return 1
+  if grid.parent is some(parent) and parent < at {
+    scale(grids, parent) * grid.ratio
+  } else {
+    grid.ratio
+  }
+}
+
 pub type Side = west | east | south | north
 
 // Why a nest doesn't fit its parent. `gap` is in the parent's cells, and is negative if the nest

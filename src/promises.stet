@@ -71,6 +71,84 @@ spec fn Request.means(self, change: Change, was: [Footprint]) -> Bool {
   }
 }
 
+// Whether the request is about some other grid than the one at `at`.
+spec fn Request.leaves(self, at: Size) -> Bool { self is :add(_, _, _) or at != @named() }
+
+spec fn Request.index_after(self, at: Size) -> Size {
+  if self is :remove(grid) and at > grid { at - 1 } else { at }
+}
+
+// Whether the grid that's placed is nested in the one at `at`, at any depth.
+spec fn Request.is_held_by(self, at: Size, grids: [Grid]) -> Bool {
+  match self {
+    :move(grid, _) => is_inside(grids, grid, at)
+    :add(parent, _, _) => is_on_path(grids, parent, at)
+    :remove(_) => false
+  }
+}
+
+spec fn Request.count_after(self, count: Int) -> Int {
+  match self {
+    :move(_, _) => count
+    :add(_, _, _) => count + 1
+    :remove(_) => count - 1
+  }
+}
+
+// It's the same parent, though that may have been renumbered.
+spec fn Request.keeps_parent(self, was: Size?, now: Size?) -> Bool {
+  if was is some(parent) { now == @index_after(parent) } else { now is none }
+}
+
+// Every other grid is still there, in the same parent, with all of its ground. It has no more,
+// unless it's around the placed grid and was allowed to grow.
+spec fn Request.keeps_others(
+  self,
+  was: [Footprint],
+  now: [Footprint],
+  grids: [Grid],
+  may_grow: Bool,
+) -> Bool {
+  now.size == @count_after(was.size) and every at in 0..was.size {
+    if @leaves(at) { @keeps(at, was, now, may_grow and @is_held_by(at, grids)) }
+  }
+}
+
+spec fn Request.keeps(self, at: Size, was: [Footprint], now: [Footprint], may_gain: Bool) -> Bool {
+  before = was.get(at) else return false
+  after = now.get(@index_after(at)) else return false
+  @keeps_parent(before.parent, after.parent)
+    and after.ratio == before.ratio
+    and after.bounds.covers(before.bounds)
+    and (may_gain or before.bounds.covers(after.bounds))
+}
+
+// The placed grid has the right parent and ratio, and covers all of the wanted ground, with less
+// than one of its parent's cells to spare on each side.
+spec fn Request.is_met(self, was: [Footprint], now: [Footprint]) -> Bool {
+  (at, parent, ratio) = match self {
+    :move(grid, _) if grid < was.size => (grid, was[grid].parent, was[grid].ratio)
+    :move(_, _) => return false
+    :add(parent, ratio, _) => (was.size, some(parent), ratio)
+    :remove(_) => return true
+  }
+
+  target = @target(was) else return false
+  placed = now.get(at) else return false
+  placed.parent == parent
+    and placed.ratio == ratio
+    and placed.bounds.x.just_covers(target.west, target.east, target.lines.x.cell)
+    and placed.bounds.y.just_covers(target.south, target.north, target.lines.y.cell)
+}
+
+spec fn is_same_places(found: [Footprint], expected: [Footprint]) -> Bool {
+  found.size == expected.size and every at, footprint in found {
+    footprint.parent == expected[at].parent
+      and footprint.ratio == expected[at].ratio
+      and footprint.bounds == expected[at].bounds
+  }
+}
+
 // The refusal gives a true reason why a request can't even be put in cells.
 spec fn Request.is_ruled_out_by(self, refusal: Refusal, was: [Footprint]) -> Bool {
   match refusal {

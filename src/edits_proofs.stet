@@ -1,0 +1,163 @@
+// The lemmas that carry the claims about cells over to the ground.
+part of edits
+
+// Which grids hold which depends only on their parents.
+proof fn same_nesting(grids: [Grid], asked: [Grid], inner: Size, outer: Size) {
+  require inner < grids.size <= asked.size
+  require every at in 0..grids.size { asked[at].parent == grids[at].parent }
+  claim is_inside(asked, inner, outer) == is_inside(grids, inner, outer)
+  decreases inner
+
+  if grids[inner].parent is some(parent) and parent < inner {
+    same_nesting(grids, asked, parent, outer)
+  }
+}
+
+// The two are the same kind of edit, and name the same grid.
+spec fn Request.is_like(self, change: Change) -> Bool {
+  @named() == change.named()
+    and (self is :move(_, _)) == (change is :move(_, _))
+    and (self is :remove(_)) == (change is :remove(_))
+}
+
+// What a change does to the grid at `at`, in cells.
+proof fn keeps_cells(
+  request: Request,
+  change: Change,
+  before: Layout,
+  after: [Grid],
+  rules: Rules,
+  at: Size,
+) {
+  spec grids = before.grids
+  spec index = request.index_after(at)
+
+  require request.is_like(change), change.leads_to(after, grids, rules), change.named() < grids.size
+  require at < grids.size, request is not :remove(_) or at != request.named()
+
+  claim after.size == request.count_after(grids.size) and index < after.size
+  claim after[index].ratio == grids[at].ratio
+  claim request.keeps_parent(grids[at].parent, after[index].parent)
+  claim request is not :remove(removed) or grids[at].parent != removed
+  claim if request.leaves(at) {
+    covers(after[index].area, grids[at].area)
+      and (after[index].area == grids[at].area
+        or (rules.may_grow and request.is_held_by(at, grids)))
+  }
+
+  if change.as_asked(grids) is some((asked, edited)) {
+    prove is_kept(asked, after, at, edited, rules.may_grow)
+    same_nesting(grids, asked, change.named(), at)
+  }
+}
+
+proof fn keeps_scale(
+  request: Request,
+  change: Change,
+  before: Layout,
+  after: [Grid],
+  rules: Rules,
+  at: Size,
+) {
+  spec grids = before.grids
+
+  require request.is_like(change), change.leads_to(after, grids, rules), change.named() < grids.size
+  require at < grids.size, request is not :remove(_) or at != request.named()
+
+  claim scale(after, request.index_after(at)) == scale(grids, at)
+
+  decreases at
+
+  keeps_cells(request, change, before, after, rules, at)
+  if grids[at].parent is some(parent) { keeps_scale(request, change, before, after, rules, parent) }
+}
+
+proof fn keeps_ground(
+  request: Request,
+  change: Change,
+  before: Layout,
+  after: [Grid],
+  rules: Rules,
+  was: [Footprint],
+  now: [Footprint],
+  outermost: Lattice,
+) {
+  spec grids = before.grids
+
+  require request.is_like(change), change.leads_to(after, grids, rules), change.named() < grids.size
+  require are_footprints(was, grids, outermost), are_footprints(now, after, outermost)
+
+  claim request.keeps_others(was, now, grids, rules.may_grow)
+
+  prove now.size == request.count_after(was.size)
+  prove every at in 0..was.size {
+    if request.leaves(at) {
+      request.keeps(at, was, now, rules.may_grow and request.is_held_by(at, grids))
+    }
+  } by {
+    keeps_cells(request, change, before, after, rules, at)
+    keeps_scale(request, change, before, after, rules, at)
+    index = request.index_after(at)
+    (old_area, new_area) = (grids[at].area, after[index].area)
+    cells_keep_ground(now[index], new_area, was[at], old_area, scale(grids, at), outermost)
+    if new_area == old_area {
+      cells_keep_ground(was[at], old_area, now[index], new_area, scale(grids, at), outermost)
+    }
+  }
+}
+
+proof fn meets_request(
+  request: Request,
+  change: Change,
+  before: Layout,
+  after: [Grid],
+  rules: Rules,
+  was: [Footprint],
+  now: [Footprint],
+  outermost: Lattice,
+) {
+  spec grids = before.grids
+
+  require request.means(change, was), change.leads_to(after, grids, rules)
+  require are_footprints(was, grids, outermost), are_footprints(now, after, outermost)
+
+  claim request.is_met(was, now)
+
+  if change is :move(_, cells) | :add(_, _, cells)
+      and change.as_asked(grids) is some((asked, at))
+      and request.target(was) is some(target) {
+    prove is_kept(asked, after, at, at, rules.may_grow)
+    prove after[at] == asked[at]
+    parent = asked[at].parent else at
+    prove parent < grids.size and target.lines == was[parent].lattice
+    keeps_scale(request, change, before, after, rules, parent)
+    (ratio, parts) = (asked[at].ratio, scale(grids, parent))
+    prove scale(after, at) == parts * ratio
+    prove now[at].is_at(asked[at].area, parts * ratio, outermost)
+    prove was[parent].is_at(grids[parent].area, parts, outermost)
+    nest_just_covers(
+      now[at].bounds.x,
+      now[at].lattice.x,
+      target.lines.x,
+      outermost.x,
+      asked[at].area.x,
+      cells.x,
+      ratio,
+      parts,
+      target.west,
+      target.east,
+    )
+    nest_just_covers(
+      now[at].bounds.y,
+      now[at].lattice.y,
+      target.lines.y,
+      outermost.y,
+      asked[at].area.y,
+      cells.y,
+      ratio,
+      parts,
+      target.south,
+      target.north,
+    )
+  }
+}

@@ -1,0 +1,206 @@
+// The lemmas behind the claims about ground.
+part of ground
+
+// A coordinate is past a line just if the count of cells up to it is past the line's number.
+proof fn lines_compare_as_counts(
+  axis: Axis,
+  coordinate: Rational,
+  distance: Rational,
+  cells: Rational,
+  line: Int,
+) {
+  spec corner = axis.corner.value()
+  spec cell = axis.cell.value()
+
+  require distance.is_equal_to(coordinate.plus(corner.times(-1)))
+  require cells.top * distance.bottom * cell.top == distance.top * cell.bottom * cells.bottom
+
+  claim axis.position(line).is_at_most(coordinate) == (line * cells.bottom <= cells.top)
+  claim coordinate.is_at_most(axis.position(line)) == (cells.top <= line * cells.bottom)
+
+  prove cell.top > 0
+  length = cell.times(line)
+  excess = length.top * distance.bottom - distance.top * length.bottom
+  scaling_keeps_sign(
+    line * cells.bottom - cells.top,
+    distance.bottom * cell.top,
+    excess,
+    cells.bottom,
+  )
+  equals_compare_alike(distance, coordinate.plus(corner.times(-1)), length)
+}
+
+proof fn rounding_stays_in_range(whole: Int, number: Rational, limit: Int) {
+  require (whole - 1) * number.bottom < number.top < (whole + 1) * number.bottom
+  require number.top.abs() <= number.bottom * limit
+  claim whole.abs() <= limit
+}
+
+// Cutting cells in two steps is the same as cutting them in one.
+proof fn divisions_compose(fine: Axis, middle: Axis, coarse: Axis, ratio: Int, parts: Int) {
+  require ratio > 0, parts > 0, middle.divides(coarse, parts)
+  claim fine.divides(middle, ratio) == fine.divides(coarse, parts * ratio)
+
+  (small, medium) = (fine.cell.value(), middle.cell.value())
+  prove small.times(ratio).is_equal_to(medium)
+      == small.times(parts * ratio).is_equal_to(medium.times(parts)) by {
+    excess = small.top * ratio * medium.bottom - medium.top * small.bottom
+    scaling_keeps_sign(excess, parts, excess * parts, 1)
+  }
+
+  equals_compare_alike(medium.times(parts), coarse.cell.value(), small.times(parts * ratio))
+}
+
+// An extent that's on a fine axis's lines is on the coarse one's, if the span is a whole number of
+// those.
+proof fn extent_in_coarse_cells(
+  extent: Extent,
+  fine: Axis,
+  span: Span,
+  coarse: Axis,
+  cells: Span,
+  ratio: Int,
+) {
+  require fine.divides(coarse, ratio), fine.is_extent(extent, span)
+  require span.low == cells.low * ratio, span.high == cells.high * ratio
+  claim coarse.is_extent(extent, cells)
+
+  lines_coincide(fine, coarse, ratio, cells.low)
+  lines_coincide(fine, coarse, ratio, cells.high)
+  equals_compare_alike(extent.low.value(), fine.position(span.low), coarse.position(cells.low))
+  equals_compare_alike(extent.high.value(), fine.position(span.high), coarse.position(cells.high))
+}
+
+proof fn lines_coincide(fine: Axis, coarse: Axis, ratio: Int, line: Int) {
+  require fine.divides(coarse, ratio)
+  claim fine.position(line * ratio).is_equal_to(coarse.position(line))
+
+  distance = fine.cell.value().times(line * ratio)
+  equals_add_alike(distance, coarse.cell.value().times(line), coarse.corner.value())
+}
+
+proof fn lines_are_in_order(axis: Axis, a: Rational, a_line: Int, b: Rational, b_line: Int) {
+  require a.is_equal_to(axis.position(a_line)), b.is_equal_to(axis.position(b_line))
+  claim if a_line <= b_line { a.is_at_most(b) }
+
+  (corner, cell) = (axis.corner.value(), axis.cell.value())
+  prove cell.top > 0
+  (first, second) = (axis.position(a_line), axis.position(b_line))
+  excess = first.top * second.bottom - second.top * first.bottom
+  scaling_keeps_sign(
+    excess,
+    1,
+    a_line - b_line,
+    cell.top * corner.bottom * corner.bottom * cell.bottom,
+  )
+  equals_compare_alike(a, first, b)
+  equals_compare_alike(b, second, first)
+}
+
+proof fn extent_covers(
+  outer: Extent,
+  outer_span: Span,
+  inner: Extent,
+  inner_span: Span,
+  axis: Axis,
+) {
+  require axis.is_extent(outer, outer_span), axis.is_extent(inner, inner_span)
+  require outer_span.low <= inner_span.low, inner_span.high <= outer_span.high
+  claim outer.covers(inner)
+
+  lines_are_in_order(axis, outer.low.value(), outer_span.low, inner.low.value(), inner_span.low)
+  lines_are_in_order(axis, inner.high.value(), inner_span.high, outer.high.value(), outer_span.high)
+}
+
+// A grid that keeps its cells and their size keeps its ground.
+pub proof fn cells_keep_ground(
+  outer: Footprint,
+  outer_area: Area,
+  inner: Footprint,
+  inner_area: Area,
+  parts: Int,
+  outermost: Lattice,
+) {
+  require parts > 0,
+    outer.is_at(outer_area, parts, outermost),
+    inner.is_at(inner_area, parts, outermost)
+  require covers(outer_area, inner_area)
+  claim outer.bounds.covers(inner.bounds)
+
+  divisions_compose(outer.lattice.x, inner.lattice.x, outermost.x, 1, parts)
+  divisions_compose(outer.lattice.y, inner.lattice.y, outermost.y, 1, parts)
+  extent_in_coarse_cells(
+    outer.bounds.x,
+    outer.lattice.x,
+    outer_area.x,
+    inner.lattice.x,
+    outer_area.x,
+    1,
+  )
+  extent_in_coarse_cells(
+    outer.bounds.y,
+    outer.lattice.y,
+    outer_area.y,
+    inner.lattice.y,
+    outer_area.y,
+    1,
+  )
+  extent_covers(outer.bounds.x, outer_area.x, inner.bounds.x, inner_area.x, inner.lattice.x)
+  extent_covers(outer.bounds.y, outer_area.y, inner.bounds.y, inner_area.y, inner.lattice.y)
+}
+
+proof fn snapped_extent_just_covers(
+  extent: Extent,
+  axis: Axis,
+  span: Span,
+  low: Fraction,
+  high: Fraction,
+) {
+  require axis.is_extent(extent, span), axis.is_snapped(span, low, high)
+  claim extent.just_covers(low, high, axis.cell)
+
+  equals_compare_alike(extent.low.value(), axis.position(span.low), low.value())
+  equals_compare_alike(extent.high.value(), axis.position(span.high), high.value())
+  step_along(axis, extent.low.value(), span.low, 1, low.value())
+  step_along(axis, extent.high.value(), span.high, -1, high.value())
+}
+
+proof fn step_along(axis: Axis, start: Rational, line: Int, step: Int, other: Rational) {
+  spec end = start.plus(axis.cell.value().times(step))
+
+  require start.is_equal_to(axis.position(line))
+
+  claim end.is_at_most(other) == axis.position(line + step).is_at_most(other)
+  claim other.is_at_most(end) == other.is_at_most(axis.position(line + step))
+
+  distance = axis.cell.value().times(step)
+  equals_add_alike(start, axis.position(line), distance)
+  equals_compare_alike(end, axis.position(line).plus(distance), other)
+  equals_compare_alike(axis.position(line).plus(distance), axis.position(line + step), other)
+}
+
+// A nest that's made of snapped cells lies on the ground that they were snapped to.
+pub proof fn nest_just_covers(
+  nest: Extent,
+  fine: Axis,
+  coarse: Axis,
+  outermost: Axis,
+  span: Span,
+  cells: Span,
+  ratio: Int,
+  parts: Int,
+  low: Fraction,
+  high: Fraction,
+) {
+  require ratio > 0,
+    parts > 0,
+    coarse.divides(outermost, parts),
+    fine.divides(outermost, parts * ratio)
+  require span.low == cells.low * ratio, span.high == cells.high * ratio
+  require fine.is_extent(nest, span), coarse.is_snapped(cells, low, high)
+  claim nest.just_covers(low, high, coarse.cell)
+
+  divisions_compose(fine, coarse, outermost, ratio, parts)
+  extent_in_coarse_cells(nest, fine, span, coarse, cells, ratio)
+  snapped_extent_just_covers(nest, coarse, cells, low, high)
+}
