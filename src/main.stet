@@ -67,6 +67,7 @@ Move is cli.Cli {
 }
 
 claim never uses files except [files.read, io.update]
+claim never uses io.update except [edit_file]
 
 const doesnt_fit: u8 = 1
 const cant_run: u8 = 2
@@ -90,6 +91,7 @@ fn show(path: Path, asked_margin: Margin?) -> u8 {
 
 fn edit_file(path: Path, request: Request, may_grow: Bool, options: Options) -> u8 {
   claim if options.dry_run { io.update never called }
+  claim io.update.calls.size <= 1
 
   overrides = Overrides {
     per_grid: options.per_grid.map(name => name.lower_ascii()),
@@ -105,6 +107,11 @@ fn edit_file(path: Path, request: Request, may_grow: Bool, options: Options) -> 
   } else {
     // Runs that edit the same file take turns, and the file is replaced in one step.
     io.update(path, contents => {
+      // What's saved is the edit of what the file held, so a refusal saves nothing.
+      claim if succeeds {
+        contents is some(held) and result == edits.apply(held, request, choices).bytes
+      }
+
       bytes = contents else fail io.error(path, :missing)
       outcome = edits.apply(bytes, request, choices)
       summary = report.outcome_text(outcome)

@@ -141,7 +141,8 @@ test "two commands at once act as if one ran after the other" (
 }
 
 test "whatever fails, the file is the old one or the new one" with scenarios {
-  with_file(wps(), () => check_all_or_nothing("move f 3 --west -6e5 --grow"))
+  command = each("move f 3 --west -6e5 --grow", "remove f 3")
+  with_file(wps(), () => check_all_or_nothing(command))
 }
 
 test "the user can say which settings have columns" with scenarios {
