@@ -39,6 +39,7 @@
 - Any setting with several values is a per-grid list, apart from those that WRF uses otherwise, such
   as `eta_levels` and `fg_name`. With several grids, a setting with one value is left alone.
 - Columns past `max_dom` aren't grids. An add overwrites the first, and a remove shifts them down.
+- Where a list has no value for the parent, it has none for the new grid either.
 - A list that's assigned in pieces, as in `e_we(2) = 91`, becomes one plain list when it changes.
   Subscripts with a stride or several dimensions are refused.
 - A file is refused if `grid_id` doesn't count up from 1, or `s_we` or `s_sn` isn't 1. Cell sizes come

@@ -47,8 +47,9 @@ pub fn added(settings: Config, parent: Size, nest: Footprint, overrides: Overrid
   if index == 1 { start_nest_lists(edit file.groups[settings.grid_group]) }
   for edit group in file.groups {
     for name in per_grid_names(group, index, overrides) {
-      if nest_value(group, name, index, parent, nest) is some(value) {
-        group.set(name, index, value)
+      match nest_value(group, name, index, parent, nest) {
+        some(value) => group.set(name, index, value)
+        none => group.change(name, (edit list) => list.clear(index))  // It may be a spare column.
       }
     }
   }

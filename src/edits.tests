@@ -142,6 +142,11 @@ test "a new grid takes over a spare column" {
   ])
 }
 
+test "a new grid doesn't keep a spare value where its parent has the default" {
+  text = changed(wps(), [("max_dom = 3", "max_dom = 2"), ("'10m', '2m',", "'10m', ,")])
+  expect after(text, nest_in(1)).contains("geog_data_res     = '10m', , 1*,\n")
+}
+
 test "removing the grid that was just added gives back the same file" {
   text = each(wps(), input(), wps().replace("\n", "\r\n"))
   expect after(after(text, nest_in(each(0..3))), :remove(3)) == text

@@ -98,7 +98,7 @@ fn Values.split_at(edit self, column: Int) -> Size {
 }
 
 // Gives a value to `count` columns, starting at `column`.
-fn Values.fill(edit self, column: Int, count: Count, value: Str) {
+fn Values.fill(edit self, column: Int, count: Count, value: Text?) {
   require column >= 0
 
   width = @items.sum(item => item.count)
@@ -119,6 +119,11 @@ fn Values.fill(edit self, column: Int, count: Count, value: Str) {
 
 pub fn Values.set(edit self, column: Int, value: Str) {
   if @get(column) != value { @fill(column, 1, value) }
+}
+
+// Leaves a column to the model's default.
+pub fn Values.clear(edit self, column: Int) {
+  if @get(column) is not none { @fill(column, 1, none) }
 }
 
 // Replaces each value for which `replacement` returns one. Repeats stay as they are.
