@@ -1,6 +1,6 @@
 // Reads a Fortran namelist file into a form that can be edited, and written back byte for byte.
 import scan { Scanner }
-import ./values { Count, Gap, Item, Values, skipped }
+import ./values { Count, Gap, Item, Values, joined_filler, skipped }
 
 // One `name = values`. `label` is its text up to the equals sign, and `lead` is the rest before the
 // first value. `name(3) = …` has a `first_column` of 2.
@@ -189,25 +189,15 @@ pub fn Namelist.bytes(self) -> List<u8> {
 // Returns the names of the group's settings, in lower case.
 pub fn Group.names(self) -> List<Text> { Set.of(@assignments.map(each => each.name)).keys() }
 
-// Returns the comments in a piece of filler, each with the line break and indentation after it.
-fn comments_in(filler: Str) -> Str { filler[filler.find_or_end('!')..] }
-
 // Returns a setting's values as the model sees them, with later assignments laid over earlier ones.
-// The list has the comments of them all. A setting that isn't there has an empty list.
+// The list has the first one's comments. A setting that isn't there has an empty list.
 pub fn Group.get(self, name: Str) -> Values {
   pieces = @assignments.filter(each => each.name == name)
   first = pieces.first() else return Values {}
 
   var list = copy first.values
   if first.first_column > 0 { list.items.insert(0, skipped(first.first_column)) }
-  for piece in pieces[1..] {
-    list.overlay(piece.first_column, piece.values)
-    list.add_comments(comments_in(piece.lead))
-    for item in piece.values.items {
-      list.add_comments("{comments_in(item.gap.before)}{comments_in(item.gap.after)}")
-    }
-  }
-
+  for piece in pieces[1..] { list.overlay(piece.first_column, piece.values) }
   list
 }
 
@@ -221,14 +211,22 @@ pub fn Group.value(self, name: Str, column: Size) -> Text? {
   none
 }
 
+// The blanks and comments that come last, up to the next name or the end of the group.
+fn Assignment.ending(self) -> edit Text {
+  if @values.items.is_empty() { @lead } else { @values.items[@values.items.size - 1].gap.after }
+}
+
+// Removes an assignment that isn't the group's first, and leaves its comments where they are.
+fn Group.remove_assignment(edit self, at: Size) {
+  removed = @assignments.remove(at)
+  edit ending = @assignments[at - 1].ending()
+  ending = joined_filler(ending, removed.lead)
+  for item in removed.values.items { ending = joined_filler(ending, item.gap.filler()) }
+}
+
 // Adds a setting with no values on a line of its own, and returns the gap that should end it.
 fn Group.add_setting(edit self, name: Str) -> Gap {
-  edit filler = if edit @assignments.last() is some(last) {
-    if edit last.values.items.last() is some(item) { item.gap.after } else { last.lead }
-  } else {
-    @opening
-  }
-
+  edit filler = if edit @assignments.last() is some(last) { last.ending() } else { @opening }
   var ending = Gap {}
   if filler.find_last('\n') is some(at) {
     ending.after = "{if filler[..at].ends_with("\r") { "\r" } else { "" }}{filler[at..]}"
@@ -260,14 +258,15 @@ pub fn Group.change<E>(edit self, name: Str, change: fn(edit Values) fails E) fa
   }
 
   at = @assignments.find_where(each => each.name == name) else panic("the setting was just added")
-  for other in reverse at + 1..@assignments.size {
-    if @assignments[other].name == name { _ = @assignments.remove(other) }
-  }
-
   edit assignment = @assignments[at]
   if assignment.label.has('(') { assignment.label = "{assignment.label.cut('(').0.trim()} =" }
   assignment.first_column = 0
   assignment.values = list
+
+  // This comes last, since a later piece may leave its comments at the end of the new list.
+  for other in reverse at + 1..@assignments.size {
+    if @assignments[other].name == name { @remove_assignment(other) }
+  }
 }
 
 pub fn Group.set(edit self, name: Str, column: Size, value: Str) {

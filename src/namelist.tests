@@ -73,7 +73,17 @@ test "removing a column keeps the others in place" {
 test "a setting in pieces becomes one list, but only when it changes" {
   text = "&g\n a(2:3) = 2, 3,\n b = 0,\n a(1) = 1, ! outer\n A(3) = 4,\n/"
   expect edited(text, (edit group) => group.set("a", 2, "4")) == text
-  expect without_column(text, 1) == "&g\n a = 1, 4,\n ! outer\n b = 0,\n /"
+  expect without_column(text, 1) == "&g\n a = 1, 4,\n b = 0,\n ! outer\n/"
+}
+
+test "a comment about the next setting stays above it when a piece goes" {
+  expect without_column("&g\n a(1) = 1,\n b = 2,\n a(2) = 3,\n\n  ! about c\n c = 4\n/", 1)
+    == "&g\n a = 1,\n b = 2,\n\n  ! about c\n c = 4\n/"
+}
+
+test "the lines after a removed value stay as they were" {
+  rest = each("\n b = 4 /", "! about b\n b = 4 /")
+  expect without_column("&g a = 1,\n     2,\n{rest}", 1) == "&g a = 1,\n{rest}"
 }
 
 table Piece | text: Str {

@@ -15,6 +15,8 @@ pub data Values { items: List<Item> = [] }
 
 fn Gap.text(self) -> Text { "{@before}{if @has_comma { "," } else { "" }}{@after}" }
 
+pub fn Gap.filler(self) -> Text { "{@before}{@after}" }
+
 fn Gap.is_plain(self) -> Bool { not @text().has('\n') and not @text().has('!') }
 
 fn run_of(count: Count, take value: Text?, take gap: Gap) -> Item {
@@ -142,13 +144,6 @@ pub fn Values.overlay(edit self, column: Int, other: Values) {
   }
 }
 
-// Adds comments after the last value. They have to end with a line break.
-pub fn Values.add_comments(edit self, comments: Str) {
-  if comments.is_empty() { return }
-  if @items.is_empty() { @items.push(skipped(1)) }
-  @items[@items.size - 1].gap.after.add(comments)
-}
-
 // Removes a column, so that the later ones move down. Comments are kept.
 pub fn Values.remove(edit self, column: Int) {
   require column >= 1
@@ -164,17 +159,23 @@ pub fn Values.remove(edit self, column: Int) {
   if at == @items.size or not item.gap.is_plain() { @items[at - 1].gap.absorb(item.gap) }
 }
 
+// Joins the blanks and comments on the two sides of something that's removed. If that had a line to
+// itself, the line goes, and the lines after it stay as they were.
+pub fn joined_filler(first: Str, second: Str) -> Text {
+  (rest_of_line, some(later_lines)) = second.cut('\n') else return first
+  (earlier_lines, some(_)) = first.cut_last('\n') else return second
+  if rest_of_line.is_blank() {
+    "{earlier_lines}\n{later_lines}"
+  } else {
+    "{first}{second.trim_start()}"
+  }
+}
+
 // Takes over from the gap of a removed value, which ended a line or the list.
 fn Gap.absorb(edit self, removed: Gap) {
   if @is_plain() {
     self = removed
-  } else if removed.text().has('!') {
-    @after.add("{removed.before}{removed.after}".trim_start())
-  } else {
-    // The value had a line to itself, so that line goes, and the next keeps its indentation.
-    (_, indent) = removed.text().cut_last('\n')
-    if indent is some(blanks) and @after.has('\n') and not blanks.has(',') {
-      @after = "{@after.cut_last('\n').0}\n{blanks}"
-    }
+  } else if @after.has('\n') or removed.text().has('!') {
+    @after = joined_filler(@after, removed.filler())
   }
 }
