@@ -2,16 +2,54 @@
 //
 // A list is addressed by column, counted from 0. A column may be skipped, as in `1, , 3` or `2*`,
 // which leaves it to the model's default. Repeats are never expanded, since they can be huge.
+part values_proofs
 
 // What follows a value: blanks, line breaks and comments, with at most one comma among them.
 pub data Gap { before: Text = "", has_comma: Bool = true, after: Text = " " }
 
+pub type Column = Int where it >= 0
 pub type Count = Int where it >= 1
 
 // One value, standing for `count` columns. `repeat` is how the count was written, as in "3*".
 pub data Item { count: Count = 1, repeat: Text = "", value: Text?, gap: Gap = Gap {} }
 
 pub data Values { items: List<Item> = [] }
+
+spec fn width(items: [Item]) -> Int {
+  claim result >= items.size
+
+  items.sum(item => item.count)
+}
+
+// The value that a column would have if the repeats were written out.
+pub spec fn value_at(items: [Item], column: Int) -> Text? {
+  claim if column >= width(items) { result is none }
+
+  first = try items.first()
+  if column < first.count { first.value } else { value_at(items[1..], column - first.count) }
+}
+
+pub spec fn is_filled_at(
+  after: [Item],
+  before: [Item],
+  start: Int,
+  count: Int,
+  value: Text?,
+  column: Int,
+) -> Bool {
+  value_at(after, column)
+    == if start <= column < start + count { value } else { value_at(before, column) }
+}
+
+// The `count` columns from `start` have this value, and every other has the one that it had.
+pub spec fn is_filled(after: [Item], before: [Item], start: Int, count: Int, value: Text?) -> Bool {
+  every column: Column { is_filled_at(after, before, start, count, value, column) }
+}
+
+// The column has the value that it had, or the next one's if it's at or past the removed one.
+pub spec fn is_shifted_at(after: [Item], before: [Item], removed: Int, column: Int) -> Bool {
+  value_at(after, column) == value_at(before, if column < removed { column } else { column + 1 })
+}
 
 fn Gap.text(self) -> Text { "{@before}{if @has_comma { "," } else { "" }}{@after}" }
 
@@ -47,8 +85,17 @@ pub fn Values.size(self) -> Int {
 
 // Returns the index of the item that holds a column, and how many of its columns come before it.
 fn Values.locate(self, column: Int) -> (Size, Int)? {
+  proved require column >= 0
+  claim match result {
+    some((at, offset)) =>
+      at < @items.size and 0 <= offset < @items[at].count and width(@items[..at]) + offset == column
+    none => column >= width(@items)
+  }
+
   var left = column
   for at, item in @items {
+    invariant left >= 0 and width(@items[..at]) + left == column
+
     if left < item.count { return (at, left) }
     left -= item.count
   }
@@ -57,7 +104,11 @@ fn Values.locate(self, column: Int) -> (Size, Int)? {
 }
 
 pub fn Values.get(self, column: Int) -> Text? {
+  proved require column >= 0
+  claim result == value_at(@items, column)
+
   (at, _) = try @locate(column)
+  proof columns_around(@items, at, column)
   @items[at].value
 }
 
@@ -74,57 +125,124 @@ fn Values.separator(self) -> Gap {
 
 // Adds columns at the end, before the comment or the line break that ends the list.
 fn Values.append(edit self, count: Count, take value: Text?) {
+  claim width(@items) == width(old @items) + count
+  claim is_filled(@items, old @items, width(old @items), count, value)
+
+  spec before = @items
   var gap = @separator()
   if edit @items.last() is some(last) {
     if last.value == value and not last.repeat.is_empty() {
       last = run_of(last.count + count, value, last.gap)
+      prove @items[..before.size - 1] == before[..before.size - 1]
+      prove every other: Column {
+        is_filled_at(@items, before, width(before), count, before[before.size - 1].value, other)
+      } by {
+        columns_around(@items, before.size - 1, other)
+        columns_around(before, before.size - 1, other)
+      }
+
       return
     }
 
     swap(edit last.gap, edit gap)
   }
 
+  spec spaced = @items
+  spec added = value
+  proof same_runs(spaced, before)
   @items.push(run_of(count, value, gap))
+  prove @items[..before.size] == spaced
+  prove every other: Column {
+    is_filled_at(@items, before, width(before), count, added, other)
+  } by {
+    columns_around(@items, before.size, other)
+  }
 }
 
 // Splits a repeat so that an item starts at `column`, and returns that item's index. Past the end
 // of the list, it returns the number of items.
 fn Values.split_at(edit self, column: Int) -> Size {
+  proved require column >= 0
+  claim width(@items) == width(old @items)
+  claim every other: Column { value_at(@items, other) == value_at(old @items, other) }
+  claim result <= @items.size and width(@items[..result]) == min(column, width(@items))
+
+  // Earlier splits stay where they are.
+  claim every at in 0..=(old @items).size {
+    if width((old @items)[..at]) <= column { at <= result and @items[..at] == (old @items)[..at] }
+  }
+
+  spec before = @items
   (at, offset) = @locate(column) else return @items.size
+  prove every later in at + 1..=before.size { width(before[..later]) > column } by {
+    widths_grow(before, at + 1, later)
+  }
+
   if offset == 0 { return at }
 
   item = copy @items[at]
   @items.insert(at, run_of(offset, item.value, @separator()))
   @items[at + 1] = run_of(item.count - offset, item.value, item.gap)
+  prove @items[..at] == before[..at] and @items[at + 2..] == before[at + 1..]
+  prove @items == before[..at] + [@items[at], @items[at + 1]] + before[at + 1..]
+  prove before == before[..at] + [before[at]] + before[at + 1..]
+  prove width(@items[..at + 1]) == column
+  prove every other: Column { value_at(@items, other) == value_at(before, other) } by {
+    columns_around(before, at, other)
+    columns_around(@items, at, other)
+    columns_around(@items, at + 1, other)
+  }
+
   at + 1
 }
 
 // Gives a value to `count` columns, starting at `column`.
 fn Values.fill(edit self, column: Int, count: Count, value: Text?) {
   require column >= 0
+  claim is_filled(@items, old @items, column, count, value)
 
-  width = @items.sum(item => item.count)
-  if column >= width {
-    if column > width { @append(column - width, none) }
+  total = @items.sum(item => item.count)
+  if column >= total {
+    if column > total { @append(column - total, none) }
     @append(count, value)
     return
   }
 
-  overhang = column + count - width
+  overhang = column + count - total
   start = @split_at(column)
-  for edit item in @items[start..@split_at(column + count)] {
-    item = run_of(item.count, value, item.gap)
+  end = @split_at(column + count)
+  spec split = @items
+  for at in start..end {
+    invariant @items.size == split.size and every other in 0..split.size {
+      @items[other].count == split[other].count
+        and @items[other].value == if start <= other < at { value } else { split[other].value }
+    }
+
+    @items[at] = run_of(@items[at].count, value, @items[at].gap)
+  }
+
+  prove width(@items) == total
+  prove every other: Column {
+    is_filled_at(@items, split, column, min(count, total - column), value, other)
+  } by {
+    overwritten(@items, split, start, end, value, other)
   }
 
   if overhang > 0 { @append(overhang, value) }
 }
 
 pub fn Values.set(edit self, column: Int, value: Str) {
+  require column >= 0
+  claim is_filled(@items, old @items, column, 1, value)
+
   if @get(column) != value { @fill(column, 1, value) }
 }
 
 // Leaves a column to the model's default.
 pub fn Values.clear(edit self, column: Int) {
+  require column >= 0
+  claim is_filled(@items, old @items, column, 1, none)
+
   if @get(column) is not none { @fill(column, 1, none) }
 }
 
@@ -147,16 +265,32 @@ pub fn Values.overlay(edit self, column: Int, other: Values) {
 // Removes a column, so that the later ones move down. Comments are kept.
 pub fn Values.remove(edit self, column: Int) {
   require column >= 1
+  claim every other: Column { is_shifted_at(@items, old @items, column, other) }
 
+  spec before = @items
   (at, _) = @locate(column) else return
   item = copy @items[at]
   if item.count > 1 {
     @items[at] = run_of(item.count - 1, item.value, item.gap)
+    prove @items[..at] == before[..at] and @items[at + 1..] == before[at + 1..]
+    prove every other: Column { is_shifted_at(@items, before, column, other) } by {
+      columns_around(@items, at, other)
+      columns_around(before, at, if other < column { other } else { other + 1 })
+    }
+
     return
   }
 
   _ = @items.remove(at)
+  spec closed = @items
+  prove closed == before[..at] + before[at + 1..]
+  prove every other: Column { is_shifted_at(closed, before, column, other) } by {
+    joined_columns(before[..at], before[at + 1..], other)
+    columns_around(before, at, if other < column { other } else { other + 1 })
+  }
+
   if at == @items.size or not item.gap.is_plain() { @items[at - 1].gap.absorb(item.gap) }
+  proof same_runs(@items, closed)
 }
 
 // Joins the blanks and comments on the two sides of something that's removed. If that had a line to

@@ -40,9 +40,9 @@ test "a huge repeat is edited without being expanded" {
 }
 
 type Word = a | b | c
-type Column = Int where 0 <= it <= 8
+type Start = Int where 0 <= it <= 8
 type Few = Int where 1 <= it <= 4
-type Step = fill(Column, Few, Word) | remove(Few)
+type Step = fill(Start, Few, Word) | remove(Few)
 
 test "a list agrees with a plain list of its columns" (steps: List<Step>) {
   var list = Values {}, model = List<Text?>.filled(12, none)
