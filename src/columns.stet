@@ -6,7 +6,7 @@ import ./namelist { Group, Namelist }
 
 fn per_grid_names(group: Group, grid_count: Size, overrides: Overrides) -> List<Text> {
   group.names().filter(name => {
-    setting = Setting { group: group.name, name, value_count: group.get(name).size(), grid_count }
+    setting = Setting { group: group.name, name, value_count: group.size_of(name), grid_count }
     catalog.is_per_grid(setting, overrides)
   })
 }

@@ -43,7 +43,7 @@ fn invalid(name: Str, index: Size, problem: Str) -> Invalid {
   Invalid { message: "{name} for grid {index + 1} {problem}" }
 }
 
-fn has(group: Group, name: Str) -> Bool { group.get(name).size() > 0 }
+fn has(group: Group, name: Str) -> Bool { group.size_of(name) > 0 }
 
 fn parse_integer(text: Str, low: Int, high: Int) -> Int? {
   claim if result is some(number) { low <= number <= high }

@@ -1,6 +1,7 @@
 // Carries out one request, from the bytes of a settings file to its new bytes.
 part promises, edits_proofs
 
+import ./audit
 import ./catalog { Overrides }
 import ./change { Change }
 import ./columns
@@ -243,7 +244,9 @@ fn is_as_expected(found: [Footprint], expected: [Footprint]) -> Bool {
 fn read_back(bytes: [u8], expected: [Footprint], margin: Margin) -> Config {
   claim if succeeds {
     saved = config.read(bytes)
-    all_fit(saved.layout.grids, margin) and is_same_places(saved.footprints(), expected)
+    identical(result, saved)
+      and all_fit(saved.layout.grids, margin)
+      and is_same_places(saved.footprints(), expected)
   }
 
   settings = config.read(bytes)
@@ -333,6 +336,16 @@ pub fn apply(bytes: [u8], request: Request, choices: Choices) -> Outcome {
     }
   }
 
+  // Rules 5 and 6, which hold because they're checked on every call.
+  claim if succeeds {
+    after = config.read(result.bytes)
+    any change: Change {
+      request.means(change, before.footprints())
+        and audit.keeps_values(before, after, change, choices.overrides)
+        and audit.keeps_the_rest(before, after, change, choices.overrides)
+    }
+  }
+
   // Rule 4: a request is refused only for a reason that's true.
   claim if fails Refusal(refusal) {
     rules = choices.rules(before)
@@ -362,8 +375,17 @@ pub fn apply(bytes: [u8], request: Request, choices: Choices) -> Outcome {
 
   file = rewritten(settings, request, planned, choices.overrides)
   edited = file.bytes()
+  saved = read_back(edited, expected, rules.margin)
+  if not audit.keeps_values(settings, saved, change, choices.overrides) {
+    panic("the edit would change another grid's value in a list")
+  }
+
+  if not audit.keeps_the_rest(settings, saved, change, choices.overrides) {
+    panic("the edit would change a comment or a setting that it has to leave alone")
+  }
+
   Outcome {
-    settings: read_back(edited, expected, rules.margin),
+    settings: saved,
     bytes: edited,
     grown: grown(settings.layout, planned, request),
     changed: changed_names(settings.file, file),

@@ -1,6 +1,6 @@
 // Reads a Fortran namelist file into a form that can be edited, and written back byte for byte.
 import scan { Scanner }
-import ./values { Count, Gap, Item, Values, joined_filler, skipped }
+import ./values { Count, Gap, Item, Values, joined_filler, skipped, value_at }
 
 // One `name = values`. `label` is its text up to the equals sign, and `lead` is the rest before the
 // first value. `name(3) = …` has a `first_column` of 2.
@@ -9,7 +9,7 @@ data Assignment { name: Text, label: Text, lead: Text, first_column: Size, value
 // One `&name … /`. `opening` is all the text from the last group's values to this one's first name.
 pub type Group { pub readonly name: Text, opening: Text, assignments: List<Assignment> }
 
-pub type Namelist { pub groups: List<Group>, closing: Text }
+pub type Namelist { pub groups: List<Group>, pub readonly closing: Text }
 
 pub data SyntaxError { line: Int, message: Text }
 
@@ -201,14 +201,84 @@ pub fn Group.get(self, name: Str) -> Values {
   list
 }
 
+// The value that the model reads for a column, which is that of the last assignment to give one.
+spec fn assigned(assignments: [Assignment], name: Str, column: Int) -> Text? {
+  last = try assignments.last()
+  if last.name == name
+      and column >= last.first_column
+      and value_at(last.values.items, column - last.first_column) is some(value) {
+    return value
+  }
+
+  assigned(assignments[..assignments.size - 1], name, column)
+}
+
 // Returns one column of a setting, as `get` would, but without copying the list.
 pub fn Group.value(self, name: Str, column: Size) -> Text? {
-  for _, piece in reverse @assignments {
+  claim result == assigned(@assignments, name, column)
+
+  for at, piece in reverse @assignments {
+    invariant assigned(@assignments[..at], name, column) == assigned(@assignments, name, column)
+
     if piece.name != name or column < piece.first_column { continue }
     if piece.values.get(column - piece.first_column) is some(value) { return value }
   }
 
   none
+}
+
+// Returns a setting's first columns, with the repeats written out.
+pub fn Group.columns(self, name: Str, count: Size) -> List<Text?> {
+  claim result.size == count
+  claim every column in 0..count { result[column] == assigned(@assignments, name, column) }
+
+  var found = List<Text?>.filled(count, none)
+  for at, piece in @assignments {
+    invariant found.size == count
+      and every column in 0..count { found[column] == assigned(@assignments[..at], name, column) }
+
+    if piece.name == name { piece.values.copy_into(edit found, piece.first_column) }
+  }
+
+  found
+}
+
+// Returns the number of columns up to the last one that has a value.
+pub fn Group.size_of(self, name: Str) -> Int {
+  var size = 0
+  for piece in @assignments {
+    if piece.name != name or piece.values.size() == 0 { continue }
+    size = max(size, piece.first_column + piece.values.size())
+  }
+
+  size
+}
+
+fn add_comments(edit parts: List<Text>, filler: Str) {
+  if not filler.has('!') { return }
+  for line in filler.split('\n') {
+    if line.find('!') is some(start) { parts.push(line[start..]) }
+  }
+}
+
+// Returns the group's text in parts, without the named settings or the blanks between settings. It
+// has every comment, even those among the named settings' values.
+pub fn Group.text_apart_from(self, names: Set<Text>) -> List<Text> {
+  var parts: List<Text> = [@opening.trim_end()]
+  for each in @assignments {
+    if names.has(each.name) {
+      add_comments(edit parts, each.lead)
+      for item in each.values.items {
+        add_comments(edit parts, item.gap.before)
+        add_comments(edit parts, item.gap.after)
+      }
+    } else {
+      parts.push("{each.label}{each.lead}{each.values.text()}".trim_suffix(each.ending()))
+      add_comments(edit parts, each.ending())
+    }
+  }
+
+  parts
 }
 
 // The blanks and comments that come last, up to the next name or the end of the group.

@@ -115,6 +115,7 @@ test "however a list is written, an edit reads back as just that edit" (
   }
 
   after = parse(written).groups[0]
+  expect before.size_of("a") == before.get("a").size()
   for at in 0..before.get("a").size() + 8 {
     expected = if not removes and at == column {
       some("9")

@@ -112,6 +112,47 @@ pub fn Values.get(self, column: Int) -> Text? {
   @items[at].value
 }
 
+// Copies each value to its column of `columns`, with the list's first at `start`, as far as they
+// go.
+pub fn Values.copy_into(self, edit columns: List<Text?>, start: Size) {
+  spec before = old columns
+  claim columns.size == before.size and every column in 0..columns.size {
+    columns[column]
+      == if column < start {
+        before[column]
+      } else {
+        value_at(@items, column - start) else before[column]
+      }
+  }
+
+  var next = start
+  for at, item in @items {
+    invariant next == start + width(@items[..at])
+      or columns.size <= next <= start + width(@items[..at])
+    invariant columns.size == before.size and every column in 0..columns.size {
+      columns[column]
+        == if start <= column < next {
+          value_at(@items, column - start) else before[column]
+        } else {
+          before[column]
+        }
+    }
+
+    if next >= columns.size { break }
+
+    end = next + min(item.count, columns.size - next)
+    prove every column in next..end { value_at(@items, column - start) == item.value } by {
+      columns_around(@items, at, column - start)
+    }
+
+    if item.value is not none {
+      for column in next..end { columns[column] = item.value }
+    }
+
+    next = end
+  }
+}
+
 // Compares two lists as they're written, apart from their spacing and comments.
 pub fn Values.has_same_values(self, other: Values) -> Bool {
   @items.map(item => (item.count, item.value)) == other.items.map(item => (item.count, item.value))
