@@ -106,6 +106,10 @@ fn read_item(edit scanner: Scanner) -> Item {
     item.count = parse_count(count) else fail error(scanner, "a repeat has no usable count")
     item.repeat = "{count}*"
     scanner = ahead
+
+    // Split off from its repeat, the value in `2*3*4` would read as a repeat itself.
+    ahead.skip_while(digits)
+    if ahead.eat("*") { fail error(scanner, "a repeat can't be repeated") }
   }
 
   item.value = read_value(edit scanner)

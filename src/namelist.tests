@@ -28,6 +28,11 @@ test "a mistake is reported with its line" {
   expect parse(
     each("&g a = 0*1 /", "&g a = 'x'y /", "&g a = = /", "&g a(0) = 1 /")
   ) fails SyntaxError { line: 1, .. }
+  expect parse(each("&g a = 2*3*4 /", "&g a = 2**4 /")) fails SyntaxError {
+    line: 1,
+    message: "a repeat can't be repeated",
+  }
+
   expect parse(each("&g a(1:5:2) = 1 /", "&g a = 9999999999*1 /")) fails SyntaxError { line: 1, .. }
 }
 
