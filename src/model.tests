@@ -7,12 +7,12 @@ import ./ground { Bounds, Extent }
 // This divides by 2 or 3 as often as `max_grids` allows.
 const outer_cell = 7776
 const max_grids = 6
-const margin = 2
+pub const margin = 2
 
 // `edges` are west, east, south and north. `tag` is the grid's value in an unrelated list.
-data Patch { parent: Int, cell: Int, edges: [Int; 4], tag: Int }
+pub data Patch { parent: Int, cell: Int, edges: [Int; 4], tag: Int }
 
-data World { patches: List<Patch>, is_centered: Bool }
+pub data World { patches: List<Patch>, is_centered: Bool }
 
 fn outward(side: Int) -> Int {
   if side % 2 == 0 { -1 } else { 1 }
@@ -100,7 +100,7 @@ fn whole(number: F64) -> Int {
 }
 
 // Works out where the file puts its grids, as WRF's user guide describes.
-fn patches_in(text: Str) -> List<Patch> {
+pub fn patches_in(text: Str) -> List<Patch> {
   var patches = List<Patch>()
   count = whole(values_of(text, "max_dom")[0])
   for name in ["parent_id", "parent_grid_ratio", "e_we", "e_sn", "tag"] {
@@ -148,12 +148,12 @@ const first_file = """
 
   """
 
-type Pick = Int where 0 <= it < max_grids
+pub type Pick = Int where 0 <= it < max_grids
 
 // How far to push an edge, in quarters of a cell.
-type Push = Int where -24 <= it <= 24
+pub type Push = Int where -24 <= it <= 24
 
-type Step =
+pub type Step =
   | move(grid: Pick, pushes: [Push; 4], may_grow: Bool)
   | add(parent: Pick, is_finer: Bool, pushes: [Push; 4], may_grow: Bool)
   | remove(grid: Pick)
@@ -169,7 +169,7 @@ fn fractions(edges: [Int; 4]) -> [Fraction; 4] {
 }
 
 // Returns a step as a request, and the world that should come of it.
-fn expectation(world: World, step: Step) -> (Request, Bool, World?)? {
+pub fn expectation(world: World, step: Step) -> (Request, Bool, World?)? {
   match step {
     :move(pick, pushes, may_grow) => {
       at = pick % world.patches.size

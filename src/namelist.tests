@@ -91,6 +91,12 @@ test "the lines after a removed value stay as they were" {
   expect without_column("&g a = 1,\n     2,\n{rest}", 1) == "&g a = 1,\n{rest}"
 }
 
+test "a comma that leads a removed value's line goes with it" {
+  text = "&g a = 1\n  , 2\n  , 3\n\n b = 4 /"
+  expect without_column(text, 1) == "&g a = 1\n  , 3\n\n b = 4 /"
+  expect without_column(text, 2) == "&g a = 1\n  , 2\n\n b = 4 /"
+}
+
 table Piece | text: Str {
   one       | " 1"
   two       | " 2"

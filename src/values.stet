@@ -350,7 +350,12 @@ pub fn joined_filler(first: Str, second: Str) -> Text {
 fn Gap.absorb(edit self, removed: Gap) {
   if @is_plain() {
     self = removed
-  } else if @after.has('\n') or removed.text().has('!') {
+  } else if @after.has('\n') {
     @after = joined_filler(@after, removed.filler())
+  } else if removed.has_comma {
+    // This gap's comma led the removed value's line, so it goes with that line.
+    self = Gap { ..removed, before: joined_filler(@before, removed.before) }
+  } else {
+    self = Gap { ..removed, after: joined_filler(@before, removed.after) }
   }
 }

@@ -1,0 +1,199 @@
+// Runs the model's edits on both kinds of file, in random styles, and compares every column of
+// every setting. The files have comments, spare columns, short lists, and lists that come in
+// pieces.
+import random { Rng }
+import ./catalog { Overrides }
+import ./edits { Choices, Refusal, Request }
+import ./model { Patch, Step, World, expectation, margin, patches_in }
+import ./styles { Columns, awkward, comments, group, pick, put, settings, trimmed }
+
+// No edit may touch these lines, though two have several values.
+const fixed_lines: List<Text> = [
+  " Time_Step  = 150 ! seconds",
+  " eta_levels = 1.0, 2*0.5, 0.0,",
+  " path={awkward},",
+  " fg_name = 'FILE','SST'",
+]
+
+fn first_file(seed: Int, is_input: Bool) -> Text {
+  var rng = random.new(seed)
+  count = rng.between(1, 3)
+
+  // Three grids that fit, and then two columns that are only ever spare.
+  var lists: List<(Str, Columns)> = []
+  for (name, values) in [
+    ("parent_id", if is_input { "0 1 1 3 2" } else { "1 1 1 3 2" }),
+    ("parent_grid_ratio", "1 3 3 3 5"),
+    ("i_parent_start", "1 4 12 12 8"),
+    ("j_parent_start", "1 5 5 5 6"),
+    ("e_we", "22 19 19 10 10"),
+    ("e_sn", "19 19 19 19 16"),
+    ("tag", "7 7 8 9 9"),
+  ] {
+    lists.push((name, first_columns(values, rng.between(count, 5))))
+  }
+
+  var others: List<(Str, Columns)> = []
+  for name in ["mp_physics", "unheard_of", "geog_data_res"] {
+    others.push((name, any_columns(edit rng)))
+  }
+
+  if is_input {
+    lists.push(("grid_id", first_columns("1 2 3 4 5", rng.between(1, 5))))
+    lists.push(("parent_time_step_ratio", first_columns("1 4 4 4 4", rng.between(1, 5))))
+    others.push(("specified", first_columns(".true. .false. .false. T", rng.between(1, 4))))
+    others.push(("nested", first_columns(".false. .true. .true. F", rng.between(1, 4))))
+  }
+
+  for name in ["dx", "dy"] {
+    lists.push(
+      (name, first_columns("7776 2592 2592 9 9", if is_input { rng.between(1, 5) } else { 1 }))
+    )
+  }
+
+  max_dom: (Str, Columns) = ("max_dom", ["{count}"])
+  if is_input { lists.push(max_dom) } else { others.push(max_dom) }
+  lines = fixed_lines.map(line => line[..])
+  text = "Notes come first.\n"
+    + group(edit rng, if is_input { "physics" } else { "share" }, others, lines[..2])
+    + "\nAnd some come between.\n"
+    + group(edit rng, if is_input { "domains" } else { "geogrid" }, lists, lines[2..])
+  if rng.chance(0.2) { text.replace("\n", "\r\n") } else { text }
+}
+
+fn first_columns(values: Str, count: Int) -> Columns {
+  values.words().list()[..count].map(word => some(Text(word)))
+}
+
+fn any_columns(edit rng: Rng) -> Columns {
+  var columns: Columns = []
+  for _ in 0..rng.between(1, 6) {
+    value = pick(edit rng, ["1", "1", "T", awkward, ""])
+    columns.push(if value.is_empty() { none } else { value })
+  }
+
+  columns
+}
+
+fn number(value: Text?) -> Int { value?.to_int() else panic("a number") }
+
+// Has the model place the grids, from just their columns.
+fn patches_of(found: Map<Text, Columns>) -> List<Patch> {
+  count = number(found["max_dom"][0])
+  var text = ""
+  for name, columns in found {
+    var values = columns.first_items(count).map(value => value else "missing")
+    if name == "parent_id" { values[0] = "1" }
+    text.add(" {name} = {values.join(", ")}\n")
+  }
+
+  patches_in(text)
+}
+
+// The rule in NOTES.md, for the names that these files use.
+fn is_list(name: Str, columns: Columns, count: Int, is_input: Bool) -> Bool {
+  match name {
+    "eta_levels" | "fg_name" | "time_step" | "path" | "max_dom" | "ref_x" | "ref_y" => false
+    "dx" | "dy" => is_input and (columns.size > 1 or count == 1)
+    "unheard_of" => columns.size > 1
+    "grid_id" => true
+    else => columns.size > 1 or count == 1
+  }
+}
+
+// Returns the columns that a list should have after a request. `world` is as it was before.
+fn edited(name: Str, take columns: Columns, request: Request, world: World) -> Columns {
+  count = world.patches.size
+  match request {
+    :move(_, _) => {}
+    :add(parent, ratio, _) => {
+      value: Text? = match name {
+        "grid_id" => "{count + 1}"
+        "parent_id" => "{parent + 1}"
+        "parent_grid_ratio" | "parent_time_step_ratio" => "{ratio}"
+        "dx" | "dy" => "{world.patches[parent].cell / ratio}"
+        "specified" => ".false."
+        "nested" => ".true."
+        else => columns.get(parent) else none
+      }
+
+      put(edit columns, count, value)
+    }
+    :remove(grid) => {
+      if grid < columns.size { _ = columns.remove(grid) }
+      for edit value in columns {
+        if value is none or name is not "grid_id" | "parent_id" { continue }
+        named = number(value) - 1
+        if named == grid { value = "{world.patches[grid].parent + 1}" }
+        if named > grid { value = "{named}" }
+      }
+    }
+  }
+
+  trimmed(columns)
+}
+
+// Leaves out the values that place the grids, since `patches_of` judges those.
+fn apart_from_places(name: Str, take columns: Columns, count: Int) -> Columns {
+  (first, end) = match name {
+    "e_we" | "e_sn" => (0, count)
+    "i_parent_start" | "j_parent_start" => (1, count)
+    "max_dom" | "ref_x" | "ref_y" => (0, 1)
+    else => (0, 0)
+  }
+
+  for column in first..end { put(edit columns, column, none) }
+  trimmed(columns)
+}
+
+// Expects the old text's fixed lines, blank lines and lines of comment to be in the new one, in
+// order.
+fn expect_lines_kept(before: Str, after: Str) {
+  var rest = after.split('\n').list()
+  for line in before.split('\n') {
+    code = line.cut('!').0.trim()
+    if code.is_empty() or code.contains(" come ") or fixed_lines.has(line.trim_suffix("\r")) {
+      at = rest.find(line) else panic("this line was lost: {line}")
+      rest.remove_range(0, at + 1)
+    }
+  }
+}
+
+test "in a file of any style, an edit changes just what the model does" (
+  seed: Int,
+  is_input: Bool,
+  steps: List<Step>,
+) {
+  var text = first_file(seed, is_input)
+  var world = World { patches: patches_of(settings(text)), is_centered: true }
+  for step in steps.first_items(8) {
+    (request, may_grow, placed) = expectation(world, step) else continue
+
+    // A namelist.input can't say that grid 1 has left its center.
+    expected = if is_input and placed?.is_centered == false { none } else { placed }
+    overrides = Overrides { per_grid: if world.patches.size == 1 { ["tag"] } else { [] } }
+    outcome = edits.apply(text, request, Choices { margin, may_grow, overrides }) catch Refusal(_) {
+      expect expected is none
+      continue
+    }
+
+    next = expected else panic("the model refuses this request")
+    saved = Text.from_latin1(outcome.bytes)
+    (was, now) = (settings(text), settings(saved))
+    expect patches_of(now) == next.patches
+    for name in Set.of(was.keys() + now.keys()) {
+      var columns: Columns = was.get(name) else []
+      if is_list(name, columns, world.patches.size, is_input) {
+        columns = edited(name, columns, request, world)
+      }
+
+      expect (name, apart_from_places(name, now.get(name) else [], next.patches.size))
+        == (name, apart_from_places(name, columns, next.patches.size))
+    }
+
+    expect comments(saved) == comments(text)
+    expect_lines_kept(text, saved)
+    expect not text.contains("\r\n") or saved.count("\n") == saved.count("\r\n")
+    (text, world) = (saved, next)
+  }
+}
