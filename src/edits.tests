@@ -131,6 +131,31 @@ test "a first nest gets the lists that it needs" {
     """
 }
 
+test "a first nest in a namelist.input gets that file's lists too" {
+  text = "&domains\n e_we = 21,\n e_sn = 21,\n dx = 9e3, dy = 9e3,\n parent_grid_ratio = , 7,\n/\n"
+  expect after(text, nest_in(0)) == """
+    &domains
+     e_we = 21, 19,
+     e_sn = 21, 19,
+     dx = 9e3, 3000, dy = 9e3, 3000,
+     parent_grid_ratio = 1, 3,
+     parent_id = 1, 1,
+     i_parent_start = 1, 8,
+     j_parent_start = 1, 8,
+     grid_id = 1, 2,
+     parent_time_step_ratio = 1, 3,
+     max_dom = 2,
+    /
+
+    """
+}
+
+test "max_dom goes in an empty &share, after its comment" {
+  grids = "&geogrid e_we = 21, e_sn = 21, dx = 9e3, dy = 9e3 /"
+  expect after("&share ! none\n/\n{grids}", nest_in(0))
+    .starts_with("&share ! none\n max_dom = 2,\n/\n")
+}
+
 test "a new grid takes over a spare column" {
   text = changed(wps(), [("max_dom = 3", "max_dom = 2")])
   expect after(text, nest_in(1)) == changed(wps(), [
@@ -184,4 +209,18 @@ test "the largest size that the model can hold is accepted, and no more" {
   expect after(text, :move(0, Edges { ..same, north: Fraction(2_147_483_647) })) fails :blocked(
     :too_large, _,
   )
+}
+
+test "the read-back turns down any other grids than the planned ones" {
+  planned = config.read(wps()).footprints()
+  expect is_as_expected(config.read(input()).footprints(), planned)
+
+  slip = each(
+    ("max_dom = 3", "max_dom = 2"),
+    ("1, 31, 31", "1, 31, 32"),
+    ("81, 91, 91", "81, 91, 94"),
+    ("1, 1, 2,", "1, 1, 1,"),
+    ("dy = 27000", "dy = 27001"),
+  )
+  expect not is_as_expected(config.read(changed(wps(), [slip])).footprints(), planned)
 }
