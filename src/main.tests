@@ -86,6 +86,7 @@ table Refused | arguments: Str                 | message: Str {
   nest        | "move f 2 --east 189000 --grow"
     | "grid 3 would be only 1 cell inside the east edge of grid 2, and the margin is 5 cells"
   backward    | "move f 2 --south 9 --north 9" | "the south edge has to be south of the north edge"
+  crossed     | "move f 2 --west 6e5"          | "the west edge has to be west of the east edge"
   unknown     | "move f 4"                     | "there's no grid 4, since max_dom is 3"
   crowded     | "add f --parent 3 --west -270000 --east 0 --south 0 --north 1"
     | "grid 4 would be right on the west edge of grid 3, and the margin is 5 cells (--grow would enlarge grid 3)"
@@ -100,6 +101,29 @@ test "a refused request changes nothing, and names the obstacle" with scenarios 
   with_file(wps(), () => {
     expect run_command(refused.arguments) == failure(1, "nothing was changed: {refused.message}")
     expect read_file("f") == wps()
+  })
+}
+
+test "the hint names the grid that --grow would enlarge" with scenarios {
+  with_file(changed(wps(), [("121", "120")]), () => {
+    expect run_command("move f 3").stderr.ends_with("(--grow would enlarge grid 2)\n")
+    expect run_command("move f 3 --grow").stdout
+      .ends_with("\nEnlarged grid 2 to make room.\nChanged e_we.\nSaved.\n")
+  })
+}
+
+test "a refusal that only a namelist.input has names its obstacle too" with scenarios {
+  (arguments, message) = each(
+    ("remove f 3", "move_id gives grid 3 a preset move, so take that out first"),
+    (
+      "move f 1 --west -1e6",
+      "grid 1 has to stay centered on (0, 0), since only a namelist.wps can place it",
+    ),
+  )
+  text = changed(input(), [("time_step  ", "move_id = 3, time_step  ")])
+  with_file(text, () => {
+    expect run_command(arguments) == failure(1, "nothing was changed: {message}")
+    expect read_file("f") == text
   })
 }
 

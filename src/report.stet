@@ -66,8 +66,11 @@ fn obstacle_text(obstacle: Obstacle, margin: Int) -> Text {
 pub fn refusal_text(refusal: Refusal) -> Text {
   match refusal {
     :blocked(obstacle, margin) => obstacle_text(obstacle, margin)
-    :needs_room(fault, margin) =>
-      "{fault_text(fault, margin, "would be")} (--grow would enlarge {named(fault.parent)})"
+    :needs_room(fault, margin) => {
+      // A parent that ends inside a cell is itself rounded out.
+      enlarged = if fault.flaw is :partial_cells { fault.nest } else { fault.parent }
+      "{fault_text(fault, margin, "would be")} (--grow would enlarge {named(enlarged)})"
+    }
     :no_such_grid(grid, count) => "there's no {named(grid)}, since max_dom is {count}"
     :too_many_grids => "a file can't have more than {max_grids} grids"
     :empty_area(:x) => "the west edge has to be west of the east edge"
