@@ -1,18 +1,6 @@
 // The lemmas that carry the claims about cells over to the ground.
 part of edits
 
-// Which grids hold which depends only on their parents.
-proof fn same_nesting(grids: [Grid], asked: [Grid], inner: Size, outer: Size) {
-  require inner < grids.size <= asked.size
-  require every at in 0..grids.size { asked[at].parent == grids[at].parent }
-  claim is_inside(asked, inner, outer) == is_inside(grids, inner, outer)
-  decreases inner
-
-  if grids[inner].parent is some(parent) and parent < inner {
-    same_nesting(grids, asked, parent, outer)
-  }
-}
-
 // The two are the same kind of edit, and name the same grid.
 spec fn Request.is_like(self, change: Change) -> Bool {
   @named() == change.named()
@@ -47,7 +35,6 @@ proof fn keeps_cells(
 
   if change.as_asked(grids) is some((asked, edited)) {
     prove is_kept(asked, after, at, edited, rules.may_grow)
-    same_nesting(grids, asked, change.named(), at)
   }
 }
 
@@ -89,7 +76,6 @@ proof fn keeps_ground(
 
   claim request.keeps_others(was, now, grids, rules.may_grow)
 
-  prove now.size == request.count_after(was.size)
   prove every at in 0..was.size {
     if request.leaves(at) {
       request.keeps(at, was, now, rules.may_grow and request.is_held_by(at, grids))

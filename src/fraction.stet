@@ -59,11 +59,6 @@ pub fn Fraction.minus(self, other: Fraction) -> Fraction {
   difference = @plus(opposite)
   proof {
     equals_add_alike(opposite.value(), other.value().times(-1), @value())
-    equals_compare_alike(
-      difference.value(),
-      @value().plus(opposite.value()),
-      @value().plus(other.value().times(-1)),
-    )
   }
 
   difference

@@ -124,8 +124,6 @@ fn Axis.line_near(self, coordinate: Fraction, rounding: Round) -> Line {
     lines_compare_as_counts(self, coordinate.value(), distance.value(), cells.value(), line + 1)
   }
 
-  prove if @reaches(coordinate) { cells.value().top.abs() <= cells.value().bottom * (1 << 60) }
-  prove (line - 1) * cells.value().bottom < cells.value().top < (line + 1) * cells.value().bottom
   proof if @reaches(coordinate) { rounding_stays_in_range(line, cells.value(), 1 << 60) }
 
   Line.of(line) else fail Obstacle.too_large

@@ -42,12 +42,6 @@ proof fn divisions_compose(fine: Axis, middle: Axis, coarse: Axis, ratio: Int, p
   claim fine.divides(middle, ratio) == fine.divides(coarse, parts * ratio)
 
   (small, medium) = (fine.cell.value(), middle.cell.value())
-  prove small.times(ratio).is_equal_to(medium)
-      == small.times(parts * ratio).is_equal_to(medium.times(parts)) by {
-    excess = small.top * ratio * medium.bottom - medium.top * small.bottom
-    scaling_keeps_sign(excess, parts, excess * parts, 1)
-  }
-
   equals_compare_alike(medium.times(parts), coarse.cell.value(), small.times(parts * ratio))
 }
 
@@ -109,6 +103,8 @@ proof fn extent_covers(
   claim outer.covers(inner)
 
   lines_are_in_order(axis, outer.low.value(), outer_span.low, inner.low.value(), inner_span.low)
+
+  // The high edge goes as the low one does.
   lines_are_in_order(axis, inner.high.value(), inner_span.high, outer.high.value(), outer_span.high)
 }
 
@@ -128,6 +124,8 @@ pub proof fn cells_keep_ground(
   claim outer.bounds.covers(inner.bounds)
 
   divisions_compose(outer.lattice.x, inner.lattice.x, outermost.x, 1, parts)
+
+  // The same holds from south to north, here and below.
   divisions_compose(outer.lattice.y, inner.lattice.y, outermost.y, 1, parts)
   extent_in_coarse_cells(
     outer.bounds.x,
@@ -146,6 +144,8 @@ pub proof fn cells_keep_ground(
     1,
   )
   extent_covers(outer.bounds.x, outer_area.x, inner.bounds.x, inner_area.x, inner.lattice.x)
+
+  // With both on the same lines, more cells mean more ground in this direction too.
   extent_covers(outer.bounds.y, outer_area.y, inner.bounds.y, inner_area.y, inner.lattice.y)
 }
 
@@ -174,7 +174,6 @@ proof fn step_along(axis: Axis, start: Rational, line: Int, step: Int, other: Ra
   claim other.is_at_most(end) == other.is_at_most(axis.position(line + step))
 
   distance = axis.cell.value().times(step)
-  equals_add_alike(start, axis.position(line), distance)
   equals_compare_alike(end, axis.position(line).plus(distance), other)
   equals_compare_alike(axis.position(line).plus(distance), axis.position(line + step), other)
 }

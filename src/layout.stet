@@ -355,7 +355,6 @@ proof fn growth_keeps_fit(asked: [Grid], grown: [Grid], edited: Size, rules: Rul
   claim fits_at(grown, at, rules.margin)
 
   if not is_on_path(asked, edited, at) and asked[at].parent is some(parent) {
-    prove is_kept(asked, grown, at, edited, true) and is_kept(asked, grown, parent, edited, true)
     prove grown[at] == asked[at] and covers(grown[parent].area, asked[parent].area)
   }
 }
@@ -380,7 +379,6 @@ fn Layout.with_room_for(self, index: Size, rules: Rules) -> Layout {
 
     invariant not rules.keeps_center or is_same_center(grids[0].area, @grids[0].area)
     invariant is_whole(grids[nest].area, grids[nest].ratio)
-    invariant every at in 0..nest { grids[at] == @grids[at] }
     invariant every at in nest + 1..grids.size {
       if is_on_path(@grids, index, at) {
         fits_at(grids, at, rules.margin) and grids[at].parent is some(above) and above >= nest
@@ -584,10 +582,6 @@ pub fn Layout.with_added(self, parent: Size, ratio: Ratio, cells: Area, rules: R
   claim if rules.may_grow and all_fit(@grids, rules.margin) { never fails Obstacle.misfit(_) }
 
   grids = @grids + [Grid { parent, ratio, area: cells }]
-  prove if is_countable(cells, ratio) {
-    with_area(grids, @grids.size, scaled(cells, ratio))
-      == @grids + [Grid { parent, ratio, area: scaled(cells, ratio) }]
-  }
 
   Layout { grids }.with_moved(@grids.size, cells, rules)
 }

@@ -221,9 +221,7 @@ spec fn assigned(assignments: [Assignment], name: Str, column: Int) -> Text? {
 pub fn Group.value(self, name: Str, column: Size) -> Text? {
   claim result == assigned(@assignments, name, column)
 
-  for at, piece in reverse @assignments {
-    invariant assigned(@assignments[..at], name, column) == assigned(@assignments, name, column)
-
+  for piece in reverse @assignments {
     if piece.name != name or column < piece.first_column { continue }
     if piece.values.get(column - piece.first_column) is some(value) { return value }
   }
@@ -237,10 +235,7 @@ pub fn Group.columns(self, name: Str, count: Size) -> List<Text?> {
   claim every column in 0..count { result[column] == assigned(@assignments, name, column) }
 
   var found = List<Text?>.filled(count, none)
-  for at, piece in @assignments {
-    invariant found.size == count
-      and every column in 0..count { found[column] == assigned(@assignments[..at], name, column) }
-
+  for piece in @assignments {
     if piece.name == name { piece.values.copy_into(edit found, piece.first_column) }
   }
 

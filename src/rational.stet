@@ -33,10 +33,6 @@ pub proof fn equals_compare_alike(a: Rational, b: Rational, other: Rational) {
   claim a.is_at_most(other) == b.is_at_most(other)
   claim other.is_at_most(a) == other.is_at_most(b)
   claim a.is_equal_to(other) == b.is_equal_to(other)
-
-  a_excess = a.top * other.bottom - other.top * a.bottom
-  b_excess = b.top * other.bottom - other.top * b.bottom
-  scaling_keeps_sign(a_excess, b.bottom, b_excess, a.bottom)
 }
 
 pub proof fn equals_add_alike(a: Rational, b: Rational, other: Rational) {

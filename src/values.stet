@@ -94,8 +94,6 @@ fn Values.locate(self, column: Int) -> (Size, Int)? {
 
   var left = column
   for at, item in @items {
-    invariant left >= 0 and width(@items[..at]) + left == column
-
     if left < item.count { return (at, left) }
     left -= item.count
   }
@@ -129,14 +127,6 @@ pub fn Values.copy_into(self, edit columns: List<Text?>, start: Size) {
   for at, item in @items {
     invariant next == start + width(@items[..at])
       or columns.size <= next <= start + width(@items[..at])
-    invariant columns.size == before.size and every column in 0..columns.size {
-      columns[column]
-        == if start <= column < next {
-          value_at(@items, column - start) else before[column]
-        } else {
-          before[column]
-        }
-    }
 
     if next >= columns.size { break }
 
@@ -174,7 +164,6 @@ fn Values.append(edit self, count: Count, take value: Text?) {
   if edit @items.last() is some(last) {
     if last.value == value and not last.repeat.is_empty() {
       last = run_of(last.count + count, value, last.gap)
-      prove @items[..before.size - 1] == before[..before.size - 1]
       prove every other: Column {
         is_filled_at(@items, before, width(before), count, before[before.size - 1].value, other)
       } by {
@@ -188,11 +177,8 @@ fn Values.append(edit self, count: Count, take value: Text?) {
     swap(edit last.gap, edit gap)
   }
 
-  spec spaced = @items
   spec added = value
-  proof same_runs(spaced, before)
   @items.push(run_of(count, value, gap))
-  prove @items[..before.size] == spaced
   prove every other: Column {
     is_filled_at(@items, before, width(before), count, added, other)
   } by {
@@ -215,18 +201,13 @@ fn Values.split_at(edit self, column: Int) -> Size {
 
   spec before = @items
   (at, offset) = @locate(column) else return @items.size
-  prove every later in at + 1..=before.size { width(before[..later]) > column } by {
-    widths_grow(before, at + 1, later)
-  }
+  prove every later in at + 1..=before.size { width(before[..later]) > column }
 
   if offset == 0 { return at }
 
   item = copy @items[at]
   @items.insert(at, run_of(offset, item.value, @separator()))
   @items[at + 1] = run_of(item.count - offset, item.value, item.gap)
-  prove @items[..at] == before[..at] and @items[at + 2..] == before[at + 1..]
-  prove @items == before[..at] + [@items[at], @items[at + 1]] + before[at + 1..]
-  prove before == before[..at] + [before[at]] + before[at + 1..]
   prove width(@items[..at + 1]) == column
   prove every other: Column { value_at(@items, other) == value_at(before, other) } by {
     columns_around(before, at, other)
@@ -313,7 +294,6 @@ pub fn Values.remove(edit self, column: Int) {
   item = copy @items[at]
   if item.count > 1 {
     @items[at] = run_of(item.count - 1, item.value, item.gap)
-    prove @items[..at] == before[..at] and @items[at + 1..] == before[at + 1..]
     prove every other: Column { is_shifted_at(@items, before, column, other) } by {
       columns_around(@items, at, other)
       columns_around(before, at, if other < column { other } else { other + 1 })
@@ -324,14 +304,12 @@ pub fn Values.remove(edit self, column: Int) {
 
   _ = @items.remove(at)
   spec closed = @items
-  prove closed == before[..at] + before[at + 1..]
   prove every other: Column { is_shifted_at(closed, before, column, other) } by {
     joined_columns(before[..at], before[at + 1..], other)
     columns_around(before, at, if other < column { other } else { other + 1 })
   }
 
   if at == @items.size or not item.gap.is_plain() { @items[at - 1].gap.absorb(item.gap) }
-  proof same_runs(@items, closed)
 }
 
 // Joins the blanks and comments on the two sides of something that's removed. If that had a line to

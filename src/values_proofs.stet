@@ -1,23 +1,6 @@
 // The lemmas behind the claims about columns.
 part of values
 
-// Spacing and comments make no difference to the columns.
-proof fn same_runs(a: [Item], b: [Item]) {
-  require a.size == b.size,
-    every at in 0..a.size { a[at].count == b[at].count and a[at].value == b[at].value }
-  claim width(a) == width(b)
-  claim every column: Column { value_at(a, column) == value_at(b, column) }
-
-  if a.size > 0 { same_runs(a[1..], b[1..]) }
-}
-
-proof fn widths_grow(items: [Item], a: Size, b: Size) {
-  require a <= b <= items.size
-  claim width(items[..b]) == width(items[..a]) + width(items[a..b])
-
-  prove items[..b] == items[..a] + items[a..b]
-}
-
 // Giving one value to a stretch of items gives it to just their columns.
 proof fn overwritten(
   after: [Item],
@@ -45,7 +28,6 @@ proof fn overwritten(
   if before.first() is some(first) {
     (next_start, next_end) = (max(start - 1, 0), max(end - 1, 0))
     prove start == 0 or before[..start] == [first] + before[1..][..next_start]
-    prove end == 0 or before[..end] == [first] + before[1..][..next_end]
     if column >= first.count {
       overwritten(after[1..], before[1..], next_start, next_end, value, column - first.count)
     }
@@ -58,7 +40,6 @@ proof fn joined_columns(a: [Item], b: [Item], column: Int) {
     == if column < width(a) { value_at(a, column) } else { value_at(b, column - width(a)) }
 
   if a.first() is some(first) {
-    prove (a + b)[1..] == a[1..] + b
     if column >= first.count { joined_columns(a[1..], b, column - first.count) }
   }
 }
@@ -78,7 +59,4 @@ proof fn columns_around(items: [Item], at: Size, column: Int) {
     } else {
       value_at(items[at + 1..], column - end)
     }
-
-  prove items == items[..at] + items[at..] and items[at..][1..] == items[at + 1..]
-  joined_columns(items[..at], items[at..], column)
 }
