@@ -296,6 +296,8 @@ fn Choices.rules(self, settings: Config) -> Rules {
     result.may_grow == @may_grow and result.margin == settings.margin(@margin)
   }
 
+  claim if succeeds { result.keeps_center == settings.is_centered }
+
   // Growing a centered grid evenly needs no ref_x, so it comes out the same in both kinds of file.
   Rules {
     margin: settings.margin(@margin),

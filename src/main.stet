@@ -125,6 +125,9 @@ fn edit_file(path: Path, request: Request, may_grow: Bool, options: Options) -> 
 }
 
 fn run(options: Options) -> u8 {
+  claim if options.dry_run { io.update never called }
+  claim io.update.calls.size <= 1
+
   match options.command {
     :show(file) => show(file.path(), options.margin)
     :move(file, grid, move) => {
