@@ -41,7 +41,10 @@
 - Columns past `max_dom` aren't grids. An add overwrites the first, and a remove shifts them down.
 - Where a list has no value for the parent, it has none for the new grid either.
 - A list that's assigned in pieces, as in `e_we(2) = 91`, becomes one plain list when it changes.
-  The pieces' comments stay where they were. Subscripts with a stride or several dimensions are refused.
+  The pieces' comments stay where they were.
+- Subscripts with a stride or several dimensions are refused, and so is a repeat of a repeat.
+- A refusal suggests `--grow` only if that would make every grid fit. Otherwise it prefers to name a
+  grid that growing wouldn't help.
 - A file is refused if `grid_id` doesn't count up from 1, or `s_we` or `s_sn` isn't 1. Cell sizes come
   from grid 1's `dx` and `dy` and the ratios, whatever the file gives for the nests.
 - Sizes and offsets have to fit the model's 32-bit integers. A file whose ratios multiply to more

@@ -37,25 +37,59 @@ A request that can't fit changes nothing, exits with 1, and says why:
 
     nestgrid: nothing was changed: grid 3 would be 7 cells outside the west edge of grid 2, and the margin is 5 cells (--grow would enlarge grid 2)
 
-A wrong command line, or a file that can't be read, understood or saved, exits with 2.
+A wrong command line, or a file that can't be read, understood or saved, exits with 2. A file may
+have up to 10,000 grids.
 
 ## What's proved, and what's tested
 
-These are proved of the planned grids, counted in cells (src/layout.stet):
-- After a move, an add or a remove, every nest covers a whole number of its parent's cells and keeps
-  the margin on all four sides.
-- The grid that's placed gets exactly the cells that it was snapped to. Every other grid keeps its
-  cells, except that with `--grow` the grids around it may gain some. They never lose any.
-- With `--grow`, moving a grid that has no nests, among grids that all fit, is never refused for
-  lack of room.
-- The check for grids that don't fit misses none, and blames none wrongly.
+`stet prove` proves the claims, and `stet test --scripts` runs the tests. The main claims are on
+`apply` in src/edits.stet, which turns the old file's bytes and a request into the new file's.
 
-It's also proved that a dry run never calls the one function that writes files.
+**Proved of the plan for every edit,** in exact map coordinates:
+- Every nest covers a whole number of its parent's cells, and keeps the margin on all four sides.
+- Every grid that you didn't move or remove keeps its parent, its ratio and its ground. With `--grow`
+  the grids around the placed one may gain ground, and they never lose any.
+- The placed grid covers all of the area that you asked for, with less than one of its parent's
+  cells to spare on each side. Grid 1 goes by its own cells.
+- No parent grows more than it must: any other way to make room would take in all the same cells.
+  For a centered grid 1, that's among the ways that keep it centered.
 
-Checked on every edit: the new text is read back before it's saved, and has to describe the planned
-grids, on the planned ground, all fitting.
+**Proved of refusals:**
+- A move, an add or a remove after which every grid fits isn't refused, unless it passes a limit on
+  sizes or grids, takes grid 1 off center in a `namelist.input`, or removes grid 1, a grid with nests
+  or a grid with a preset move.
+- A refusal's reason is true, including the grid, the side and the distance. With `--grow`, that's
+  the distance after the least growth. `--grow` is suggested only if it would make every grid fit.
+- With `--grow`, among grids that all fit, a new grid or one without nests never lacks room.
+- The check behind `show` misses no grid that doesn't fit, and blames none wrongly.
 
-Only tested: reading and writing the namelist; snapping coordinates to cells; that parents grow no
-more than they must; the other lists' columns and shorthand; the messages; and that a refusal, a
-crash or a second run at the same time never damages the file. Runs of random edits are compared
-with an independent model (src/model.tests). The output hasn't been run through WRF itself.
+**Also proved:** what's saved is `apply`'s answer for what the file held, a run saves at most once,
+and a dry run never does. Setting, clearing or removing a column of a list in memory leaves its other
+columns' values alone, however its repeats fall.
+
+**Checked on every edit, since writing the text isn't proved.** The new text is read back before
+it's saved, and it's proved that these checks can't be skipped. If one fails, that's a bug, and the
+program panics with exit code 101 and saves nothing.
+- The new text describes the planned grids, so the first list above holds of the saved file.
+- Every other grid has the value that it had in each per-grid list, apart from the settings that
+  place or number the grids.
+- All other settings, every comment, and the text between groups are as they were written, and in
+  the same order.
+
+The library's greatest common divisor has no proof either, so each fraction that's reduced checks
+that it divides.
+
+**Only tested:**
+- Reading a namelist, and working out its grids and its margin. The claims and the checks see both
+  files through that one reader, so they'd share its mistakes. No proof says that a good file is
+  never turned down with exit code 2, or that a right edit always passes the checks.
+- Which settings count as per-grid lists, and the comparisons in src/audit.stet that apply that.
+- A new grid's own values, the spare columns past `max_dom`, finding and renumbering `move_id`,
+  the shorthand in an edited list, and the blanks and line breaks between settings.
+- The command line, the wording of messages, the table, and the exit codes.
+- That a refusal, a crash or a second run at the same time never damages the file, which rests on
+  the standard library's `io.update`.
+
+Runs of random edits are compared with an independent model (src/model.tests). src/files.tests does
+that on both kinds of file, with comments, spare columns, short lists and lists in pieces. The output
+hasn't been run through WRF itself.
