@@ -178,3 +178,12 @@ test "the user can say which settings have columns" with scenarios {
     expect (read_file("f") else "").contains("heights = 2, 10, flag = T, 2*, T, dx =")
   })
 }
+
+test "a group that doesn't start its line isn't taken for free text" with scenarios {
+  text = changed(wps(), [("&share", each("\u{a0}&share", "$share"))])
+  with_file(text, () => {
+    expect run_command("add f --parent 1 --west 0 --east 1 --south 0 --north 1")
+      == failure(2, "line 1: a group has to start its line, as in &share")
+    expect read_file("f") == text
+  })
+}
