@@ -21,6 +21,23 @@ test "groups are found among free text, and are written back unchanged" {
   expect file.bytes() == awkward.bytes
 }
 
+// GNU Fortran finds a group by & or $ anywhere outside a comment. Whatever the model may read, the
+// program has to read too, or else refuse.
+test "no group is passed over as free text" (junk: List<u8>, is_first: Bool) {
+  mark = each("&", "$")
+  earlier = if is_first { "" } else { "&g a = 1 /" }
+  heading = "{mark}Share{each(" ", "\r\n ", ", ! note\n")}"
+  before = junk.filter(byte => byte != '!')
+  file = parse(concat([earlier, before, "{heading}max_dom = 3 /\n"])) catch _ { return }
+  expect file.groups.any(group => group.value("max_dom", 0) == "3")
+}
+
+test "prose and comments between groups are only text" {
+  prose =
+    each("Q&A costs $5 & up", "see &physics, or $HOME/run?a=1&b=2", "x ! &share max_dom = 3 /")
+  expect parse("{prose}\n&g a = 1 / {prose}\n").groups.map(group => group.name) == ["g"]
+}
+
 test "a mistake is reported with its line" {
   expect parse("\n&g a = 1\n&h /") fails SyntaxError { line: 2, message: "&g isn't closed by a /" }
   expect parse("&g\n a = 'x\n/") fails SyntaxError { line: 2, message: "a string isn't closed" }
