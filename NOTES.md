@@ -43,6 +43,8 @@
 - A list that's assigned in pieces, as in `e_we(2) = 91`, becomes one plain list when it changes.
   The pieces' comments stay where they were.
 - Subscripts with a stride or several dimensions are refused, and so is a repeat of a repeat.
+- A group has to begin with `&`, at the start of a line or straight after the last group. One that
+  follows other text, or begins with `$`, is refused. After `!`, it's a comment.
 - A refusal suggests `--grow` only if that would make every grid fit. Otherwise it prefers to name a
   grid that growing wouldn't help.
 - A file is refused if `grid_id` doesn't count up from 1, or `s_we` or `s_sn` isn't 1. Cell sizes come

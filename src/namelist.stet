@@ -18,6 +18,7 @@ const whitespace = ascii_set(" \t\r\n")
 const digits = ascii_set("0123456789")
 const name_characters = ascii_set_where(c => c is 'a'..='z' | 'A'..='Z' | '0'..='9' | '_' | '%')
 const value_ends = ascii_set(" \t\r\n,/!&='\"")
+const prose_ends = ascii_set("&$!\n")
 
 fn error(scanner: Scanner, message: Str) -> SyntaxError {
   SyntaxError { line: scanner.error(message).line, message }
@@ -141,6 +142,24 @@ fn read_assignment(edit scanner: Scanner) -> Assignment {
   assignment
 }
 
+// Skips the rest of a line of free text. Compilers differ on a group that starts inside such a
+// line, or with $, so there's no telling whether the model would read its settings.
+fn skip_free_text(edit scanner: Scanner) {
+  _ = scanner.eat_until_one_of(prose_ends)
+  while scanner.eat("&") or scanner.eat("$") {
+    var ahead = copy scanner
+    name = ahead.eat_while(name_characters)
+    _ = read_gap(edit ahead)
+    if is_at_letter(scanner) and is_at_label(ahead) {
+      fail error(scanner, "a group has to start its line, as in &{name}")
+    }
+
+    _ = scanner.eat_until_one_of(prose_ends)
+  }
+
+  _ = scanner.eat_until('\n')
+}
+
 // Skips free text as far as a line that starts a group, and consumes and returns the group's name.
 fn read_group_name(edit scanner: Scanner) -> Text? {
   while not scanner.is_at_end() {
@@ -149,7 +168,7 @@ fn read_group_name(edit scanner: Scanner) -> Text? {
       return scanner.eat_while(name_characters).lower_ascii()
     }
 
-    _ = scanner.eat_until('\n')
+    skip_free_text(edit scanner)
   }
 
   none
