@@ -224,3 +224,12 @@ test "the read-back turns down any other grids than the planned ones" {
   )
   expect not is_as_expected(config.read(changed(wps(), [slip])).footprints(), planned)
 }
+
+test "max_dom in a group that the model doesn't read counts for nothing" {
+  kept = "&share_old\n max_dom = 1,\n/\n"
+  request = Request.move(0, Edges { ..same, west: km(-1080) })
+  expect after(kept + wps(), request) == kept + after(wps(), request)
+
+  pasted = "&share\n max_dom = 3,\n/\n"
+  expect after(pasted + input(), :remove(2)) == pasted + after(input(), :remove(2))
+}
