@@ -233,3 +233,16 @@ test "max_dom in a group that the model doesn't read counts for nothing" {
   pasted = "&share\n max_dom = 3,\n/\n"
   expect after(pasted + input(), :remove(2)) == pasted + after(input(), :remove(2))
 }
+
+type Few = Int where 1 <= it <= 12
+
+// The model reads each setting from the first group of the right name, and skips all the others.
+test "a group that the model skips makes no difference to an edit" (number: Few, is_above: Bool) {
+  (text, name) = each((wps(), "share_old"), (input(), "share"), (input(), "bdy_control_old"))
+  setting = if text == input() { each("max_dom", "spec_bdy_width") } else { "max_dom" }
+  skipped = "&{name} {setting} = {number} /\n"
+  (above, below) = if is_above { (skipped, "") } else { ("", skipped) }
+  request = each(nest_in(1), :remove(2), :move(2, Edges { ..same, east: km(1350) }))
+  expect after(above + text + below, request, may_grow: true)
+    == above + after(text, request, may_grow: true) + below
+}
