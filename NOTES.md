@@ -43,6 +43,9 @@
 - A list that's assigned in pieces, as in `e_we(2) = 91`, becomes one plain list when it changes.
   The pieces' comments stay where they were.
 - Subscripts with a stride or several dimensions are refused, and so is a repeat of a repeat.
+- `max_dom` comes from `&share`, or `&domains` in a `namelist.input`, and `spec_bdy_width` from
+  `&bdy_control`, or else either comes from the grids' group. Another group's counts only in a file
+  that lacks the usual one.
 - A group has to begin with `&`, at the start of a line or straight after the last group. One that
   follows other text, or begins with `$`, is refused. After `!`, it's a comment.
 - A refusal suggests `--grow` only if that would make every grid fit. Otherwise it prefers to name a

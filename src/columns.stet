@@ -11,13 +11,6 @@ fn per_grid_names(group: Group, grid_count: Size, overrides: Overrides) -> List<
   })
 }
 
-fn set_grid_count(edit file: Namelist, settings: Config, count: Size) {
-  at = file.groups.find_where(group => group.value("max_dom", 0) is not none)
-    else file.groups.find_where(group => group.name == "share")
-    else settings.grid_group
-  file.groups[at].set("max_dom", 0, "{count}")
-}
-
 // Returns the value that a new nest has in a list. It's its parent's, unless that can't be right.
 fn nest_value(group: Group, name: Str, index: Size, parent: Size, nest: Footprint) -> Text? {
   match name {
@@ -54,7 +47,7 @@ pub fn added(settings: Config, parent: Size, nest: Footprint, overrides: Overrid
     }
   }
 
-  set_grid_count(edit file, settings, index + 1)
+  file.groups[settings.count_group].set("max_dom", 0, "{index + 1}")
   file
 }
 
@@ -94,6 +87,6 @@ pub fn removed(settings: Config, index: Size, overrides: Overrides) -> Namelist 
     })
   }
 
-  set_grid_count(edit file, settings, grids.size - 1)
+  file.groups[settings.count_group].set("max_dom", 0, "{grids.size - 1}")
   file
 }

@@ -7,11 +7,13 @@ import ./namelist { Group, Namelist }
 // A setting is missing, or has a value that makes no sense.
 pub data Invalid { message: Text }
 
-// `grid_group` is the index of the group that describes the grids. `lattice` is the outermost
-// grid's. Without ref_x and ref_y, that grid `is_centered` on the map's origin.
+// `grid_group` is the index of the group that describes the grids, and `count_group` that of the
+// one for max_dom. `lattice` is the outermost grid's. Without ref_x and ref_y, that grid
+// `is_centered` on the map's origin.
 pub type Config {
   pub readonly file: Namelist,
   pub readonly grid_group: Size,
+  pub readonly count_group: Size,
   pub readonly layout: Layout,
   pub readonly lattice: Lattice,
   pub readonly is_centered: Bool,
@@ -61,11 +63,23 @@ fn integer(group: Group, name: Str, index: Size, low: Int, high: Int = max_integ
   parse_integer(text, low, high) else fail invalid(name, index, "has to be {allowed}, not {text}")
 }
 
-// Reads a setting that has one value for the whole model, from whichever group has it.
-fn single_integer(file: Namelist, name: Str, low: Int, high: Int = max_integer) -> Int? {
+// Returns the index of the group for a setting that the model reads from the first group named
+// `home`. Any other group may be an old copy, so it counts only in a file that has no such group.
+fn group_for(file: Namelist, name: Str, home: Str, grid_group: Size) -> Size {
+  at = file.groups.find_where(group => group.name == home)
+    else return file.groups.find_where(group => has(group, name)) else grid_group
+  if has(file.groups[grid_group], name) and not has(file.groups[at], name) {
+    grid_group
+  } else {
+    at
+  }
+}
+
+// Reads a setting that has one value for the whole model.
+fn single_integer(group: Group, name: Str, low: Int, high: Int = max_integer) -> Int? {
   claim if succeeds and result is some(number) { low <= number <= high }
 
-  group = try file.groups.first_where(each => has(each, name))
+  if not has(group, name) { return none }
   parse_integer(group.value(name, 0) else "", low, high)
     else fail Invalid { message: "{name} has to be a whole number from {low} to {high}" }
 }
@@ -152,7 +166,9 @@ pub fn read(bytes: [u8]) -> Config {
   }
 
   var grids = List<Grid>()
-  count = single_integer(file, "max_dom", 1, max_grids) else 1
+  home = if group.name == "domains" { "domains" } else { "share" }
+  count_group = group_for(file, "max_dom", home, grid_group)
+  count = single_integer(file.groups[count_group], "max_dom", 1, max_grids) else 1
   for _ in 0..count { grids.push(read_grid(group, grids)) }
   refuse_too_fine(grids)
 
@@ -162,7 +178,7 @@ pub fn read(bytes: [u8]) -> Config {
     y: read_axis(group, :y, grids[0].area, is_centered),
   }
 
-  Config { file, grid_group, layout: Layout { grids }, lattice, is_centered }
+  Config { file, grid_group, count_group, layout: Layout { grids }, lattice, is_centered }
 }
 
 pub fn Config.footprints(self) -> List<Footprint> {
@@ -182,7 +198,8 @@ pub fn Config.reference(self, direction: Direction) -> Fraction {
 
 // Returns the margin that nests have to keep, given the one that the user asked for, if any.
 pub fn Config.margin(self, asked: Margin?) -> Margin {
-  asked else single_integer(@file, "spec_bdy_width", 0) else default_margin
+  at = group_for(@file, "spec_bdy_width", "bdy_control", @grid_group)
+  asked else single_integer(@file.groups[at], "spec_bdy_width", 0) else default_margin
 }
 
 // Returns a grid's e_we or e_sn.

@@ -28,6 +28,18 @@ test "the margin is the user's, or the file's, or 5" {
   expect wide.margin(2) == 2 and wide.margin(none) == 10 and read(wps()).margin(none) == 5
 }
 
+test "an old copy of a group doesn't fill in for the model's defaults" {
+  text =
+    changed(input(), [("max_dom                = 3,", ""), ("spec_bdy_width         = 5,", "")])
+  settings = read("&old max_dom = 3, spec_bdy_width = 1 /\n{text}")
+  expect settings.layout.grids.size == 1 and settings.margin(none) == 5
+}
+
+test "max_dom is still found among the grids, or in a file with no &share" {
+  misplaced = changed(wps(), [("max_dom = 3,", ""), ("dx =", "max_dom = 3, dx =")])
+  expect edges(each(misplaced, changed(wps(), [("&share", "&shared")]))).size == 3
+}
+
 fn problem(from: Str, to: Str) -> Text {
   _ = read(changed(wps(), [(from, to)])) catch Invalid(e) { return e.message }
   "none"
