@@ -246,3 +246,8 @@ test "a group that the model skips makes no difference to an edit" (number: Few,
   expect after(above + text + below, request, may_grow: true)
     == above + after(text, request, may_grow: true) + below
 }
+
+test "removing a grid doesn't remove a storm" {
+  storms = "&tc\n num_storm = 3,\n latc_loc = 15., 20., 25.,\n/\n"
+  expect after(input() + storms, :remove(2)) == after(input(), :remove(2)) + storms
+}
