@@ -251,3 +251,11 @@ test "removing a grid doesn't remove a storm" {
   storms = "&tc\n num_storm = 3,\n latc_loc = 15., 20., 25.,\n/\n"
   expect after(input() + storms, :remove(2)) == after(input(), :remove(2)) + storms
 }
+
+// These groups' lists count storms, outer loops or instruments, whatever they're called.
+test "an edit leaves alone the groups that have nothing for each grid" (values: List<u8>, id: u8) {
+  name = each("tc", "TC", "wrfvar{id % 23 + 1}")
+  other = "&{name} list{id} = {values.map(value => "{value}, ").join("")}/\n"
+  request = each(nest_in(each(0..3)), :remove(2))
+  expect after(input() + other, request) == after(input(), request) + other
+}
