@@ -37,7 +37,8 @@
 - A new grid comes last, with a ratio of 3 unless it's given. It doesn't copy its parent's `dx`,
   `dy`, `parent_time_step_ratio` or kind of boundary, but gets a nest's.
 - Any setting with several values is a per-grid list, apart from those that WRF uses otherwise, such
-  as `eta_levels` and `fg_name`. With several grids, a setting with one value is left alone.
+  as `eta_levels`, `fg_name` and all of `&tc` and the `&wrfvar` groups. With several grids, a setting
+  with one value is left alone.
 - Columns past `max_dom` aren't grids. An add overwrites the first, and a remove shifts them down.
 - Where a list has no value for the parent, it has none for the new grid either.
 - A list that's assigned in pieces, as in `e_we(2) = 91`, becomes one plain list when it changes.

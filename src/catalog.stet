@@ -17,6 +17,10 @@ const other_lists = name_set("""
   move_id move_interval move_cd_x move_cd_y
   """)
 
+// The lists in these groups have a column for each bogus storm, or for each of WRFDA's outer loops
+// or instruments.
+fn has_only_other_lists(group: Str) -> Bool { group == "tc" or group.starts_with("wrfvar") }
+
 // In a file with one grid, these look like single settings. A name that's wrongly here would stop
 // the model from reading the file, so those that differ between WRF's versions are left out.
 const known_per_grid = name_set("""
@@ -59,7 +63,7 @@ pub fn is_per_grid(setting: Setting, overrides: Overrides) -> Bool {
   if structural.has(setting.name) { return true }
   if overrides.leave.has(setting.name) { return false }
   if overrides.per_grid.has(setting.name) { return true }
-  if other_lists.has(setting.name) { return false }
+  if other_lists.has(setting.name) or has_only_other_lists(setting.group) { return false }
 
   // With several grids, a single value means that the file leaves the nests to the model's default.
   setting.value_count > 1
