@@ -259,3 +259,11 @@ test "an edit leaves alone the groups that have nothing for each grid" (values: 
   request = each(nest_in(each(0..3)), :remove(2))
   expect after(input() + other, request) == after(input(), request) + other
 }
+
+// Returns a namelist.input with five grids, of which the last three have no nests.
+fn five_grids() -> Text { after(after(input(), nest_in(0)), nest_in(1, 5)) }
+
+test "the adaptive time step follows its grid when an earlier one is removed" {
+  text = changed(five_grids(), [("time_step  ", "adaptation_domain = 4, time_step  ")])
+  expect after(text, :remove(2)).contains("adaptation_domain = 3,")
+}
