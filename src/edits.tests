@@ -267,3 +267,15 @@ test "the adaptive time step follows its grid when an earlier one is removed" {
   text = changed(five_grids(), [("time_step  ", "adaptation_domain = 4, time_step  ")])
   expect after(text, :remove(2)).contains("adaptation_domain = 3,")
 }
+
+test "after a remove, a setting that names a grid still names the same one" {
+  (name, named, removed) = (each("move_id", "adaptation_domain"), each(0..5), each(2..5))
+  text = changed(five_grids(), [("time_step  ", "{name} = {named + 1}, time_step  ")])
+  now = apply(text, :remove(removed), Choices {}).settings catch Refusal(_) {
+    expect named == removed
+    return
+  }
+
+  number = now.file.groups[now.grid_group].value(name, 0)?.to_int() else panic("a number")
+  expect now.footprints().get(number - 1) == config.read(text).footprints()[named]
+}
