@@ -32,8 +32,8 @@
 - Moving grid 1 off its center adds `ref_x` and `ref_y` to a `namelist.wps`, so that the map stays
   put. A `namelist.input` can't record that, so there it's refused.
 - `--grow` never enlarges the grid that's being moved. If one of its nests wouldn't fit, it's refused.
-- Grid 1, a grid with nests, and a grid that `move_id` names can't be removed. Removing a grid
-  renumbers the later ones, in `parent_id`, `grid_id` and `move_id` too.
+- Grid 1, a grid with nests, and a grid that `move_id` or `adaptation_domain` names can't be removed.
+  Removing a grid renumbers the later ones, in those two settings, `parent_id` and `grid_id` too.
 - A new grid comes last, with a ratio of 3 unless it's given. It doesn't copy its parent's `dx`,
   `dy`, `parent_time_step_ratio` or kind of boundary, but gets a nest's.
 - Any setting with several values is a per-grid list, apart from those that WRF uses otherwise, such

@@ -57,7 +57,7 @@ have up to 10,000 grids.
 **Proved of refusals:**
 - A move, an add or a remove after which every grid fits isn't refused, unless it passes a limit on
   sizes or grids, takes grid 1 off center in a `namelist.input`, or removes grid 1, a grid with nests
-  or a grid with a preset move.
+  or a grid that `move_id` or `adaptation_domain` names.
 - A refusal's reason is true, including the grid, the side and the distance. With `--grow`, that's
   the distance after the least growth. `--grow` is suggested only if it would make every grid fit.
 - With `--grow`, among grids that all fit, a new grid or one without nests never lacks room.
@@ -84,8 +84,8 @@ that it divides.
   files through that one reader, so they'd share its mistakes. No proof says that a good file is
   never turned down with exit code 2, or that a right edit always passes the checks.
 - Which settings count as per-grid lists, and the comparisons in src/audit.stet that apply that.
-- A new grid's own values, the spare columns past `max_dom`, finding and renumbering `move_id`,
-  the shorthand in an edited list, and the blanks and line breaks between settings.
+- A new grid's own values, the spare columns past `max_dom`, finding and renumbering `move_id` and
+  `adaptation_domain`, the shorthand in an edited list, and the blanks and line breaks between settings.
 - The command line, the wording of messages, the table, and the exit codes.
 - That a refusal, a crash or a second run at the same time never damages the file, which rests on
   the standard library's `io.update`.

@@ -11,6 +11,12 @@ const structural = name_set("""
   grid_id parent_id parent_grid_ratio i_parent_start j_parent_start e_we e_sn
   """)
 
+// The settings that name a grid by its number, to give it a role.
+pub table GridReference | role: Str {
+  move_id               | "a preset move"
+  adaptation_domain     | "control of the time step"
+}
+
 // These have several values for some other reason.
 const other_lists = name_set("""
   eta_levels press_levels z_levels press_pa fg_name constants_name ocean_z ocean_t ocean_s

@@ -1,5 +1,5 @@
 // Adds or removes one grid's column in every per-grid list of a file.
-import ./catalog { Overrides, Setting }
+import ./catalog { GridReference, Overrides, Setting }
 import ./config { Config }
 import ./ground { Footprint, cell_text }
 import ./namelist { Group, Namelist }
@@ -64,10 +64,9 @@ fn renumbered(value: Str, removed: Size, parent: Size) -> Text? {
   }
 }
 
-// Whether the file has the model move this grid as it runs.
-pub fn has_preset_move(settings: Config, index: Size) -> Bool {
-  moves = settings.file.groups[settings.grid_group].get("move_id")
-  moves.items.any(item => item.value?.to_int() == index + 1)
+pub fn names_grid(settings: Config, reference: GridReference, index: Size) -> Bool {
+  numbers = settings.file.groups[settings.grid_group].get(reference.name)
+  numbers.items.any(item => item.value?.to_int() == index + 1)
 }
 
 // Returns the file without a nest's column, and with the later grids renumbered.
@@ -81,7 +80,9 @@ pub fn removed(settings: Config, index: Size, overrides: Overrides) -> Namelist 
     }
   }
 
-  for name in ["grid_id", "parent_id", "move_id"] {
+  var numbering: List<Text> = ["grid_id", "parent_id"]
+  for reference in GridReference.all { numbering.push(reference.name) }
+  for name in numbering {
     file.groups[settings.grid_group].change(name, (edit list) => {
       list.replace_each(value => renumbered(value, index, parent))
     })

@@ -2,7 +2,7 @@
 part promises, edits_proofs
 
 import ./audit
-import ./catalog { Overrides }
+import ./catalog { GridReference, Overrides }
 import ./change { Change }
 import ./columns
 import ./config { Config, Direction, Invalid, parent_start, point_count }
@@ -41,7 +41,7 @@ pub type Refusal =
   | too_many_grids
   | empty_area(Direction)
   | off_center
-  | has_preset_move(grid: Size)
+  | is_named(grid: Size, reference: GridReference)
 
 // `grown` has the grids that were enlarged to make room, and `changed` names the edited settings.
 pub data Outcome { bytes: List<u8>, settings: Config, grown: List<Size>, changed: List<Text> }
@@ -73,7 +73,7 @@ fn snapped(lattice: Lattice, wanted: Bounds, margin: Margin) -> Area {
 fn in_cells(settings: Config, request: Request, margin: Margin) -> Change {
   claim if succeeds { request.means(result, settings.footprints()) }
   claim if fails refusal { request.is_ruled_out_by(refusal, settings.footprints()) }
-  claim if fails :has_preset_move(grid) { columns.has_preset_move(settings, grid) }
+  claim if fails :is_named(grid, reference) { columns.names_grid(settings, reference, grid) }
 
   footprints = settings.footprints()
   match request {
@@ -92,7 +92,10 @@ fn in_cells(settings: Config, request: Request, margin: Margin) -> Change {
     }
     :remove(grid) => {
       require_grid(settings, grid)
-      if columns.has_preset_move(settings, grid) { fail Refusal.has_preset_move(grid) }
+      for reference in GridReference.all {
+        if columns.names_grid(settings, reference, grid) { fail Refusal.is_named(grid, reference) }
+      }
+
       :remove(grid)
     }
   }
@@ -356,7 +359,7 @@ pub fn apply(bytes: [u8], request: Request, choices: Choices) -> Outcome {
     }
   }
 
-  claim if fails Refusal(:has_preset_move(grid)) { columns.has_preset_move(before, grid) }
+  claim if fails Refusal(:is_named(grid, reference)) { columns.names_grid(before, reference, grid) }
 
   settings = config.read(bytes)
   rules = choices.rules(settings)

@@ -186,7 +186,7 @@ test "removing a grid renumbers the later ones, and what refers to them" {
     and four.contains("= 4*8,\n")
     and four.contains("move_id = 2*4, 2,")
     and four.contains("max_dom                = 4,")
-  expect after(four, :remove(3)) fails :has_preset_move(3)
+  expect after(four, :remove(3)) fails :is_named(3, :move_id)
 }
 
 test "spare columns move down with the rest" {

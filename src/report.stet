@@ -75,7 +75,8 @@ pub fn refusal_text(refusal: Refusal) -> Text {
     :too_many_grids => "a file can't have more than {max_grids} grids"
     :empty_area(:x) => "the west edge has to be west of the east edge"
     :empty_area(:y) => "the south edge has to be south of the north edge"
-    :has_preset_move(grid) => "move_id gives {named(grid)} a preset move, so take that out first"
+    :is_named(grid, reference) =>
+      "{reference.name} gives {named(grid)} {reference.role}, so take that out first"
     :off_center => "grid 1 has to stay centered on (0, 0), since only a namelist.wps can place it"
   }
 }
