@@ -51,6 +51,11 @@ wait
 expect_text namelist.wps 'max_dom = 8'
 expect_text namelist.wps 'parent_id = 8*1,'
 
+# A run that has saved says so, even if its summary can't be printed.
+expect_exit 3 sh -c '"$PROGRAM" remove namelist.wps 8 > /dev/full'
+expect_text err 'the edit was saved'
+expect_text namelist.wps 'max_dom = 7'
+
 expect_exit 2 "$PROGRAM" show missing
 expect_text err 'no such file or folder'
 
