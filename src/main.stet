@@ -71,6 +71,7 @@ claim never uses io.update except [edit_file]
 
 const doesnt_fit: u8 = 1
 const cant_run: u8 = 2
+const summary_lost: u8 = 3
 
 fn complain(exit_code: u8, message: Str) -> u8 {
   io.report(exit_code, "nestgrid: {system.unquoted_line(message)}")
@@ -92,6 +93,12 @@ fn show(path: Path, asked_margin: Margin?) -> u8 {
 fn edit_file(path: Path, request: Request, may_grow: Bool, options: Options) -> u8 {
   claim if options.dry_run { io.update never called }
   claim io.update.calls.size <= 1
+
+  // A run that has saved never looks like one that changed nothing, or the user might repeat it.
+  // Console.print would end the program with its own exit code if the output were lost.
+  claim if io.update returned _ {
+    succeeds and (result == 0 or result == summary_lost) and Console.print never called
+  }
 
   overrides = Overrides {
     per_grid: options.per_grid.map(name => name.lower_ascii()),
