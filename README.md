@@ -37,8 +37,9 @@ A request that can't fit changes nothing, exits with 1, and says why:
 
     nestgrid: nothing was changed: grid 3 would be 7 cells outside the west edge of grid 2, and the margin is 5 cells (--grow would enlarge grid 2)
 
-A wrong command line, or a file that can't be read, understood or saved, exits with 2. A file may
-have up to 10,000 grids.
+A wrong command line, or a file that can't be read, understood or saved, exits with 2. If an edit
+was saved but its summary couldn't be printed, it exits with 3, so don't run it again. A file may have
+up to 10,000 grids.
 
 ## What's proved, and what's tested
 
@@ -64,7 +65,7 @@ have up to 10,000 grids.
 - The check behind `show` misses no grid that doesn't fit, and blames none wrongly.
 
 **Also proved:** what's saved is `apply`'s answer for what the file held, a run saves at most once,
-and a dry run never does. Setting, clearing or removing a column of a list in memory leaves its other
+and a dry run never does. Once the save has succeeded, the run doesn't exit with 1 or 2. Setting, clearing or removing a column of a list in memory leaves its other
 columns' values alone, however its repeats fall.
 
 **Checked on every edit, since writing the text isn't proved.** The new text is read back before

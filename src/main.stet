@@ -107,27 +107,31 @@ fn edit_file(path: Path, request: Request, may_grow: Bool, options: Options) -> 
 
   choices = Choices { margin: options.margin, may_grow, overrides }
 
-  var summary = ""
   if options.dry_run {
-    summary = report.outcome_text(edits.apply(io.read(path), request, choices))
-    summary.add("This was a dry run, so nothing was saved.")
-  } else {
-    // Runs that edit the same file take turns, and the file is replaced in one step.
-    io.update(path, contents => {
-      // What's saved is the edit of what the file held, so a refusal saves nothing.
-      claim if succeeds {
-        contents is some(held) and result == edits.apply(held, request, choices).bytes
-      }
-
-      bytes = contents else fail io.error(path, :missing)
-      outcome = edits.apply(bytes, request, choices)
-      summary = report.outcome_text(outcome)
-      summary.add(if outcome.bytes == bytes { "Nothing needed to change." } else { "Saved." })
-      outcome.bytes
-    })
+    outcome = edits.apply(io.read(path), request, choices)
+    Console.print("{report.outcome_text(outcome)}This was a dry run, so nothing was saved.")
+    return 0
   }
 
-  Console.print(summary)
+  // Runs that edit the same file take turns, and the file is replaced in one step.
+  var summary = ""
+  io.update(path, contents => {
+    // What's saved is the edit of what the file held, so a refusal saves nothing.
+    claim if succeeds {
+      contents is some(held) and result == edits.apply(held, request, choices).bytes
+    }
+
+    bytes = contents else fail io.error(path, :missing)
+    outcome = edits.apply(bytes, request, choices)
+    summary = report.outcome_text(outcome)
+    summary.add(if outcome.bytes == bytes { "Nothing needed to change.\n" } else { "Saved.\n" })
+    outcome.bytes
+  })
+
+  io.write_stdout(summary) catch e {
+    return complain(summary_lost, "the edit was saved, but its summary was lost: {e.unquoted()}")
+  }
+
   0
 }
 

@@ -1,6 +1,6 @@
 // These tests run the real main on a simulated machine.
 import server/scenarios {
-  CommandResult, check_all_or_nothing, check_concurrent, read_file, run_command,
+  CommandResult, check_all_or_nothing, check_concurrent, read_file, run_command, start_command,
 }
 import ./samples { changed, input, wps }
 
@@ -67,6 +67,16 @@ test "move saves the file, and says what grew" with scenarios {
     )
     expect read_file("f") == changed(wps(), [("1, 31, 31", "1, 27, 6"), ("121, 151", "133, 262")])
     expect run_command("move f 3 --west -6e5").stdout.ends_with("\nNothing needed to change.\n")
+  })
+}
+
+test "a run that saves says so, even if nobody reads its output" with scenarios {
+  with_file(wps(), () => {
+    process = start_command("remove f 3")
+    process.close_output()
+    expect process.wait_for_exit(1m) == 3
+    expect process.stderr().starts_with("nestgrid: the edit was saved, but its summary was lost: ")
+    expect (read_file("f") else "").contains("max_dom = 2")
   })
 }
 
