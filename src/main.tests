@@ -197,3 +197,36 @@ test "a group that doesn't start its line isn't taken for free text" with scenar
     expect read_file("f") == text
   })
 }
+
+test "an edit whose result couldn't be read is refused, and the file isn't blamed" with scenarios {
+  fine = """
+    &geogrid max_dom = 2, parent_id = 2*1, parent_grid_ratio = 1, 2000000000, dx = 1, dy = 1,
+     i_parent_start = 2*1, j_parent_start = 2*1, e_we = 2, 2000000001, e_sn = 2, 2000000001 /
+    """
+  area = "--west 0 --east 1e-10 --south 0 --north 1e-10"
+  too_fine = "makes more cells than can be counted"
+  (text, arguments, reason) = each(
+    (fine, "move f 1 --margin 0 --west -1e9", "parent_grid_ratio for grid 2 {too_fine}"),
+    (
+      fine,
+      "add f --margin 0 --parent 2 --ratio 2000000000 {area}",
+      "parent_grid_ratio for grid 3 {too_fine}",
+    ),
+    (
+      changed(wps(), [("dx =", "s_we = 3*1, 5, dx =")]),
+      "add f --parent 1 --leave s_we {area}",
+      "s_we for grid 4 has to be 1, not 5",
+    ),
+    (
+      changed(wps(), [("dx =", "a = 1, 2000000000*2, a(2000000002) = 2000000000*2, dx =")]),
+      "remove f 3",
+      "a repeat has no usable count",
+    ),
+  )
+  with_file(text, () => {
+    expect run_command("show f --margin 0").exit_code == 0
+    expect run_command(arguments)
+      == failure(1, "nothing was changed: the edited file couldn't be used, since {reason}")
+    expect read_file("f") == text
+  })
+}
