@@ -14,7 +14,7 @@ import ./layout {
   Area, Fault, Grid, Layout, Margin, Obstacle, Ratio, Rules, all_fit, covers, is_inside, is_kept,
   is_on_path, is_same_center, scale,
 }
-import ./namelist { Group, Namelist }
+import ./namelist { Group, Namelist, SyntaxError }
 import ./values { Values }
 
 // An edge that's left out stays where it is.
@@ -360,6 +360,9 @@ pub fn apply(bytes: [u8], request: Request, choices: Choices) -> Outcome {
   }
 
   claim if fails Refusal(:is_named(grid, reference)) { columns.names_grid(before, reference, grid) }
+
+  // The user's file is blamed only for a fault that it had before the edit.
+  claim if fails SyntaxError(_) or fails Invalid(_) { not is_usable(bytes, choices) }
 
   settings = config.read(bytes)
   rules = choices.rules(settings)

@@ -199,3 +199,10 @@ spec fn is_true_refusal(refusal: Refusal, change: Change, settings: Config, rule
     :no_such_grid(_, _) | :too_many_grids | :empty_area(_) | :is_named(_, _) => false
   }
 }
+
+// The file can be read, and has a margin and the settings that the user named.
+spec fn is_usable(bytes: [u8], choices: Choices) -> Bool {
+  settings = config.read(bytes) catch _ { return false }
+  settings.margin(choices.margin) succeeds
+    and require_settings(settings.file, choices.overrides) succeeds
+}
