@@ -54,5 +54,5 @@
 - A file is refused if `grid_id` doesn't count up from 1, or `s_we` or `s_sn` isn't 1. Cell sizes come
   from grid 1's `dx` and `dy` and the ratios, whatever the file gives for the nests.
 - Sizes and offsets have to fit the model's 32-bit integers. A file whose ratios multiply to more
-  than 2^60 can't be used, and an edit that would make one exits with 2.
+  than 2^60 can't be used, and an edit that would make one is refused.
 - Printed edges are rounded inward by under a millionth of a cell, so they snap back to the same cells.

@@ -43,6 +43,10 @@ pub type Refusal =
   | off_center
   | is_named(grid: Size, reference: GridReference)
 
+// The edited file would be one that the program can't use, as when its cells are too fine to count.
+// It's kept apart from Refusal, whose reasons are proved true of the request.
+pub data UnusableResult { reason: Text }
+
 // `grown` has the grids that were enlarged to make room, and `changed` names the edited settings.
 pub data Outcome { bytes: List<u8>, settings: Config, grown: List<Size>, changed: List<Text> }
 
@@ -252,7 +256,13 @@ fn read_back(bytes: [u8], expected: [Footprint], margin: Margin) -> Config {
       and is_same_places(saved.footprints(), expected)
   }
 
-  settings = config.read(bytes)
+  settings = config.read(bytes) catch e {
+    match e {
+      SyntaxError(error) => fail UnusableResult { reason: error.message }
+      Invalid(error) => fail UnusableResult { reason: error.message }
+    }
+  }
+
   is_right = is_as_expected(settings.footprints(), expected)
   if not is_right or not settings.layout.faults(margin).is_empty() {
     panic("the edited file doesn't describe the planned grids")

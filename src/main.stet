@@ -4,7 +4,7 @@ import io
 import system
 import ./catalog { Overrides }
 import ./config { Invalid }
-import ./edits { Choices, Edges, Refusal, Request }
+import ./edits { Choices, Edges, Refusal, Request, UnusableResult }
 import ./fraction { Fraction }
 import ./ground { Bounds }
 import ./layout { Margin, Ratio }
@@ -163,6 +163,10 @@ fn main() -> u8 {
     match e {
       Refusal(refusal) =>
         complain(doesnt_fit, "nothing was changed: {report.refusal_text(refusal)}")
+      UnusableResult(error) => complain(
+        doesnt_fit,
+        "nothing was changed: the edited file couldn't be used, since {error.reason}",
+      )
       io.Error(error) => complain(cant_run, error.unquoted())
       SyntaxError(error) => complain(cant_run, "line {error.line}: {error.message}")
       Invalid(error) => complain(cant_run, error.message)

@@ -201,7 +201,8 @@ test "a group that doesn't start its line isn't taken for free text" with scenar
 test "an edit whose result couldn't be read is refused, and the file isn't blamed" with scenarios {
   fine = """
     &geogrid max_dom = 2, parent_id = 2*1, parent_grid_ratio = 1, 2000000000, dx = 1, dy = 1,
-     i_parent_start = 2*1, j_parent_start = 2*1, e_we = 2, 2000000001, e_sn = 2, 2000000001 /
+     i_parent_start = 2*1, j_parent_start = 2*1, e_we = 2, 2000000001, e_sn = 2, 2000000001,
+     ref_x = 0.5, ref_y = 0.5 /
     """
   area = "--west 0 --east 1e-10 --south 0 --north 1e-10"
   too_fine = "makes more cells than can be counted"
