@@ -10,10 +10,26 @@
 - **Which way does an area snap?** Outward, so that none of the wanted area is left out.
 - **May two nests of one parent overlap?** The spec doesn't forbid it, so they may.
 - **May an edit leave a fault that the file already had?** No. It's refused unless every grid fits
-  afterward. An edit that mends the file's only faulty grid is accepted.
+  afterward. An edit that mends the file's only faulty grid is accepted. So if two nests of
+  one parent both end inside a cell, every edit is refused until one is mended by hand. The
+  alternative is to accept an edit that adds no fault.
 - **How many grids may a file have?** The spec gives no limit, but a few repeats can describe
   billions. It's 10,000, where WRF is usually built for 21. A larger `max_dom` makes the file
-  unusable, and an add that would pass the limit is refused.
+  unusable, and an add that would pass the limit is refused. At that size, lists written a column
+  at a time, or a `dx` with thousands of digits, take 20 s or more. A limit of 100 would end that.
+- **Are the columns past `max_dom` grids that are switched off?** They're taken as unused. So after
+  you lower `max_dom` for a trial run, an add overwrites the first of them, and moving or growing
+  their parent shifts them over the ground, both without a warning. The alternatives are to warn, or
+  to keep them in place like any other grid.
+- **Should grid 1 grow evenly when `ref_x` and `ref_y` name its center?** It grows only where it has
+  to, so `--grow` puts such a `namelist.wps` out of step with its `namelist.input`. The alternative is
+  to treat it as centered.
+- **Is vertical nesting supported?** No. With `vert_refine_method = 2`, `eta_levels` holds each grid's
+  levels in turn, and it's left alone, so after a remove a later grid can get the removed one's
+  levels. The alternatives are to refuse an add or a remove there, or to edit those levels too.
+- **Which settings are lists in a file with one grid?** Only the common ones that the program knows.
+  Another, such as `gwd_opt`, is left to the model's default for the first nest, without a warning.
+  The alternative is to name the WRF version, and take the full list from it.
 
 ## Rules that must always hold
 1. In a file that the program saves, every nest covers a whole number of its parent's cells, and
@@ -55,4 +71,5 @@
   from grid 1's `dx` and `dy` and the ratios, whatever the file gives for the nests.
 - Sizes and offsets have to fit the model's 32-bit integers. A file whose ratios multiply to more
   than 2^60 can't be used, and an edit that would make one is refused.
+- Saving replaces the file. A symbolic link to it sees the edit, but another hard link doesn't.
 - Printed edges are rounded inward by under a millionth of a cell, so they snap back to the same cells.

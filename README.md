@@ -31,15 +31,16 @@ names the settings that it changed. In a file with one grid, lists look like sin
 only WRF's common ones get a second column unless you name others with `--per-grid`.
 
 To keep a `namelist.wps` and a `namelist.input` in step, run the same command on both. That works as
-long as grid 1 stays centered, and both have the same margin.
+long as both have the same margin, and grid 1 stays centered. If the `namelist.wps` has `ref_x` and
+`ref_y`, even ones that name the center, `--grow` enlarges grid 1 differently in the two files.
 
 A request that can't fit changes nothing, exits with 1, and says why:
 
     nestgrid: nothing was changed: grid 3 would be 7 cells outside the west edge of grid 2, and the margin is 5 cells (--grow would enlarge grid 2)
 
 A wrong command line, or a file that can't be read, understood or saved, exits with 2. If an edit
-was saved but its summary couldn't be printed, it exits with 3, so don't run it again. A file may have
-up to 10,000 grids.
+was saved but its summary couldn't be printed, it exits with 3, so don't run it again. A file may
+have up to 10,000 grids.
 
 ## What's proved, and what's tested
 
@@ -53,9 +54,9 @@ up to 10,000 grids.
 - The placed grid covers all of the area that you asked for, with less than one of its parent's
   cells to spare on each side. Grid 1 goes by its own cells.
 - No parent grows more than it must: any other way to make room would take in all the same cells.
-  For a centered grid 1, that's among the ways that keep it centered.
+  In a file without `ref_x` and `ref_y`, that's among the ways that keep grid 1 centered.
 
-**Proved of refusals:**
+**Proved of the plan's refusals:**
 - A move, an add or a remove after which every grid fits isn't refused, unless it passes a limit on
   sizes or grids, takes grid 1 off center in a `namelist.input`, or removes grid 1, a grid with nests
   or a grid that `move_id` or `adaptation_domain` names.
@@ -64,9 +65,17 @@ up to 10,000 grids.
 - With `--grow`, among grids that all fit, a new grid or one without nests never lacks room.
 - The check behind `show` misses no grid that doesn't fit, and blames none wrongly.
 
-**Also proved:** what's saved is `apply`'s answer for what the file held, a run saves at most once,
-and a dry run never does. Once the save has succeeded, the run doesn't exit with 1 or 2. Setting, clearing or removing a column of a list in memory leaves its other
-columns' values alone, however its repeats fall.
+An edit is also refused if its result can't be read back, as when its cells are too fine to count.
+No proof says when that happens, and a suggestion of `--grow` doesn't allow for it.
+
+**Also proved:**
+- What's saved is `apply`'s answer for what the file held. A run saves at most once, and a dry run
+  never does.
+- Once its save has succeeded, an edit ends with 0 or 3.
+- An edit calls your file faulty only if the reader turns it down as it was before the edit, or it
+  lacks a setting that you named.
+- Setting, clearing or removing a column of a list in memory leaves its other columns' values alone,
+  however its repeats fall.
 
 **Checked on every edit, since writing the text isn't proved.** The new text is read back before
 it's saved, and it's proved that these checks can't be skipped. If one fails, that's a bug, and the
@@ -82,12 +91,13 @@ that it divides.
 
 **Only tested:**
 - Reading a namelist, and working out its grids and its margin. The claims and the checks see both
-  files through that one reader, so they'd share its mistakes. No proof says that a good file is
-  never turned down with exit code 2, or that a right edit always passes the checks.
+  files through that one reader, so they'd share its mistakes. No proof says that the reader
+  accepts every good file, or that a right edit always passes the checks.
 - Which settings count as per-grid lists, and the comparisons in src/audit.stet that apply that.
 - A new grid's own values, the spare columns past `max_dom`, finding and renumbering `move_id` and
-  `adaptation_domain`, the shorthand in an edited list, and the blanks and line breaks between settings.
-- The command line, the wording of messages, the table, and the exit codes.
+  `adaptation_domain`, the shorthand in an edited list, and the blanks and line breaks between
+  settings.
+- The command line, the wording of messages, the table, and the other exit codes.
 - That a refusal, a crash or a second run at the same time never damages the file, which rests on
   the standard library's `io.update`.
 
