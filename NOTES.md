@@ -1,22 +1,6 @@
 # Notes
 
 ## Open questions about the spec
-- **Which model?** The spec names none. Its parallel lists and repeat shorthand are those of WRF, so
-  the program edits WRF's Fortran namelists, both `namelist.wps` and `namelist.input`.
-- **What is the required margin?** The spec gives no number. It's `--margin`, or else the file's
-  `spec_bdy_width`, or else 5 of the parent's cells, which is WRF's usual boundary zone.
-- **Where is (0, 0) on the flat map?** It's the point that `ref_lat` and `ref_lon` name, which is
-  the center of grid 1 unless the file has `ref_x` and `ref_y`.
-- **Which way does an area snap?** Outward, so that none of the wanted area is left out.
-- **May two nests of one parent overlap?** The spec doesn't forbid it, so they may.
-- **May an edit leave a fault that the file already had?** No. It's refused unless every grid fits
-  afterward. An edit that mends the file's only faulty grid is accepted. So if two nests of
-  one parent both end inside a cell, every edit is refused until one is mended by hand. The
-  alternative is to accept an edit that adds no fault.
-- **How many grids may a file have?** The spec gives no limit, but a few repeats can describe
-  billions. It's 10,000, where WRF is usually built for 21. A larger `max_dom` makes the file
-  unusable, and an add that would pass the limit is refused. At that size, lists written a column
-  at a time, or a `dx` with thousands of digits, take 20 s or more. A limit of 100 would end that.
 - **Are the columns past `max_dom` grids that are switched off?** They're taken as unused. So after
   you lower `max_dom` for a trial run, an add overwrites the first of them, and moving or growing
   their parent shifts them over the ground, both without a warning. The alternatives are to warn, or
@@ -27,9 +11,6 @@
 - **Is vertical nesting supported?** No. With `vert_refine_method = 2`, `eta_levels` holds each grid's
   levels in turn, and it's left alone, so after a remove a later grid can get the removed one's
   levels. The alternatives are to refuse an add or a remove there, or to edit those levels too.
-- **Which settings are lists in a file with one grid?** Only the common ones that the program knows.
-  Another, such as `gwd_opt`, is left to the model's default for the first nest, without a warning.
-  The alternative is to name the WRF version, and take the full list from it.
 
 ## Rules that must always hold
 1. In a file that the program saves, every nest covers a whole number of its parent's cells, and
@@ -43,6 +24,12 @@
 7. A crash, or two runs at once, never leaves half a file or loses an edit.
 
 ## Other rules that a user would notice
+- An area snaps outward, so that none of it is left out.
+- Two nests of one parent may overlap.
+- An edit is refused unless every grid fits afterward, even over a fault that the file already had.
+  One that mends the file's only faulty grid is accepted. If two nests of one parent both end inside
+  a cell, one has to be mended by hand.
+- A `max_dom` above 10,000 makes the file unusable, and an add that would pass that is refused.
 - Grid 1 snaps to its own cells. While the file has no `ref_x` and `ref_y`, `--grow` enlarges it
   equally on opposite sides. With them, it grows only where it has to, like any other parent.
 - Moving grid 1 off its center adds `ref_x` and `ref_y` to a `namelist.wps`, so that the map stays
@@ -55,6 +42,8 @@
 - Any setting with several values is a per-grid list, apart from those that WRF uses otherwise, such
   as `eta_levels`, `fg_name` and all of `&tc` and the `&wrfvar` groups. With several grids, a setting
   with one value is left alone.
+- In a file with one grid, only the common settings that the program knows are lists. Another, such
+  as `gwd_opt`, is left to the model's default for the first nest, without a warning.
 - Columns past `max_dom` aren't grids. An add overwrites the first, and a remove shifts them down.
 - Where a list has no value for the parent, it has none for the new grid either.
 - A list that's assigned in pieces, as in `e_we(2) = 91`, becomes one plain list when it changes.
