@@ -1,3 +1,9 @@
+import ./edits { Choices, Request }
+import ./fraction { Fraction }
+import ./ground { Bounds, Extent }
+import ./samples { changed, input }
+import ./styles { Columns }
+
 fn has_columns(
   name: Str,
   value_count: Int,
@@ -26,4 +32,74 @@ test "the user has the last word, except on the lists that describe the grids" {
   overrides = Overrides { per_grid: ["gwd_opt"], leave: ["heights", "e_we"] }
   expect has_columns("gwd_opt", 1, 1, overrides) and not has_columns("heights", 3, 3, overrides)
   expect has_columns("e_we", 3, 3, overrides)
+}
+
+// The tests below spell out each set's names again, so that they notice one that's dropped.
+
+const one_grid = "&domains\n e_we = 21,\n e_sn = 21,\n dx = 9000,\n dy = 9000,\n/\n"
+
+fn nest_in(parent: Size) -> Request {
+  square = Extent { low: Fraction(-9000), high: Fraction(9000) }
+  :add(parent, 3, Bounds { x: square, y: square })
+}
+
+// Puts a setting among a file's grids, and returns the file after an edit.
+fn edited_with(text: Str, setting: Str, request: Request) -> Text {
+  file = changed(text, [("&domains\n", "&domains\n {setting}\n")])
+  Text.from_latin1(edits.apply(file, request, Choices {}).bytes)
+}
+
+fn columns_after(text: Str, name: Str, values: Str, request: Request) -> Columns {
+  styles.settings(edited_with(text, "{name} = {values},", request))[name]
+}
+
+const lists_of_other_things = """
+  eta_levels press_levels z_levels press_pa fg_name constants_name ocean_z ocean_t ocean_s
+  move_id move_interval move_cd_x move_cd_y
+  """
+
+test "a list that isn't per grid stays as written" {
+  setting = "{each(lists_of_other_things.words().list())} = 1, 2, 1, 2,"
+  expect edited_with(input(), setting, each(nest_in(0), :remove(2))).contains(" {setting}\n")
+}
+
+const boundaries = """
+  specified polar periodic_x periodic_y open_xs open_xe open_ys open_ye
+  symmetric_xs symmetric_xe symmetric_ys symmetric_ye
+  """
+
+test "a new nest never has an outer grid's kind of boundary" {
+  name = each(boundaries.words().list())
+  expect columns_after(one_grid, name, ".true.", nest_in(0)) == [".true.", ".false."]
+  expect columns_after(input(), name, ".true., 2*.false.", nest_in(0))
+    == [".true.", ".false.", ".false.", ".false."]
+}
+
+const inherited = """
+  start_date start_year start_month start_day start_hour start_minute start_second
+  end_date end_year end_month end_day end_hour end_minute end_second
+  active_grid subgrid_ratio_x subgrid_ratio_y geog_data_res s_we s_sn s_vert e_vert
+  history_interval history_interval_d history_interval_h history_interval_m history_interval_s
+  frames_per_outfile input_from_file fine_input_stream iofields_filename
+  target_cfl target_hcfl max_step_increase_pct starting_time_step max_time_step min_time_step
+  mp_physics ra_lw_physics ra_sw_physics sf_sfclay_physics sf_surface_physics sf_urban_physics
+  sf_lake_physics bl_pbl_physics cu_physics shcu_physics radt bldt cudt topo_wind slope_rad
+  topo_shading prec_acc_dt grid_fdda gfdda_interval_m gfdda_end_h guv gt gq obs_nudge_opt chem_opt
+  diff_opt km_opt diff_6th_opt diff_6th_factor zdamp dampcoef khdif kvdif epssm time_step_sound
+  non_hydrostatic mix_full_fields moist_adv_opt scalar_adv_opt tke_adv_opt chem_adv_opt
+  """
+
+test "in a file with one grid, a new nest takes its parent's common settings" {
+  expect columns_after(one_grid, each(inherited.words().list()), "1", nest_in(0)) == ["1", "1"]
+}
+
+test "in a file with one grid, a new nest gets its own time step ratio, and is nested" {
+  expect columns_after(one_grid, "parent_time_step_ratio", "1", nest_in(0)) == ["1", "3"]
+  expect columns_after(one_grid, "nested", ".false.", nest_in(0)) == [".false.", ".true."]
+}
+
+test "no name in those sets goes untested" {
+  expect other_lists == name_set(lists_of_other_things)
+  expect outer_boundaries == name_set(boundaries)
+  expect known_per_grid == name_set("{inherited} parent_time_step_ratio nested")
 }

@@ -231,3 +231,52 @@ test "an edit whose result couldn't be read is refused, and the file isn't blame
     expect read_file("f") == text
   })
 }
+
+// Returns the rows of the table that an edit prints, without its heading, and the lines after it.
+fn summary_of(arguments: Str) -> List<Text> {
+  result = run_command(arguments)
+  expect result.exit_code == 0 and result.stderr == ""
+  result.stdout.lines()[1..].map(line => line.words().list().join(" "))
+}
+
+const outer_row = "1 - - - - 101 101 9000 9000 -450000 450000 -450000 450000"
+const middle_row = "2 1 3 31 31 121 121 3000 3000 -180000 180000 -180000 180000"
+
+test "a remove keeps every output height" with scenarios {
+  heights = "&diags\n num_z_levels = 3,\n z_levels = -80, -100, -120,\n/\n"
+  text = """
+    &domains max_dom = 2, parent_id = 0, 1, parent_grid_ratio = 1, 3, dx = 9000, dy = 9000,
+     i_parent_start = 1, 31, j_parent_start = 1, 31, e_we = 101, 121, e_sn = 101, 121 /
+    {heights}
+    """
+  with_file(text, () => {
+    expect summary_of("remove f 2") == [
+      outer_row,
+      "Changed max_dom, parent_id, parent_grid_ratio, i_parent_start, j_parent_start, e_we, e_sn.",
+      "Saved.",
+    ]
+    expect (read_file("f") else "").ends_with(heights)
+  })
+}
+
+test "a first nest has its parent's land model, but not its periodic boundary" with scenarios {
+  text = """
+    &domains max_dom = 1, grid_id = 1, parent_id = 0, parent_grid_ratio = 1,
+     parent_time_step_ratio = 1, i_parent_start = 1, j_parent_start = 1, e_we = 101, e_sn = 101,
+     dx = 9000, dy = 9000 /
+    &physics sf_surface_physics = 2, /
+    &bdy_control periodic_x = .true., /
+    """
+  with_file(text, () => {
+    area = "--west -180000 --east 180000 --south -180000 --north 180000"
+    expect summary_of("add f --parent 1 {area}") == [
+      outer_row,
+      middle_row,
+      "Changed max_dom, grid_id, parent_id, parent_grid_ratio, parent_time_step_ratio, i_parent_start, j_parent_start, e_we, e_sn, dx, dy, sf_surface_physics, periodic_x.",
+      "Saved.",
+    ]
+    expect (read_file("f") else "").ends_with(
+      "sf_surface_physics = 2, 2, /\n&bdy_control periodic_x = .true., .false., /"
+    )
+  })
+}
