@@ -280,3 +280,26 @@ test "a first nest has its parent's land model, but not its periodic boundary" w
     )
   })
 }
+
+test "--grow keeps grid 1 on the center that ref_x and ref_y name" with scenarios {
+  text = """
+    &share max_dom = 2 /
+    &geogrid parent_id = 1, 1, parent_grid_ratio = 1, 3, dx = 9000, dy = 9000,
+     i_parent_start = 1, 31, j_parent_start = 1, 31, e_we = 101, 121, e_sn = 101, 121,
+     ref_x = 50.5, ref_y = 50.5 /
+    """
+  with_file(text, () => {
+    expect summary_of("move f 2 --east 450000 --grow") == [
+      "1 - - - - 111 101 9000 9000 -495000 495000 -450000 450000",
+      "2 1 3 36 31 211 121 3000 3000 -180000 450000 -180000 180000",
+      "Enlarged grid 1 to make room.",
+      "Changed i_parent_start, e_we, ref_x.",
+      "Saved.",
+    ]
+    expect read_file("f") == changed(text, [
+      ("i_parent_start = 1, 31", "i_parent_start = 1, 36"),
+      ("e_we = 101, 121", "e_we = 111, 211"),
+      ("ref_x = 50.5", "ref_x = 55.5"),
+    ])
+  })
+}
