@@ -279,3 +279,15 @@ test "after a remove, a setting that names a grid still names the same one" {
   number = now.file.groups[now.grid_group].value(name, 0)?.to_int() else panic("a number")
   expect now.footprints().get(number - 1) == config.read(text).footprints()[named]
 }
+
+type Far = Int where -3000 <= it <= 3000
+
+test "--grow keeps a centered grid 1 on its center, and both files in step" (x: Far, y: Far) {
+  pinned = changed(wps(), [("dx =", "ref_x = 50.5, ref_y = 40.5, dx =")])
+  wanted = Bounds { x: extent(:x, km(x), km(x + 50)), y: extent(:y, km(y), km(y + 50)) }
+  request = each(Request.move(2, edges(x, x + 50, y, y + 50)), :add(each(0..3), 3, wanted))
+  grown = config.read(after(pinned, request, may_grow: true)).footprints()
+  expect grown[0].bounds.x.low == grown[0].bounds.x.high.times(-1)
+  expect grown[0].bounds.y.low == grown[0].bounds.y.high.times(-1)
+  expect is_as_expected(grown, config.read(after(input(), request, may_grow: true)).footprints())
+}

@@ -165,12 +165,12 @@ test "in a file of any style, an edit changes just what the model does" (
   steps: List<Step>,
 ) {
   var text = first_file(seed, is_input)
-  var world = World { patches: patches_of(settings(text)), is_centered: true }
+  var world = World { patches: patches_of(settings(text)) }
   for step in steps.first_items(8) {
     (request, may_grow, placed) = expectation(world, step) else continue
 
     // A namelist.input can't say that grid 1 has left its center.
-    expected = if is_input and placed?.is_centered == false { none } else { placed }
+    expected = if is_input and placed?.is_centered() == false { none } else { placed }
     overrides = Overrides { per_grid: if world.patches.size == 1 { ["tag"] } else { [] } }
     outcome = edits.apply(text, request, Choices { margin, may_grow, overrides }) catch Refusal(_) {
       expect expected is none

@@ -12,7 +12,12 @@ pub const margin = 2
 // `edges` are west, east, south and north. `tag` is the grid's value in an unrelated list.
 pub data Patch { parent: Int, cell: Int, edges: [Int; 4], tag: Int }
 
-pub data World { patches: List<Patch>, is_centered: Bool }
+pub data World { patches: List<Patch> }
+
+pub fn World.is_centered(self) -> Bool {
+  [west, east, south, north] = @patches[0].edges
+  west == -east and south == -north
+}
 
 fn outward(side: Int) -> Int {
   if side % 2 == 0 { -1 } else { 1 }
@@ -45,10 +50,11 @@ fn World.make_room(edit self, at: Int) {
 
   parent = @patches[at].parent
   step = @patches[@patches[parent].parent].cell
+  grows_evenly = parent == 0 and @is_centered()
   for side in 0..4 {
     while not @has_room(at, side) {
       @patches[parent].edges[side] += outward(side) * step
-      if parent == 0 and @is_centered { @patches[0].edges[side ^ 1] -= outward(side) * step }
+      if grows_evenly { @patches[0].edges[side ^ 1] -= outward(side) * step }
     }
   }
 
@@ -61,8 +67,6 @@ fn World.placed(take self, at: Int, wanted: [Int; 4], may_grow: Bool) -> World? 
 
   @patches[at].edges = snapped(@patches[@patches[at].parent], wanted)
   if may_grow { @make_room(at) }
-  outer = @patches[0].edges
-  @is_centered = @is_centered and outer[0] == -outer[1] and outer[2] == -outer[3]
   for nest in 1..@patches.size {
     if not [0, 1, 2, 3].all(side => @has_room(nest, side)) { return none }
   }
@@ -189,7 +193,6 @@ pub fn expectation(world: World, step: Step) -> (Request, Bool, World?)? {
       [west, east, south, north] = fractions(wanted)
       bounds = Bounds { x: Extent { low: west, high: east }, y: Extent { low: south, high: north } }
       larger = World {
-        ..world,
         patches: world.patches + [Patch { ..outer, parent, cell: outer.cell / ratio }],
       }
 
@@ -201,7 +204,15 @@ pub fn expectation(world: World, step: Step) -> (Request, Bool, World?)? {
 }
 
 test "a run of edits agrees with the model" (steps: List<Step>) {
-  var text = Text(first_file), world = World { patches: patches_in(first_file), is_centered: true }
+  // The origin is grid 1's center, whether or not the file says so, or is off it on one axis.
+  origin = each(
+    "",
+    " ref_x = 11\n ref_y = 9.5\n",
+    " ref_x = 11\n ref_y = 9\n",
+    " ref_x = 3\n ref_y = 9.5\n",
+  )
+  var text = first_file.replace("/", "{origin}/")
+  var world = World { patches: patches_in(text) }
   for step in steps.first_items(20) {
     (request, may_grow, expected) = expectation(world, step) else continue
 
