@@ -5,9 +5,6 @@
   you lower `max_dom` for a trial run, an add overwrites the first of them, and moving or growing
   their parent shifts them over the ground, both without a warning. The alternatives are to warn, or
   to keep them in place like any other grid.
-- **Should grid 1 grow evenly when `ref_x` and `ref_y` name its center?** It grows only where it has
-  to, so `--grow` puts such a `namelist.wps` out of step with its `namelist.input`. The alternative is
-  to treat it as centered.
 - **Is vertical nesting supported?** No. With `vert_refine_method = 2`, `eta_levels` holds each grid's
   levels in turn, and it's left alone, so after a remove a later grid can get the removed one's
   levels. The alternatives are to refuse an add or a remove there, or to edit those levels too.
@@ -22,6 +19,7 @@
 5. After I add or remove a grid, every other grid still has its own value in every list.
 6. The rest of my file, including comments, stays as I wrote it.
 7. A crash, or two runs at once, never leaves half a file or loses an edit.
+8. `--grow` never takes a centered grid 1 off center.
 
 ## Other rules that a user would notice
 - An area snaps outward, so that none of it is left out.
@@ -30,8 +28,10 @@
   One that mends the file's only faulty grid is accepted. If two nests of one parent both end inside
   a cell, one has to be mended by hand.
 - A `max_dom` above 10,000 makes the file unusable, and an add that would pass that is refused.
-- Grid 1 snaps to its own cells. While the file has no `ref_x` and `ref_y`, `--grow` enlarges it
-  equally on opposite sides. With them, it grows only where it has to, like any other parent.
+- Grid 1 snaps to its own cells. If (0, 0) is its center on both axes before the edit, `--grow`
+  enlarges it equally on opposite sides, and any `ref_x` and `ref_y` follow the center. Otherwise it
+  grows only where it has to, like any other parent.
+- A move of grid 1 itself goes where it's asked to, with or without `--grow`.
 - Moving grid 1 off its center adds `ref_x` and `ref_y` to a `namelist.wps`, so that the map stays
   put. A `namelist.input` can't record that, so there it's refused.
 - `--grow` never enlarges the grid that's being moved. If one of its nests wouldn't fit, it's refused.

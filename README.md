@@ -31,8 +31,8 @@ names the settings that it changed. In a file with one grid, lists look like sin
 only WRF's common ones get a second column unless you name others with `--per-grid`.
 
 To keep a `namelist.wps` and a `namelist.input` in step, run the same command on both. That works as
-long as both have the same margin, and grid 1 stays centered. If the `namelist.wps` has `ref_x` and
-`ref_y`, even ones that name the center, `--grow` enlarges grid 1 differently in the two files.
+long as both have the same margin, and grid 1 is centered on (0, 0). `--grow` keeps it centered, and
+updates any `ref_x` and `ref_y`.
 
 A request that can't fit changes nothing, exits with 1, and says why:
 
@@ -54,7 +54,7 @@ have up to 10,000 grids.
 - The placed grid covers all of the area that you asked for, with less than one of its parent's
   cells to spare on each side. Grid 1 goes by its own cells.
 - No parent grows more than it must: any other way to make room would take in all the same cells.
-  In a file without `ref_x` and `ref_y`, that's among the ways that keep grid 1 centered.
+  If grid 1 is centered, that's among the ways that keep it so.
 
 **Proved of the plan's refusals:**
 - A move, an add or a remove after which every grid fits isn't refused, unless it passes a limit on

@@ -8,15 +8,15 @@ import ./namelist { Group, Namelist }
 pub data Invalid { message: Text }
 
 // `grid_group` is the index of the group that describes the grids, and `count_group` that of the
-// one for max_dom. `lattice` is the outermost grid's. Without ref_x and ref_y, that grid
-// `is_centered` on the map's origin.
+// one for max_dom. `lattice` is the outermost grid's. `has_reference` says that the file gives
+// ref_x and ref_y. Without them, the map's origin is that grid's center.
 pub type Config {
   pub readonly file: Namelist,
   pub readonly grid_group: Size,
   pub readonly count_group: Size,
   pub readonly layout: Layout,
   pub readonly lattice: Lattice,
-  pub readonly is_centered: Bool,
+  pub readonly has_reference: Bool,
 }
 
 // The settings that describe each direction.
@@ -141,14 +141,14 @@ fn refuse_too_fine(grids: [Grid]) {
 
 // The reference point is the map's origin. The file gives its place among the centers of the
 // outermost grid's cells, counted from 1.
-fn read_axis(group: Group, direction: Direction, outermost: Area, is_centered: Bool) -> Axis {
+fn read_axis(group: Group, direction: Direction, outermost: Area, has_reference: Bool) -> Axis {
   cell = real(group, direction.cell, 0)
   if not Fraction(0).is_below(cell) { fail invalid(direction.cell, 0, "has to be above 0") }
 
-  cells_to_origin = if is_centered {
-    Fraction(direction.span(outermost).high, 2)
-  } else {
+  cells_to_origin = if has_reference {
     real(group, direction.reference, 0).minus(Fraction(1, 2))
+  } else {
+    Fraction(direction.span(outermost).high, 2)
   }
 
   Axis { corner: cell.scaled_by(cells_to_origin).times(-1), cell }
@@ -172,19 +172,25 @@ pub fn read(bytes: [u8]) -> Config {
   for _ in 0..count { grids.push(read_grid(group, grids)) }
   refuse_too_fine(grids)
 
-  is_centered = not has(group, "ref_x") and not has(group, "ref_y")
+  has_reference = has(group, "ref_x") or has(group, "ref_y")
   lattice = Lattice {
-    x: read_axis(group, :x, grids[0].area, is_centered),
-    y: read_axis(group, :y, grids[0].area, is_centered),
+    x: read_axis(group, :x, grids[0].area, has_reference),
+    y: read_axis(group, :y, grids[0].area, has_reference),
   }
 
-  Config { file, grid_group, count_group, layout: Layout { grids }, lattice, is_centered }
+  Config { file, grid_group, count_group, layout: Layout { grids }, lattice, has_reference }
 }
 
 pub fn Config.footprints(self) -> List<Footprint> {
   claim ground.are_footprints(result, @layout.grids, @lattice)
 
   ground.footprints(@layout, @lattice)
+}
+
+// Whether the map's origin is the outermost grid's center, with or without ref_x and ref_y.
+pub fn Config.is_centered(self) -> Bool {
+  bounds = @lattice.bounds(@layout.grids[0].area)
+  bounds.x.is_centered() and bounds.y.is_centered()
 }
 
 // Whether this is a namelist.wps. A namelist.input doesn't say where on the earth its grids lie.

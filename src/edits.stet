@@ -130,7 +130,7 @@ fn unwritable(settings: Config, planned: Layout, margin: Margin) -> Refusal? {
     }
   }
 
-  if settings.is_centered and not settings.is_wps() and not keeps_center(settings, planned) {
+  if not settings.has_reference and not settings.is_wps() and not keeps_center(settings, planned) {
     return :off_center
   }
 
@@ -202,12 +202,12 @@ fn write_geometry(edit group: Group, planned: Layout) {
 
 // Keeps the map's origin on the same ground when the outermost grid changes.
 fn write_reference(edit group: Group, settings: Config, planned: Layout) {
-  if settings.is_centered and keeps_center(settings, planned) { return }
+  if not settings.has_reference and keeps_center(settings, planned) { return }
 
   (was, now) = (settings.layout.grids[0].area, planned.grids[0].area)
   for direction in Direction.all {
     shift = direction.span(now).low - direction.span(was).low
-    if shift == 0 and not settings.is_centered { continue }
+    if shift == 0 and settings.has_reference { continue }
     group.set(direction.reference, 0, "{settings.reference(direction).minus(Fraction(shift))}")
   }
 }
@@ -309,13 +309,13 @@ fn Choices.rules(self, settings: Config) -> Rules {
     result.may_grow == @may_grow and result.margin == settings.margin(@margin)
   }
 
-  claim if succeeds { result.keeps_center == settings.is_centered }
+  claim if succeeds { result.keeps_center == settings.is_centered() }
 
   // Growing a centered grid evenly needs no ref_x, so it comes out the same in both kinds of file.
   Rules {
     margin: settings.margin(@margin),
     may_grow: @may_grow,
-    keeps_center: settings.is_centered,
+    keeps_center: settings.is_centered(),
   }
 }
 

@@ -60,6 +60,9 @@ pub spec fn Extent.just_covers(self, low: Fraction, high: Fraction, cell: Fracti
     and high.value().is_at_most(@high.value())
 }
 
+// Whether the extent reaches equally far on both sides of the origin.
+pub fn Extent.is_centered(self) -> Bool { @low.plus(@high) == Fraction(0) }
+
 fn Axis.refined(self, ratio: Ratio) -> Axis {
   claim result.divides(self, ratio)
 

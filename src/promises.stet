@@ -172,7 +172,7 @@ spec fn is_too_large(grids: [Grid]) -> Bool {
 
 // The outermost grid would leave its center, and the file has no way to say so.
 spec fn is_off_center(settings: Config, grids: [Grid]) -> Bool {
-  settings.is_centered
+  not settings.has_reference
     and not settings.is_wps()
     and grids.first() is some(outermost)
     and not is_same_center(outermost.area, settings.layout.grids[0].area)
