@@ -303,3 +303,30 @@ test "--grow keeps grid 1 on the center that ref_x and ref_y name" with scenario
     ])
   })
 }
+
+test "an add or a remove is refused where eta_levels holds each grid's levels" with scenarios {
+  levels = """
+     eta_levels = 1, 0.5, 0,
+                  1, 0.7, 0.3, 0,
+                  1, 0.8, 0.6, 0.3, 0,
+    /
+    """
+  text = """
+    &domains max_dom = 3, parent_id = 0, 1, 1, parent_grid_ratio = 1, 3, 3, dx = 9000, dy = 9000,
+     i_parent_start = 1, 11, 61, j_parent_start = 1, 11, 61, e_we = 101, 61, 61, e_sn = 101, 61, 61,
+     e_vert = 3, 4, 5, vert_refine_method = 0, 2, 2,
+    {levels}
+    """
+  arguments = each("remove f 2", "add f --parent 1 --west 0 --east 1 --south 0 --north 1")
+  with_file(text, () => {
+    expect run_command(arguments) == failure(
+      1,
+      "nothing was changed: with vert_refine_method = 2, eta_levels holds each grid's levels in turn, and they'd be out of step with the grids (--leave eta_levels goes ahead, and leaves them for you to edit)",
+    )
+    expect read_file("f") == text
+
+    expect summary_of("move f 2 --west -369000").last() == "Saved."
+    expect summary_of("{arguments} --leave eta_levels").last() == "Saved."
+    expect (read_file("f") else "").ends_with(levels)
+  })
+}
