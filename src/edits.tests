@@ -1,4 +1,6 @@
+import random
 import ./samples { changed, input, wps }
+import ./styles
 
 fn km(distance: Int) -> Fraction { Fraction(distance * 1000) }
 
@@ -290,4 +292,38 @@ test "--grow keeps a centered grid 1 on its center, and both files in step" (x: 
   expect grown[0].bounds.x.low == grown[0].bounds.x.high.times(-1)
   expect grown[0].bounds.y.low == grown[0].bounds.y.high.times(-1)
   expect is_as_expected(grown, config.read(after(input(), request, may_grow: true)).footprints())
+}
+
+// Returns each grid's vertical levels, as WRF reads them. Once any grid is refined by method 2,
+// each takes the next e_vert of them in turn.
+fn levels_in(text: Str) -> List<styles.Columns> {
+  found = styles.settings(text)
+  in_turn = found["vert_refine_method"].has("2")
+  var rest = found["eta_levels"][..], levels = List<styles.Columns>()
+  for size in found["e_vert"] {
+    levels.push(copy rest.first_items(size?.to_int() else panic("a number")))
+    if in_turn { rest = rest[levels[levels.size - 1].size..] }
+  }
+
+  levels
+}
+
+type Method = Int where 0 <= it <= 2
+
+test "no add or remove gives a grid another's vertical levels" (methods: [Method; 4], seed: Int) {
+  var rng = random.new(seed)
+  lists: List<(Str, styles.Columns)> = [
+    ("vert_refine_method", ([0] + methods[..]).map(method => some("{method}"))),
+    ("eta_levels", List.filled_by(40, level => some("0.{99 - level}"))),
+  ]
+  text = five_grids().replace("eta_levels", "unused") + styles.group(edit rng, "levels", lists, [])
+  request = each(nest_in(each(0..2)), :remove(each(2..5)))
+  saved = after(text, request) catch Refusal(_) {
+    expect methods.has(2)
+    return
+  }
+
+  var expected = levels_in(text)
+  if request is :remove(grid) { _ = expected.remove(grid) } else { expected.push(expected[0]) }
+  expect levels_in(saved) == expected
 }
