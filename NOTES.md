@@ -5,9 +5,6 @@
   you lower `max_dom` for a trial run, an add overwrites the first of them, and moving or growing
   their parent shifts them over the ground, both without a warning. The alternatives are to warn, or
   to keep them in place like any other grid.
-- **Is vertical nesting supported?** No. With `vert_refine_method = 2`, `eta_levels` holds each grid's
-  levels in turn, and it's left alone, so after a remove a later grid can get the removed one's
-  levels. The alternatives are to refuse an add or a remove there, or to edit those levels too.
 
 ## Rules that must always hold
 1. In a file that the program saves, every nest covers a whole number of its parent's cells, and
@@ -20,6 +17,7 @@
 6. The rest of my file, including comments, stays as I wrote it.
 7. A crash, or two runs at once, never leaves half a file or loses an edit.
 8. `--grow` never takes a centered grid 1 off center.
+9. No add or remove gives a grid another's vertical levels, unless I said to leave them.
 
 ## Other rules that a user would notice
 - An area snaps outward, so that none of it is left out.
@@ -37,6 +35,8 @@
 - `--grow` never enlarges the grid that's being moved. If one of its nests wouldn't fit, it's refused.
 - Grid 1, a grid with nests, and a grid that `move_id` or `adaptation_domain` names can't be removed.
   Removing a grid renumbers the later ones, in those two settings, `parent_id` and `grid_id` too.
+- The refusal over `eta_levels` counts a `vert_refine_method` of 2 in any column, even past `max_dom`,
+  and both settings in any group. `--per-grid eta_levels` doesn't lift it.
 - A new grid comes last, with a ratio of 3 unless it's given. It doesn't copy its parent's `dx`,
   `dy`, `parent_time_step_ratio` or kind of boundary, but gets a nest's.
 - Any setting with several values is a per-grid list, apart from those that WRF uses otherwise, such

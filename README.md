@@ -30,6 +30,10 @@ A new grid takes its parent's value in each list, so check choices such as `cu_p
 names the settings that it changed. In a file with one grid, lists look like single settings, so
 only WRF's common ones get a second column unless you name others with `--per-grid`.
 
+With `vert_refine_method = 2`, `eta_levels` holds each grid's vertical levels in turn, and the program
+doesn't edit those. So if a file has `eta_levels` and any `vert_refine_method` is 2, an add or a remove
+is refused. `--leave eta_levels` lets it go ahead, and then you have to mend the levels yourself.
+
 To keep a `namelist.wps` and a `namelist.input` in step, run the same command on both. That works as
 long as both have the same margin, and grid 1 is centered on (0, 0). `--grow` keeps it centered, and
 updates any `ref_x` and `ref_y`.

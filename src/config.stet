@@ -196,6 +196,13 @@ pub fn Config.is_centered(self) -> Bool {
 // Whether this is a namelist.wps. A namelist.input doesn't say where on the earth its grids lie.
 pub fn Config.is_wps(self) -> Bool { @file.groups[@grid_group].name == "geogrid" }
 
+// Whether eta_levels holds each grid's vertical levels in turn, and not one set for them all.
+pub fn Config.has_levels_per_grid(self) -> Bool {
+  @file.groups.any(group => has(group, "eta_levels")) and @file.groups.any(group => {
+    group.get("vert_refine_method").items.any(item => item.value?.to_int() == 2)
+  })
+}
+
 // Returns ref_x or ref_y, even if the file leaves them to their defaults.
 pub fn Config.reference(self, direction: Direction) -> Fraction {
   axis = if direction is :x { @lattice.x } else { @lattice.y }

@@ -42,6 +42,7 @@ pub type Refusal =
   | empty_area(Direction)
   | off_center
   | is_named(grid: Size, reference: GridReference)
+  | levels_per_grid
 
 // The edited file would be one that the program can't use, as when its cells are too fine to count.
 // It's kept apart from Refusal, whose reasons are proved true of the request.
@@ -103,6 +104,13 @@ fn in_cells(settings: Config, request: Request, margin: Margin) -> Change {
       :remove(grid)
     }
   }
+}
+
+// Whether a request would put eta_levels out of step with the grids, without the user's leave.
+fn upsets_levels(settings: Config, request: Request, overrides: Overrides) -> Bool {
+  request is not :move(_, _)
+    and settings.has_levels_per_grid()
+    and not overrides.leave.has("eta_levels")
 }
 
 fn keeps_center(settings: Config, planned: Layout) -> Bool {
@@ -371,6 +379,11 @@ pub fn apply(bytes: [u8], request: Request, choices: Choices) -> Outcome {
 
   claim if fails Refusal(:is_named(grid, reference)) { columns.names_grid(before, reference, grid) }
 
+  // Rule 9: where each grid has its own levels, an add or a remove needs the user's leave.
+  spec needs_leave = request is not :move(_, _) and not choices.overrides.leave.has("eta_levels")
+  claim if succeeds and needs_leave { not before.has_levels_per_grid() }
+  claim if fails Refusal(:levels_per_grid) { needs_leave and before.has_levels_per_grid() }
+
   // The user's file is blamed only for a fault that it had before the edit.
   claim if fails SyntaxError(_) or fails Invalid(_) { not is_usable(bytes, choices) }
 
@@ -379,6 +392,8 @@ pub fn apply(bytes: [u8], request: Request, choices: Choices) -> Outcome {
   require_settings(settings.file, choices.overrides)
 
   change = in_cells(settings, request, rules.margin)
+  if upsets_levels(settings, request, choices.overrides) { fail Refusal.levels_per_grid }
+
   planned = plan(settings, change, rules)
   expected = ground.footprints(planned, settings.lattice)
   proof {

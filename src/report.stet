@@ -77,6 +77,9 @@ pub fn refusal_text(refusal: Refusal) -> Text {
     :empty_area(:y) => "the south edge has to be south of the north edge"
     :is_named(grid, reference) =>
       "{reference.name} gives {named(grid)} {reference.role}, so take that out first"
+    :levels_per_grid => "with vert_refine_method = 2, eta_levels holds each grid's levels in turn, "
+      + "and they'd be out of step with the grids (--leave eta_levels goes ahead, and leaves them "
+      + "for you to edit)"
     :off_center => "grid 1 has to stay centered on (0, 0), since only a namelist.wps can place it"
   }
 }
