@@ -218,6 +218,30 @@ fn Values.split_at(edit self, column: Int) -> Size {
   at + 1
 }
 
+// Returns the list without the columns before this one.
+pub fn Values.starting_at(take self, column: Column) -> Values {
+  at = @split_at(column)
+  Values { items: @items.split_off(at) }
+}
+
+// `count` columns in a row, in which each of several lists has one value.
+pub data Stretch { count: Count, values: List<Text?> }
+
+// Lines the lists up by column, as far as the longest goes.
+pub fn side_by_side(lists: [Values]) -> List<Stretch> {
+  var stretches = List<Stretch>(), stacks = lists.map(list => list.items.reversed())
+  while stacks.filter_map(stack => stack.last()?.count).min() is some(count) {
+    stretches.push(Stretch { count, values: stacks.map(stack => stack.last()?.value) })
+    for edit stack in stacks {
+      if stack.pop() is some(item) and item.count > count {
+        stack.push(Item { ..item, count: item.count - count })
+      }
+    }
+  }
+
+  stretches
+}
+
 // Gives a value to `count` columns, starting at `column`.
 fn Values.fill(edit self, column: Int, count: Count, value: Text?) {
   require column >= 0

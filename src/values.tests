@@ -63,3 +63,13 @@ test "a list agrees with a plain list of its columns" (steps: List<Step>) {
     expect list.size() == (model.find_last_where(value => value is not none) else -1) + 1
   }
 }
+
+test "lists are lined up by column, however their repeats fall" {
+  lists = [list_of([(4, "a"), (1, "b")]).starting_at(1), list_of([(1, "c"), (5, "d")])]
+  expect side_by_side(lists) == [
+    Stretch { count: 1, values: ["a", "c"] },
+    Stretch { count: 2, values: ["a", "d"] },
+    Stretch { count: 1, values: ["b", "d"] },
+    Stretch { count: 2, values: [none, "d"] },
+  ]
+}
