@@ -336,6 +336,39 @@ pub fn Values.remove(edit self, column: Int) {
   if at == @items.size or not item.gap.is_plain() { @items[at - 1].gap.absorb(item.gap) }
 }
 
+// Returns the first column from `start` on that doesn't have this value, if there is one.
+fn Values.find_other(self, start: Column, value: Text?) -> Column? {
+  var next: Column = 0
+  for item in @items {
+    if next + item.count > start and item.value != value { return max(next, start) }
+    next += item.count
+  }
+
+  if value is none { none } else { max(next, start) }
+}
+
+// Adds a column, so that the later ones move up.
+fn Values.insert(edit self, column: Column, value: Text?) {
+  later = @items.split_off(@split_at(column))
+  @fill(column, 1, value)
+  @items.append(later)
+}
+
+// Gives a column a value, or none. What it had, and the values after it, move up as far as the
+// column `spare`, whose own value is lost.
+pub fn Values.insert_over(edit self, column: Column, spare: Column, value: Text?) {
+  require column <= spare
+
+  // Columns that already have the value stay as they're written.
+  first = @find_other(column, value) else return
+  if first < spare {
+    @insert(first, value)
+    @remove(spare + 1)
+  } else if first == spare {
+    @fill(spare, 1, value)
+  }
+}
+
 // Joins the blanks and comments on the two sides of something that's removed. If that had a line to
 // itself, the line goes, and the lines after it stay as they were.
 pub fn joined_filler(first: Str, second: Str) -> Text {

@@ -35,6 +35,26 @@ test "removing a column shortens a repeat, and keeps the comment" {
   expect after_remove([(2, "a"), (1, "b")], 2) == "2*a, ! note\n"
 }
 
+fn after_insert(runs: [(Count, Str)], column: Column, spare: Column, value: Text?) -> Text {
+  var list = list_of(runs)
+  list.insert_over(column, spare, value)
+  list.text()
+}
+
+test "inserting a column moves the later ones up, as far as a spare one" {
+  expect after_insert([(1, "a"), (1, "b")], 1, 2, "n") == "a, n, b, ! note\n"
+  expect after_insert([(1, "a"), (1, "b")], 1, 2, none) == "a, 1*, b, ! note\n"
+  expect after_insert([(2, "a"), (3, "b")], 1, 2, "n") == "a, n, a, 2*b, ! note\n"
+  expect after_insert([(1, "a")], 2, 4, "n") == "a, 1*, n, ! note\n"
+}
+
+test "an inserted column joins a repeat, and a list that needs no change keeps its spelling" {
+  expect after_insert([(3, "a")], 2, 3, "a") == "4*a, ! note\n"
+  expect after_insert([(2, "a"), (1, "b")], 1, 3, "a") == "3*a, b, ! note\n"
+  expect after_insert([(2, "a"), (1, "a"), (1, "a")], 1, 3, "a") == "2*a, a, a, ! note\n"
+  expect after_insert([(1, "a")], 2, 4, none) == "a, ! note\n"
+}
+
 test "a huge repeat is edited without being expanded" {
   expect after_set([(2_000_000_000, "a")], 1, "b") == "a, b, 1999999998*a, ! note\n"
 }
@@ -42,7 +62,8 @@ test "a huge repeat is edited without being expanded" {
 type Word = a | b | c
 type Start = Int where 0 <= it <= 8
 type Few = Int where 1 <= it <= 4
-type Step = fill(Start, Few, Word) | remove(Few)
+type Moved = Int where 0 <= it <= 3
+type Step = fill(Start, Few, Word) | remove(Few) | insert(Start, Moved, Word?)
 
 test "a list agrees with a plain list of its columns" (steps: List<Step>) {
   var list = Values {}, model = List<Text?>.filled(12, none)
@@ -56,6 +77,12 @@ test "a list agrees with a plain list of its columns" (steps: List<Step>) {
         list.remove(column)
         _ = model.remove(column)
         model.push(none)
+      }
+      :insert(column, moved, word) => {
+        value = word.map(chosen => Text(chosen.name))
+        list.insert_over(column, column + moved, value)
+        _ = model.remove(column + moved)
+        model.insert(column, value)
       }
     }
 
