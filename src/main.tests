@@ -330,3 +330,70 @@ test "an add or a remove is refused where eta_levels holds each grid's levels" w
     expect (read_file("f") else "").ends_with(levels)
   })
 }
+
+// Three grids, each inside the last, with the finest switched off.
+const trial_run = """
+  &share max_dom = 2 /
+  &geogrid
+   parent_id         = 1, 1, 2,
+   parent_grid_ratio = 1, 3, 3,
+   i_parent_start    = 1, 31, 31,
+   j_parent_start    = 1, 31, 31,
+   e_we              = 101, 121, 91,
+   e_sn              = 101, 121, 91,
+   dx = 9000, dy = 9000 /
+  """
+
+fn trial_run_with(i_parent_start: Str, e_we: Str) -> Text {
+  changed(trial_run, [
+    ("i_parent_start    = 1, 31, 31,", "i_parent_start    = {i_parent_start},"),
+    ("e_we              = 101, 121, 91,", "e_we              = {e_we},"),
+  ])
+}
+
+test "a switched-off grid stays put when its parent moves" with scenarios {
+  with_file(trial_run, () => {
+    expect summary_of("move f 2 --west -225000") == [
+      outer_row,
+      "2 1 3 26 31 136 121 3000 3000 -225000 180000 -180000 180000",
+      "Changed i_parent_start, e_we.",
+      "Saved.",
+    ]
+    expect read_file("f") == trial_run_with("1, 26, 46", "101, 136, 91")
+    expect run_command(each("move f 3", "remove f 3"))
+      == failure(1, "nothing was changed: there's no grid 3, since max_dom is 2")
+  })
+}
+
+test "a switched-off grid's parent can't be removed" with scenarios {
+  with_file(trial_run, () => {
+    expect run_command("remove f 2") == failure(
+      1,
+      "nothing was changed: grid 3 is switched off, but is nested in grid 2, so raise max_dom and remove it first",
+    )
+    expect read_file("f") == trial_run
+  })
+}
+
+test "a switched-off grid moves up to make way for a new one" with scenarios {
+  with_file(trial_run, () => {
+    expect summary_of("add f --parent 1 --west 200000 --east 300000 --south 0 --north 100000") == [
+      outer_row,
+      middle_row,
+      "3 1 3 73 51 37 37 3000 3000 198000 306000 0 108000",
+      "Changed max_dom, parent_id, parent_grid_ratio, i_parent_start, j_parent_start, e_we, e_sn.",
+      "Saved.",
+    ]
+    expect read_file("f") == """
+      &share max_dom = 3 /
+      &geogrid
+       parent_id         = 1, 1, 1, 2,
+       parent_grid_ratio = 1, 3, 3, 3,
+       i_parent_start    = 1, 31, 73, 31,
+       j_parent_start    = 1, 31, 51, 31,
+       e_we              = 101, 121, 37, 91,
+       e_sn              = 101, 121, 37, 91,
+       dx = 9000, dy = 9000 /
+      """
+  })
+}
