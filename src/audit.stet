@@ -3,7 +3,11 @@
 import ./catalog { Overrides, Setting }
 import ./change { Change }
 import ./config { Config }
+import ./fraction { Fraction }
+import ./ground { Footprint }
 import ./namelist { Group }
+import ./switched_off { Run }
+import ./values { Values, side_by_side }
 
 // The settings of one group that an edit may change. Those that are `worked_out` place or number
 // the grids. The `lists` only gain or lose a column.
@@ -72,5 +76,76 @@ pub fn keeps_the_rest(before: Config, after: Config, change: Change, overrides: 
     names = editable(before, at, change, overrides)
     edited = Set.of(names.worked_out + names.lists)
     group.text_apart_from(edited) == now[at].text_apart_from(edited)
+  }
+}
+
+// Whether two lists have the same values in their first `count` columns, which may be billions.
+fn starts_alike(take was: Values, take now: Values, count: Int) -> Bool {
+  var compared = 0
+  for stretch in side_by_side([was, now]) {
+    if compared < count and stretch.values[0] != stretch.values[1] { return false }
+    compared += stretch.count
+  }
+
+  true
+}
+
+// Returns a switched-off grid's southwest corner. That's on the map if its parent is one of the
+// grids that are on, and otherwise in its parent's cells.
+fn corner(run: Run, footprints: [Footprint]) -> (Fraction, Fraction) {
+  x = Fraction.whole(run.x.start.sub_int(1))
+  y = Fraction.whole(run.y.start.sub_int(1))
+  parent = footprints.get(run.parent) else return (x, y)
+  (
+    parent.bounds.x.low.plus(parent.lattice.x.cell.scaled_by(x)),
+    parent.bounds.y.low.plus(parent.lattice.y.cell.scaled_by(y)),
+  )
+}
+
+// Returns the column that a grid has after the change, if any. `count` grids were on.
+fn column_after(change: Change, column: Int, count: Size) -> Int? {
+  match change {
+    :add(_, _, _) if column >= count => column + 1
+    :remove(grid) if column == grid => none
+    :remove(grid) if column > grid => column - 1
+    else => column
+  }
+}
+
+fn keeps_places(before: Config, after: Config, change: Change, was: [Run]) -> Bool {
+  (old_grids, new_grids) = (before.footprints(), after.footprints())
+  now = switched_off.read(after)
+  switched_off.count(now) >= switched_off.count(was) and was.all(run => {
+    // The edit may have split this run, or joined it to another.
+    first = run.first - old_grids.size + new_grids.size
+    start = now.partition_point(each => each.first + each.count <= first)
+    end = now.partition_point(each => each.first < first + run.count)
+    now[start..end].all(each => {
+      each.parent == column_after(change, run.parent, old_grids.size)
+        and (each.ratio, each.x.points, each.y.points) == (run.ratio, run.x.points, run.y.points)
+        and corner(each, new_grids) == corner(run, old_grids)
+    })
+  })
+}
+
+// Rule 10: every switched-off grid is over the same ground, and has its own value in every list.
+pub fn keeps_switched_off(
+  before: Config,
+  after: Config,
+  change: Change,
+  overrides: Overrides,
+) -> Bool {
+  runs = switched_off.read(before)
+  if runs.is_empty() { return true }
+
+  (was, now, count) = (before.file.groups, after.file.groups, switched_off.count(runs))
+  keeps_places(before, after, change, runs) and was.size == now.size and every at, group in was {
+    editable(before, at, change, overrides).lists.all(
+      name => starts_alike(
+        group.get(name).starting_at(before.layout.grids.size),
+        now[at].get(name).starting_at(after.layout.grids.size),
+        count,
+      )
+    )
   }
 }

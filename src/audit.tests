@@ -75,3 +75,46 @@ test "a list can't change in a move, or if the user said to leave it" {
   expect not verdicts(three, changed(three, [("2*7", "7, 7")]), :move(1, cells)).1
   expect not verdicts(three, two(), :remove(1), Overrides { leave: ["a"] }).1
 }
+
+// Grid 3 is switched off in grid 2, and grids 4 and 5 are switched off in grid 3.
+const trial_run = """
+  &domains max_dom = 2, dx = 3, dy = 3, parent_id = 1, 1, 2, 2*3, parent_grid_ratio = 1, 4*3,
+   i_parent_start = 1, 6, 7, 2*8, j_parent_start = 1, 6, 9, 2*10,
+   e_we = 41, 61, 3*31, e_sn = 41, 61, 3*34, a = 1, 2, 3, 2*4, 5 /
+  """
+
+fn keeps_off(before: Str, after: Str, change: Change) -> Bool {
+  keeps_switched_off(config.read(before), config.read(after), change, Overrides {})
+}
+
+test "a switched-off grid can't go along with its parent" {
+  (from, dragged, kept) =
+    each(("1, 6, 7,", "1, 7, 7,", "1, 7, 4,"), ("1, 6, 9,", "1, 5, 9,", "1, 5, 12,"))
+  expect keeps_off(trial_run, changed(trial_run, [(from, kept)]), :move(1, cells))
+  expect not keeps_off(trial_run, changed(trial_run, [(from, dragged)]), :move(1, cells))
+}
+
+test "a switched-off grid keeps its parent, its place and its values in an add or a remove" {
+  added = """
+    &domains max_dom = 3, dx = 3, dy = 3, parent_id = 1, 1, 1, 2, 2*4, parent_grid_ratio = 1, 5*3,
+     i_parent_start = 1, 6, 6, 7, 2*8, j_parent_start = 1, 6, 6, 9, 2*10,
+     e_we = 41, 2*61, 3*31, e_sn = 41, 2*61, 3*34, a = 1, 2, 1, 3, 2*4 /
+    """
+  removed = changed(trial_run, [(", 5 /", " /")])
+  expect keeps_off(trial_run, added, :add(0, 3, cells)) and keeps_off(added, removed, :remove(2))
+  expect not keeps_off(added, removed, :remove(1))
+
+  slip = each(
+    ("2, 2*4,", "2, 2*3,"),
+    ("2, 2*4,", "3, 2*4,"),
+    ("5*3", "4*3, 5"),
+    ("2*8", "8, 9"),
+    ("2*10", "9, 10"),
+    ("3*31", "2*31"),
+    ("3*31", "2*31, 34"),
+    ("3*34", "31, 2*34"),
+    ("3, 2*4 /", "3, 4 /"),
+    ("1, 3, 2*4 /", "1, 2*4, 5 /"),
+  )
+  expect not keeps_off(trial_run, changed(added, [slip]), :add(0, 3, cells))
+}

@@ -359,13 +359,14 @@ pub fn apply(bytes: [u8], request: Request, choices: Choices) -> Outcome {
     }
   }
 
-  // Rules 5 and 6, which hold because they're checked on every call.
+  // Rules 5, 6 and 10, which hold because they're checked on every call.
   claim if succeeds {
     after = config.read(result.bytes)
     any change: Change {
       request.means(change, before.footprints())
         and audit.keeps_values(before, after, change, choices.overrides)
         and audit.keeps_the_rest(before, after, change, choices.overrides)
+        and audit.keeps_switched_off(before, after, change, choices.overrides)
     }
   }
 
@@ -415,6 +416,10 @@ pub fn apply(bytes: [u8], request: Request, choices: Choices) -> Outcome {
 
   if not audit.keeps_the_rest(settings, saved, change, choices.overrides) {
     panic("the edit would change a comment or a setting that it has to leave alone")
+  }
+
+  if not audit.keeps_switched_off(settings, saved, change, choices.overrides) {
+    panic("the edit would move a switched-off grid, or change one of its values")
   }
 
   Outcome {

@@ -1,6 +1,6 @@
 // Runs the model's edits on both kinds of file, in random styles, and compares every column of
-// every setting. The files have comments, spare columns, short lists, and lists that come in
-// pieces.
+// every setting. The files have comments, switched-off grids, spare columns, short lists, and lists
+// that come in pieces.
 import random { Rng }
 import ./catalog { Overrides }
 import ./edits { Choices, Refusal, Request }
@@ -19,10 +19,12 @@ fn first_file(seed: Int, is_input: Bool) -> Text {
   var rng = random.new(seed)
   count = rng.between(1, 3)
 
-  // Three grids that fit, and then two columns that are only ever spare.
+  // Four grids that fit, and one that doesn't. The last two are never on. Those past max_dom are
+  // switched off as far as all of the lists go.
+  shortest = rng.between(count, 5)
   var lists: List<(Str, Columns)> = []
   for (name, values) in [
-    ("parent_id", if is_input { "0 1 1 3 2" } else { "1 1 1 3 2" }),
+    ("parent_id", "{if is_input { 0 } else { 1 }} 1 1 3 {rng.between(2, 5)}"),
     ("parent_grid_ratio", "1 3 3 3 5"),
     ("i_parent_start", "1 4 12 12 8"),
     ("j_parent_start", "1 5 5 5 6"),
@@ -30,7 +32,7 @@ fn first_file(seed: Int, is_input: Bool) -> Text {
     ("e_sn", "19 19 19 19 16"),
     ("tag", "7 7 8 9 9"),
   ] {
-    lists.push((name, first_columns(values, rng.between(count, 5))))
+    lists.push((name, first_columns(values, rng.between(shortest, 5))))
   }
 
   var others: List<(Str, Columns)> = []
@@ -90,6 +92,39 @@ fn patches_of(found: Map<Text, Columns>) -> List<Patch> {
   patches_in(text)
 }
 
+// Returns a column's whole number, if it has one.
+fn number_at(found: Map<Text, Columns>, name: Str, column: Int) -> Int? {
+  (try try (try found.get(name)).get(column)).to_int()
+}
+
+// The number of grids, on or off.
+fn all_grids(found: Map<Text, Columns>) -> Int {
+  var count = number(found["max_dom"][0])
+  while 1 <= (number_at(found, "parent_id", count) else 0) <= count
+      and (number_at(found, "parent_grid_ratio", count) else 0) > 0
+      and ["i_parent_start", "j_parent_start", "e_we", "e_sn"].all(
+        name => number_at(found, name, count) is not none
+      ) {
+    count += 1
+  }
+
+  count
+}
+
+// Returns the settings with the starts that keep each switched-off grid over its ground.
+fn with_starts_kept(take found: Map<Text, Columns>, was: World, now: World) -> Map<Text, Columns> {
+  for column in was.patches.size..all_grids(found) {
+    parent = number(found["parent_id"][column]) - 1
+    patch = was.patches.get(parent) else continue
+    for (name, side) in [("i_parent_start", 0), ("j_parent_start", 2)] {
+      edge = patch.edges[side] + (number(found[name][column]) - 1) * patch.cell
+      found[name][column] = "{(edge - now.patches[parent].edges[side]) / patch.cell + 1}"
+    }
+  }
+
+  found
+}
+
 // The rule in NOTES.md, for the names that these files use.
 fn is_list(name: Str, columns: Columns, count: Int, is_input: Bool) -> Bool {
   match name {
@@ -101,8 +136,9 @@ fn is_list(name: Str, columns: Columns, count: Int, is_input: Bool) -> Bool {
   }
 }
 
-// Returns the columns that a list should have after a request. `world` is as it was before.
-fn edited(name: Str, take columns: Columns, request: Request, world: World) -> Columns {
+// Returns the columns that a list should have after a request. `world` is as it was before,
+// when there were `total` grids, on or off.
+fn edited(name: Str, take columns: Columns, request: Request, world: World, total: Int) -> Columns {
   count = world.patches.size
   match request {
     :move(_, _) => {}
@@ -117,7 +153,14 @@ fn edited(name: Str, take columns: Columns, request: Request, world: World) -> C
         else => columns.get(parent) else none
       }
 
-      put(edit columns, count, value)
+      for edit other in columns {
+        if other is none or name is not "grid_id" | "parent_id" { continue }
+        if count < number(other) <= total { other = "{number(other) + 1}" }
+      }
+
+      put(edit columns, total, none)
+      _ = columns.remove(total)
+      columns.insert(count, value)
     }
     :remove(grid) => {
       if grid < columns.size { _ = columns.remove(grid) }
@@ -169,8 +212,14 @@ test "in a file of any style, an edit changes just what the model does" (
   for step in steps.first_items(8) {
     (request, may_grow, placed) = expectation(world, step) else continue
 
+    found = settings(text)
+    total = all_grids(found)
+    leaves_orphan =
+      request is :remove(grid) and found["parent_id"][world.patches.size..total].has("{grid + 1}")
+
     // A namelist.input can't say that grid 1 has left its center.
-    expected = if is_input and placed?.is_centered() == false { none } else { placed }
+    is_off_center = is_input and placed?.is_centered() == false
+    expected = if leaves_orphan or is_off_center { none } else { placed }
     overrides = Overrides { per_grid: if world.patches.size == 1 { ["tag"] } else { [] } }
     outcome = edits.apply(text, request, Choices { margin, may_grow, overrides }) catch Refusal(_) {
       expect expected is none
@@ -179,12 +228,13 @@ test "in a file of any style, an edit changes just what the model does" (
 
     next = expected else panic("the model refuses this request")
     saved = Text.from_latin1(outcome.bytes)
-    (was, now) = (settings(text), settings(saved))
+    was = if request is :remove(_) { found } else { with_starts_kept(found, world, next) }
+    now = settings(saved)
     expect patches_of(now) == next.patches
     for name in Set.of(was.keys() + now.keys()) {
       var columns: Columns = was.get(name) else []
       if is_list(name, columns, world.patches.size, is_input) {
-        columns = edited(name, columns, request, world)
+        columns = edited(name, columns, request, world, total)
       }
 
       expect (name, apart_from_places(name, now.get(name) else [], next.patches.size))

@@ -45,6 +45,8 @@ pub fn Fraction.new(numerator: Int, denominator: Int = 1) -> Fraction {
   reduced(Integer.from_int(numerator), Integer.from_int(denominator))
 }
 
+pub fn Fraction.whole(number: Integer) -> Fraction { reduced(number, Integer.from_int(1)) }
+
 pub fn Fraction.plus(self, other: Fraction) -> Fraction {
   claim result.value().is_equal_to(@value().plus(other.value()))
 
