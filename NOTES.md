@@ -1,14 +1,11 @@
 # Notes
 
 ## Open questions about the spec
-- **Are the columns past `max_dom` grids that are switched off?** They're taken as unused. So after
-  you lower `max_dom` for a trial run, an add overwrites the first of them, and moving or growing
-  their parent shifts them over the ground, both without a warning. The alternatives are to warn, or
-  to keep them in place like any other grid.
+None.
 
 ## Rules that must always hold
-1. In a file that the program saves, every nest covers a whole number of its parent's cells, and
-   keeps the margin on all four sides.
+1. In a file that the program saves, every nest up to `max_dom` covers a whole number of its parent's
+   cells, and keeps the margin on all four sides.
 2. A grid that I didn't ask to move stays over the same ground. The one exception is a parent that
    I allowed to grow, and that keeps all the ground it had.
 3. The grid that I placed covers all of the area that I asked for, and no spare row of cells.
@@ -18,13 +15,15 @@
 7. A crash, or two runs at once, never leaves half a file or loses an edit.
 8. `--grow` never takes a centered grid 1 off center.
 9. No add or remove gives a grid another's vertical levels, unless I said to leave them.
+10. When I raise `max_dom` again, each grid that was switched off is over the same ground, with its
+    own values.
 
 ## Other rules that a user would notice
 - An area snaps outward, so that none of it is left out.
 - Two nests of one parent may overlap.
-- An edit is refused unless every grid fits afterward, even over a fault that the file already had.
-  One that mends the file's only faulty grid is accepted. If two nests of one parent both end inside
-  a cell, one has to be mended by hand.
+- An edit is refused unless every grid up to `max_dom` fits afterward, even over a fault that the file
+  already had. One that mends the file's only faulty grid is accepted. If two nests of one parent
+  both end inside a cell, one has to be mended by hand.
 - A `max_dom` above 10,000 makes the file unusable, and an add that would pass that is refused.
 - Grid 1 snaps to its own cells. If (0, 0) is its center on both axes before the edit, `--grow`
   enlarges it equally on opposite sides, and any `ref_x` and `ref_y` follow the center. Otherwise it
@@ -37,14 +36,18 @@
   Removing a grid renumbers the later ones, in those two settings, `parent_id` and `grid_id` too.
 - The refusal over `eta_levels` counts a `vert_refine_method` of 2 in any column, even past `max_dom`,
   and both settings in any group. `--per-grid eta_levels` doesn't lift it.
-- A new grid comes last, with a ratio of 3 unless it's given. It doesn't copy its parent's `dx`,
-  `dy`, `parent_time_step_ratio` or kind of boundary, but gets a nest's.
+- A new grid is number `max_dom` + 1, with a ratio of 3 unless it's given. It doesn't copy its parent's
+  `dx`, `dy`, `parent_time_step_ratio` or kind of boundary, but gets a nest's.
 - Any setting with several values is a per-grid list, apart from those that WRF uses otherwise, such
   as `eta_levels`, `fg_name` and all of `&tc` and the `&wrfvar` groups. With several grids, a setting
   with one value is left alone.
 - In a file with one grid, only the common settings that the program knows are lists. Another, such
   as `gwd_opt`, is left to the model's default for the first nest, without a warning.
-- Columns past `max_dom` aren't grids. An add overwrites the first, and a remove shifts them down.
+- A column past `max_dom` is a switched-off grid if it has whole numbers for its parent, ratio, starts
+  and sizes, its parent is an earlier column, its ratio is positive, and every earlier column is a
+  grid, on or off. There's no limit on how many there are, or on their numbers.
+- The remaining columns are spare. An add overwrites the first, and a remove shifts them down.
+- An add renumbers the switched-off grids in the same four settings as a remove.
 - Where a list has no value for the parent, it has none for the new grid either.
 - A list that's assigned in pieces, as in `e_we(2) = 91`, becomes one plain list when it changes.
   The pieces' comments stay where they were.
@@ -58,7 +61,8 @@
   grid that growing wouldn't help.
 - A file is refused if `grid_id` doesn't count up from 1, or `s_we` or `s_sn` isn't 1. Cell sizes come
   from grid 1's `dx` and `dy` and the ratios, whatever the file gives for the nests.
-- Sizes and offsets have to fit the model's 32-bit integers. A file whose ratios multiply to more
-  than 2^60 can't be used, and an edit that would make one is refused.
+- Sizes and offsets up to `max_dom`, and the count of any repeat, have to fit the model's 32-bit
+  integers. A file whose ratios multiply to more than 2^60 can't be used, and an edit that would make
+  one is refused.
 - Saving replaces the file. A symbolic link to it sees the edit, but another hard link doesn't.
 - Printed edges are rounded inward by under a millionth of a cell, so they snap back to the same cells.

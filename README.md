@@ -30,6 +30,13 @@ A new grid takes its parent's value in each list, so check choices such as `cu_p
 names the settings that it changed. In a file with one grid, lists look like single settings, so
 only WRF's common ones get a second column unless you name others with `--per-grid`.
 
+If you lower `max_dom` for a trial run, the grids past it are *switched off*. The table leaves them
+out and commands can't name them, but they keep their ground and their values:
+- When a parent is moved or enlarged, their starts change to match, even if they fall below 1. They
+  never block a move or an add, or make anything grow.
+- A new grid becomes number `max_dom` + 1, and they move up one column and are renumbered.
+- To remove the parent of one, raise `max_dom` and remove that one first.
+
 With `vert_refine_method = 2`, `eta_levels` holds each grid's vertical levels in turn, and the program
 doesn't edit those. So if a file has `eta_levels` and any `vert_refine_method` is 2, an add or a remove
 is refused. `--leave eta_levels` lets it go ahead, and then you have to mend the levels yourself.

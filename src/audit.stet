@@ -18,7 +18,9 @@ fn editable(before: Config, at: Size, change: Change, overrides: Overrides) -> E
   if at == before.grid_group {
     worked_out.append(["e_we", "e_sn", "i_parent_start", "j_parent_start", "ref_x", "ref_y"])
     if change is not :move(_, _) { worked_out.append(["grid_id", "parent_id"]) }
-    if change is :remove(_) { worked_out.append(["move_id", "adaptation_domain"]) }
+    renumbers =
+      change is :remove(_) or (change is :add(_, _, _) and not switched_off.read(before).is_empty())
+    if renumbers { worked_out.append(["move_id", "adaptation_domain"]) }
   }
 
   if change is :move(_, _) { return Editable { worked_out, lists: [] } }

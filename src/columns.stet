@@ -3,6 +3,7 @@ import ./catalog { GridReference, Overrides, Setting }
 import ./config { Config }
 import ./ground { Footprint, cell_text }
 import ./namelist { Group, Namelist }
+import ./switched_off
 
 fn per_grid_names(group: Group, grid_count: Size, overrides: Overrides) -> List<Text> {
   group.names().filter(name => {
@@ -33,17 +34,32 @@ fn start_nest_lists(edit group: Group) {
   }
 }
 
-// Returns the file with a column for a new last grid. Its size and offsets are still its parent's.
+// Goes through the values that number a grid. `new_number` returns none for one that stays.
+fn renumber(edit group: Group, new_number: fn(Int) -> Int?) {
+  var names: List<Text> = ["grid_id", "parent_id"]
+  for reference in GridReference.all { names.push(reference.name) }
+  for name in names {
+    group.change(name, (edit list) => {
+      list.replace_each(value => "{try new_number(try value.to_int())}")
+    })
+  }
+}
+
+// Returns the file with a column for a new grid, before any that are switched off. Its size and
+// offsets are still its parent's.
 pub fn added(settings: Config, parent: Size, nest: Footprint, overrides: Overrides) -> Namelist {
   var file = copy settings.file
   index = settings.layout.grids.size
+  spare = index + switched_off.count(switched_off.read(settings))
+  renumber(edit file.groups[settings.grid_group], number => {
+    if index < number <= spare { number + 1 } else { none }
+  })
+
   if index == 1 { start_nest_lists(edit file.groups[settings.grid_group]) }
   for edit group in file.groups {
     for name in per_grid_names(group, index, overrides) {
-      match nest_value(group, name, index, parent, nest) {
-        some(value) => group.set(name, index, value)
-        none => group.change(name, (edit list) => list.clear(index))  // It may be a spare column.
-      }
+      value = nest_value(group, name, index, parent, nest)
+      group.change(name, (edit list) => list.insert_over(index, spare, value))
     }
   }
 
@@ -51,17 +67,10 @@ pub fn added(settings: Config, parent: Size, nest: Footprint, overrides: Overrid
   file
 }
 
-// Returns the new form of a value that numbers a grid, if it changes. Only a spare column, past
-// max_dom, can still name the removed grid, and that then names the removed grid's parent.
-fn renumbered(value: Str, removed: Size, parent: Size) -> Text? {
-  number = try value.to_int()
-  if number > removed + 1 {
-    "{number - 1}"
-  } else if number == removed + 1 {
-    "{parent + 1}"
-  } else {
-    none
-  }
+// Returns a grid's number after a remove, if it changes. Only a spare column can still name the
+// removed grid, and that then names the removed grid's parent.
+fn number_without(number: Int, removed: Size, parent: Size) -> Int? {
+  if number > removed + 1 { number - 1 } else if number == removed + 1 { parent + 1 } else { none }
 }
 
 pub fn names_grid(settings: Config, reference: GridReference, index: Size) -> Bool {
@@ -80,14 +89,7 @@ pub fn removed(settings: Config, index: Size, overrides: Overrides) -> Namelist 
     }
   }
 
-  var numbering: List<Text> = ["grid_id", "parent_id"]
-  for reference in GridReference.all { numbering.push(reference.name) }
-  for name in numbering {
-    file.groups[settings.grid_group].change(name, (edit list) => {
-      list.replace_each(value => renumbered(value, index, parent))
-    })
-  }
-
+  renumber(edit file.groups[settings.grid_group], number => number_without(number, index, parent))
   file.groups[settings.count_group].set("max_dom", 0, "{grids.size - 1}")
   file
 }

@@ -15,7 +15,8 @@ import ./layout {
   is_on_path, is_same_center, scale,
 }
 import ./namelist { Group, Namelist, SyntaxError }
-import ./values { Values }
+import ./switched_off
+import ./values { Column, Values }
 
 // An edge that's left out stays where it is.
 pub data Edges { west: Fraction?, east: Fraction?, south: Fraction?, north: Fraction? }
@@ -42,6 +43,7 @@ pub type Refusal =
   | empty_area(Direction)
   | off_center
   | is_named(grid: Size, reference: GridReference)
+  | has_switched_off_nest(nest: Column, parent: Size)
   | levels_per_grid
 
 // The edited file would be one that the program can't use, as when its cells are too fine to count.
@@ -97,6 +99,13 @@ fn in_cells(settings: Config, request: Request, margin: Margin) -> Change {
     }
     :remove(grid) => {
       require_grid(settings, grid)
+
+      // The outermost grid is refused by the plan, since it would stay even without its nests.
+      if grid > 0
+          and switched_off.read(settings).first_where(run => run.parent == grid) is some(run) {
+        fail Refusal.has_switched_off_nest(run.first, grid)
+      }
+
       for reference in GridReference.all {
         if columns.names_grid(settings, reference, grid) { fail Refusal.is_named(grid, reference) }
       }
@@ -208,6 +217,26 @@ fn write_geometry(edit group: Group, planned: Layout) {
   }
 }
 
+// Keeps the switched-off grids over the same ground when a move or an add changes their parents.
+fn write_switched_off(edit group: Group, settings: Config, planned: Layout) {
+  (grids, runs) = (settings.layout.grids, switched_off.read(settings))
+  added = planned.grids.size - grids.size
+  for direction in Direction.all {
+    group.change(direction.start, (edit starts) => {
+      for run in runs {
+        parent = grids.get(run.parent) else continue  // One that's switched off stays put too.
+        shift = direction.span(parent.area).low - direction.span(planned.grids[run.parent].area).low
+        if shift == 0 { continue }
+        starts.fill(
+          run.first + added,
+          run.count,
+          run.place(direction).start.add_int(shift).decimal(),
+        )
+      }
+    })
+  }
+}
+
 // Keeps the map's origin on the same ground when the outermost grid changes.
 fn write_reference(edit group: Group, settings: Config, planned: Layout) {
   if not settings.has_reference and keeps_center(settings, planned) { return }
@@ -235,8 +264,10 @@ fn rewritten(
     :remove(grid) => columns.removed(settings, grid, overrides)
   }
 
-  write_geometry(edit file.groups[settings.grid_group], planned)
-  write_reference(edit file.groups[settings.grid_group], settings, planned)
+  edit group = file.groups[settings.grid_group]
+  write_geometry(edit group, planned)
+  if request is not :remove(_) { write_switched_off(edit group, settings, planned) }
+  write_reference(edit group, settings, planned)
   file
 }
 

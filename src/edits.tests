@@ -159,7 +159,7 @@ test "max_dom goes in an empty &share, after its comment" {
 }
 
 test "a new grid takes over a spare column" {
-  text = changed(wps(), [("max_dom = 3", "max_dom = 2")])
+  text = changed(wps(), [("max_dom = 3", "max_dom = 2"), ("1, 1, 2,", "1, 1, 0,")])
   expect after(text, nest_in(1)) == changed(wps(), [
     ("1, 31, 31", "1, 31, 58"),
     ("1, 26, 31", "1, 26, 43"),
@@ -170,7 +170,11 @@ test "a new grid takes over a spare column" {
 }
 
 test "a new grid doesn't keep a spare value where its parent has the default" {
-  text = changed(wps(), [("max_dom = 3", "max_dom = 2"), ("'10m', '2m',", "'10m', ,")])
+  text = changed(wps(), [
+    ("max_dom = 3", "max_dom = 2"),
+    ("1, 1, 2,", "1, 1, 0,"),
+    ("'10m', '2m',", "'10m', ,"),
+  ])
   expect after(text, nest_in(1)).contains("geog_data_res     = '10m', , 1*,\n")
 }
 
@@ -192,7 +196,8 @@ test "removing a grid renumbers the later ones, and what refers to them" {
 }
 
 test "spare columns move down with the rest" {
-  text = changed(input(), [("max_dom                = 3", "max_dom = 2")])
+  text =
+    changed(input(), [("max_dom                = 3", "max_dom = 2"), ("81, 91, 91,", "81, 91,")])
   left = after(text, :remove(1))
   expect left.contains("= 1, 2,\n parent_id              = 0, 1,\n")
     and left.contains("= 101, 151,\n")
@@ -326,4 +331,58 @@ test "no add or remove gives a grid another's vertical levels" (methods: [Method
   var expected = levels_in(text)
   if request is :remove(grid) { _ = expected.remove(grid) } else { expected.push(expected[0]) }
   expect levels_in(saved) == expected
+}
+
+// Returns a file with some other max_dom.
+fn with_max_dom(text: Str, count: Int) -> Text {
+  line = text.lines().first_where(each => each.contains("max_dom")) else panic("it has one")
+  text.replace(line, " max_dom = {count},")
+}
+
+test "a switched-off grid's start can fall below 1, and come back" {
+  text = with_max_dom(wps(), 2)
+  moved = after(text, :move(1, Edges { ..same, west: km(0) }))
+  expect moved == changed(text, [("1, 31, 31", "1, 51, -29"), ("121,", "61,")])
+  expect after(moved, :move(1, Edges { ..same, west: km(-540) })) == text
+}
+
+test "a switched-off grid doesn't block an edit or make anything grow, whatever its numbers" {
+  slip = each(("151", "150"), ("151", "-1"), ("151", "9001"), ("2*3", "3, 99999999999999999999"))
+  text = with_max_dom(wps(), 2)
+  request = each(Request.move(1, Edges { ..same, west: km(-1350) }), :move(1, edges(0, 27, 0, 27)))
+  expect after(changed(text, [slip]), request, may_grow: true)
+    == changed(after(text, request, may_grow: true), [slip])
+}
+
+test "an add keeps the switched-off grids' shorthand, and a remove undoes it" {
+  (text, repeat) = each((wps(), "= 1, 3*3,"), (input(), "= 4*2026,"))
+  count = each(1, 2)
+  added = after(with_max_dom(text, count), nest_in(0))
+  expect added.contains(repeat)
+  expect after(added, :remove(count)) == with_max_dom(text, count)
+}
+
+test "after an add, a setting that names a switched-off grid still names the same one" {
+  (name, named, count) = (each("move_id", "adaptation_domain"), each(0..5), each(1..=5))
+  text = changed(five_grids(), [("time_step  ", "{name} = {named + 1}, time_step  ")])
+  now = config.read(with_max_dom(after(with_max_dom(text, count), nest_in(0, 7)), 6))
+  number = now.file.groups[now.grid_group].value(name, 0)?.to_int() else panic("a number")
+  (found, was) = (now.footprints()[number - 1], config.read(text).footprints()[named])
+  expect found.bounds == was.bounds and found.lattice == was.lattice
+}
+
+test "raising max_dom brings back the same grids, whatever was moved or enlarged" (x: Far, y: Far) {
+  count = each(1..5)
+  wanted = Bounds { x: extent(:x, km(x), km(x + 50)), y: extent(:y, km(y), km(y + 50)) }
+  (request, added) =
+    each((Request.move(count - 1, edges(x, x + 50, y, y + 50)), 0), (:add(count - 1, 3, wanted), 1))
+  five = after(after(wps(), nest_in(0)), nest_in(3, 1), may_grow: true)
+  saved = after(with_max_dom(five, count), request, may_grow: true)
+  now = config.read(with_max_dom(saved, 5 + added)).footprints()[count + added..]
+  expect now.map(grid => grid.bounds)
+    == config.read(five).footprints()[count..].map(grid => grid.bounds)
+}
+
+test "grid 1 is refused as the outermost, even if its only nests are switched off" {
+  expect after(with_max_dom(wps(), 1), :remove(0)) fails :blocked(:is_outermost, _)
 }

@@ -155,7 +155,8 @@ spec fn Request.is_ruled_out_by(self, refusal: Refusal, was: [Footprint]) -> Boo
     :no_such_grid(grid, count) => grid == @named() and grid >= count and count == was.size
     :too_many_grids => self is :add(_, _, _) and was.size >= config.max_grids
     :empty_area(direction) => @target(was) is some(target) and target.is_empty(direction)
-    :is_named(grid, _) => self is :remove(removed) and removed == grid
+    :is_named(grid, _) | :has_switched_off_nest(_, grid) =>
+      self is :remove(removed) and removed == grid
     :levels_per_grid => self is not :move(_, _)
     :blocked(obstacle, _) =>
       obstacle is :too_large and @target(was) is some(target) and not target.is_in_reach()
@@ -197,8 +198,12 @@ spec fn is_true_refusal(refusal: Refusal, change: Change, settings: Config, rule
     :off_center => any after: List<Grid> {
       change.leads_to(after, grids, rules) and is_off_center(settings, after)
     }
-    :no_such_grid(_, _) | :too_many_grids | :empty_area(_) | :is_named(_, _) | :levels_per_grid =>
-      false
+    :no_such_grid(_, _)
+      | :too_many_grids
+      | :empty_area(_)
+      | :is_named(_, _)
+      | :has_switched_off_nest(_, _)
+      | :levels_per_grid => false
   }
 }
 

@@ -30,7 +30,7 @@ pub fn grid_table(settings: Config) -> Text {
   unicode.format_table(rows, List.filled(rows[0].size, unicode.Align.right))
 }
 
-fn named(index: Size) -> Text { "grid {index + 1}" }
+fn named(index: Int) -> Text { "grid {index + 1}" }
 
 fn cells(count: Int) -> Text { count.with_noun("cell", "cells") }
 
@@ -77,6 +77,8 @@ pub fn refusal_text(refusal: Refusal) -> Text {
     :empty_area(:y) => "the south edge has to be south of the north edge"
     :is_named(grid, reference) =>
       "{reference.name} gives {named(grid)} {reference.role}, so take that out first"
+    :has_switched_off_nest(nest, parent) => "{named(nest)} is switched off, but is nested in "
+      + "{named(parent)}, so raise max_dom and remove it first"
     :levels_per_grid => "with vert_refine_method = 2, eta_levels holds each grid's levels in turn, "
       + "and they'd be out of step with the grids (--leave eta_levels goes ahead, and leaves them "
       + "for you to edit)"

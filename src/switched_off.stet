@@ -3,7 +3,7 @@
 // The model ignores them until then, so they needn't fit, and their numbers have no limits. A few
 // repeats can describe billions of them, so they're kept in runs and apart from the Layout.
 import big { Integer }
-import ./config { Config }
+import ./config { Config, Direction }
 import ./values { Column, Count, Stretch, side_by_side }
 
 // A grid's i_parent_start and e_we, or its j_parent_start and e_sn.
@@ -11,6 +11,13 @@ pub data Place { start: Integer, points: Integer }
 
 // `count` grids that are alike, from the column `first`. `parent` is a column too.
 pub data Run { first: Column, count: Count, parent: Column, ratio: Integer, x: Place, y: Place }
+
+pub fn Run.place(self, direction: Direction) -> Place {
+  match direction {
+    :x => @x
+    :y => @y
+  }
+}
 
 const placing_lists: List<Text> = [
   "parent_id", "parent_grid_ratio", "i_parent_start", "e_we", "j_parent_start", "e_sn",

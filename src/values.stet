@@ -243,7 +243,7 @@ pub fn side_by_side(lists: [Values]) -> List<Stretch> {
 }
 
 // Gives a value to `count` columns, starting at `column`.
-fn Values.fill(edit self, column: Int, count: Count, value: Text?) {
+pub fn Values.fill(edit self, column: Int, count: Count, value: Text?) {
   require column >= 0
   claim is_filled(@items, old @items, column, count, value)
 
