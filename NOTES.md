@@ -41,12 +41,15 @@ None.
 - Any setting with several values is a per-grid list, apart from those that WRF uses otherwise, such
   as `eta_levels`, `fg_name` and all of `&tc` and the `&wrfvar` groups. With several grids, a setting
   with one value is left alone.
-- In a file with one grid, only the common settings that the program knows are lists. Another, such
+- Where `max_dom` is 1, a setting with one value is a list only if the program knows it. Another, such
   as `gwd_opt`, is left to the model's default for the first nest, without a warning.
 - A column past `max_dom` is a switched-off grid if it has whole numbers for its parent, ratio, starts
   and sizes, its parent is an earlier column, its ratio is positive, and every earlier column is a
   grid, on or off. There's no limit on how many there are, or on their numbers.
 - The remaining columns are spare. An add overwrites the first, and a remove shifts them down.
+- A switched-off grid fits if it's whole and keeps the edit's margin in its own parent, so those inside
+  one that's crowded out aren't named. A dry run warns too. Neighbors that are written as one repeat
+  in all six lists are named as a range.
 - An add renumbers the switched-off grids in the same four settings as a remove.
 - Where a list has no value for the parent, it has none for the new grid either.
 - A list that's assigned in pieces, as in `e_we(2) = 91`, becomes one plain list when it changes.

@@ -34,6 +34,7 @@ If you lower `max_dom` for a trial run, the grids past it are *switched off*. Th
 out and commands can't name them, but they keep their ground and their values:
 - When a parent is moved or enlarged, their starts change to match, even if they fall below 1. They
   never block a move or an add, or make anything grow.
+- If one fitted before a move and doesn't afterward, standard error says so. The exit code is still 0.
 - A new grid becomes number `max_dom` + 1, and they move up one column and are renumbered.
 - To remove the parent of one, raise `max_dom` and remove that one first.
 

@@ -15,7 +15,7 @@ import ./layout {
   is_on_path, is_same_center, scale,
 }
 import ./namelist { Group, Namelist, SyntaxError }
-import ./switched_off
+import ./switched_off { Run }
 import ./values { Column, Values }
 
 // An edge that's left out stays where it is.
@@ -51,7 +51,14 @@ pub type Refusal =
 pub data UnusableResult { reason: Text }
 
 // `grown` has the grids that were enlarged to make room, and `changed` names the edited settings.
-pub data Outcome { bytes: List<u8>, settings: Config, grown: List<Size>, changed: List<Text> }
+// `crowded_out` has the switched-off grids that no longer fit.
+pub data Outcome {
+  bytes: List<u8>,
+  settings: Config,
+  grown: List<Size>,
+  changed: List<Text>,
+  crowded_out: List<Run>,
+}
 
 fn require_grid(settings: Config, grid: Size) {
   claim succeeds == (grid < settings.layout.grids.size)
@@ -458,5 +465,12 @@ pub fn apply(bytes: [u8], request: Request, choices: Choices) -> Outcome {
     bytes: edited,
     grown: grown(settings.layout, planned, request),
     changed: changed_names(settings.file, file),
+
+    // Only a move can take ground from a parent.
+    crowded_out: if request is :move(_, _) {
+      switched_off.crowded_out(settings, planned, rules.margin)
+    } else {
+      []
+    },
   }
 }

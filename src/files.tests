@@ -125,6 +125,18 @@ fn with_starts_kept(take found: Map<Text, Columns>, was: World, now: World) -> M
   found
 }
 
+// Whether the grid in a column fits its parent, going by just their numbers.
+fn fits(found: Map<Text, Columns>, column: Int) -> Bool {
+  parent = number(found["parent_id"][column]) - 1
+  ratio = number(found["parent_grid_ratio"][column])
+  [("i_parent_start", "e_we"), ("j_parent_start", "e_sn")].all(((starts, sizes)) => {
+    (start, cells) = (number(found[starts][column]), number(found[sizes][column]) - 1)
+    cells % ratio == 0
+      and start > margin
+      and start + cells / ratio + margin <= number(found[sizes][parent])
+  })
+}
+
 // The rule in NOTES.md, for the names that these files use.
 fn is_list(name: Str, columns: Columns, count: Int, is_input: Bool) -> Bool {
   match name {
@@ -240,6 +252,12 @@ test "in a file of any style, an edit changes just what the model does" (
       expect (name, apart_from_places(name, now.get(name) else [], next.patches.size))
         == (name, apart_from_places(name, columns, next.patches.size))
     }
+
+    added = next.patches.size - world.patches.size
+    expect outcome.crowded_out.flat_map(run => List.filled_by(run.count, at => run.first + at))
+      == List
+        .filled_by(total, at => at)[world.patches.size..]
+        .filter(column => fits(found, column) and not fits(now, column + added))
 
     expect comments(saved) == comments(text)
     expect_lines_kept(text, saved)

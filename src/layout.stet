@@ -110,7 +110,7 @@ pub fn Span.coarsened(self, ratio: Ratio) -> Span {
 
 fn Span.is_whole(self, ratio: Ratio) -> Bool { @low % ratio == 0 and @high % ratio == 0 }
 
-fn Grid.flaw(self, parent: Area, margin: Margin) -> Flaw? {
+pub fn Grid.flaw(self, parent: Area, margin: Margin) -> Flaw? {
   claim (result is none) == fits_in(self, parent, margin)
   claim if result is some(flaw) { has_flaw(self, parent, margin, flaw) }
 

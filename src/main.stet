@@ -10,6 +10,7 @@ import ./ground { Bounds }
 import ./layout { Margin, Ratio }
 import ./namelist { SyntaxError }
 import ./report
+import ./switched_off { Run }
 
 // Edits the nested grids in a WRF namelist.wps or namelist.input. Coordinates are in the units of
 // dx and dy, usually meters, east and north of the point that ref_lat and ref_lon name.
@@ -77,6 +78,10 @@ fn complain(exit_code: u8, message: Str) -> u8 {
   io.report(exit_code, "nestgrid: {system.unquoted_line(message)}")
 }
 
+fn warn_of(crowded_out: [Run]) {
+  for run in crowded_out { _ = complain(0, report.crowded_out_text(run)) }
+}
+
 fn show(path: Path, asked_margin: Margin?) -> u8 {
   settings = config.read(io.read(path))
   margin = settings.margin(asked_margin)
@@ -109,12 +114,13 @@ fn edit_file(path: Path, request: Request, may_grow: Bool, options: Options) -> 
 
   if options.dry_run {
     outcome = edits.apply(io.read(path), request, choices)
+    warn_of(outcome.crowded_out)
     Console.print("{report.outcome_text(outcome)}This was a dry run, so nothing was saved.")
     return 0
   }
 
   // Runs that edit the same file take turns, and the file is replaced in one step.
-  var summary = ""
+  var summary = "", crowded_out = List<Run>()
   io.update(path, contents => {
     // What's saved is the edit of what the file held, so a refusal saves nothing.
     claim if succeeds {
@@ -125,9 +131,11 @@ fn edit_file(path: Path, request: Request, may_grow: Bool, options: Options) -> 
     outcome = edits.apply(bytes, request, choices)
     summary = report.outcome_text(outcome)
     summary.add(if outcome.bytes == bytes { "Nothing needed to change.\n" } else { "Saved.\n" })
+    crowded_out = outcome.crowded_out
     outcome.bytes
   })
 
+  warn_of(crowded_out)
   io.write_stdout(summary) catch e {
     return complain(summary_lost, "the edit was saved, but its summary was lost: {e.unquoted()}")
   }

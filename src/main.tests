@@ -232,11 +232,16 @@ test "an edit whose result couldn't be read is refused, and the file isn't blame
   })
 }
 
-// Returns the rows of the table that an edit prints, without its heading, and the lines after it.
+// Returns the lines that an edit printed, without the table's heading or its padding.
+fn rows_of(output: Str) -> List<Text> {
+  output.lines()[1..].map(line => line.words().list().join(" "))
+}
+
+// Runs an edit that has to succeed with no warning.
 fn summary_of(arguments: Str) -> List<Text> {
   result = run_command(arguments)
   expect result.exit_code == 0 and result.stderr == ""
-  result.stdout.lines()[1..].map(line => line.words().list().join(" "))
+  rows_of(result.stdout)
 }
 
 const outer_row = "1 - - - - 101 101 9000 9000 -450000 450000 -450000 450000"
@@ -395,5 +400,44 @@ test "a switched-off grid moves up to make way for a new one" with scenarios {
        e_sn              = 101, 121, 37, 91,
        dx = 9000, dy = 9000 /
       """
+  })
+}
+
+test "a move warns of a switched-off grid that no longer fits, and only once" with scenarios {
+  warning = "nestgrid: grid 3 is switched off, and no longer fits in grid 2\n"
+  with_file(trial_run, () => {
+    dry_run = run_command("move f 2 --west -90000 --dry-run")
+    expect dry_run.exit_code == 0 and dry_run.stderr == warning
+
+    result = run_command("move f 2 --west -90000")
+    expect result.exit_code == 0 and result.stderr == warning
+    expect rows_of(result.stdout) == [
+      outer_row,
+      "2 1 3 41 31 91 121 3000 3000 -90000 180000 -180000 180000",
+      "Changed i_parent_start, e_we.",
+      "Saved.",
+    ]
+    expect read_file("f") == trial_run_with("1, 41, 1", "101, 91, 91")
+    expect summary_of("move f 2 --west -81000").last() == "Saved."
+  })
+}
+
+test "a switched-off grid fits by the edit's own margin" with scenarios {
+  with_file(trial_run, () => {
+    expect run_command("move f 2 --west -108000 --margin 6 --dry-run").stderr == ""
+    expect run_command("move f 2 --west -108000 --margin 7").stderr.contains("switched off")
+  })
+}
+
+test "switched-off grids that are written as repeats are kept and named together" with scenarios {
+  text = """
+    &geogrid dx = 1, dy = 1, e_we = 101, 2000000000*11, e_sn = 101, 2000000000*11,
+     parent_id = 2000000000*1, parent_grid_ratio = 2000000000*1,
+     i_parent_start = 2000000000*6, j_parent_start = 2000000000*6, ref_x = 0.5, ref_y = 0.5 /
+    """
+  with_file(text, () => {
+    expect run_command("move f 1 --west 1").stderr
+      == "nestgrid: grid 2 through grid 2000000000 are switched off, and no longer fit in grid 1\n"
+    expect (read_file("f") else "").contains("i_parent_start = 6, 1999999999*5,")
   })
 }

@@ -4,6 +4,7 @@ import ./config { Config, max_grids, parent_start, point_count }
 import ./edits { Outcome, Refusal }
 import ./ground { cell_text }
 import ./layout { Fault, Obstacle }
+import ./switched_off { Run }
 
 pub fn grid_table(settings: Config) -> Text {
   heading = "grid parent ratio i_start j_start e_we e_sn dx dy west east south north"
@@ -84,6 +85,15 @@ pub fn refusal_text(refusal: Refusal) -> Text {
       + "for you to edit)"
     :off_center => "grid 1 has to stay centered on (0, 0), since only a namelist.wps can place it"
   }
+}
+
+pub fn crowded_out_text(run: Run) -> Text {
+  (first, last, parent) = (named(run.first), named(run.first + run.count - 1), named(run.parent))
+  if run.count == 1 {
+    return "{first} is switched off, and no longer fits in {parent}"
+  }
+
+  "{first} through {last} are switched off, and no longer fit in {parent}"
 }
 
 pub fn outcome_text(outcome: Outcome) -> Text {

@@ -4,6 +4,7 @@
 // repeats can describe billions of them, so they're kept in runs and apart from the Layout.
 import big { Integer }
 import ./config { Config, Direction }
+import ./layout { Area, Grid, Layout, Line, Margin, Ratio, Span }
 import ./values { Column, Count, Stretch, side_by_side }
 
 // A grid's i_parent_start and e_we, or its j_parent_start and e_sn.
@@ -53,3 +54,28 @@ pub fn read(settings: Config) -> List<Run> {
 }
 
 pub fn count(runs: [Run]) -> Int { runs.sum(run => run.count) }
+
+fn Place.span(self, parent: Span, ratio: Ratio) -> Span? {
+  first = @start.add_int(parent.low - 1).mul_int(ratio)
+  low = try Line.of(try first.to_int())
+  high = try Line.of(try first.add(@points).sub_int(1).to_int())
+  if low < high { Span { low, high } } else { none }
+}
+
+// Returns the grid that raising max_dom would give, or none if its numbers don't make one.
+fn Run.as_grid(self, parent: Area) -> Grid? {
+  ratio = try Ratio.of(try @ratio.to_int())
+  area = Area { x: try @x.span(parent.x, ratio), y: try @y.span(parent.y, ratio) }
+  Grid { parent: Size(@parent), ratio, area }
+}
+
+// Returns the runs that fitted their parents before a move, and don't after it.
+pub fn crowded_out(settings: Config, moved: Layout, margin: Margin) -> List<Run> {
+  read(settings).filter(run => {
+    // A parent that's switched off is as it was.
+    parent = settings.layout.grids.get(run.parent) else return false
+    grid = run.as_grid(parent.area) else return false
+    grid.flaw(parent.area, margin) is none
+      and grid.flaw(moved.grids[run.parent].area, margin) is not none
+  })
+}
