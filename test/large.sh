@@ -25,6 +25,19 @@ cmp large original
 test "$(grep -c '^Enlarged' out)" = 999
 "$PROGRAM" show large > out
 
+# All but the first are switched off, and come back as they were after a move, an add and a remove.
+sed 's/max_dom = 1000/max_dom = 1/' original > trial
+"$PROGRAM" add trial --parent 1 --west 0 --east 1 --south 0 --north 1 > out
+test "$(grep -c '^ option.* = 0, 0, 1, 2, .* 998, 999,$' trial)" = 300
+"$PROGRAM" move trial 1 --west -5000000 --east 5000000 > out 2> err
+test "$(cat err)" = "nestgrid: grid 3 is switched off, and no longer fits in grid 1"
+"$PROGRAM" remove trial 2 > out
+sed 's/max_dom = 1$/max_dom = 1000/' trial > raised
+"$PROGRAM" show raised --margin 0 | awk 'NR > 2 { print $10, $11, $12, $13 }' > now
+"$PROGRAM" show original | awk 'NR > 2 { print $10, $11, $12, $13 }' > was
+test "$(wc -l < now)" -eq 999
+cmp now was
+
 # The most grids that a file may have can be edited, but not added to.
 cat > full <<'END'
 &geogrid max_dom = 9999, dx = 1, dy = 1, e_we = 101, 2000000000*11, e_sn = 101, 2000000000*11,
