@@ -88,6 +88,8 @@ fn in_cells(settings: Config, request: Request, margin: Margin) -> Change {
   claim if succeeds { request.means(result, settings.footprints()) }
   claim if fails refusal { request.is_ruled_out_by(refusal, settings.footprints()) }
   claim if fails :is_named(grid, reference) { columns.names_grid(settings, reference, grid) }
+  claim if fails :has_switched_off_nest(nest, grid) { is_switched_off_in(settings, nest, grid) }
+  claim never fails Refusal.levels_per_grid
 
   footprints = settings.footprints()
   match request {
@@ -417,6 +419,9 @@ pub fn apply(bytes: [u8], request: Request, choices: Choices) -> Outcome {
   }
 
   claim if fails Refusal(:is_named(grid, reference)) { columns.names_grid(before, reference, grid) }
+  claim if fails Refusal(:has_switched_off_nest(nest, grid)) {
+    is_switched_off_in(before, nest, grid)
+  }
 
   // Rule 9: where each grid has its own levels, an add or a remove needs the user's leave.
   spec needs_leave = request is not :move(_, _) and not choices.overrides.leave.has("eta_levels")

@@ -164,6 +164,11 @@ spec fn Request.is_ruled_out_by(self, refusal: Refusal, was: [Footprint]) -> Boo
   }
 }
 
+// The grid in the column `nest` is switched off, and is nested in the one at `parent`.
+spec fn is_switched_off_in(settings: Config, nest: Int, parent: Size) -> Bool {
+  any run in switched_off.read(settings) { run.first == nest and run.parent == parent }
+}
+
 // The model keeps e_we and e_sn in 32-bit integers.
 spec fn is_too_large(grids: [Grid]) -> Bool {
   any grid in grids {
