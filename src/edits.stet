@@ -8,11 +8,12 @@ import ./columns
 import ./config { Config, Direction, Invalid, parent_start, point_count }
 import ./fraction { Fraction }
 import ./ground {
-  Bounds, Extent, Footprint, Lattice, are_footprints, cells_keep_ground, nest_just_covers,
+  Bounds, Extent, Footprint, Lattice, are_footprints, cells_keep_ground, centers_agree,
+  nest_just_covers,
 }
 import ./layout {
   Area, Fault, Grid, Layout, Margin, Obstacle, Ratio, Rules, all_fit, covers, is_inside, is_kept,
-  is_on_path, is_same_center, scale,
+  is_on_path, is_same_center, is_tree, scale,
 }
 import ./namelist { Group, Namelist, SyntaxError }
 import ./switched_off { Run }
@@ -423,6 +424,13 @@ pub fn apply(bytes: [u8], request: Request, choices: Choices) -> Outcome {
     is_switched_off_in(before, nest, grid)
   }
 
+  // Rule 8: only a move of the outermost grid itself can take it off the map's origin.
+  claim if succeeds
+      and request is not :move(0, _)
+      and before.footprints()[0].bounds.is_symmetric() {
+    config.read(result.bytes).footprints()[0].bounds.is_symmetric()
+  }
+
   // Rule 9: where each grid has its own levels, an add or a remove needs the user's leave.
   spec needs_leave = request is not :move(_, _) and not choices.overrides.leave.has("eta_levels")
   claim if succeeds and needs_leave { not before.has_levels_per_grid() }
@@ -448,6 +456,9 @@ pub fn apply(bytes: [u8], request: Request, choices: Choices) -> Outcome {
     meets_request(
       request, change, settings.layout, planned.grids, rules, was, expected, settings.lattice,
     )
+    if change is not :move(0, _) {
+      stays_centered(change, settings, planned.grids, rules, was, expected)
+    }
   }
 
   file = rewritten(settings, request, planned, choices.overrides)

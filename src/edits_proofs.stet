@@ -147,3 +147,28 @@ proof fn meets_request(
     )
   }
 }
+
+proof fn stays_centered(
+  change: Change,
+  settings: Config,
+  after: [Grid],
+  rules: Rules,
+  was: [Footprint],
+  now: [Footprint],
+) {
+  spec grids = settings.layout.grids
+
+  require change.leads_to(after, grids, rules), change.named() < grids.size, is_tree(after)
+  require change is not :move(0, _) and change is not :remove(0)
+  require are_footprints(was, grids, settings.lattice), are_footprints(now, after, settings.lattice)
+  require rules.keeps_center == settings.is_centered()
+
+  claim if was[0].bounds.is_symmetric() { now[0].bounds.is_symmetric() }
+
+  area = grids[0].area
+  bounds = settings.lattice.bounds(area)
+  centers_agree(was[0], area, bounds, area, settings.lattice)
+  if rules.keeps_center {
+    centers_agree(now[0], after[0].area, bounds, area, settings.lattice)
+  }
+}

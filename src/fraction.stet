@@ -84,6 +84,12 @@ pub fn Fraction.divided_by(self, divisor: Fraction) -> Fraction {
   reduced(@numerator.mul(divisor.denominator), @denominator.mul(divisor.numerator))
 }
 
+pub fn Fraction.is_zero(self) -> Bool {
+  claim result == (@value().top == 0)
+
+  @numerator.is_zero()
+}
+
 pub fn Fraction.is_below(self, other: Fraction) -> Bool {
   claim result == @value().is_below(other.value())
 

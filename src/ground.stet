@@ -2,7 +2,7 @@
 part ground_proofs
 
 import ./fraction { Fraction }
-import ./layout { Area, Grid, Layout, Line, Obstacle, Ratio, Span, covers, scale }
+import ./layout { Area, Grid, Layout, Line, Obstacle, Ratio, Span, covers, is_same_center, scale }
 import ./rational { Rational, equals_add_alike, equals_compare_alike, scaling_keeps_sign }
 
 // Lines of cells along one axis. Line 0 is at the coordinate `corner`.
@@ -60,8 +60,16 @@ pub spec fn Extent.just_covers(self, low: Fraction, high: Fraction, cell: Fracti
     and high.value().is_at_most(@high.value())
 }
 
-// Whether the extent reaches equally far on both sides of the origin.
-pub fn Extent.is_centered(self) -> Bool { @low.plus(@high) == Fraction(0) }
+// The extent reaches equally far on both sides of the origin.
+pub spec fn Extent.is_symmetric(self) -> Bool { @low.value().plus(@high.value()).top == 0 }
+
+pub spec fn Bounds.is_symmetric(self) -> Bool { @x.is_symmetric() and @y.is_symmetric() }
+
+pub fn Extent.is_centered(self) -> Bool {
+  claim result == @is_symmetric()
+
+  @low.plus(@high).is_zero()
+}
 
 fn Axis.refined(self, ratio: Ratio) -> Axis {
   claim result.divides(self, ratio)

@@ -203,3 +203,41 @@ pub proof fn nest_just_covers(
   extent_in_coarse_cells(nest, fine, span, coarse, cells, ratio)
   snapped_extent_just_covers(nest, coarse, cells, low, high)
 }
+
+// Whether an extent is symmetric depends only on the sum of its span's ends.
+proof fn symmetry_in_cells(extent: Extent, axis: Axis, span: Span) {
+  require axis.is_extent(extent, span)
+  claim extent.is_symmetric()
+    == (axis.position(0).plus(axis.position(span.low + span.high)).top == 0)
+
+  (low, high) = (axis.position(span.low), axis.position(span.high))
+  zero = Rational { top: 0, bottom: 1 }
+  equals_add_alike(extent.low.value(), low, extent.high.value())
+  equals_add_alike(extent.high.value(), high, low)
+  equals_compare_alike(
+    extent.low.value().plus(extent.high.value()),
+    low.plus(extent.high.value()),
+    zero,
+  )
+  equals_compare_alike(low.plus(extent.high.value()), low.plus(high), zero)
+}
+
+// An outermost grid is centered on the origin just if any cells with the same center are.
+pub proof fn centers_agree(
+  outer: Footprint,
+  area: Area,
+  bounds: Bounds,
+  cells: Area,
+  outermost: Lattice,
+) {
+  require outer.is_at(area, 1, outermost), is_same_center(area, cells)
+  require outermost.x.is_extent(bounds.x, cells.x), outermost.y.is_extent(bounds.y, cells.y)
+  claim outer.bounds.is_symmetric() == bounds.is_symmetric()
+
+  extent_in_coarse_cells(outer.bounds.x, outer.lattice.x, area.x, outermost.x, area.x, 1)
+  extent_in_coarse_cells(outer.bounds.y, outer.lattice.y, area.y, outermost.y, area.y, 1)
+  symmetry_in_cells(outer.bounds.x, outermost.x, area.x)
+  symmetry_in_cells(outer.bounds.y, outermost.y, area.y)
+  symmetry_in_cells(bounds.x, outermost.x, cells.x)
+  symmetry_in_cells(bounds.y, outermost.y, cells.y)
+}
