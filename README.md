@@ -86,8 +86,8 @@ No proof says when that happens, and a suggestion of `--grow` doesn't allow for 
 - Once its save has succeeded, an edit ends with 0 or 3.
 - An edit calls your file faulty only if the reader turns it down as it was before the edit, or it
   lacks a setting that you named.
-- Setting, clearing or removing a column of a list in memory leaves its other columns' values alone,
-  however its repeats fall.
+- Setting, inserting or removing a column of a list in memory keeps its other columns' values, however
+  its repeats fall. An insertion loses only the spare column that it's given.
 
 **Checked on every edit, since writing the text isn't proved.** The new text is read back before
 it's saved, and it's proved that these checks can't be skipped. If one fails, that's a bug, and the

@@ -51,6 +51,20 @@ pub spec fn is_shifted_at(after: [Item], before: [Item], removed: Int, column: I
   value_at(after, column) == value_at(before, if column < removed { column } else { column + 1 })
 }
 
+// `start` has the new value, and each later column as far as `end` has the one before's. Every
+// other has the one that it had.
+pub spec fn is_inserted_at(
+  after: [Item],
+  before: [Item],
+  start: Int,
+  end: Int,
+  value: Text?,
+  column: Int,
+) -> Bool {
+  source = if start < column <= end { column - 1 } else { column }
+  value_at(after, column) == if column == start { value } else { value_at(before, source) }
+}
+
 fn Gap.text(self) -> Text { "{@before}{if @has_comma { "," } else { "" }}{@after}" }
 
 pub fn Gap.filler(self) -> Text { "{@before}{@after}" }
@@ -246,6 +260,7 @@ pub fn side_by_side(lists: [Values]) -> List<Stretch> {
 pub fn Values.fill(edit self, column: Int, count: Count, value: Text?) {
   require column >= 0
   claim is_filled(@items, old @items, column, count, value)
+  claim width(@items) == max(width(old @items), column + count)
 
   total = @items.sum(item => item.count)
   if column >= total {
@@ -282,14 +297,6 @@ pub fn Values.set(edit self, column: Int, value: Str) {
   claim is_filled(@items, old @items, column, 1, value)
 
   if @get(column) != value { @fill(column, 1, value) }
-}
-
-// Leaves a column to the model's default.
-pub fn Values.clear(edit self, column: Int) {
-  require column >= 0
-  claim is_filled(@items, old @items, column, 1, none)
-
-  if @get(column) is not none { @fill(column, 1, none) }
 }
 
 // Replaces each value for which `replacement` returns one. Repeats stay as they are.
@@ -338,8 +345,22 @@ pub fn Values.remove(edit self, column: Int) {
 
 // Returns the first column from `start` on that doesn't have this value, if there is one.
 fn Values.find_other(self, start: Column, value: Text?) -> Column? {
+  claim if result is some(found) { found >= start }
+  claim every column: Column {
+    if start <= column and (result is not some(found) or column < found) {
+      value_at(@items, column) == value
+    }
+  }
+
   var next: Column = 0
-  for item in @items {
+  for at, item in @items {
+    invariant next == width(@items[..at])
+    invariant every column in start..next { value_at(@items, column) == value }
+
+    prove every column in next..next + item.count { value_at(@items, column) == item.value } by {
+      columns_around(@items, at, column)
+    }
+
     if next + item.count > start and item.value != value { return max(next, start) }
     next += item.count
   }
@@ -347,23 +368,43 @@ fn Values.find_other(self, start: Column, value: Text?) -> Column? {
   if value is none { none } else { max(next, start) }
 }
 
-// Adds a column, so that the later ones move up.
+// Adds a column, so that the later ones move up. Removing it would give back the old values.
 fn Values.insert(edit self, column: Column, value: Text?) {
+  spec before = old @items
+  claim value_at(@items, column) == value
+  claim every other: Column { is_shifted_at(before, @items, column, other) }
+
   later = @items.split_off(@split_at(column))
+  spec earlier = @items
+  spec moved = later
   @fill(column, 1, value)
+  spec filled = @items
   @items.append(later)
+  proof joined_columns(filled, moved, column)
+  prove every other: Column { is_shifted_at(before, @items, column, other) } by {
+    joined_columns(earlier, moved, other)
+    joined_columns(filled, moved, if other < column { other } else { other + 1 })
+  }
 }
 
 // Gives a column a value, or none. What it had, and the values after it, move up as far as the
 // column `spare`, whose own value is lost.
 pub fn Values.insert_over(edit self, column: Column, spare: Column, value: Text?) {
+  spec before = old @items
   require column <= spare
+  claim every other: Column { is_inserted_at(@items, before, column, spare, value, other) }
 
   // Columns that already have the value stay as they're written.
   first = @find_other(column, value) else return
   if first < spare {
     @insert(first, value)
+    spec inserted = @items
     @remove(spare + 1)
+    prove every other: Column { is_inserted_at(@items, before, column, spare, value, other) } by {
+      prove is_shifted_at(@items, inserted, spare + 1, other)
+      prove is_shifted_at(before, inserted, first, other)
+      prove other == 0 or is_shifted_at(before, inserted, first, other - 1)
+    }
   } else if first == spare {
     @fill(spare, 1, value)
   }
