@@ -236,6 +236,8 @@ pub proof fn centers_agree(
 
   extent_in_coarse_cells(outer.bounds.x, outer.lattice.x, area.x, outermost.x, area.x, 1)
   extent_in_coarse_cells(outer.bounds.y, outer.lattice.y, area.y, outermost.y, area.y, 1)
+
+  // On each axis, both extents come down to the same sum of lines.
   symmetry_in_cells(outer.bounds.x, outermost.x, area.x)
   symmetry_in_cells(outer.bounds.y, outermost.y, area.y)
   symmetry_in_cells(bounds.x, outermost.x, cells.x)

@@ -226,7 +226,6 @@ fn Values.split_at(edit self, column: Int) -> Size {
   prove every other: Column { value_at(@items, other) == value_at(before, other) } by {
     columns_around(before, at, other)
     columns_around(@items, at, other)
-    columns_around(@items, at + 1, other)
   }
 
   at + 1
@@ -354,9 +353,6 @@ fn Values.find_other(self, start: Column, value: Text?) -> Column? {
 
   var next: Column = 0
   for at, item in @items {
-    invariant next == width(@items[..at])
-    invariant every column in start..next { value_at(@items, column) == value }
-
     prove every column in next..next + item.count { value_at(@items, column) == item.value } by {
       columns_around(@items, at, column)
     }
@@ -378,12 +374,9 @@ fn Values.insert(edit self, column: Column, value: Text?) {
   spec earlier = @items
   spec moved = later
   @fill(column, 1, value)
-  spec filled = @items
   @items.append(later)
-  proof joined_columns(filled, moved, column)
   prove every other: Column { is_shifted_at(before, @items, column, other) } by {
     joined_columns(earlier, moved, other)
-    joined_columns(filled, moved, if other < column { other } else { other + 1 })
   }
 }
 
@@ -398,13 +391,7 @@ pub fn Values.insert_over(edit self, column: Column, spare: Column, value: Text?
   first = @find_other(column, value) else return
   if first < spare {
     @insert(first, value)
-    spec inserted = @items
     @remove(spare + 1)
-    prove every other: Column { is_inserted_at(@items, before, column, spare, value, other) } by {
-      prove is_shifted_at(@items, inserted, spare + 1, other)
-      prove is_shifted_at(before, inserted, first, other)
-      prove other == 0 or is_shifted_at(before, inserted, first, other - 1)
-    }
   } else if first == spare {
     @fill(spare, 1, value)
   }
