@@ -1,7 +1,9 @@
 # Notes
 
 ## Open questions about the spec
-None.
+- **Should an edit warn when it takes a switched-off grid's start past 32 bits?** The ticket says that
+  such a grid never blocks an edit, so the start is written as it is, though the model can't read it.
+  That takes a start of over two billion cells.
 
 ## Rules that must always hold
 1. In a file that the program saves, every nest up to `max_dom` covers a whole number of its parent's
@@ -28,18 +30,19 @@ None.
 - Grid 1 snaps to its own cells. If (0, 0) is its center on both axes before the edit, `--grow`
   enlarges it equally on opposite sides, and any `ref_x` and `ref_y` follow the center. Otherwise it
   grows only where it has to, like any other parent.
-- A move of grid 1 itself goes where it's asked to, with or without `--grow`.
+- A move of grid 1 itself may take it off center, even with `--grow`, which only enlarges parents.
 - Moving grid 1 off its center adds `ref_x` and `ref_y` to a `namelist.wps`, so that the map stays
   put. A `namelist.input` can't record that, so there it's refused.
 - `--grow` never enlarges the grid that's being moved. If one of its nests wouldn't fit, it's refused.
-- Grid 1, a grid with nests, and a grid that `move_id` or `adaptation_domain` names can't be removed.
-  Removing a grid renumbers the later ones, in those two settings, `parent_id` and `grid_id` too.
+- Grid 1, a grid with nests, on or off, and a grid that `move_id` or `adaptation_domain` names can't
+  be removed. Removing a grid renumbers the later ones, in those two settings, `parent_id` and
+  `grid_id` too.
 - The refusal over `eta_levels` counts a `vert_refine_method` of 2 in any column, even past `max_dom`,
   and both settings in any group. `--per-grid eta_levels` doesn't lift it.
 - A new grid is number `max_dom` + 1, with a ratio of 3 unless it's given. It doesn't copy its parent's
   `dx`, `dy`, `parent_time_step_ratio` or kind of boundary, but gets a nest's.
 - Any setting with several values is a per-grid list, apart from those that WRF uses otherwise, such
-  as `eta_levels`, `fg_name` and all of `&tc` and the `&wrfvar` groups. With several grids, a setting
+  as `eta_levels`, `fg_name` and all of `&tc` and the `&wrfvar` groups. With several grids on, a setting
   with one value is left alone.
 - Where `max_dom` is 1, a setting with one value is a list only if the program knows it. Another, such
   as `gwd_opt`, is left to the model's default for the first nest, without a warning.

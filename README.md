@@ -52,14 +52,14 @@ A request that can't fit changes nothing, exits with 1, and says why:
 
 A wrong command line, or a file that can't be read, understood or saved, exits with 2. If an edit
 was saved but its summary couldn't be printed, it exits with 3, so don't run it again. A file may
-have up to 10,000 grids.
+have up to 10,000 grids switched on.
 
 ## What's proved, and what's tested
 
 `stet prove` proves the claims, and `stet test --scripts` runs the tests. The main claims are on
 `apply` in src/edits.stet, which turns the old file's bytes and a request into the new file's.
 
-**Proved of the plan for every edit,** in exact map coordinates:
+**Proved of the plan for every edit,** in exact map coordinates, for the grids up to `max_dom`:
 - Every nest covers a whole number of its parent's cells, and keeps the margin on all four sides.
 - Every grid that you didn't move or remove keeps its parent, its ratio and its ground. With `--grow`
   the grids around the placed one may gain ground, and they never lose any.
@@ -67,11 +67,13 @@ have up to 10,000 grids.
   cells to spare on each side. Grid 1 goes by its own cells.
 - No parent grows more than it must: any other way to make room would take in all the same cells.
   If grid 1 is centered, that's among the ways that keep it so.
+- If grid 1 is centered on (0, 0), only a move of grid 1 itself can take it off center.
 
 **Proved of the plan's refusals:**
 - A move, an add or a remove after which every grid fits isn't refused, unless it passes a limit on
-  sizes or grids, takes grid 1 off center in a `namelist.input`, or removes grid 1, a grid with nests
-  or a grid that `move_id` or `adaptation_domain` names.
+  sizes or grids, takes grid 1 off center in a `namelist.input`, would upset `eta_levels`, or
+  removes grid 1, a grid with nests (even switched-off ones) or a grid that `move_id` or
+  `adaptation_domain` names.
 - A refusal's reason is true, including the grid, the side and the distance. With `--grow`, that's
   the distance after the least growth. `--grow` is suggested only if it would make every grid fit.
 - With `--grow`, among grids that all fit, a new grid or one without nests never lacks room.
@@ -83,6 +85,8 @@ No proof says when that happens, and a suggestion of `--grow` doesn't allow for 
 **Also proved:**
 - What's saved is `apply`'s answer for what the file held. A run saves at most once, and a dry run
   never does.
+- An add or a remove in a file that's found to have levels for each grid never goes ahead without
+  `--leave eta_levels`. Recognizing such a file is only tested.
 - Once its save has succeeded, an edit ends with 0 or 3.
 - An edit calls your file faulty only if the reader turns it down as it was before the edit, or it
   lacks a setting that you named.
@@ -94,7 +98,8 @@ it's saved, and it's proved that these checks can't be skipped. If one fails, th
 program panics with exit code 101 and saves nothing.
 - The new text describes the planned grids, so the first list above holds of the saved file.
 - Every other grid has the value that it had in each per-grid list, apart from the settings that
-  place or number the grids.
+  place or number the grids. That includes the switched-off grids.
+- Every switched-off grid has the same parent, ratio and size, and lies over the same ground.
 - All other settings, every comment, and the text between groups are as they were written, and in
   the same order.
 
@@ -102,17 +107,18 @@ The library's greatest common divisor has no proof either, so each fraction that
 that it divides.
 
 **Only tested:**
-- Reading a namelist, and working out its grids and its margin. The claims and the checks see both
-  files through that one reader, so they'd share its mistakes. No proof says that the reader
-  accepts every good file, or that a right edit always passes the checks.
-- Which settings count as per-grid lists, and the comparisons in src/audit.stet that apply that.
-- A new grid's own values, the spare columns past `max_dom`, finding and renumbering `move_id` and
-  `adaptation_domain`, the shorthand in an edited list, and the blanks and line breaks between
-  settings.
+- Reading a namelist, and working out its grids, which of them are switched off, and its margin. The
+  claims and the checks see both files through that one reader, so they'd share its mistakes. No proof
+  says that the reader accepts every good file, or that a right edit always passes the checks.
+- Which settings count as per-grid lists, and the comparisons in src/audit.stet.
+- A new grid's own values, the spare columns past the last grid, finding and renumbering `move_id` and
+  `adaptation_domain`, a switched-off grid's `grid_id`, the shorthand in an edited list, and the
+  blanks and line breaks between settings.
+- The warning that a switched-off grid no longer fits.
 - The command line, the wording of messages, the table, and the other exit codes.
 - That a refusal, a crash or a second run at the same time never damages the file, which rests on
   the standard library's `io.update`.
 
 Runs of random edits are compared with an independent model (src/model.tests). src/files.tests does
-that on both kinds of file, with comments, spare columns, short lists and lists in pieces. The output
-hasn't been run through WRF itself.
+that on both kinds of file, with comments, switched-off grids, spare columns, short lists and lists in
+pieces. The output hasn't been run through WRF itself.
