@@ -386,3 +386,12 @@ test "raising max_dom brings back the same grids, whatever was moved or enlarged
 test "grid 1 is refused as the outermost, even if its only nests are switched off" {
   expect after(with_max_dom(wps(), 1), :remove(0)) fails :blocked(:is_outermost, _)
 }
+
+test "switched-off grids don't block an add, even in the longest repeat that can be written" {
+  text = """
+    &geogrid dx = 9000, dy = 9000, e_we = 101, 2147483647*11, e_sn = 101, 2147483647*11,
+     parent_id = 2147483647*1, parent_grid_ratio = 2147483647*1, a = 2147483647*7, 8,
+     i_parent_start = 2147483647*6, j_parent_start = 2147483647*6 /
+    """
+  expect after(text, nest_in(0)).contains("parent_id = 2147483647*1, 1,")
+}

@@ -395,6 +395,9 @@ pub fn Values.insert_over(edit self, column: Column, spare: Column, value: Text?
   } else if first == spare {
     @fill(spare, 1, value)
   }
+
+  // The new column can't join a repeat whose count is already the largest that Fortran reads.
+  if @items.any(item => i32.of(item.count) is none) { _ = @split_at(first) }
 }
 
 // Joins the blanks and comments on the two sides of something that's removed. If that had a line to
