@@ -1,9 +1,7 @@
 # Notes
 
 ## Open questions about the spec
-- **Should an edit warn when it takes a switched-off grid's start past 32 bits?** The ticket says that
-  such a grid never blocks an edit, so the start is written as it is, though the model can't read it.
-  That takes a start of over two billion cells.
+None.
 
 ## Rules that must always hold
 1. In a file that the program saves, every nest up to `max_dom` covers a whole number of its parent's
@@ -19,6 +17,10 @@
 9. No add or remove gives a grid another's vertical levels, unless I said to leave them.
 10. When I raise `max_dom` again, each grid that was switched off is over the same ground, with its
     own values.
+11. An edit with `--with` that succeeds leaves two files that agree. One that's refused, or can't
+    save either file, leaves both as they were. Only a crash or a failing disk between the two saves
+    may leave one edited and the other not.
+12. With `--with`, every rule for one file holds for each of the two, on the `namelist.wps`'s map.
 
 ## Other rules that a user would notice
 - An area snaps outward, so that none of it is left out.
@@ -32,7 +34,7 @@
   grows only where it has to, like any other parent.
 - A move of grid 1 itself may take it off center, even with `--grow`, which only enlarges parents.
 - Moving grid 1 off its center adds `ref_x` and `ref_y` to a `namelist.wps`, so that the map stays
-  put. A `namelist.input` can't record that, so there it's refused.
+  put. A `namelist.input` can't record that, so there it's refused without `--with`.
 - `--grow` never enlarges the grid that's being moved. If one of its nests wouldn't fit, it's refused.
 - Grid 1, a grid with nests, on or off, and a grid that `move_id` or `adaptation_domain` names can't
   be removed. Removing a grid renumbers the later ones, in those two settings, `parent_id` and
@@ -49,6 +51,8 @@
 - A column past `max_dom` is a switched-off grid if it has whole numbers for its parent, ratio, starts
   and sizes, its parent is an earlier column, its ratio is positive, and every earlier column is a
   grid, on or off. There's no limit on how many there are, or on their numbers.
+- An edit may take a switched-off grid's start past 32 bits. It's written as it is, with no warning
+  about its size, though the model can't read it.
 - The remaining columns are spare. An add overwrites the first, and a remove shifts them down.
 - A switched-off grid fits if it's whole and keeps the edit's margin in its own parent, so those inside
   one that's crowded out aren't named. A dry run warns too. Neighbors that are written as one repeat
@@ -72,3 +76,14 @@
   one is refused.
 - Saving replaces the file. A symbolic link to it sees the edit, but another hard link doesn't.
 - Printed edges are rounded inward by under a millionth of a cell, so they snap back to the same cells.
+- With `--with`, a file is a `namelist.wps` if its grids are in `&geogrid`, and a `namelist.input` if
+  they're in `&domains`. Each has to be usable by itself, even where `dx` and `dy` aren't compared.
+- `map_proj` is read from `&geogrid`, in either case and with either kind of quotes.
+- A difference gives each number in plain decimals, however the file spells it. `show` lists the
+  differences before the grids that don't fit.
+- What only one file stands in the way of is refused before any lack of room. If both files do, the
+  `namelist.wps` is named.
+- `--per-grid` and `--leave` apply to each file that has the name.
+- An edit with `--with` has to be able to save both files, even if it would change only one. It exits
+  with 2, and saves neither, if another program changes one while it's working.
+- Ctrl-C and other requests to stop are ignored between the two saves.
