@@ -35,6 +35,8 @@ pub fn Direction.span(self, area: Area) -> Span {
 // WRF's usual boundary zone.
 const default_margin = 5
 
+const quotes_and_blanks = ascii_set("'\" ")
+
 const max_integer = 0x7fff_ffff
 
 // WRF is usually built for at most 21 grids. Without a limit, a few repeats such as `2000000000*10`
@@ -195,6 +197,14 @@ pub fn Config.is_centered(self) -> Bool {
 
 // Whether this is a namelist.wps. A namelist.input doesn't say where on the earth its grids lie.
 pub fn Config.is_wps(self) -> Bool { @file.groups[@grid_group].name == "geogrid" }
+
+pub fn Config.is_input(self) -> Bool { @file.groups[@grid_group].name == "domains" }
+
+// Whether this is a namelist.wps that gives dx and dy in degrees.
+pub fn Config.is_lat_lon(self) -> Bool {
+  projection = @file.groups[@grid_group].value("map_proj", 0) else return false
+  projection.trim_chars(quotes_and_blanks).equals_no_case_ascii("lat-lon")
+}
 
 // Whether eta_levels holds each grid's vertical levels in turn, and not one set for them all.
 pub fn Config.has_levels_per_grid(self) -> Bool {
