@@ -189,6 +189,9 @@ pub fn Config.footprints(self) -> List<Footprint> {
   ground.footprints(@layout, @lattice)
 }
 
+// Returns the same grids, laid on the map of another file that has them too.
+pub fn Config.on_map_of(self, other: Config) -> Config { Config { ..self, lattice: other.lattice } }
+
 // Whether the map's origin is the outermost grid's center, with or without ref_x and ref_y.
 pub fn Config.is_centered(self) -> Bool {
   bounds = @lattice.bounds(@layout.grids[0].area)
@@ -217,6 +220,10 @@ pub fn Config.has_levels_per_grid(self) -> Bool {
 pub fn Config.reference(self, direction: Direction) -> Fraction {
   axis = if direction is :x { @lattice.x } else { @lattice.y }
   Fraction(1, 2).minus(axis.corner.divided_by(axis.cell))
+}
+
+pub fn Config.has_setting(self, name: Str) -> Bool {
+  @file.groups.any(group => group.names().has(name))
 }
 
 // Returns the margin that nests have to keep, given the one that the user asked for, if any.

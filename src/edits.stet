@@ -51,11 +51,14 @@ pub type Refusal =
 // It's kept apart from Refusal, whose reasons are proved true of the request.
 pub data UnusableResult { reason: Text }
 
-// `grown` has the grids that were enlarged to make room, and `changed` names the edited settings.
-// `crowded_out` has the switched-off grids that no longer fit.
+// `planned` has the new grids, counted from the old file's corner. `grown` has those that were
+// enlarged to make room, and `changed` names the edited settings. `crowded_out` has the
+// switched-off grids that no longer fit.
 pub data Outcome {
   bytes: List<u8>,
   settings: Config,
+  change: Change,
+  planned: Layout,
   grown: List<Size>,
   changed: List<Text>,
   crowded_out: List<Run>,
@@ -130,6 +133,18 @@ fn upsets_levels(settings: Config, request: Request, overrides: Overrides) -> Bo
   request is not :move(_, _)
     and settings.has_levels_per_grid()
     and not overrides.leave.has("eta_levels")
+}
+
+// Puts a request in terms of cells, unless it's ruled out however much room there is.
+pub fn admitted(
+  settings: Config,
+  request: Request,
+  margin: Margin,
+  overrides: Overrides,
+) -> Change {
+  change = in_cells(settings, request, margin)
+  if upsets_levels(settings, request, overrides) { fail Refusal.levels_per_grid }
+  change
 }
 
 fn keeps_center(settings: Config, planned: Layout) -> Bool {
@@ -247,9 +262,12 @@ fn write_switched_off(edit group: Group, settings: Config, planned: Layout) {
   }
 }
 
-// Keeps the map's origin on the same ground when the outermost grid changes.
+// Keeps the map's origin on the same ground when the outermost grid changes. Only a namelist.wps
+// can gain ref_x and ref_y.
 fn write_reference(edit group: Group, settings: Config, planned: Layout) {
-  if not settings.has_reference and keeps_center(settings, planned) { return }
+  if not settings.has_reference and (not settings.is_wps() or keeps_center(settings, planned)) {
+    return
+  }
 
   (was, now) = (settings.layout.grids[0].area, planned.grids[0].area)
   for direction in Direction.all {
@@ -296,6 +314,15 @@ fn is_as_expected(found: [Footprint], expected: [Footprint]) -> Bool {
     and every at, footprint in found { is_same_ground(footprint, expected[at]) }
 }
 
+fn read_edited(bytes: [u8]) -> Config {
+  config.read(bytes) catch e {
+    match e {
+      SyntaxError(error) => fail UnusableResult { reason: error.message }
+      Invalid(error) => fail UnusableResult { reason: error.message }
+    }
+  }
+}
+
 // Reads the new bytes as a later run would, so that a slip in writing them is never saved.
 fn read_back(bytes: [u8], expected: [Footprint], margin: Margin) -> Config {
   claim if succeeds {
@@ -305,13 +332,7 @@ fn read_back(bytes: [u8], expected: [Footprint], margin: Margin) -> Config {
       and is_same_places(saved.footprints(), expected)
   }
 
-  settings = config.read(bytes) catch e {
-    match e {
-      SyntaxError(error) => fail UnusableResult { reason: error.message }
-      Invalid(error) => fail UnusableResult { reason: error.message }
-    }
-  }
-
+  settings = read_edited(bytes)
   is_right = is_as_expected(settings.footprints(), expected)
   if not is_right or not settings.layout.faults(margin).is_empty() {
     panic("the edited file doesn't describe the planned grids")
@@ -333,9 +354,9 @@ fn grown(before: Layout, after: Layout, request: Request) -> List<Size> {
 }
 
 // A misspelled name would otherwise leave the list that the user meant to the usual rule.
-fn require_settings(file: Namelist, overrides: Overrides) {
+fn require_settings(settings: Config, overrides: Overrides) {
   for name in overrides.per_grid + overrides.leave {
-    if not file.groups.any(group => group.names().has(name)) {
+    if not settings.has_setting(name) {
       fail Invalid { message: "the file has no setting named {name}" }
     }
   }
@@ -351,6 +372,27 @@ fn changed_names(before: Namelist, after: Namelist) -> List<Text> {
   }
 
   names
+}
+
+fn run_audit(before: Config, after: Config, change: Change, overrides: Overrides) {
+  claim passes_audit(before, after, change, overrides)
+
+  if not audit.keeps_values(before, after, change, overrides) {
+    panic("the edit would change another grid's value in a list")
+  }
+
+  if not audit.keeps_the_rest(before, after, change, overrides) {
+    panic("the edit would change a comment or a setting that it has to leave alone")
+  }
+
+  if not audit.keeps_switched_off(before, after, change, overrides) {
+    panic("the edit would move a switched-off grid, or change one of its values")
+  }
+}
+
+// Only a move can take ground from a parent.
+fn crowded_out(settings: Config, request: Request, planned: Layout, margin: Margin) -> List<Run> {
+  if request is :move(_, _) { switched_off.crowded_out(settings, planned, margin) } else { [] }
 }
 
 fn Choices.rules(self, settings: Config) -> Rules {
@@ -441,11 +483,9 @@ pub fn apply(bytes: [u8], request: Request, choices: Choices) -> Outcome {
 
   settings = config.read(bytes)
   rules = choices.rules(settings)
-  require_settings(settings.file, choices.overrides)
+  require_settings(settings, choices.overrides)
 
-  change = in_cells(settings, request, rules.margin)
-  if upsets_levels(settings, request, choices.overrides) { fail Refusal.levels_per_grid }
-
+  change = admitted(settings, request, rules.margin, choices.overrides)
   planned = plan(settings, change, rules)
   expected = ground.footprints(planned, settings.lattice)
   proof {
@@ -464,29 +504,39 @@ pub fn apply(bytes: [u8], request: Request, choices: Choices) -> Outcome {
   file = rewritten(settings, request, planned, choices.overrides)
   edited = file.bytes()
   saved = read_back(edited, expected, rules.margin)
-  if not audit.keeps_values(settings, saved, change, choices.overrides) {
-    panic("the edit would change another grid's value in a list")
-  }
-
-  if not audit.keeps_the_rest(settings, saved, change, choices.overrides) {
-    panic("the edit would change a comment or a setting that it has to leave alone")
-  }
-
-  if not audit.keeps_switched_off(settings, saved, change, choices.overrides) {
-    panic("the edit would move a switched-off grid, or change one of its values")
-  }
+  run_audit(settings, saved, change, choices.overrides)
 
   Outcome {
     settings: saved,
     bytes: edited,
+    change,
+    planned,
     grown: grown(settings.layout, planned, request),
     changed: changed_names(settings.file, file),
+    crowded_out: crowded_out(settings, request, planned, rules.margin),
+  }
+}
 
-    // Only a move can take ground from a parent.
-    crowded_out: if request is :move(_, _) {
-      switched_off.crowded_out(settings, planned, rules.margin)
-    } else {
-      []
-    },
+// Writes into a second file the plan that turned `leader`, which had the same grids, into `led`.
+// The file keeps its own units, but its ground is judged on the leader's map.
+pub fn follow(
+  settings: Config,
+  leader: Config,
+  led: Outcome,
+  request: Request,
+  margin: Margin,
+  overrides: Overrides,
+) -> Outcome {
+  file = rewritten(settings, request, led.planned, overrides)
+  edited = file.bytes()
+  saved = read_edited(edited)
+  run_audit(settings.on_map_of(leader), saved.on_map_of(led.settings), led.change, overrides)
+
+  Outcome {
+    ..led,
+    settings: saved,
+    bytes: edited,
+    changed: changed_names(settings.file, file),
+    crowded_out: crowded_out(settings, request, led.planned, margin),
   }
 }

@@ -212,9 +212,21 @@ spec fn is_true_refusal(refusal: Refusal, change: Change, settings: Config, rule
   }
 }
 
+// Rules 5, 6 and 10, as the audit judges them.
+pub spec fn passes_audit(
+  before: Config,
+  after: Config,
+  change: Change,
+  overrides: Overrides,
+) -> Bool {
+  audit.keeps_values(before, after, change, overrides)
+    and audit.keeps_the_rest(before, after, change, overrides)
+    and audit.keeps_switched_off(before, after, change, overrides)
+}
+
 // The file can be read, and has a margin and the settings that the user named.
 spec fn is_usable(bytes: [u8], choices: Choices) -> Bool {
   settings = config.read(bytes) catch _ { return false }
   settings.margin(choices.margin) succeeds
-    and require_settings(settings.file, choices.overrides) succeeds
+    and require_settings(settings, choices.overrides) succeeds
 }

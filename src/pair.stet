@@ -1,0 +1,124 @@
+// Carries out one request in a namelist.wps and a namelist.input together.
+import ./agreement { Difference, differences }
+import ./catalog { Overrides }
+import ./config { Config, Invalid }
+import ./edits { Choices, Outcome, Refusal, Request, UnusableResult }
+import ./layout { Margin }
+import ./namelist { SyntaxError }
+
+// A file's contents, and its name as the user typed it.
+pub data Source { name: Text, bytes: List<u8> }
+
+pub data Both<T> { wps: T, input: T }
+
+// The files didn't agree before the edit.
+pub data Disagreement { names: Both<Text>, differences: List<Difference> }
+
+// One of the two files rules the edit out. A Refusal by itself is about the grids that they share.
+pub data InTheWay { name: Text, cause: Cause }
+pub type Cause = refused(Refusal) | unusable(UnusableResult)
+
+fn Source.invalid(self, message: Str) -> Invalid { Invalid { message: "{@name}: {message}" } }
+
+fn Source.read(self) -> Config {
+  config.read(@bytes) catch e {
+    match e {
+      SyntaxError(error) => fail @invalid("line {error.line}: {error.message}")
+      Invalid(error) => fail @invalid(error.message)
+    }
+  }
+}
+
+// Whether a file is the one to take for the namelist.wps.
+pub fn Source.is_wps(self) -> Bool { @read().is_wps() }
+
+pub fn names(files: Both<Source>) -> Both<Text> {
+  Both { wps: files.wps.name, input: files.input.name }
+}
+
+pub fn read(files: Both<Source>) -> Both<Config> {
+  (wps, input) = (files.wps.read(), files.input.read())
+  if not wps.is_wps() or not input.is_input() {
+    fail Invalid {
+      message: "--with needs one namelist.wps, with its grids in &geogrid, and one namelist.input, "
+        + "with its grids in &domains",
+    }
+  }
+
+  Both { wps, input }
+}
+
+// Returns the margin for both files, given the one that the user asked for, if any.
+pub fn margin(files: Both<Source>, settings: Both<Config>, asked: Margin?) -> Margin {
+  settings.input.margin(asked) catch error { fail files.input.invalid(error.message) }
+}
+
+fn require_settings(settings: Both<Config>, overrides: Overrides) {
+  for name in overrides.per_grid + overrides.leave {
+    if not settings.wps.has_setting(name) and not settings.input.has_setting(name) {
+      fail Invalid { message: "neither file has a setting named {name}" }
+    }
+  }
+}
+
+fn overrides_for(settings: Config, overrides: Overrides) -> Overrides {
+  Overrides {
+    per_grid: overrides.per_grid.filter(name => settings.has_setting(name)),
+    leave: overrides.leave.filter(name => settings.has_setting(name)),
+  }
+}
+
+fn admit(name: Str, settings: Config, request: Request, margin: Margin, overrides: Overrides) {
+  _ = edits.admitted(settings, request, margin, overrides) catch refusal {
+    match refusal {
+      :is_named(_, _) | :has_switched_off_nest(_, _) | :levels_per_grid => fail InTheWay {
+        name,
+        cause: :refused(refusal),
+      }
+      :blocked(_, _)
+        | :needs_room(_, _)
+        | :no_such_grid(_, _)
+        | :too_many_grids
+        | :empty_area(_)
+        | :off_center => fail refusal
+    }
+  }
+}
+
+// The edit is planned once, as it would be for the namelist.wps alone, and written into both files.
+pub fn apply(files: Both<Source>, request: Request, choices: Choices) -> Both<Outcome> {
+  before = read(files)
+  cells = margin(files, before, choices.margin)
+  require_settings(before, choices.overrides)
+
+  found = differences(before.wps, before.input)
+  if not found.is_empty() {
+    fail Disagreement { names: names(files), differences: found }
+  }
+
+  // These come before the plan, so that the user isn't sent to try --grow for nothing.
+  admit(files.wps.name, before.wps, request, cells, choices.overrides)
+  admit(files.input.name, before.input.on_map_of(before.wps), request, cells, choices.overrides)
+
+  wps_choices = Choices {
+    ..choices,
+    margin: cells,
+    overrides: overrides_for(before.wps, choices.overrides),
+  }
+
+  wps = edits.apply(files.wps.bytes, request, wps_choices) catch UnusableResult(error) {
+    fail InTheWay { name: files.wps.name, cause: :unusable(error) }
+  }
+
+  input = edits.follow(
+    before.input, before.wps, wps, request, cells, choices.overrides,
+  ) catch error {
+    fail InTheWay { name: files.input.name, cause: :unusable(error) }
+  }
+
+  if not differences(wps.settings, input.settings).is_empty() {
+    panic("the edit would leave the two files with different grids")
+  }
+
+  Both { wps, input }
+}
