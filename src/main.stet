@@ -2,19 +2,22 @@
 import cli
 import io
 import system
+import ./agreement { Difference }
 import ./catalog { Overrides }
-import ./config { Invalid }
+import ./config { Config, Invalid }
 import ./edits { Choices, Edges, Refusal, Request, UnusableResult }
 import ./fraction { Fraction }
 import ./ground { Bounds }
 import ./layout { Margin, Ratio }
 import ./namelist { SyntaxError }
+import ./pair { Both, Disagreement, InTheWay, Source }
 import ./report
-import ./switched_off { Run }
+import ./two_files { NotUndone }
 
 // Edits the nested grids in a WRF namelist.wps or namelist.input. Coordinates are in the units of
 // dx and dy, usually meters, east and north of the point that ref_lat and ref_lon name.
 data Options {
+  other: cli.File?,      // the run's other namelist, to compare with FILE and edit along with it
   margin: Margin?,       // parent cells to keep around a nest (default: spec_bdy_width, or 5)
   dry_run: Bool,         // print the result of an edit, but don't save it
   per_grid: List<Text>,  // treat this setting as having a column for each grid
@@ -57,6 +60,7 @@ Add is cli.Cli {
 }
 
 Options is cli.Cli {
+  other as "--with OTHER",
   margin as "--margin CELLS",
   per_grid as "--per-grid NAME",
   leave as "--leave NAME",
@@ -67,8 +71,9 @@ Move is cli.Cli {
   west as "--west X", east as "--east X", south as "--south Y", north as "--north Y"
 }
 
-claim never uses files except [files.read, io.update]
+claim never uses files except [files.read, io.update, two_files.update]
 claim never uses io.update except [edit_file]
+claim never uses two_files.update except [edit_both]
 
 const doesnt_fit: u8 = 1
 const cant_run: u8 = 2
@@ -78,25 +83,59 @@ fn complain(exit_code: u8, message: Str) -> u8 {
   io.report(exit_code, "nestgrid: {system.unquoted_line(message)}")
 }
 
-fn warn_of(crowded_out: [Run]) {
-  for run in crowded_out { _ = complain(0, report.crowded_out_text(run)) }
+fn refuse(reason: Str) -> u8 { complain(doesnt_fit, "nothing was changed: {reason}") }
+
+fn warn(lines: [Text]) {
+  for line in lines { _ = complain(0, line) }
+}
+
+fn list_differences(differences: [Difference], names: Both<Text>) -> u8 {
+  warn(differences.map(difference => report.difference_text(difference, names)))
+  if differences.is_empty() { 0 } else { doesnt_fit }
+}
+
+fn list_faults(settings: Config, margin: Margin) -> u8 {
+  faults = settings.layout.faults(margin)
+  warn(faults.map(fault => report.fault_text(fault, margin, "is")))
+  if faults.is_empty() { 0 } else { doesnt_fit }
+}
+
+fn print_after_saving(summary: Str, warnings: [Text]) -> u8 {
+  warn(warnings)
+  io.write_stdout(summary) catch e {
+    return complain(summary_lost, "the edit was saved, but its summary was lost: {e.unquoted()}")
+  }
+
+  0
 }
 
 fn show(path: Path, asked_margin: Margin?) -> u8 {
   settings = config.read(io.read(path))
   margin = settings.margin(asked_margin)
   Console.print(report.grid_table(settings).trim_end())
-
-  faults = settings.layout.faults(margin)
-  for fault in faults {
-    _ = complain(doesnt_fit, report.fault_text(fault, margin, "is"))
-  }
-
-  if faults.is_empty() { 0 } else { doesnt_fit }
+  list_faults(settings, margin)
 }
 
-fn edit_file(path: Path, request: Request, may_grow: Bool, options: Options) -> u8 {
-  claim if options.dry_run { io.update never called }
+fn read_both(file: cli.File, other: cli.File) -> Both<Source> {
+  pair.told_apart(
+    Source { name: file.text(), bytes: io.read(file.path()) },
+    Source { name: other.text(), bytes: io.read(other.path()) },
+  )
+}
+
+fn show_both(file: cli.File, other: cli.File, asked_margin: Margin?) -> u8 {
+  files = read_both(file, other)
+  settings = pair.read(files)
+  margin = pair.margin(files, settings, asked_margin)
+  Console.print(report.grid_table(settings.wps).trim_end())
+
+  differences = agreement.differences(settings.wps, settings.input)
+  if differences.is_empty() { Console.print("The two files agree.") }
+  max(list_differences(differences, pair.names(files)), list_faults(settings.wps, margin))
+}
+
+fn edit_file(path: Path, request: Request, choices: Choices, is_dry_run: Bool) -> u8 {
+  claim if is_dry_run { io.update never called }
   claim io.update.calls.size <= 1
 
   // A run that has saved never looks like one that changed nothing, or the user might repeat it.
@@ -105,22 +144,15 @@ fn edit_file(path: Path, request: Request, may_grow: Bool, options: Options) -> 
     succeeds and (result == 0 or result == summary_lost) and Console.print never called
   }
 
-  overrides = Overrides {
-    per_grid: options.per_grid.map(name => name.lower_ascii()),
-    leave: options.leave.map(name => name.lower_ascii()),
-  }
-
-  choices = Choices { margin: options.margin, may_grow, overrides }
-
-  if options.dry_run {
+  if is_dry_run {
     outcome = edits.apply(io.read(path), request, choices)
-    warn_of(outcome.crowded_out)
-    Console.print("{report.outcome_text(outcome)}This was a dry run, so nothing was saved.")
+    warn(outcome.crowded_out.map(report.crowded_out_text))
+    Console.print(report.outcome_text(outcome) + report.dry_run_text)
     return 0
   }
 
   // Runs that edit the same file take turns, and the file is replaced in one step.
-  var summary = "", crowded_out = List<Run>()
+  var summary = "", warnings = List<Text>()
   io.update(path, contents => {
     // What's saved is the edit of what the file held, so a refusal saves nothing.
     claim if succeeds {
@@ -129,18 +161,54 @@ fn edit_file(path: Path, request: Request, may_grow: Bool, options: Options) -> 
 
     bytes = contents else fail io.error(path, :missing)
     outcome = edits.apply(bytes, request, choices)
-    summary = report.outcome_text(outcome)
-    summary.add(if outcome.bytes == bytes { "Nothing needed to change.\n" } else { "Saved.\n" })
-    crowded_out = outcome.crowded_out
+    summary = report.outcome_text(outcome) + report.saved_text(outcome.bytes == bytes)
+    warnings = outcome.crowded_out.map(report.crowded_out_text)
     outcome.bytes
   })
 
-  warn_of(crowded_out)
-  io.write_stdout(summary) catch e {
-    return complain(summary_lost, "the edit was saved, but its summary was lost: {e.unquoted()}")
+  print_after_saving(summary, warnings)
+}
+
+fn edit_both(
+  file: cli.File,
+  other: cli.File,
+  request: Request,
+  choices: Choices,
+  is_dry_run: Bool,
+) -> u8 {
+  files = read_both(file, other)
+  names = pair.names(files)
+  if is_dry_run {
+    outcomes = pair.apply(files, request, choices)
+    warn(report.warnings(outcomes, names))
+    Console.print(report.outcomes_text(outcomes, names) + report.dry_run_text)
+    return 0
   }
 
-  0
+  // The namelist.input is saved first. After a crash, the same edit of the namelist.wps alone then
+  // finishes the job, which wouldn't be so the other way around.
+  (wps, input) = if names.wps == file.text() { (file, other) } else { (other, file) }
+  var summary = "", warnings = List<Text>()
+  two_files.update(input.path(), wps.path(), (input_bytes, wps_bytes) => {
+    outcomes = pair.apply(pair.sources(names, wps_bytes, input_bytes), request, choices)
+    is_unchanged = outcomes.wps.bytes == wps_bytes and outcomes.input.bytes == input_bytes
+    summary = report.outcomes_text(outcomes, names) + report.saved_text(is_unchanged)
+    warnings = report.warnings(outcomes, names)
+    (outcomes.input.bytes, outcomes.wps.bytes)
+  })
+
+  print_after_saving(summary, warnings)
+}
+
+fn carry_out(file: cli.File, request: Request, may_grow: Bool, options: Options) -> u8 {
+  overrides = Overrides {
+    per_grid: options.per_grid.map(name => name.lower_ascii()),
+    leave: options.leave.map(name => name.lower_ascii()),
+  }
+
+  choices = Choices { margin: options.margin, may_grow, overrides }
+  other = options.other else return edit_file(file.path(), request, choices, options.dry_run)
+  edit_both(file, other, request, choices, options.dry_run)
 }
 
 fn run(options: Options) -> u8 {
@@ -148,10 +216,13 @@ fn run(options: Options) -> u8 {
   claim io.update.calls.size <= 1
 
   match options.command {
-    :show(file) => show(file.path(), options.margin)
+    :show(file) => {
+      other = options.other else return show(file.path(), options.margin)
+      show_both(file, other, options.margin)
+    }
     :move(file, grid, move) => {
       edges = Edges { west: move.west, east: move.east, south: move.south, north: move.north }
-      edit_file(file.path(), :move(grid - 1, edges), move.grow, options)
+      carry_out(file, :move(grid - 1, edges), move.grow, options)
     }
     :add(file, add) => {
       wanted = Bounds {
@@ -159,9 +230,9 @@ fn run(options: Options) -> u8 {
         y: edits.extent(:y, add.south, add.north),
       }
 
-      edit_file(file.path(), :add(add.parent - 1, add.ratio, wanted), add.grow, options)
+      carry_out(file, :add(add.parent - 1, add.ratio, wanted), add.grow, options)
     }
-    :remove(file, grid) => edit_file(file.path(), :remove(grid - 1), false, options)
+    :remove(file, grid) => carry_out(file, :remove(grid - 1), false, options)
   }
 }
 
@@ -169,11 +240,14 @@ fn main() -> u8 {
   options = cli.read<Options>("nestgrid") catch e { return cli.report(e) }
   run(options) catch e {
     match e {
-      Refusal(refusal) =>
-        complain(doesnt_fit, "nothing was changed: {report.refusal_text(refusal)}")
-      UnusableResult(error) => complain(
-        doesnt_fit,
-        "nothing was changed: the edited file couldn't be used, since {error.reason}",
+      Refusal(refusal) => refuse(report.refusal_text(refusal))
+      UnusableResult(error) => refuse(report.unusable_text(error))
+      InTheWay(file) => refuse(report.in_the_way_text(file))
+      Disagreement(files) => list_differences(files.differences, files.names)
+      NotUndone(error) => complain(
+        cant_run,
+        "{error.cause.unquoted()}, and the edit couldn't be undone, so one or both files may have it "
+          + "(show --with compares them, and README.md says how to recover)",
       )
       io.Error(error) => complain(cant_run, error.unquoted())
       SyntaxError(error) => complain(cant_run, "line {error.line}: {error.message}")

@@ -29,8 +29,12 @@ fn Source.read(self) -> Config {
   }
 }
 
-// Whether a file is the one to take for the namelist.wps.
-pub fn Source.is_wps(self) -> Bool { @read().is_wps() }
+pub fn sources(names: Both<Text>, wps: [u8], input: [u8]) -> Both<Source> {
+  Both {
+    wps: Source { name: names.wps, bytes: wps },
+    input: Source { name: names.input, bytes: input },
+  }
+}
 
 pub fn names(files: Both<Source>) -> Both<Text> {
   Both { wps: files.wps.name, input: files.input.name }
@@ -46,6 +50,18 @@ pub fn read(files: Both<Source>) -> Both<Config> {
   }
 
   Both { wps, input }
+}
+
+// Takes the two files in either order, and fails unless there's one of each kind.
+pub fn told_apart(take first: Source, take second: Source) -> Both<Source> {
+  files = if first.read().is_wps() {
+    Both { wps: first, input: second }
+  } else {
+    Both { wps: second, input: first }
+  }
+
+  _ = read(files)
+  files
 }
 
 // Returns the margin for both files, given the one that the user asked for, if any.

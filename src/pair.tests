@@ -3,20 +3,13 @@ import ./fraction { Fraction }
 import ./ground { Bounds }
 import ./samples { changed, input, wps }
 
-fn files_of(wps_text: Str, input_text: Str) -> Both<Source> {
-  Both {
-    wps: Source { name: "w", bytes: wps_text.bytes },
-    input: Source { name: "i", bytes: input_text.bytes },
-  }
-}
-
 fn after(
   wps_text: Str,
   input_text: Str,
   request: Request,
   choices: Choices = Choices {},
 ) -> (Text, Text) {
-  outcomes = apply(files_of(wps_text, input_text), request, choices)
+  outcomes = apply(sources(Both { wps: "w", input: "i" }, wps_text, input_text), request, choices)
   (Text.from_latin1(outcomes.wps.bytes), Text.from_latin1(outcomes.input.bytes))
 }
 

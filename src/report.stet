@@ -1,9 +1,11 @@
 // The words and tables that the user sees. Grids are numbered from 1 here, as in the file.
 import unicode
+import ./agreement { Difference }
 import ./config { Config, max_grids, parent_start, point_count }
-import ./edits { Outcome, Refusal }
+import ./edits { Outcome, Refusal, UnusableResult }
 import ./ground { cell_text }
 import ./layout { Fault, Obstacle }
+import ./pair { Both, InTheWay }
 import ./switched_off { Run }
 
 pub fn grid_table(settings: Config) -> Text {
@@ -87,6 +89,22 @@ pub fn refusal_text(refusal: Refusal) -> Text {
   }
 }
 
+pub fn unusable_text(error: UnusableResult) -> Text {
+  "the edited file couldn't be used, since {error.reason}"
+}
+
+pub fn in_the_way_text(file: InTheWay) -> Text {
+  match file.cause {
+    :refused(refusal) => "{file.name}: {refusal_text(refusal)}"
+    :unusable(error) => "{file.name}: {unusable_text(error)}"
+  }
+}
+
+pub fn difference_text(difference: Difference, names: Both<Text>) -> Text {
+  place = if difference.grid is some(grid) { "{named(grid)}: " } else { "" }
+  "{place}{difference.name} is {difference.wps} in {names.wps} and {difference.input} in {names.input}"
+}
+
 pub fn crowded_out_text(run: Run) -> Text {
   (first, last, parent) = (named(run.first), named(run.first + run.count - 1), named(run.parent))
   if run.count == 1 {
@@ -96,9 +114,31 @@ pub fn crowded_out_text(run: Run) -> Text {
   "{first} through {last} are switched off, and no longer fit in {parent}"
 }
 
-pub fn outcome_text(outcome: Outcome) -> Text {
+fn grids_text(outcome: Outcome) -> Text {
   var text = grid_table(outcome.settings)
   for grid in outcome.grown { text.add("Enlarged {named(grid)} to make room.\n") }
-  if not outcome.changed.is_empty() { text.add("Changed {outcome.changed.join(", ")}.\n") }
   text
+}
+
+fn changed_text(outcome: Outcome, place: Str) -> Text {
+  if outcome.changed.is_empty() { "" } else { "Changed {outcome.changed.join(", ")}{place}.\n" }
+}
+
+pub fn outcome_text(outcome: Outcome) -> Text { grids_text(outcome) + changed_text(outcome, "") }
+
+pub fn outcomes_text(outcomes: Both<Outcome>, names: Both<Text>) -> Text {
+  grids_text(outcomes.wps)
+    + changed_text(outcomes.wps, " in {names.wps}")
+    + changed_text(outcomes.input, " in {names.input}")
+}
+
+pub fn warnings(outcomes: Both<Outcome>, names: Both<Text>) -> List<Text> {
+  outcomes.wps.crowded_out.map(run => "{names.wps}: {crowded_out_text(run)}")
+    + outcomes.input.crowded_out.map(run => "{names.input}: {crowded_out_text(run)}")
+}
+
+pub const dry_run_text = "This was a dry run, so nothing was saved."
+
+pub fn saved_text(is_unchanged: Bool) -> Str {
+  if is_unchanged { "Nothing needed to change.\n" } else { "Saved.\n" }
 }
