@@ -71,7 +71,7 @@ Move is cli.Cli {
   west as "--west X", east as "--east X", south as "--south Y", north as "--north Y"
 }
 
-claim never uses files except [files.read, io.update, two_files.update]
+claim never uses files except [files.read, io.update, two_files.read, two_files.update]
 claim never uses io.update except [edit_file]
 claim never uses two_files.update except [edit_both]
 
@@ -117,9 +117,10 @@ fn show(path: Path, asked_margin: Margin?) -> u8 {
 }
 
 fn read_both(file: cli.File, other: cli.File) -> Both<Source> {
+  (bytes, other_bytes) = two_files.read(file.path(), other.path())
   pair.told_apart(
-    Source { name: file.text(), bytes: io.read(file.path()) },
-    Source { name: other.text(), bytes: io.read(other.path()) },
+    Source { name: file.text(), bytes },
+    Source { name: other.text(), bytes: other_bytes },
   )
 }
 

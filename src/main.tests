@@ -1,7 +1,7 @@
 // These tests run the real main on a simulated machine.
 import server/scenarios {
-  CommandResult, check_all_or_nothing, check_concurrent, read_file, run_command, start_command,
-  write_file,
+  CommandResult, check_all_or_nothing, check_concurrent, power_loss, read_file, run_command,
+  start_command, write_file,
 }
 import ./samples { changed, input, wps }
 
@@ -662,5 +662,65 @@ test "an error in reading names its file" with scenarios {
     expect run_command("{command} g") == failure(2, "g: no such file or folder")
     write_file(name, changed(read_file(name) else "", [(from, to)]))
     expect run_command("{command} i") == failure(2, "{name}: {message}")
+  })
+}
+
+table AtOnce  | arguments: Str {
+  show        | "show i --with w"
+  dry_run     | "move w 2 --south -90000 --with i --dry-run"
+  stretch     | "move w 2 --east 400000 --grow --with i"
+  add         | "add i --parent 1 --west 0 --east 1 --south 0 --north 1 --with w"
+  wps_alone   | "move w 2 --north 90000"
+  input_alone | "move i 2 --north 90000"
+}
+
+test "runs on either file, with or without --with, act as if one ran after the other"
+    with scenarios {
+  set_time_limit(120s)
+  (paired, other) = (AtOnce.stretch, each(AtOnce.all))
+  (first, second) = each((paired, other), (other, paired))
+  with_pair(paired_wps, paired_input, () => check_concurrent(first.arguments, second.arguments))
+}
+
+test "many runs at once lose no edit, and never see the files part" with scenarios {
+  add = "--parent 1 --west 0 --east 1 --south 0 --north 1"
+  with_pair(paired_wps, paired_input, () => {
+    simulate(only: [], () => {
+      runs = [
+        "add w {add} --with i",
+        "add i {add} --with w",
+        "show i --with w",
+        "add w {add} --with i",
+      ].map(arguments => start_command(arguments))
+      for run in runs { expect run.wait_for_exit(1m) == 0 }
+    })
+
+    expect summary_of("show w --with i")[4..]
+      == ["5 1 3 51 51 4 4 3000 3000 0 9000 0 9000", "The two files agree."]
+  })
+}
+
+test "after a crash, the same edit of the namelist.wps alone puts the files in step"
+    with scenarios {
+  move = "move w 1 --west -540000"
+  with_pair(paired_wps, paired_input, () => {
+    _ = summary_of("{move} --with i")
+    edited = pair_on_disk()
+    write_file("w", paired_wps)
+    write_file("i", paired_input)
+
+    exit_code = simulate(() => run_command("{move} --with i").exit_code)
+    allowed = [(Text(paired_wps), Text(paired_input)), (Text(paired_wps), edited.1), edited]
+    expect allowed.has(pair_on_disk())
+
+    // After a kill, a power cut may still take back the last save, so the user recovers after that.
+    power_loss()
+    expect allowed.has(pair_on_disk())
+    if exit_code != 0 {
+      agrees = run_command("show w --with i").exit_code == 0
+      _ = summary_of(if agrees { "{move} --with i" } else { "{move} --margin 10" })
+    }
+
+    expect pair_on_disk() == edited
   })
 }

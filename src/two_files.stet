@@ -81,6 +81,31 @@ fn Turn.undo(self, bytes: [u8]) {
   Snapshot { bytes: now }.replace_if_unchanged(@path, @held)
 }
 
+// A reader may have no right to make a draft, so it's kept from between the two saves by a lock on
+// the file itself. A pipe, or a file on some shared disks, can't have one.
+fn lock_if_possible(file: io.File, shared: Bool) {
+  file.lock(shared: shared) catch io.Error { reason: :unsupported, .. } {}
+}
+
+fn is_still_at(file: io.File, path: Path) -> Bool {
+  io.stat(path) is some(found) and found.is_same_file(file.stat())
+}
+
+// Returns what two files, in either order, held at one time that wasn't between an update's saves.
+pub fn read(one: Path, other: Path) -> (List<u8>, List<u8>) {
+  claim never uses files except [files.read, io.File.lock]
+
+  loop {
+    (one_file, other_file) = (io.open(one), io.open(other))
+    lock_if_possible(one_file, shared: true)
+    lock_if_possible(other_file, shared: true)
+    contents = (one_file.read_all(), other_file.read_all())
+
+    // A save puts a new file at the name, which these locks don't cover.
+    if is_still_at(one_file, one) and is_still_at(other_file, other) { return contents }
+  }
+}
+
 // Saves what `change` makes of the two files' contents, or else leaves both as they were. A crash
 // can leave `first` saved and `last` not, but never the reverse.
 //
@@ -94,6 +119,9 @@ pub fn update<E>(first: Path, last: Path, change: fn([u8], [u8]) -> (List<u8>, L
   // A read-only folder or a full disk is found out before either file is replaced.
   first_turn.write(first_bytes)
   last_turn.write(last_bytes)
+
+  readers_gate = io.open_to_write(last, create: false)
+  lock_if_possible(readers_gate, shared: false)
   first_turn.require_unchanged()
   last_turn.require_unchanged()
 

@@ -39,6 +39,14 @@ test "a link stays, and the file that it leads to keeps its permissions" {
   expect file_details.metadata("b/last", true)?.mode == 0o640
 }
 
+test "files are read in a read-only folder, and on a disk that can't lock them" {
+  Fs.has_flock = each(true, false)
+  mark_both()
+  file_details.chmod("b/last", 0o444)
+  file_details.chmod("b", 0o555)
+  expect read("a/first", "b/last") == (concat(["1+"]), concat(["2+"]))
+}
+
 data Refused {}
 
 test "a change that fails saves nothing" {
