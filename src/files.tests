@@ -3,8 +3,9 @@
 // that come in pieces.
 import random { Rng }
 import ./catalog { Overrides }
-import ./edits { Choices, Refusal, Request }
+import ./edits { Choices, Outcome, Refusal, Request }
 import ./model { Patch, Step, World, expectation, margin, patches_in }
+import ./pair { Both, InTheWay }
 import ./styles { Columns, awkward, comments, group, pick, put, settings, trimmed }
 
 // No edit may touch these lines, though two have several values.
@@ -15,10 +16,7 @@ const fixed_lines: List<Text> = [
   " fg_name = 'FILE','SST'",
 ]
 
-fn first_file(seed: Int, is_input: Bool) -> Text {
-  var rng = random.new(seed)
-  count = rng.between(1, 3)
-
+fn first_file(edit rng: Rng, count: Int, is_input: Bool) -> Text {
   // Four grids that fit, and one that doesn't. The last two are never on. Those past max_dom are
   // switched off as far as all of the lists go.
   shortest = rng.between(count, 5)
@@ -214,54 +212,118 @@ fn expect_lines_kept(before: Str, after: Str) {
   }
 }
 
+fn leaves_orphan(text: Str, request: Request, world: World) -> Bool {
+  found = settings(text)
+  request is :remove(grid)
+    and found["parent_id"][world.patches.size..all_grids(found)].has("{grid + 1}")
+}
+
+fn choices_for(world: World, may_grow: Bool) -> Choices {
+  overrides = Overrides { per_grid: if world.patches.size == 1 { ["tag"] } else { [] } }
+  Choices { margin, may_grow, overrides }
+}
+
+// Expects all but the places of the grids that are on to be right, and returns the new text.
+fn expect_edit(
+  text: Str,
+  is_input: Bool,
+  request: Request,
+  world: World,
+  next: World,
+  outcome: Outcome,
+) -> Text {
+  found = settings(text)
+  total = all_grids(found)
+  saved = Text.from_latin1(outcome.bytes)
+  was = if request is :remove(_) { found } else { with_starts_kept(found, world, next) }
+  now = settings(saved)
+  for name in Set.of(was.keys() + now.keys()) {
+    var columns: Columns = was.get(name) else []
+    if is_list(name, columns, world.patches.size, is_input) {
+      columns = edited(name, columns, request, world, total)
+    }
+
+    expect (name, apart_from_places(name, now.get(name) else [], next.patches.size))
+      == (name, apart_from_places(name, columns, next.patches.size))
+  }
+
+  added = next.patches.size - world.patches.size
+  expect outcome.crowded_out.flat_map(run => List.filled_by(run.count, at => run.first + at))
+    == List
+      .filled_by(total, at => at)[world.patches.size..]
+      .filter(column => fits(found, column) and not fits(now, column + added))
+
+  expect comments(saved) == comments(text)
+  expect_lines_kept(text, saved)
+  expect not text.contains("\r\n") or saved.count("\n") == saved.count("\r\n")
+  saved
+}
+
 test "in a file of any style, an edit changes just what the model does" (
   seed: Int,
   is_input: Bool,
   steps: List<Step>,
 ) {
-  var text = first_file(seed, is_input)
+  var rng = random.new(seed)
+  count = rng.between(1, 3)
+  var text = first_file(edit rng, count, is_input)
   var world = World { patches: patches_of(settings(text)) }
   for step in steps.first_items(8) {
     (request, may_grow, placed) = expectation(world, step) else continue
 
-    found = settings(text)
-    total = all_grids(found)
-    leaves_orphan =
-      request is :remove(grid) and found["parent_id"][world.patches.size..total].has("{grid + 1}")
-
     // A namelist.input can't say that grid 1 has left its center.
     is_off_center = is_input and placed?.is_centered() == false
-    expected = if leaves_orphan or is_off_center { none } else { placed }
-    overrides = Overrides { per_grid: if world.patches.size == 1 { ["tag"] } else { [] } }
-    outcome = edits.apply(text, request, Choices { margin, may_grow, overrides }) catch Refusal(_) {
+    expected = if leaves_orphan(text, request, world) or is_off_center { none } else { placed }
+    outcome = edits.apply(text, request, choices_for(world, may_grow)) catch Refusal(_) {
       expect expected is none
       continue
     }
 
     next = expected else panic("the model refuses this request")
-    saved = Text.from_latin1(outcome.bytes)
-    was = if request is :remove(_) { found } else { with_starts_kept(found, world, next) }
-    now = settings(saved)
-    expect patches_of(now) == next.patches
-    for name in Set.of(was.keys() + now.keys()) {
-      var columns: Columns = was.get(name) else []
-      if is_list(name, columns, world.patches.size, is_input) {
-        columns = edited(name, columns, request, world, total)
+    text = expect_edit(text, is_input, request, world, next, outcome)
+    expect patches_of(settings(text)) == next.patches
+    world = next
+  }
+}
+
+// The two files have their own styles, lists and switched-off grids.
+test "in two files, an edit changes just what the model does in each" (
+  seed: Int,
+  steps: List<Step>,
+) {
+  var rng = random.new(seed)
+  count = rng.between(1, 3)
+  var wps = first_file(edit rng, count, false), input = first_file(edit rng, count, true)
+  var world = World { patches: patches_of(settings(wps)) }
+  for step in steps.first_items(6) {
+    (request, may_grow, placed) = expectation(world, step) else continue
+
+    is_blocked = leaves_orphan(wps, request, world) or leaves_orphan(input, request, world)
+    files = pair.sources(Both { wps: "w", input: "i" }, wps, input)
+    outcomes = pair.apply(files, request, choices_for(world, may_grow)) catch e {
+      match e {
+        Refusal(_) => expect placed is none
+        InTheWay(file) =>
+          expect leaves_orphan(if file.name == "w" { wps } else { input }, request, world)
+        else => panic("two usable files that agreed were turned down")
       }
 
-      expect (name, apart_from_places(name, now.get(name) else [], next.patches.size))
-        == (name, apart_from_places(name, columns, next.patches.size))
+      continue
     }
 
-    added = next.patches.size - world.patches.size
-    expect outcome.crowded_out.flat_map(run => List.filled_by(run.count, at => run.first + at))
-      == List
-        .filled_by(total, at => at)[world.patches.size..]
-        .filter(column => fits(found, column) and not fits(now, column + added))
+    expect not is_blocked
+    next = placed else panic("the model refuses this request")
+    wps = expect_edit(wps, false, request, world, next, outcomes.wps)
+    input = expect_edit(input, true, request, world, next, outcomes.input)
 
-    expect comments(saved) == comments(text)
-    expect_lines_kept(text, saved)
-    expect not text.contains("\r\n") or saved.count("\n") == saved.count("\r\n")
-    (text, world) = (saved, next)
+    // The namelist.input's grids lie where the namelist.wps's origin puts them.
+    var on_map = settings(input)
+    for name in ["ref_x", "ref_y"] {
+      expect not on_map.has(name)
+      if settings(wps).get(name) is some(origin) { on_map[name] = origin }
+    }
+
+    expect patches_of(settings(wps)) == next.patches and patches_of(on_map) == next.patches
+    world = next
   }
 }
