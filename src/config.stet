@@ -18,6 +18,13 @@ pub type Config {
   pub readonly lattice: Lattice,
   pub readonly has_reference: Bool,
 }
+  claim every grid in @layout.grids { starts_on_a_line(grid) }
+
+// A file can only start a nest on a line of its parent's cells, and the outermost grid at 0.
+pub spec fn starts_on_a_line(grid: Grid) -> Bool {
+  if grid.parent is none { return grid.area.x.low == 0 and grid.area.y.low == 0 }
+  grid.area.x.low % grid.ratio == 0 and grid.area.y.low % grid.ratio == 0
+}
 
 // The settings that describe each direction.
 pub table Direction | first: Str | last: Str | start: Str       | cell: Str | reference: Str {
@@ -97,6 +104,10 @@ fn too_fine(index: Size) -> Invalid {
 
 // Reads a grid's span. `parent` is its parent's span, unless it's the outermost.
 fn read_span(group: Group, direction: Direction, index: Size, ratio: Ratio, parent: Span?) -> Span {
+  claim if succeeds {
+    if parent is none { result.low == 0 } else { result.low % ratio == 0 }
+  }
+
   if group.value(direction.first, index) is not none {
     _ = integer(group, direction.first, index, 1, 1)
   }
@@ -114,6 +125,8 @@ fn read_span(group: Group, direction: Direction, index: Size, ratio: Ratio, pare
 
 // Reads the grid that comes after `earlier`.
 fn read_grid(group: Group, earlier: [Grid]) -> Grid {
+  claim if succeeds { starts_on_a_line(result) }
+
   index = earlier.size
   if group.value("grid_id", index) is not none {
     _ = integer(group, "grid_id", index, index + 1, index + 1)

@@ -413,6 +413,11 @@ fn Choices.rules(self, settings: Config) -> Rules {
 pub fn apply(bytes: [u8], request: Request, choices: Choices) -> Outcome {
   spec before = config.read(bytes)
 
+  claim if succeeds {
+    identical(result.settings, config.read(result.bytes))
+      and request.means(result.change, before.footprints())
+  }
+
   // Rule 1: in the new file, every nest is whole and keeps the margin.
   claim if succeeds {
     all_fit(config.read(result.bytes).layout.grids, before.margin(choices.margin))
@@ -527,6 +532,17 @@ pub fn follow(
   margin: Margin,
   overrides: Overrides,
 ) -> Outcome {
+  claim if succeeds {
+    after = config.read(result.bytes)
+    identical(result.settings, after)
+      and passes_audit(
+        settings.on_map_of(leader),
+        after.on_map_of(led.settings),
+        led.change,
+        overrides,
+      )
+  }
+
   file = rewritten(settings, request, led.planned, overrides)
   edited = file.bytes()
   saved = read_edited(edited)

@@ -177,6 +177,15 @@ fn edit_both(
   choices: Choices,
   is_dry_run: Bool,
 ) -> u8 {
+  claim if is_dry_run { two_files.update never called }
+  claim two_files.update.calls.size <= 1
+
+  // Rule 11: a refused edit replaces neither file.
+  claim before system.Disk.publish(_, _, _) { pair.apply returned _ }
+  claim if two_files.update returned _ {
+    succeeds and (result == 0 or result == summary_lost) and Console.print never called
+  }
+
   files = read_both(file, other)
   names = pair.names(files)
   if is_dry_run {
@@ -191,6 +200,11 @@ fn edit_both(
   (wps, input) = if names.wps == file.text() { (file, other) } else { (other, file) }
   var summary = "", warnings = List<Text>()
   two_files.update(input.path(), wps.path(), (input_bytes, wps_bytes) => {
+    claim if succeeds {
+      edited = pair.apply(pair.sources(names, wps_bytes, input_bytes), request, choices)
+      result == (edited.input.bytes, edited.wps.bytes)
+    }
+
     outcomes = pair.apply(pair.sources(names, wps_bytes, input_bytes), request, choices)
     is_unchanged = outcomes.wps.bytes == wps_bytes and outcomes.input.bytes == input_bytes
     summary = report.outcomes_text(outcomes, names) + report.saved_text(is_unchanged)
@@ -213,8 +227,8 @@ fn carry_out(file: cli.File, request: Request, may_grow: Bool, options: Options)
 }
 
 fn run(options: Options) -> u8 {
-  claim if options.dry_run { io.update never called }
-  claim io.update.calls.size <= 1
+  claim if options.dry_run { io.update never called and two_files.update never called }
+  claim io.update.calls.size + two_files.update.calls.size <= 1
 
   match options.command {
     :show(file) => {

@@ -1,9 +1,9 @@
 // Carries out one request in a namelist.wps and a namelist.input together.
-import ./agreement { Difference, differences }
+import ./agreement { Difference, agree, differences }
 import ./catalog { Overrides }
 import ./config { Config, Invalid }
-import ./edits { Choices, Outcome, Refusal, Request, UnusableResult }
-import ./layout { Margin }
+import ./edits { Choices, Outcome, Refusal, Request, UnusableResult, passes_audit }
+import ./layout { Margin, all_fit }
 import ./namelist { SyntaxError }
 
 // A file's contents, and its name as the user typed it.
@@ -103,6 +103,49 @@ fn admit(name: Str, settings: Config, request: Request, margin: Margin, override
 
 // The edit is planned once, as it would be for the namelist.wps alone, and written into both files.
 pub fn apply(files: Both<Source>, request: Request, choices: Choices) -> Both<Outcome> {
+  spec old_wps = config.read(files.wps.bytes)
+  spec old_input = config.read(files.input.bytes)
+
+  // Rule 11: only files that agree are edited, and they still agree afterward.
+  claim if succeeds {
+    old_wps.is_wps() and old_input.is_input() and agree(old_wps, old_input)
+  }
+
+  claim if succeeds {
+    agree(config.read(result.wps.bytes), config.read(result.input.bytes))
+  }
+
+  claim if fails Disagreement(_) { not agree(old_wps, old_input) }
+
+  // Rule 12. The namelist.wps is edited as it would be alone, with the namelist.input's margin. The
+  // other file has the same grids before and after, so on that map they have the same ground.
+  spec alone = Choices {
+    margin: old_input.margin(choices.margin),
+    may_grow: choices.may_grow,
+    overrides: overrides_for(old_wps, choices.overrides),
+  }
+
+  claim if succeeds {
+    result.wps.bytes == edits.apply(files.wps.bytes, request, alone).bytes
+  }
+
+  claim if succeeds {
+    all_fit(config.read(result.input.bytes).layout.grids, old_input.margin(choices.margin))
+  }
+
+  // The namelist.input's own lists, comments and switched-off grids are checked on every call.
+  claim if succeeds {
+    after = config.read(result.input.bytes).on_map_of(config.read(result.wps.bytes))
+    request.means(result.wps.change, old_wps.footprints())
+      and passes_audit(old_input.on_map_of(old_wps), after, result.wps.change, choices.overrides)
+  }
+
+  claim if succeeds
+      and request is not :move(_, _)
+      and not choices.overrides.leave.has("eta_levels") {
+    not old_input.has_levels_per_grid()
+  }
+
   before = read(files)
   cells = margin(files, before, choices.margin)
   require_settings(before, choices.overrides)

@@ -59,7 +59,7 @@ spec fn Target.is_in_reach(self) -> Bool {
 }
 
 // The change is the request, with its ground snapped to cells.
-spec fn Request.means(self, change: Change, was: [Footprint]) -> Bool {
+pub spec fn Request.means(self, change: Change, was: [Footprint]) -> Bool {
   @named() == change.named() < was.size and match change {
     :move(_, cells) =>
       self is :move(_, _) and @target(was) is some(target) and target.snaps_to(cells)
