@@ -53,6 +53,18 @@ grep -q "can't have more than 10000 grids" err
 cmp full original
 "$PROGRAM" remove full 2 > out
 
+# So can two such files together, and every difference between them is listed.
+sed 's/&geogrid/\&domains/' full > full.input
+"$PROGRAM" add full --parent 1 --west 0 --east 1 --south 0 --north 1 --with full.input > out
+"$PROGRAM" move full 1 --west -60 --with full.input > out
+"$PROGRAM" remove full 2 --with full.input > out
+"$PROGRAM" show full --with full.input > out
+sed 's/\*11/*12/g' full.input > other.input
+code=0
+"$PROGRAM" show full --with other.input > out 2> err || code=$?
+test "$code" = 1
+test "$(grep -c ' is 11 in full and 12 in other.input$' err)" -eq 19992
+
 # The smallest cells that can be written take thousands of digits to print.
 sed 's/max_dom = 9999, dx = 1,/max_dom = 1000, dx = 1e-4932,/' full > tiny
 "$PROGRAM" show tiny > out

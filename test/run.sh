@@ -56,6 +56,39 @@ expect_exit 3 sh -c '"$PROGRAM" remove namelist.wps 8 > /dev/full'
 expect_text err 'the edit was saved'
 expect_text namelist.wps 'max_dom = 7'
 
+# Two files are edited together, in different folders and through a link.
+mkdir wrf
+cp original namelist.wps
+sed '1d; s/&geogrid/\&domains max_dom = 2/' original > wrf/namelist.input
+expect_exit 0 "$PROGRAM" move wrf/namelist.input 1 --east 270000 --with link
+expect_text out 'Changed e_we, ref_x, ref_y in link.'
+expect_text wrf/namelist.input 'e_we = 51, 31,'
+test -L link
+ls -l namelist.wps | grep -q '^-rw-r-----'
+cat wrf/namelist.input | expect_exit 0 "$PROGRAM" show link --with /dev/stdin
+
+# Runs at once take turns, whichever file they name first. The ones without --with change nothing,
+# so that the files still agree, but they take their turns too.
+area='--parent 1 --west 0 --east 1 --south 0 --north 1'
+runs=
+for _ in 1 2 3 4 5 6; do
+  for arguments in "add link $area --with wrf/namelist.input" "move namelist.wps 2" \
+    "add wrf/namelist.input $area --with namelist.wps" "show link --with wrf/namelist.input"; do
+    "$PROGRAM" $arguments > /dev/null &
+    runs="$runs $!"
+  done
+done
+for run in $runs; do wait "$run"; done
+expect_exit 0 "$PROGRAM" show namelist.wps --with wrf/namelist.input
+expect_text wrf/namelist.input 'max_dom = 14'
+
+# Neither a refusal nor a save leaves a draft behind.
+expect_exit 1 "$PROGRAM" remove link 1 --with wrf/namelist.input
+test -z "$(ls -A . wrf | grep '^\.[^:]')"
+
+expect_exit 3 sh -c '"$PROGRAM" remove link 14 --with wrf/namelist.input > /dev/full'
+expect_text wrf/namelist.input 'max_dom = 13'
+
 expect_exit 2 "$PROGRAM" show missing
 expect_text err 'no such file or folder'
 
