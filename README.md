@@ -7,7 +7,7 @@ same ground, and edits the file in place, keeping its comments and its `3*value`
 ## Running it
 
     stet build -o tmp/nestgrid
-    cp examples/namelist.wps tmp/ && cd tmp
+    cp examples/namelist.* tmp/ && cd tmp
 
     ./nestgrid show namelist.wps
     ./nestgrid move namelist.wps 2 --west -400000 --east 700000 --south -300000 --north 500000
@@ -21,6 +21,7 @@ grid that doesn't fit. In a `move`, an edge that you leave out stays where it is
 
 | Option | What it does |
 |-|-|
+| `--with OTHER` | Compares and edits a `namelist.wps` and a `namelist.input` together. See below. |
 | `--grow` | Lets `move` and `add` enlarge the grids around the one that you place. |
 | `--margin CELLS` | Sets how many parent cells must lie around a nest. The default is the file's `spec_bdy_width`, or 5. |
 | `--dry-run` | Prints the result without saving it. |
@@ -42,10 +43,6 @@ With `vert_refine_method = 2`, `eta_levels` holds each grid's vertical levels in
 doesn't edit those. So if a file has `eta_levels` and any `vert_refine_method` is 2, an add or a remove
 is refused. `--leave eta_levels` lets it go ahead, and then you have to mend the levels yourself.
 
-To keep a `namelist.wps` and a `namelist.input` in step, run the same command on both. That works as
-long as both have the same margin, and grid 1 is centered on (0, 0). `--grow` keeps it centered, and
-updates any `ref_x` and `ref_y`.
-
 A request that can't fit changes nothing, exits with 1, and says why:
 
     nestgrid: nothing was changed: grid 3 would be 7 cells outside the west edge of grid 2, and the margin is 5 cells (--grow would enlarge grid 2)
@@ -54,10 +51,47 @@ A wrong command line, or a file that can't be read, understood or saved, exits w
 was saved but its summary couldn't be printed, it exits with 3, so don't run it again. A file may
 have up to 10,000 grids switched on.
 
+## Editing both files together
+
+    ./nestgrid show namelist.wps --with namelist.input
+    ./nestgrid move namelist.wps 1 --east 2000000 --with namelist.input
+
+Name one `namelist.wps` and one `namelist.input`, in either order. They're told apart by their
+contents. They *agree* if they have the same `max_dom`, the same `e_we`, `e_sn`, `dx` and `dy` for
+grid 1, and the same parent, ratio, starts and sizes for each nest that's on. With
+`map_proj = 'lat-lon'`, `dx` and `dy` aren't compared, and each file keeps its own units.
+
+If they don't agree, every command lists the differences, changes nothing and exits with 1:
+
+    nestgrid: grid 2: e_we is 121 in namelist.wps and 124 in namelist.input
+
+- Coordinates and the table come from the `namelist.wps`. So grid 1 may go off center, and only that
+  file gains `ref_x` and `ref_y`. From then on, edit the `namelist.input` only with `--with`, since by
+  itself it puts (0, 0) at grid 1's center.
+- The margin comes from the `namelist.input`, unless you give `--margin`.
+- Each file keeps its own lists, comments and switched-off grids. If either stands in the way, it's
+  named, and neither changes. A name for `--per-grid` or `--leave` need only be in one of them.
+- If either file can't be saved, the exit code is 2 and both are left as they were. Runs on either
+  file take turns, with or without `--with`.
+
+**After a crash.** The files are replaced one after the other, the `namelist.input` first. A crash or
+a failing disk between the two saves can leave it edited, and the `namelist.wps` not. Neither is ever
+half written. To recover:
+1. Run `show` with `--with`. If it lists differences that weren't there before, the `namelist.wps`
+   missed the edit.
+2. Run the same edit on the `namelist.wps` alone. Unless it had a `--margin`, add one with the
+   `namelist.input`'s `spec_bdy_width`, or 5. Leave out any `--per-grid` or `--leave` name that the
+   `namelist.wps` doesn't have.
+3. Run `show` with `--with` again, which should say that the files agree.
+
+One half-saved edit lists no differences: sliding grid 1 at the same size while all its nests are
+switched off. There, do step 2 if only the `namelist.input` has a new modification time.
+
 ## What's proved, and what's tested
 
 `stet prove` proves the claims, and `stet test --scripts` runs the tests. The main claims are on
-`apply` in src/edits.stet, which turns the old file's bytes and a request into the new file's.
+`apply` in src/edits.stet, which turns the old file's bytes and a request into the new file's, and on
+`apply` in src/pair.stet, which does that for two files.
 
 **Proved of the plan for every edit,** in exact map coordinates, for the grids up to `max_dom`:
 - Every nest covers a whole number of its parent's cells, and keeps the margin on all four sides.
@@ -71,7 +105,7 @@ have up to 10,000 grids switched on.
 
 **Proved of the plan's refusals:**
 - A move, an add or a remove after which every grid fits isn't refused, unless it passes a limit on
-  sizes or grids, takes grid 1 off center in a `namelist.input`, would upset `eta_levels`, or
+  sizes or grids, takes grid 1 off center in a lone `namelist.input`, would upset `eta_levels`, or
   removes grid 1, a grid with nests (even switched-off ones) or a grid that `move_id` or
   `adaptation_domain` names.
 - A refusal's reason is true, including the grid, the side and the distance. With `--grow`, that's
@@ -82,9 +116,18 @@ have up to 10,000 grids switched on.
 An edit is also refused if its result can't be read back, as when its cells are too fine to count.
 No proof says when that happens, and a suggestion of `--grow` doesn't allow for it.
 
+**Proved of `--with`:**
+- No difference is found exactly when the files have the same grids on, and the same `dx` and `dy`
+  unless the map is found to be `'lat-lon'`. Files that differ are never edited, and files that agree
+  are never said to differ.
+- The new `namelist.wps` is just what the edit would make of it alone, with the `namelist.input`'s
+  margin or yours. Both files have the same grids before and after, so the first list above holds of
+  each, on the `namelist.wps`'s map. That the new files agree is checked on every edit.
+- A refused edit replaces neither file.
+
 **Also proved:**
-- What's saved is `apply`'s answer for what the file held. A run saves at most once, and a dry run
-  never does.
+- What's handed over to be saved is `apply`'s answer for what the file or files held. A run does that
+  at most once, and a dry run never does.
 - An add or a remove in a file that's found to have levels for each grid never goes ahead without
   `--leave eta_levels`. Recognizing such a file is only tested.
 - Once its save has succeeded, an edit ends with 0 or 3.
@@ -97,6 +140,7 @@ No proof says when that happens, and a suggestion of `--grow` doesn't allow for 
 it's saved, and it's proved that these checks can't be skipped. If one fails, that's a bug, and the
 program panics with exit code 101 and saves nothing.
 - The new text describes the planned grids, so the first list above holds of the saved file.
+- With `--with`, the two new texts agree, and the three checks below are made of each.
 - Every other grid has the value that it had in each per-grid list, apart from the settings that
   place or number the grids. That includes the switched-off grids.
 - Every switched-off grid has the same parent, ratio and size, and lies over the same ground.
@@ -118,7 +162,13 @@ that it divides.
 - The command line, the wording of messages, the table, and the other exit codes.
 - That a refusal, a crash or a second run at the same time never damages the file, which rests on
   the standard library's `io.update`.
+- With `--with`: recognizing each kind of file and `'lat-lon'`, which differences are listed and in
+  what order, that any other refusal is called for and names the right file, and that the
+  `namelist.input` gains no `ref_x`.
+- Saving two files (src/two_files.stet): taking turns, leaving both as they were after a failure, and
+  the order of the saves. The tests use a simulated disk that's read-only, full, failing or losing
+  power, and real runs at once.
 
 Runs of random edits are compared with an independent model (src/model.tests). src/files.tests does
-that on both kinds of file, with comments, switched-off grids, spare columns, short lists and lists in
-pieces. The output hasn't been run through WRF itself.
+that on both kinds of file, alone and together, with comments, switched-off grids, spare columns, short
+lists and lists in pieces. The output hasn't been run through WRF itself.
