@@ -112,7 +112,7 @@ pub fn read(one: Path, other: Path) -> (List<u8>, List<u8>) {
 // Every caller has to give a pair in the same order, or two runs could wait for each other forever.
 pub fn update<E>(first: Path, last: Path, change: fn([u8], [u8]) -> (List<u8>, List<u8>) fails E) {
   // Neither file is replaced until both drafts have been written out.
-  claim before Turn.publish(_, _) { Turn.write.calls.size == 2 and last Turn.write returned _ }
+  claim before Turn.publish(_, _) { Turn.write.calls.size == 2 and not (Turn.write failed) }
 
   // The turn that ends last is taken first, so that it keeps other pairs of saves out throughout.
   last_turn = take_turn(last)
