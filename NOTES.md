@@ -1,7 +1,9 @@
 # Notes
 
 ## Open questions about the spec
-None.
+- Should a switched-off grid be able to block `move --ratio`? Such grids were never to block a move,
+  but a new ratio can leave one with no start or size that keeps it over the same ground. Rule 10
+  comes first, so just that move is refused.
 
 ## Rules that must always hold
 1. In a file that the program saves, every nest up to `max_dom` covers a whole number of its parent's
@@ -21,6 +23,9 @@ None.
     save either file, leaves both as they were. Only a crash or a failing disk between the two saves
     may leave one edited and the other not.
 12. With `--with`, every rule for one file holds for each of the two, on the `namelist.wps`'s map.
+13. After a move with `--ratio N` succeeds, N of the grid's cells lie along each of its parent's.
+14. A move without `--ratio`, or with the one that the grid has, changes no grid's ratio or cell size,
+    and no `dx`, `dy` or `parent_time_step_ratio`.
 
 ## Other rules that a user would notice
 - An area snaps outward, so that none of it is left out.
@@ -36,6 +41,14 @@ None.
 - Moving grid 1 off its center adds `ref_x` and `ref_y` to a `namelist.wps`, so that the map stays
   put. A `namelist.input` can't record that, so there it's refused without `--with`.
 - `--grow` never enlarges the grid that's being moved. If one of its nests wouldn't fit, it's refused.
+- Under a new ratio, the grids inside the moved one, on or off and at any depth, keep their own ratios
+  and their ground. So their starts, their sizes and any `dx` and `dy` listed for them change, and their
+  margins are counted in the new cells. Their `parent_time_step_ratio` stays.
+- A new ratio is refused if an edge of a nest that's on would fall inside one of its parent's new cells.
+  One that's switched off blocks it only if its start or its size wouldn't be a whole number.
+- `--ratio` on grid 1 is refused even if it's 1.
+- A new ratio edits `dx`, `dy` and `parent_time_step_ratio` only in the grids' group, and whatever
+  `--per-grid` and `--leave` say.
 - Grid 1, a grid with nests, on or off, and a grid that `move_id` or `adaptation_domain` names can't
   be removed. Removing a grid renumbers the later ones, in those two settings, `parent_id` and
   `grid_id` too.
@@ -51,8 +64,8 @@ None.
 - A column past `max_dom` is a switched-off grid if it has whole numbers for its parent, ratio, starts
   and sizes, its parent is an earlier column, its ratio is positive, and every earlier column is a
   grid, on or off. There's no limit on how many there are, or on their numbers.
-- An edit may take a switched-off grid's start past 32 bits. It's written as it is, with no warning
-  about its size, though the model can't read it.
+- An edit may take a switched-off grid's start or size past 32 bits. It's written as it is, with no
+  warning about that, though the model can't read it.
 - The remaining columns are spare. An add overwrites the first, and a remove shifts them down.
 - A switched-off grid fits if it's whole and keeps the edit's margin in its own parent, so those inside
   one that's crowded out aren't named. A dry run warns too. Neighbors that are written as one repeat
