@@ -2,6 +2,7 @@
 //
 // A grid's edges are counted in its own cells from one corner that all the grids share, and not
 // from its parent's corner as in the settings file. So changing one grid can't move another.
+part zoom
 
 // Far more cells than a model can run, and few enough that sums of them can't overflow.
 pub type Line = Int where -(1 << 60) <= it <= 1 << 60
@@ -149,8 +150,14 @@ pub fn Layout.faults(self, margin: Margin) -> List<Fault> {
   faults
 }
 
-// Why a request was refused.
-pub type Obstacle = misfit(Fault) | too_large | is_outermost | has_nest(nest: Size, parent: Size)
+// Why a request was refused. With `off_lines`, a nest would have an edge inside one of its parent's
+// new cells.
+pub type Obstacle =
+  | misfit(Fault)
+  | too_large
+  | is_outermost
+  | has_nest(nest: Size, parent: Size)
+  | off_lines(nest: Size, parent: Size)
 
 // What an edit has to respect. With `may_grow`, the grids around the edited one may be enlarged.
 // With `keeps_center`, the outermost grid then grows by the same amount on opposite sides.
@@ -446,7 +453,7 @@ pub spec fn is_in_the_way(obstacle: Obstacle, asked: [Grid], edited: Size, rules
     }
     :misfit(fault) => is_true_fault(asked, fault, rules.margin)
     :too_large => rules.may_grow and has_no_room(asked, edited, rules)
-    :is_outermost | :has_nest(_, _) => false
+    :is_outermost | :has_nest(_, _) | :off_lines(_, _) => false
   }
 }
 
@@ -619,7 +626,7 @@ pub spec fn prevents_removal(
     :is_outermost => index == 0
     :has_nest(nest, parent) => parent == index and nest < grids.size and grids[nest].parent == index
     :misfit(fault) => fault.nest != index and is_true_fault(grids, fault, margin)
-    :too_large => false
+    :too_large | :off_lines(_, _) => false
   }
 }
 

@@ -130,3 +130,33 @@ test "a faulty grid can be removed, but not left behind" {
   expect Layout { grids }.without(3, 5).grids == family().grids[..3]
   expect Layout { grids }.without(2, 5) fails :misfit(Fault { nest: 3, .. })
 }
+
+test "a new ratio recounts the grids inside at any depth, and no others" {
+  deep = family().with_added(2, 2, area(220, 240, 210, 290), fixed)
+  finer = deep.with_ratio(1, 6).with_moved(1, area(10, 30, 10, 30), fixed)
+  expect finer.grids.map(grid => grid.ratio) == [1, 6, 5, 2, 2]
+  expect areas(finer) == [
+    area(0, 60, 0, 40),
+    area(60, 180, 60, 180),
+    area(400, 600, 400, 600),
+    area(80, 100, 20, 40),
+    area(880, 960, 840, 1160),
+  ]
+  expect finer.with_ratio(1, 3).with_moved(1, area(10, 30, 10, 30), fixed) == deep
+}
+
+test "a new ratio is refused if any edge of a nest would fall inside a new cell" {
+  aligned = family().with_moved(2, area(42, 60, 42, 60), fixed)
+  expect aligned.with_ratio(1, 5).grids[2].area == area(350, 500, 350, 500)
+
+  cells = each(trimmed(area(42, 60, 42, 60), 1))
+  expect family().with_moved(2, cells, fixed).with_ratio(1, 5) fails :off_lines(2, 1)
+  expect aligned.with_added(2, 3, area(220, 240, 222, 240), fixed)
+    .with_ratio(1, 5) fails :off_lines(4, 2)
+}
+
+test "a new ratio is refused if a nest's cells couldn't be counted" {
+  var grids = family().grids
+  grids[2].area = area(0, 15 << 40, 0, 15)
+  expect Layout { grids }.with_ratio(1, 1 << 30) fails :too_large
+}

@@ -63,6 +63,8 @@ fn obstacle_text(obstacle: Obstacle, margin: Int) -> Text {
     :too_large => "that area needs more cells than the model can count"
     :is_outermost => "grid 1 is the outermost grid, so it can't be removed"
     :has_nest(nest, parent) => "{named(nest)} is nested in {named(parent)}, so remove it first"
+    :off_lines(nest, parent) => "{named(nest)} couldn't stay over the same ground, since it would "
+      + "have an edge inside one of {named(parent)}'s new cells"
   }
 }
 

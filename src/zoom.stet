@@ -1,0 +1,89 @@
+// Gives a grid a new ratio. The grids inside it keep their own ratios and their ground, so their
+// cells shrink or swell along with its own.
+part of layout
+
+// `to` of a grid's new cells lie along `from` of its old ones.
+pub data Zoom { from: Ratio, to: Ratio }
+
+// Each of the nest's edges lies on a line of its parent's new cells.
+pub spec fn stays_on_lines(nest: Grid, zoom: Zoom) -> Bool {
+  step = zoom.from * nest.ratio
+  (nest.area.x.low * zoom.to) % step == 0
+    and (nest.area.x.high * zoom.to) % step == 0
+    and (nest.area.y.low * zoom.to) % step == 0
+    and (nest.area.y.high * zoom.to) % step == 0
+}
+
+// `now` is the same ground as `was`, counted in the new cells.
+pub spec fn is_zoomed(now: Area, was: Area, zoom: Zoom) -> Bool {
+  now.x.low * zoom.from == was.x.low * zoom.to
+    and now.x.high * zoom.from == was.x.high * zoom.to
+    and now.y.low * zoom.from == was.y.low * zoom.to
+    and now.y.high * zoom.from == was.y.high * zoom.to
+}
+
+pub spec fn is_countable_after(area: Area, zoom: Zoom) -> Bool {
+  -(1 << 60) * zoom.from <= area.x.low * zoom.to
+    and area.x.high * zoom.to <= (1 << 60) * zoom.from
+    and -(1 << 60) * zoom.from <= area.y.low * zoom.to
+    and area.y.high * zoom.to <= (1 << 60) * zoom.from
+}
+
+fn Span.stays_on_lines(self, ratio: Ratio, zoom: Zoom) -> Bool {
+  step = i128(zoom.from) * ratio
+  (i128(@low) * zoom.to) % step == 0 and (i128(@high) * zoom.to) % step == 0
+}
+
+fn Span.zoomed(self, zoom: Zoom) -> Span {
+  span_between(i128(@low) * zoom.to / zoom.from, i128(@high) * zoom.to / zoom.from)
+}
+
+// Returns the nest's ground in its new cells, or none if it would leave its parent's lines.
+fn Grid.zoomed_area(self, zoom: Zoom) -> Area? {
+  claim if not stays_on_lines(self, zoom) {
+    succeeds and result is none
+  } else if is_countable_after(@area, zoom) {
+    succeeds and result is some(area) and is_zoomed(area, @area, zoom)
+  } else {
+    fails :too_large
+  }
+
+  if not @area.x.stays_on_lines(@ratio, zoom) or not @area.y.stays_on_lines(@ratio, zoom) {
+    return none
+  }
+
+  Area { x: @area.x.zoomed(zoom), y: @area.y.zoomed(zoom) }
+}
+
+// Returns whether each grid is the one at `index`, or is inside it.
+pub fn Layout.family_of(self, index: Size) -> List<Bool> {
+  claim result.size == @grids.size
+  claim every at in 0..@grids.size { result[at] == is_on_path(@grids, at, index) }
+
+  var found = List<Bool>()
+  for at, grid in @grids {
+    found.push(at == index or (grid.parent is some(parent) and found[parent]))
+  }
+
+  found
+}
+
+// Returns the layout in which the grid at `index` has this ratio. That grid's own area is left for
+// `with_moved` to replace.
+pub fn Layout.with_ratio(self, index: Size, ratio: Ratio) -> Layout {
+  require index < @grids.size, index > 0 or ratio == 1
+
+  zoom = Zoom { from: @grids[index].ratio, to: ratio }
+  if zoom.from == zoom.to { return self }
+
+  family = @family_of(index)
+  var grids = copy @grids
+  grids[index].ratio = ratio
+  for at, grid in @grids {
+    if grid.parent is some(parent) and family[parent] {
+      grids[at].area = grid.zoomed_area(zoom) else fail Obstacle.off_lines(at, parent)
+    }
+  }
+
+  Layout { grids }
+}
