@@ -7,23 +7,33 @@ import ./fraction { Fraction }
 import ./ground { Footprint }
 import ./namelist { Group }
 import ./switched_off { Run }
-import ./values { Values, side_by_side }
+import ./values { Item, Values, side_by_side }
 
 // The settings of one group that an edit may change. Those that are `worked_out` place or number
-// the grids. The `lists` only gain or lose a column.
-data Editable { worked_out: List<Text>, lists: List<Text> }
+// the grids. The `lists` only gain or lose a column, and those that go `by_ratio` change only where
+// a new ratio reaches.
+data Editable { worked_out: List<Text>, lists: List<Text> = [], by_ratio: List<Text> = [] }
 
 fn editable(before: Config, at: Size, change: Change, overrides: Overrides) -> Editable {
   var worked_out = List<Text>()
   if at == before.grid_group {
     worked_out.append(["e_we", "e_sn", "i_parent_start", "j_parent_start", "ref_x", "ref_y"])
-    if change is not :move(_, _) { worked_out.append(["grid_id", "parent_id"]) }
+    if change is not :move(_, _, _) { worked_out.append(["grid_id", "parent_id"]) }
     renumbers =
       change is :remove(_) or (change is :add(_, _, _) and not switched_off.read(before).is_empty())
     if renumbers { worked_out.append(["move_id", "adaptation_domain"]) }
   }
 
-  if change is :move(_, _) { return Editable { worked_out, lists: [] } }
+  if change is :move(grid, ratio, _) {
+    if at != before.grid_group or ratio == before.layout.grids[grid].ratio {
+      return Editable { worked_out }
+    }
+
+    return Editable {
+      worked_out,
+      by_ratio: ["parent_grid_ratio", "parent_time_step_ratio", "dx", "dy"],
+    }
+  }
 
   worked_out.push("max_dom")
   (group, grid_count) = (before.file.groups[at], before.layout.grids.size)
@@ -59,14 +69,40 @@ fn keeps_list(before: Group, after: Group, name: Str, count: Size, removed: Size
   }
 }
 
+// Returns a list with a value in each column that a new ratio for the grid at `moved` may change.
+fn reached_columns(before: Config, moved: Size, name: Str) -> Values {
+  is_cell_size = name is "dx" | "dy"
+  var items = List<Item>()
+  for at, grid in before.layout.grids {
+    inherited = if is_cell_size and grid.parent is some(parent) {
+      items[parent].value
+    } else {
+      none
+    }
+
+    items.push(Item { value: if at == moved { "reached" } else { inherited } })
+  }
+
+  Values { items }
+}
+
+// Whether the same columns have values, and all but the `reached` ones have those that they had.
+fn keeps_unreached(take was: Values, take now: Values, take reached: Values) -> Bool {
+  side_by_side([was, now, reached]).all(stretch => {
+    stretch.values[0] == stretch.values[1] or stretch.values.all(value => value is not none)
+  })
+}
+
 // Rule 5: every other grid still has its own value in every list.
 pub fn keeps_values(before: Config, after: Config, change: Change, overrides: Overrides) -> Bool {
   (was, now) = (before.file.groups, after.file.groups)
   removed = if change is :remove(grid) { some(grid) } else { none }
   was.size == now.size and every at, group in was {
-    editable(before, at, change, overrides).lists.all(name => {
-      keeps_list(group, now[at], name, before.layout.grids.size, removed)
-    })
+    names = editable(before, at, change, overrides)
+    names.lists.all(name => keeps_list(group, now[at], name, before.layout.grids.size, removed))
+      and (change is not :move(moved, _, _) or names.by_ratio.all(name => {
+        keeps_unreached(group.get(name), now[at].get(name), reached_columns(before, moved, name))
+      }))
   }
 }
 
@@ -76,7 +112,7 @@ pub fn keeps_the_rest(before: Config, after: Config, change: Change, overrides: 
   (was, now) = (before.file.groups, after.file.groups)
   before.file.closing == after.file.closing and was.size == now.size and every at, group in was {
     names = editable(before, at, change, overrides)
-    edited = Set.of(names.worked_out + names.lists)
+    edited = Set.of(names.worked_out + names.lists + names.by_ratio)
     group.text_apart_from(edited) == now[at].text_apart_from(edited)
   }
 }

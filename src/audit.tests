@@ -36,7 +36,7 @@ fn verdicts(
 test "a right edit passes" {
   expect verdicts(three, two(), :remove(1)) == (true, true)
   expect verdicts(two(), changed(two(), [("1, 3,", "1, 3, 1,")]), :add(0, 1, cells)) == (true, true)
-  expect verdicts(three, changed(three, [("41, 2*11", "41, 12, 11")]), :move(1, cells))
+  expect verdicts(three, changed(three, [("41, 2*11", "41, 12, 11")]), :move(1, 1, cells))
     == (true, true)
 }
 
@@ -72,7 +72,7 @@ test "nothing else may change" {
 }
 
 test "a list can't change in a move, or if the user said to leave it" {
-  expect not verdicts(three, changed(three, [("2*7", "7, 7")]), :move(1, cells)).1
+  expect not verdicts(three, changed(three, [("2*7", "7, 7")]), :move(1, 1, cells)).1
   expect not verdicts(three, two(), :remove(1), Overrides { leave: ["a"] }).1
 }
 
@@ -90,8 +90,8 @@ fn keeps_off(before: Str, after: Str, change: Change) -> Bool {
 test "a switched-off grid can't go along with its parent" {
   (from, dragged, kept) =
     each(("1, 6, 7,", "1, 7, 7,", "1, 7, 4,"), ("1, 6, 9,", "1, 5, 9,", "1, 5, 12,"))
-  expect keeps_off(trial_run, changed(trial_run, [(from, kept)]), :move(1, cells))
-  expect not keeps_off(trial_run, changed(trial_run, [(from, dragged)]), :move(1, cells))
+  expect keeps_off(trial_run, changed(trial_run, [(from, kept)]), :move(1, 3, cells))
+  expect not keeps_off(trial_run, changed(trial_run, [(from, dragged)]), :move(1, 3, cells))
 }
 
 test "a switched-off grid keeps its parent, its place and its values in an add or a remove" {
@@ -117,4 +117,32 @@ test "a switched-off grid keeps its parent, its place and its values in an add o
     ("1, 3, 2*4 /", "1, 2*4, 5 /"),
   )
   expect not keeps_off(trial_run, changed(added, [slip]), :add(0, 3, cells))
+}
+
+// Grid 3 is in grid 2, and grid 4 is beside that.
+const coarse = """
+  &domains max_dom = 4, parent_id = 1, 1, 2, 1, parent_grid_ratio = 4*1, e_we = 41, 3*11, e_sn = 41, 3*11,
+   i_parent_start = 4*6, j_parent_start = 4*6, parent_time_step_ratio = 5*1, dx = 5*6, dy = 6, , 6 /
+  """
+
+test "a new ratio changes only the columns that it reaches, and adds none" {
+  fine = changed(coarse, [
+    ("4*1", "1, 2, 2*1"),
+    ("5*1", "1, 2, 3*1"),
+    ("5*6", "6, 2*3, 2*6"),
+    (", , 6", ", , 3"),
+  ])
+  expect verdicts(coarse, fine, :move(1, 2, cells)) == (true, true)
+  expect verdicts(coarse, fine, :move(1, 1, cells)) == (true, false)
+
+  slip = each(
+    ("2, 2*1", "2, 2, 1"),
+    ("2, 3*1", "2, 2, 2*1"),
+    ("2*3, 2*6", "3*3, 6"),
+    ("2*3, 2*6", "2*3, 6, 3"),
+    ("6, 2*3", "3*3"),
+    (", , 3", ", 3, 3"),
+    (", , 3", ""),
+  )
+  expect verdicts(coarse, changed(fine, [slip]), :move(1, 2, cells)) == (false, true)
 }

@@ -1,28 +1,31 @@
 // A move, an add or a remove, counted in cells, so that one claim can speak of all three.
 import ./layout {
-  Area, Grid, Layout, Margin, Obstacle, Ratio, Rules, all_fit, is_countable, is_in_the_way,
-  is_least_growth, is_removable, is_without, prevents_removal, scaled, with_area,
+  Area, Grid, Layout, Margin, Obstacle, Ratio, Rules, Zoom, all_fit, can_zoom, is_countable,
+  is_in_the_way, is_least_growth, is_removable, is_without, prevents_removal, prevents_zoom, scaled,
+  with_area, zoomed,
 }
 
-// `cells` are the parent's, or the outermost grid's own.
+// `cells` are the parent's, or the outermost grid's own. `ratio` is the one that the grid is to
+// have.
 pub type Change =
-  | move(grid: Size, cells: Area)
+  | move(grid: Size, ratio: Ratio, cells: Area)
   | add(parent: Size, ratio: Ratio, cells: Area)
   | remove(grid: Size)
 
 // The grid that's moved, added to or removed.
 pub spec fn Change.named(self) -> Size {
   match self {
-    :move(grid, _) | :add(grid, _, _) | :remove(grid) => grid
+    :move(grid, _, _) | :add(grid, _, _) | :remove(grid) => grid
   }
 }
 
 // The grids with one placed as asked, before any grow, and that one's index. It's none for a
-// remove, or if there's no such grid, or if its cells can't be counted.
+// remove, or if there's no such grid, or if its cells can't be counted, or if a grid inside it
+// couldn't keep its ground.
 pub spec fn Change.as_asked(self, grids: [Grid]) -> ([Grid], Size)? {
   match self {
-    :move(grid, cells) if grid < grids.size and is_countable(cells, grids[grid].ratio) =>
-      (with_area(grids, grid, scaled(cells, grids[grid].ratio)), grid)
+    :move(grid, ratio, cells) if can_zoom(grids, grid, ratio) and is_countable(cells, ratio) =>
+      (with_area(zoomed(grids, grid, ratio), grid, scaled(cells, ratio)), grid)
     :add(parent, ratio, cells)
       if parent < grids.size <= Size.max_items() and is_countable(cells, ratio) =>
         (grids + [Grid { parent, ratio, area: scaled(cells, ratio) }], grids.size)
@@ -46,12 +49,28 @@ pub spec fn Change.leads_to(self, after: [Grid], grids: [Grid], rules: Rules) ->
 
 pub spec fn Change.is_blocked_by(self, obstacle: Obstacle, grids: [Grid], rules: Rules) -> Bool {
   if self is :remove(grid) { return prevents_removal(obstacle, grids, grid, rules.margin) }
+  if self is :move(grid, ratio, _) and not can_zoom(grids, grid, ratio) {
+    return prevents_zoom(obstacle, grids, grid, ratio)
+  }
+
   (asked, edited) = @as_asked(grids) else return obstacle is :too_large
   is_in_the_way(obstacle, asked, edited, rules)
 }
 
+// The change names one of these grids, and gives the outermost no ratio but its own.
+pub spec fn Change.suits(self, grids: [Grid]) -> Bool {
+  @named() < grids.size and (self is not :move(0, ratio, _) or ratio == 1)
+}
+
+// Returns how a move changes the cells of its grid and of those inside it, if it does.
+pub fn Change.zoom(self, before: Layout) -> Zoom? {
+  :move(grid, ratio, _) = self else return none
+  from = before.grids[grid].ratio
+  if ratio == from { none } else { Zoom { from, to: ratio } }
+}
+
 pub fn Change.applied_to(self, before: Layout, rules: Rules) -> Layout {
-  proved require @named() < before.grids.size
+  proved require @suits(before.grids)
   claim if succeeds {
     all_fit(result.grids, rules.margin) and @leads_to(result.grids, before.grids, rules)
   }
@@ -60,7 +79,7 @@ pub fn Change.applied_to(self, before: Layout, rules: Rules) -> Layout {
   claim if fails obstacle { @is_blocked_by(obstacle, before.grids, rules) }
 
   match self {
-    :move(grid, cells) => before.with_moved(grid, cells, rules)
+    :move(grid, ratio, cells) => before.with_ratio(grid, ratio).with_moved(grid, cells, rules)
     :add(parent, ratio, cells) => before.with_added(parent, ratio, cells, rules)
     :remove(grid) => before.without(grid, rules.margin)
   }

@@ -1,7 +1,9 @@
-// Adds or removes one grid's column in every per-grid list of a file.
+// Adds or removes one grid's column in every per-grid list of a file, or changes those that go by
+// its ratio.
 import ./catalog { GridReference, Overrides, Setting }
-import ./config { Config }
+import ./config { Config, Direction }
 import ./ground { Footprint, cell_text }
+import ./layout { Layout }
 import ./namelist { Group, Namelist }
 import ./switched_off
 
@@ -91,5 +93,30 @@ pub fn removed(settings: Config, index: Size, overrides: Overrides) -> Namelist 
 
   renumber(edit file.groups[settings.grid_group], number => number_without(number, index, parent))
   file.groups[settings.count_group].set("max_dom", 0, "{grids.size - 1}")
+  file
+}
+
+// Returns the file with a grid's planned ratio, and with the cell sizes and the time step that
+// follow from it.
+pub fn with_ratio(settings: Config, index: Size, planned: Layout) -> Namelist {
+  var file = copy settings.file
+  edit group = file.groups[settings.grid_group]
+  ratio = "{planned.grids[index].ratio}"
+  group.set("parent_grid_ratio", index, ratio)
+  if group.value("parent_time_step_ratio", index)?.to_int() == settings.layout.grids[index].ratio {
+    group.set("parent_time_step_ratio", index, ratio)
+  }
+
+  (family, footprints) = (planned.family_of(index), ground.footprints(planned, settings.lattice))
+  for direction in Direction.all {
+    group.change(direction.cell, (edit sizes) => {
+      for at, footprint in footprints {
+        if family[at] and sizes.get(at) is not none {
+          sizes.set(at, cell_text(direction.axis(footprint.lattice).cell))
+        }
+      }
+    })
+  }
+
   file
 }

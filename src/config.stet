@@ -39,6 +39,13 @@ pub fn Direction.span(self, area: Area) -> Span {
   }
 }
 
+pub fn Direction.axis(self, lattice: Lattice) -> Axis {
+  match self {
+    :x => lattice.x
+    :y => lattice.y
+  }
+}
+
 // WRF's usual boundary zone.
 const default_margin = 5
 
@@ -231,7 +238,7 @@ pub fn Config.has_levels_per_grid(self) -> Bool {
 
 // Returns ref_x or ref_y, even if the file leaves them to their defaults.
 pub fn Config.reference(self, direction: Direction) -> Fraction {
-  axis = if direction is :x { @lattice.x } else { @lattice.y }
+  axis = direction.axis(@lattice)
   Fraction(1, 2).minus(axis.corner.divided_by(axis.cell))
 }
 

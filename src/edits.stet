@@ -22,9 +22,9 @@ import ./values { Column, Values }
 // An edge that's left out stays where it is.
 pub data Edges { west: Fraction?, east: Fraction?, south: Fraction?, north: Fraction? }
 
-// Grids are given by index.
+// Grids are given by index. A move keeps the grid's ratio unless it gives one.
 pub type Request =
-  | move(grid: Size, edges: Edges)
+  | move(grid: Size, edges: Edges, ratio: Ratio?)
   | add(parent: Size, ratio: Ratio, wanted: Bounds)
   | remove(grid: Size)
 
@@ -43,6 +43,7 @@ pub type Refusal =
   | too_many_grids
   | empty_area(Direction)
   | off_center
+  | has_no_parent
   | is_named(grid: Size, reference: GridReference)
   | has_switched_off_nest(nest: Column, parent: Size)
   | levels_per_grid
@@ -89,7 +90,10 @@ fn snapped(lattice: Lattice, wanted: Bounds, margin: Margin) -> Area {
 
 // Puts a request in terms of cells.
 fn in_cells(settings: Config, request: Request, margin: Margin) -> Change {
-  claim if succeeds { request.means(result, settings.footprints()) }
+  claim if succeeds {
+    request.means(result, settings.footprints()) and result.suits(settings.layout.grids)
+  }
+
   claim if fails refusal { request.is_ruled_out_by(refusal, settings.footprints()) }
   claim if fails :is_named(grid, reference) { columns.names_grid(settings, reference, grid) }
   claim if fails :has_switched_off_nest(nest, grid) { is_switched_off_in(settings, nest, grid) }
@@ -97,13 +101,14 @@ fn in_cells(settings: Config, request: Request, margin: Margin) -> Change {
 
   footprints = settings.footprints()
   match request {
-    :move(grid, edges) => {
+    :move(grid, edges, ratio) => {
       require_grid(settings, grid)
+      if grid == 0 and ratio is not none { fail Refusal.has_no_parent }
       wanted = edges.applied_to(footprints[grid].bounds)
 
       // The outermost grid snaps to its own cells, since its nests lie on those.
       lattice = footprints[footprints[grid].parent else grid].lattice
-      :move(grid, snapped(lattice, wanted, margin))
+      :move(grid, ratio else footprints[grid].ratio, snapped(lattice, wanted, margin))
     }
     :add(parent, ratio, wanted) => {
       require_grid(settings, parent)
@@ -130,7 +135,7 @@ fn in_cells(settings: Config, request: Request, margin: Margin) -> Change {
 
 // Whether a request would put eta_levels out of step with the grids, without the user's leave.
 fn upsets_levels(settings: Config, request: Request, overrides: Overrides) -> Bool {
-  request is not :move(_, _)
+  request is not :move(_, _, _)
     and settings.has_levels_per_grid()
     and not overrides.leave.has("eta_levels")
 }
@@ -181,7 +186,7 @@ fn unwritable(settings: Config, planned: Layout, margin: Margin) -> Refusal? {
 
 // Names what's in the way, and whether growing would get past it.
 fn refusal_for(obstacle: Obstacle, settings: Config, change: Change, rules: Rules) -> Refusal {
-  proved require change.named() < settings.layout.grids.size
+  proved require change.suits(settings.layout.grids)
   proved require change.is_blocked_by(obstacle, settings.layout.grids, rules)
   claim is_true_refusal(result, change, settings, rules)
 
@@ -200,7 +205,7 @@ fn refusal_for(obstacle: Obstacle, settings: Config, change: Change, rules: Rule
 // Returns the grids as they're to be saved. Nothing after this refuses a request.
 fn plan(settings: Config, change: Change, rules: Rules) -> Layout {
   spec grids = settings.layout.grids
-  proved require change.named() < grids.size
+  proved require change.suits(grids)
   claim if succeeds {
     all_fit(result.grids, rules.margin) and change.leads_to(result.grids, grids, rules)
   }
@@ -277,14 +282,13 @@ fn write_reference(edit group: Group, settings: Config, planned: Layout) {
   }
 }
 
-fn rewritten(
-  settings: Config,
-  request: Request,
-  planned: Layout,
-  overrides: Overrides,
-) -> Namelist {
-  var file = match request {
-    :move(_, _) => copy settings.file
+fn rewritten(settings: Config, change: Change, planned: Layout, overrides: Overrides) -> Namelist {
+  var file = match change {
+    :move(grid, _, _) => if change.zoom(settings.layout) is none {
+      copy settings.file
+    } else {
+      columns.with_ratio(settings, grid, planned)
+    }
     :add(parent, _, _) => {
       nest = ground.footprints(planned, settings.lattice)[planned.grids.size - 1]
       columns.added(settings, parent, nest, overrides)
@@ -294,7 +298,7 @@ fn rewritten(
 
   edit group = file.groups[settings.grid_group]
   write_geometry(edit group, planned)
-  if request is not :remove(_) { write_switched_off(edit group, settings, planned) }
+  if change is not :remove(_) { write_switched_off(edit group, settings, planned) }
   write_reference(edit group, settings, planned)
   file
 }
@@ -346,7 +350,8 @@ fn grown(before: Layout, after: Layout, request: Request) -> List<Size> {
 
   var found = List<Size>()
   for at, grid in before.grids {
-    if request is :move(moved, _) and at == moved { continue }
+    // The grids around a moved one come before it. A later one may only have been recounted.
+    if request is :move(moved, _, _) and at == moved { break }
     if after.grids[at].area != grid.area { found.push(at) }
   }
 
@@ -392,7 +397,7 @@ fn run_audit(before: Config, after: Config, change: Change, overrides: Overrides
 
 // Only a move can take ground from a parent.
 fn crowded_out(settings: Config, request: Request, planned: Layout, margin: Margin) -> List<Run> {
-  if request is :move(_, _) { switched_off.crowded_out(settings, planned, margin) } else { [] }
+  if request is :move(_, _, _) { switched_off.crowded_out(settings, planned, margin) } else { [] }
 }
 
 fn Choices.rules(self, settings: Config) -> Rules {
@@ -473,13 +478,13 @@ pub fn apply(bytes: [u8], request: Request, choices: Choices) -> Outcome {
 
   // Rule 8: only a move of the outermost grid itself can take it off the map's origin.
   claim if succeeds
-      and request is not :move(0, _)
+      and request is not :move(0, _, _)
       and before.footprints()[0].bounds.is_symmetric() {
     config.read(result.bytes).footprints()[0].bounds.is_symmetric()
   }
 
   // Rule 9: where each grid has its own levels, an add or a remove needs the user's leave.
-  spec needs_leave = request is not :move(_, _) and not choices.overrides.leave.has("eta_levels")
+  spec needs_leave = request is not :move(_, _, _) and not choices.overrides.leave.has("eta_levels")
   claim if succeeds and needs_leave { not before.has_levels_per_grid() }
   claim if fails Refusal(:levels_per_grid) { needs_leave and before.has_levels_per_grid() }
 
@@ -501,12 +506,12 @@ pub fn apply(bytes: [u8], request: Request, choices: Choices) -> Outcome {
     meets_request(
       request, change, settings.layout, planned.grids, rules, was, expected, settings.lattice,
     )
-    if change is not :move(0, _) {
+    if change is not :move(0, _, _) {
       stays_centered(change, settings, planned.grids, rules, was, expected)
     }
   }
 
-  file = rewritten(settings, request, planned, choices.overrides)
+  file = rewritten(settings, change, planned, choices.overrides)
   edited = file.bytes()
   saved = read_back(edited, expected, rules.margin)
   run_audit(settings, saved, change, choices.overrides)
@@ -543,7 +548,7 @@ pub fn follow(
       )
   }
 
-  file = rewritten(settings, request, led.planned, overrides)
+  file = rewritten(settings, led.change, led.planned, overrides)
   edited = file.bytes()
   saved = read_edited(edited)
   run_audit(settings.on_map_of(leader), saved.on_map_of(led.settings), led.change, overrides)

@@ -16,7 +16,7 @@ fn after(text: Str, request: Request, may_grow: Bool = false) -> Text {
 
 test "moving a grid snaps it outward, and offsets its nest to stay put" {
   text = each(wps(), input())
-  expect after(text, :move(1, edges(-400, 700, -300, 500))) == changed(text, [
+  expect after(text, :move(1, edges(-400, 700, -300, 500), none)) == changed(text, [
     ("1, 31, 31", "1, 36, 16"),
     ("1, 26, 31", "1, 29, 22"),
     ("101, 121, 151", "101, 124, 151"),
@@ -25,20 +25,21 @@ test "moving a grid snaps it outward, and offsets its nest to stay put" {
 }
 
 test "an edge that's left out stays" {
-  expect after(wps(), :move(2, Edges { ..same, east: km(90) })) == changed(wps(), [("151", "121")])
-  expect after(wps(), :move(each(0..3), same)) == wps()
-  expect after(wps(), :move(2, Edges { ..same, west: km(180) })) fails :empty_area(:x)
+  expect after(wps(), :move(2, Edges { ..same, east: km(90) }, none))
+    == changed(wps(), [("151", "121")])
+  expect after(wps(), :move(each(0..3), same, none)) == wps()
+  expect after(wps(), :move(2, Edges { ..same, west: km(180) }, none)) fails :empty_area(:x)
 }
 
 test "a move splits the shorthand that it has to" {
   text = changed(wps(), [("1, 31, 31", "1, 2*31")])
-  expect after(text, :move(2, Edges { ..same, west: km(-261) }))
+  expect after(text, :move(2, Edges { ..same, west: km(-261) }, none))
     == changed(wps(), [("1, 31, 31", "1, 31, 32"), ("151", "148")])
 }
 
 test "parents grow the same way in both kinds of file" {
   text = each(wps(), input())
-  request = Request.move(2, Edges { ..same, east: km(1350) })
+  request = Request.move(2, Edges { ..same, east: km(1350) }, none)
   expect after(text, request) fails :needs_room(_, 5)
   expect after(text, request, may_grow: true)
     == changed(text, [("1, 31, 31", "1, 38, 31"), ("101, 121, 151", "115, 217, 541")])
@@ -46,7 +47,7 @@ test "parents grow the same way in both kinds of file" {
 }
 
 test "moving the outermost grid off its center pins the reference point" {
-  request = Request.move(0, Edges { ..same, west: km(-1080) })
+  request = Request.move(0, Edges { ..same, west: km(-1080) }, none)
   moved = after(wps(), request)
   expect moved == changed(wps(), [
     ("1, 31, 31", "1, 21, 31"),
@@ -55,7 +56,7 @@ test "moving the outermost grid off its center pins the reference point" {
   ])
 
   // Once it's pinned, it grows only on the side that needs it.
-  expect after(moved, :move(1, Edges { ..same, west: km(-1080) }), may_grow: true)
+  expect after(moved, :move(1, Edges { ..same, west: km(-1080) }, none), may_grow: true)
     == changed(moved, [
       ("1, 21, 31", "1, 6, 91"),
       ("91, 121", "96, 181"),
@@ -64,24 +65,24 @@ test "moving the outermost grid off its center pins the reference point" {
 }
 
 test "a namelist.input's outermost grid can be resized only about its center" {
-  expect after(input(), :move(0, Edges { ..same, west: km(-1080) })) fails :off_center
-  expect after(input(), :move(0, Edges { ..same, west: km(-1080), east: km(1080) }))
+  expect after(input(), :move(0, Edges { ..same, west: km(-1080) }, none)) fails :off_center
+  expect after(input(), :move(0, Edges { ..same, west: km(-1080), east: km(1080) }, none))
     == changed(input(), [("1, 31, 31", "1, 21, 31"), ("101,", "81,")])
 }
 
 test "a move mends the grid's own partial cells, but is refused over another's" {
   ragged = changed(wps(), [("151", "150")])
-  expect after(ragged, :move(2, same)) == wps()
-  expect after(ragged, :move(1, same)) fails :blocked(:misfit(_), _)
+  expect after(ragged, :move(2, same, none)) == wps()
+  expect after(ragged, :move(1, same, none)) fails :blocked(:misfit(_), _)
 }
 
 test "a size that the model can't hold is refused" {
   expect after(
     wps(),
-    :move(2, Edges { ..same, east: km(each(1 << 33, 1 << 50)) }),
+    :move(2, Edges { ..same, east: km(each(1 << 33, 1 << 50)) }, none),
     may_grow: true,
   ) fails :blocked(:too_large, _)
-  expect after(wps(), :move(3, same)) fails :no_such_grid(3, 3)
+  expect after(wps(), :move(3, same, none)) fails :no_such_grid(3, 3)
 }
 
 fn nest_in(parent: Size, ratio: Ratio = 3) -> Request {
@@ -205,17 +206,18 @@ test "spare columns move down with the rest" {
 
 test "growing isn't suggested if it would make a parent too large" {
   far = Edges { ..same, west: km(1 << 40), east: km((1 << 40) + 900) }
-  expect after(wps(), :move(2, far)) fails :blocked(:misfit(Fault { nest: 2, .. }), 5)
-  expect after(wps(), :move(2, far), may_grow: true) fails :blocked(:too_large, 5)
+  expect after(wps(), :move(2, far, none)) fails :blocked(:misfit(Fault { nest: 2, .. }), 5)
+  expect after(wps(), :move(2, far, none), may_grow: true) fails :blocked(:too_large, 5)
 }
 
 test "the largest size that the model can hold is accepted, and no more" {
   text = "&geogrid e_we = 2, e_sn = 2, dx = 1, dy = 1, ref_x = 0.5, ref_y = 0.5 /"
-  expect after(text, :move(0, Edges { ..same, north: Fraction(2_147_483_646) }))
+  expect after(text, :move(0, Edges { ..same, north: Fraction(2_147_483_646) }, none))
     == changed(text, [("e_sn = 2", "e_sn = 2147483647")])
-  expect after(text, :move(0, Edges { ..same, north: Fraction(2_147_483_647) })) fails :blocked(
-    :too_large, _,
-  )
+  expect after(
+    text,
+    :move(0, Edges { ..same, north: Fraction(2_147_483_647) }, none),
+  ) fails :blocked(:too_large, _)
 }
 
 test "the read-back turns down any other grids than the planned ones" {
@@ -234,7 +236,7 @@ test "the read-back turns down any other grids than the planned ones" {
 
 test "max_dom in a group that the model doesn't read counts for nothing" {
   kept = "&share_old\n max_dom = 1,\n/\n"
-  request = Request.move(0, Edges { ..same, west: km(-1080) })
+  request = Request.move(0, Edges { ..same, west: km(-1080) }, none)
   expect after(kept + wps(), request) == kept + after(wps(), request)
 
   pasted = "&share\n max_dom = 3,\n/\n"
@@ -249,7 +251,7 @@ test "a group that the model skips makes no difference to an edit" (number: Few,
   setting = if text == input() { each("max_dom", "spec_bdy_width") } else { "max_dom" }
   skipped = "&{name} {setting} = {number} /\n"
   (above, below) = if is_above { (skipped, "") } else { ("", skipped) }
-  request = each(nest_in(1), :remove(2), :move(2, Edges { ..same, east: km(1350) }))
+  request = each(nest_in(1), :remove(2), :move(2, Edges { ..same, east: km(1350) }, none))
   expect after(above + text + below, request, may_grow: true)
     == above + after(text, request, may_grow: true) + below
 }
@@ -292,7 +294,7 @@ type Far = Int where -3000 <= it <= 3000
 test "--grow keeps a centered grid 1 on its center, and both files in step" (x: Far, y: Far) {
   pinned = changed(wps(), [("dx =", "ref_x = 50.5, ref_y = 40.5, dx =")])
   wanted = Bounds { x: extent(:x, km(x), km(x + 50)), y: extent(:y, km(y), km(y + 50)) }
-  request = each(Request.move(2, edges(x, x + 50, y, y + 50)), :add(each(0..3), 3, wanted))
+  request = each(Request.move(2, edges(x, x + 50, y, y + 50), none), :add(each(0..3), 3, wanted))
   grown = config.read(after(pinned, request, may_grow: true)).footprints()
   expect grown[0].bounds.x.low == grown[0].bounds.x.high.times(-1)
   expect grown[0].bounds.y.low == grown[0].bounds.y.high.times(-1)
@@ -341,15 +343,18 @@ fn with_max_dom(text: Str, count: Int) -> Text {
 
 test "a switched-off grid's start can fall below 1, and come back" {
   text = with_max_dom(wps(), 2)
-  moved = after(text, :move(1, Edges { ..same, west: km(0) }))
+  moved = after(text, :move(1, Edges { ..same, west: km(0) }, none))
   expect moved == changed(text, [("1, 31, 31", "1, 51, -29"), ("121,", "61,")])
-  expect after(moved, :move(1, Edges { ..same, west: km(-540) })) == text
+  expect after(moved, :move(1, Edges { ..same, west: km(-540) }, none)) == text
 }
 
 test "a switched-off grid doesn't block an edit or make anything grow, whatever its numbers" {
   slip = each(("151", "150"), ("151", "-1"), ("151", "9001"), ("2*3", "3, 99999999999999999999"))
   text = with_max_dom(wps(), 2)
-  request = each(Request.move(1, Edges { ..same, west: km(-1350) }), :move(1, edges(0, 27, 0, 27)))
+  request = each(
+    Request.move(1, Edges { ..same, west: km(-1350) }, none),
+    :move(1, edges(0, 27, 0, 27), none),
+  )
   expect after(changed(text, [slip]), request, may_grow: true)
     == changed(after(text, request, may_grow: true), [slip])
 }
@@ -374,8 +379,10 @@ test "after an add, a setting that names a switched-off grid still names the sam
 test "raising max_dom brings back the same grids, whatever was moved or enlarged" (x: Far, y: Far) {
   count = each(1..5)
   wanted = Bounds { x: extent(:x, km(x), km(x + 50)), y: extent(:y, km(y), km(y + 50)) }
-  (request, added) =
-    each((Request.move(count - 1, edges(x, x + 50, y, y + 50)), 0), (:add(count - 1, 3, wanted), 1))
+  (request, added) = each(
+    (Request.move(count - 1, edges(x, x + 50, y, y + 50), none), 0),
+    (:add(count - 1, 3, wanted), 1),
+  )
   five = after(after(wps(), nest_in(0)), nest_in(3, 1), may_grow: true)
   saved = after(with_max_dom(five, count), request, may_grow: true)
   now = config.read(with_max_dom(saved, 5 + added)).footprints()[count + added..]
@@ -394,4 +401,64 @@ test "switched-off grids don't block an add, even in the longest repeat that can
      i_parent_start = 2147483647*6, j_parent_start = 2147483647*6 /
     """
   expect after(text, nest_in(0)).contains("parent_id = 2147483647*1, 1,")
+}
+
+test "a new ratio changes the grid's size, and any cell size and time step that the file lists" {
+  finer = [("151", "251"), ("81, 91, 91", "81, 91, 151")]
+  expect after(wps(), :move(2, same, 5)) == changed(wps(), finer[..] + [("2*3", "3, 5")])
+  expect after(input(), :move(2, same, 5))
+    == changed(input(), finer[..] + [("9000, 3000", "9000, 1800"), ("1, 3, 3", "1, 3, 5")])
+  expect after(input(), :move(2, same, 7)).contains("= 27000, 9000, 1285.714,\n dy")
+}
+
+test "the grids inside keep their ratios and their ground, and aren't said to grow" {
+  expect after(input(), :move(1, same, 5), may_grow: each(false, true)) fails :blocked(
+    :off_lines(2, 1),
+    _,
+  )
+
+  text = changed(input(), [("151", "154")])
+  outcome = apply(text, :move(1, same, 5), Choices { may_grow: each(false, true) })
+  expect outcome.grown == []
+  expect Text.from_latin1(outcome.bytes) == changed(text, [
+    ("101, 121, 154", "101, 201, 256"),
+    ("81, 91, 91", "81, 151, 151"),
+    ("27000, 9000, 3000", "27000, 5400, 1800"),
+    ("1, 31, 31", "1, 31, 51"),
+    ("1, 26, 31", "1, 26, 51"),
+    ("1, 3, 3", "1, 5, 3"),
+  ])
+}
+
+test "a cell size that isn't listed isn't gained, and a chosen time step stays" {
+  (name, values) = each(
+    ("dx", each("27000", "27000, 9000", "27000, , 1*")),
+    ("parent_time_step_ratio", each("1, 3, 4", "1, 3")),
+  )
+  line = input().lines().first_where(each => each.starts_with(" {name} ")) else panic("it has one")
+  edited = " {name} = {values},\n"
+  expect after(changed(input(), [("{line}\n", edited[..])]), :move(2, same, 5)).contains(edited)
+}
+
+test "the ratio that a grid already has is the same as none" {
+  text = each(wps(), changed(input(), [("9000, 3000", "9e3, 1"), ("1, 3, 3", "1, 03, +3")]))
+  (grid, wanted) = each((1, edges(-400, 700, -300, 500)), (1, same), (2, same))
+  expect after(text, :move(grid, wanted, 3)) == after(text, :move(grid, wanted, none))
+}
+
+test "grid 1 can't be given a ratio, even its own" {
+  expect after(wps(), :move(0, same, each(1, 3))) fails :has_no_parent
+}
+
+test "a coarser grid needs more room around its nest, which --grow doesn't make" {
+  text = after(wps(), :move(2, edges(-459, 189, -135, 135), none))
+  expect after(text, :move(1, same, 1), may_grow: each(false, true)) fails :blocked(
+    :misfit(Fault { nest: 2, parent: 1, flaw: :too_close(:west, 3) }),
+    5,
+  )
+  expect after(text, :move(1, Edges { ..same, west: km(-594) }, 1)).contains("101, 43, 73,")
+}
+
+test "a ratio that makes a grid too large for the model is refused" {
+  expect after(wps(), :move(each(1, 2), same, 0x7fff_fffe)) fails :blocked(:too_large, _)
 }

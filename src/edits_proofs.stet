@@ -4,7 +4,7 @@ part of edits
 // The two are the same kind of edit, and name the same grid.
 spec fn Request.is_like(self, change: Change) -> Bool {
   @named() == change.named()
-    and (self is :move(_, _)) == (change is :move(_, _))
+    and (self is :move(_, _, _)) == (change is :move(_, _, _))
     and (self is :remove(_)) == (change is :remove(_))
 }
 
@@ -109,7 +109,7 @@ proof fn meets_request(
 
   claim request.is_met(was, now)
 
-  if change is :move(_, cells) | :add(_, _, cells)
+  if change is :move(_, _, cells) | :add(_, _, cells)
       and change.as_asked(grids) is some((asked, at))
       and request.target(was) is some(target) {
     prove is_kept(asked, after, at, at, rules.may_grow)
@@ -159,7 +159,7 @@ proof fn stays_centered(
   spec grids = settings.layout.grids
 
   require change.leads_to(after, grids, rules), change.named() < grids.size, is_tree(after)
-  require change is not :move(0, _) and change is not :remove(0)
+  require change is not :move(0, _, _) and change is not :remove(0)
   require are_footprints(was, grids, settings.lattice), are_footprints(now, after, settings.lattice)
   require rules.keeps_center == settings.is_centered()
 

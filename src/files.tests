@@ -151,7 +151,7 @@ fn is_list(name: Str, columns: Columns, count: Int, is_input: Bool) -> Bool {
 fn edited(name: Str, take columns: Columns, request: Request, world: World, total: Int) -> Columns {
   count = world.patches.size
   match request {
-    :move(_, _) => {}
+    :move(_, _, _) => {}
     :add(parent, ratio, _) => {
       value: Text? = match name {
         "grid_id" => "{count + 1}"

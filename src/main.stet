@@ -237,7 +237,7 @@ fn run(options: Options) -> u8 {
     }
     :move(file, grid, move) => {
       edges = Edges { west: move.west, east: move.east, south: move.south, north: move.north }
-      carry_out(file, :move(grid - 1, edges), move.grow, options)
+      carry_out(file, :move(grid - 1, edges, none), move.grow, options)
     }
     :add(file, add) => {
       wanted = Bounds {

@@ -180,7 +180,11 @@ pub fn expectation(world: World, step: Step) -> (Request, Bool, World?)? {
       patch = world.patches[at]
       wanted = pushed(patch.edges, pushes, world.patches[patch.parent].cell)
       [west, east, south, north] = fractions(wanted)
-      (:move(at, Edges { west, east, south, north }), may_grow, world.placed(at, wanted, may_grow))
+      (
+        :move(at, Edges { west, east, south, north }, none),
+        may_grow,
+        world.placed(at, wanted, may_grow),
+      )
     }
     :add(pick, is_finer, pushes, may_grow) => {
       parent = pick % world.patches.size

@@ -95,6 +95,7 @@ fn admit(name: Str, settings: Config, request: Request, margin: Margin, override
         | :needs_room(_, _)
         | :no_such_grid(_, _)
         | :too_many_grids
+        | :has_no_parent
         | :empty_area(_)
         | :off_center => fail refusal
     }
@@ -141,7 +142,7 @@ pub fn apply(files: Both<Source>, request: Request, choices: Choices) -> Both<Ou
   }
 
   claim if succeeds
-      and request is not :move(_, _)
+      and request is not :move(_, _, _)
       and not choices.overrides.leave.has("eta_levels") {
     not old_input.has_levels_per_grid()
   }

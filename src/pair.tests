@@ -14,7 +14,7 @@ fn after(
 }
 
 fn west_to(grid: Size, west: Int) -> Request {
-  :move(grid, Edges { west: Fraction(west), east: none, south: none, north: none })
+  :move(grid, Edges { west: Fraction(west), east: none, south: none, north: none }, none)
 }
 
 fn small_nest() -> Request {

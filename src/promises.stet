@@ -5,7 +5,7 @@ part of edits
 // The grid that's moved, added to or removed.
 spec fn Request.named(self) -> Size {
   match self {
-    :move(grid, _) | :add(grid, _, _) | :remove(grid) => grid
+    :move(grid, _, _) | :add(grid, _, _) | :remove(grid) => grid
   }
 }
 
@@ -22,7 +22,7 @@ spec data Target {
 spec fn Request.target(self, was: [Footprint]) -> Target? {
   named = try was.get(@named())
   match self {
-    :move(grid, edges) => Target {
+    :move(grid, edges, _) => Target {
       west: edges.west else named.bounds.x.low,
       east: edges.east else named.bounds.x.high,
       south: edges.south else named.bounds.y.low,
@@ -61,8 +61,10 @@ spec fn Target.is_in_reach(self) -> Bool {
 // The change is the request, with its ground snapped to cells.
 pub spec fn Request.means(self, change: Change, was: [Footprint]) -> Bool {
   @named() == change.named() < was.size and match change {
-    :move(_, cells) =>
-      self is :move(_, _) and @target(was) is some(target) and target.snaps_to(cells)
+    :move(grid, ratio, cells) => self is :move(_, _, asked_ratio)
+      and ratio == (asked_ratio else was[grid].ratio)
+      and @target(was) is some(target)
+      and target.snaps_to(cells)
     :add(_, ratio, cells) => self is :add(_, asked_ratio, _)
       and ratio == asked_ratio
       and @target(was) is some(target)
@@ -81,7 +83,7 @@ spec fn Request.index_after(self, at: Size) -> Size {
 // Whether the grid that's placed is nested in the one at `at`, at any depth.
 spec fn Request.is_held_by(self, at: Size, grids: [Grid]) -> Bool {
   match self {
-    :move(grid, _) => is_inside(grids, grid, at)
+    :move(grid, _, _) => is_inside(grids, grid, at)
     :add(parent, _, _) => is_on_path(grids, parent, at)
     :remove(_) => false
   }
@@ -89,7 +91,7 @@ spec fn Request.is_held_by(self, at: Size, grids: [Grid]) -> Bool {
 
 spec fn Request.count_after(self, count: Int) -> Int {
   match self {
-    :move(_, _) => count
+    :move(_, _, _) => count
     :add(_, _, _) => count + 1
     :remove(_) => count - 1
   }
@@ -127,8 +129,8 @@ spec fn Request.keeps(self, at: Size, was: [Footprint], now: [Footprint], may_ga
 // than one of its parent's cells to spare on each side.
 spec fn Request.is_met(self, was: [Footprint], now: [Footprint]) -> Bool {
   (at, parent, ratio) = match self {
-    :move(grid, _) if grid < was.size => (grid, was[grid].parent, was[grid].ratio)
-    :move(_, _) => return false
+    :move(grid, _, ratio) if grid < was.size => (grid, was[grid].parent, ratio else was[grid].ratio)
+    :move(_, _, _) => return false
     :add(parent, ratio, _) => (was.size, some(parent), ratio)
     :remove(_) => return true
   }
@@ -154,10 +156,11 @@ spec fn Request.is_ruled_out_by(self, refusal: Refusal, was: [Footprint]) -> Boo
   match refusal {
     :no_such_grid(grid, count) => grid == @named() and grid >= count and count == was.size
     :too_many_grids => self is :add(_, _, _) and was.size >= config.max_grids
+    :has_no_parent => self is :move(0, _, some(_))
     :empty_area(direction) => @target(was) is some(target) and target.is_empty(direction)
     :is_named(grid, _) | :has_switched_off_nest(_, grid) =>
       self is :remove(removed) and removed == grid
-    :levels_per_grid => self is not :move(_, _)
+    :levels_per_grid => self is not :move(_, _, _)
     :blocked(obstacle, _) =>
       obstacle is :too_large and @target(was) is some(target) and not target.is_in_reach()
     :needs_room(_, _) | :off_center => false
@@ -205,6 +208,7 @@ spec fn is_true_refusal(refusal: Refusal, change: Change, settings: Config, rule
     }
     :no_such_grid(_, _)
       | :too_many_grids
+      | :has_no_parent
       | :empty_area(_)
       | :is_named(_, _)
       | :has_switched_off_nest(_, _)

@@ -78,6 +78,7 @@ pub fn refusal_text(refusal: Refusal) -> Text {
     }
     :no_such_grid(grid, count) => "there's no {named(grid)}, since max_dom is {count}"
     :too_many_grids => "a file can't have more than {max_grids} grids"
+    :has_no_parent => "grid 1 has no parent, so it can't be given a ratio"
     :empty_area(:x) => "the west edge has to be west of the east edge"
     :empty_area(:y) => "the south edge has to be south of the north edge"
     :is_named(grid, reference) =>

@@ -29,6 +29,76 @@ pub spec fn is_countable_after(area: Area, zoom: Zoom) -> Bool {
     and area.y.high * zoom.to <= (1 << 60) * zoom.from
 }
 
+// The grid at `at` is one whose cells are recounted when the one at `index` gets this ratio.
+pub spec fn is_recounted(grids: [Grid], at: Size, index: Size, ratio: Ratio) -> Bool {
+  index < grids.size and ratio != grids[index].ratio and is_inside(grids, at, index)
+}
+
+// Every grid inside the one at `index` can keep its ground if that has this ratio.
+pub spec fn can_zoom(grids: [Grid], index: Size, ratio: Ratio) -> Bool {
+  index < grids.size and every at, grid in grids {
+    zoom = Zoom { from: grids[index].ratio, to: ratio }
+    if is_recounted(grids, at, index, ratio) {
+      stays_on_lines(grid, zoom) and is_countable_after(grid.area, zoom)
+    }
+  }
+}
+
+// The grid at `index` has this ratio, and those inside it have the same ground in new cells. All
+// else is as it was.
+pub spec fn is_with_ratio(after: [Grid], before: [Grid], index: Size, ratio: Ratio) -> Bool {
+  index < before.size == after.size and every at, was in before {
+    if is_recounted(before, at, index, ratio) {
+      after[at] == Grid { ..was, area: after[at].area }
+        and is_zoomed(after[at].area, was.area, Zoom { from: before[index].ratio, to: ratio })
+    } else {
+      after[at] == if at == index { Grid { ..was, ratio } } else { was }
+    }
+  }
+}
+
+// The obstacle names a grid that really couldn't keep its ground.
+pub spec fn prevents_zoom(obstacle: Obstacle, grids: [Grid], index: Size, ratio: Ratio) -> Bool {
+  index < grids.size and any at, grid in grids {
+    zoom = Zoom { from: grids[index].ratio, to: ratio }
+    is_recounted(grids, at, index, ratio) and match obstacle {
+      :off_lines(nest, parent) =>
+        nest == at and grid.parent == parent and not stays_on_lines(grid, zoom)
+      :too_large => not is_countable_after(grid.area, zoom)
+      :misfit(_) | :is_outermost | :has_nest(_, _) => false
+    }
+  }
+}
+
+spec fn zoomed_area(area: Area, zoom: Zoom) -> Area? {
+  (west, east) =
+    (try Line.of(area.x.low * zoom.to / zoom.from), try Line.of(area.x.high * zoom.to / zoom.from))
+  (south, north) =
+    (try Line.of(area.y.low * zoom.to / zoom.from), try Line.of(area.y.high * zoom.to / zoom.from))
+  if west >= east or south >= north { return none }
+  Area { x: Span { low: west, high: east }, y: Span { low: south, high: north } }
+}
+
+spec fn zoomed_grid(grids: [Grid], at: Size, index: Size, ratio: Ratio) -> Grid {
+  require at < grids.size
+
+  grid = grids[at]
+  if at == index { return Grid { ..grid, ratio } }
+  if not is_recounted(grids, at, index, ratio) { return grid }
+  Grid {
+    ..grid,
+    area: zoomed_area(grid.area, Zoom { from: grids[index].ratio, to: ratio }) else grid.area,
+  }
+}
+
+// The grids once the one at `index` has this ratio.
+pub spec fn zoomed(grids: [Grid], index: Size, ratio: Ratio) -> [Grid] {
+  claim result.size == grids.size
+  claim if can_zoom(grids, index, ratio) { is_with_ratio(result, grids, index, ratio) }
+
+  range_list(0, grids.size).map(at => zoomed_grid(grids, at, index, ratio))
+}
+
 fn Span.stays_on_lines(self, ratio: Ratio, zoom: Zoom) -> Bool {
   step = i128(zoom.from) * ratio
   (i128(@low) * zoom.to) % step == 0 and (i128(@high) * zoom.to) % step == 0
@@ -72,6 +142,9 @@ pub fn Layout.family_of(self, index: Size) -> List<Bool> {
 // `with_moved` to replace.
 pub fn Layout.with_ratio(self, index: Size, ratio: Ratio) -> Layout {
   require index < @grids.size, index > 0 or ratio == 1
+  claim succeeds == can_zoom(@grids, index, ratio)
+  claim if succeeds { result.grids == zoomed(@grids, index, ratio) }
+  claim if fails obstacle { prevents_zoom(obstacle, @grids, index, ratio) }
 
   zoom = Zoom { from: @grids[index].ratio, to: ratio }
   if zoom.from == zoom.to { return self }
