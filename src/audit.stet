@@ -2,7 +2,7 @@
 // itself what the edit may change, and shares only the catalog with the code that did the editing.
 import ./catalog { Overrides, Setting }
 import ./change { Change }
-import ./config { Config }
+import ./config { Config, Direction }
 import ./fraction { Fraction }
 import ./ground { Footprint }
 import ./namelist { Group }
@@ -83,6 +83,11 @@ fn reached_columns(before: Config, moved: Size, name: Str) -> Values {
     items.push(Item { value: if at == moved { "reached" } else { inherited } })
   }
 
+  for run in switched_off.read(before) {
+    inherited = if is_cell_size { items[run.holder].value } else { none }
+    items.push(Item { count: run.count, value: inherited })
+  }
+
   Values { items }
 }
 
@@ -128,15 +133,17 @@ fn starts_alike(take was: Values, take now: Values, count: Int) -> Bool {
   true
 }
 
-// Returns a switched-off grid's southwest corner. That's on the map if its parent is one of the
-// grids that are on, and otherwise in its parent's cells.
-fn corner(run: Run, footprints: [Footprint]) -> (Fraction, Fraction) {
-  x = Fraction.whole(run.x.start.sub_int(1))
-  y = Fraction.whole(run.y.start.sub_int(1))
-  parent = footprints.get(run.parent) else return (x, y)
+// Returns a switched-off grid's low edge and its length. The edge is on the map if its parent is
+// one of the grids that are on, and is otherwise counted from its parent's. Both go by its holder's
+// cells, so they say where it lies as long as the switched-off grids keep their ratios.
+fn measures(run: Run, direction: Direction, footprints: [Footprint]) -> (Fraction, Fraction) {
+  (place, holder) = (run.place(direction), footprints[run.holder])
+  cell = direction.axis(holder.lattice).cell
+  offset = cell.scaled_by(Fraction.whole(place.start.sub_int(1)))
+  edge = if direction is :x { holder.bounds.x.low } else { holder.bounds.y.low }
   (
-    parent.bounds.x.low.plus(parent.lattice.x.cell.scaled_by(x)),
-    parent.bounds.y.low.plus(parent.lattice.y.cell.scaled_by(y)),
+    if run.parent == run.holder { edge.plus(offset) } else { offset },
+    cell.scaled_by(Fraction.whole(place.points.sub_int(1))),
   )
 }
 
@@ -160,8 +167,10 @@ fn keeps_places(before: Config, after: Config, change: Change, was: [Run]) -> Bo
     end = now.partition_point(each => each.first < first + run.count)
     now[start..end].all(each => {
       each.parent == column_after(change, run.parent, old_grids.size)
-        and (each.ratio, each.x.points, each.y.points) == (run.ratio, run.x.points, run.y.points)
-        and corner(each, new_grids) == corner(run, old_grids)
+        and each.ratio == run.ratio
+        and Direction.all.all(direction => {
+          measures(each, direction, new_grids) == measures(run, direction, old_grids)
+        })
     })
   })
 }

@@ -146,3 +146,23 @@ test "a new ratio changes only the columns that it reaches, and adds none" {
   )
   expect verdicts(coarse, changed(fine, [slip]), :move(1, 2, cells)) == (false, true)
 }
+
+test "under a new ratio, the switched-off grids at any depth have to be recounted" {
+  finer = changed(trial_run, [
+    ("1, 4*3", "1, 6, 3*3"),
+    ("7, 2*8", "13, 2*15"),
+    ("9, 2*10", "17, 2*19"),
+    ("61, 3*31", "121, 3*61"),
+    ("61, 3*34", "121, 3*67"),
+  ])
+  expect keeps_off(trial_run, finer, :move(1, 6, cells))
+
+  slip = each(
+    ("13,", "7,"),
+    ("2*15", "15, 8"),
+    ("2*19", "2*10"),
+    ("3*61", "31, 2*61"),
+    ("3*67", "2*67, 34"),
+  )
+  expect not keeps_off(trial_run, changed(finer, [slip]), :move(1, 6, cells))
+}

@@ -1,8 +1,8 @@
 // A move, an add or a remove, counted in cells, so that one claim can speak of all three.
 import ./layout {
   Area, Grid, Layout, Margin, Obstacle, Ratio, Rules, Zoom, all_fit, can_zoom, is_countable,
-  is_in_the_way, is_least_growth, is_removable, is_without, prevents_removal, prevents_zoom, scaled,
-  with_area, zoomed,
+  is_in_the_way, is_least_growth, is_on_path, is_removable, is_without, prevents_removal,
+  prevents_zoom, scaled, with_area, zoomed,
 }
 
 // `cells` are the parent's, or the outermost grid's own. `ratio` is the one that the grid is to
@@ -62,11 +62,20 @@ pub spec fn Change.suits(self, grids: [Grid]) -> Bool {
   @named() < grids.size and (self is not :move(0, ratio, _) or ratio == 1)
 }
 
-// Returns how a move changes the cells of its grid and of those inside it, if it does.
-pub fn Change.zoom(self, before: Layout) -> Zoom? {
-  :move(grid, ratio, _) = self else return none
-  from = before.grids[grid].ratio
-  if ratio == from { none } else { Zoom { from, to: ratio } }
+// Returns how each grid's cells change. Only a new ratio changes any.
+pub fn Change.zooms(self, before: Layout) -> List<Zoom> {
+  claim result.size == before.grids.size and every at, zoom in result {
+    if self is :move(grid, ratio, _) and is_on_path(before.grids, at, grid) {
+      grid < before.grids.size and zoom == Zoom { from: before.grids[grid].ratio, to: ratio }
+    } else {
+      zoom.from == zoom.to
+    }
+  }
+
+  same = Zoom { from: 1, to: 1 }
+  :move(grid, ratio, _) = self else return List.filled(before.grids.size, same)
+  zoom = Zoom { from: before.grids[grid].ratio, to: ratio }
+  before.family_of(grid).map(is_reached => if is_reached { zoom } else { same })
 }
 
 pub fn Change.applied_to(self, before: Layout, rules: Rules) -> Layout {

@@ -2,10 +2,12 @@
 // its ratio.
 import ./catalog { GridReference, Overrides, Setting }
 import ./config { Config, Direction }
+import ./fraction { Fraction }
 import ./ground { Footprint, cell_text }
 import ./layout { Layout }
 import ./namelist { Group, Namelist }
 import ./switched_off
+import ./values { Item, Values }
 
 fn per_grid_names(group: Group, grid_count: Size, overrides: Overrides) -> List<Text> {
   group.names().filter(name => {
@@ -96,25 +98,59 @@ pub fn removed(settings: Config, index: Size, overrides: Overrides) -> Namelist 
   file
 }
 
+// Returns the new dx or dy of the grid at `index` and of those inside it, on or off, in their
+// columns. It goes at least as far as the column `end`.
+fn new_cell_sizes(
+  settings: Config,
+  index: Size,
+  planned: Layout,
+  direction: Direction,
+  end: Int,
+) -> Values {
+  family = planned.family_of(index)
+  var sizes = Values {}, cells = List<Fraction>()
+  for at, footprint in ground.footprints(planned, settings.lattice) {
+    cells.push(direction.axis(footprint.lattice).cell)
+    sizes.items.push(Item { value: if family[at] { cell_text(cells[at]) } else { none } })
+  }
+
+  // These may have thousands of digits, so they're left out if the file doesn't list them.
+  runs = switched_off.read(settings).filter(run => run.first < end)
+  for run in runs {
+    parent = if switched_off.find(runs, run.parent) is some(at) {
+      family.size + at
+    } else {
+      run.parent
+    }
+
+    cell = cells[parent].divided_by(Fraction.whole(run.ratio))
+    sizes.items.push(Item {
+      count: run.count,
+      value: if family[run.holder] { cell_text(cell) } else { none },
+    })
+
+    cells.push(cell)
+  }
+
+  sizes
+}
+
 // Returns the file with a grid's planned ratio, and with the cell sizes and the time step that
 // follow from it.
 pub fn with_ratio(settings: Config, index: Size, planned: Layout) -> Namelist {
   var file = copy settings.file
+  (was, now) = (settings.layout.grids[index].ratio, planned.grids[index].ratio)
+  if now == was { return file }
+
   edit group = file.groups[settings.grid_group]
-  ratio = "{planned.grids[index].ratio}"
-  group.set("parent_grid_ratio", index, ratio)
-  if group.value("parent_time_step_ratio", index)?.to_int() == settings.layout.grids[index].ratio {
-    group.set("parent_time_step_ratio", index, ratio)
+  group.set("parent_grid_ratio", index, "{now}")
+  if group.value("parent_time_step_ratio", index)?.to_int() == was {
+    group.set("parent_time_step_ratio", index, "{now}")
   }
 
-  (family, footprints) = (planned.family_of(index), ground.footprints(planned, settings.lattice))
   for direction in Direction.all {
     group.change(direction.cell, (edit sizes) => {
-      for at, footprint in footprints {
-        if family[at] and sizes.get(at) is not none {
-          sizes.set(at, cell_text(direction.axis(footprint.lattice).cell))
-        }
-      }
+      sizes.overwrite(new_cell_sizes(settings, index, planned, direction, sizes.size()))
     })
   }
 

@@ -46,6 +46,7 @@ pub type Refusal =
   | has_no_parent
   | is_named(grid: Size, reference: GridReference)
   | has_switched_off_nest(nest: Column, parent: Size)
+  | strands_switched_off(nest: Column, parent: Column)
   | levels_per_grid
 
 // The edited file would be one that the program can't use, as when its cells are too fine to count.
@@ -98,6 +99,7 @@ fn in_cells(settings: Config, request: Request, margin: Margin) -> Change {
   claim if fails :is_named(grid, reference) { columns.names_grid(settings, reference, grid) }
   claim if fails :has_switched_off_nest(nest, grid) { is_switched_off_in(settings, nest, grid) }
   claim never fails Refusal.levels_per_grid
+  claim never fails Refusal.strands_switched_off(_, _)
 
   footprints = settings.footprints()
   match request {
@@ -149,6 +151,10 @@ pub fn admitted(
 ) -> Change {
   change = in_cells(settings, request, margin)
   if upsets_levels(settings, request, overrides) { fail Refusal.levels_per_grid }
+  if switched_off.stranded(settings, change) is some(run) {
+    fail Refusal.strands_switched_off(run.first, run.parent)
+  }
+
   change
 }
 
@@ -248,20 +254,25 @@ fn write_geometry(edit group: Group, planned: Layout) {
 }
 
 // Keeps the switched-off grids over the same ground when a move or an add changes their parents.
-fn write_switched_off(edit group: Group, settings: Config, planned: Layout) {
-  (grids, runs) = (settings.layout.grids, switched_off.read(settings))
-  added = planned.grids.size - grids.size
+fn write_switched_off(edit group: Group, settings: Config, change: Change, planned: Layout) {
+  (runs, kept) = (switched_off.read(settings), switched_off.kept(settings, change, planned))
+  added = planned.grids.size - settings.layout.grids.size
   for direction in Direction.all {
     group.change(direction.start, (edit starts) => {
-      for run in runs {
-        parent = grids.get(run.parent) else continue  // One that's switched off stays put too.
-        shift = direction.span(parent.area).low - direction.span(planned.grids[run.parent].area).low
-        if shift == 0 { continue }
-        starts.fill(
-          run.first + added,
-          run.count,
-          run.place(direction).start.add_int(shift).decimal(),
-        )
+      for at, run in runs {
+        start = kept[at].place(direction).start
+        if start != run.place(direction).start {
+          starts.fill(run.first + added, run.count, start.decimal())
+        }
+      }
+    })
+
+    group.change(direction.last, (edit sizes) => {
+      for at, run in runs {
+        points = kept[at].place(direction).points
+        if points != run.place(direction).points {
+          sizes.fill(run.first + added, run.count, points.decimal())
+        }
       }
     })
   }
@@ -284,11 +295,7 @@ fn write_reference(edit group: Group, settings: Config, planned: Layout) {
 
 fn rewritten(settings: Config, change: Change, planned: Layout, overrides: Overrides) -> Namelist {
   var file = match change {
-    :move(grid, _, _) => if change.zoom(settings.layout) is none {
-      copy settings.file
-    } else {
-      columns.with_ratio(settings, grid, planned)
-    }
+    :move(grid, _, _) => columns.with_ratio(settings, grid, planned)
     :add(parent, _, _) => {
       nest = ground.footprints(planned, settings.lattice)[planned.grids.size - 1]
       columns.added(settings, parent, nest, overrides)
@@ -298,7 +305,7 @@ fn rewritten(settings: Config, change: Change, planned: Layout, overrides: Overr
 
   edit group = file.groups[settings.grid_group]
   write_geometry(edit group, planned)
-  if change is not :remove(_) { write_switched_off(edit group, settings, planned) }
+  if change is not :remove(_) { write_switched_off(edit group, settings, change, planned) }
   write_reference(edit group, settings, planned)
   file
 }
@@ -396,8 +403,12 @@ fn run_audit(before: Config, after: Config, change: Change, overrides: Overrides
 }
 
 // Only a move can take ground from a parent.
-fn crowded_out(settings: Config, request: Request, planned: Layout, margin: Margin) -> List<Run> {
-  if request is :move(_, _, _) { switched_off.crowded_out(settings, planned, margin) } else { [] }
+fn crowded_out(settings: Config, change: Change, planned: Layout, margin: Margin) -> List<Run> {
+  if change is :move(_, _, _) {
+    switched_off.crowded_out(settings, change, planned, margin)
+  } else {
+    []
+  }
 }
 
 fn Choices.rules(self, settings: Config) -> Rules {
@@ -523,7 +534,7 @@ pub fn apply(bytes: [u8], request: Request, choices: Choices) -> Outcome {
     planned,
     grown: grown(settings.layout, planned, request),
     changed: changed_names(settings.file, file),
-    crowded_out: crowded_out(settings, request, planned, rules.margin),
+    crowded_out: crowded_out(settings, change, planned, rules.margin),
   }
 }
 
@@ -533,7 +544,6 @@ pub fn follow(
   settings: Config,
   leader: Config,
   led: Outcome,
-  request: Request,
   margin: Margin,
   overrides: Overrides,
 ) -> Outcome {
@@ -558,6 +568,6 @@ pub fn follow(
     settings: saved,
     bytes: edited,
     changed: changed_names(settings.file, file),
-    crowded_out: crowded_out(settings, request, led.planned, margin),
+    crowded_out: crowded_out(settings, led.change, led.planned, margin),
   }
 }

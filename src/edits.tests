@@ -462,3 +462,44 @@ test "a coarser grid needs more room around its nest, which --grow doesn't make"
 test "a ratio that makes a grid too large for the model is refused" {
   expect after(wps(), :move(each(1, 2), same, 0x7fff_fffe)) fails :blocked(:too_large, _)
 }
+
+test "a new ratio gives the switched-off grids what it would if they were on" {
+  text = after(after(changed(input(), [("151", "154")]), nest_in(2, 5)), nest_in(0))
+  (count, request) = (each(2..5), Request.move(1, edges(-400, 700, -300, 500), each(1, 6, 9)))
+  expect after(with_max_dom(text, count), request) == with_max_dom(after(text, request), count)
+}
+
+test "a switched-off grid blocks a new ratio only if it couldn't keep its ground" {
+  text = with_max_dom(wps(), 2)
+  slip = each(
+    ("1, 31, 31", "1, 31, 32"),
+    ("1, 26, 31", "1, 26, 30"),
+    ("151", "150"),
+    ("91, 91", "91, 92"),
+  )
+  expect after(changed(text, [slip]), :move(1, same, 5)) fails :strands_switched_off(2, 1)
+  expect after(changed(text, [slip, ("1, 1, 2,", "1, 1, 1,")]), :move(1, same, 5))
+    .contains("101, 201,")
+
+  // This one ends inside one of grid 2's new cells, so it has its ground but no longer fits.
+  outcome = apply(text, :move(1, same, 5), Choices {})
+  expect Text.from_latin1(outcome.bytes).contains("101, 201, 251,")
+  expect outcome.crowded_out.map(run => run.first) == [2]
+}
+
+test "a new ratio reaches billions of switched-off grids, and only the cell sizes that are listed" {
+  text = """
+    &domains max_dom = 2, dx = 9000, 1000000000*3000, dy = 9000, 5*, 333, 1*,
+     e_we = 101, 91, 2000000000*31, e_sn = 101, 91, 2000000000*31,
+     parent_id = 0, 1, 2, 1999999999*3, parent_grid_ratio = 1, 2000000001*3,
+     i_parent_start = 1, 2000000001*10, j_parent_start = 1, 2000000001*10 /
+    """
+  outcome = apply(text, :move(1, same, 1), Choices { margin: 3 })
+  expect Text.from_latin1(outcome.bytes) == """
+    &domains max_dom = 2, dx = 9000, 9000, 3000, 999999998*1000, dy = 9000, 5*, 1000, 1*,
+     e_we = 101, 31, 11, 1999999999*11, e_sn = 101, 31, 11, 1999999999*11,
+     parent_id = 0, 1, 2, 1999999999*3, parent_grid_ratio = 1, 1, 2000000000*3,
+     i_parent_start = 1, 10, 4, 1999999999*4, j_parent_start = 1, 10, 4, 1999999999*4 /
+    """
+  expect outcome.crowded_out.map(run => run.count) == [1, 1_999_999_999]
+}

@@ -87,10 +87,10 @@ fn overrides_for(settings: Config, overrides: Overrides) -> Overrides {
 fn admit(name: Str, settings: Config, request: Request, margin: Margin, overrides: Overrides) {
   _ = edits.admitted(settings, request, margin, overrides) catch refusal {
     match refusal {
-      :is_named(_, _) | :has_switched_off_nest(_, _) | :levels_per_grid => fail InTheWay {
-        name,
-        cause: :refused(refusal),
-      }
+      :is_named(_, _)
+        | :has_switched_off_nest(_, _)
+        | :strands_switched_off(_, _)
+        | :levels_per_grid => fail InTheWay { name, cause: :refused(refusal) }
       :blocked(_, _)
         | :needs_room(_, _)
         | :no_such_grid(_, _)
@@ -170,9 +170,7 @@ pub fn apply(files: Both<Source>, request: Request, choices: Choices) -> Both<Ou
     fail InTheWay { name: files.wps.name, cause: :unusable(error) }
   }
 
-  input = edits.follow(
-    before.input, before.wps, wps, request, cells, choices.overrides,
-  ) catch error {
+  input = edits.follow(before.input, before.wps, wps, cells, choices.overrides) catch error {
     fail InTheWay { name: files.input.name, cause: :unusable(error) }
   }
 

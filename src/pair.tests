@@ -1,6 +1,7 @@
 import ./edits { Edges }
 import ./fraction { Fraction }
 import ./ground { Bounds }
+import ./layout { Ratio }
 import ./samples { changed, input, wps }
 
 fn after(
@@ -15,6 +16,10 @@ fn after(
 
 fn west_to(grid: Size, west: Int) -> Request {
   :move(grid, Edges { west: Fraction(west), east: none, south: none, north: none }, none)
+}
+
+fn with_ratio(grid: Size, ratio: Ratio) -> Request {
+  :move(grid, Edges { west: none, east: none, south: none, north: none }, ratio)
 }
 
 fn small_nest() -> Request {
@@ -118,4 +123,25 @@ test "--grow isn't suggested for an add that the namelist.input rules out" {
 
 test "files that don't agree aren't edited, even by an edit that would make them agree" {
   expect after(wps(), changed(input(), [("151", "154")]), :remove(2)) fails Disagreement { .. }
+}
+
+test "a new ratio's cells are in each file's own units" {
+  in_degrees = changed(wps(), [("dx = 27000", "dx = 0.9, 0.3, 0.1"), ("lambert", "lat-lon")])
+  (wps_text, input_text) = after(in_degrees, input(), with_ratio(2, 5))
+  expect wps_text.contains("dx = 0.9, 0.3, 0.06,\n dy = 27000,\n")
+  expect input_text.contains("dx                     = 27000, 9000, 1800,\n")
+}
+
+test "a file whose switched-off grid couldn't keep its ground is named" {
+  setting = "parent_id(4) = 3, parent_grid_ratio(4) = 3, i_parent_start(4) = 9, "
+    + "j_parent_start(4) = 9, e_we(4) = 4, e_sn(4) = 4"
+  expect after(with_setting(wps(), setting), input(), with_ratio(2, 5)) fails InTheWay {
+    name: "w",
+    cause: :refused(:strands_switched_off(3, 2)),
+  }
+
+  expect after(wps(), with_setting(input(), setting), with_ratio(2, 5)) fails InTheWay {
+    name: "i",
+    cause: :refused(:strands_switched_off(3, 2)),
+  }
 }

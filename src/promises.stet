@@ -160,6 +160,7 @@ spec fn Request.is_ruled_out_by(self, refusal: Refusal, was: [Footprint]) -> Boo
     :empty_area(direction) => @target(was) is some(target) and target.is_empty(direction)
     :is_named(grid, _) | :has_switched_off_nest(_, grid) =>
       self is :remove(removed) and removed == grid
+    :strands_switched_off(_, _) => self is :move(_, _, some(_))
     :levels_per_grid => self is not :move(_, _, _)
     :blocked(obstacle, _) =>
       obstacle is :too_large and @target(was) is some(target) and not target.is_in_reach()
@@ -212,6 +213,7 @@ spec fn is_true_refusal(refusal: Refusal, change: Change, settings: Config, rule
       | :empty_area(_)
       | :is_named(_, _)
       | :has_switched_off_nest(_, _)
+      | :strands_switched_off(_, _)
       | :levels_per_grid => false
   }
 }

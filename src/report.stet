@@ -85,6 +85,8 @@ pub fn refusal_text(refusal: Refusal) -> Text {
       "{reference.name} gives {named(grid)} {reference.role}, so take that out first"
     :has_switched_off_nest(nest, parent) => "{named(nest)} is switched off, but is nested in "
       + "{named(parent)}, so raise max_dom and remove it first"
+    :strands_switched_off(nest, parent) => "{named(nest)} is switched off, but couldn't stay over "
+      + "the same ground in {named(parent)}'s new cells, so raise max_dom and move it first"
     :levels_per_grid => "with vert_refine_method = 2, eta_levels holds each grid's levels in turn, "
       + "and they'd be out of step with the grids (--leave eta_levels goes ahead, and leaves them "
       + "for you to edit)"

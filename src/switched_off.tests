@@ -15,8 +15,8 @@ test "the grids past max_dom are switched off" {
   ratio = Integer.from_int(3)
   expect read(config.read(wps())) == []
   expect read(config.read(lowered())) == [
-    Run { first: 1, count: 1, parent: 0, ratio, x: place(31, 121), y: place(26, 91) },
-    Run { first: 2, count: 1, parent: 1, ratio, x: place(31, 151), y: place(31, 91) },
+    Run { first: 1, count: 1, parent: 0, holder: 0, ratio, x: place(31, 121), y: place(26, 91) },
+    Run { first: 2, count: 1, parent: 1, holder: 0, ratio, x: place(31, 151), y: place(31, 91) },
   ]
 }
 

@@ -314,6 +314,18 @@ pub fn Values.overlay(edit self, column: Int, other: Values) {
   }
 }
 
+// Copies in the values that `other` gives, but only to columns that already have one.
+pub fn Values.overwrite(edit self, take other: Values) {
+  var at = 0
+  for stretch in side_by_side([copy self, other]) {
+    if stretch.values.all(value => value is not none) {
+      @fill(at, stretch.count, stretch.values[1])
+    }
+
+    at += stretch.count
+  }
+}
+
 // Removes a column, so that the later ones move down. Comments are kept.
 pub fn Values.remove(edit self, column: Int) {
   require column >= 1
