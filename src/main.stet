@@ -26,14 +26,16 @@ data Options {
 }
 
 type Command =
-  | show(file: cli.File)                          // list the grids, and check that they fit
-  | move(file: cli.File, grid: GridNumber, Move)  // move or resize a grid; an edge left out stays
-  | add(file: cli.File, Add)                      // add a nest, which becomes the last grid
-  | remove(file: cli.File, grid: GridNumber)      // remove a nest, and renumber the later grids
+  | show(file: cli.File)  // list the grids, and check that they fit
+  // move or resize a grid, or change its --ratio; an edge left out stays
+  | move(file: cli.File, grid: GridNumber, Move)
+  | add(file: cli.File, Add)                  // add a nest, which becomes the last grid
+  | remove(file: cli.File, grid: GridNumber)  // remove a nest, and renumber the later grids
 
 type GridNumber = Size where it >= 1, "has to be 1 or more"
 
 data Move {
+  ratio: Ratio?,  // how many of its cells are to lie along one of its parent's
   west: Fraction?,
   east: Fraction?,
   south: Fraction?,
@@ -68,7 +70,11 @@ Options is cli.Cli {
 }
 
 Move is cli.Cli {
-  west as "--west X", east as "--east X", south as "--south Y", north as "--north Y"
+  ratio as "--ratio N",
+  west as "--west X",
+  east as "--east X",
+  south as "--south Y",
+  north as "--north Y"
 }
 
 claim never uses files except [files.read, io.update, two_files.read, two_files.update]
@@ -237,7 +243,7 @@ fn run(options: Options) -> u8 {
     }
     :move(file, grid, move) => {
       edges = Edges { west: move.west, east: move.east, south: move.south, north: move.north }
-      carry_out(file, :move(grid - 1, edges, none), move.grow, options)
+      carry_out(file, :move(grid - 1, edges, move.ratio), move.grow, options)
     }
     :add(file, add) => {
       wanted = Bounds {

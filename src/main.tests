@@ -104,6 +104,9 @@ table Refused | arguments: Str                 | message: Str {
   orphan      | "add f --parent 4 --west 0 --east 1 --south 0 --north 1" | "there's no grid 4, since max_dom is 3"
   outermost   | "remove f 1"                   | "grid 1 is the outermost grid, so it can't be removed"
   parent      | "remove f 2"                   | "grid 3 is nested in grid 2, so remove it first"
+  no_parent   | "move f 1 --ratio 3"           | "grid 1 has no parent, so it can't be given a ratio"
+  off_lines   | "move f 2 --ratio 5 --grow"
+    | "grid 3 couldn't stay over the same ground, since it would have an edge inside one of grid 2's new cells"
   huge        | "move f 1 --west -1e30"        | "that area needs more cells than the model can count"
 }
 
@@ -166,6 +169,7 @@ table Concurrent | arguments: Str {
   add            | "add f --parent 2 --west 300000 --east 400000 --south 0 --north 1"
   remove         | "remove f 3"
   stretch        | "move f 3 --east 400000"
+  refine         | "move f 2 --ratio 6"
 }
 
 test "two commands at once act as if one ran after the other" (
@@ -722,5 +726,179 @@ test "after a crash, the same edit of the namelist.wps alone puts the files in s
     }
 
     expect pair_on_disk() == edited
+  })
+}
+
+test "move --ratio changes a nest's resolution, and only once" with scenarios {
+  text = """
+    &share
+     max_dom = 2,
+    /
+    &geogrid
+     parent_id         = 1, 1,
+     parent_grid_ratio = 1, 3,
+     i_parent_start    = 1, 31,
+     j_parent_start    = 1, 26,
+     e_we              = 101, 121,
+     e_sn              = 81, 91,
+     geog_data_res     = 'default', '30s',
+     dx = 9000,
+     dy = 9000,
+    /
+
+    """
+  rows = """
+    grid  parent  ratio  i_start  j_start  e_we  e_sn    dx    dy     west    east    south   north
+       1       -      -        -        -   101    81  9000  9000  -450000  450000  -360000  360000
+       2       1      5       31       26   201   151  1800  1800  -180000  180000  -135000  135000
+
+    """
+  finer = changed(text, [("1, 3,", "1, 5,"), ("121", "201"), ("91", "151")])
+  with_file(text, () => {
+    expect run_command("move f 2 --ratio 5")
+      == CommandResult { stdout: "{rows}Changed parent_grid_ratio, e_we, e_sn.\nSaved.\n" }
+    expect run_command("move f 2 --ratio 5")
+      == CommandResult { stdout: "{rows}Nothing needed to change.\n" }
+    expect summary_of("move f 2 --ratio 2 --dry-run")[1..] == [
+      "2 1 2 31 26 81 61 4500 4500 -180000 180000 -135000 135000",
+      "Changed parent_grid_ratio, e_we, e_sn.",
+      "This was a dry run, so nothing was saved.",
+    ]
+    expect read_file("f") == finer
+  })
+}
+
+test "--ratio takes the values that it does in an add" with scenarios {
+  ratio = each("0", "-3", "2.5", "2147483648")
+  with_file(wps(), () => {
+    result = run_command("move f 2 --ratio {ratio}")
+    expect result.exit_code == 2 and result.stdout == "" and result.stderr.contains("--ratio")
+    expect result
+      == run_command("add f --ratio {ratio} --parent 1 --west 0 --east 1 --south 0 --north 1")
+  })
+}
+
+test "--help shows --ratio" with scenarios {
+  with_file("", () => {
+    expect run_command(each("--help", "move --help")).stdout.contains("--ratio")
+  })
+}
+
+test "a new ratio and an edge go in one edit, which keeps the grid's choices" with scenarios {
+  text = """
+    &domains
+     max_dom                = 3,
+     e_we                   = 101, 61, 61,
+     e_sn                   = 81, 2*61,
+     dx                     = 9000, 2*3000,
+     dy                     = 9000, 2*3000,
+     parent_id              = 0, 1, 1,
+     i_parent_start         = 1, 11, 61,
+     j_parent_start         = 1, 2*31,
+     parent_grid_ratio      = 1, 2*3,  ! the coast, and the hills
+     parent_time_step_ratio = 1, 2*3,
+    /
+    &physics
+     cu_physics = 1, 0, 3,
+    /
+
+    """
+  with_file(text, () => {
+    expect summary_of("move f 2 --ratio 5 --east -100000") == [
+      "1 - - - - 101 81 9000 9000 -450000 450000 -360000 360000",
+      "2 1 5 11 31 146 101 1800 1800 -360000 -99000 -90000 90000",
+      "3 1 3 61 31 61 61 3000 3000 90000 270000 -90000 90000",
+      "Changed e_we, e_sn, dx, dy, parent_grid_ratio, parent_time_step_ratio.",
+      "Saved.",
+    ]
+    expect read_file("f") == changed(text, [
+      ("101, 61, 61", "101, 146, 61"),
+      ("81, 2*61", "81, 101, 61"),
+      ("2*3000", "1800, 3000"),
+      ("2*3,", "5, 3,"),
+    ])
+  })
+}
+
+test "a new ratio goes into both files, and may enlarge a parent" with scenarios {
+  wps_text = """
+    &share
+     max_dom = 3,
+    /
+    &geogrid
+     parent_id         = 1, 1, 2,
+     parent_grid_ratio = 1, 3, 3,
+     i_parent_start    = 1, 31, 41,
+     j_parent_start    = 1, 26, 31,
+     e_we              = 101, 121, 121,
+     e_sn              = 81, 91, 91,
+     dx = 9000,
+     dy = 9000,
+    /
+
+    """
+  input_text = """
+    &domains
+     max_dom                = 3,
+     e_we                   = 101, 121, 121,
+     e_sn                   = 81, 91, 91,
+     dx                     = 9000,
+     dy                     = 9000,
+     parent_id              = 0, 1, 2,
+     i_parent_start         = 1, 31, 41,
+     j_parent_start         = 1, 26, 31,
+     parent_grid_ratio      = 1, 3, 3,
+     parent_time_step_ratio = 1, 3, 4,
+    /
+    &bdy_control
+     spec_bdy_width = 10,
+    /
+
+    """
+  move = "move w 3 --ratio 5 --east 170000 --with i"
+  with_pair(wps_text, input_text, () => {
+    expect run_command(move) == failure(
+      1,
+      "nothing was changed: grid 3 would be only 3 cells inside the east edge of grid 2, and the margin is 10 cells (--grow would enlarge grid 2)",
+    )
+    expect pair_on_disk() == (wps_text, input_text)
+
+    expect summary_of("{move} --grow") == [
+      "1 - - - - 101 81 9000 9000 -450000 450000 -360000 360000",
+      "2 1 3 31 26 130 91 3000 3000 -180000 207000 -135000 135000",
+      "3 2 5 41 31 386 151 600 600 -60000 171000 -45000 45000",
+      "Enlarged grid 2 to make room.",
+      "Changed parent_grid_ratio, e_we, e_sn in w.",
+      "Changed e_we, e_sn, parent_grid_ratio in i.",
+      "Saved.",
+    ]
+    edited = [("1, 3, 3", "1, 3, 5"), ("121, 121", "130, 386"), ("91, 91", "91, 151")]
+    expect pair_on_disk() == (changed(wps_text, edited), changed(input_text, edited))
+  })
+}
+
+test "a switched-off grid that couldn't keep its ground blocks a new ratio" with scenarios {
+  text = trial_run_with("1, 31, 32", "101, 121, 91")
+  with_file(text, () => {
+    expect run_command("move f 2 --ratio 5") == failure(
+      1,
+      "nothing was changed: grid 3 is switched off, but couldn't stay over the same ground in grid 2's new cells, so raise max_dom and move it first",
+    )
+    expect read_file("f") == text
+  })
+}
+
+test "a coarser ratio warns of a switched-off grid that loses its margin, at any depth"
+    with scenarios {
+  text = changed(trial_run, [
+    ("1, 1, 2,", "1, 1, 2, 3,"),
+    ("1, 3, 3,", "1, 3, 3, 3,"),
+    ("1, 31, 31,", "1, 31, 31, 10,"),
+    ("91,", "91, 28,"),
+  ])
+  with_file(text, () => {
+    result = run_command("move f 2 --ratio 1")
+    expect result.exit_code == 0
+    expect result.stderr == errors(["grid 4 is switched off, and no longer fits in grid 3"])
   })
 }
