@@ -4,6 +4,8 @@
 import random { Rng }
 import ./catalog { Overrides }
 import ./edits { Choices, Outcome, Refusal, Request }
+import ./fraction { Fraction }
+import ./ground { cell_text }
 import ./model { Patch, Step, World, expectation, margin, patches_in }
 import ./pair { Both, InTheWay }
 import ./styles { Columns, awkward, comments, group, pick, put, settings, trimmed }
@@ -109,14 +111,52 @@ fn all_grids(found: Map<Text, Columns>) -> Int {
   count
 }
 
-// Returns the settings with the starts that keep each switched-off grid over its ground.
-fn with_starts_kept(take found: Map<Text, Columns>, was: World, now: World) -> Map<Text, Columns> {
+// Returns the innermost grid that's on around a column, and how many of the column's cells lie
+// along one of that grid's.
+fn holder_of(found: Map<Text, Columns>, column: Int, world: World) -> (Int, Int) {
+  if column < world.patches.size { return (column, 1) }
+  (holder, parts) = holder_of(found, number(found["parent_id"][column]) - 1, world)
+  (holder, parts * number(found["parent_grid_ratio"][column]))
+}
+
+// Returns the settings with the starts and sizes that keep each switched-off grid over its ground,
+// or none if there are no such numbers.
+fn with_ground_kept(take found: Map<Text, Columns>, was: World, now: World) -> Map<Text, Columns>? {
   for column in was.patches.size..all_grids(found) {
-    parent = number(found["parent_id"][column]) - 1
-    patch = was.patches.get(parent) else continue
-    for (name, side) in [("i_parent_start", 0), ("j_parent_start", 2)] {
-      edge = patch.edges[side] + (number(found[name][column]) - 1) * patch.cell
-      found[name][column] = "{(edge - now.patches[parent].edges[side]) / patch.cell + 1}"
+    (holder, _) = holder_of(found, column, was)
+    (before, after) = (was.patches[holder], now.patches[holder])
+    is_direct = number(found["parent_id"][column]) - 1 == holder
+    for (name, side) in [("i_parent_start", 0), ("j_parent_start", 2), ("e_we", -1), ("e_sn", -1)] {
+      var length = (number(found[name][column]) - 1) * before.cell
+      if is_direct and side >= 0 { length += before.edges[side] - after.edges[side] }
+      if length % after.cell != 0 { return none }
+      found[name][column] = "{length / after.cell + 1}"
+    }
+  }
+
+  found
+}
+
+// Returns the settings with any new ratio, and the time step and cell sizes that go with it.
+fn with_new_ratio(
+  take found: Map<Text, Columns>,
+  request: Request,
+  now: World,
+) -> Map<Text, Columns> {
+  :move(grid, _, some(ratio)) = request else return found
+  old_ratio = number(found["parent_grid_ratio"][grid])
+  if ratio == old_ratio { return found }
+
+  for name in ["parent_grid_ratio", "parent_time_step_ratio"] {
+    if number_at(found, name, grid) == old_ratio { found[name][grid] = "{ratio}" }
+  }
+
+  for name in ["dx", "dy"] {
+    for column in 0..min(found[name].size, all_grids(found)) {
+      (holder, parts) = holder_of(found, column, now)
+      if found[name][column] is not none and now.is_within(holder, grid) {
+        found[name][column] = cell_text(Fraction(now.patches[holder].cell, parts))
+      }
     }
   }
 
@@ -212,8 +252,13 @@ fn expect_lines_kept(before: Str, after: Str) {
   }
 }
 
-fn leaves_orphan(text: Str, request: Request, world: World) -> Bool {
+// Whether a switched-off grid would lose its parent, or its ground in a parent with new cells.
+fn is_blocked_in(text: Str, request: Request, world: World) -> Bool {
   found = settings(text)
+  if request is :move(grid, _, some(ratio)) and grid > 0 {
+    return with_ground_kept(found, world, world.with_cells(grid, ratio)) is none
+  }
+
   request is :remove(grid)
     and found["parent_id"][world.patches.size..all_grids(found)].has("{grid + 1}")
 }
@@ -235,7 +280,13 @@ fn expect_edit(
   found = settings(text)
   total = all_grids(found)
   saved = Text.from_latin1(outcome.bytes)
-  was = if request is :remove(_) { found } else { with_starts_kept(found, world, next) }
+  kept = if request is :remove(_) {
+    found
+  } else {
+    with_ground_kept(found, world, next) else panic("the model refuses this request")
+  }
+
+  was = with_new_ratio(kept, request, next)
   now = settings(saved)
   for name in Set.of(was.keys() + now.keys()) {
     var columns: Columns = was.get(name) else []
@@ -273,7 +324,7 @@ test "in a file of any style, an edit changes just what the model does" (
 
     // A namelist.input can't say that grid 1 has left its center.
     is_off_center = is_input and placed?.is_centered() == false
-    expected = if leaves_orphan(text, request, world) or is_off_center { none } else { placed }
+    expected = if is_blocked_in(text, request, world) or is_off_center { none } else { placed }
     outcome = edits.apply(text, request, choices_for(world, may_grow)) catch Refusal(_) {
       expect expected is none
       continue
@@ -298,13 +349,13 @@ test "in two files, an edit changes just what the model does in each" (
   for step in steps.first_items(6) {
     (request, may_grow, placed) = expectation(world, step) else continue
 
-    is_blocked = leaves_orphan(wps, request, world) or leaves_orphan(input, request, world)
+    is_blocked = is_blocked_in(wps, request, world) or is_blocked_in(input, request, world)
     files = pair.sources(Both { wps: "w", input: "i" }, wps, input)
     outcomes = pair.apply(files, request, choices_for(world, may_grow)) catch e {
       match e {
         Refusal(_) => expect placed is none
         InTheWay(file) =>
-          expect leaves_orphan(if file.name == "w" { wps } else { input }, request, world)
+          expect is_blocked_in(if file.name == "w" { wps } else { input }, request, world)
         else => panic("two usable files that agreed were turned down")
       }
 

@@ -4,7 +4,7 @@ import ./edits { Choices, Edges, Refusal, Request }
 import ./fraction { Fraction }
 import ./ground { Bounds, Extent }
 
-// This divides by 2 or 3 as often as `max_grids` allows.
+// This divides by 2, 3 or 6 as often as `max_grids` allows.
 const outer_cell = 7776
 const max_grids = 6
 pub const margin = 2
@@ -72,6 +72,30 @@ fn World.placed(take self, at: Int, wanted: [Int; 4], may_grow: Bool) -> World? 
   }
 
   self
+}
+
+pub fn World.is_within(self, at: Int, outer: Int) -> Bool {
+  at == outer or (at > 0 and @is_within(@patches[at].parent, outer))
+}
+
+// Returns the world with `ratio` of a nest's cells along each of its parent's. The other grids keep
+// their edges and their ratios.
+pub fn World.with_cells(self, at: Int, ratio: Int) -> World {
+  var patches = copy @patches
+  patches[at].cell = patches[patches[at].parent].cell / ratio
+  for nest in at + 1..patches.size {
+    parent = patches[nest].parent
+    patches[nest].cell = patches[parent].cell / (@patches[parent].cell / @patches[nest].cell)
+  }
+
+  World { patches }
+}
+
+fn World.is_on_lines(self) -> Bool {
+  @patches.all(patch => {
+    parent = @patches[patch.parent]
+    [0, 1, 2, 3].all(side => clearance(parent.edges, patch.edges, side) % parent.cell == 0)
+  })
 }
 
 fn World.without(take self, at: Int) -> World? {
@@ -154,6 +178,9 @@ const first_file = """
 
 pub type Pick = Int where 0 <= it < max_grids
 
+const ratios = [1, 2, 3, 6]
+pub type RatioPick = Int where 0 <= it < 4
+
 // How far to push an edge, in quarters of a cell.
 pub type Push = Int where -24 <= it <= 24
 
@@ -161,6 +188,7 @@ pub type Step =
   | move(grid: Pick, pushes: [Push; 4], may_grow: Bool)
   | add(parent: Pick, is_finer: Bool, pushes: [Push; 4], may_grow: Bool)
   | remove(grid: Pick)
+  | rescale(grid: Pick, ratio: RatioPick, pushes: [Push; 4]?, may_grow: Bool)
 
 fn pushed(edges: [Int; 4], pushes: [Push; 4], cell: Int) -> [Int; 4] {
   var moved = edges
@@ -201,6 +229,24 @@ pub fn expectation(world: World, step: Step) -> (Request, Bool, World?)? {
       }
 
       (:add(parent, ratio, bounds), may_grow, larger.placed(world.patches.size, wanted, may_grow))
+    }
+    :rescale(pick, ratio_pick, pushes, may_grow) => {
+      (at, ratio) = (pick % world.patches.size, ratios[ratio_pick])
+      patch = world.patches[at]
+      wanted = pushed(patch.edges, pushes else [0; 4], world.patches[patch.parent].cell)
+      [west, east, south, north] = fractions(wanted)
+      edges = if pushes is none {
+        Edges { west: none, east: none, south: none, north: none }
+      } else {
+        Edges { west, east, south, north }
+      }
+
+      request = Request.move(at, edges, ratio)
+      if at == 0 or not world.with_cells(at, ratio).is_on_lines() {
+        return (request, may_grow, none)
+      }
+
+      (request, may_grow, world.with_cells(at, ratio).placed(at, wanted, may_grow))
     }
     :remove(pick) =>
       (:remove(pick % world.patches.size), false, world.without(pick % world.patches.size))
