@@ -6,7 +6,7 @@ import ./catalog { Overrides }
 import ./edits { Choices, Outcome, Refusal, Request }
 import ./fraction { Fraction }
 import ./ground { cell_text }
-import ./model { Patch, Step, World, expectation, margin, patches_in }
+import ./model { Patch, RatioPick, Step, World, expectation, margin, patches_in }
 import ./pair { Both, InTheWay }
 import ./styles { Columns, awkward, comments, group, pick, put, settings, trimmed }
 
@@ -310,16 +310,10 @@ fn expect_edit(
   saved
 }
 
-test "in a file of any style, an edit changes just what the model does" (
-  seed: Int,
-  is_input: Bool,
-  steps: List<Step>,
-) {
-  var rng = random.new(seed)
-  count = rng.between(1, 3)
+fn expect_run(edit rng: Rng, count: Int, is_input: Bool, steps: [Step]) {
   var text = first_file(edit rng, count, is_input)
   var world = World { patches: patches_of(settings(text)) }
-  for step in steps.first_items(8) {
+  for step in steps {
     (request, may_grow, placed) = expectation(world, step) else continue
 
     // A namelist.input can't say that grid 1 has left its center.
@@ -335,6 +329,31 @@ test "in a file of any style, an edit changes just what the model does" (
     expect patches_of(settings(text)) == next.patches
     world = next
   }
+}
+
+test "in a file of any style, an edit changes just what the model does" (
+  seed: Int,
+  is_input: Bool,
+  steps: List<Step>,
+) {
+  var rng = random.new(seed)
+  count = rng.between(1, 3)
+  expect_run(edit rng, count, is_input, steps.first_items(8))
+}
+
+// Random steps seldom give a new ratio to a grid with nests. Here grid 3 has one that's on, with
+// another inside it, and up to two that are off.
+test "a new ratio changes the grids inside just as the model does" {
+  var rng = random.new(each(0..80))
+  var steps: List<Step> = [
+    :add(2, rng.chance(0.5), [0; 4], false),
+    :add(3, rng.chance(0.5), [0; 4], false),
+  ]
+  for grid in [2, 3, 2, 2] {
+    steps.push(:rescale(grid, RatioPick(rng.below(4)), none, rng.chance(0.5)))
+  }
+
+  expect_run(edit rng, 3, rng.chance(0.8), steps)
 }
 
 // The two files have their own styles, lists and switched-off grids.
