@@ -9,11 +9,11 @@ import ./config { Config, Direction, Invalid, parent_start, point_count }
 import ./fraction { Fraction }
 import ./ground {
   Bounds, Extent, Footprint, Lattice, are_footprints, cells_keep_ground, centers_agree,
-  nest_just_covers,
+  nest_divides_parent, nest_just_covers, zoom_keeps_ground,
 }
 import ./layout {
-  Area, Fault, Grid, Layout, Margin, Obstacle, Ratio, Rules, all_fit, covers, is_inside, is_kept,
-  is_on_path, is_same_center, is_tree, scale,
+  Area, Fault, Grid, Layout, Margin, Obstacle, Ratio, Rules, Zoom, all_fit, covers, is_inside,
+  is_kept, is_on_path, is_same_center, is_tree, is_zoomed, scale, zoomed_keeps_ground,
 }
 import ./namelist { Group, Namelist, SyntaxError }
 import ./switched_off { Run }
@@ -98,8 +98,9 @@ fn in_cells(settings: Config, request: Request, margin: Margin) -> Change {
   claim if fails refusal { request.is_ruled_out_by(refusal, settings.footprints()) }
   claim if fails :is_named(grid, reference) { columns.names_grid(settings, reference, grid) }
   claim if fails :has_switched_off_nest(nest, grid) { is_switched_off_in(settings, nest, grid) }
+  claim if fails :strands_switched_off(nest, parent) { request.strands(settings, nest, parent) }
+  claim if request is :move(0, _, some(_)) { fails }
   claim never fails Refusal.levels_per_grid
-  claim never fails Refusal.strands_switched_off(_, _)
 
   footprints = settings.footprints()
   match request {
@@ -110,7 +111,13 @@ fn in_cells(settings: Config, request: Request, margin: Margin) -> Change {
 
       // The outermost grid snaps to its own cells, since its nests lie on those.
       lattice = footprints[footprints[grid].parent else grid].lattice
-      :move(grid, ratio else footprints[grid].ratio, snapped(lattice, wanted, margin))
+      change =
+        Change.move(grid, ratio else footprints[grid].ratio, snapped(lattice, wanted, margin))
+      if switched_off.stranded(settings, change) is some(run) {
+        fail Refusal.strands_switched_off(run.first, run.parent)
+      }
+
+      change
     }
     :add(parent, ratio, wanted) => {
       require_grid(settings, parent)
@@ -151,10 +158,6 @@ pub fn admitted(
 ) -> Change {
   change = in_cells(settings, request, margin)
   if upsets_levels(settings, request, overrides) { fail Refusal.levels_per_grid }
-  if switched_off.stranded(settings, change) is some(run) {
-    fail Refusal.strands_switched_off(run.first, run.parent)
-  }
-
   change
 }
 
@@ -487,11 +490,20 @@ pub fn apply(bytes: [u8], request: Request, choices: Choices) -> Outcome {
     is_switched_off_in(before, nest, grid)
   }
 
+  claim if fails Refusal(:strands_switched_off(nest, parent)) {
+    request.strands(before, nest, parent)
+  }
+
   // Rule 8: only a move of the outermost grid itself can take it off the map's origin.
   claim if succeeds
       and request is not :move(0, _, _)
       and before.footprints()[0].bounds.is_symmetric() {
     config.read(result.bytes).footprints()[0].bounds.is_symmetric()
+  }
+
+  // Rule 13: N of the grid's cells lie along each of its parent's, on the new file's map.
+  claim if succeeds and request is :move(grid, _, some(ratio)) {
+    divides_parent(config.read(result.bytes).footprints(), grid, ratio)
   }
 
   // Rule 9: where each grid has its own levels, an add or a remove needs the user's leave.
@@ -526,6 +538,9 @@ pub fn apply(bytes: [u8], request: Request, choices: Choices) -> Outcome {
   edited = file.bytes()
   saved = read_back(edited, expected, rules.margin)
   run_audit(settings, saved, change, choices.overrides)
+  proof if request is :move(grid, _, some(ratio)) {
+    cells_divide_parents(saved, saved.footprints(), grid, ratio)
+  }
 
   Outcome {
     settings: saved,

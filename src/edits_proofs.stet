@@ -8,6 +8,24 @@ spec fn Request.is_like(self, change: Change) -> Bool {
     and (self is :remove(_)) == (change is :remove(_))
 }
 
+// The change gives the grid at `at` new cells, since it or one around it gets a new ratio.
+spec fn is_reached(change: Change, grids: [Grid], at: Size) -> Bool {
+  change is :move(grid, ratio, _)
+    and grid < grids.size
+    and ratio != grids[grid].ratio
+    and is_on_path(grids, at, grid)
+}
+
+proof fn same_parents_nest_alike(a: [Grid], b: [Grid], inner: Size, outer: Size) {
+  require a.size == b.size, every at in 0..a.size { a[at].parent == b[at].parent }
+  claim is_inside(a, inner, outer) == is_inside(b, inner, outer)
+  decreases inner
+
+  if a.get(inner)?.parent is some(parent) and parent < inner {
+    same_parents_nest_alike(a, b, parent, outer)
+  }
+}
+
 // What a change does to the grid at `at`, in cells.
 proof fn keeps_cells(
   request: Request,
@@ -24,10 +42,17 @@ proof fn keeps_cells(
   require at < grids.size, request is not :remove(_) or at != request.named()
 
   claim after.size == request.count_after(grids.size) and index < after.size
-  claim after[index].ratio == grids[at].ratio
+  claim after[index].ratio
+    == if change is :move(grid, ratio, _) and at == grid { ratio } else { grids[at].ratio }
   claim request.keeps_parent(grids[at].parent, after[index].parent)
   claim request is not :remove(removed) or grids[at].parent != removed
-  claim if request.leaves(at) {
+  claim if request.leaves(at)
+      and is_reached(change, grids, at)
+      and change is :move(grid, ratio, _) {
+    is_zoomed(after[index].area, grids[at].area, Zoom { from: grids[grid].ratio, to: ratio })
+  }
+
+  claim if request.leaves(at) and not is_reached(change, grids, at) {
     covers(after[index].area, grids[at].area)
       and (after[index].area == grids[at].area
         or (rules.may_grow and request.is_held_by(at, grids)))
@@ -35,6 +60,10 @@ proof fn keeps_cells(
 
   if change.as_asked(grids) is some((asked, edited)) {
     prove is_kept(asked, after, at, edited, rules.may_grow)
+    if change is :move(grid, ratio, _) {
+      zoomed_keeps_ground(grids, grid, ratio)
+      same_parents_nest_alike(asked, grids, grid, at)
+    }
   }
 }
 
@@ -51,7 +80,11 @@ proof fn keeps_scale(
   require request.is_like(change), change.leads_to(after, grids, rules), change.named() < grids.size
   require at < grids.size, request is not :remove(_) or at != request.named()
 
-  claim scale(after, request.index_after(at)) == scale(grids, at)
+  claim if is_reached(change, grids, at) and change is :move(grid, ratio, _) {
+    scale(after, at) * grids[grid].ratio == scale(grids, at) * ratio
+  } else {
+    scale(after, request.index_after(at)) == scale(grids, at)
+  }
 
   decreases at
 
@@ -85,9 +118,23 @@ proof fn keeps_ground(
     keeps_scale(request, change, before, after, rules, at)
     index = request.index_after(at)
     (old_area, new_area) = (grids[at].area, after[index].area)
-    cells_keep_ground(now[index], new_area, was[at], old_area, scale(grids, at), outermost)
-    if new_area == old_area {
-      cells_keep_ground(was[at], old_area, now[index], new_area, scale(grids, at), outermost)
+    if is_reached(change, grids, at) and change is :move(grid, ratio, _) {
+      zoom = Zoom { from: grids[grid].ratio, to: ratio }
+      zoom_keeps_ground(
+        now[at],
+        new_area,
+        scale(after, at),
+        was[at],
+        old_area,
+        scale(grids, at),
+        zoom,
+        outermost,
+      )
+    } else {
+      cells_keep_ground(now[index], new_area, was[at], old_area, scale(grids, at), outermost)
+      if new_area == old_area {
+        cells_keep_ground(was[at], old_area, now[index], new_area, scale(grids, at), outermost)
+      }
     }
   }
 }
@@ -104,7 +151,7 @@ proof fn meets_request(
 ) {
   spec grids = before.grids
 
-  require request.means(change, was), change.leads_to(after, grids, rules)
+  require request.means(change, was), change.suits(grids), change.leads_to(after, grids, rules)
   require are_footprints(was, grids, outermost), are_footprints(now, after, outermost)
 
   claim request.is_met(was, now)
@@ -169,6 +216,21 @@ proof fn stays_centered(
   bounds = settings.lattice.bounds(area)
   centers_agree(was[0], area, bounds, area, settings.lattice)
   if rules.keeps_center {
+    prove scale(after, 0) == 1 and now[0].is_at(after[0].area, 1, settings.lattice)
     centers_agree(now[0], after[0].area, bounds, area, settings.lattice)
+  }
+}
+
+proof fn cells_divide_parents(settings: Config, found: [Footprint], at: Size, ratio: Ratio) {
+  spec grids = settings.layout.grids
+
+  require are_footprints(found, grids, settings.lattice),
+    0 < at < found.size,
+    found[at].ratio == ratio
+
+  claim divides_parent(found, at, ratio)
+
+  if grids[at].parent is some(parent) {
+    nest_divides_parent(found, grids, settings.lattice, at, parent)
   }
 }

@@ -2,7 +2,9 @@
 part ground_proofs
 
 import ./fraction { Fraction }
-import ./layout { Area, Grid, Layout, Line, Obstacle, Ratio, Span, covers, is_same_center, scale }
+import ./layout {
+  Area, Grid, Layout, Line, Obstacle, Ratio, Span, Zoom, covers, is_same_center, is_zoomed, scale,
+}
 import ./rational { Rational, equals_add_alike, equals_compare_alike, scaling_keeps_sign }
 
 // Lines of cells along one axis. Line 0 is at the coordinate `corner`.
@@ -38,6 +40,10 @@ pub spec fn Axis.reaches(self, coordinate: Fraction) -> Bool {
 // This axis cuts each cell of the coarse one into equal parts.
 pub spec fn Axis.divides(self, coarse: Axis, parts: Int) -> Bool {
   @corner == coarse.corner and @cell.value().times(parts).is_equal_to(coarse.cell.value())
+}
+
+pub spec fn Lattice.divides(self, coarse: Lattice, parts: Int) -> Bool {
+  @x.divides(coarse.x, parts) and @y.divides(coarse.y, parts)
 }
 
 // The extent runs from the span's first line to its last.

@@ -149,6 +149,127 @@ pub proof fn cells_keep_ground(
   extent_covers(outer.bounds.y, outer_area.y, inner.bounds.y, inner_area.y, inner.lattice.y)
 }
 
+// A line is in the same place whichever cells it's counted in.
+proof fn recounted_lines_coincide(
+  a: Axis,
+  a_parts: Int,
+  a_line: Int,
+  b: Axis,
+  b_parts: Int,
+  b_line: Int,
+  outermost: Axis,
+) {
+  require a_parts > 0, b_parts > 0, a.divides(outermost, a_parts), b.divides(outermost, b_parts)
+  require a_line * b_parts == b_line * a_parts
+  claim a.position(a_line).is_equal_to(b.position(b_line))
+
+  (first, second) = (a.cell.value(), b.cell.value())
+  equals_compare_alike(first.times(a_parts), outermost.cell.value(), second.times(b_parts))
+  prove first.top * a_parts * second.bottom == second.top * b_parts * first.bottom
+  scaling_keeps_sign(
+    first.top * a_line * second.bottom - second.top * b_line * first.bottom,
+    a_parts,
+    0,
+    1,
+  )
+  equals_add_alike(first.times(a_line), second.times(b_line), outermost.corner.value())
+}
+
+proof fn recounted_extent_is_kept(
+  now: Extent,
+  new_axis: Axis,
+  new_span: Span,
+  new_parts: Int,
+  was: Extent,
+  old_axis: Axis,
+  old_span: Span,
+  old_parts: Int,
+  outermost: Axis,
+) {
+  require new_parts > 0, new_axis.divides(outermost, new_parts), new_axis.is_extent(now, new_span)
+  require old_parts > 0, old_axis.divides(outermost, old_parts), old_axis.is_extent(was, old_span)
+  require new_span.low * old_parts == old_span.low * new_parts
+  require new_span.high * old_parts == old_span.high * new_parts
+  claim now.covers(was) and was.covers(now)
+
+  recounted_lines_coincide(
+    new_axis, new_parts, new_span.low, old_axis, old_parts, old_span.low, outermost,
+  )
+  recounted_lines_coincide(
+    new_axis, new_parts, new_span.high, old_axis, old_parts, old_span.high, outermost,
+  )
+  equals_compare_alike(
+    now.low.value(),
+    new_axis.position(new_span.low),
+    old_axis.position(old_span.low),
+  )
+  equals_compare_alike(
+    now.high.value(),
+    new_axis.position(new_span.high),
+    old_axis.position(old_span.high),
+  )
+  prove old_axis.is_extent(now, old_span)
+  extent_covers(now, old_span, was, old_span, old_axis)
+  extent_covers(was, old_span, now, old_span, old_axis)
+}
+
+proof fn same_proportion(now: Int, was: Int, new_parts: Int, old_parts: Int, zoom: Zoom) {
+  require now * zoom.from == was * zoom.to, new_parts * zoom.from == old_parts * zoom.to
+  claim now * old_parts == was * new_parts
+
+  scaling_keeps_sign(now * old_parts - was * new_parts, zoom.from, 0, 1)
+}
+
+// A grid whose cells shrink just as their count grows keeps its ground.
+pub proof fn zoom_keeps_ground(
+  now: Footprint,
+  new_area: Area,
+  new_parts: Int,
+  was: Footprint,
+  old_area: Area,
+  old_parts: Int,
+  zoom: Zoom,
+  outermost: Lattice,
+) {
+  require new_parts > 0, now.is_at(new_area, new_parts, outermost)
+  require old_parts > 0, was.is_at(old_area, old_parts, outermost)
+  require is_zoomed(new_area, old_area, zoom), new_parts * zoom.from == old_parts * zoom.to
+  claim now.bounds.covers(was.bounds) and was.bounds.covers(now.bounds)
+
+  same_proportion(new_area.x.low, old_area.x.low, new_parts, old_parts, zoom)
+  same_proportion(new_area.x.high, old_area.x.high, new_parts, old_parts, zoom)
+  same_proportion(new_area.y.low, old_area.y.low, new_parts, old_parts, zoom)
+  same_proportion(new_area.y.high, old_area.y.high, new_parts, old_parts, zoom)
+  recounted_extent_is_kept(
+    now.bounds.x, now.lattice.x, new_area.x, new_parts, was.bounds.x, was.lattice.x, old_area.x,
+    old_parts, outermost.x,
+  )
+  recounted_extent_is_kept(
+    now.bounds.y, now.lattice.y, new_area.y, new_parts, was.bounds.y, was.lattice.y, old_area.y,
+    old_parts, outermost.y,
+  )
+}
+
+// A nest's cells divide its parent's by its ratio.
+pub proof fn nest_divides_parent(
+  found: [Footprint],
+  grids: [Grid],
+  outermost: Lattice,
+  at: Size,
+  parent: Size,
+) {
+  require are_footprints(found, grids, outermost),
+    parent < at < grids.size,
+    grids[at].parent == parent
+  claim found[at].lattice.divides(found[parent].lattice, grids[at].ratio)
+
+  (fine, coarse, parts) = (found[at].lattice, found[parent].lattice, scale(grids, parent))
+  prove found[at].is_at(grids[at].area, parts * grids[at].ratio, outermost)
+  prove found[parent].is_at(grids[parent].area, parts, outermost)
+  divisions_compose(fine.x, coarse.x, outermost.x, grids[at].ratio, parts)
+  divisions_compose(fine.y, coarse.y, outermost.y, grids[at].ratio, parts)
+}
+
 proof fn snapped_extent_just_covers(
   extent: Extent,
   axis: Axis,

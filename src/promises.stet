@@ -143,6 +143,13 @@ spec fn Request.is_met(self, was: [Footprint], now: [Footprint]) -> Bool {
     and placed.bounds.y.just_covers(target.south, target.north, target.lines.y.cell)
 }
 
+// The grid at `at` has a parent, and `ratio` of its cells lie along each of that one's.
+spec fn divides_parent(grids: [Footprint], at: Size, ratio: Ratio) -> Bool {
+  grid = grids.get(at) else return false
+  parent = grid.parent else return false
+  parent < at and grid.lattice.divides(grids[parent].lattice, ratio)
+}
+
 spec fn is_same_places(found: [Footprint], expected: [Footprint]) -> Bool {
   found.size == expected.size and every at, footprint in found {
     footprint.parent == expected[at].parent
@@ -171,6 +178,17 @@ spec fn Request.is_ruled_out_by(self, refusal: Refusal, was: [Footprint]) -> Boo
 // The grid in the column `nest` is switched off, and is nested in the one at `parent`.
 spec fn is_switched_off_in(settings: Config, nest: Int, parent: Size) -> Bool {
   any run in switched_off.read(settings) { run.first == nest and run.parent == parent }
+}
+
+// The grid in the column `nest` is switched off, and no whole numbers would keep it over the same
+// ground in the new cells of its parent.
+spec fn Request.strands(self, settings: Config, nest: Int, parent: Int) -> Bool {
+  :move(grid, _, some(ratio)) = self else return false
+  any run in switched_off.read(settings) {
+    run.first == nest
+      and run.parent == parent
+      and run.is_stranded_by(settings.layout.grids, grid, ratio)
+  }
 }
 
 // The model keeps e_we and e_sn in 32-bit integers.

@@ -5,7 +5,7 @@
 import big { Integer }
 import ./change { Change }
 import ./config { Config, Direction }
-import ./layout { Area, Grid, Layout, Line, Margin, Ratio, Span, Zoom }
+import ./layout { Area, Grid, Layout, Line, Margin, Ratio, Span, Zoom, is_on_path }
 import ./values { Column, Count, Stretch, side_by_side }
 
 // A grid's i_parent_start and e_we, or its j_parent_start and e_sn.
@@ -91,11 +91,20 @@ fn Run.origin(self, direction: Direction, grids: [Grid]) -> Line {
 }
 
 // No whole numbers would put the run over the same ground in the new cells.
-pub spec fn Run.is_stranded(self, direction: Direction, grids: [Grid], zoom: Zoom) -> Bool {
+spec fn Run.is_stranded(self, direction: Direction, grids: [Grid], zoom: Zoom) -> Bool {
   place = @place(direction)
   origin = if grids.get(@parent) is some(parent) { direction.span(parent.area).low } else { 0 }
   ((origin + place.start.value() - 1) * zoom.to) % zoom.from != 0
     or ((place.points.value() - 1) * zoom.to) % zoom.from != 0
+}
+
+// That's so, in one direction or the other, once the grid at `grid` has this ratio.
+pub spec fn Run.is_stranded_by(self, grids: [Grid], grid: Size, ratio: Ratio) -> Bool {
+  moved = grids.get(grid) else return false
+  zoom = Zoom { from: moved.ratio, to: ratio }
+  ratio != moved.ratio
+    and is_on_path(grids, @holder, grid)
+    and (@is_stranded(:x, grids, zoom) or @is_stranded(:y, grids, zoom))
 }
 
 // Returns the same ground in new cells, if whole numbers can say it. The old start is counted from
@@ -107,16 +116,30 @@ fn Place.kept(self, from: Line, to: Line, zoom: Zoom) -> Place? {
   }
 }
 
+fn Run.can_stay(self, direction: Direction, grids: [Grid], zoom: Zoom) -> Bool {
+  claim result == not @is_stranded(direction, grids, zoom)
+
+  @place(direction).kept(@origin(direction, grids), 0, zoom) is not none
+}
+
 // Returns the first run that a change couldn't leave over the same ground, wherever its parent ends
 // up.
 pub fn stranded(settings: Config, change: Change) -> Run? {
-  zooms = change.zooms(settings.layout)
-  if zooms.all(zoom => zoom.from == zoom.to) { return none }
+  claim if result is some(run) {
+    read(settings).has(run)
+      and change is :move(grid, ratio, _)
+      and run.is_stranded_by(settings.layout.grids, grid, ratio)
+  }
 
-  read(settings).first_where(run => Direction.all.any(direction => {
-    run.place(direction).kept(run.origin(direction, settings.layout.grids), 0, zooms[run.holder])
-      is none
-  }))
+  zooms = change.zooms(settings.layout)
+  grids = settings.layout.grids
+  for run in read(settings) {
+    zoom = zooms[run.holder]
+    if zoom.from == zoom.to { continue }
+    if not run.can_stay(:x, grids, zoom) or not run.can_stay(:y, grids, zoom) { return run }
+  }
+
+  none
 }
 
 fn Run.kept_place(self, direction: Direction, was: Layout, now: Layout, zoom: Zoom) -> Place {

@@ -70,13 +70,49 @@ pub spec fn prevents_zoom(obstacle: Obstacle, grids: [Grid], index: Size, ratio:
   }
 }
 
+spec fn zoomed_span(span: Span, zoom: Zoom) -> Span? {
+  low = try Line.of(span.low * zoom.to / zoom.from)
+  high = try Line.of(span.high * zoom.to / zoom.from)
+  if low < high { Span { low, high } } else { none }
+}
+
 spec fn zoomed_area(area: Area, zoom: Zoom) -> Area? {
-  (west, east) =
-    (try Line.of(area.x.low * zoom.to / zoom.from), try Line.of(area.x.high * zoom.to / zoom.from))
-  (south, north) =
-    (try Line.of(area.y.low * zoom.to / zoom.from), try Line.of(area.y.high * zoom.to / zoom.from))
-  if west >= east or south >= north { return none }
-  Area { x: Span { low: west, high: east }, y: Span { low: south, high: north } }
+  Area { x: try zoomed_span(area.x, zoom), y: try zoomed_span(area.y, zoom) }
+}
+
+proof fn divides_exactly(number: Int, divisor: Int, factor: Int) {
+  require divisor > 0, factor > 0, number % (divisor * factor) == 0
+  claim number / divisor * divisor == number
+
+  prove number == number / (divisor * factor) * factor * divisor
+}
+
+proof fn span_zooms_exactly(span: Span, ratio: Ratio, zoom: Zoom) {
+  require (span.low * zoom.to) % (zoom.from * ratio) == 0,
+    (span.high * zoom.to) % (zoom.from * ratio) == 0
+  claim (zoomed_span(span, zoom) is not none)
+    == (-(1 << 60) * zoom.from <= span.low * zoom.to
+      and span.high * zoom.to <= (1 << 60) * zoom.from)
+  claim if zoomed_span(span, zoom) is some(now) {
+    now.low * zoom.from == span.low * zoom.to and now.high * zoom.from == span.high * zoom.to
+  }
+
+  divides_exactly(span.low * zoom.to, zoom.from, ratio)
+  divides_exactly(span.high * zoom.to, zoom.from, ratio)
+  (low, high) = (span.low * zoom.to / zoom.from, span.high * zoom.to / zoom.from)
+  prove low < high
+  prove (-(1 << 60) <= low) == (-(1 << 60) * zoom.from <= span.low * zoom.to)
+  prove (high <= 1 << 60) == (span.high * zoom.to <= (1 << 60) * zoom.from)
+}
+
+// Edges that stay on their parent's lines are whole numbers of the nest's new cells.
+proof fn zoom_is_exact(nest: Grid, zoom: Zoom) {
+  require stays_on_lines(nest, zoom)
+  claim (zoomed_area(nest.area, zoom) is not none) == is_countable_after(nest.area, zoom)
+  claim if zoomed_area(nest.area, zoom) is some(area) { is_zoomed(area, nest.area, zoom) }
+
+  span_zooms_exactly(nest.area.x, nest.ratio, zoom)
+  span_zooms_exactly(nest.area.y, nest.ratio, zoom)
 }
 
 spec fn zoomed_grid(grids: [Grid], at: Size, index: Size, ratio: Ratio) -> Grid {
@@ -94,9 +130,23 @@ spec fn zoomed_grid(grids: [Grid], at: Size, index: Size, ratio: Ratio) -> Grid 
 // The grids once the one at `index` has this ratio.
 pub spec fn zoomed(grids: [Grid], index: Size, ratio: Ratio) -> [Grid] {
   claim result.size == grids.size
-  claim if can_zoom(grids, index, ratio) { is_with_ratio(result, grids, index, ratio) }
+  claim every at in 0..grids.size { result[at] == zoomed_grid(grids, at, index, ratio) }
 
   range_list(0, grids.size).map(at => zoomed_grid(grids, at, index, ratio))
+}
+
+pub proof fn zoomed_keeps_ground(grids: [Grid], index: Size, ratio: Ratio) {
+  require can_zoom(grids, index, ratio)
+  claim is_with_ratio(zoomed(grids, index, ratio), grids, index, ratio)
+
+  zoom = Zoom { from: grids[index].ratio, to: ratio }
+  prove every at in 0..grids.size {
+    if is_recounted(grids, at, index, ratio) {
+      is_zoomed(zoomed_grid(grids, at, index, ratio).area, grids[at].area, zoom)
+    }
+  } by {
+    zoom_is_exact(grids[at], zoom)
+  }
 }
 
 fn Span.stays_on_lines(self, ratio: Ratio, zoom: Zoom) -> Bool {
@@ -105,6 +155,12 @@ fn Span.stays_on_lines(self, ratio: Ratio, zoom: Zoom) -> Bool {
 }
 
 fn Span.zoomed(self, zoom: Zoom) -> Span {
+  claim if zoomed_span(self, zoom) is some(span) {
+    succeeds and result == span
+  } else {
+    fails :too_large
+  }
+
   span_between(i128(@low) * zoom.to / zoom.from, i128(@high) * zoom.to / zoom.from)
 }
 
@@ -113,7 +169,7 @@ fn Grid.zoomed_area(self, zoom: Zoom) -> Area? {
   claim if not stays_on_lines(self, zoom) {
     succeeds and result is none
   } else if is_countable_after(@area, zoom) {
-    succeeds and result is some(area) and is_zoomed(area, @area, zoom)
+    succeeds and result is not none and result == zoomed_area(@area, zoom)
   } else {
     fails :too_large
   }
@@ -122,6 +178,7 @@ fn Grid.zoomed_area(self, zoom: Zoom) -> Area? {
     return none
   }
 
+  proof zoom_is_exact(self, zoom)
   Area { x: @area.x.zoomed(zoom), y: @area.y.zoomed(zoom) }
 }
 
@@ -153,6 +210,15 @@ pub fn Layout.with_ratio(self, index: Size, ratio: Ratio) -> Layout {
   var grids = copy @grids
   grids[index].ratio = ratio
   for at, grid in @grids {
+    invariant grids.size == @grids.size and every other in 0..grids.size {
+      grids[other]
+        == if other < at or other == index {
+          zoomed_grid(@grids, other, index, ratio)
+        } else {
+          @grids[other]
+        }
+    }
+
     if grid.parent is some(parent) and family[parent] {
       grids[at].area = grid.zoomed_area(zoom) else fail Obstacle.off_lines(at, parent)
     }
