@@ -165,14 +165,12 @@ proof fn recounted_lines_coincide(
 
   (first, second) = (a.cell.value(), b.cell.value())
   equals_compare_alike(first.times(a_parts), outermost.cell.value(), second.times(b_parts))
-  prove first.top * a_parts * second.bottom == second.top * b_parts * first.bottom
   scaling_keeps_sign(
     first.top * a_line * second.bottom - second.top * b_line * first.bottom,
     a_parts,
     0,
     1,
   )
-  equals_add_alike(first.times(a_line), second.times(b_line), outermost.corner.value())
 }
 
 proof fn recounted_extent_is_kept(
@@ -213,13 +211,6 @@ proof fn recounted_extent_is_kept(
   extent_covers(was, old_span, now, old_span, old_axis)
 }
 
-proof fn same_proportion(now: Int, was: Int, new_parts: Int, old_parts: Int, zoom: Zoom) {
-  require now * zoom.from == was * zoom.to, new_parts * zoom.from == old_parts * zoom.to
-  claim now * old_parts == was * new_parts
-
-  scaling_keeps_sign(now * old_parts - was * new_parts, zoom.from, 0, 1)
-}
-
 // A grid whose cells shrink just as their count grows keeps its ground.
 pub proof fn zoom_keeps_ground(
   now: Footprint,
@@ -236,10 +227,6 @@ pub proof fn zoom_keeps_ground(
   require is_zoomed(new_area, old_area, zoom), new_parts * zoom.from == old_parts * zoom.to
   claim now.bounds.covers(was.bounds) and was.bounds.covers(now.bounds)
 
-  same_proportion(new_area.x.low, old_area.x.low, new_parts, old_parts, zoom)
-  same_proportion(new_area.x.high, old_area.x.high, new_parts, old_parts, zoom)
-  same_proportion(new_area.y.low, old_area.y.low, new_parts, old_parts, zoom)
-  same_proportion(new_area.y.high, old_area.y.high, new_parts, old_parts, zoom)
   recounted_extent_is_kept(
     now.bounds.x, now.lattice.x, new_area.x, new_parts, was.bounds.x, was.lattice.x, old_area.x,
     old_parts, outermost.x,
@@ -265,7 +252,6 @@ pub proof fn nest_divides_parent(
 
   (fine, coarse, parts) = (found[at].lattice, found[parent].lattice, scale(grids, parent))
   prove found[at].is_at(grids[at].area, parts * grids[at].ratio, outermost)
-  prove found[parent].is_at(grids[parent].area, parts, outermost)
   divisions_compose(fine.x, coarse.x, outermost.x, grids[at].ratio, parts)
   divisions_compose(fine.y, coarse.y, outermost.y, grids[at].ratio, parts)
 }

@@ -83,8 +83,6 @@ spec fn zoomed_area(area: Area, zoom: Zoom) -> Area? {
 proof fn divides_exactly(number: Int, divisor: Int, factor: Int) {
   require divisor > 0, factor > 0, number % (divisor * factor) == 0
   claim number / divisor * divisor == number
-
-  prove number == number / (divisor * factor) * factor * divisor
 }
 
 proof fn span_zooms_exactly(span: Span, ratio: Ratio, zoom: Zoom) {
@@ -98,11 +96,11 @@ proof fn span_zooms_exactly(span: Span, ratio: Ratio, zoom: Zoom) {
   }
 
   divides_exactly(span.low * zoom.to, zoom.from, ratio)
+  prove (-(1 << 60) <= span.low * zoom.to / zoom.from)
+    == (-(1 << 60) * zoom.from <= span.low * zoom.to)
+
+  // The high edge goes as the low one does.
   divides_exactly(span.high * zoom.to, zoom.from, ratio)
-  (low, high) = (span.low * zoom.to / zoom.from, span.high * zoom.to / zoom.from)
-  prove low < high
-  prove (-(1 << 60) <= low) == (-(1 << 60) * zoom.from <= span.low * zoom.to)
-  prove (high <= 1 << 60) == (span.high * zoom.to <= (1 << 60) * zoom.from)
 }
 
 // Edges that stay on their parent's lines are whole numbers of the nest's new cells.
