@@ -258,7 +258,8 @@ fn write_geometry(edit group: Group, planned: Layout) {
 
 // Keeps the switched-off grids over the same ground when a move or an add changes their parents.
 fn write_switched_off(edit group: Group, settings: Config, change: Change, planned: Layout) {
-  (runs, kept) = (switched_off.read(settings), switched_off.kept(settings, change, planned))
+  runs = switched_off.read(settings)
+  kept = switched_off.kept(runs, settings.layout, change, planned)
   added = planned.grids.size - settings.layout.grids.size
   for direction in Direction.all {
     group.change(direction.start, (edit starts) => {

@@ -79,6 +79,8 @@ pub fn count(runs: [Run]) -> Int { runs.sum(run => run.count) }
 fn recounted(cells: Integer, zoom: Zoom) -> Integer? {
   claim (result is none) == ((cells.value() * zoom.to) % zoom.from != 0)
 
+  if zoom.from == zoom.to { return cells }
+
   division = cells.mul_int(zoom.to).div_rem_truncated(Integer.from_int(zoom.from))
     else panic("a ratio is never zero")
   if division.remainder.is_zero() { division.quotient } else { none }
@@ -132,6 +134,8 @@ pub fn stranded(settings: Config, change: Change) -> Run? {
   }
 
   zooms = change.zooms(settings.layout)
+  if zooms.all(zoom => zoom.from == zoom.to) { return none }
+
   grids = settings.layout.grids
   for run in read(settings) {
     zoom = zooms[run.holder]
@@ -150,12 +154,12 @@ fn Run.kept_place(self, direction: Direction, was: Layout, now: Layout, zoom: Zo
 
 // Returns the runs in their old columns, with the places that keep their ground after a move or an
 // add.
-pub fn kept(settings: Config, change: Change, planned: Layout) -> List<Run> {
-  zooms = change.zooms(settings.layout)
-  read(settings).map(run => Run {
+pub fn kept(runs: [Run], before: Layout, change: Change, planned: Layout) -> List<Run> {
+  zooms = change.zooms(before)
+  runs.map(run => Run {
     ..run,
-    x: run.kept_place(:x, settings.layout, planned, zooms[run.holder]),
-    y: run.kept_place(:y, settings.layout, planned, zooms[run.holder]),
+    x: run.kept_place(:x, before, planned, zooms[run.holder]),
+    y: run.kept_place(:y, before, planned, zooms[run.holder]),
   })
 }
 
@@ -191,10 +195,11 @@ fn Run.fits(self, grids: [Grid], runs: [Run], margin: Margin) -> Bool {
 
 // Returns the runs that fitted their parents before a move, and don't after it.
 pub fn crowded_out(settings: Config, change: Change, moved: Layout, margin: Margin) -> List<Run> {
-  (was, now) = (read(settings), kept(settings, change, moved))
+  was = read(settings)
+  now = kept(was, settings.layout, change, moved)
   var found = List<Run>()
   for at, run in was {
-    if run.fits(settings.layout.grids, was, margin) and not now[at].fits(moved.grids, now, margin) {
+    if not now[at].fits(moved.grids, now, margin) and run.fits(settings.layout.grids, was, margin) {
       found.push(run)
     }
   }
