@@ -1,8 +1,8 @@
 // A move, an add or a remove, counted in cells, so that one claim can speak of all three.
 import ./layout {
-  Area, Grid, Layout, Margin, Obstacle, Ratio, Rules, Zoom, all_fit, can_zoom, is_countable,
-  is_in_the_way, is_least_growth, is_on_path, is_removable, is_without, prevents_removal,
-  prevents_zoom, scaled, with_area, zoomed,
+  Area, Grid, Layout, Margin, Obstacle, Ratio, Rules, Zoom, all_fit, can_zoom, holds_nothing,
+  is_countable, is_inside, is_in_the_way, is_least_growth, is_on_path, is_removable, is_without,
+  prevents_removal, prevents_zoom, scaled, with_area, zoomed,
 }
 
 // `cells` are the parent's, or the outermost grid's own. `ratio` is the one that the grid is to
@@ -86,6 +86,21 @@ pub fn Change.applied_to(self, before: Layout, rules: Rules) -> Layout {
 
   claim if @fits(before.grids, rules.margin) { succeeds }
   claim if fails obstacle { @is_blocked_by(obstacle, before.grids, rules) }
+
+  // Among grids that fit and may grow, one without nests finds room at any ratio.
+  spec is_innermost = every grid in before.grids { grid.parent != @named() }
+  claim if self is :move(_, _, _)
+      and is_innermost
+      and rules.may_grow
+      and all_fit(before.grids, rules.margin) {
+    not fails Obstacle.misfit(_) and not fails Obstacle.off_lines(_, _)
+  }
+
+  prove every at in 0..before.grids.size {
+    if is_innermost { not is_inside(before.grids, at, @named()) }
+  } by {
+    holds_nothing(before.grids, @named(), at)
+  }
 
   match self {
     :move(grid, ratio, cells) => before.with_ratio(grid, ratio).with_moved(grid, cells, rules)

@@ -511,9 +511,9 @@ pub fn Layout.with_moved(self, index: Size, cells: Area, rules: Rules) -> Layout
 
   claim if not is_countable(cells, @grids[index].ratio) { fails :too_large }
 
-  // In a sound layout whose parents may grow, a grid without nests always finds room.
+  // Among grids that fit and may grow, a grid without nests always finds room.
   claim if rules.may_grow
-      and all_fit(@grids, rules.margin)
+      and (every at in 0..@grids.size { at == index or fits_at(@grids, at, rules.margin) })
       and every grid in @grids { grid.parent != index } {
     never fails Obstacle.misfit(_)
   }

@@ -147,6 +147,14 @@ pub proof fn zoomed_keeps_ground(grids: [Grid], index: Size, ratio: Ratio) {
   }
 }
 
+pub proof fn holds_nothing(grids: [Grid], index: Size, at: Size) {
+  require every grid in grids { grid.parent != index }
+  claim not is_inside(grids, at, index)
+  decreases at
+
+  if grids.get(at)?.parent is some(parent) and parent < at { holds_nothing(grids, index, parent) }
+}
+
 fn Span.stays_on_lines(self, ratio: Ratio, zoom: Zoom) -> Bool {
   step = i128(zoom.from) * ratio
   (i128(@low) * zoom.to) % step == 0 and (i128(@high) * zoom.to) % step == 0
