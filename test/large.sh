@@ -25,6 +25,20 @@ cmp large original
 test "$(grep -c '^Enlarged' out)" = 999
 "$PROGRAM" show large > out
 
+# A new ratio for grid 2 recounts the 998 inside it, on or off, and the old one undoes that.
+for count in 1000 2; do
+  sed "s/max_dom = 1000/max_dom = $count/" original > coarse
+  cp coarse fine
+  "$PROGRAM" move fine 2 --ratio 3 > out
+  sed 's/max_dom = 2$/max_dom = 1000/' fine > raised
+  "$PROGRAM" show raised | awk 'NR > 2 { print $8, $10, $11, $12, $13 }' > now
+  "$PROGRAM" show original | awk 'NR > 2 { print "333.3333", $10, $11, $12, $13 }' > was
+  cmp now was
+  "$PROGRAM" move fine 2 --ratio 1 > out
+  "$PROGRAM" show coarse > was
+  head -n $((count + 1)) out | cmp - was
+done
+
 # All but the first are switched off, and come back as they were after a move, an add and a remove.
 sed 's/max_dom = 1000/max_dom = 1/' original > trial
 "$PROGRAM" add trial --parent 1 --west 0 --east 1 --south 0 --north 1 > out
@@ -57,6 +71,7 @@ cmp full original
 sed 's/&geogrid/\&domains/' full > full.input
 "$PROGRAM" add full --parent 1 --west 0 --east 1 --south 0 --north 1 --with full.input > out
 "$PROGRAM" move full 1 --west -60 --with full.input > out
+"$PROGRAM" move full 9999 --ratio 5 --with full.input > out
 "$PROGRAM" remove full 2 --with full.input > out
 "$PROGRAM" show full --with full.input > out
 sed 's/\*11/*12/g' full.input > other.input
