@@ -12,6 +12,7 @@ same ground, and edits the file in place, keeping its comments and its `3*value`
     ./nestgrid show namelist.wps
     ./nestgrid move namelist.wps 2 --west -400000 --east 700000 --south -300000 --north 500000
     ./nestgrid move namelist.wps 3 --west -600000 --grow
+    ./nestgrid move namelist.wps 3 --ratio 5
     ./nestgrid add namelist.wps --parent 2 --ratio 5 --west 3e5 --east 4e5 --south 0 --north 1e5
     ./nestgrid remove namelist.wps 3
 
@@ -22,6 +23,7 @@ grid that doesn't fit. In a `move`, an edge that you leave out stays where it is
 | Option | What it does |
 |-|-|
 | `--with OTHER` | Compares and edits a `namelist.wps` and a `namelist.input` together. See below. |
+| `--ratio N` | Sets how many of the grid's cells lie along one of its parent's, in a `move` or an `add`. |
 | `--grow` | Lets `move` and `add` enlarge the grids around the one that you place. |
 | `--margin CELLS` | Sets how many parent cells must lie around a nest. The default is the file's `spec_bdy_width`, or 5. |
 | `--dry-run` | Prints the result without saving it. |
@@ -31,10 +33,21 @@ A new grid takes its parent's value in each list, so check choices such as `cu_p
 names the settings that it changed. In a file with one grid, lists look like single settings, so
 only WRF's common ones get a second column unless you name others with `--per-grid`.
 
+`move --ratio N` changes a nest's resolution, with or without new edges. The grid keeps its number, its
+parent and its choices. Any `dx` and `dy` that the file lists for it become its new cell size, and its
+`parent_time_step_ratio` becomes N if it equaled the old ratio. Grid 1 has no parent, so it's refused.
+
+The grids inside it keep their own ratios and their ground, so their cells get finer or coarser along
+with its own, and their starts, sizes, `dx` and `dy` change to match. If one would have an edge inside
+a new cell, the edit is refused. Move that one first, onto lines that the old and new cells share, such
+as those of the changed grid's parent.
+
 If you lower `max_dom` for a trial run, the grids past it are *switched off*. The table leaves them
 out and commands can't name them, but they keep their ground and their values:
 - When a parent is moved or enlarged, their starts change to match, even if they fall below 1. They
-  never block a move or an add, or make anything grow.
+  never make anything grow, or block an add or a move that keeps its ratio.
+- Under a new ratio, their sizes and any `dx` and `dy` change too. If no whole start or size would keep
+  one over the same ground, the move is refused.
 - If one fitted before a move and doesn't afterward, standard error says so. The exit code is still 0.
 - A new grid becomes number `max_dom` + 1, and they move up one column and are renumbered.
 - To remove the parent of one, raise `max_dom` and remove that one first.
@@ -99,13 +112,16 @@ switched off. There, do step 2 if only the `namelist.input` has a new modificati
   the grids around the placed one may gain ground, and they never lose any.
 - The placed grid covers all of the area that you asked for, with less than one of its parent's
   cells to spare on each side. Grid 1 goes by its own cells.
+- After a move with `--ratio N`, N of the grid's cells lie along each of its parent's. Without it, the
+  grid keeps its ratio.
 - No parent grows more than it must: any other way to make room would take in all the same cells.
   If grid 1 is centered, that's among the ways that keep it so.
 - If grid 1 is centered on (0, 0), only a move of grid 1 itself can take it off center.
 
 **Proved of the plan's refusals:**
 - A move, an add or a remove after which every grid fits isn't refused, unless it passes a limit on
-  sizes or grids, takes grid 1 off center in a lone `namelist.input`, would upset `eta_levels`, or
+  sizes or grids, takes grid 1 off center in a lone `namelist.input`, would upset `eta_levels`,
+  gives grid 1 a ratio, couldn't keep a switched-off grid over its ground in the new cells, or
   removes grid 1, a grid with nests (even switched-off ones) or a grid that `move_id` or
   `adaptation_domain` names.
 - A refusal's reason is true, including the grid, the side and the distance. With `--grow`, that's
@@ -142,8 +158,9 @@ program panics with exit code 101 and saves nothing.
 - The new text describes the planned grids, so the first list above holds of the saved file.
 - With `--with`, the two new texts agree, and the three checks below are made of each.
 - Every other grid has the value that it had in each per-grid list, apart from the settings that
-  place or number the grids. That includes the switched-off grids.
-- Every switched-off grid has the same parent, ratio and size, and lies over the same ground.
+  place or number the grids. That includes the switched-off grids. A new ratio may also change the `dx`
+  and `dy` of the grids inside the moved one, but gives none to a grid that had none.
+- Every switched-off grid has the same parent and ratio, and lies over the same ground.
 - All other settings, every comment, and the text between groups are as they were written, and in
   the same order.
 
@@ -158,6 +175,8 @@ that it divides.
 - A new grid's own values, the spare columns past the last grid, finding and renumbering `move_id` and
   `adaptation_domain`, a switched-off grid's `grid_id`, the shorthand in an edited list, and the
   blanks and line breaks between settings.
+- The `dx`, `dy` and `parent_time_step_ratio` that a new ratio writes, and that the ratio which a grid
+  already has edits the file just as none does.
 - The warning that a switched-off grid no longer fits.
 - The command line, the wording of messages, the table, and the other exit codes.
 - That a refusal, a crash or a second run at the same time never damages the file, which rests on
