@@ -68,8 +68,8 @@
   warning about that, though the model can't read it.
 - The remaining columns are spare. An add overwrites the first, and a remove shifts them down.
 - A switched-off grid fits if it's whole and keeps the edit's margin in its own parent, so those inside
-  one that's crowded out aren't named. A dry run warns too. Neighbors that are written as one repeat
-  in all six lists are named as a range.
+  one that's crowded out are named only if a new ratio spoils their own fit. A dry run warns too.
+  Neighbors that are written as one repeat in all six lists are named as a range.
 - An add renumbers the switched-off grids in the same four settings as a remove.
 - Where a list has no value for the parent, it has none for the new grid either.
 - A list that's assigned in pieces, as in `e_we(2) = 91`, becomes one plain list when it changes.
