@@ -104,7 +104,8 @@ switched off. There, do step 2 if only the `namelist.input` has a new modificati
 
 `stet prove` proves the claims, and `stet test --scripts` runs the tests. The main claims are on
 `apply` in src/edits.stet, which turns the old file's bytes and a request into the new file's, and on
-`apply` in src/pair.stet, which does that for two files.
+`apply` in src/pair.stet, which does that for two files. An edit reads the grids from the file, makes a
+*plan* of where each is to lie, and writes that plan into the text.
 
 **Proved of the plan for every edit,** in exact map coordinates, for the grids up to `max_dom`:
 - Every nest covers a whole number of its parent's cells, and keeps the margin on all four sides.
@@ -119,11 +120,13 @@ switched off. There, do step 2 if only the `namelist.input` has a new modificati
 - If grid 1 is centered on (0, 0), only a move of grid 1 itself can take it off center.
 
 **Proved of the plan's refusals:**
-- A move, an add or a remove after which every grid fits isn't refused, unless it passes a limit on
-  sizes or grids, takes grid 1 off center in a lone `namelist.input`, would upset `eta_levels`,
-  gives grid 1 a ratio, couldn't keep a switched-off grid over its ground in the new cells, or
-  removes grid 1, a grid with nests (even switched-off ones) or a grid that `move_id` or
-  `adaptation_domain` names.
+- A move, an add or a remove after which every grid fits is refused only if it would:
+  - pass a limit on sizes or on the number of grids
+  - give grid 1 a ratio, or take it off center in a lone `namelist.input`
+  - put `eta_levels` out of step with the grids
+  - set a ratio at which a switched-off grid can't keep its ground
+  - remove grid 1, a grid with nests (even switched-off ones), or a grid that `move_id` or
+    `adaptation_domain` names
 - A refusal's reason is true, including the grid, the side and the distance. With `--grow`, that's
   the distance after the least growth. `--grow` is suggested only if it would make every grid fit.
 - With `--grow`, among grids that all fit, a new grid or one without nests never lacks room.
@@ -133,29 +136,28 @@ An edit is also refused if its result can't be read back, as when its cells are 
 No proof says when that happens, and a suggestion of `--grow` doesn't allow for it.
 
 **Proved of `--with`:**
-- No difference is found exactly when the files have the same grids on, and the same `dx` and `dy`
-  unless the map is found to be `'lat-lon'`. Files that differ are never edited, and files that agree
-  are never said to differ.
+- Files that don't agree, as defined above, are always found to differ, and are never edited. Files
+  that agree are never said to differ.
 - The new `namelist.wps` is just what the edit would make of it alone, with the `namelist.input`'s
-  margin or yours. Both files have the same grids before and after, so the first list above holds of
-  each, on the `namelist.wps`'s map. That the new files agree is checked on every edit.
+  margin or yours. The new `namelist.input` is checked against it on every edit, so what's proved of
+  the plan holds of both files, on the `namelist.wps`'s map.
 - A refused edit replaces neither file.
 
 **Also proved:**
-- What's handed over to be saved is `apply`'s answer for what the file or files held. A run does that
-  at most once, and a dry run never does.
+- A run tries to save at most once, and a dry run never does. What it tries to save is your edit of
+  what the file or files held.
 - An add or a remove in a file that's found to have levels for each grid never goes ahead without
   `--leave eta_levels`. Recognizing such a file is only tested.
 - Once its save has succeeded, an edit ends with 0 or 3.
-- An edit calls your file faulty only if the reader turns it down as it was before the edit, or it
-  lacks a setting that you named.
+- An edit calls your file faulty only if the program couldn't read it before the edit, or it lacks a
+  setting that you named. With `--with`, that's only tested.
 - Setting, inserting or removing a column of a list in memory keeps its other columns' values, however
   its repeats fall. An insertion loses only the spare column that it's given.
 
 **Checked on every edit, since writing the text isn't proved.** The new text is read back before
 it's saved, and it's proved that these checks can't be skipped. If one fails, that's a bug, and the
 program panics with exit code 101 and saves nothing.
-- The new text describes the planned grids, so the first list above holds of the saved file.
+- The new text describes the planned grids, so what's proved of the plan holds of the saved file.
 - With `--with`, the two new texts agree, and the three checks below are made of each.
 - Every other grid has the value that it had in each per-grid list, apart from the settings that
   place or number the grids. That includes the switched-off grids. A new ratio may also change the `dx`
@@ -171,7 +173,10 @@ that it divides.
 - Reading a namelist, and working out its grids, which of them are switched off, and its margin. The
   claims and the checks see both files through that one reader, so they'd share its mistakes. No proof
   says that the reader accepts every good file, or that a right edit always passes the checks.
-- Which settings count as per-grid lists, and the comparisons in src/audit.stet.
+- Which settings count as per-grid lists. A list that the program doesn't know is taken for one, so an
+  add or a remove edits it, and the checks above don't object. That wrongly happens to `new_plvl`. Read
+  the line that names the changed settings, and protect such a list with `--leave`.
+- The comparisons that those checks make (src/audit.stet).
 - A new grid's own values, the spare columns past the last grid, finding and renumbering `move_id` and
   `adaptation_domain`, a switched-off grid's `grid_id`, the shorthand in an edited list, and the
   blanks and line breaks between settings.
