@@ -1,9 +1,7 @@
 # Notes
 
 ## Open questions about the spec
-- Should a switched-off grid be able to block `move --ratio`? Such grids were never to block a move,
-  but a new ratio can leave one with no start or size that keeps it over the same ground. Rule 10
-  comes first, so just that move is refused.
+None.
 
 ## Rules that must always hold
 1. In a file that the program saves, every nest up to `max_dom` covers a whole number of its parent's
@@ -45,7 +43,8 @@
   and their ground. So their starts, their sizes and any `dx` and `dy` listed for them change, and their
   margins are counted in the new cells. Their `parent_time_step_ratio` stays.
 - A new ratio is refused if an edge of a nest that's on would fall inside one of its parent's new cells.
-  One that's switched off blocks it only if its start or its size wouldn't be a whole number.
+  One that's switched off blocks it only if its start or its size wouldn't be a whole number, since
+  rule 10 comes first.
 - `--ratio` on grid 1 is refused even if it's 1.
 - A new ratio edits `dx`, `dy` and `parent_time_step_ratio` only in the grids' group, and whatever
   `--per-grid` and `--leave` say.
