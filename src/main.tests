@@ -902,3 +902,88 @@ test "a coarser ratio warns of a switched-off grid that loses its margin, at any
     expect result.stderr == errors(["grid 4 is switched off, and no longer fits in grid 3"])
   })
 }
+
+// Three grids, each inside the last, with lists of other things in the groups after theirs.
+const wizard_wps = """
+  &share
+   max_dom = 3,
+   start_date = 3*'2026-06-01_00:00:00',
+  /
+  &geogrid
+   parent_id         = 1, 1, 2,
+   parent_grid_ratio = 1, 3, 3,
+   i_parent_start    = 1, 31, 31,
+   j_parent_start    = 1, 26, 31,
+   e_we              = 101, 121, 151,
+   e_sn              = 81, 91, 91,
+   dx = 27000,
+   dy = 27000,
+  /
+  {levels_and_description}
+  """
+
+const levels_and_description = """
+  &ungrib
+   add_lvls = .true.,
+   new_plvl = 97500, 92500, 87500, 82500,
+  /
+  &domain_wizard
+   dwiz_desc =Denver run without nudging
+  /
+
+  """
+
+// The same grids in a namelist.input.
+const bare_input = """
+  &domains
+   max_dom           = 3,
+   e_we              = 101, 121, 151,
+   e_sn              = 81, 91, 91,
+   dx                = 27000,
+   dy                = 27000,
+   grid_id           = 1, 2, 3,
+   parent_id         = 0, 1, 2,
+   i_parent_start    = 1, 31, 31,
+   j_parent_start    = 1, 26, 31,
+   parent_grid_ratio = 1, 3, 3,
+  /
+
+  """
+
+const corner_nest = "--parent 1 --west 0 --east 1e5 --south 0 --north 1e5"
+const corner_row = "1 3 51 41 13 13 9000 9000 0 108000 0 108000"
+
+const changed_in_wps = "Changed max_dom, start_date, parent_id, parent_grid_ratio, i_parent_start, j_parent_start, e_we, e_sn"
+const changed_in_input = "Changed max_dom, e_we, e_sn, grid_id, parent_id, i_parent_start, j_parent_start, parent_grid_ratio"
+
+test "a remove keeps a namelist.wps's pressure levels and its description" with scenarios {
+  with_file(wizard_wps, () => {
+    expect summary_of("remove f 3") == rows_of(sample_table)[..2] + ["{changed_in_wps}.", "Saved."]
+    expect (read_file("f") else "").ends_with(levels_and_description)
+  })
+}
+
+test "an add keeps them too, and still edits any list in the namelist.input" with scenarios {
+  with_pair(wizard_wps, "{bare_input}&dynamics\n gwd_opt = 1, 1, 0,\n/\n", () => {
+    expect summary_of("add w {corner_nest} --with i")
+      == rows_of(sample_table) + [
+        "4 {corner_row}",
+        "{changed_in_wps} in w.",
+        "{changed_in_input}, gwd_opt in i.",
+        "Saved.",
+      ]
+    expect pair_on_disk().0.ends_with(levels_and_description)
+    expect pair_on_disk().1.ends_with(" gwd_opt = 1, 1, 0, 1,\n/\n")
+  })
+}
+
+test "--per-grid reaches a list in any group of a namelist.wps, and only that list" with scenarios {
+  plots = "&my_plots\n plot_color = 'black', 'red', 'blue',\n plot_levels = 850, 700, 500,\n/\n"
+  with_file(wizard_wps + plots, () => {
+    expect summary_of("remove f 3 --per-grid plot_color")
+      == rows_of(sample_table)[..2] + ["{changed_in_wps}, plot_color.", "Saved."]
+    expect (read_file("f") else "").ends_with(
+      levels_and_description + changed(plots, [(" 'blue',", "")])
+    )
+  })
+}
