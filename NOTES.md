@@ -24,6 +24,8 @@ None.
 13. After a move with `--ratio N` succeeds, N of the grid's cells lie along each of its parent's.
 14. A move without `--ratio`, or with the one that the grid has, changes no grid's ratio or cell size,
     and no `dx`, `dy` or `parent_time_step_ratio`.
+15. An add or a remove changes nothing outside `&share` and `&geogrid` in a `namelist.wps`, apart from
+    its `max_dom` and what I name with `--per-grid`.
 
 ## Other rules that a user would notice
 - An area snaps outward, so that none of it is left out.

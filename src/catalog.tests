@@ -1,7 +1,8 @@
+import random { Rng }
 import ./edits { Choices, Request }
 import ./fraction { Fraction }
 import ./ground { Bounds, Extent }
-import ./samples { changed, input }
+import ./samples { changed, input, wps }
 import ./styles { Columns }
 
 fn has_columns(
@@ -102,4 +103,38 @@ test "no name in those sets goes untested" {
   expect other_lists == name_set(lists_of_other_things)
   expect outer_boundaries == name_set(boundaries)
   expect known_per_grid == name_set("{inherited} parent_time_step_ratio nested")
+}
+
+// Returns short lists of small numbers, under an unknown name and under some that the grids use.
+fn any_settings(edit rng: Rng) -> List<(Str, Columns)> {
+  names: List<Str> = ["levels", "start_date", "dx", "specified", "grid_id", "parent_id", "max_dom"]
+  var lists = List<(Str, Columns)>()
+  for name in names {
+    lists.push((name, List.filled_by(rng.between(1, 6), _ => some("{rng.between(1, 4)}"))))
+  }
+
+  lists
+}
+
+test "in a namelist.wps, other groups keep all that --per-grid doesn't name" (seed: Int) {
+  var rng = random.new(seed)
+  count = rng.between(1, 3)
+  text = changed(wps(), [("max_dom = 3", "max_dom = {count}")])
+  request = if count == 3 and rng.chance(0.7) { Request.remove(2) } else { nest_in(count - 1) }
+
+  name = styles.pick(edit rng, ["ungrib", "METGRID", "domains", "physics", "share2", "my_tool"])
+  other = styles.group(edit rng, name, any_settings(edit rng), [" named = 7, 8, 9, 10,"])
+  is_named = rng.chance(0.5)
+  choices = Choices { overrides: Overrides { per_grid: if is_named { ["named"] } else { [] } } }
+  kept = if not is_named {
+    other
+  } else if request is :remove(_) {
+    changed(other, [("8, 9, 10", "8, 10")])
+  } else {
+    changed(other, [("7, 8, 9, 10", ["7, 7, 8, 9", "7, 8, 8, 9", "7, 8, 9, 9"][count - 1])])
+  }
+
+  alone = Text.from_latin1(edits.apply(text, request, Choices {}).bytes)
+  (before, after) = each((other + text, kept + alone), (text + other, alone + kept))
+  expect Text.from_latin1(edits.apply(before, request, choices).bytes) == after
 }

@@ -9,6 +9,24 @@ import ./namelist { Group, Namelist }
 import ./switched_off
 import ./values { Item, Values }
 
+// The group at `at` is one of a namelist.wps that has nothing to do with the grids: it isn't one of
+// their two, it doesn't hold the file's max_dom, and the user named none of its settings.
+spec fn is_unrelated(settings: Config, at: Size, overrides: Overrides) -> Bool {
+  group = settings.file.groups.get(at) else return false
+  settings.is_wps()
+    and group.name != "share"
+    and group.name != "geogrid"
+    and at != settings.count_group
+    and every name in group.names() { not overrides.per_grid.has(name) }
+}
+
+// Rule 15, for a whole group at a time.
+pub spec fn keeps_unrelated(file: Namelist, settings: Config, overrides: Overrides) -> Bool {
+  file.groups.size == settings.file.groups.size and every at, was in settings.file.groups {
+    if is_unrelated(settings, at, overrides) { identical(file.groups[at], was) }
+  }
+}
+
 fn per_grid_names(group: Group, grid_count: Size, overrides: Overrides) -> List<Text> {
   group.names().filter(name => {
     setting = Setting { group: group.name, name, value_count: group.size_of(name), grid_count }
@@ -52,6 +70,8 @@ fn renumber(edit group: Group, new_number: fn(Int) -> Int?) {
 // Returns the file with a column for a new grid, before any that are switched off. Its size and
 // offsets are still its parent's.
 pub fn added(settings: Config, parent: Size, nest: Footprint, overrides: Overrides) -> Namelist {
+  claim keeps_unrelated(result, settings, overrides)
+
   var file = copy settings.file
   index = settings.layout.grids.size
   spare = index + switched_off.count(switched_off.read(settings))
@@ -84,6 +104,8 @@ pub fn names_grid(settings: Config, reference: GridReference, index: Size) -> Bo
 
 // Returns the file without a nest's column, and with the later grids renumbered.
 pub fn removed(settings: Config, index: Size, overrides: Overrides) -> Namelist {
+  claim keeps_unrelated(result, settings, overrides)
+
   var file = copy settings.file
   grids = settings.layout.grids
   parent = grids[index].parent else panic("the outermost grid is never removed")

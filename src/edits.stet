@@ -298,6 +298,8 @@ fn write_reference(edit group: Group, settings: Config, planned: Layout) {
 }
 
 fn rewritten(settings: Config, change: Change, planned: Layout, overrides: Overrides) -> Namelist {
+  claim if change is not :move(_, _, _) { columns.keeps_unrelated(result, settings, overrides) }
+
   var file = match change {
     :move(grid, _, _) => columns.with_ratio(settings, grid, planned)
     :add(parent, _, _) => {
