@@ -57,9 +57,9 @@ None.
   and both settings in any group. `--per-grid eta_levels` doesn't lift it.
 - A new grid is number `max_dom` + 1, with a ratio of 3 unless it's given. It doesn't copy its parent's
   `dx`, `dy`, `parent_time_step_ratio` or kind of boundary, but gets a nest's.
-- Any setting with several values is a per-grid list, apart from those that WRF uses otherwise, such
-  as `eta_levels`, `fg_name` and all of `&tc` and the `&wrfvar` groups. With several grids on, a setting
-  with one value is left alone.
+- Where rule 15 allows, any setting with several values is a per-grid list, apart from those that WRF
+  uses otherwise, such as `eta_levels` and all of `&tc` and the `&wrfvar` groups. With several grids on,
+  a setting with one value is left alone.
 - Where `max_dom` is 1, a setting with one value is a list only if the program knows it. Another, such
   as `gwd_opt`, is left to the model's default for the first nest, without a warning.
 - A column past `max_dom` is a switched-off grid if it has whole numbers for its parent, ratio, starts
@@ -90,8 +90,9 @@ None.
   one is refused.
 - Saving replaces the file. A symbolic link to it sees the edit, but another hard link doesn't.
 - Printed edges are rounded inward by under a millionth of a cell, so they snap back to the same cells.
-- With `--with`, a file is a `namelist.wps` if its grids are in `&geogrid`, and a `namelist.input` if
-  they're in `&domains`. Each has to be usable by itself, even where `dx` and `dy` aren't compared.
+- A file is a `namelist.wps` if its grids are in `&geogrid`, whatever it's called. For `--with`, the
+  other's have to be in `&domains`, and each has to be usable by itself, even where `dx` and `dy` aren't
+  compared.
 - `map_proj` is read from `&geogrid`, in either case and with either kind of quotes.
 - A difference gives each number in plain decimals, however the file spells it. `show` lists the
   differences before the grids that don't fit.

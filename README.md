@@ -33,6 +33,11 @@ A new grid takes its parent's value in each list, so check choices such as `cu_p
 names the settings that it changed. In a file with one grid, lists look like single settings, so
 only WRF's common ones get a second column unless you name others with `--per-grid`.
 
+In a `namelist.wps`, only `&share` and `&geogrid` hold per-grid lists. A setting in any other group is
+left alone, unless `--per-grid` names it. **In any other file, a list that the program doesn't know
+counts as per-grid,** so an add or a remove edits it even if it lists something else. Read the line that
+names the changed settings, and protect such a list with `--leave`.
+
 `move --ratio N` changes a nest's resolution, with or without new edges. The grid keeps its number, its
 parent and its choices. Any `dx` and `dy` that the file lists for it become its new cell size, and its
 `parent_time_step_ratio` becomes N if it equaled the old ratio. Grid 1 has no parent, so it's refused.
@@ -151,6 +156,9 @@ No proof says when that happens, and a suggestion of `--grow` doesn't allow for 
 - Once its save has succeeded, an edit ends with 0 or 3.
 - An edit calls your file faulty only if the program couldn't read it before the edit, or it lacks a
   setting that you named. With `--with`, that's only tested.
+- In a `namelist.wps`, an add or a remove leaves each group but `&share` and `&geogrid` as it was read,
+  unless it holds the file's `max_dom` or a setting that you named with `--per-grid`. That the rest of
+  such a group stays is checked on every edit.
 - Setting, inserting or removing a column of a list in memory keeps its other columns' values, however
   its repeats fall. An insertion loses only the spare column that it's given.
 
@@ -173,9 +181,8 @@ that it divides.
 - Reading a namelist, and working out its grids, which of them are switched off, and its margin. The
   claims and the checks see both files through that one reader, so they'd share its mistakes. No proof
   says that the reader accepts every good file, or that a right edit always passes the checks.
-- Which settings count as per-grid lists. A list that the program doesn't know is taken for one, so an
-  add or a remove edits it, and the checks above don't object. That wrongly happens to `new_plvl`. Read
-  the line that names the changed settings, and protect such a list with `--leave`.
+- Which other settings count as per-grid lists. If one is wrongly taken for such a list, the checks
+  above don't object.
 - The comparisons that those checks make (src/audit.stet).
 - A new grid's own values, the spare columns past the last grid, finding and renumbering `move_id` and
   `adaptation_domain`, a switched-off grid's `grid_id`, the shorthand in an edited list, and the

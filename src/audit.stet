@@ -35,10 +35,17 @@ fn editable(before: Config, at: Size, change: Change, overrides: Overrides) -> E
     }
   }
 
-  worked_out.push("max_dom")
+  if at == before.count_group { worked_out.push("max_dom") }
   (group, grid_count) = (before.file.groups[at], before.layout.grids.size)
   var lists = group.names().filter(name => {
-    setting = Setting { group: group.name, name, value_count: group.size_of(name), grid_count }
+    setting = Setting {
+      group: group.name,
+      name,
+      value_count: group.size_of(name),
+      grid_count,
+      is_wps: before.is_wps(),
+    }
+
     catalog.is_per_grid(setting, overrides) and not worked_out.has(name)
   })
 

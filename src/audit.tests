@@ -65,6 +65,7 @@ test "nothing else may change" {
     ("step = 30,", "step = 30"),
     ("step = 30,", ""),
     ("step = 30,", "step = 30, new = 1,"),
+    ("step = 30,", "step = 30, max_dom = 2,"),
     ("0.5, ", ""),
     ("&physics", "&dynamics"),
   )

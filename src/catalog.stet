@@ -23,9 +23,12 @@ const other_lists = name_set("""
   move_id move_interval move_cd_x move_cd_y
   """)
 
-// The lists in these groups have a column for each bogus storm, or for each of WRFDA's outer loops
-// or instruments.
-fn has_only_other_lists(group: Str) -> Bool { group == "tc" or group.starts_with("wrfvar") }
+// A namelist.wps has its per-grid lists in just two groups. In another file, these groups' lists
+// have a column for each bogus storm, or for each of WRFDA's outer loops or instruments.
+fn has_only_other_lists(group: Str, is_wps: Bool) -> Bool {
+  if is_wps { return group != "share" and group != "geogrid" }
+  group == "tc" or group.starts_with("wrfvar")
+}
 
 // In a file with one grid, these look like single settings. A name that's wrongly here would stop
 // the model from reading the file, so those that differ between WRF's versions are left out.
@@ -63,13 +66,14 @@ fn is_known_per_grid(group: Str, name: Str) -> Bool {
 }
 
 // A setting of a file that has `grid_count` grids.
-pub data Setting { group: Str, name: Str, value_count: Int, grid_count: Size }
+pub data Setting { group: Str, name: Str, value_count: Int, grid_count: Size, is_wps: Bool }
 
 pub fn is_per_grid(setting: Setting, overrides: Overrides) -> Bool {
-  if structural.has(setting.name) { return true }
+  is_elsewhere = has_only_other_lists(setting.group, setting.is_wps)
+  if structural.has(setting.name) and not is_elsewhere { return true }
   if overrides.leave.has(setting.name) { return false }
   if overrides.per_grid.has(setting.name) { return true }
-  if other_lists.has(setting.name) or has_only_other_lists(setting.group) { return false }
+  if other_lists.has(setting.name) or is_elsewhere { return false }
 
   // With several grids, a single value means that the file leaves the nests to the model's default.
   setting.value_count > 1

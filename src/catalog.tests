@@ -11,7 +11,7 @@ fn has_columns(
   grid_count: Size,
   overrides: Overrides = Overrides {},
 ) -> Bool {
-  is_per_grid(Setting { group: "domains", name, value_count, grid_count }, overrides)
+  is_per_grid(Setting { group: "domains", name, value_count, grid_count, is_wps: false }, overrides)
 }
 
 test "any list is per grid, unless WRF uses it for something else" {
@@ -24,7 +24,7 @@ test "a single value is per grid only in a file with one grid, and by its name" 
   expect not has_columns(each("time_step", "restart_interval", "auxhist2_outname"), 1, 1)
   expect not has_columns("mp_physics", 1, 2)
   expect not is_per_grid(
-    Setting { group: "geogrid", name: "dx", value_count: 1, grid_count: 1 },
+    Setting { group: "geogrid", name: "dx", value_count: 1, grid_count: 1, is_wps: true },
     Overrides {},
   )
 }

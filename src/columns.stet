@@ -27,9 +27,16 @@ pub spec fn keeps_unrelated(file: Namelist, settings: Config, overrides: Overrid
   }
 }
 
-fn per_grid_names(group: Group, grid_count: Size, overrides: Overrides) -> List<Text> {
+fn per_grid_names(settings: Config, group: Group, overrides: Overrides) -> List<Text> {
   group.names().filter(name => {
-    setting = Setting { group: group.name, name, value_count: group.size_of(name), grid_count }
+    setting = Setting {
+      group: group.name,
+      name,
+      value_count: group.size_of(name),
+      grid_count: settings.layout.grids.size,
+      is_wps: settings.is_wps(),
+    }
+
     catalog.is_per_grid(setting, overrides)
   })
 }
@@ -81,7 +88,9 @@ pub fn added(settings: Config, parent: Size, nest: Footprint, overrides: Overrid
 
   if index == 1 { start_nest_lists(edit file.groups[settings.grid_group]) }
   for edit group in file.groups {
-    for name in per_grid_names(group, index, overrides) {
+    invariant keeps_unrelated(file, settings, overrides)
+
+    for name in per_grid_names(settings, group, overrides) {
       value = nest_value(group, name, index, parent, nest)
       group.change(name, (edit list) => list.insert_over(index, spare, value))
     }
@@ -110,7 +119,9 @@ pub fn removed(settings: Config, index: Size, overrides: Overrides) -> Namelist 
   grids = settings.layout.grids
   parent = grids[index].parent else panic("the outermost grid is never removed")
   for edit group in file.groups {
-    for name in per_grid_names(group, grids.size, overrides) {
+    invariant keeps_unrelated(file, settings, overrides)
+
+    for name in per_grid_names(settings, group, overrides) {
       group.change(name, (edit list) => list.remove(index))
     }
   }
