@@ -987,3 +987,58 @@ test "--per-grid reaches a list in any group of a namelist.wps, and only that li
     )
   })
 }
+
+test "a first nest is nudged with its parent's settings" with scenarios {
+  grids = """
+    &domains
+     max_dom           = 1,
+     e_we              = 101,
+     e_sn              = 81,
+     dx                = 27000,
+     dy                = 27000,
+     grid_id           = 1,
+     parent_id         = 0,
+     i_parent_start    = 1,
+     j_parent_start    = 1,
+     parent_grid_ratio = 1,
+     parent_time_step_ratio = 1,
+    /
+
+    """
+  nudging = """
+    &fdda
+     grid_fdda = 1,
+     if_no_pbl_nudging_uv = 1,
+     k_zfac_t = 10,
+     if_ramping = 1,
+     obs_nudge_opt = 1,
+     max_obs = 150000,
+     fdda_end = 720,
+     obs_nudge_wind = 1,
+     obs_coef_wind = 6.e-4,
+    /
+
+    """
+  with_file(grids + nudging, () => {
+    expect summary_of("add f {corner_nest}") == [
+      rows_of(sample_table)[0],
+      "2 {corner_row}",
+      "Changed max_dom, e_we, e_sn, dx, dy, grid_id, parent_id, i_parent_start, j_parent_start, parent_grid_ratio, parent_time_step_ratio, grid_fdda, if_no_pbl_nudging_uv, k_zfac_t, obs_nudge_opt, fdda_end, obs_nudge_wind, obs_coef_wind.",
+      "Saved.",
+    ]
+    expect (read_file("f") else "").ends_with("""
+      &fdda
+       grid_fdda = 1, 1,
+       if_no_pbl_nudging_uv = 1, 1,
+       k_zfac_t = 10, 10,
+       if_ramping = 1,
+       obs_nudge_opt = 1, 1,
+       max_obs = 150000,
+       fdda_end = 720, 720,
+       obs_nudge_wind = 1, 1,
+       obs_coef_wind = 6.e-4, 6.e-4,
+      /
+
+      """)
+  })
+}
