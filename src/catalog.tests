@@ -99,10 +99,51 @@ test "in a file with one grid, a new nest gets its own time step ratio, and is n
   expect columns_after(one_grid, "nested", ".false.", nest_in(0)) == [".false.", ".true."]
 }
 
+// The settings that WRF reads for each grid, to switch nudging on and to say how it's done.
+fn nudging_settings() -> List<Text> {
+  var names = name_set("""
+    grid_fdda gfdda_interval_m gfdda_end_h guv gt gq gph fgdt xwavenum ywavenum
+    obs_nudge_opt fdda_start fdda_end obs_rinxy obs_twindo obs_ionf
+    """)
+    .keys()
+  for (prefixes, fields) in [
+    ("if_no_pbl_nudging if_zfac k_zfac dk_zfac", "uv t q ph"),
+    ("obs_nudge obs_coef", "wind temp mois"),
+  ] {
+    for prefix in prefixes.words() {
+      names.append(fields.words().map(field => "{prefix}_{field}"))
+    }
+  }
+
+  names
+}
+
+// WRF reads one value of each of these, and would stop at a second.
+const nudging_for_all = "if_ramping dtramp_min io_form_gfdda max_obs obs_rinsig obs_npfi obs_idynin"
+
+test "a first nest is nudged just as its parent is, whichever settings the file has" (seed: Int) {
+  var rng = random.new(seed)
+  var lists = List<(Str, Columns)>(), expected = Map<Text, Columns>()
+  (per_grid, for_all) = (nudging_settings(), name_set(nudging_for_all).keys())
+  names = per_grid + for_all
+  for name in names {
+    if rng.chance(0.3) { continue }
+
+    value = styles.pick(edit rng, ["0", "1", "720", "6.e-4"])
+    lists.push((name, [value]))
+    expected[name] = List.filled(if per_grid.has(name) { 2 } else { 1 }, some(value))
+  }
+
+  text = one_grid + styles.group(edit rng, "fdda", lists, [])
+  saved = Text.from_latin1(edits.apply(text, nest_in(0), Choices {}).bytes)
+  expect styles.settings(saved.cut_text("&fdda").1 else "") == expected
+}
+
 test "no name in those sets goes untested" {
   expect other_lists == name_set(lists_of_other_things)
   expect outer_boundaries == name_set(boundaries)
-  expect known_per_grid == name_set("{inherited} parent_time_step_ratio nested")
+  expect known_per_grid
+    == name_set("{inherited} {nudging_settings().join(" ")} parent_time_step_ratio nested")
 }
 
 // Returns short lists of small numbers, under an unknown name and under some that the grids use.
