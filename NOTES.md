@@ -62,6 +62,8 @@ None.
   a setting with one value is left alone.
 - Where `max_dom` is 1, a setting with one value is a list only if the program knows it. Another, such
   as `gwd_opt`, is left to the model's default for the first nest, without a warning.
+- A first nest gets its parent's switches, strengths, levels and times for grid, spectral and
+  observation nudging. Other nudging settings, such as `if_ramping` and `max_obs`, keep their one value.
 - A column past `max_dom` is a switched-off grid if it has whole numbers for its parent, ratio, starts
   and sizes, its parent is an earlier column, its ratio is positive, and every earlier column is a
   grid, on or off. There's no limit on how many there are, or on their numbers.

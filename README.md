@@ -31,7 +31,8 @@ grid that doesn't fit. In a `move`, an edge that you leave out stays where it is
 
 A new grid takes its parent's value in each list, so check choices such as `cu_physics`. Every edit
 names the settings that it changed. In a file with one grid, lists look like single settings, so
-only WRF's common ones get a second column unless you name others with `--per-grid`.
+only WRF's common ones, including those for nudging, get a second column unless you name others with
+`--per-grid`.
 
 In a `namelist.wps`, only `&share` and `&geogrid` hold per-grid lists. A setting in any other group is
 left alone, unless `--per-grid` names it. **In any other file, a list that the program doesn't know

@@ -41,9 +41,15 @@ const known_per_grid = name_set("""
   target_cfl target_hcfl max_step_increase_pct starting_time_step max_time_step min_time_step
   mp_physics ra_lw_physics ra_sw_physics sf_sfclay_physics sf_surface_physics sf_urban_physics
   sf_lake_physics bl_pbl_physics cu_physics shcu_physics radt bldt cudt topo_wind slope_rad
-  topo_shading prec_acc_dt grid_fdda gfdda_interval_m gfdda_end_h guv gt gq obs_nudge_opt chem_opt
+  topo_shading prec_acc_dt chem_opt
   diff_opt km_opt diff_6th_opt diff_6th_factor zdamp dampcoef khdif kvdif epssm time_step_sound
   non_hydrostatic mix_full_fields moist_adv_opt scalar_adv_opt tke_adv_opt chem_adv_opt nested
+  grid_fdda gfdda_interval_m gfdda_end_h guv gt gq gph fgdt xwavenum ywavenum
+  if_no_pbl_nudging_uv if_no_pbl_nudging_t if_no_pbl_nudging_q if_no_pbl_nudging_ph
+  if_zfac_uv if_zfac_t if_zfac_q if_zfac_ph k_zfac_uv k_zfac_t k_zfac_q k_zfac_ph
+  dk_zfac_uv dk_zfac_t dk_zfac_q dk_zfac_ph
+  obs_nudge_opt fdda_start fdda_end obs_rinxy obs_twindo obs_ionf
+  obs_nudge_wind obs_nudge_temp obs_nudge_mois obs_coef_wind obs_coef_temp obs_coef_mois
   """)
 
 // Only the outermost grid can have these kinds of boundary.
