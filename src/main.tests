@@ -1042,3 +1042,69 @@ test "a first nest is nudged with its parent's settings" with scenarios {
       """)
   })
 }
+
+// Returns a namelist.input with these lines at the end of its grids' group.
+fn among_grids(text: Str, lines: [Str]) -> Text {
+  changed(text, [("/\n", "{lines.map(line => " {line},\n").join("")}/\n")])
+}
+
+fn expect_settings(lines: [Str]) {
+  for line in lines { expect (read_file("f") else "").contains(" {line},\n") }
+}
+
+test "adaptive time steps follow a new grid's cell size, and a new ratio" with scenarios {
+  text = among_grids(changed(bare_input, [("151", "145")]), [
+    "starting_time_step = 162, 54, 18",
+    "max_time_step = 216, 72, 24",
+    "min_time_step = 2, 1, 1",
+  ])
+  with_file(text, () => {
+    expect summary_of("add f {corner_nest}")
+      == rows_of(sample_table)[..2] + [
+        "3 2 3 31 31 145 91 3000 3000 -270000 162000 -135000 135000",
+        "4 {corner_row}",
+        "{changed_in_input}, starting_time_step, max_time_step, min_time_step.",
+        "Saved.",
+      ]
+    expect_settings([
+      "starting_time_step = 162, 54, 18, 54",
+      "max_time_step = 216, 72, 24, 72",
+      "min_time_step = 2, 1, 1, 1",
+    ])
+
+    expect summary_of("move f 2 --ratio 5") == [
+      rows_of(sample_table)[0],
+      "2 1 5 31 26 201 151 5400 5400 -540000 540000 -405000 405000",
+      "3 2 3 51 51 241 151 1800 1800 -270000 162000 -135000 135000",
+      "4 {corner_row}",
+      "Changed e_we, e_sn, i_parent_start, j_parent_start, parent_grid_ratio, starting_time_step, max_time_step.",
+      "Saved.",
+    ]
+    expect_settings([
+      "starting_time_step = 162, 32, 10, 54",
+      "max_time_step = 216, 43, 14, 72",
+      "min_time_step = 2, 1, 1, 1",
+    ])
+  })
+}
+
+test "a new ratio reaches a switched-off grid's time step, but not a default" with scenarios {
+  text = among_grids(changed(bare_input, [("= 3,", "= 2,")]), [
+    "starting_time_step = 3*-1",
+    "max_time_step = 216, 72, 24",
+    "min_time_step = 30",
+  ])
+  with_file(text, () => {
+    expect summary_of("move f 2 --ratio 9 {each("", "--leave max_time_step")}".trim()) == [
+      rows_of(sample_table)[0],
+      "2 1 9 31 26 361 271 3000 3000 -540000 540000 -405000 405000",
+      "Changed e_we, e_sn, i_parent_start, j_parent_start, parent_grid_ratio, max_time_step.",
+      "Saved.",
+    ]
+    expect_settings([
+      "starting_time_step = 3*-1",
+      "max_time_step = 216, 24, 8",
+      "min_time_step = 30",
+    ])
+  })
+}
