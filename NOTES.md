@@ -26,6 +26,7 @@ None.
     and no `dx`, `dy` or `parent_time_step_ratio`.
 15. An add or a remove changes nothing outside `&share` and `&geogrid` in a `namelist.wps`, apart from
     its `max_dom` and what I name with `--per-grid`.
+16. A grid whose cell size stays the same keeps its time steps.
 
 ## Other rules that a user would notice
 - An area snaps outward, so that none of it is left out.

@@ -18,6 +18,8 @@ const fixed_lines: List<Text> = [
   " fg_name = 'FILE','SST'",
 ]
 
+const time_steps: List<Text> = ["starting_time_step", "max_time_step", "min_time_step"]
+
 fn first_file(edit rng: Rng, count: Int, is_input: Bool) -> Text {
   // Four grids that fit, and one that doesn't. The last two are never on. Those past max_dom are
   // switched off as far as all of the lists go.
@@ -37,7 +39,11 @@ fn first_file(edit rng: Rng, count: Int, is_input: Bool) -> Text {
 
   var others: List<(Str, Columns)> = []
   for name in ["mp_physics", "unheard_of", "geog_data_res"] {
-    others.push((name, any_columns(edit rng)))
+    others.push((name, any_columns(edit rng, ["1", "1", "T", awkward, ""])))
+  }
+
+  for name in time_steps {
+    lists.push((name, any_columns(edit rng, ["162", "162", "25", "2", "1", "0", "-1", "7.5", ""])))
   }
 
   if is_input {
@@ -67,10 +73,10 @@ fn first_columns(values: Str, count: Int) -> Columns {
   values.words().list()[..count].map(word => some(Text(word)))
 }
 
-fn any_columns(edit rng: Rng) -> Columns {
+fn any_columns(edit rng: Rng, choices: [Str]) -> Columns {
   var columns: Columns = []
   for _ in 0..rng.between(1, 6) {
-    value = pick(edit rng, ["1", "1", "T", awkward, ""])
+    value = pick(edit rng, choices)
     columns.push(if value.is_empty() { none } else { value })
   }
 
@@ -163,6 +169,26 @@ fn with_new_ratio(
   found
 }
 
+// Returns the most whole seconds, or else 1, that take no longer for each meter of the new cell
+// than `step` does for the old.
+fn step_for(step: Text?, old_cell: Int, new_cell: Int) -> Text? {
+  seconds = step?.to_int() else return step
+  if seconds <= 0 { step } else { "{max(seconds * new_cell / old_cell, 1)}" }
+}
+
+// Returns the settings with each grid's time steps in proportion to its cell size, on or off.
+fn with_steps_kept(take found: Map<Text, Columns>, was: World, now: World) -> Map<Text, Columns> {
+  for name in time_steps {
+    for column in 0..min(found.get(name)?.size else 0, all_grids(found)) {
+      (holder, _) = holder_of(found, column, was)
+      found[name][column] =
+        step_for(found[name][column], was.patches[holder].cell, now.patches[holder].cell)
+    }
+  }
+
+  found
+}
+
 // Whether the grid in a column fits its parent, going by just their numbers.
 fn fits(found: Map<Text, Columns>, column: Int) -> Bool {
   parent = number(found["parent_id"][column]) - 1
@@ -200,6 +226,10 @@ fn edited(name: Str, take columns: Columns, request: Request, world: World, tota
         "dx" | "dy" => "{world.patches[parent].cell / ratio}"
         "specified" => ".false."
         "nested" => ".true."
+        _ if time_steps.has(name) => {
+          cell = world.patches[parent].cell
+          step_for(columns.get(parent) else none, cell, cell / ratio)
+        }
         else => columns.get(parent) else none
       }
 
@@ -283,7 +313,8 @@ fn expect_edit(
   kept = if request is :remove(_) {
     found
   } else {
-    with_ground_kept(found, world, next) else panic("the model refuses this request")
+    placed = with_ground_kept(found, world, next) else panic("the model refuses this request")
+    with_steps_kept(placed, world, next)
   }
 
   was = with_new_ratio(kept, request, next)
