@@ -49,15 +49,21 @@ None.
   One that's switched off blocks it only if its start or its size wouldn't be a whole number, since
   rule 10 comes first.
 - `--ratio` on grid 1 is refused even if it's 1.
-- A new ratio edits `dx`, `dy` and `parent_time_step_ratio` only in the grids' group, and whatever
-  `--per-grid` and `--leave` say.
+- A new ratio edits `dx`, `dy`, `parent_time_step_ratio` and the adaptive time steps only in the grids'
+  group, and whatever `--per-grid` and `--leave` say. In another group, an add just copies a time step.
+- A time step is scaled only if it's written as an integer, so `54.` isn't. One that comes out the same
+  keeps its spelling, and one that passes 32 bits is written as it is. Rounding isn't undone by going
+  back to the old ratio.
+- In an add or a remove, a time step is a per-grid list by the same rules as any other. So with several
+  grids on, a new grid gets none from a single value. With `--leave`, the list stays as written even
+  where grids change columns, despite rule 16.
 - Grid 1, a grid with nests, on or off, and a grid that `move_id` or `adaptation_domain` names can't
   be removed. Removing a grid renumbers the later ones, in those two settings, `parent_id` and
   `grid_id` too.
 - The refusal over `eta_levels` counts a `vert_refine_method` of 2 in any column, even past `max_dom`,
   and both settings in any group. `--per-grid eta_levels` doesn't lift it.
 - A new grid is number `max_dom` + 1, with a ratio of 3 unless it's given. It doesn't copy its parent's
-  `dx`, `dy`, `parent_time_step_ratio` or kind of boundary, but gets a nest's.
+  `dx`, `dy`, `parent_time_step_ratio`, time steps or kind of boundary, but gets a nest's.
 - Where rule 15 allows, any setting with several values is a per-grid list, apart from those that WRF
   uses otherwise, such as `eta_levels` and all of `&tc` and the `&wrfvar` groups. With several grids on,
   a setting with one value is left alone.

@@ -48,6 +48,14 @@ with its own, and their starts, sizes, `dx` and `dy` change to match. If one wou
 a new cell, the edit is refused. Move that one first, onto lines that the old and new cells share, such
 as those of the changed grid's parent.
 
+The adaptive time steps in the grids' group, `starting_time_step`, `max_time_step` and `min_time_step`,
+follow the cell size, whether or not adaptive stepping is on:
+- A new grid gets its parent's value divided by its ratio, unless you `--leave` the list.
+- A new ratio multiplies the value by the old ratio over the new, for the moved grid and every grid
+  inside it, on or off. `--leave` doesn't stop that, and a grid that has no value gains none.
+- The result is rounded down to a whole number, but never below 1. Anything but a positive whole
+  number, such as WRF's -1, is copied or kept as it is.
+
 If you lower `max_dom` for a trial run, the grids past it are *switched off*. The table leaves them
 out and commands can't name them, but they keep their ground and their values:
 - When a parent is moved or enlarged, their starts change to match, even if they fall below 1. They
@@ -160,6 +168,8 @@ No proof says when that happens, and a suggestion of `--grow` doesn't allow for 
 - In a `namelist.wps`, an add or a remove leaves each group but `&share` and `&geogrid` as it was read,
   unless it holds the file's `max_dom` or a setting that you named with `--per-grid`. That the rest of
   such a group stays is checked on every edit.
+- Scaling a time step gives the longest whole step that's no longer in proportion to the new cells, or
+  1 if there's none. Which steps are scaled, and by which ratios, is only tested.
 - Setting, inserting or removing a column of a list in memory keeps its other columns' values, however
   its repeats fall. An insertion loses only the spare column that it's given.
 
@@ -169,8 +179,8 @@ program panics with exit code 101 and saves nothing.
 - The new text describes the planned grids, so what's proved of the plan holds of the saved file.
 - With `--with`, the two new texts agree, and the three checks below are made of each.
 - Every other grid has the value that it had in each per-grid list, apart from the settings that
-  place or number the grids. That includes the switched-off grids. A new ratio may also change the `dx`
-  and `dy` of the grids inside the moved one, but gives none to a grid that had none.
+  place or number the grids. That includes the switched-off grids. A new ratio may also change the `dx`,
+  `dy` and time steps of the grids inside the moved one, but gives none to a grid that had none.
 - Every switched-off grid has the same parent and ratio, and lies over the same ground.
 - All other settings, every comment, and the text between groups are as they were written, and in
   the same order.
@@ -188,8 +198,8 @@ that it divides.
 - A new grid's own values, the spare columns past the last grid, finding and renumbering `move_id` and
   `adaptation_domain`, a switched-off grid's `grid_id`, the shorthand in an edited list, and the
   blanks and line breaks between settings.
-- The `dx`, `dy` and `parent_time_step_ratio` that a new ratio writes, and that the ratio which a grid
-  already has edits the file just as none does.
+- The `dx`, `dy`, `parent_time_step_ratio` and time steps that a new ratio writes, and that the ratio
+  which a grid already has edits the file just as none does.
 - The warning that a switched-off grid no longer fits.
 - The command line, the wording of messages, the table, and the other exit codes.
 - That a refusal, a crash or a second run at the same time never damages the file, which rests on

@@ -31,7 +31,7 @@ fn editable(before: Config, at: Size, change: Change, overrides: Overrides) -> E
 
     return Editable {
       worked_out,
-      by_ratio: ["parent_grid_ratio", "parent_time_step_ratio", "dx", "dy"],
+      by_ratio: ["parent_grid_ratio", "parent_time_step_ratio", "dx", "dy"] + catalog.time_steps,
     }
   }
 
@@ -78,10 +78,10 @@ fn keeps_list(before: Group, after: Group, name: Str, count: Size, removed: Size
 
 // Returns a list with a value in each column that a new ratio for the grid at `moved` may change.
 fn reached_columns(before: Config, moved: Size, name: Str) -> Values {
-  is_cell_size = name is "dx" | "dy"
+  goes_by_cells = name is "dx" | "dy" or catalog.time_steps.has(name)
   var items = List<Item>()
   for at, grid in before.layout.grids {
-    inherited = if is_cell_size and grid.parent is some(parent) {
+    inherited = if goes_by_cells and grid.parent is some(parent) {
       items[parent].value
     } else {
       none
@@ -91,7 +91,7 @@ fn reached_columns(before: Config, moved: Size, name: Str) -> Values {
   }
 
   for run in switched_off.read(before) {
-    inherited = if is_cell_size { items[run.holder].value } else { none }
+    inherited = if goes_by_cells { items[run.holder].value } else { none }
     items.push(Item { count: run.count, value: inherited })
   }
 
@@ -105,7 +105,7 @@ fn keeps_unreached(take was: Values, take now: Values, take reached: Values) -> 
   })
 }
 
-// Rule 5: every other grid still has its own value in every list.
+// Rules 5 and 16: every other grid still has its own value in every list.
 pub fn keeps_values(before: Config, after: Config, change: Change, overrides: Overrides) -> Bool {
   (was, now) = (before.file.groups, after.file.groups)
   removed = if change is :remove(grid) { some(grid) } else { none }

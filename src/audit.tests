@@ -167,3 +167,15 @@ test "under a new ratio, the switched-off grids at any depth have to be recounte
   )
   expect not keeps_off(trial_run, changed(finer, [slip]), :move(1, 6, cells))
 }
+
+test "a new ratio changes the time steps only of grids whose cells it changes, and adds none" {
+  name = each("starting_time_step", "max_time_step", "min_time_step")
+  before = changed(coarse, [(" /", ", {name} = 3*8, , 8 /")])
+  fine = changed(before, [("4*1", "1, 2, 2*1"), ("3*8,", "8, 2*4,")])
+  expect verdicts(before, fine, :move(1, 2, cells)) == (true, true)
+  expect verdicts(before, changed(before, [("3*8,", "8, 2*4,")]), :move(1, 1, cells))
+    == (true, false)
+
+  slip = each(("8, 2*4", "3*4"), ("2*4, ,", "2*4, 4,"), (", 8 /", ", 4 /"), ("2*4", "4, 1*"))
+  expect verdicts(before, changed(fine, [slip]), :move(1, 2, cells)) == (false, true)
+}

@@ -17,6 +17,9 @@ pub table GridReference | role: Str {
   adaptation_domain     | "control of the time step"
 }
 
+// In the grids' group, these adaptive time steps go by a grid's cell size.
+pub const time_steps: List<Text> = ["starting_time_step", "max_time_step", "min_time_step"]
+
 // These have several values for some other reason.
 const other_lists = name_set("""
   eta_levels press_levels z_levels press_pa fg_name constants_name ocean_z ocean_t ocean_s

@@ -1,13 +1,14 @@
 // Adds or removes one grid's column in every per-grid list of a file, or changes those that go by
 // its ratio.
+import big { Integer }
 import ./catalog { GridReference, Overrides, Setting }
 import ./config { Config, Direction }
 import ./fraction { Fraction }
 import ./ground { Footprint, cell_text }
-import ./layout { Layout }
+import ./layout { Layout, Zoom }
 import ./namelist { Group, Namelist }
 import ./switched_off
-import ./values { Item, Values }
+import ./values { Count, Item, Values, side_by_side }
 
 // The group at `at` is one of a namelist.wps that has nothing to do with the grids: it isn't one of
 // their two, it doesn't hold the file's max_dom, and the user named none of its settings.
@@ -41,8 +42,38 @@ fn per_grid_names(settings: Config, group: Group, overrides: Overrides) -> List<
   })
 }
 
+// Returns a time step in proportion to the new cells, rounded down.
+fn zoomed_step(step: Integer, zoom: Zoom) -> Integer {
+  // The model can always take the step, and it's too long for the cells only if 1 is.
+  claim result.value() >= 1
+  claim result.value() == 1 or result.value() * zoom.to <= step.value() * zoom.from
+
+  // It's no shorter than it has to be.
+  claim (result.value() + 1) * zoom.to > step.value() * zoom.from
+
+  division = step.mul_int(zoom.from).div_rem_floor(Integer.from_int(zoom.to))
+    else panic("a ratio is never zero")
+  if division.quotient.sign() > 0 { division.quotient } else { Integer.from_int(1) }
+}
+
+// Returns none for a value that stays as it's written, such as WRF's -1.
+fn new_time_step(value: Str, zoom: Zoom) -> Text? {
+  step = try Integer.parse_decimal(value, value.size)
+  if step.sign() <= 0 { return none }
+
+  zoomed = zoomed_step(step, zoom)
+  if zoomed == step { none } else { zoomed.decimal() }
+}
+
 // Returns the value that a new nest has in a list. It's its parent's, unless that can't be right.
-fn nest_value(group: Group, name: Str, index: Size, parent: Size, nest: Footprint) -> Text? {
+fn nest_value(
+  group: Group,
+  has_grids: Bool,
+  name: Str,
+  index: Size,
+  parent: Size,
+  nest: Footprint,
+) -> Text? {
   match name {
     "grid_id" => "{index + 1}"
     "parent_id" => "{parent + 1}"
@@ -50,6 +81,10 @@ fn nest_value(group: Group, name: Str, index: Size, parent: Size, nest: Footprin
     "dx" => cell_text(nest.lattice.x.cell)
     "dy" => cell_text(nest.lattice.y.cell)
     "nested" => ".true."
+    _ if has_grids and catalog.time_steps.has(name) => {
+      step = try group.value(name, parent)
+      new_time_step(step, Zoom { from: 1, to: nest.ratio }) else step
+    }
     else => if catalog.is_outer_boundary(name) { ".false." } else { group.value(name, parent) }
   }
 }
@@ -87,11 +122,11 @@ pub fn added(settings: Config, parent: Size, nest: Footprint, overrides: Overrid
   })
 
   if index == 1 { start_nest_lists(edit file.groups[settings.grid_group]) }
-  for edit group in file.groups {
+  for at, edit group in file.groups {
     invariant keeps_unrelated(file, settings, overrides)
 
     for name in per_grid_names(settings, group, overrides) {
-      value = nest_value(group, name, index, parent, nest)
+      value = nest_value(group, at == settings.grid_group, name, index, parent, nest)
       group.change(name, (edit list) => list.insert_over(index, spare, value))
     }
   }
@@ -168,7 +203,35 @@ fn new_cell_sizes(
   sizes
 }
 
-// Returns the file with a grid's planned ratio, and with the cell sizes and the time step that
+// Returns a list with a value in the columns of the grid at `index` and of those inside it, on or
+// off. Neighbors are joined, so that a repeat which lies within them isn't split.
+fn family_columns(settings: Config, index: Size) -> Values {
+  family = settings.layout.family_of(index)
+  var parts = family.map(is_member => (Count(1), is_member))
+  for run in switched_off.read(settings) { parts.push((run.count, family[run.holder])) }
+
+  var marks = Values {}
+  for alike in parts.chunks_by(part => part.1) {
+    marks.items.push(Item {
+      count: alike.sum(part => part.0),
+      value: if alike[0].1 { "member" } else { none },
+    })
+  }
+
+  marks
+}
+
+// Returns the time steps that change in the `family`'s columns.
+fn new_time_steps(steps: Values, family: Values, zoom: Zoom) -> Values {
+  items = side_by_side([steps, family]).map(stretch => Item {
+    count: stretch.count,
+    value: if stretch.values is [some(step), some(_)] { new_time_step(step, zoom) } else { none },
+  })
+
+  Values { items }
+}
+
+// Returns the file with a grid's planned ratio, and with the cell sizes and the time steps that
 // follow from it.
 pub fn with_ratio(settings: Config, index: Size, planned: Layout) -> Namelist {
   var file = copy settings.file
@@ -184,6 +247,13 @@ pub fn with_ratio(settings: Config, index: Size, planned: Layout) -> Namelist {
   for direction in Direction.all {
     group.change(direction.cell, (edit sizes) => {
       sizes.overwrite(new_cell_sizes(settings, index, planned, direction, sizes.size()))
+    })
+  }
+
+  family = family_columns(settings, index)
+  for name in catalog.time_steps {
+    group.change(name, (edit steps) => {
+      steps.overwrite(new_time_steps(steps, family, Zoom { from: was, to: now }))
     })
   }
 

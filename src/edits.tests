@@ -503,3 +503,43 @@ test "a new ratio reaches billions of switched-off grids, and only the cell size
     """
   expect outcome.crowded_out.map(run => run.count) == [1, 1_999_999_999]
 }
+
+// Returns a namelist.input with these values for a time step, whose grid 2 can take a ratio of 1
+// or 5.
+fn with_steps(values: Str) -> Text {
+  changed(input(), [("151", "154"), (" e_vert ", " max_time_step = {values},\n e_vert ")])
+}
+
+fn steps_after(values: Str, request: Request, overrides: Overrides = Overrides {}) -> Text {
+  saved = Text.from_latin1(apply(with_steps(values), request, Choices { overrides }).bytes)
+  line = saved.cut_text("max_time_step = ").1 else panic("it's still there")
+  line.cut_text(",\n").0
+}
+
+test "a new ratio keeps a time step's shorthand, and the spelling of one that stays" {
+  expect steps_after("4*60", :move(1, same, 5)) == "60, 2*36, 60"
+  expect steps_after("3*1", :move(1, same, 5)) == "3*1"
+  expect steps_after("+9, +9, 01", :move(1, same, 5)) == "+9, 5, 01"
+  expect steps_after("9, 60., '60'", :move(1, same, 5)) == "9, 60., '60'"
+}
+
+test "a time step of any length is scaled exactly" {
+  expect steps_after("1, 2147483647, 9223372036854775807", :move(1, same, 1))
+    == "1, 6442450941, 27670116110564327421"
+  expect steps_after("3{"0".repeat(6000)}, 1", nest_in(0)).ends_with(", 1{"0".repeat(6000)}")
+}
+
+test "a new grid gets a time step only in a per-grid list that has its parent's" {
+  expect steps_after("90, 30, 10", nest_in(1, 4)) == "90, 30, 10, 7"
+  expect steps_after("90, 30, 10", nest_in(1), Overrides { leave: ["max_time_step"] })
+    == "90, 30, 10"
+  expect steps_after("90, 30", nest_in(2)) == "90, 30"
+  expect steps_after("90", nest_in(0)) == "90"
+  expect steps_after("90", nest_in(0), Overrides { per_grid: ["max_time_step"] }) == "90, 2*, 30"
+}
+
+test "time steps outside the grids' group don't go by the cell size" {
+  other = "&old max_time_step = 90, 30, 10 /\n"
+  expect after(input() + other, :move(2, same, 9)).ends_with(other)
+  expect after(input() + other, nest_in(0)).ends_with("&old max_time_step = 90, 30, 10, 90 /\n")
+}
