@@ -1108,3 +1108,13 @@ test "a new ratio reaches a switched-off grid's time step, but not a default" wi
     ])
   })
 }
+
+test "an add leaves another tool's grid_id alone" with scenarios {
+  record = "&record2\n grid_id = 2,\n/\n"
+  with_file(bare_input + record, () => {
+    expect summary_of("add f {corner_nest}{each("", " --leave grid_id")}")
+      == rows_of(sample_table) + ["4 {corner_row}", "{changed_in_input}.", "Saved."]
+    expect_settings(["grid_id           = 1, 2, 3, 4"])
+    expect (read_file("f") else "").ends_with(record)
+  })
+}
