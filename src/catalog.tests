@@ -1,4 +1,5 @@
 import random { Rng }
+import ./config { Invalid }
 import ./edits { Choices, Request }
 import ./fraction { Fraction }
 import ./ground { Bounds, Extent }
@@ -178,4 +179,44 @@ test "in a namelist.wps, other groups keep all that --per-grid doesn't name" (se
   alone = Text.from_latin1(edits.apply(text, request, Choices {}).bytes)
   (before, after) = each((other + text, kept + alone), (text + other, alone + kept))
   expect Text.from_latin1(edits.apply(before, request, choices).bytes) == after
+}
+
+// A group with e_we describes grids too, so its file is refused.
+const own_lists = "grid_id parent_id parent_grid_ratio i_parent_start j_parent_start e_sn"
+
+test "outside the grids' group, their lists' names mean no more than any other" (seed: Int) {
+  var rng = random.new(seed)
+  (name, count) = (each(own_lists.words().list()), rng.between(1, 3))
+  sample = if rng.chance(0.5) { wps() } else { input() }
+  text = changed(sample, [("= 3,", "= {count},")])
+  request = if count == 3 and rng.chance(0.5) {
+    Request.remove(2)
+  } else {
+    nest_in(rng.below(count))
+  }
+
+  group = styles.pick(edit rng, ["record2", "share", "geogrid", "domains", "tc"])
+  values = List.filled_by(rng.between(1, 5), _ => some("{rng.between(1, 5)}"))
+  other = styles.group(edit rng, group, [("plain", values)], []).replace("PLAIN", "plain")
+  (is_named, is_left) = (rng.chance(0.3), rng.chance(0.3))
+  edited = ["plain", name].map(called => {
+    overrides = Overrides {
+      per_grid: if is_named { [called] } else { [] },
+      leave: if is_left { [called] } else { [] },
+    }
+
+    file = text + other.replace("plain", called)
+    Text.from_latin1(edits.apply(file, request, Choices { overrides }).bytes)
+  })
+
+  expect edited[1] == edited[0].replace("plain", name)
+}
+
+test "a second group that describes grids is refused, even with --leave" {
+  choices = Choices { overrides: Overrides { leave: ["e_we"] } }
+  expect edits.apply(
+    "{each(wps(), input())}&record2 e_we = 2 /\n",
+    nest_in(0),
+    choices,
+  ) fails Invalid { .. }
 }
