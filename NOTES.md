@@ -59,7 +59,7 @@ None.
   where grids change columns, despite rule 16.
 - Grid 1, a grid with nests, on or off, and a grid that `move_id` or `adaptation_domain` names can't
   be removed. Removing a grid renumbers the later ones, in those two settings, `parent_id` and
-  `grid_id` too.
+  `grid_id` too, but only in the grids' group.
 - The refusal over `eta_levels` counts a `vert_refine_method` of 2 in any column, even past `max_dom`,
   and both settings in any group. `--per-grid eta_levels` doesn't lift it.
 - A new grid is number `max_dom` + 1, with a ratio of 3 unless it's given. It doesn't copy its parent's

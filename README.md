@@ -39,6 +39,11 @@ left alone, unless `--per-grid` names it. **In any other file, a list that the p
 counts as per-grid,** so an add or a remove edits it even if it lists something else. Read the line that
 names the changed settings, and protect such a list with `--leave`.
 
+In the grids' own group, `grid_id` and the lists that place the grids (`parent_id`, `parent_grid_ratio`,
+`i_parent_start`, `j_parent_start`, `e_we` and `e_sn`) always follow an edit, even with `--leave`. In any
+other group they're ordinary settings, which are never renumbered and which `--leave` protects. But a
+second group with `e_we` describes grids too, so that file is refused.
+
 `move --ratio N` changes a nest's resolution, with or without new edges. The grid keeps its number, its
 parent and its choices. Any `dx` and `dy` that the file lists for it become its new cell size, and its
 `parent_time_step_ratio` becomes N if it equaled the old ratio. Grid 1 has no parent, so it's refused.

@@ -40,6 +40,7 @@ fn editable(before: Config, at: Size, change: Change, overrides: Overrides) -> E
   var lists = group.names().filter(name => {
     setting = Setting {
       group: group.name,
+      in_grid_group: at == before.grid_group,
       name,
       value_count: group.size_of(name),
       grid_count,

@@ -6,7 +6,7 @@ pub data Overrides { per_grid: List<Text> = [], leave: List<Text> = [] }
 
 fn name_set(names: Str) -> Set<Text> { Set.of(names.words().map(name => Text(name))) }
 
-// The grids are read from these, so they have to follow every edit.
+// The grids are read from these, so in their own group they have to follow every edit.
 const structural = name_set("""
   grid_id parent_id parent_grid_ratio i_parent_start j_parent_start e_we e_sn
   """)
@@ -74,15 +74,24 @@ fn is_known_per_grid(group: Str, name: Str) -> Bool {
   known_per_grid.has(name) or is_outer_boundary(name) or is_stream_schedule(name)
 }
 
-// A setting of a file that has `grid_count` grids.
-pub data Setting { group: Str, name: Str, value_count: Int, grid_count: Size, is_wps: Bool }
+// A setting of a file that has `grid_count` grids. `in_grid_group` says that its group describes
+// them.
+pub data Setting {
+  group: Str,
+  in_grid_group: Bool,
+  name: Str,
+  value_count: Int,
+  grid_count: Size,
+  is_wps: Bool,
+}
 
 pub fn is_per_grid(setting: Setting, overrides: Overrides) -> Bool {
-  is_elsewhere = has_only_other_lists(setting.group, setting.is_wps)
-  if structural.has(setting.name) and not is_elsewhere { return true }
+  if setting.in_grid_group and structural.has(setting.name) { return true }
   if overrides.leave.has(setting.name) { return false }
   if overrides.per_grid.has(setting.name) { return true }
-  if other_lists.has(setting.name) or is_elsewhere { return false }
+  if other_lists.has(setting.name) or has_only_other_lists(setting.group, setting.is_wps) {
+    return false
+  }
 
   // With several grids, a single value means that the file leaves the nests to the model's default.
   setting.value_count > 1

@@ -12,7 +12,10 @@ fn has_columns(
   grid_count: Size,
   overrides: Overrides = Overrides {},
 ) -> Bool {
-  is_per_grid(Setting { group: "domains", name, value_count, grid_count, is_wps: false }, overrides)
+  is_per_grid(
+    Setting { group: "domains", in_grid_group: true, name, value_count, grid_count, is_wps: false },
+    overrides,
+  )
 }
 
 test "any list is per grid, unless WRF uses it for something else" {
@@ -25,7 +28,14 @@ test "a single value is per grid only in a file with one grid, and by its name" 
   expect not has_columns(each("time_step", "restart_interval", "auxhist2_outname"), 1, 1)
   expect not has_columns("mp_physics", 1, 2)
   expect not is_per_grid(
-    Setting { group: "geogrid", name: "dx", value_count: 1, grid_count: 1, is_wps: true },
+    Setting {
+      group: "geogrid",
+      in_grid_group: true,
+      name: "dx",
+      value_count: 1,
+      grid_count: 1,
+      is_wps: true,
+    },
     Overrides {},
   )
 }

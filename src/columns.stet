@@ -28,10 +28,12 @@ pub spec fn keeps_unrelated(file: Namelist, settings: Config, overrides: Overrid
   }
 }
 
-fn per_grid_names(settings: Config, group: Group, overrides: Overrides) -> List<Text> {
+// `group` is the file's group at `at`, as it has been edited so far.
+fn per_grid_names(settings: Config, at: Size, group: Group, overrides: Overrides) -> List<Text> {
   group.names().filter(name => {
     setting = Setting {
       group: group.name,
+      in_grid_group: at == settings.grid_group,
       name,
       value_count: group.size_of(name),
       grid_count: settings.layout.grids.size,
@@ -68,20 +70,21 @@ fn new_time_step(value: Str, zoom: Zoom) -> Text? {
 // Returns the value that a new nest has in a list. It's its parent's, unless that can't be right.
 fn nest_value(
   group: Group,
-  has_grids: Bool,
+  in_grid_group: Bool,
   name: Str,
   index: Size,
   parent: Size,
   nest: Footprint,
 ) -> Text? {
   match name {
-    "grid_id" => "{index + 1}"
-    "parent_id" => "{parent + 1}"
-    "parent_grid_ratio" | "parent_time_step_ratio" => "{nest.ratio}"
+    "grid_id" if in_grid_group => "{index + 1}"
+    "parent_id" if in_grid_group => "{parent + 1}"
+    "parent_grid_ratio" if in_grid_group => "{nest.ratio}"
+    "parent_time_step_ratio" => "{nest.ratio}"
     "dx" => cell_text(nest.lattice.x.cell)
     "dy" => cell_text(nest.lattice.y.cell)
     "nested" => ".true."
-    _ if has_grids and catalog.time_steps.has(name) => {
+    _ if in_grid_group and catalog.time_steps.has(name) => {
       step = try group.value(name, parent)
       new_time_step(step, Zoom { from: 1, to: nest.ratio }) else step
     }
@@ -125,7 +128,7 @@ pub fn added(settings: Config, parent: Size, nest: Footprint, overrides: Overrid
   for at, edit group in file.groups {
     invariant keeps_unrelated(file, settings, overrides)
 
-    for name in per_grid_names(settings, group, overrides) {
+    for name in per_grid_names(settings, at, group, overrides) {
       value = nest_value(group, at == settings.grid_group, name, index, parent, nest)
       group.change(name, (edit list) => list.insert_over(index, spare, value))
     }
@@ -153,10 +156,10 @@ pub fn removed(settings: Config, index: Size, overrides: Overrides) -> Namelist 
   var file = copy settings.file
   grids = settings.layout.grids
   parent = grids[index].parent else panic("the outermost grid is never removed")
-  for edit group in file.groups {
+  for at, edit group in file.groups {
     invariant keeps_unrelated(file, settings, overrides)
 
-    for name in per_grid_names(settings, group, overrides) {
+    for name in per_grid_names(settings, at, group, overrides) {
       group.change(name, (edit list) => list.remove(index))
     }
   }
