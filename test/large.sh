@@ -39,6 +39,20 @@ for count in 1000 2; do
   head -n $((count + 1)) out | cmp - was
 done
 
+# Their time steps follow, on or off, and a new grid's come from its parent's.
+for count in 1000 2; do
+  awk -v count="$count" '/max_dom/ {
+    printf " max_dom = %d\n min_time_step = 2000000000*90\n max_time_step =", count
+    for (i = 1; i <= 1000; i++) printf " %d,", 3 * i
+    $0 = ""
+  } 1' original > steps
+  "$PROGRAM" move steps 2 --ratio 3 > out
+  grep -qF ' min_time_step = 90, 999*30, 1999999000*90' steps
+  grep -qxF " max_time_step = 3, $(seq -s ', ' 2 1000)," steps
+  "$PROGRAM" add steps --parent 2 --ratio 2 --west 0 --east 1 --south 0 --north 1 > out
+  grep -q ' min_time_step = .*, 15,' steps
+done
+
 # All but the first are switched off, and come back as they were after a move, an add and a remove.
 sed 's/max_dom = 1000/max_dom = 1/' original > trial
 "$PROGRAM" add trial --parent 1 --west 0 --east 1 --south 0 --north 1 > out
