@@ -1,7 +1,9 @@
 # Notes
 
 ## Open questions about the spec
-None.
+- With several grids on, should a new grid get a time step from a single value, such as
+  `max_time_step = 216`? For now it's left alone, like any other single value, so the new grid has the
+  model's default, as the other nests do.
 
 ## Rules that must always hold
 1. In a file that the program saves, every nest up to `max_dom` covers a whole number of its parent's
@@ -54,9 +56,8 @@ None.
 - A time step is scaled only if it's written as an integer, so `54.` isn't. One that comes out the same
   keeps its spelling, and one that passes 32 bits is written as it is. Rounding isn't undone by going
   back to the old ratio.
-- In an add or a remove, a time step is a per-grid list by the same rules as any other. So with several
-  grids on, a new grid gets none from a single value. With `--leave`, the list stays as written even
-  where grids change columns, despite rule 16.
+- In an add or a remove, a time step is a per-grid list by the same rules as any other. With `--leave`,
+  it stays as written even where grids change columns, so rules 5 and 16 are then up to the user.
 - Grid 1, a grid with nests, on or off, and a grid that `move_id` or `adaptation_domain` names can't
   be removed. Removing a grid renumbers the later ones, in those two settings, `parent_id` and
   `grid_id` too, but only in the grids' group.

@@ -172,7 +172,7 @@ No proof says when that happens, and a suggestion of `--grow` doesn't allow for 
   setting that you named. With `--with`, that's only tested.
 - In a `namelist.wps`, an add or a remove leaves each group but `&share` and `&geogrid` as it was read,
   unless it holds the file's `max_dom` or a setting that you named with `--per-grid`. That the rest of
-  such a group stays is checked on every edit.
+  such a group stays is only tested.
 - Scaling a time step gives the longest whole step that's no longer in proportion to the new cells, or
   1 if there's none. Which steps are scaled, and by which ratios, is only tested.
 - Setting, inserting or removing a column of a list in memory keeps its other columns' values, however

@@ -46,7 +46,7 @@ fn per_grid_names(settings: Config, at: Size, group: Group, overrides: Overrides
 
 // Returns a time step in proportion to the new cells, rounded down.
 fn zoomed_step(step: Integer, zoom: Zoom) -> Integer {
-  // The model can always take the step, and it's too long for the cells only if 1 is.
+  // It never comes to nothing, and it's too long for the cells only if 1 is.
   claim result.value() >= 1
   claim result.value() == 1 or result.value() * zoom.to <= step.value() * zoom.from
 
