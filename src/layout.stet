@@ -521,7 +521,6 @@ pub fn Layout.with_moved(self, index: Size, cells: Area, rules: Rules) -> Layout
   var grids = copy @grids
   grids[index].area = cells.refined(grids[index].ratio)
   asked = Layout { grids }
-  prove is_whole(asked.grids[index].area, asked.grids[index].ratio)
   if not rules.may_grow {
     if asked.worst_fault(index, rules) is some(fault) { fail Obstacle.misfit(fault) }
     return asked

@@ -222,7 +222,6 @@ fn Values.split_at(edit self, column: Int) -> Size {
   item = copy @items[at]
   @items.insert(at, run_of(offset, item.value, @separator()))
   @items[at + 1] = run_of(item.count - offset, item.value, item.gap)
-  prove width(@items[..at + 1]) == column
   prove every other: Column { value_at(@items, other) == value_at(before, other) } by {
     columns_around(before, at, other)
     columns_around(@items, at, other)

@@ -95,7 +95,6 @@ proof fn span_zooms_exactly(span: Span, ratio: Ratio, zoom: Zoom) {
     now.low * zoom.from == span.low * zoom.to and now.high * zoom.from == span.high * zoom.to
   }
 
-  divides_exactly(span.low * zoom.to, zoom.from, ratio)
   prove (-(1 << 60) <= span.low * zoom.to / zoom.from)
     == (-(1 << 60) * zoom.from <= span.low * zoom.to)
 
