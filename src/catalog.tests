@@ -191,6 +191,13 @@ test "in a namelist.wps, other groups keep all that --per-grid doesn't name" (se
   expect Text.from_latin1(edits.apply(before, request, choices).bytes) == after
 }
 
+test "in a namelist.wps with no &share, only max_dom changes in the group that has it" {
+  text = changed(wps(), [("&share", "&shared")])
+  (request, count) = each((nest_in(0), 4), (:remove(2), 2))
+  first_group = changed(text.cut_text("&geogrid").0, [("max_dom = 3", "max_dom = {count}")])
+  expect edits.apply(text, request, Choices {}).bytes.starts_with(first_group)
+}
+
 // A group with e_we describes grids too, so its file is refused.
 const own_lists = "grid_id parent_id parent_grid_ratio i_parent_start j_parent_start e_sn"
 
