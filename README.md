@@ -35,9 +35,9 @@ only WRF's common ones, including those for nudging, get a second column unless 
 `--per-grid`.
 
 In a `namelist.wps`, only `&share` and `&geogrid` hold per-grid lists. A setting in any other group is
-left alone, unless `--per-grid` names it. **In any other file, a list that the program doesn't know
-counts as per-grid,** so an add or a remove edits it even if it lists something else. Read the line that
-names the changed settings, and protect such a list with `--leave`.
+left alone, unless `--per-grid` names it. **In those two groups, and in any other file, a list that the
+program doesn't know counts as per-grid,** so an add or a remove edits it even if it lists something
+else. Read the line that names the changed settings, and protect such a list with `--leave`.
 
 In the grids' own group, `grid_id` and the lists that place the grids (`parent_id`, `parent_grid_ratio`,
 `i_parent_start`, `j_parent_start`, `e_we` and `e_sn`) always follow an edit, even with `--leave`. In any
@@ -173,8 +173,8 @@ No proof says when that happens, and a suggestion of `--grow` doesn't allow for 
 - In a `namelist.wps`, an add or a remove leaves each group but `&share` and `&geogrid` as it was read,
   unless it holds the file's `max_dom` or a setting that you named with `--per-grid`. That the rest of
   such a group stays is only tested.
-- Scaling a time step gives the longest whole step that's no longer in proportion to the new cells, or
-  1 if there's none. Which steps are scaled, and by which ratios, is only tested.
+- A scaled time step is the exact product rounded down, or 1 if that would be 0. Which steps are
+  scaled, by which ratios, and reading and writing their digits, are only tested.
 - Setting, inserting or removing a column of a list in memory keeps its other columns' values, however
   its repeats fall. An insertion loses only the spare column that it's given.
 
