@@ -1,34 +1,30 @@
 # Notes
 
 ## Open questions about the spec
-- With several grids on, should a new grid get a time step from a single value, such as
-  `max_time_step = 216`? For now it's left alone, like any other single value, so the new grid has the
-  model's default, as the other nests do.
+None.
 
 ## Rules that must always hold
 1. In a file that the program saves, every nest up to `max_dom` covers a whole number of its parent's
    cells, and keeps the margin on all four sides.
 2. A grid that I didn't ask to move stays over the same ground. The one exception is a parent that
-   I allowed to grow, and that keeps all the ground it had.
-3. The grid that I placed covers all of the area that I asked for, and no spare row of cells.
+   I allowed to grow, which keeps all the ground it had. `--grow` never takes a centered grid 1 off center.
+3. The grid that I placed covers all of the area that I asked for, and no spare row of cells. With
+   `--ratio N`, N of its cells lie along each of its parent's.
 4. A request that can't fit changes nothing, and tells me what's in the way.
-5. After I add or remove a grid, every other grid still has its own value in every list.
-6. The rest of my file, including comments, stays as I wrote it.
+5. An edit leaves the rest of my file as I wrote it, including comments.
+   - After an add or a remove, every other grid still has its own value in every list. In a
+     `namelist.wps`, nothing changes outside `&share` and `&geogrid`, apart from its `max_dom` and what
+     I name with `--per-grid`.
+   - A move without `--ratio`, or with the one that the grid has, changes no grid's ratio or cell size,
+     and no `dx`, `dy` or `parent_time_step_ratio`.
+   - A grid whose cell size stays the same keeps its time steps.
+6. When I raise `max_dom` again, each grid that was switched off is over the same ground, with its
+   own values.
 7. A crash, or two runs at once, never leaves half a file or loses an edit.
-8. `--grow` never takes a centered grid 1 off center.
-9. No add or remove gives a grid another's vertical levels, unless I said to leave them.
-10. When I raise `max_dom` again, each grid that was switched off is over the same ground, with its
-    own values.
-11. An edit with `--with` that succeeds leaves two files that agree. One that's refused, or can't
-    save either file, leaves both as they were. Only a crash or a failing disk between the two saves
-    may leave one edited and the other not.
-12. With `--with`, every rule for one file holds for each of the two, on the `namelist.wps`'s map.
-13. After a move with `--ratio N` succeeds, N of the grid's cells lie along each of its parent's.
-14. A move without `--ratio`, or with the one that the grid has, changes no grid's ratio or cell size,
-    and no `dx`, `dy` or `parent_time_step_ratio`.
-15. An add or a remove changes nothing outside `&share` and `&geogrid` in a `namelist.wps`, apart from
-    its `max_dom` and what I name with `--per-grid`.
-16. A grid whose cell size stays the same keeps its time steps.
+8. No add or remove gives a grid another's vertical levels, unless I said to leave them.
+9. With `--with`, every rule above holds for each of the two files, on the `namelist.wps`'s map, and an
+   edit that succeeds leaves two that agree. One that's refused, or can't save either file, leaves both
+   as they were. Only a crash or a failing disk between the two saves may leave one edited and the other not.
 
 ## Other rules that a user would notice
 - An area snaps outward, so that none of it is left out.
@@ -49,7 +45,7 @@
   margins are counted in the new cells. Their `parent_time_step_ratio` stays.
 - A new ratio is refused if an edge of a nest that's on would fall inside one of its parent's new cells.
   One that's switched off blocks it only if its start or its size wouldn't be a whole number, since
-  rule 10 comes first.
+  rule 6 comes first.
 - `--ratio` on grid 1 is refused even if it's 1.
 - A new ratio edits `dx`, `dy`, `parent_time_step_ratio` and the adaptive time steps only in the grids'
   group, and whatever `--per-grid` and `--leave` say. In another group, an add just copies a time step.
@@ -57,7 +53,7 @@
   keeps its spelling, and one that passes 32 bits is written as it is. Rounding isn't undone by going
   back to the old ratio.
 - In an add or a remove, a time step is a per-grid list by the same rules as any other. With `--leave`,
-  it stays as written even where grids change columns, so rules 5 and 16 are then up to the user.
+  it stays as written even where grids change columns, so rule 5 is then up to the user.
 - Grid 1, a grid with nests, on or off, and a grid that `move_id` or `adaptation_domain` names can't
   be removed. Removing a grid renumbers the later ones, in those two settings, `parent_id` and
   `grid_id` too, but only in the grids' group.
@@ -65,9 +61,9 @@
   and both settings in any group. `--per-grid eta_levels` doesn't lift it.
 - A new grid is number `max_dom` + 1, with a ratio of 3 unless it's given. It doesn't copy its parent's
   `dx`, `dy`, `parent_time_step_ratio`, time steps or kind of boundary, but gets a nest's.
-- Where rule 15 allows, any setting with several values is a per-grid list, apart from those that WRF
+- Where rule 5 allows, any setting with several values is a per-grid list, apart from those that WRF
   uses otherwise, such as `eta_levels` and all of `&tc` and the `&wrfvar` groups. With several grids on,
-  a setting with one value is left alone.
+  a setting with one value, even a time step, is left alone unless `--per-grid` names it.
 - Where `max_dom` is 1, a setting with one value is a list only if the program knows it. Another, such
   as `gwd_opt`, is left to the model's default for the first nest, without a warning.
 - A first nest gets its parent's switches, strengths, levels and times for grid, spectral and

@@ -106,7 +106,7 @@ fn keeps_unreached(take was: Values, take now: Values, take reached: Values) -> 
   })
 }
 
-// Rules 5 and 16: every other grid still has its own value in every list.
+// Rule 5, for the lists: every other grid still has its own value in each, time steps included.
 pub fn keeps_values(before: Config, after: Config, change: Change, overrides: Overrides) -> Bool {
   (was, now) = (before.file.groups, after.file.groups)
   removed = if change is :remove(grid) { some(grid) } else { none }
@@ -119,8 +119,8 @@ pub fn keeps_values(before: Config, after: Config, change: Change, overrides: Ov
   }
 }
 
-// Rule 6: every other setting, every comment and all the text outside the groups is as it was
-// written, and in the same order.
+// Rule 5, for the rest: every other setting, every comment and all the text outside the groups is
+// as it was written, and in the same order.
 pub fn keeps_the_rest(before: Config, after: Config, change: Change, overrides: Overrides) -> Bool {
   (was, now) = (before.file.groups, after.file.groups)
   before.file.closing == after.file.closing and was.size == now.size and every at, group in was {
@@ -183,7 +183,7 @@ fn keeps_places(before: Config, after: Config, change: Change, was: [Run]) -> Bo
   })
 }
 
-// Rule 10: every switched-off grid is over the same ground, and has its own value in every list.
+// Rule 6: every switched-off grid is over the same ground, and has its own value in every list.
 pub fn keeps_switched_off(
   before: Config,
   after: Config,

@@ -21,7 +21,7 @@ spec fn is_unrelated(settings: Config, at: Size, overrides: Overrides) -> Bool {
     and every name in group.names() { not overrides.per_grid.has(name) }
 }
 
-// Rule 15, for a whole group at a time.
+// Rule 5, for a namelist.wps's other groups, a whole group at a time.
 pub spec fn keeps_unrelated(file: Namelist, settings: Config, overrides: Overrides) -> Bool {
   file.groups.size == settings.file.groups.size and every at, was in settings.file.groups {
     if is_unrelated(settings, at, overrides) { identical(file.groups[at], was) }

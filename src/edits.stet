@@ -469,7 +469,7 @@ pub fn apply(bytes: [u8], request: Request, choices: Choices) -> Outcome {
     }
   }
 
-  // Rules 5, 6 and 10, which hold because they're checked on every call.
+  // Rules 5 and 6, which hold because they're checked on every call.
   claim if succeeds {
     after = config.read(result.bytes)
     any change: Change {
@@ -497,19 +497,19 @@ pub fn apply(bytes: [u8], request: Request, choices: Choices) -> Outcome {
     request.strands(before, nest, parent)
   }
 
-  // Rule 8: only a move of the outermost grid itself can take it off the map's origin.
+  // Rule 2: only a move of the outermost grid itself can take it off the map's origin.
   claim if succeeds
       and request is not :move(0, _, _)
       and before.footprints()[0].bounds.is_symmetric() {
     config.read(result.bytes).footprints()[0].bounds.is_symmetric()
   }
 
-  // Rule 13: N of the grid's cells lie along each of its parent's, on the new file's map.
+  // Rule 3: N of the grid's cells lie along each of its parent's, on the new file's map.
   claim if succeeds and request is :move(grid, _, some(ratio)) {
     divides_parent(config.read(result.bytes).footprints(), grid, ratio)
   }
 
-  // Rule 9: where each grid has its own levels, an add or a remove needs the user's leave.
+  // Rule 8: where each grid has its own levels, an add or a remove needs the user's leave.
   spec needs_leave = request is not :move(_, _, _) and not choices.overrides.leave.has("eta_levels")
   claim if succeeds and needs_leave { not before.has_levels_per_grid() }
   claim if fails Refusal(:levels_per_grid) { needs_leave and before.has_levels_per_grid() }

@@ -186,7 +186,7 @@ fn edit_both(
   claim if is_dry_run { two_files.update never called }
   claim two_files.update.calls.size <= 1
 
-  // Rule 11: a refused edit replaces neither file.
+  // Rule 9: a refused edit replaces neither file.
   claim before system.Disk.publish(_, _, _) { pair.apply returned _ }
   claim if two_files.update returned _ {
     succeeds and (result == 0 or result == summary_lost) and Console.print never called

@@ -107,7 +107,7 @@ pub fn apply(files: Both<Source>, request: Request, choices: Choices) -> Both<Ou
   spec old_wps = config.read(files.wps.bytes)
   spec old_input = config.read(files.input.bytes)
 
-  // Rule 11: only files that agree are edited, and they still agree afterward.
+  // Rule 9: only files that agree are edited, and they still agree afterward.
   claim if succeeds {
     old_wps.is_wps() and old_input.is_input() and agree(old_wps, old_input)
   }
@@ -118,7 +118,7 @@ pub fn apply(files: Both<Source>, request: Request, choices: Choices) -> Both<Ou
 
   claim if fails Disagreement(_) { not agree(old_wps, old_input) }
 
-  // Rule 12. The namelist.wps is edited as it would be alone, with the namelist.input's margin. The
+  // Rule 9. The namelist.wps is edited as it would be alone, with the namelist.input's margin. The
   // other file has the same grids before and after, so on that map they have the same ground.
   spec alone = Choices {
     margin: old_input.margin(choices.margin),

@@ -236,7 +236,7 @@ spec fn is_true_refusal(refusal: Refusal, change: Change, settings: Config, rule
   }
 }
 
-// Rules 5, 6 and 10, as the audit judges them.
+// Rules 5 and 6, as the audit judges them.
 pub spec fn passes_audit(
   before: Config,
   after: Config,
