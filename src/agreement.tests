@@ -1,4 +1,4 @@
-import ./samples { changed, input, wps }
+import ./samples { changed, input, with_max_dom, with_settings, wps }
 
 fn listed(wps_text: Str, input_text: Str) -> List<Text> {
   differences(config.read(wps_text), config.read(input_text)).map(each => {
@@ -25,7 +25,7 @@ test "nothing counts but the grids that are on, and grid 1's cells" {
     ("121, 151", "121, 151, 31"),
     ("91, 91", "91, 91, 31"),
   ])
-  expect listed(changed(wps(), [("dx =", "ref_x = 1, ref_y = 2, dx =")]), other) == []
+  expect listed(with_settings(wps(), ["ref_x = 1", "ref_y = 2"]), other) == []
 }
 
 test "max_dom comes first, and then each grid's settings in order" {
@@ -50,7 +50,7 @@ test "max_dom comes first, and then each grid's settings in order" {
 }
 
 test "a grid that only one file has on isn't compared" {
-  fewer = changed(input(), [("max_dom                = 3", "max_dom = 2"), ("151", "154")])
+  fewer = changed(with_max_dom(input(), 2), [("151", "154")])
   expect listed(wps(), fewer) == ["0 max_dom 3 2"]
 }
 
@@ -62,6 +62,6 @@ test "only the namelist.wps's map_proj can put its cells in degrees" {
   in_degrees = changed(wps(), [("27000", "0.25")])
   projection = each("'lat-lon'", "\"LAT-LON\"", "'Lat-Lon  '")
   expect listed(changed(in_degrees, [("'lambert'", projection)]), input()) == []
-  expect listed(in_degrees, changed(input(), [("time_step  ", "map_proj = 'lat-lon', time_step")]))
+  expect listed(in_degrees, with_settings(input(), ["map_proj = 'lat-lon'"]))
     == ["1 dx 0.25 27000", "1 dy 0.25 27000"]
 }

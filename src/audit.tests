@@ -1,6 +1,6 @@
 // The audit has to turn down each way that an edit could go wrong.
 import ./layout { Area, Span }
-import ./samples { changed }
+import ./samples { changed, with_max_dom }
 
 const three = """
   title
@@ -17,7 +17,7 @@ const three = """
   """
 
 fn two() -> Text {
-  changed(three, [("1, 2, 3,", "1, 3,"), ("2*7,", "7,"), ("max_dom = 3", "max_dom = 2")])
+  changed(with_max_dom(three, 2), [("1, 2, 3,", "1, 3,"), ("2*7,", "7,")])
 }
 
 const cells = Area { x: Span { low: 5, high: 15 }, y: Span { low: 5, high: 15 } }

@@ -1,9 +1,7 @@
 import random { Rng }
 import ./config { Invalid }
 import ./edits { Choices, Request }
-import ./fraction { Fraction }
-import ./ground { Bounds, Extent }
-import ./samples { changed, input, wps }
+import ./samples { changed, input, nest_in, with_max_dom, with_settings, wps }
 import ./styles { Columns }
 
 fn has_columns(
@@ -50,19 +48,13 @@ test "the user has the last word, except on the lists that describe the grids" {
 
 const one_grid = "&domains\n e_we = 21,\n e_sn = 21,\n dx = 9000,\n dy = 9000,\n/\n"
 
-fn nest_in(parent: Size) -> Request {
-  square = Extent { low: Fraction(-9000), high: Fraction(9000) }
-  :add(parent, 3, Bounds { x: square, y: square })
+fn after(text: Str, request: Request, choices: Choices = Choices {}) -> Text {
+  Text.from_latin1(edits.apply(text, request, choices).bytes)
 }
 
-// Puts a setting among a file's grids, and returns the file after an edit.
-fn edited_with(text: Str, setting: Str, request: Request) -> Text {
-  file = changed(text, [("&domains\n", "&domains\n {setting}\n")])
-  Text.from_latin1(edits.apply(file, request, Choices {}).bytes)
-}
-
+// Puts a setting among a file's grids, and returns its columns after an edit.
 fn columns_after(text: Str, name: Str, values: Str, request: Request) -> Columns {
-  styles.settings(edited_with(text, "{name} = {values},", request))[name]
+  styles.settings(after(with_settings(text, ["{name} = {values}"]), request))[name]
 }
 
 const lists_of_other_things = """
@@ -71,8 +63,9 @@ const lists_of_other_things = """
   """
 
 test "a list that isn't per grid stays as written" {
-  setting = "{each(lists_of_other_things.words().list())} = 1, 2, 1, 2,"
-  expect edited_with(input(), setting, each(nest_in(0), :remove(2))).contains(" {setting}\n")
+  setting = "{each(lists_of_other_things.words().list())} = 1, 2, 1, 2"
+  expect after(with_settings(input(), [setting]), each(nest_in(0), :remove(2)))
+    .contains(" {setting},\n")
 }
 
 const boundaries = """
@@ -146,7 +139,7 @@ test "a first nest is nudged just as its parent is, whichever settings the file 
   }
 
   text = one_grid + styles.group(edit rng, "fdda", lists, [])
-  saved = Text.from_latin1(edits.apply(text, nest_in(0), Choices {}).bytes)
+  saved = after(text, nest_in(0))
   expect styles.settings(saved.cut_text("&fdda").1 else "") == expected
 }
 
@@ -171,7 +164,7 @@ fn any_settings(edit rng: Rng) -> List<(Str, Columns)> {
 test "in a namelist.wps, other groups keep all that --per-grid doesn't name" (seed: Int) {
   var rng = random.new(seed)
   count = rng.between(1, 3)
-  text = changed(wps(), [("max_dom = 3", "max_dom = {count}")])
+  text = with_max_dom(wps(), count)
   request = if count == 3 and rng.chance(0.7) { Request.remove(2) } else { nest_in(count - 1) }
 
   name = styles.pick(edit rng, ["ungrib", "METGRID", "domains", "physics", "share2", "my_tool"])
@@ -186,16 +179,16 @@ test "in a namelist.wps, other groups keep all that --per-grid doesn't name" (se
     changed(other, [("7, 8, 9, 10", ["7, 7, 8, 9", "7, 8, 8, 9", "7, 8, 9, 9"][count - 1])])
   }
 
-  alone = Text.from_latin1(edits.apply(text, request, Choices {}).bytes)
-  (before, after) = each((other + text, kept + alone), (text + other, alone + kept))
-  expect Text.from_latin1(edits.apply(before, request, choices).bytes) == after
+  alone = after(text, request)
+  (file, expected) = each((other + text, kept + alone), (text + other, alone + kept))
+  expect after(file, request, choices) == expected
 }
 
 test "in a namelist.wps with no &share, only max_dom changes in the group that has it" {
   text = changed(wps(), [("&share", "&shared")])
   (request, count) = each((nest_in(0), 4), (:remove(2), 2))
-  first_group = changed(text.cut_text("&geogrid").0, [("max_dom = 3", "max_dom = {count}")])
-  expect edits.apply(text, request, Choices {}).bytes.starts_with(first_group)
+  first_group = with_max_dom(text.cut_text("&geogrid").0, count)
+  expect after(text, request).starts_with(first_group)
 }
 
 // A group with e_we describes grids too, so its file is refused.
@@ -205,7 +198,7 @@ test "outside the grids' group, their lists' names mean no more than any other" 
   var rng = random.new(seed)
   (name, count) = (each(own_lists.words().list()), rng.between(1, 3))
   sample = if rng.chance(0.5) { wps() } else { input() }
-  text = changed(sample, [("= 3,", "= {count},")])
+  text = with_max_dom(sample, count)
   request = if count == 3 and rng.chance(0.5) {
     Request.remove(2)
   } else {
@@ -223,7 +216,7 @@ test "outside the grids' group, their lists' names mean no more than any other" 
     }
 
     file = text + other.replace("plain", called)
-    Text.from_latin1(edits.apply(file, request, Choices { overrides }).bytes)
+    after(file, request, Choices { overrides })
   })
 
   expect edited[1] == edited[0].replace("plain", name)

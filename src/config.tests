@@ -1,4 +1,4 @@
-import ./samples { changed, input, wps }
+import ./samples { changed, input, with_max_dom, with_settings, wps }
 
 // Each grid's west, east, south and north edges, in kilometers.
 fn edges(text: Str) -> List<Text> {
@@ -14,12 +14,12 @@ test "both kinds of file put the same grids in the same places" {
 }
 
 test "ref_x and ref_y name the center of a cell" {
-  text = changed(wps(), [("dx =", "ref_x = 1, ref_y = 40.5, dx =")])
+  text = with_settings(wps(), ["ref_x = 1", "ref_y = 40.5"])
   expect edges(text)[0] == "-13.5 2686.5 -1080 1080"
 }
 
 test "columns past max_dom are ignored, and max_dom is 1 unless it's set" {
-  expect edges(changed(wps(), [("max_dom = 3", "max_dom = 2"), ("151", "junk")])).size == 2
+  expect edges(changed(with_max_dom(wps(), 2), [("151", "junk")])).size == 2
   expect edges("&geogrid e_we = 3, e_sn = 2, dx = 1d3, dy = 3000. /") == ["-1 1 -1.5 1.5"]
 }
 
@@ -71,5 +71,5 @@ test "a chain of nests in the corner can't get finer without end" {
     message: "parent_grid_ratio for grid 3 makes more cells than can be counted",
   }
 
-  expect read(changed(text, [("max_dom = 3", "max_dom = 2")])).layout.grids.size == 2
+  expect read(with_max_dom(text, 2)).layout.grids.size == 2
 }

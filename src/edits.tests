@@ -1,5 +1,5 @@
 import random
-import ./samples { changed, input, wps }
+import ./samples { changed, input, nest_in, with_max_dom, with_settings, wps }
 import ./styles
 
 fn km(distance: Int) -> Fraction { Fraction(distance * 1000) }
@@ -85,11 +85,6 @@ test "a size that the model can't hold is refused" {
   expect after(wps(), :move(3, same, none)) fails :no_such_grid(3, 3)
 }
 
-fn nest_in(parent: Size, ratio: Ratio = 3) -> Request {
-  square = Extent { low: km(-27), high: km(27) }
-  :add(parent, ratio, Bounds { x: square, y: square })
-}
-
 test "a new grid gets a column in each list of a namelist.wps" {
   expect after(wps(), nest_in(1)) == changed(wps(), [
     ("max_dom = 3", "max_dom = 4"),
@@ -160,7 +155,7 @@ test "max_dom goes in an empty &share, after its comment" {
 }
 
 test "a new grid takes over a spare column" {
-  text = changed(wps(), [("max_dom = 3", "max_dom = 2"), ("1, 1, 2,", "1, 1, 0,")])
+  text = changed(with_max_dom(wps(), 2), [("1, 1, 2,", "1, 1, 0,")])
   expect after(text, nest_in(1)) == changed(wps(), [
     ("1, 31, 31", "1, 31, 58"),
     ("1, 26, 31", "1, 26, 43"),
@@ -171,11 +166,7 @@ test "a new grid takes over a spare column" {
 }
 
 test "a new grid doesn't keep a spare value where its parent has the default" {
-  text = changed(wps(), [
-    ("max_dom = 3", "max_dom = 2"),
-    ("1, 1, 2,", "1, 1, 0,"),
-    ("'10m', '2m',", "'10m', ,"),
-  ])
+  text = changed(with_max_dom(wps(), 2), [("1, 1, 2,", "1, 1, 0,"), ("'10m', '2m',", "'10m', ,")])
   expect after(text, nest_in(1)).contains("geog_data_res     = '10m', , 1*,\n")
 }
 
@@ -186,7 +177,7 @@ test "removing the grid that was just added gives back the same file" {
 
 test "removing a grid renumbers the later ones, and what refers to them" {
   five = after(after(input(), nest_in(0)), nest_in(3, 5), may_grow: true)
-  four = after(changed(five, [("time_step  ", "move_id = 2*5, 2, time_step  ")]), :remove(2))
+  four = after(with_settings(five, ["move_id = 2*5, 2"]), :remove(2))
   expect four.contains("= 1, 2, 3, 4,\n parent_id              = 0, 1, 1, 3,\n")
     and four.contains("= 27000, 9000, 9000, 1800,\n dy")
     and four.contains("= 180, 60, 180, 180,\n")
@@ -197,8 +188,7 @@ test "removing a grid renumbers the later ones, and what refers to them" {
 }
 
 test "spare columns move down with the rest" {
-  text =
-    changed(input(), [("max_dom                = 3", "max_dom = 2"), ("81, 91, 91,", "81, 91,")])
+  text = changed(with_max_dom(input(), 2), [("81, 91, 91,", "81, 91,")])
   left = after(text, :remove(1))
   expect left.contains("= 1, 2,\n parent_id              = 0, 1,\n")
     and left.contains("= 101, 151,\n")
@@ -273,13 +263,13 @@ test "an edit leaves alone the groups that have nothing for each grid" (values: 
 fn five_grids() -> Text { after(after(input(), nest_in(0)), nest_in(1, 5)) }
 
 test "the adaptive time step follows its grid when an earlier one is removed" {
-  text = changed(five_grids(), [("time_step  ", "adaptation_domain = 4, time_step  ")])
+  text = with_settings(five_grids(), ["adaptation_domain = 4"])
   expect after(text, :remove(2)).contains("adaptation_domain = 3,")
 }
 
 test "after a remove, a setting that names a grid still names the same one" {
   (name, named, removed) = (each("move_id", "adaptation_domain"), each(0..5), each(2..5))
-  text = changed(five_grids(), [("time_step  ", "{name} = {named + 1}, time_step  ")])
+  text = with_settings(five_grids(), ["{name} = {named + 1}"])
   now = apply(text, :remove(removed), Choices {}).settings catch Refusal(_) {
     expect named == removed
     return
@@ -292,7 +282,7 @@ test "after a remove, a setting that names a grid still names the same one" {
 type Far = Int where -3000 <= it <= 3000
 
 test "--grow keeps a centered grid 1 on its center, and both files in step" (x: Far, y: Far) {
-  pinned = changed(wps(), [("dx =", "ref_x = 50.5, ref_y = 40.5, dx =")])
+  pinned = with_settings(wps(), ["ref_x = 50.5", "ref_y = 40.5"])
   wanted = Bounds { x: extent(:x, km(x), km(x + 50)), y: extent(:y, km(y), km(y + 50)) }
   request = each(Request.move(2, edges(x, x + 50, y, y + 50), none), :add(each(0..3), 3, wanted))
   grown = config.read(after(pinned, request, may_grow: true)).footprints()
@@ -335,12 +325,6 @@ test "no add or remove gives a grid another's vertical levels" (methods: [Method
   expect levels_in(saved) == expected
 }
 
-// Returns a file with some other max_dom.
-fn with_max_dom(text: Str, count: Int) -> Text {
-  line = text.lines().first_where(each => each.contains("max_dom")) else panic("it has one")
-  text.replace(line, " max_dom = {count},")
-}
-
 test "a switched-off grid's start can fall below 1, and come back" {
   text = with_max_dom(wps(), 2)
   moved = after(text, :move(1, Edges { ..same, west: km(0) }, none))
@@ -369,7 +353,7 @@ test "an add keeps the switched-off grids' shorthand, and a remove undoes it" {
 
 test "after an add, a setting that names a switched-off grid still names the same one" {
   (name, named, count) = (each("move_id", "adaptation_domain"), each(0..5), each(1..=5))
-  text = changed(five_grids(), [("time_step  ", "{name} = {named + 1}, time_step  ")])
+  text = with_settings(five_grids(), ["{name} = {named + 1}"])
   now = config.read(with_max_dom(after(with_max_dom(text, count), nest_in(0, 7)), 6))
   number = now.file.groups[now.grid_group].value(name, 0)?.to_int() else panic("a number")
   (found, was) = (now.footprints()[number - 1], config.read(text).footprints()[named])
@@ -504,14 +488,11 @@ test "a new ratio reaches billions of switched-off grids, and only the cell size
   expect outcome.crowded_out.map(run => run.count) == [1, 1_999_999_999]
 }
 
-// Returns a namelist.input with these values for a time step, whose grid 2 can take a ratio of 1
+// Returns the values of a time step after an edit, in a file whose grid 2 can take a ratio of 1
 // or 5.
-fn with_steps(values: Str) -> Text {
-  changed(input(), [("151", "154"), (" e_vert ", " max_time_step = {values},\n e_vert ")])
-}
-
 fn steps_after(values: Str, request: Request, overrides: Overrides = Overrides {}) -> Text {
-  saved = Text.from_latin1(apply(with_steps(values), request, Choices { overrides }).bytes)
+  text = with_settings(changed(input(), [("151", "154")]), ["max_time_step = {values}"])
+  saved = Text.from_latin1(apply(text, request, Choices { overrides }).bytes)
   line = saved.cut_text("max_time_step = ").1 else panic("it's still there")
   line.cut_text(",\n").0
 }

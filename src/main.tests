@@ -3,7 +3,7 @@ import server/scenarios {
   CommandResult, check_all_or_nothing, check_concurrent, power_loss, read_file, run_command,
   start_command, write_file,
 }
-import ./samples { changed, input, wps }
+import ./samples { changed, input, with_max_dom, with_settings, wps }
 
 // Runs a test's commands on a machine that has this text in the file `f`.
 fn with_file(text: Str, scene: fn()) {
@@ -134,7 +134,7 @@ test "a refusal that only a namelist.input has names its obstacle too" with scen
       "grid 1 has to stay centered on (0, 0), since only a namelist.wps can place it",
     ),
   )
-  text = changed(input(), [("time_step  ", "move_id = 3, time_step  ")])
+  text = with_settings(input(), ["move_id = 3"])
   with_file(text, () => {
     expect run_command(arguments) == failure(1, "nothing was changed: {message}")
     expect read_file("f") == text
@@ -219,12 +219,12 @@ test "an edit whose result couldn't be read is refused, and the file isn't blame
       "parent_grid_ratio for grid 3 {too_fine}",
     ),
     (
-      changed(wps(), [("dx =", "s_we = 3*1, 5, dx =")]),
+      with_settings(wps(), ["s_we = 3*1, 5"]),
       "add f --parent 1 --leave s_we {area}",
       "s_we for grid 4 has to be 1, not 5",
     ),
     (
-      changed(wps(), [("dx =", "a = 1, 2000000000*2, a(2000000002) = 2000000000*2, dx =")]),
+      with_settings(wps(), ["a = 1, 2000000000*2", "a(2000000002) = 2000000000*2"]),
       "remove f 3",
       "a repeat has no usable count",
     ),
@@ -579,8 +579,9 @@ test "a run of edits keeps two files in step, even with grid 1 off center" with 
 }
 
 test "only a file that changed is named, and a dry run saves neither" with scenarios {
-  one_grid = [("= 2,", "= 1,"), ("1, 31,", "1,")]
-  texts = (changed(paired_wps, one_grid), changed(paired_input, one_grid))
+  no_nest = [("1, 31,", "1,")]
+  texts =
+    (changed(with_max_dom(paired_wps, 1), no_nest), changed(with_max_dom(paired_input, 1), no_nest))
   with_pair(texts.0, texts.1, () => {
     shift = "move i 1 --west 0 --east 900000 --with w"
     expect summary_of("{shift} --dry-run")[1..]
@@ -592,7 +593,7 @@ test "only a file that changed is named, and a dry run saves neither" with scena
 }
 
 test "a refusal names a file only if that file is in the way" with scenarios {
-  input_text = changed(paired_input, [("1, 3,\n", "1, 3,\n num_moves = 1,\n move_id = 2,\n")])
+  input_text = with_settings(paired_input, ["num_moves = 1", "move_id = 2"])
   (command, message) = each(
     ("remove w 2", "i: move_id gives grid 2 a preset move, so take that out first"),
     ("remove w 3", "there's no grid 3, since max_dom is 2"),
@@ -1043,17 +1044,12 @@ test "a first nest is nudged with its parent's settings" with scenarios {
   })
 }
 
-// Returns a namelist.input with these lines at the end of its grids' group.
-fn among_grids(text: Str, lines: [Str]) -> Text {
-  changed(text, [("/\n", "{lines.map(line => " {line},\n").join("")}/\n")])
-}
-
 fn expect_settings(lines: [Str]) {
   for line in lines { expect (read_file("f") else "").contains(" {line},\n") }
 }
 
 test "adaptive time steps follow a new grid's cell size, and a new ratio" with scenarios {
-  text = among_grids(changed(bare_input, [("151", "145")]), [
+  text = with_settings(changed(bare_input, [("151", "145")]), [
     "starting_time_step = 162, 54, 18",
     "max_time_step = 216, 72, 24",
     "min_time_step = 2, 1, 1",
@@ -1089,7 +1085,7 @@ test "adaptive time steps follow a new grid's cell size, and a new ratio" with s
 }
 
 test "a new ratio reaches a switched-off grid's time step, but not a default" with scenarios {
-  text = among_grids(changed(bare_input, [("= 3,", "= 2,")]), [
+  text = with_settings(with_max_dom(bare_input, 2), [
     "starting_time_step = 3*-1",
     "max_time_step = 216, 72, 24",
     "min_time_step = 30",

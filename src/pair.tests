@@ -1,8 +1,7 @@
 import ./edits { Edges }
 import ./fraction { Fraction }
-import ./ground { Bounds }
 import ./layout { Ratio }
-import ./samples { changed, input, wps }
+import ./samples { changed, input, nest_in, with_settings, wps }
 
 fn after(
   wps_text: Str,
@@ -22,15 +21,6 @@ fn with_ratio(grid: Size, ratio: Ratio) -> Request {
   :move(grid, Edges { west: none, east: none, south: none, north: none }, ratio)
 }
 
-fn small_nest() -> Request {
-  extent = edits.extent(:x, Fraction(0), Fraction(1))
-  :add(0, 3, Bounds { x: extent, y: extent })
-}
-
-fn with_setting(text: Str, setting: Str) -> Text {
-  changed(text, [(" e_sn ", " {setting}, e_sn ")])
-}
-
 test "grid 1 may go off center, and only the namelist.wps records that" {
   moved = [("1, 31, 31", "1, 21, 31"), ("101,", "91,")]
   reference = [("GEOG/',\n", "GEOG/',\n ref_x = 40.5,\n ref_y = 40.5,\n")]
@@ -43,7 +33,7 @@ test "grid 1 may go off center, and only the namelist.wps records that" {
 }
 
 test "the margin is the user's, or the namelist.input's, and never the namelist.wps's" {
-  wps_text = with_setting(wps(), "spec_bdy_width = {each("1", "junk")}")
+  wps_text = with_settings(wps(), ["spec_bdy_width = {each("1", "junk")}"])
   wide = changed(input(), [("= 5,", "= 10,")])
   request = west_to(1, -1_107_000)
   expect after(wps_text, wide, request) fails Refusal(:needs_room(_, 10))
@@ -57,7 +47,7 @@ test "the margin is the user's, or the namelist.input's, and never the namelist.
 
 test "a new grid's cells are in each file's own units" {
   in_degrees = changed(wps(), [("27000", "0.25"), ("lambert", "lat-lon")])
-  (wps_text, input_text) = after(in_degrees, input(), small_nest())
+  (wps_text, input_text) = after(in_degrees, input(), nest_in(0, low: 0, high: 1))
   expect wps_text.contains("dx = 0.25,\n") and wps_text.contains("101, 121, 151, 13,")
   expect input_text.contains("dx                     = 27000, 9000, 3000, 9000,\n")
 }
@@ -66,9 +56,9 @@ test "a name that's given need only be in one file" {
   extra = "heights = 2, 10, flag = T"
   choices = Choices { overrides: Overrides { per_grid: ["flag"], leave: ["heights"] } }
   expected = "heights = 2, 10, flag = T, 2*, T,"
-  expect after(with_setting(wps(), extra), input(), small_nest(), choices).0.contains(expected)
-  expect after(wps(), with_setting(input(), extra), small_nest(), choices).1.contains(expected)
-  expect after(wps(), input(), small_nest(), choices) fails Invalid {
+  expect after(with_settings(wps(), [extra]), input(), nest_in(0), choices).0.contains(expected)
+  expect after(wps(), with_settings(input(), [extra]), nest_in(0), choices).1.contains(expected)
+  expect after(wps(), input(), nest_in(0), choices) fails Invalid {
     message: "neither file has a setting named flag",
   }
 }
@@ -84,8 +74,8 @@ test "a file that stands in the way is named" {
       Refusal.has_switched_off_nest(3, 2),
     ),
   )
-  wps_text = if spoil { with_setting(wps(), setting) } else { wps() }
-  input_text = if spoil { input() } else { with_setting(input(), setting) }
+  wps_text = if spoil { with_settings(wps(), [setting]) } else { wps() }
+  input_text = if spoil { input() } else { with_settings(input(), [setting]) }
   _ = after(wps_text, input_text, :remove(2)) catch InTheWay(found) {
     expect found == InTheWay { name, cause: :refused(refusal) }
     return
@@ -97,26 +87,26 @@ test "a file that stands in the way is named" {
 test "a file whose result couldn't be read is named" {
   choices = Choices { overrides: Overrides { leave: ["s_we"] } }
   setting = "s_we = 3*1, 5"
-  expect after(with_setting(wps(), setting), input(), small_nest(), choices) fails InTheWay {
+  expect after(with_settings(wps(), [setting]), input(), nest_in(0), choices) fails InTheWay {
     name: "w",
     cause: :unusable(_),
   }
 
-  expect after(wps(), with_setting(input(), setting), small_nest(), choices) fails InTheWay {
+  expect after(wps(), with_settings(input(), [setting]), nest_in(0), choices) fails InTheWay {
     name: "i",
     cause: :unusable(_),
   }
 }
 
 test "--grow isn't suggested for an add that the namelist.input rules out" {
-  levels = with_setting(input(), "vert_refine_method = 0, 2")
+  levels = with_settings(input(), ["vert_refine_method = 0, 2"])
   choices = Choices { margin: 45 }
-  expect after(wps(), levels, small_nest(), choices) fails InTheWay {
+  expect after(wps(), levels, nest_in(0), choices) fails InTheWay {
     name: "i",
     cause: :refused(:levels_per_grid),
   }
 
-  expect after(wps(), levels, small_nest(), Choices {
+  expect after(wps(), levels, nest_in(0), Choices {
     overrides: Overrides { leave: ["eta_levels"] },
   }).1.contains("max_dom                = 4")
 }
@@ -135,12 +125,12 @@ test "a new ratio's cells are in each file's own units" {
 test "a file whose switched-off grid couldn't keep its ground is named" {
   setting = "parent_id(4) = 3, parent_grid_ratio(4) = 3, i_parent_start(4) = 9, "
     + "j_parent_start(4) = 9, e_we(4) = 4, e_sn(4) = 4"
-  expect after(with_setting(wps(), setting), input(), with_ratio(2, 5)) fails InTheWay {
+  expect after(with_settings(wps(), [setting]), input(), with_ratio(2, 5)) fails InTheWay {
     name: "w",
     cause: :refused(:strands_switched_off(3, 2)),
   }
 
-  expect after(wps(), with_setting(input(), setting), with_ratio(2, 5)) fails InTheWay {
+  expect after(wps(), with_settings(input(), [setting]), with_ratio(2, 5)) fails InTheWay {
     name: "i",
     cause: :refused(:strands_switched_off(3, 2)),
   }

@@ -1,10 +1,7 @@
-import ./samples { changed, wps }
-
-// The example, with only grid 1 switched on.
-fn lowered() -> Text { changed(wps(), [("max_dom = 3", "max_dom = 1")]) }
+import ./samples { changed, with_max_dom, wps }
 
 fn count_after(from: Str, to: Str) -> Int {
-  count(read(config.read(changed(lowered(), [(from, to)]))))
+  count(read(config.read(changed(with_max_dom(wps(), 1), [(from, to)]))))
 }
 
 fn place(start: Int, points: Int) -> Place {
@@ -14,7 +11,7 @@ fn place(start: Int, points: Int) -> Place {
 test "the grids past max_dom are switched off" {
   ratio = Integer.from_int(3)
   expect read(config.read(wps())) == []
-  expect read(config.read(lowered())) == [
+  expect read(config.read(with_max_dom(wps(), 1))) == [
     Run { first: 1, count: 1, parent: 0, holder: 0, ratio, x: place(31, 121), y: place(26, 91) },
     Run { first: 2, count: 1, parent: 1, holder: 0, ratio, x: place(31, 151), y: place(31, 91) },
   ]
