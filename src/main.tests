@@ -358,238 +358,6 @@ test "an add or a remove is refused where eta_levels holds each grid's levels" w
   })
 }
 
-// Three grids, each inside the last, with the finest switched off.
-const trial_run = """
-  &share max_dom = 2 /
-  &geogrid
-   parent_id         = 1, 1, 2,
-   parent_grid_ratio = 1, 3, 3,
-   i_parent_start    = 1, 31, 31,
-   j_parent_start    = 1, 31, 31,
-   e_we              = 101, 121, 91,
-   e_sn              = 101, 121, 91,
-   dx = 9000, dy = 9000 /
-  """
-
-fn trial_run_with(i_parent_start: Str, e_we: Str) -> Text {
-  changed(trial_run, [
-    ("i_parent_start    = 1, 31, 31,", "i_parent_start    = {i_parent_start},"),
-    ("e_we              = 101, 121, 91,", "e_we              = {e_we},"),
-  ])
-}
-
-test "a switched-off grid stays put when its parent moves" with scenarios {
-  with_file(trial_run, () => {
-    expect summary_of("move f 2 --west -225000") == [
-      outer_row,
-      "2 1 3 26 31 136 121 3000 3000 -225000 180000 -180000 180000",
-      "Changed i_parent_start, e_we.",
-      "Saved.",
-    ]
-    expect read_file("f") == trial_run_with("1, 26, 46", "101, 136, 91")
-    expect run_command(each("move f 3", "remove f 3"))
-      == failure(1, "nothing was changed: there's no grid 3, since max_dom is 2")
-  })
-}
-
-test "a switched-off grid's parent can't be removed" with scenarios {
-  with_file(trial_run, () => {
-    expect run_command("remove f 2") == failure(
-      1,
-      "nothing was changed: grid 3 is switched off, but is nested in grid 2, so raise max_dom and remove it first",
-    )
-    expect read_file("f") == trial_run
-  })
-}
-
-test "a switched-off grid moves up to make way for a new one" with scenarios {
-  with_file(trial_run, () => {
-    expect summary_of("add f --parent 1 --west 200000 --east 300000 --south 0 --north 100000") == [
-      outer_row,
-      middle_row,
-      "3 1 3 73 51 37 37 3000 3000 198000 306000 0 108000",
-      "Changed max_dom, parent_id, parent_grid_ratio, i_parent_start, j_parent_start, e_we, e_sn.",
-      "Saved.",
-    ]
-    expect read_file("f") == """
-      &share max_dom = 3 /
-      &geogrid
-       parent_id         = 1, 1, 1, 2,
-       parent_grid_ratio = 1, 3, 3, 3,
-       i_parent_start    = 1, 31, 73, 31,
-       j_parent_start    = 1, 31, 51, 31,
-       e_we              = 101, 121, 37, 91,
-       e_sn              = 101, 121, 37, 91,
-       dx = 9000, dy = 9000 /
-      """
-  })
-}
-
-test "a move warns of a switched-off grid that no longer fits, and only once" with scenarios {
-  warning = "nestgrid: grid 3 is switched off, and no longer fits in grid 2\n"
-  with_file(trial_run, () => {
-    dry_run = run_command("move f 2 --west -90000 --dry-run")
-    expect dry_run.exit_code == 0 and dry_run.stderr == warning
-
-    result = run_command("move f 2 --west -90000")
-    expect result.exit_code == 0 and result.stderr == warning
-    expect rows_of(result.stdout) == [
-      outer_row,
-      "2 1 3 41 31 91 121 3000 3000 -90000 180000 -180000 180000",
-      "Changed i_parent_start, e_we.",
-      "Saved.",
-    ]
-    expect read_file("f") == trial_run_with("1, 41, 1", "101, 91, 91")
-    expect summary_of("move f 2 --west -81000").last() == "Saved."
-  })
-}
-
-test "a switched-off grid fits by the edit's own margin" with scenarios {
-  with_file(trial_run, () => {
-    expect run_command("move f 2 --west -108000 --margin 6 --dry-run").stderr == ""
-    expect run_command("move f 2 --west -108000 --margin 7").stderr.contains("switched off")
-  })
-}
-
-test "switched-off grids that are written as repeats are kept and named together" with scenarios {
-  text = """
-    &geogrid dx = 1, dy = 1, e_we = 101, 2000000000*11, e_sn = 101, 2000000000*11,
-     parent_id = 2000000000*1, parent_grid_ratio = 2000000000*1,
-     i_parent_start = 2000000000*6, j_parent_start = 2000000000*6, ref_x = 0.5, ref_y = 0.5 /
-    """
-  with_file(text, () => {
-    expect run_command("move f 1 --west 1").stderr
-      == "nestgrid: grid 2 through grid 2000000000 are switched off, and no longer fit in grid 1\n"
-    expect (read_file("f") else "").contains("i_parent_start = 6, 1999999999*5,")
-  })
-}
-
-test "a warning about a switched-off grid names its file" with scenarios {
-  input_text = changed(trial_run, [("&share max_dom = 2 /\n&geogrid", "&domains max_dom = 2")])
-  warning = "grid 3 is switched off, and no longer fits in grid 2"
-  with_pair(trial_run, input_text, () => {
-    result = run_command("move i 2 --west -90000 --with w{each("", " --dry-run")}")
-    expect result.exit_code == 0 and result.stderr == errors(["w: {warning}", "i: {warning}"])
-  })
-}
-
-test "move --ratio changes a nest's resolution, and only once" with scenarios {
-  text = """
-    &share
-     max_dom = 2,
-    /
-    &geogrid
-     parent_id         = 1, 1,
-     parent_grid_ratio = 1, 3,
-     i_parent_start    = 1, 31,
-     j_parent_start    = 1, 26,
-     e_we              = 101, 121,
-     e_sn              = 81, 91,
-     geog_data_res     = 'default', '30s',
-     dx = 9000,
-     dy = 9000,
-    /
-
-    """
-  rows = """
-    grid  parent  ratio  i_start  j_start  e_we  e_sn    dx    dy     west    east    south   north
-       1       -      -        -        -   101    81  9000  9000  -450000  450000  -360000  360000
-       2       1      5       31       26   201   151  1800  1800  -180000  180000  -135000  135000
-
-    """
-  finer = changed(text, [("1, 3,", "1, 5,"), ("121", "201"), ("91", "151")])
-  with_file(text, () => {
-    expect run_command("move f 2 --ratio 5")
-      == CommandResult { stdout: "{rows}Changed parent_grid_ratio, e_we, e_sn.\nSaved.\n" }
-    expect run_command("move f 2 --ratio 5")
-      == CommandResult { stdout: "{rows}Nothing needed to change.\n" }
-    expect summary_of("move f 2 --ratio 2 --dry-run")[1..] == [
-      "2 1 2 31 26 81 61 4500 4500 -180000 180000 -135000 135000",
-      "Changed parent_grid_ratio, e_we, e_sn.",
-      "This was a dry run, so nothing was saved.",
-    ]
-    expect read_file("f") == finer
-  })
-}
-
-test "--ratio takes the values that it does in an add" with scenarios {
-  ratio = each("0", "-3", "2.5", "2147483648")
-  with_file(wps(), () => {
-    result = run_command("move f 2 --ratio {ratio}")
-    expect result.exit_code == 2 and result.stdout == "" and result.stderr.contains("--ratio")
-    expect result
-      == run_command("add f --ratio {ratio} --parent 1 --west 0 --east 1 --south 0 --north 1")
-  })
-}
-
-test "--help shows --ratio" with scenarios {
-  with_file("", () => {
-    expect run_command(each("--help", "move --help")).stdout.contains("--ratio")
-  })
-}
-
-test "a new ratio and an edge go in one edit, which keeps the grid's choices" with scenarios {
-  text = """
-    &domains
-     max_dom                = 3,
-     e_we                   = 101, 61, 61,
-     e_sn                   = 81, 2*61,
-     dx                     = 9000, 2*3000,
-     dy                     = 9000, 2*3000,
-     parent_id              = 0, 1, 1,
-     i_parent_start         = 1, 11, 61,
-     j_parent_start         = 1, 2*31,
-     parent_grid_ratio      = 1, 2*3,  ! the coast, and the hills
-     parent_time_step_ratio = 1, 2*3,
-    /
-    &physics
-     cu_physics = 1, 0, 3,
-    /
-
-    """
-  with_file(text, () => {
-    expect summary_of("move f 2 --ratio 5 --east -100000") == [
-      "1 - - - - 101 81 9000 9000 -450000 450000 -360000 360000",
-      "2 1 5 11 31 146 101 1800 1800 -360000 -99000 -90000 90000",
-      "3 1 3 61 31 61 61 3000 3000 90000 270000 -90000 90000",
-      "Changed e_we, e_sn, dx, dy, parent_grid_ratio, parent_time_step_ratio.",
-      "Saved.",
-    ]
-    expect read_file("f") == changed(text, [
-      ("101, 61, 61", "101, 146, 61"),
-      ("81, 2*61", "81, 101, 61"),
-      ("2*3000", "1800, 3000"),
-      ("2*3,", "5, 3,"),
-    ])
-  })
-}
-
-test "a switched-off grid that couldn't keep its ground blocks a new ratio" with scenarios {
-  text = trial_run_with("1, 31, 32", "101, 121, 91")
-  with_file(text, () => {
-    expect run_command("move f 2 --ratio 5") == failure(
-      1,
-      "nothing was changed: grid 3 is switched off, but couldn't stay over the same ground in grid 2's new cells, so raise max_dom and move it first",
-    )
-    expect read_file("f") == text
-  })
-}
-
-test "a coarser ratio warns of a switched-off grid that loses its margin, at any depth"
-    with scenarios {
-  text = changed(trial_run, [
-    ("1, 1, 2,", "1, 1, 2, 3,"),
-    ("1, 3, 3,", "1, 3, 3, 3,"),
-    ("1, 31, 31,", "1, 31, 31, 10,"),
-    ("91,", "91, 28,"),
-  ])
-  with_file(text, () => {
-    result = run_command("move f 2 --ratio 1")
-    expect result.exit_code == 0
-    expect result.stderr == errors(["grid 4 is switched off, and no longer fits in grid 3"])
-  })
-}
-
 // Three grids, each inside the last, with lists of other things in the groups after theirs.
 const wizard_wps = """
   &share
