@@ -1,18 +1,25 @@
+// Edits of one file in memory. Switched-off grids and new ratios each have an edits_*.tests of
+// their own, which uses the helpers here.
 import random
 import ./samples { changed, input, nest_in, with_max_dom, with_settings, wps }
 import ./styles
 
-fn km(distance: Int) -> Fraction { Fraction(distance * 1000) }
+pub fn km(distance: Int) -> Fraction { Fraction(distance * 1000) }
 
-fn edges(west: Int, east: Int, south: Int, north: Int) -> Edges {
+pub fn edges(west: Int, east: Int, south: Int, north: Int) -> Edges {
   Edges { west: km(west), east: km(east), south: km(south), north: km(north) }
 }
 
-const same = Edges { west: none, east: none, south: none, north: none }
+pub const same = Edges { west: none, east: none, south: none, north: none }
 
-fn after(text: Str, request: Request, may_grow: Bool = false) -> Text {
+pub type Far = Int where -3000 <= it <= 3000
+
+pub fn after(text: Str, request: Request, may_grow: Bool = false) -> Text {
   Text.from_latin1(apply(text, request, Choices { may_grow }).bytes)
 }
+
+// Returns a namelist.input with five grids, of which the last three have no nests.
+pub fn five_grids() -> Text { after(after(input(), nest_in(0)), nest_in(1, 5)) }
 
 test "moving a grid snaps it outward, and offsets its nest to stay put" {
   text = each(wps(), input())
@@ -259,9 +266,6 @@ test "an edit leaves alone the groups that have nothing for each grid" (values: 
   expect after(input() + other, request) == after(input(), request) + other
 }
 
-// Returns a namelist.input with five grids, of which the last three have no nests.
-fn five_grids() -> Text { after(after(input(), nest_in(0)), nest_in(1, 5)) }
-
 test "the adaptive time step follows its grid when an earlier one is removed" {
   text = with_settings(five_grids(), ["adaptation_domain = 4"])
   expect after(text, :remove(2)).contains("adaptation_domain = 3,")
@@ -278,8 +282,6 @@ test "after a remove, a setting that names a grid still names the same one" {
   number = now.file.groups[now.grid_group].value(name, 0)?.to_int() else panic("a number")
   expect now.footprints().get(number - 1) == config.read(text).footprints()[named]
 }
-
-type Far = Int where -3000 <= it <= 3000
 
 test "--grow keeps a centered grid 1 on its center, and both files in step" (x: Far, y: Far) {
   pinned = with_settings(wps(), ["ref_x = 50.5", "ref_y = 40.5"])
@@ -323,204 +325,4 @@ test "no add or remove gives a grid another's vertical levels" (methods: [Method
   var expected = levels_in(text)
   if request is :remove(grid) { _ = expected.remove(grid) } else { expected.push(expected[0]) }
   expect levels_in(saved) == expected
-}
-
-test "a switched-off grid's start can fall below 1, and come back" {
-  text = with_max_dom(wps(), 2)
-  moved = after(text, :move(1, Edges { ..same, west: km(0) }, none))
-  expect moved == changed(text, [("1, 31, 31", "1, 51, -29"), ("121,", "61,")])
-  expect after(moved, :move(1, Edges { ..same, west: km(-540) }, none)) == text
-}
-
-test "a switched-off grid doesn't block an edit or make anything grow, whatever its numbers" {
-  slip = each(("151", "150"), ("151", "-1"), ("151", "9001"), ("2*3", "3, 99999999999999999999"))
-  text = with_max_dom(wps(), 2)
-  request = each(
-    Request.move(1, Edges { ..same, west: km(-1350) }, none),
-    :move(1, edges(0, 27, 0, 27), none),
-  )
-  expect after(changed(text, [slip]), request, may_grow: true)
-    == changed(after(text, request, may_grow: true), [slip])
-}
-
-test "an add keeps the switched-off grids' shorthand, and a remove undoes it" {
-  (text, repeat) = each((wps(), "= 1, 3*3,"), (input(), "= 4*2026,"))
-  count = each(1, 2)
-  added = after(with_max_dom(text, count), nest_in(0))
-  expect added.contains(repeat)
-  expect after(added, :remove(count)) == with_max_dom(text, count)
-}
-
-test "after an add, a setting that names a switched-off grid still names the same one" {
-  (name, named, count) = (each("move_id", "adaptation_domain"), each(0..5), each(1..=5))
-  text = with_settings(five_grids(), ["{name} = {named + 1}"])
-  now = config.read(with_max_dom(after(with_max_dom(text, count), nest_in(0, 7)), 6))
-  number = now.file.groups[now.grid_group].value(name, 0)?.to_int() else panic("a number")
-  (found, was) = (now.footprints()[number - 1], config.read(text).footprints()[named])
-  expect found.bounds == was.bounds and found.lattice == was.lattice
-}
-
-test "raising max_dom brings back the same grids, whatever was moved or enlarged" (x: Far, y: Far) {
-  count = each(1..5)
-  wanted = Bounds { x: extent(:x, km(x), km(x + 50)), y: extent(:y, km(y), km(y + 50)) }
-  (request, added) = each(
-    (Request.move(count - 1, edges(x, x + 50, y, y + 50), none), 0),
-    (:add(count - 1, 3, wanted), 1),
-  )
-  five = after(after(wps(), nest_in(0)), nest_in(3, 1), may_grow: true)
-  saved = after(with_max_dom(five, count), request, may_grow: true)
-  now = config.read(with_max_dom(saved, 5 + added)).footprints()[count + added..]
-  expect now.map(grid => grid.bounds)
-    == config.read(five).footprints()[count..].map(grid => grid.bounds)
-}
-
-test "grid 1 is refused as the outermost, even if its only nests are switched off" {
-  expect after(with_max_dom(wps(), 1), :remove(0)) fails :blocked(:is_outermost, _)
-}
-
-test "switched-off grids don't block an add, even in the longest repeat that can be written" {
-  text = """
-    &geogrid dx = 9000, dy = 9000, e_we = 101, 2147483647*11, e_sn = 101, 2147483647*11,
-     parent_id = 2147483647*1, parent_grid_ratio = 2147483647*1, a = 2147483647*7, 8,
-     i_parent_start = 2147483647*6, j_parent_start = 2147483647*6 /
-    """
-  expect after(text, nest_in(0)).contains("parent_id = 2147483647*1, 1,")
-}
-
-test "a new ratio changes the grid's size, and any cell size and time step that the file lists" {
-  finer = [("151", "251"), ("81, 91, 91", "81, 91, 151")]
-  expect after(wps(), :move(2, same, 5)) == changed(wps(), finer[..] + [("2*3", "3, 5")])
-  expect after(input(), :move(2, same, 5))
-    == changed(input(), finer[..] + [("9000, 3000", "9000, 1800"), ("1, 3, 3", "1, 3, 5")])
-  expect after(input(), :move(2, same, 7)).contains("= 27000, 9000, 1285.714,\n dy")
-}
-
-test "the grids inside keep their ratios and their ground, and aren't said to grow" {
-  expect after(input(), :move(1, same, 5), may_grow: each(false, true)) fails :blocked(
-    :off_lines(2, 1),
-    _,
-  )
-
-  text = changed(input(), [("151", "154")])
-  outcome = apply(text, :move(1, same, 5), Choices { may_grow: each(false, true) })
-  expect outcome.grown == []
-  expect Text.from_latin1(outcome.bytes) == changed(text, [
-    ("101, 121, 154", "101, 201, 256"),
-    ("81, 91, 91", "81, 151, 151"),
-    ("27000, 9000, 3000", "27000, 5400, 1800"),
-    ("1, 31, 31", "1, 31, 51"),
-    ("1, 26, 31", "1, 26, 51"),
-    ("1, 3, 3", "1, 5, 3"),
-  ])
-}
-
-test "a cell size that isn't listed isn't gained, and a chosen time step stays" {
-  (name, values) = each(
-    ("dx", each("27000", "27000, 9000", "27000, , 1*")),
-    ("parent_time_step_ratio", each("1, 3, 4", "1, 3")),
-  )
-  line = input().lines().first_where(each => each.starts_with(" {name} ")) else panic("it has one")
-  edited = " {name} = {values},\n"
-  expect after(changed(input(), [("{line}\n", edited[..])]), :move(2, same, 5)).contains(edited)
-}
-
-test "the ratio that a grid already has is the same as none" {
-  text = each(wps(), changed(input(), [("9000, 3000", "9e3, 1"), ("1, 3, 3", "1, 03, +3")]))
-  (grid, wanted) = each((1, edges(-400, 700, -300, 500)), (1, same), (2, same))
-  expect after(text, :move(grid, wanted, 3)) == after(text, :move(grid, wanted, none))
-}
-
-test "grid 1 can't be given a ratio, even its own" {
-  expect after(wps(), :move(0, same, each(1, 3))) fails :has_no_parent
-}
-
-test "a coarser grid needs more room around its nest, which --grow doesn't make" {
-  text = after(wps(), :move(2, edges(-459, 189, -135, 135), none))
-  expect after(text, :move(1, same, 1), may_grow: each(false, true)) fails :blocked(
-    :misfit(Fault { nest: 2, parent: 1, flaw: :too_close(:west, 3) }),
-    5,
-  )
-  expect after(text, :move(1, Edges { ..same, west: km(-594) }, 1)).contains("101, 43, 73,")
-}
-
-test "a ratio that makes a grid too large for the model is refused" {
-  expect after(wps(), :move(each(1, 2), same, 0x7fff_fffe)) fails :blocked(:too_large, _)
-}
-
-test "a new ratio gives the switched-off grids what it would if they were on" {
-  text = after(after(changed(input(), [("151", "154")]), nest_in(2, 5)), nest_in(0))
-  (count, request) = (each(2..5), Request.move(1, edges(-400, 700, -300, 500), each(1, 6, 9)))
-  expect after(with_max_dom(text, count), request) == with_max_dom(after(text, request), count)
-}
-
-test "a switched-off grid blocks a new ratio only if it couldn't keep its ground" {
-  text = with_max_dom(wps(), 2)
-  slip = each(
-    ("1, 31, 31", "1, 31, 32"),
-    ("1, 26, 31", "1, 26, 30"),
-    ("151", "150"),
-    ("91, 91", "91, 92"),
-  )
-  expect after(changed(text, [slip]), :move(1, same, 5)) fails :strands_switched_off(2, 1)
-  expect after(changed(text, [slip, ("1, 1, 2,", "1, 1, 1,")]), :move(1, same, 5))
-    .contains("101, 201,")
-
-  // This one ends inside one of grid 2's new cells, so it has its ground but no longer fits.
-  outcome = apply(text, :move(1, same, 5), Choices {})
-  expect Text.from_latin1(outcome.bytes).contains("101, 201, 251,")
-  expect outcome.crowded_out.map(run => run.first) == [2]
-}
-
-test "a new ratio reaches billions of switched-off grids, and only the cell sizes that are listed" {
-  text = """
-    &domains max_dom = 2, dx = 9000, 1000000000*3000, dy = 9000, 5*, 333, 1*,
-     e_we = 101, 91, 2000000000*31, e_sn = 101, 91, 2000000000*31,
-     parent_id = 0, 1, 2, 1999999999*3, parent_grid_ratio = 1, 2000000001*3,
-     i_parent_start = 1, 2000000001*10, j_parent_start = 1, 2000000001*10 /
-    """
-  outcome = apply(text, :move(1, same, 1), Choices { margin: 3 })
-  expect Text.from_latin1(outcome.bytes) == """
-    &domains max_dom = 2, dx = 9000, 9000, 3000, 999999998*1000, dy = 9000, 5*, 1000, 1*,
-     e_we = 101, 31, 11, 1999999999*11, e_sn = 101, 31, 11, 1999999999*11,
-     parent_id = 0, 1, 2, 1999999999*3, parent_grid_ratio = 1, 1, 2000000000*3,
-     i_parent_start = 1, 10, 4, 1999999999*4, j_parent_start = 1, 10, 4, 1999999999*4 /
-    """
-  expect outcome.crowded_out.map(run => run.count) == [1, 1_999_999_999]
-}
-
-// Returns the values of a time step after an edit, in a file whose grid 2 can take a ratio of 1
-// or 5.
-fn steps_after(values: Str, request: Request, overrides: Overrides = Overrides {}) -> Text {
-  text = with_settings(changed(input(), [("151", "154")]), ["max_time_step = {values}"])
-  saved = Text.from_latin1(apply(text, request, Choices { overrides }).bytes)
-  line = saved.cut_text("max_time_step = ").1 else panic("it's still there")
-  line.cut_text(",\n").0
-}
-
-test "a new ratio keeps a time step's shorthand, and the spelling of one that stays" {
-  expect steps_after("4*60", :move(1, same, 5)) == "60, 2*36, 60"
-  expect steps_after("3*1", :move(1, same, 5)) == "3*1"
-  expect steps_after("+9, +9, 01", :move(1, same, 5)) == "+9, 5, 01"
-  expect steps_after("9, 60., '60'", :move(1, same, 5)) == "9, 60., '60'"
-}
-
-test "a time step of any length is scaled exactly" {
-  expect steps_after("1, 2147483647, 9223372036854775807", :move(1, same, 1))
-    == "1, 6442450941, 27670116110564327421"
-  expect steps_after("3{"0".repeat(6000)}, 1", nest_in(0)).ends_with(", 1{"0".repeat(6000)}")
-}
-
-test "a new grid gets a time step only in a per-grid list that has its parent's" {
-  expect steps_after("90, 30, 10", nest_in(1, 4)) == "90, 30, 10, 7"
-  expect steps_after("90, 30, 10", nest_in(1), Overrides { leave: ["max_time_step"] })
-    == "90, 30, 10"
-  expect steps_after("90, 30", nest_in(2)) == "90, 30"
-  expect steps_after("90", nest_in(0)) == "90"
-  expect steps_after("90", nest_in(0), Overrides { per_grid: ["max_time_step"] }) == "90, 2*, 30"
-}
-
-test "time steps outside the grids' group don't go by the cell size" {
-  other = "&old max_time_step = 90, 30, 10 /\n"
-  expect after(input() + other, :move(2, same, 9)).ends_with(other)
-  expect after(input() + other, nest_in(0)).ends_with("&old max_time_step = 90, 30, 10, 90 /\n")
 }
