@@ -21,6 +21,26 @@ pub fn after(text: Str, request: Request, may_grow: Bool = false) -> Text {
 // Returns a namelist.input with five grids, of which the last three have no nests.
 pub fn five_grids() -> Text { after(after(input(), nest_in(0)), nest_in(1, 5)) }
 
+type Few = Int where 1 <= it <= 12
+
+type Method = Int where 0 <= it <= 2
+
+// Returns each grid's vertical levels, as WRF reads them. Once any grid is refined by method 2,
+// each takes the next e_vert of them in turn.
+fn levels_in(text: Str) -> List<styles.Columns> {
+  found = styles.settings(text)
+  in_turn = found["vert_refine_method"].has("2")
+  var rest = found["eta_levels"][..], levels = List<styles.Columns>()
+  for size in found["e_vert"] {
+    levels.push(copy rest.first_items(size?.to_int() else panic("a number")))
+    if in_turn { rest = rest[levels[levels.size - 1].size..] }
+  }
+
+  levels
+}
+
+// Moving a grid
+
 test "moving a grid snaps it outward, and offsets its nest to stay put" {
   text = each(wps(), input())
   expect after(text, :move(1, edges(-400, 700, -300, 500), none)) == changed(text, [
@@ -44,6 +64,14 @@ test "a move splits the shorthand that it has to" {
     == changed(wps(), [("1, 31, 31", "1, 31, 32"), ("151", "148")])
 }
 
+test "a move mends the grid's own partial cells, but is refused over another's" {
+  ragged = changed(wps(), [("151", "150")])
+  expect after(ragged, :move(2, same, none)) == wps()
+  expect after(ragged, :move(1, same, none)) fails :blocked(:misfit(_), _)
+}
+
+// Growing, and the center of grid 1
+
 test "parents grow the same way in both kinds of file" {
   text = each(wps(), input())
   request = Request.move(2, Edges { ..same, east: km(1350) }, none)
@@ -51,6 +79,16 @@ test "parents grow the same way in both kinds of file" {
   expect after(text, request, may_grow: true)
     == changed(text, [("1, 31, 31", "1, 38, 31"), ("101, 121, 151", "115, 217, 541")])
   expect apply(text, request, Choices { may_grow: true }).grown == [0, 1]
+}
+
+test "--grow keeps a centered grid 1 on its center, and both files in step" (x: Far, y: Far) {
+  pinned = with_settings(wps(), ["ref_x = 50.5", "ref_y = 40.5"])
+  wanted = Bounds { x: extent(:x, km(x), km(x + 50)), y: extent(:y, km(y), km(y + 50)) }
+  request = each(Request.move(2, edges(x, x + 50, y, y + 50), none), :add(each(0..3), 3, wanted))
+  grown = config.read(after(pinned, request, may_grow: true)).footprints()
+  expect grown[0].bounds.x.low == grown[0].bounds.x.high.times(-1)
+  expect grown[0].bounds.y.low == grown[0].bounds.y.high.times(-1)
+  expect is_as_expected(grown, config.read(after(input(), request, may_grow: true)).footprints())
 }
 
 test "moving the outermost grid off its center pins the reference point" {
@@ -77,11 +115,7 @@ test "a namelist.input's outermost grid can be resized only about its center" {
     == changed(input(), [("1, 31, 31", "1, 21, 31"), ("101,", "81,")])
 }
 
-test "a move mends the grid's own partial cells, but is refused over another's" {
-  ragged = changed(wps(), [("151", "150")])
-  expect after(ragged, :move(2, same, none)) == wps()
-  expect after(ragged, :move(1, same, none)) fails :blocked(:misfit(_), _)
-}
+// The largest sizes
 
 test "a size that the model can't hold is refused" {
   expect after(
@@ -91,6 +125,24 @@ test "a size that the model can't hold is refused" {
   ) fails :blocked(:too_large, _)
   expect after(wps(), :move(3, same, none)) fails :no_such_grid(3, 3)
 }
+
+test "the largest size that the model can hold is accepted, and no more" {
+  text = "&geogrid e_we = 2, e_sn = 2, dx = 1, dy = 1, ref_x = 0.5, ref_y = 0.5 /"
+  expect after(text, :move(0, Edges { ..same, north: Fraction(2_147_483_646) }, none))
+    == changed(text, [("e_sn = 2", "e_sn = 2147483647")])
+  expect after(
+    text,
+    :move(0, Edges { ..same, north: Fraction(2_147_483_647) }, none),
+  ) fails :blocked(:too_large, _)
+}
+
+test "growing isn't suggested if it would make a parent too large" {
+  far = Edges { ..same, west: km(1 << 40), east: km((1 << 40) + 900) }
+  expect after(wps(), :move(2, far, none)) fails :blocked(:misfit(Fault { nest: 2, .. }), 5)
+  expect after(wps(), :move(2, far, none), may_grow: true) fails :blocked(:too_large, 5)
+}
+
+// Adding a grid
 
 test "a new grid gets a column in each list of a namelist.wps" {
   expect after(wps(), nest_in(1)) == changed(wps(), [
@@ -177,6 +229,8 @@ test "a new grid doesn't keep a spare value where its parent has the default" {
   expect after(text, nest_in(1)).contains("geog_data_res     = '10m', , 1*,\n")
 }
 
+// Removing a grid
+
 test "removing the grid that was just added gives back the same file" {
   text = each(wps(), input(), wps().replace("\n", "\r\n"))
   expect after(after(text, nest_in(each(0..3))), :remove(3)) == text
@@ -194,6 +248,23 @@ test "removing a grid renumbers the later ones, and what refers to them" {
   expect after(four, :remove(3)) fails :is_named(3, :move_id)
 }
 
+test "the adaptive time step follows its grid when an earlier one is removed" {
+  text = with_settings(five_grids(), ["adaptation_domain = 4"])
+  expect after(text, :remove(2)).contains("adaptation_domain = 3,")
+}
+
+test "after a remove, a setting that names a grid still names the same one" {
+  (name, named, removed) = (each("move_id", "adaptation_domain"), each(0..5), each(2..5))
+  text = with_settings(five_grids(), ["{name} = {named + 1}"])
+  now = apply(text, :remove(removed), Choices {}).settings catch Refusal(_) {
+    expect named == removed
+    return
+  }
+
+  number = now.file.groups[now.grid_group].value(name, 0)?.to_int() else panic("a number")
+  expect now.footprints().get(number - 1) == config.read(text).footprints()[named]
+}
+
 test "spare columns move down with the rest" {
   text = changed(with_max_dom(input(), 2), [("81, 91, 91,", "81, 91,")])
   left = after(text, :remove(1))
@@ -201,35 +272,7 @@ test "spare columns move down with the rest" {
     and left.contains("= 101, 151,\n")
 }
 
-test "growing isn't suggested if it would make a parent too large" {
-  far = Edges { ..same, west: km(1 << 40), east: km((1 << 40) + 900) }
-  expect after(wps(), :move(2, far, none)) fails :blocked(:misfit(Fault { nest: 2, .. }), 5)
-  expect after(wps(), :move(2, far, none), may_grow: true) fails :blocked(:too_large, 5)
-}
-
-test "the largest size that the model can hold is accepted, and no more" {
-  text = "&geogrid e_we = 2, e_sn = 2, dx = 1, dy = 1, ref_x = 0.5, ref_y = 0.5 /"
-  expect after(text, :move(0, Edges { ..same, north: Fraction(2_147_483_646) }, none))
-    == changed(text, [("e_sn = 2", "e_sn = 2147483647")])
-  expect after(
-    text,
-    :move(0, Edges { ..same, north: Fraction(2_147_483_647) }, none),
-  ) fails :blocked(:too_large, _)
-}
-
-test "the read-back turns down any other grids than the planned ones" {
-  planned = config.read(wps()).footprints()
-  expect is_as_expected(config.read(input()).footprints(), planned)
-
-  slip = each(
-    ("max_dom = 3", "max_dom = 2"),
-    ("1, 31, 31", "1, 31, 32"),
-    ("81, 91, 91", "81, 91, 94"),
-    ("1, 1, 2,", "1, 1, 1,"),
-    ("dy = 27000", "dy = 27001"),
-  )
-  expect not is_as_expected(config.read(changed(wps(), [slip])).footprints(), planned)
-}
+// Groups and lists that aren't per grid
 
 test "max_dom in a group that the model doesn't read counts for nothing" {
   kept = "&share_old\n max_dom = 1,\n/\n"
@@ -239,8 +282,6 @@ test "max_dom in a group that the model doesn't read counts for nothing" {
   pasted = "&share\n max_dom = 3,\n/\n"
   expect after(pasted + input(), :remove(2)) == pasted + after(input(), :remove(2))
 }
-
-type Few = Int where 1 <= it <= 12
 
 // The model reads each setting from the first group of the right name, and skips all the others.
 test "a group that the model skips makes no difference to an edit" (number: Few, is_above: Bool) {
@@ -266,49 +307,6 @@ test "an edit leaves alone the groups that have nothing for each grid" (values: 
   expect after(input() + other, request) == after(input(), request) + other
 }
 
-test "the adaptive time step follows its grid when an earlier one is removed" {
-  text = with_settings(five_grids(), ["adaptation_domain = 4"])
-  expect after(text, :remove(2)).contains("adaptation_domain = 3,")
-}
-
-test "after a remove, a setting that names a grid still names the same one" {
-  (name, named, removed) = (each("move_id", "adaptation_domain"), each(0..5), each(2..5))
-  text = with_settings(five_grids(), ["{name} = {named + 1}"])
-  now = apply(text, :remove(removed), Choices {}).settings catch Refusal(_) {
-    expect named == removed
-    return
-  }
-
-  number = now.file.groups[now.grid_group].value(name, 0)?.to_int() else panic("a number")
-  expect now.footprints().get(number - 1) == config.read(text).footprints()[named]
-}
-
-test "--grow keeps a centered grid 1 on its center, and both files in step" (x: Far, y: Far) {
-  pinned = with_settings(wps(), ["ref_x = 50.5", "ref_y = 40.5"])
-  wanted = Bounds { x: extent(:x, km(x), km(x + 50)), y: extent(:y, km(y), km(y + 50)) }
-  request = each(Request.move(2, edges(x, x + 50, y, y + 50), none), :add(each(0..3), 3, wanted))
-  grown = config.read(after(pinned, request, may_grow: true)).footprints()
-  expect grown[0].bounds.x.low == grown[0].bounds.x.high.times(-1)
-  expect grown[0].bounds.y.low == grown[0].bounds.y.high.times(-1)
-  expect is_as_expected(grown, config.read(after(input(), request, may_grow: true)).footprints())
-}
-
-// Returns each grid's vertical levels, as WRF reads them. Once any grid is refined by method 2,
-// each takes the next e_vert of them in turn.
-fn levels_in(text: Str) -> List<styles.Columns> {
-  found = styles.settings(text)
-  in_turn = found["vert_refine_method"].has("2")
-  var rest = found["eta_levels"][..], levels = List<styles.Columns>()
-  for size in found["e_vert"] {
-    levels.push(copy rest.first_items(size?.to_int() else panic("a number")))
-    if in_turn { rest = rest[levels[levels.size - 1].size..] }
-  }
-
-  levels
-}
-
-type Method = Int where 0 <= it <= 2
-
 test "no add or remove gives a grid another's vertical levels" (methods: [Method; 4], seed: Int) {
   var rng = random.new(seed)
   lists: List<(Str, styles.Columns)> = [
@@ -325,4 +323,20 @@ test "no add or remove gives a grid another's vertical levels" (methods: [Method
   var expected = levels_in(text)
   if request is :remove(grid) { _ = expected.remove(grid) } else { expected.push(expected[0]) }
   expect levels_in(saved) == expected
+}
+
+// Reading the result back
+
+test "the read-back turns down any other grids than the planned ones" {
+  planned = config.read(wps()).footprints()
+  expect is_as_expected(config.read(input()).footprints(), planned)
+
+  slip = each(
+    ("max_dom = 3", "max_dom = 2"),
+    ("1, 31, 31", "1, 31, 32"),
+    ("81, 91, 91", "81, 91, 94"),
+    ("1, 1, 2,", "1, 1, 1,"),
+    ("dy = 27000", "dy = 27001"),
+  )
+  expect not is_as_expected(config.read(changed(wps(), [slip])).footprints(), planned)
 }
