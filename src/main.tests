@@ -2,6 +2,7 @@
 // its own, which uses the helpers here.
 import server/scenarios {
   CommandResult, check_all_or_nothing, check_concurrent, read_file, run_command, start_command,
+  write_file,
 }
 import ./samples { changed, input, with_settings, wps }
 
@@ -113,7 +114,7 @@ test "repeats can't describe more grids than fit in memory" with scenarios {
   })
 }
 
-// Moving a grid
+// Edits that go ahead
 
 test "move saves the file, and says what grew" with scenarios {
   with_file(wps(), () => {
@@ -147,6 +148,65 @@ test "--grow keeps grid 1 on the center that ref_x and ref_y name" with scenario
       ("e_we = 101, 121", "e_we = 111, 211"),
       ("ref_x = 50.5", "ref_x = 55.5"),
     ])
+  })
+}
+
+test "a remove mends a file whose grid doesn't fit, and the renumbered grids can be moved"
+    with scenarios {
+  text = """
+    &share
+     max_dom = 4,
+    /
+    &geogrid
+     parent_id         = 3*1, 3,
+     parent_grid_ratio = 1, 3*3,
+     i_parent_start    = 1, 5, 51, 11,
+     j_parent_start    = 1, 11, 31, 11,
+     e_we              = 101, 61, 91, 61,
+     e_sn              = 81, 61, 91, 61,
+     geog_data_res     = '10m', '5m', '2m', '30s',  ! finest last
+     dx = 27000,
+     dy = 27000,
+    /
+
+    """
+  with_file(text, () => {
+    shown = run_command("show f")
+    expect shown.exit_code == 1 and shown.stderr.contains("margin")
+    expect rows_of(shown.stdout) == [
+      rows_of(sample_table)[0],
+      "2 1 3 5 11 61 61 9000 9000 -1242000 -702000 -810000 -270000",
+      "3 1 3 51 31 91 91 9000 9000 0 810000 -270000 540000",
+      "4 3 3 11 11 61 61 3000 3000 90000 270000 -180000 0",
+    ]
+
+    expect summary_of("remove f 2") == [
+      rows_of(sample_table)[0],
+      "2 1 3 51 31 91 91 9000 9000 0 810000 -270000 540000",
+      "3 2 3 11 11 61 61 3000 3000 90000 270000 -180000 0",
+      "Changed max_dom, parent_id, parent_grid_ratio, i_parent_start, j_parent_start, e_we, e_sn, geog_data_res.",
+      "Saved.",
+    ]
+    expect (read_file("f") else "").contains(
+      "geog_data_res     = '10m', '2m', '30s',  ! finest last"
+    )
+
+    expect summary_of("move f 3 --east 1.4e6 --grow") == [
+      "1 - - - - 119 81 27000 27000 -1593000 1593000 -1080000 1080000",
+      "2 1 3 60 31 163 91 9000 9000 0 1458000 -270000 540000",
+      "3 2 3 11 11 439 61 3000 3000 90000 1404000 -180000 0",
+      "Enlarged grid 1 to make room.",
+      "Enlarged grid 2 to make room.",
+      "Changed i_parent_start, e_we.",
+      "Saved.",
+    ]
+    expect run_command("move f 2 --ratio 5") == failure(
+      1,
+      "nothing was changed: grid 3 couldn't stay over the same ground, since it would have an edge inside one of grid 2's new cells",
+    )
+
+    write_file("f", changed(text, [("'30s'", "'30s")]))
+    expect run_command("remove f 2") == failure(2, "line 11: a string isn't closed")
   })
 }
 

@@ -278,6 +278,39 @@ test "adaptive time steps follow a new grid's cell size, and a new ratio" with s
   })
 }
 
+test "with several grids on, a single time step is left alone unless --per-grid names it"
+    with scenarios {
+  text = """
+    &domains
+     max_dom           = 2,
+     e_we              = 101, 121,
+     e_sn              = 81, 91,
+     dx                = 27000, 9000,
+     dy                = 27000, 9000,
+     parent_id         = 0, 1,
+     i_parent_start    = 1, 31,
+     j_parent_start    = 1, 26,
+     parent_grid_ratio = 1, 3,
+     max_time_step     = 216,
+    /
+
+    """
+  add = "add f --parent 1 --ratio 5 --west 1e6 --east 1350000 --south 0 --north 1e5 --margin 0"
+  rows = rows_of(sample_table)[..2] + ["3 1 5 88 41 66 21 5400 5400 999000 1350000 0 108000"]
+  lists = "Changed max_dom, e_we, e_sn, dx, dy, parent_id, i_parent_start, j_parent_start, parent_grid_ratio"
+  with_file(text, () => {
+    expect run_command("move f 1 --west -1080000") == failure(
+      1,
+      "nothing was changed: grid 1 has to stay centered on (0, 0), since only a namelist.wps can place it",
+    )
+    expect summary_of("{add} --dry-run")
+      == rows + ["{lists}.", "This was a dry run, so nothing was saved."]
+    expect summary_of("{add} --per-grid max_time_step")
+      == rows + ["{lists}, max_time_step.", "Saved."]
+    expect_settings(["max_time_step     = 216, 1*, 43"])
+  })
+}
+
 test "a new ratio reaches a switched-off grid's time step, but not a default" with scenarios {
   text = with_settings(with_max_dom(bare_input, 2), [
     "starting_time_step = 3*-1",
