@@ -1,5 +1,7 @@
 // Compares a file with the one that an edit made of it, before that's saved. It works out for
-// itself what the edit may change, and shares only the catalog with the code that did the editing.
+// itself what the edit may change. But like the code that did the editing, it reads the files
+// through config and namelist, and uses the catalog, switched_off.read and values.side_by_side. So
+// it can't catch a mistake in those.
 import ./catalog { Overrides, Setting }
 import ./change { Change }
 import ./config { Config, Direction }

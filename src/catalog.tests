@@ -86,7 +86,7 @@ const inherited = """
   active_grid subgrid_ratio_x subgrid_ratio_y geog_data_res s_we s_sn s_vert e_vert
   history_interval history_interval_d history_interval_h history_interval_m history_interval_s
   frames_per_outfile input_from_file fine_input_stream iofields_filename
-  target_cfl target_hcfl max_step_increase_pct starting_time_step max_time_step min_time_step
+  target_cfl target_hcfl max_step_increase_pct
   mp_physics ra_lw_physics ra_sw_physics sf_sfclay_physics sf_surface_physics sf_urban_physics
   sf_lake_physics bl_pbl_physics cu_physics shcu_physics radt bldt cudt topo_wind slope_rad
   topo_shading prec_acc_dt grid_fdda gfdda_interval_m gfdda_end_h guv gt gq obs_nudge_opt chem_opt
@@ -95,7 +95,18 @@ const inherited = """
   """
 
 test "in a file with one grid, a new nest takes its parent's common settings" {
-  expect columns_after(one_grid, each(inherited.words().list()), "1", nest_in(0)) == ["1", "1"]
+  name = each(inherited.words().list())
+
+  // A value of 1 would look the same if it were scaled, but s_we and s_sn can have no other.
+  value = if name is "s_we" | "s_sn" { "1" } else { each("1", "90") }
+  expect columns_after(one_grid, name, value, nest_in(0)) == [value, value]
+}
+
+const scaled_steps = "starting_time_step max_time_step min_time_step"
+
+test "in a file with one grid, a new nest's time steps are its parent's, divided by its ratio" {
+  (name, (parents, nests)) = (each(scaled_steps.words().list()), each(("90", "30"), ("1", "1")))
+  expect columns_after(one_grid, name, parents, nest_in(0)) == [parents, nests]
 }
 
 test "in a file with one grid, a new nest gets its own time step ratio, and is nested" {
@@ -146,8 +157,11 @@ test "a first nest is nudged just as its parent is, whichever settings the file 
 test "no name in those sets goes untested" {
   expect other_lists == name_set(lists_of_other_things)
   expect outer_boundaries == name_set(boundaries)
+  expect Set.of(time_steps) == name_set(scaled_steps)
+
+  nudging = nudging_settings().join(" ")
   expect known_per_grid
-    == name_set("{inherited} {nudging_settings().join(" ")} parent_time_step_ratio nested")
+    == name_set("{inherited} {scaled_steps} {nudging} parent_time_step_ratio nested")
 }
 
 // Returns short lists of small numbers, under an unknown name and under some that the grids use.
