@@ -1,14 +1,11 @@
-// Adds or removes one grid's column in every per-grid list of a file, or changes those that go by
-// its ratio.
-import big { Integer }
+// Adds or removes one grid's column in every per-grid list of a file.
 import ./catalog { GridReference, Overrides, Setting }
-import ./config { Config, Direction }
-import ./fraction { Fraction }
+import ./config { Config }
 import ./ground { Footprint, cell_text }
-import ./layout { Layout, Zoom }
+import ./layout { Zoom }
 import ./namelist { Group, Namelist }
 import ./switched_off
-import ./values { Count, Item, Values, side_by_side }
+import ./time_step
 
 // The group at `at` is one of a namelist.wps that has nothing to do with the grids: it isn't one of
 // their two, it doesn't hold the file's max_dom, and the user named none of its settings.
@@ -44,29 +41,6 @@ fn per_grid_names(settings: Config, at: Size, group: Group, overrides: Overrides
   })
 }
 
-// Returns a time step in proportion to the new cells, rounded down.
-fn zoomed_step(step: Integer, zoom: Zoom) -> Integer {
-  // It never comes to nothing, and it's too long for the cells only if 1 is.
-  claim result.value() >= 1
-  claim result.value() == 1 or result.value() * zoom.to <= step.value() * zoom.from
-
-  // It's no shorter than it has to be.
-  claim (result.value() + 1) * zoom.to > step.value() * zoom.from
-
-  division = step.mul_int(zoom.from).div_rem_floor(Integer.from_int(zoom.to))
-    else panic("a ratio is never zero")
-  if division.quotient.sign() > 0 { division.quotient } else { Integer.from_int(1) }
-}
-
-// Returns none for a value that stays as it's written, such as WRF's -1.
-fn new_time_step(value: Str, zoom: Zoom) -> Text? {
-  step = try Integer.parse_decimal(value, value.size)
-  if step.sign() <= 0 { return none }
-
-  zoomed = zoomed_step(step, zoom)
-  if zoomed == step { none } else { zoomed.decimal() }
-}
-
 // Returns the value that a new nest has in a list. It's its parent's, unless that can't be right.
 fn nest_value(
   group: Group,
@@ -86,7 +60,7 @@ fn nest_value(
     "nested" => ".true."
     _ if in_grid_group and catalog.time_steps.has(name) => {
       step = try group.value(name, parent)
-      new_time_step(step, Zoom { from: 1, to: nest.ratio }) else step
+      time_step.zoomed(step, Zoom { from: 1, to: nest.ratio }) else step
     }
     else => if catalog.is_outer_boundary(name) { ".false." } else { group.value(name, parent) }
   }
@@ -166,99 +140,5 @@ pub fn removed(settings: Config, index: Size, overrides: Overrides) -> Namelist 
 
   renumber(edit file.groups[settings.grid_group], number => number_without(number, index, parent))
   file.groups[settings.count_group].set("max_dom", 0, "{grids.size - 1}")
-  file
-}
-
-// Returns the new dx or dy of the grid at `index` and of those inside it, on or off, in their
-// columns. It goes at least as far as the column `end`.
-fn new_cell_sizes(
-  settings: Config,
-  index: Size,
-  planned: Layout,
-  direction: Direction,
-  end: Int,
-) -> Values {
-  family = planned.family_of(index)
-  var sizes = Values {}, cells = List<Fraction>()
-  for at, footprint in ground.footprints(planned, settings.lattice) {
-    cells.push(direction.axis(footprint.lattice).cell)
-    sizes.items.push(Item { value: if family[at] { cell_text(cells[at]) } else { none } })
-  }
-
-  // These may have thousands of digits, so they're left out if the file doesn't list them.
-  runs = switched_off.read(settings).filter(run => run.first < end)
-  for run in runs {
-    parent = if switched_off.find(runs, run.parent) is some(at) {
-      family.size + at
-    } else {
-      run.parent
-    }
-
-    cell = cells[parent].divided_by(Fraction.whole(run.ratio))
-    sizes.items.push(Item {
-      count: run.count,
-      value: if family[run.holder] { cell_text(cell) } else { none },
-    })
-
-    cells.push(cell)
-  }
-
-  sizes
-}
-
-// Returns a list with a value in the columns of the grid at `index` and of those inside it, on or
-// off. Neighbors are joined, so that a repeat which lies within them isn't split.
-fn family_columns(settings: Config, index: Size) -> Values {
-  family = settings.layout.family_of(index)
-  var parts = family.map(is_member => (Count(1), is_member))
-  for run in switched_off.read(settings) { parts.push((run.count, family[run.holder])) }
-
-  var marks = Values {}
-  for alike in parts.chunks_by(part => part.1) {
-    marks.items.push(Item {
-      count: alike.sum(part => part.0),
-      value: if alike[0].1 { "member" } else { none },
-    })
-  }
-
-  marks
-}
-
-// Returns the time steps that change in the `family`'s columns.
-fn new_time_steps(steps: Values, family: Values, zoom: Zoom) -> Values {
-  items = side_by_side([steps, family]).map(stretch => Item {
-    count: stretch.count,
-    value: if stretch.values is [some(step), some(_)] { new_time_step(step, zoom) } else { none },
-  })
-
-  Values { items }
-}
-
-// Returns the file with a grid's planned ratio, and with the cell sizes and the time steps that
-// follow from it.
-pub fn with_ratio(settings: Config, index: Size, planned: Layout) -> Namelist {
-  var file = copy settings.file
-  (was, now) = (settings.layout.grids[index].ratio, planned.grids[index].ratio)
-  if now == was { return file }
-
-  edit group = file.groups[settings.grid_group]
-  group.set("parent_grid_ratio", index, "{now}")
-  if group.value("parent_time_step_ratio", index)?.to_int() == was {
-    group.set("parent_time_step_ratio", index, "{now}")
-  }
-
-  for direction in Direction.all {
-    group.change(direction.cell, (edit sizes) => {
-      sizes.overwrite(new_cell_sizes(settings, index, planned, direction, sizes.size()))
-    })
-  }
-
-  family = family_columns(settings, index)
-  for name in catalog.time_steps {
-    group.change(name, (edit steps) => {
-      steps.overwrite(new_time_steps(steps, family, Zoom { from: was, to: now }))
-    })
-  }
-
   file
 }

@@ -16,6 +16,7 @@ import ./layout {
   is_kept, is_on_path, is_same_center, is_tree, is_zoomed, scale, zoomed_keeps_ground,
 }
 import ./namelist { Group, Namelist, SyntaxError }
+import ./new_ratio
 import ./switched_off { Run }
 import ./values { Column, Values }
 
@@ -301,7 +302,7 @@ fn rewritten(settings: Config, change: Change, planned: Layout, overrides: Overr
   claim if change is not :move(_, _, _) { columns.keeps_unrelated(result, settings, overrides) }
 
   var file = match change {
-    :move(grid, _, _) => columns.with_ratio(settings, grid, planned)
+    :move(grid, _, _) => new_ratio.written(settings, grid, planned)
     :add(parent, _, _) => {
       nest = ground.footprints(planned, settings.lattice)[planned.grids.size - 1]
       columns.added(settings, parent, nest, overrides)
