@@ -2,80 +2,73 @@
 import ./catalog
 import ./config { Config, Direction }
 import ./fraction { Fraction }
-import ./ground { cell_text }
+import ./ground { Footprint, cell_text }
 import ./layout { Layout, Zoom }
 import ./namelist { Namelist }
-import ./switched_off
+import ./switched_off { Run }
 import ./time_step
-import ./values { Count, Item, Values, side_by_side }
+import ./values { Column, ColumnRange, Values }
 
-// Returns the new dx or dy of the grid at `index` and of those inside it, on or off, in their
-// columns. It goes at least as far as the column `end`.
-fn new_cell_sizes(
-  settings: Config,
-  index: Size,
-  planned: Layout,
-  direction: Direction,
-  end: Int,
-) -> Values {
-  family = planned.family_of(index)
-  var sizes = Values {}, cells = List<Fraction>()
-  for at, footprint in ground.footprints(planned, settings.lattice) {
-    cells.push(direction.axis(footprint.lattice).cell)
-    sizes.items.push(Item { value: if family[at] { cell_text(cells[at]) } else { none } })
+// Returns the columns of the grid at `index` and of those inside it, in order. There's a range for
+// each grid that's on, and for each of the `runs` that are switched off.
+fn family_columns(grids: Layout, runs: [Run], index: Size) -> List<ColumnRange> {
+  var family = List<ColumnRange>()
+  is_member = grids.family_of(index)
+  for at in 0..is_member.size {
+    if is_member[at] { family.push(ColumnRange { start: at, end: at + 1 }) }
   }
 
-  // These may have thousands of digits, so they're left out if the file doesn't list them.
-  runs = switched_off.read(settings).filter(run => run.first < end)
   for run in runs {
+    if is_member[run.holder] {
+      family.push(ColumnRange { start: run.first, end: run.first + run.count })
+    }
+  }
+
+  family
+}
+
+// Joins the ranges that touch, so that a repeat which lies across them isn't split.
+fn joined(ranges: [ColumnRange]) -> List<ColumnRange> {
+  var found = List<ColumnRange>()
+  for range in ranges {
+    if edit found.last() is some(last) and last.end == range.start {
+      last.end = range.end
+    } else {
+      found.push(range)
+    }
+  }
+
+  found
+}
+
+// Gives each of the family its new dx or dy, if the list has one for it. `footprints` are those of
+// the grids that are on.
+fn write_cell_sizes(
+  edit sizes: Values,
+  direction: Direction,
+  family: [ColumnRange],
+  footprints: [Footprint],
+  runs: [Run],
+) {
+  // A switched-off grid's may have thousands of digits, so none past the list's end is worked out.
+  end = sizes.size()
+  var cells = Map<Column, Fraction>()
+  for at, footprint in footprints { cells[at] = direction.axis(footprint.lattice).cell }
+  for run in runs {
+    if run.first >= end { break }
+
     parent = if switched_off.find(runs, run.parent) is some(at) {
-      family.size + at
+      runs[at].first
     } else {
       run.parent
     }
 
-    cell = cells[parent].divided_by(Fraction.whole(run.ratio))
-    sizes.items.push(Item {
-      count: run.count,
-      value: if family[run.holder] { cell_text(cell) } else { none },
-    })
-
-    cells.push(cell)
+    cells[run.first] = cells[parent].divided_by(Fraction.whole(run.ratio))
   }
 
-  sizes
-}
-
-// Returns a list with a value in the columns of the grid at `index` and of those inside it, on or
-// off. Neighbors are joined, so that a repeat which lies within them isn't split.
-fn family_columns(settings: Config, index: Size) -> Values {
-  family = settings.layout.family_of(index)
-  var parts = family.map(is_member => (Count(1), is_member))
-  for run in switched_off.read(settings) { parts.push((run.count, family[run.holder])) }
-
-  var marks = Values {}
-  for alike in parts.chunks_by(part => part.1) {
-    marks.items.push(Item {
-      count: alike.sum(part => part.0),
-      value: if alike[0].1 { "member" } else { none },
-    })
-  }
-
-  marks
-}
-
-// Returns the time steps that change in the `family`'s columns.
-fn new_time_steps(steps: Values, family: Values, zoom: Zoom) -> Values {
-  items = side_by_side([steps, family]).map(stretch => Item {
-    count: stretch.count,
-    value: if stretch.values is [some(step), some(_)] {
-      time_step.zoomed(step, zoom)
-    } else {
-      none
-    },
-  })
-
-  Values { items }
+  listed = family.filter(range => range.start < end)
+  texts = listed.map(range => cell_text(cells[range.start]))
+  sizes.replace_within(listed, (at, _) => texts[at])
 }
 
 // Returns the file with a grid's planned ratio, and with the cell sizes and the time steps that
@@ -91,16 +84,19 @@ pub fn written(settings: Config, index: Size, planned: Layout) -> Namelist {
     group.set("parent_time_step_ratio", index, "{now}")
   }
 
+  runs = switched_off.read(settings)
+  family = family_columns(settings.layout, runs, index)
+  footprints = ground.footprints(planned, settings.lattice)
   for direction in Direction.all {
     group.change(direction.cell, (edit sizes) => {
-      sizes.overwrite(new_cell_sizes(settings, index, planned, direction, sizes.size()))
+      write_cell_sizes(edit sizes, direction, family, footprints, runs)
     })
   }
 
-  family = family_columns(settings, index)
+  zoom = Zoom { from: was, to: now }
   for name in catalog.time_steps {
     group.change(name, (edit steps) => {
-      steps.overwrite(new_time_steps(steps, family, Zoom { from: was, to: now }))
+      steps.replace_within(joined(family), (_, step) => time_step.zoomed(step, zoom))
     })
   }
 

@@ -313,15 +313,29 @@ pub fn Values.overlay(edit self, column: Int, other: Values) {
   }
 }
 
-// Copies in the values that `other` gives, but only to columns that already have one.
-pub fn Values.overwrite(edit self, take other: Values) {
-  var at = 0
-  for stretch in side_by_side([copy self, other]) {
-    if stretch.values.all(value => value is not none) {
-      @fill(at, stretch.count, stretch.values[1])
+// The columns from `start` up to `end`, which isn't one of them.
+pub data ColumnRange { start: Column, end: Column }
+
+// Replaces each value within the ranges for which `replacement` returns one, given the index of its
+// range. A column without a value gains none, and a repeat is split only at a range's ends. The
+// ranges have to be in order, and not overlap.
+pub fn Values.replace_within(
+  edit self,
+  ranges: [ColumnRange],
+  replacement: fn(Size, Str) -> Text?,
+) {
+  var start = 0
+  for item in copy @items {
+    end = start + item.count
+    first = ranges.partition_point(range => range.end <= start)
+    for at in first..ranges.partition_point(range => range.start < end) {
+      if item.value is some(value) and replacement(at, value) is some(new) {
+        (from, to) = (max(start, ranges[at].start), min(end, ranges[at].end))
+        @fill(from, to - from, new)
+      }
     }
 
-    at += stretch.count
+    start = end
   }
 }
 

@@ -55,6 +55,14 @@ test "an inserted column joins a repeat, and a list that needs no change keeps i
   expect after_insert([(1, "a")], 2, 4, none) == "a, ! note\n"
 }
 
+test "replacing within ranges splits a repeat only at their ends, and fills no empty column" {
+  var list = list_of([(5, "a"), (1, "b"), (2, "c"), (1, "d")])
+  list.fill(6, 1, none)
+  ranges = [ColumnRange { start: 1, end: 3 }, ColumnRange { start: 3, end: 20 }]
+  list.replace_within(ranges, (at, value) => if value == "b" { none } else { "{value}{at}" })
+  expect list.text() == "a, 2*a0, 2*a1, b, 1*, c1, d1, ! note\n"
+}
+
 test "a huge repeat is edited without being expanded" {
   expect after_set([(2_000_000_000, "a")], 1, "b") == "a, b, 1999999998*a, ! note\n"
 }
