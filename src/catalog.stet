@@ -6,10 +6,16 @@ pub data Overrides { per_grid: List<Text> = [], leave: List<Text> = [] }
 
 fn name_set(names: Str) -> Set<Text> { Set.of(names.words().map(name => Text(name))) }
 
+// These tie a nest to its parent, so a file with one grid may lack them.
+pub const nesting_lists: List<Text> = [
+  "parent_id", "parent_grid_ratio", "i_parent_start", "j_parent_start",
+]
+
+// These say where a grid lies. switched_off.read_run relies on their order.
+pub const placing_lists: List<Text> = nesting_lists + ["e_we", "e_sn"]
+
 // The grids are read from these, so in their own group they have to follow every edit.
-const structural = name_set("""
-  grid_id parent_id parent_grid_ratio i_parent_start j_parent_start e_we e_sn
-  """)
+const structural = Set.of(placing_lists + ["grid_id"])
 
 // The settings that name a grid by its number, to give it a role.
 pub table GridReference | role: Str {

@@ -50,25 +50,36 @@ fn nest_value(
   parent: Size,
   nest: Footprint,
 ) -> Text? {
+  // These mean something only among the grids. Another group may use such a name in its own way, as
+  // OBSGRID's does grid_id, and a time step there isn't one that the model reads.
+  if in_grid_group {
+    match name {
+      "grid_id" => return "{index + 1}"
+      "parent_id" => return "{parent + 1}"
+      "parent_grid_ratio" => return "{nest.ratio}"
+      _ if catalog.time_steps.has(name) => {
+        step = try group.value(name, parent)
+        return time_step.zoomed(step, Zoom { from: 1, to: nest.ratio }) else step
+      }
+      else => {}
+    }
+  }
+
+  // These go by their names alone. The boundaries belong in another group, &bdy_control, and a
+  // parent's cell size or time step ratio isn't its nest's, wherever it's listed.
   match name {
-    "grid_id" if in_grid_group => "{index + 1}"
-    "parent_id" if in_grid_group => "{parent + 1}"
-    "parent_grid_ratio" if in_grid_group => "{nest.ratio}"
     "parent_time_step_ratio" => "{nest.ratio}"
     "dx" => cell_text(nest.lattice.x.cell)
     "dy" => cell_text(nest.lattice.y.cell)
     "nested" => ".true."
-    _ if in_grid_group and catalog.time_steps.has(name) => {
-      step = try group.value(name, parent)
-      time_step.zoomed(step, Zoom { from: 1, to: nest.ratio }) else step
-    }
-    else => if catalog.is_outer_boundary(name) { ".false." } else { group.value(name, parent) }
+    _ if catalog.is_outer_boundary(name) => ".false."
+    else => group.value(name, parent)
   }
 }
 
 // A file with one grid may lack the lists that a nest needs.
 fn start_nest_lists(edit group: Group) {
-  var names: List<Text> = ["parent_id", "parent_grid_ratio", "i_parent_start", "j_parent_start"]
+  var names = copy catalog.nesting_lists
   if group.name == "domains" { names.append(["grid_id", "parent_time_step_ratio"]) }
   for name in names {
     if group.value(name, 0) is none { group.set(name, 0, "1") }

@@ -3,6 +3,7 @@
 // The model ignores them until then, so they needn't fit, and their numbers have no limits. A few
 // repeats can describe billions of them, so they're kept in runs and apart from the Layout.
 import big { Integer }
+import ./catalog { placing_lists }
 import ./change { Change }
 import ./config { Config, Direction }
 import ./layout { Area, Grid, Layout, Line, Margin, Ratio, Span, Zoom, is_on_path }
@@ -30,10 +31,6 @@ pub fn Run.place(self, direction: Direction) -> Place {
   }
 }
 
-const placing_lists: List<Text> = [
-  "parent_id", "parent_grid_ratio", "i_parent_start", "e_we", "j_parent_start", "e_sn",
-]
-
 // Returns the index of the run that a column is in, or none if its grid is on.
 pub fn find(runs: [Run], column: Column) -> Size? {
   Size.of(runs.partition_point(run => run.first <= column) - 1)
@@ -42,7 +39,7 @@ pub fn find(runs: [Run], column: Column) -> Size? {
 // Returns none if the columns are spare.
 fn read_run(first: Column, stretch: Stretch, earlier: [Run]) -> Run? {
   numbers = stretch.values.filter_map(value => Integer.parse_decimal(try value))
-  [parent_id, ratio, i_start, e_we, j_start, e_sn] = numbers else return none
+  [parent_id, ratio, i_start, j_start, e_we, e_sn] = numbers else return none
   parent = try parent_id.to_int()
   if not (1 <= parent <= first) or ratio.sign() <= 0 { return none }
 
