@@ -1,6 +1,7 @@
 // Carries out one request, from the bytes of a settings file to its new bytes.
 part promises, edits_proofs
 
+import big { Integer }
 import ./audit
 import ./catalog { GridReference, Overrides }
 import ./change { Change }
@@ -162,14 +163,6 @@ pub fn admitted(
   change
 }
 
-fn keeps_center(settings: Config, planned: Layout) -> Bool {
-  claim result == is_same_center(planned.grids[0].area, settings.layout.grids[0].area)
-
-  (was, now) = (settings.layout.grids[0].area, planned.grids[0].area)
-  was.x.low + was.x.high == now.x.low + now.x.high
-    and was.y.low + was.y.high == now.y.low + now.y.high
-}
-
 // Returns what would keep the file from describing these grids. An offset needs no check, since
 // that of a nest which fits is below its parent's size.
 fn unwritable(settings: Config, planned: Layout, margin: Margin) -> Refusal? {
@@ -187,7 +180,9 @@ fn unwritable(settings: Config, planned: Layout, margin: Margin) -> Refusal? {
     }
   }
 
-  if not settings.has_reference and not settings.is_wps() and not keeps_center(settings, planned) {
+  if not settings.has_reference
+      and not settings.is_wps()
+      and not planned.has_center_of(settings.layout) {
     return :off_center
   }
 
@@ -257,6 +252,15 @@ fn write_geometry(edit group: Group, planned: Layout) {
   }
 }
 
+// Writes into a list the `number` of each run for which it changes. `added` columns have come in
+// before the runs.
+fn write_runs(edit list: Values, was: [Run], now: [Run], added: Int, number: fn(Run) -> Integer) {
+  for at, run in was {
+    new = number(now[at])
+    if new != number(run) { list.fill(run.first + added, run.count, new.decimal()) }
+  }
+}
+
 // Keeps the switched-off grids over the same ground when a move or an add changes their parents.
 fn write_switched_off(edit group: Group, settings: Config, change: Change, planned: Layout) {
   runs = switched_off.read(settings)
@@ -264,21 +268,11 @@ fn write_switched_off(edit group: Group, settings: Config, change: Change, plann
   added = planned.grids.size - settings.layout.grids.size
   for direction in Direction.all {
     group.change(direction.start, (edit starts) => {
-      for at, run in runs {
-        start = kept[at].place(direction).start
-        if start != run.place(direction).start {
-          starts.fill(run.first + added, run.count, start.decimal())
-        }
-      }
+      write_runs(edit starts, runs, kept, added, run => run.place(direction).start)
     })
 
     group.change(direction.last, (edit sizes) => {
-      for at, run in runs {
-        points = kept[at].place(direction).points
-        if points != run.place(direction).points {
-          sizes.fill(run.first + added, run.count, points.decimal())
-        }
-      }
+      write_runs(edit sizes, runs, kept, added, run => run.place(direction).points)
     })
   }
 }
@@ -286,7 +280,8 @@ fn write_switched_off(edit group: Group, settings: Config, change: Change, plann
 // Keeps the map's origin on the same ground when the outermost grid changes. Only a namelist.wps
 // can gain ref_x and ref_y.
 fn write_reference(edit group: Group, settings: Config, planned: Layout) {
-  if not settings.has_reference and (not settings.is_wps() or keeps_center(settings, planned)) {
+  if not settings.has_reference
+      and (not settings.is_wps() or planned.has_center_of(settings.layout)) {
     return
   }
 
@@ -475,9 +470,7 @@ pub fn apply(bytes: [u8], request: Request, choices: Choices) -> Outcome {
     after = config.read(result.bytes)
     any change: Change {
       request.means(change, before.footprints())
-        and audit.keeps_values(before, after, change, choices.overrides)
-        and audit.keeps_the_rest(before, after, change, choices.overrides)
-        and audit.keeps_switched_off(before, after, change, choices.overrides)
+        and passes_audit(before, after, change, choices.overrides)
     }
   }
 

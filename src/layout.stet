@@ -242,6 +242,15 @@ pub spec fn is_same_center(a: Area, b: Area) -> Bool {
   a.x.low + a.x.high == b.x.low + b.x.high and a.y.low + a.y.high == b.y.low + b.y.high
 }
 
+// Whether the outermost grids of two layouts have the same center.
+pub fn Layout.has_center_of(self, other: Layout) -> Bool {
+  claim result == is_same_center(@grids[0].area, other.grids[0].area)
+
+  (one, another) = (@grids[0].area, other.grids[0].area)
+  one.x.low + one.x.high == another.x.low + another.x.high
+    and one.y.low + one.y.high == another.y.low + another.y.high
+}
+
 spec fn holds(outer: Span, inner: Span, margin: Margin) -> Bool {
   outer.low + margin <= inner.low and inner.high + margin <= outer.high
 }
