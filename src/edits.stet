@@ -1,12 +1,11 @@
 // Carries out one request, from the bytes of a settings file to its new bytes.
 part promises, edits_proofs
 
-import big { Integer }
 import ./audit
 import ./catalog { GridReference, Overrides }
 import ./change { Change }
 import ./columns
-import ./config { Config, Direction, Invalid, parent_start, point_count }
+import ./config { Config, Direction, Invalid, point_count }
 import ./fraction { Fraction }
 import ./ground {
   Bounds, Extent, Footprint, Lattice, are_footprints, cells_keep_ground, centers_agree,
@@ -16,10 +15,10 @@ import ./layout {
   Area, Fault, Grid, Layout, Margin, Obstacle, Ratio, Rules, Zoom, all_fit, covers, is_inside,
   is_kept, is_on_path, is_same_center, is_tree, is_zoomed, scale, zoomed_keeps_ground,
 }
-import ./namelist { Group, Namelist, SyntaxError }
-import ./new_ratio
+import ./namelist { Namelist, SyntaxError }
 import ./switched_off { Run }
-import ./values { Column, Values }
+import ./values { Column }
+import ./writing
 
 // An edge that's left out stays where it is.
 pub data Edges { west: Fraction?, east: Fraction?, south: Fraction?, north: Fraction? }
@@ -228,88 +227,6 @@ fn plan(settings: Config, change: Change, rules: Rules) -> Layout {
 
   if unwritable(settings, planned, rules.margin) is some(reason) { fail reason }
   planned
-}
-
-// Sets a column, but leaves a value that's already right as it was spelled.
-fn set_integer(edit list: Values, index: Size, number: Int) {
-  if list.get(index)?.to_int() != number { list.set(index, "{number}") }
-}
-
-fn write_geometry(edit group: Group, planned: Layout) {
-  for direction in Direction.all {
-    group.change(direction.last, (edit sizes) => {
-      for index, grid in planned.grids {
-        set_integer(edit sizes, index, point_count(grid, direction))
-      }
-    })
-
-    group.change(direction.start, (edit starts) => {
-      for index, grid in planned.grids {
-        parent = grid.parent else continue
-        set_integer(edit starts, index, parent_start(grid, planned.grids[parent], direction))
-      }
-    })
-  }
-}
-
-// Writes into a list the `number` of each run for which it changes. `added` columns have come in
-// before the runs.
-fn write_runs(edit list: Values, was: [Run], now: [Run], added: Int, number: fn(Run) -> Integer) {
-  for at, run in was {
-    new = number(now[at])
-    if new != number(run) { list.fill(run.first + added, run.count, new.decimal()) }
-  }
-}
-
-// Keeps the switched-off grids over the same ground when a move or an add changes their parents.
-fn write_switched_off(edit group: Group, settings: Config, change: Change, planned: Layout) {
-  runs = switched_off.read(settings)
-  kept = switched_off.kept(runs, settings.layout, change, planned)
-  added = planned.grids.size - settings.layout.grids.size
-  for direction in Direction.all {
-    group.change(direction.start, (edit starts) => {
-      write_runs(edit starts, runs, kept, added, run => run.place(direction).start)
-    })
-
-    group.change(direction.last, (edit sizes) => {
-      write_runs(edit sizes, runs, kept, added, run => run.place(direction).points)
-    })
-  }
-}
-
-// Keeps the map's origin on the same ground when the outermost grid changes. Only a namelist.wps
-// can gain ref_x and ref_y.
-fn write_reference(edit group: Group, settings: Config, planned: Layout) {
-  if not settings.has_reference
-      and (not settings.is_wps() or planned.has_center_of(settings.layout)) {
-    return
-  }
-
-  (was, now) = (settings.layout.grids[0].area, planned.grids[0].area)
-  for direction in Direction.all {
-    shift = direction.span(now).low - direction.span(was).low
-    if shift == 0 and settings.has_reference { continue }
-    group.set(direction.reference, 0, "{settings.reference(direction).minus(Fraction(shift))}")
-  }
-}
-
-fn rewritten(settings: Config, change: Change, planned: Layout, overrides: Overrides) -> Namelist {
-  claim if change is not :move(_, _, _) { columns.keeps_unrelated(result, settings, overrides) }
-
-  var file = match change {
-    :move(grid, _, _) => new_ratio.written(settings, grid, planned)
-    :add(parent, _, _) => {
-      nest = ground.footprints(planned, settings.lattice)[planned.grids.size - 1]
-      columns.added(settings, parent, nest, overrides)
-    }
-    :remove(grid) => columns.removed(settings, grid, overrides)
-  }
-
-  edit group = file.groups[settings.grid_group]
-  write_geometry(edit group, planned)
-  if change is not :remove(_) { write_switched_off(edit group, settings, change, planned) }
-  write_reference(edit group, settings, planned)
-  file
 }
 
 fn is_same_ground(a: Footprint, b: Footprint) -> Bool {
@@ -531,7 +448,7 @@ pub fn apply(bytes: [u8], request: Request, choices: Choices) -> Outcome {
     }
   }
 
-  file = rewritten(settings, change, planned, choices.overrides)
+  file = writing.rewritten(settings, change, planned, choices.overrides)
   edited = file.bytes()
   saved = read_back(edited, expected, rules.margin)
   run_audit(settings, saved, change, choices.overrides)
@@ -570,7 +487,7 @@ pub fn follow(
       )
   }
 
-  file = rewritten(settings, led.change, led.planned, overrides)
+  file = writing.rewritten(settings, led.change, led.planned, overrides)
   edited = file.bytes()
   saved = read_edited(edited)
   run_audit(settings.on_map_of(leader), saved.on_map_of(led.settings), led.change, overrides)
