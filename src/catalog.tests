@@ -1,6 +1,7 @@
 import random { Rng }
 import ./config { Invalid }
-import ./edits { Choices, Request }
+import ./edits
+import ./requests { Choices, Request }
 import ./samples { changed, input, nest_in, with_max_dom, with_settings, wps }
 import ./styles { Columns }
 

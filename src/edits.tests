@@ -1,6 +1,10 @@
 // Edits of one file in memory. Switched-off grids and new ratios each have an edits_*.tests of
 // their own, which uses the helpers here.
 import random
+import ./fraction { Fraction }
+import ./ground { Bounds }
+import ./layout { Fault }
+import ./requests { Edges, extent }
 import ./samples { changed, input, nest_in, with_max_dom, with_settings, wps }
 import ./styles
 

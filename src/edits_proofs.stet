@@ -2,10 +2,10 @@
 part of edits
 
 // The two are the same kind of edit, and name the same grid.
-spec fn Request.is_like(self, change: Change) -> Bool {
-  @named() == change.named()
-    and (self is :move(_, _, _)) == (change is :move(_, _, _))
-    and (self is :remove(_)) == (change is :remove(_))
+spec fn is_like(request: Request, change: Change) -> Bool {
+  request.named() == change.named()
+    and (request is :move(_, _, _)) == (change is :move(_, _, _))
+    and (request is :remove(_)) == (change is :remove(_))
 }
 
 // The change gives the grid at `at` new cells, since it or one around it gets a new ratio.
@@ -38,7 +38,9 @@ proof fn keeps_cells(
   spec grids = before.grids
   spec index = request.index_after(at)
 
-  require request.is_like(change), change.leads_to(after, grids, rules), change.named() < grids.size
+  require is_like(request, change),
+    change.leads_to(after, grids, rules),
+    change.named() < grids.size
   require at < grids.size, request is not :remove(_) or at != request.named()
 
   claim after.size == request.count_after(grids.size) and index < after.size
@@ -77,7 +79,9 @@ proof fn keeps_scale(
 ) {
   spec grids = before.grids
 
-  require request.is_like(change), change.leads_to(after, grids, rules), change.named() < grids.size
+  require is_like(request, change),
+    change.leads_to(after, grids, rules),
+    change.named() < grids.size
   require at < grids.size, request is not :remove(_) or at != request.named()
 
   claim if is_reached(change, grids, at) and change is :move(grid, ratio, _) {
@@ -104,7 +108,9 @@ proof fn keeps_ground(
 ) {
   spec grids = before.grids
 
-  require request.is_like(change), change.leads_to(after, grids, rules), change.named() < grids.size
+  require is_like(request, change),
+    change.leads_to(after, grids, rules),
+    change.named() < grids.size
   require are_footprints(was, grids, outermost), are_footprints(now, after, outermost)
 
   claim request.keeps_others(was, now, grids, rules.may_grow)

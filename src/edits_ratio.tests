@@ -1,7 +1,8 @@
 // Moves that give a grid a new ratio, and the time steps that go by a grid's cell size.
 import ./catalog { Overrides }
-import ./edits { Choices, Edges, Request, after, apply, edges, km, same }
+import ./edits { after, apply, edges, km, same }
 import ./layout { Fault }
+import ./requests { Choices, Edges, Request }
 import ./samples { changed, input, nest_in, with_settings, wps }
 
 // Returns the values of a time step after an edit, in a file whose grid 2 can take a ratio of 1

@@ -1,7 +1,8 @@
 // Edits of files that have grids past max_dom.
 import ./config
-import ./edits { Choices, Edges, Far, Request, after, apply, edges, extent, five_grids, km, same }
+import ./edits { Far, after, apply, edges, five_grids, km, same }
 import ./ground { Bounds }
+import ./requests { Choices, Edges, Request, extent }
 import ./samples { changed, input, nest_in, with_max_dom, with_settings, wps }
 
 // A move

@@ -3,11 +3,12 @@
 // that come in pieces.
 import random { Rng }
 import ./catalog { Overrides }
-import ./edits { Choices, Outcome, Refusal, Request }
+import ./edits { Outcome }
 import ./fraction { Fraction }
 import ./ground { cell_text }
 import ./model { Patch, RatioPick, Step, World, expectation, margin, patches_in }
 import ./pair { Both, InTheWay }
+import ./requests { Choices, Refusal, Request }
 import ./styles { Columns, awkward, comments, group, pick, put, settings, trimmed }
 
 // No edit may touch these lines, though two have several values.

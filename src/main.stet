@@ -5,13 +5,14 @@ import system
 import ./agreement { Difference }
 import ./catalog { Overrides }
 import ./config { Config, Invalid }
-import ./edits { Choices, Edges, Refusal, Request, UnusableResult }
+import ./edits { UnusableResult }
 import ./fraction { Fraction }
 import ./ground { Bounds }
 import ./layout { Margin, Ratio }
 import ./namelist { SyntaxError }
 import ./pair { Both, Disagreement, InTheWay, Source }
 import ./report
+import ./requests { Choices, Edges, Refusal, Request }
 import ./two_files { NotUndone }
 
 // Edits the nested grids in a WRF namelist.wps or namelist.input. Coordinates are in the units of
@@ -247,8 +248,8 @@ fn run(options: Options) -> u8 {
     }
     :add(file, add) => {
       wanted = Bounds {
-        x: edits.extent(:x, add.west, add.east),
-        y: edits.extent(:y, add.south, add.north),
+        x: requests.extent(:x, add.west, add.east),
+        y: requests.extent(:y, add.south, add.north),
       }
 
       carry_out(file, :add(add.parent - 1, add.ratio, wanted), add.grow, options)

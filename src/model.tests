@@ -1,8 +1,9 @@
 // Compares runs of edits with a slow model that works in meters, and reads files in its own way.
 import ./catalog { Overrides }
-import ./edits { Choices, Edges, Refusal, Request }
+import ./edits
 import ./fraction { Fraction }
 import ./ground { Bounds, Extent }
+import ./requests { Choices, Edges, Refusal, Request }
 
 // This divides by 2, 3 or 6 as often as `max_grids` allows.
 const outer_cell = 7776

@@ -2,9 +2,10 @@
 import ./agreement { Difference, agree, differences }
 import ./catalog { Overrides }
 import ./config { Config, Invalid }
-import ./edits { Choices, Outcome, Refusal, Request, UnusableResult, passes_audit }
+import ./edits { Outcome, UnusableResult }
 import ./layout { Margin, all_fit }
 import ./namelist { SyntaxError }
+import ./requests { Choices, Refusal, Request, passes_audit }
 
 // A file's contents, and its name as the user typed it.
 pub data Source { name: Text, bytes: List<u8> }
@@ -85,7 +86,7 @@ fn overrides_for(settings: Config, overrides: Overrides) -> Overrides {
 }
 
 fn admit(name: Str, settings: Config, request: Request, margin: Margin, overrides: Overrides) {
-  _ = edits.admitted(settings, request, margin, overrides) catch refusal {
+  _ = requests.admitted(settings, request, margin, overrides) catch refusal {
     match refusal {
       :is_named(_, _)
         | :has_switched_off_nest(_, _)

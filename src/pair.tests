@@ -1,6 +1,6 @@
-import ./edits { Edges }
 import ./fraction { Fraction }
 import ./layout { Ratio }
+import ./requests { Edges }
 import ./samples { changed, input, nest_in, with_settings, wps }
 
 fn after(

@@ -1,16 +1,16 @@
-// What an edit promises its user, in the words that the claims in edits.stet use. Nothing here
-// runs.
-part of edits
+// What an edit promises its user, in the words that the claims on `edits.apply` and its steps use.
+// Nothing here runs.
+part of requests
 
 // The grid that's moved, added to or removed.
-spec fn Request.named(self) -> Size {
+pub spec fn Request.named(self) -> Size {
   match self {
     :move(grid, _, _) | :add(grid, _, _) | :remove(grid) => grid
   }
 }
 
 // The ground that a request wants covered, and the lines of cells that it's snapped to.
-spec data Target {
+pub spec data Target {
   west: Fraction,
   east: Fraction,
   south: Fraction,
@@ -19,7 +19,7 @@ spec data Target {
 }
 
 // `was` has the grids before the edit. This is none for a remove, or if there's no such grid.
-spec fn Request.target(self, was: [Footprint]) -> Target? {
+pub spec fn Request.target(self, was: [Footprint]) -> Target? {
   named = try was.get(@named())
   match self {
     :move(grid, edges, _) => Target {
@@ -74,14 +74,14 @@ pub spec fn Request.means(self, change: Change, was: [Footprint]) -> Bool {
 }
 
 // Whether the request is about some other grid than the one at `at`.
-spec fn Request.leaves(self, at: Size) -> Bool { self is :add(_, _, _) or at != @named() }
+pub spec fn Request.leaves(self, at: Size) -> Bool { self is :add(_, _, _) or at != @named() }
 
-spec fn Request.index_after(self, at: Size) -> Size {
+pub spec fn Request.index_after(self, at: Size) -> Size {
   if self is :remove(grid) and at > grid { at - 1 } else { at }
 }
 
 // Whether the grid that's placed is nested in the one at `at`, at any depth.
-spec fn Request.is_held_by(self, at: Size, grids: [Grid]) -> Bool {
+pub spec fn Request.is_held_by(self, at: Size, grids: [Grid]) -> Bool {
   match self {
     :move(grid, _, _) => is_inside(grids, grid, at)
     :add(parent, _, _) => is_on_path(grids, parent, at)
@@ -89,7 +89,7 @@ spec fn Request.is_held_by(self, at: Size, grids: [Grid]) -> Bool {
   }
 }
 
-spec fn Request.count_after(self, count: Int) -> Int {
+pub spec fn Request.count_after(self, count: Int) -> Int {
   match self {
     :move(_, _, _) => count
     :add(_, _, _) => count + 1
@@ -98,13 +98,13 @@ spec fn Request.count_after(self, count: Int) -> Int {
 }
 
 // It's the same parent, though that may have been renumbered.
-spec fn Request.keeps_parent(self, was: Size?, now: Size?) -> Bool {
+pub spec fn Request.keeps_parent(self, was: Size?, now: Size?) -> Bool {
   if was is some(parent) { now == @index_after(parent) } else { now is none }
 }
 
 // Every other grid is still there, in the same parent, with all of its ground. It has no more,
 // unless it's around the placed grid and was allowed to grow.
-spec fn Request.keeps_others(
+pub spec fn Request.keeps_others(
   self,
   was: [Footprint],
   now: [Footprint],
@@ -116,7 +116,13 @@ spec fn Request.keeps_others(
   }
 }
 
-spec fn Request.keeps(self, at: Size, was: [Footprint], now: [Footprint], may_gain: Bool) -> Bool {
+pub spec fn Request.keeps(
+  self,
+  at: Size,
+  was: [Footprint],
+  now: [Footprint],
+  may_gain: Bool,
+) -> Bool {
   before = was.get(at) else return false
   after = now.get(@index_after(at)) else return false
   @keeps_parent(before.parent, after.parent)
@@ -127,7 +133,7 @@ spec fn Request.keeps(self, at: Size, was: [Footprint], now: [Footprint], may_ga
 
 // The placed grid has the right parent and ratio, and covers all of the wanted ground, with less
 // than one of its parent's cells to spare on each side.
-spec fn Request.is_met(self, was: [Footprint], now: [Footprint]) -> Bool {
+pub spec fn Request.is_met(self, was: [Footprint], now: [Footprint]) -> Bool {
   (at, parent, ratio) = match self {
     :move(grid, _, ratio) if grid < was.size => (grid, was[grid].parent, ratio else was[grid].ratio)
     :move(_, _, _) => return false
@@ -144,13 +150,13 @@ spec fn Request.is_met(self, was: [Footprint], now: [Footprint]) -> Bool {
 }
 
 // The grid at `at` has a parent, and `ratio` of its cells lie along each of that one's.
-spec fn divides_parent(grids: [Footprint], at: Size, ratio: Ratio) -> Bool {
+pub spec fn divides_parent(grids: [Footprint], at: Size, ratio: Ratio) -> Bool {
   grid = grids.get(at) else return false
   parent = grid.parent else return false
   parent < at and grid.lattice.divides(grids[parent].lattice, ratio)
 }
 
-spec fn is_same_places(found: [Footprint], expected: [Footprint]) -> Bool {
+pub spec fn is_same_places(found: [Footprint], expected: [Footprint]) -> Bool {
   found.size == expected.size and every at, footprint in found {
     footprint.parent == expected[at].parent
       and footprint.ratio == expected[at].ratio
@@ -159,7 +165,7 @@ spec fn is_same_places(found: [Footprint], expected: [Footprint]) -> Bool {
 }
 
 // The refusal gives a true reason why a request can't even be put in cells.
-spec fn Request.is_ruled_out_by(self, refusal: Refusal, was: [Footprint]) -> Bool {
+pub spec fn Request.is_ruled_out_by(self, refusal: Refusal, was: [Footprint]) -> Bool {
   match refusal {
     :no_such_grid(grid, count) => grid == @named() and grid >= count and count == was.size
     :too_many_grids => self is :add(_, _, _) and was.size >= config.max_grids
@@ -176,13 +182,13 @@ spec fn Request.is_ruled_out_by(self, refusal: Refusal, was: [Footprint]) -> Boo
 }
 
 // The grid in the column `nest` is switched off, and is nested in the one at `parent`.
-spec fn is_switched_off_in(settings: Config, nest: Int, parent: Size) -> Bool {
+pub spec fn is_switched_off_in(settings: Config, nest: Int, parent: Size) -> Bool {
   any run in switched_off.read(settings) { run.first == nest and run.parent == parent }
 }
 
 // The grid in the column `nest` is switched off, and no whole numbers would keep it over the same
 // ground in the new cells of its parent.
-spec fn Request.strands(self, settings: Config, nest: Int, parent: Int) -> Bool {
+pub spec fn Request.strands(self, settings: Config, nest: Int, parent: Int) -> Bool {
   :move(grid, _, some(ratio)) = self else return false
   any run in switched_off.read(settings) {
     run.first == nest
@@ -192,7 +198,7 @@ spec fn Request.strands(self, settings: Config, nest: Int, parent: Int) -> Bool 
 }
 
 // The model keeps e_we and e_sn in 32-bit integers.
-spec fn is_too_large(grids: [Grid]) -> Bool {
+pub spec fn is_too_large(grids: [Grid]) -> Bool {
   any grid in grids {
     grid.area.x.high - grid.area.x.low >= 0x7fff_ffff
       or grid.area.y.high - grid.area.y.low >= 0x7fff_ffff
@@ -200,7 +206,7 @@ spec fn is_too_large(grids: [Grid]) -> Bool {
 }
 
 // The outermost grid would leave its center, and the file has no way to say so.
-spec fn is_off_center(settings: Config, grids: [Grid]) -> Bool {
+pub spec fn is_off_center(settings: Config, grids: [Grid]) -> Bool {
   not settings.has_reference
     and not settings.is_wps()
     and grids.first() is some(outermost)
@@ -208,7 +214,12 @@ spec fn is_off_center(settings: Config, grids: [Grid]) -> Bool {
 }
 
 // The refusal names something that's really in the way of the change.
-spec fn is_true_refusal(refusal: Refusal, change: Change, settings: Config, rules: Rules) -> Bool {
+pub spec fn is_true_refusal(
+  refusal: Refusal,
+  change: Change,
+  settings: Config,
+  rules: Rules,
+) -> Bool {
   grids = settings.layout.grids
   match refusal {
     :needs_room(fault, margin) => margin == rules.margin
@@ -249,7 +260,7 @@ pub spec fn passes_audit(
 }
 
 // The file can be read, and has a margin and the settings that the user named.
-spec fn is_usable(bytes: [u8], choices: Choices) -> Bool {
+pub spec fn is_usable(bytes: [u8], choices: Choices) -> Bool {
   settings = config.read(bytes) catch _ { return false }
   settings.margin(choices.margin) succeeds
     and require_settings(settings, choices.overrides) succeeds

@@ -2,10 +2,11 @@
 import unicode
 import ./agreement { Difference }
 import ./config { Config, max_grids, parent_start, point_count }
-import ./edits { Outcome, Refusal, UnusableResult }
+import ./edits { Outcome, UnusableResult }
 import ./ground { cell_text }
 import ./layout { Fault, Obstacle }
 import ./pair { Both, InTheWay }
+import ./requests { Refusal }
 import ./switched_off { Run }
 
 pub fn grid_table(settings: Config) -> Text {

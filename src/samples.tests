@@ -1,8 +1,8 @@
 // The settings files and the requests that several modules' tests share.
-import ./edits { Request }
 import ./fraction { Fraction }
 import ./ground { Bounds, Extent }
 import ./layout { Ratio }
+import ./requests { Request }
 
 pub const wps_bytes: [u8] = embed "../examples/namelist.wps"
 pub const input_bytes: [u8] = embed "../examples/namelist.input"
