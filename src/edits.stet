@@ -1,30 +1,28 @@
-// Carries out one request, from the bytes of a settings file to its new bytes.
+// Carries out one request, from the bytes of a settings file to its new bytes. The request
+// is admitted, planned, written and checked, and each of those steps has a module of its own.
 part edits_proofs
 
-import ./audit
 import ./catalog { Overrides }
 import ./change { Change }
+import ./checks
 import ./columns
-import ./config { Config, Invalid, point_count }
+import ./config { Config, Invalid }
 import ./ground {
   Footprint, Lattice, are_footprints, cells_keep_ground, centers_agree, nest_divides_parent,
   nest_just_covers, zoom_keeps_ground,
 }
 import ./layout {
-  Grid, Layout, Margin, Obstacle, Ratio, Rules, Zoom, all_fit, covers, is_inside, is_kept,
-  is_on_path, is_tree, is_zoomed, scale, zoomed_keeps_ground,
+  Grid, Layout, Margin, Ratio, Rules, Zoom, all_fit, covers, is_inside, is_kept, is_on_path,
+  is_tree, is_zoomed, scale, zoomed_keeps_ground,
 }
 import ./namelist { Namelist, SyntaxError }
+import ./planning
 import ./requests {
-  Choices, Refusal, Request, divides_parent, is_off_center, is_same_places, is_switched_off_in,
-  is_too_large, is_true_refusal, is_usable, passes_audit,
+  Choices, Refusal, Request, divides_parent, is_same_places, is_switched_off_in, is_true_refusal,
+  is_usable, passes_audit,
 }
 import ./switched_off { Run }
 import ./writing
-
-// The edited file would be one that the program can't use, as when its cells are too fine to count.
-// It's kept apart from Refusal, whose reasons are proved true of the request.
-pub data UnusableResult { reason: Text }
 
 // `planned` has the new grids, counted from the old file's corner. `grown` has those that were
 // enlarged to make room, and `changed` names the edited settings. `crowded_out` has the
@@ -37,115 +35,6 @@ pub data Outcome {
   grown: List<Size>,
   changed: List<Text>,
   crowded_out: List<Run>,
-}
-
-// Returns what would keep the file from describing these grids. An offset needs no check, since
-// that of a nest which fits is below its parent's size.
-fn unwritable(settings: Config, planned: Layout, margin: Margin) -> Refusal? {
-  claim if is_too_large(planned.grids) {
-    result == Refusal.blocked(:too_large, margin)
-  } else if is_off_center(settings, planned.grids) {
-    result == Refusal.off_center
-  } else {
-    result is none
-  }
-
-  for grid in planned.grids {
-    if i32.of(max(point_count(grid, :x), point_count(grid, :y))) is none {
-      return :blocked(:too_large, margin)
-    }
-  }
-
-  if not settings.has_reference
-      and not settings.is_wps()
-      and not planned.has_center_of(settings.layout) {
-    return :off_center
-  }
-
-  none
-}
-
-// Names what's in the way, and whether growing would get past it.
-fn refusal_for(obstacle: Obstacle, settings: Config, change: Change, rules: Rules) -> Refusal {
-  proved require change.suits(settings.layout.grids)
-  proved require change.is_blocked_by(obstacle, settings.layout.grids, rules)
-  claim is_true_refusal(result, change, settings, rules)
-
-  blocked = Refusal.blocked(obstacle, rules.margin)
-  :misfit(fault) = obstacle else return blocked
-  if rules.may_grow { return blocked }
-
-  grown = change.applied_to(settings.layout, Rules { ..rules, may_grow: true }) catch _ {
-    return blocked
-  }
-
-  if unwritable(settings, grown, rules.margin) is not none { return blocked }
-  :needs_room(fault, rules.margin)
-}
-
-// Returns the grids as they're to be saved. Nothing after this refuses a request.
-fn plan(settings: Config, change: Change, rules: Rules) -> Layout {
-  spec grids = settings.layout.grids
-  proved require change.suits(grids)
-  claim if succeeds {
-    all_fit(result.grids, rules.margin) and change.leads_to(result.grids, grids, rules)
-  }
-
-  claim if fails refusal { is_true_refusal(refusal, change, settings, rules) }
-
-  // A change that fits is accepted, unless the file couldn't describe it.
-  claim if change.fits(grids, rules.margin) and fails refusal {
-    refusal is :off_center | :blocked(:too_large, _)
-  }
-
-  planned = change.applied_to(settings.layout, rules) catch obstacle {
-    fail refusal_for(obstacle, settings, change, rules)
-  }
-
-  if unwritable(settings, planned, rules.margin) is some(reason) { fail reason }
-  planned
-}
-
-fn is_same_ground(a: Footprint, b: Footprint) -> Bool {
-  a.parent == b.parent
-    and a.ratio == b.ratio
-    and a.bounds == b.bounds
-    and a.lattice.x.cell == b.lattice.x.cell
-    and a.lattice.y.cell == b.lattice.y.cell
-}
-
-fn is_as_expected(found: [Footprint], expected: [Footprint]) -> Bool {
-  claim if result { is_same_places(found, expected) }
-
-  found.size == expected.size
-    and every at, footprint in found { is_same_ground(footprint, expected[at]) }
-}
-
-fn read_edited(bytes: [u8]) -> Config {
-  config.read(bytes) catch e {
-    match e {
-      SyntaxError(error) => fail UnusableResult { reason: error.message }
-      Invalid(error) => fail UnusableResult { reason: error.message }
-    }
-  }
-}
-
-// Reads the new bytes as a later run would, so that a slip in writing them is never saved.
-fn read_back(bytes: [u8], expected: [Footprint], margin: Margin) -> Config {
-  claim if succeeds {
-    saved = config.read(bytes)
-    identical(result, saved)
-      and all_fit(saved.layout.grids, margin)
-      and is_same_places(saved.footprints(), expected)
-  }
-
-  settings = read_edited(bytes)
-  is_right = is_as_expected(settings.footprints(), expected)
-  if not is_right or not settings.layout.faults(margin).is_empty() {
-    panic("the edited file doesn't describe the planned grids")
-  }
-
-  settings
 }
 
 fn grown(before: Layout, after: Layout, request: Request) -> List<Size> {
@@ -171,22 +60,6 @@ fn changed_names(before: Namelist, after: Namelist) -> List<Text> {
   }
 
   names
-}
-
-fn run_audit(before: Config, after: Config, change: Change, overrides: Overrides) {
-  claim passes_audit(before, after, change, overrides)
-
-  if not audit.keeps_values(before, after, change, overrides) {
-    panic("the edit would change another grid's value in a list")
-  }
-
-  if not audit.keeps_the_rest(before, after, change, overrides) {
-    panic("the edit would change a comment or a setting that it has to leave alone")
-  }
-
-  if not audit.keeps_switched_off(before, after, change, overrides) {
-    panic("the edit would move a switched-off grid, or change one of its values")
-  }
 }
 
 // Only a move can take ground from a parent.
@@ -286,7 +159,7 @@ pub fn apply(bytes: [u8], request: Request, choices: Choices) -> Outcome {
   requests.require_settings(settings, choices.overrides)
 
   change = requests.admitted(settings, request, rules.margin, choices.overrides)
-  planned = plan(settings, change, rules)
+  planned = planning.plan(settings, change, rules)
   expected = ground.footprints(planned, settings.lattice)
   proof {
     was = settings.footprints()
@@ -303,8 +176,8 @@ pub fn apply(bytes: [u8], request: Request, choices: Choices) -> Outcome {
 
   file = writing.rewritten(settings, change, planned, choices.overrides)
   edited = file.bytes()
-  saved = read_back(edited, expected, rules.margin)
-  run_audit(settings, saved, change, choices.overrides)
+  saved = checks.read_back(edited, expected, rules.margin)
+  checks.run_audit(settings, saved, change, choices.overrides)
   proof if request is :move(grid, _, some(ratio)) {
     cells_divide_parents(saved, saved.footprints(), grid, ratio)
   }
@@ -342,8 +215,8 @@ pub fn follow(
 
   file = writing.rewritten(settings, led.change, led.planned, overrides)
   edited = file.bytes()
-  saved = read_edited(edited)
-  run_audit(settings.on_map_of(leader), saved.on_map_of(led.settings), led.change, overrides)
+  saved = checks.read_edited(edited)
+  checks.run_audit(settings.on_map_of(leader), saved.on_map_of(led.settings), led.change, overrides)
 
   Outcome {
     ..led,

@@ -1,6 +1,7 @@
 // Edits of one file in memory. Switched-off grids and new ratios each have an edits_*.tests of
 // their own, which uses the helpers here.
 import random
+import ./checks { is_as_expected }
 import ./fraction { Fraction }
 import ./ground { Bounds }
 import ./layout { Fault }
@@ -327,20 +328,4 @@ test "no add or remove gives a grid another's vertical levels" (methods: [Method
   var expected = levels_in(text)
   if request is :remove(grid) { _ = expected.remove(grid) } else { expected.push(expected[0]) }
   expect levels_in(saved) == expected
-}
-
-// Reading the result back
-
-test "the read-back turns down any other grids than the planned ones" {
-  planned = config.read(wps()).footprints()
-  expect is_as_expected(config.read(input()).footprints(), planned)
-
-  slip = each(
-    ("max_dom = 3", "max_dom = 2"),
-    ("1, 31, 31", "1, 31, 32"),
-    ("81, 91, 91", "81, 91, 94"),
-    ("1, 1, 2,", "1, 1, 1,"),
-    ("dy = 27000", "dy = 27001"),
-  )
-  expect not is_as_expected(config.read(changed(wps(), [slip])).footprints(), planned)
 }

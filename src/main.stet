@@ -4,8 +4,9 @@ import io
 import system
 import ./agreement { Difference }
 import ./catalog { Overrides }
+import ./checks { UnusableResult }
 import ./config { Config, Invalid }
-import ./edits { UnusableResult }
+import ./edits
 import ./fraction { Fraction }
 import ./ground { Bounds }
 import ./layout { Margin, Ratio }

@@ -1,8 +1,9 @@
 // Carries out one request in a namelist.wps and a namelist.input together.
 import ./agreement { Difference, agree, differences }
 import ./catalog { Overrides }
+import ./checks { UnusableResult }
 import ./config { Config, Invalid }
-import ./edits { Outcome, UnusableResult }
+import ./edits { Outcome }
 import ./layout { Margin, all_fit }
 import ./namelist { SyntaxError }
 import ./requests { Choices, Refusal, Request, passes_audit }

@@ -1,8 +1,9 @@
 // The words and tables that the user sees. Grids are numbered from 1 here, as in the file.
 import unicode
 import ./agreement { Difference }
+import ./checks { UnusableResult }
 import ./config { Config, max_grids, parent_start, point_count }
-import ./edits { Outcome, UnusableResult }
+import ./edits { Outcome }
 import ./ground { cell_text }
 import ./layout { Fault, Obstacle }
 import ./pair { Both, InTheWay }
