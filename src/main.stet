@@ -12,7 +12,7 @@ import ./ground { Bounds }
 import ./layout { Margin, Ratio }
 import ./namelist { SyntaxError }
 import ./pair { Both, Disagreement, InTheWay, Source }
-import ./report
+import ./report { Summary }
 import ./requests { Choices, Edges, Refusal, Request }
 import ./two_files { NotUndone }
 
@@ -108,9 +108,15 @@ fn list_faults(settings: Config, margin: Margin) -> u8 {
   if faults.is_empty() { 0 } else { doesnt_fit }
 }
 
-fn print_after_saving(summary: Str, warnings: [Text]) -> u8 {
-  warn(warnings)
-  io.write_stdout(summary) catch e {
+fn print_dry_run(summary: Summary) -> u8 {
+  warn(summary.warnings)
+  Console.print(summary.text + report.dry_run_text)
+  0
+}
+
+fn print_after_saving(summary: Summary, is_unchanged: Bool) -> u8 {
+  warn(summary.warnings)
+  io.write_stdout(summary.text + report.saved_text(is_unchanged)) catch e {
     return complain(summary_lost, "the edit was saved, but its summary was lost: {e.unquoted()}")
   }
 
@@ -154,14 +160,11 @@ fn edit_file(path: Path, request: Request, choices: Choices, is_dry_run: Bool) -
   }
 
   if is_dry_run {
-    outcome = edits.apply(io.read(path), request, choices)
-    warn(outcome.crowded_out.map(report.crowded_out_text))
-    Console.print(report.outcome_text(outcome) + report.dry_run_text)
-    return 0
+    return print_dry_run(report.summary_for_one(edits.apply(io.read(path), request, choices)))
   }
 
   // Runs that edit the same file take turns, and the file is replaced in one step.
-  var summary = "", warnings = List<Text>()
+  var summary = Summary {}, is_unchanged = false
   io.update(path, contents => {
     // What's saved is the edit of what the file held, so a refusal saves nothing.
     claim if succeeds {
@@ -170,12 +173,12 @@ fn edit_file(path: Path, request: Request, choices: Choices, is_dry_run: Bool) -
 
     bytes = contents else fail io.error(path, :missing)
     outcome = edits.apply(bytes, request, choices)
-    summary = report.outcome_text(outcome) + report.saved_text(outcome.bytes == bytes)
-    warnings = outcome.crowded_out.map(report.crowded_out_text)
+    summary = report.summary_for_one(outcome)
+    is_unchanged = outcome.bytes == bytes
     outcome.bytes
   })
 
-  print_after_saving(summary, warnings)
+  print_after_saving(summary, is_unchanged)
 }
 
 fn edit_both(
@@ -197,16 +200,13 @@ fn edit_both(
   files = read_both(file, other)
   names = pair.names(files)
   if is_dry_run {
-    outcomes = pair.apply(files, request, choices)
-    warn(report.warnings(outcomes, names))
-    Console.print(report.outcomes_text(outcomes, names) + report.dry_run_text)
-    return 0
+    return print_dry_run(report.summary_for_both(pair.apply(files, request, choices), names))
   }
 
   // The namelist.input is saved first. After a crash, the same edit of the namelist.wps alone then
   // finishes the job, which wouldn't be so the other way around.
   (wps, input) = if names.wps == file.text() { (file, other) } else { (other, file) }
-  var summary = "", warnings = List<Text>()
+  var summary = Summary {}, is_unchanged = false
   two_files.update(input.path(), wps.path(), (input_bytes, wps_bytes) => {
     claim if succeeds {
       edited = pair.apply(pair.sources(names, wps_bytes, input_bytes), request, choices)
@@ -214,13 +214,12 @@ fn edit_both(
     }
 
     outcomes = pair.apply(pair.sources(names, wps_bytes, input_bytes), request, choices)
+    summary = report.summary_for_both(outcomes, names)
     is_unchanged = outcomes.wps.bytes == wps_bytes and outcomes.input.bytes == input_bytes
-    summary = report.outcomes_text(outcomes, names) + report.saved_text(is_unchanged)
-    warnings = report.warnings(outcomes, names)
     (outcomes.input.bytes, outcomes.wps.bytes)
   })
 
-  print_after_saving(summary, warnings)
+  print_after_saving(summary, is_unchanged)
 }
 
 fn carry_out(file: cli.File, request: Request, may_grow: Bool, options: Options) -> u8 {

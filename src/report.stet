@@ -112,7 +112,7 @@ pub fn difference_text(difference: Difference, names: Both<Text>) -> Text {
   "{place}{difference.name} is {difference.wps} in {names.wps} and {difference.input} in {names.input}"
 }
 
-pub fn crowded_out_text(run: Run) -> Text {
+fn crowded_out_text(run: Run) -> Text {
   (first, last, parent) = (named(run.first), named(run.first + run.count - 1), named(run.parent))
   if run.count == 1 {
     return "{first} is switched off, and no longer fits in {parent}"
@@ -131,17 +131,25 @@ fn changed_text(outcome: Outcome, place: Str) -> Text {
   if outcome.changed.is_empty() { "" } else { "Changed {outcome.changed.join(", ")}{place}.\n" }
 }
 
-pub fn outcome_text(outcome: Outcome) -> Text { grids_text(outcome) + changed_text(outcome, "") }
+// What an edit has to say, whether or not it's saved. `text` is for standard output, and `warnings`
+// are for standard error.
+pub data Summary { text: Text = "", warnings: List<Text> = [] }
 
-pub fn outcomes_text(outcomes: Both<Outcome>, names: Both<Text>) -> Text {
-  grids_text(outcomes.wps)
-    + changed_text(outcomes.wps, " in {names.wps}")
-    + changed_text(outcomes.input, " in {names.input}")
+pub fn summary_for_one(outcome: Outcome) -> Summary {
+  Summary {
+    text: grids_text(outcome) + changed_text(outcome, ""),
+    warnings: outcome.crowded_out.map(crowded_out_text),
+  }
 }
 
-pub fn warnings(outcomes: Both<Outcome>, names: Both<Text>) -> List<Text> {
-  outcomes.wps.crowded_out.map(run => "{names.wps}: {crowded_out_text(run)}")
-    + outcomes.input.crowded_out.map(run => "{names.input}: {crowded_out_text(run)}")
+pub fn summary_for_both(outcomes: Both<Outcome>, names: Both<Text>) -> Summary {
+  Summary {
+    text: grids_text(outcomes.wps)
+      + changed_text(outcomes.wps, " in {names.wps}")
+      + changed_text(outcomes.input, " in {names.input}"),
+    warnings: outcomes.wps.crowded_out.map(run => "{names.wps}: {crowded_out_text(run)}")
+      + outcomes.input.crowded_out.map(run => "{names.input}: {crowded_out_text(run)}"),
+  }
 }
 
 pub const dry_run_text = "This was a dry run, so nothing was saved."
