@@ -130,16 +130,17 @@ fn show(path: Path, asked_margin: Margin?) -> u8 {
   list_faults(settings, margin)
 }
 
-fn read_both(file: cli.File, other: cli.File) -> Both<Source> {
+// Returns what the namelist.wps and the namelist.input hold, and where they are.
+fn read_both(file: cli.File, other: cli.File) -> (Both<Source>, Both<Path>) {
   (bytes, other_bytes) = two_files.read(file.path(), other.path())
-  pair.told_apart(
-    Source { name: file.text(), bytes },
-    Source { name: other.text(), bytes: other_bytes },
-  )
+  first = Source { name: file.text(), bytes }
+  second = Source { name: other.text(), bytes: other_bytes }
+  order = pair.order_of(first, second)
+  (order.sorted(first, second), order.sorted(file.path(), other.path()))
 }
 
 fn show_both(file: cli.File, other: cli.File, asked_margin: Margin?) -> u8 {
-  files = read_both(file, other)
+  (files, _) = read_both(file, other)
   settings = pair.read(files)
   margin = pair.margin(files, settings, asked_margin)
   Console.print(report.grid_table(settings.wps).trim_end())
@@ -197,7 +198,7 @@ fn edit_both(
     succeeds and (result == 0 or result == summary_lost) and Console.print never called
   }
 
-  files = read_both(file, other)
+  (files, paths) = read_both(file, other)
   names = pair.names(files)
   if is_dry_run {
     return print_dry_run(report.summary_for_both(pair.apply(files, request, choices), names))
@@ -205,9 +206,8 @@ fn edit_both(
 
   // The namelist.input is saved first. After a crash, the same edit of the namelist.wps alone then
   // finishes the job, which wouldn't be so the other way around.
-  (wps, input) = if names.wps == file.text() { (file, other) } else { (other, file) }
   var summary = Summary {}, is_unchanged = false
-  two_files.update(input.path(), wps.path(), (input_bytes, wps_bytes) => {
+  two_files.update(paths.input, paths.wps, (input_bytes, wps_bytes) => {
     claim if succeeds {
       edited = pair.apply(pair.sources(names, wps_bytes, input_bytes), request, choices)
       result == (edited.input.bytes, edited.wps.bytes)

@@ -54,16 +54,21 @@ pub fn read(files: Both<Source>) -> Both<Config> {
   Both { wps, input }
 }
 
-// Takes the two files in either order, and fails unless there's one of each kind.
-pub fn told_apart(take first: Source, take second: Source) -> Both<Source> {
-  files = if first.read().is_wps() {
-    Both { wps: first, input: second }
-  } else {
-    Both { wps: second, input: first }
-  }
+// Which of the two files the user named first.
+pub type Order = wps_first | input_first
 
-  _ = read(files)
-  files
+pub fn Order.sorted<T>(self, take first: T, take second: T) -> Both<T> {
+  match self {
+    :wps_first => Both { wps: first, input: second }
+    :input_first => Both { wps: second, input: first }
+  }
+}
+
+// Tells the two files apart by their contents, and fails unless there's one of each kind.
+pub fn order_of(first: Source, second: Source) -> Order {
+  order: Order = if first.read().is_wps() { :wps_first } else { :input_first }
+  _ = read(order.sorted(first, second))
+  order
 }
 
 // Returns the margin for both files, given the one that the user asked for, if any.
