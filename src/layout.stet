@@ -2,7 +2,7 @@
 //
 // A grid's edges are counted in its own cells from one corner that all the grids share, and not
 // from its parent's corner as in the settings file. So changing one grid can't move another.
-part zoom
+part zoom, layout_proofs, zoom_proofs
 
 // Far more cells than a model can run, and few enough that sums of them can't overflow.
 pub type Line = Int where -(1 << 60) <= it <= 1 << 60
@@ -302,31 +302,9 @@ pub spec fn is_kept(before: [Grid], after: [Grid], at: Size, edited: Size, may_g
         and covers(after[at].area, before[at].area)))
 }
 
-proof fn parent_is_around(grids: [Grid], inner: Size, middle: Size, outer: Size) {
-  require outer < middle < grids.size, grids[middle].parent == outer
-  require inner == middle or is_inside(grids, inner, middle)
-  claim is_inside(grids, inner, outer)
-  decreases inner
-
-  if inner != middle and grids[inner].parent is some(parent) {
-    parent_is_around(grids, parent, middle, outer)
-  }
-}
-
 // The grid at `at` is the edited one, or is around it.
 pub spec fn is_on_path(grids: [Grid], edited: Size, at: Size) -> Bool {
   at == edited or is_inside(grids, edited, at)
-}
-
-// The grids around a grid form one chain, so nothing on it lies between a grid and its parent.
-proof fn path_is_a_chain(grids: [Grid], edited: Size, inner: Size, outer: Size) {
-  require outer < inner, is_on_path(grids, edited, inner), is_on_path(grids, edited, outer)
-  claim inner < grids.size and grids[inner].parent is some(parent) and outer <= parent
-  decreases edited
-
-  if edited != inner and grids[edited].parent is some(parent) {
-    path_is_a_chain(grids, parent, inner, outer)
-  }
 }
 
 pub spec fn fits_at(grids: [Grid], at: Size, margin: Margin) -> Bool {
@@ -362,17 +340,6 @@ pub spec fn is_least_growth(asked: [Grid], grown: [Grid], edited: Size, rules: R
 // No grids whose cells can be counted would make room.
 pub spec fn has_no_room(asked: [Grid], edited: Size, rules: Rules) -> Bool {
   every other: List<Grid> { not makes_room(asked, other, edited, rules) }
-}
-
-// Making room never crowds a grid that had room.
-proof fn growth_keeps_fit(asked: [Grid], grown: [Grid], edited: Size, rules: Rules, at: Size) {
-  require makes_room(asked, grown, edited, rules), at < asked.size
-  require is_on_path(asked, edited, at) or fits_at(asked, at, rules.margin)
-  claim fits_at(grown, at, rules.margin)
-
-  if not is_on_path(asked, edited, at) and asked[at].parent is some(parent) {
-    prove grown[at] == asked[at] and covers(grown[parent].area, asked[parent].area)
-  }
 }
 
 // Enlarges each grid around the one at `index` as far as it needs, from the inside out.
@@ -463,15 +430,6 @@ pub spec fn is_in_the_way(obstacle: Obstacle, asked: [Grid], edited: Size, rules
     :misfit(fault) => is_true_fault(asked, fault, rules.margin)
     :too_large => rules.may_grow and has_no_room(asked, edited, rules)
     :is_outermost | :has_nest(_, _) | :off_lines(_, _) => false
-  }
-}
-
-// Grids that all fit need no growth.
-proof fn no_needless_growth(asked: [Grid], edited: Size, rules: Rules) {
-  require asked.size > 0, all_fit(asked, rules.margin)
-  claim makes_room(asked, asked, edited, rules)
-  claim every grown: List<Grid> {
-    if is_least_growth(asked, grown, edited, rules) { grown == asked }
   }
 }
 
