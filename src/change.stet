@@ -1,7 +1,7 @@
 // A move, an add or a remove, counted in cells, so that one claim can speak of all three.
 import ./layout {
   Area, Grid, Layout, Margin, Obstacle, Ratio, Rules, Zoom, all_fit, can_zoom, holds_nothing,
-  is_countable, is_inside, is_in_the_way, is_least_growth, is_on_path, is_removable, is_without,
+  is_countable, is_inside, is_in_the_way, is_least_growth, is_within, is_removable, is_without,
   prevents_removal, prevents_zoom, scaled, with_area, zoomed,
 }
 
@@ -65,7 +65,7 @@ pub spec fn Change.suits(self, grids: [Grid]) -> Bool {
 // Returns how each grid's cells change. Only a new ratio changes any.
 pub fn Change.zooms(self, before: Layout) -> List<Zoom> {
   claim result.size == before.grids.size and every at, zoom in result {
-    if self is :move(grid, ratio, _) and is_on_path(before.grids, at, grid) {
+    if self is :move(grid, ratio, _) and is_within(before.grids, at, grid) {
       grid < before.grids.size and zoom == Zoom { from: before.grids[grid].ratio, to: ratio }
     } else {
       zoom.from == zoom.to

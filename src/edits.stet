@@ -12,8 +12,8 @@ import ./ground {
   nest_just_covers, zoom_keeps_ground,
 }
 import ./layout {
-  Grid, Layout, Margin, Ratio, Rules, Zoom, all_fit, covers, is_inside, is_kept, is_on_path,
-  is_tree, is_zoomed, scale, zoomed_keeps_ground,
+  Grid, Layout, Margin, Ratio, Rules, Zoom, all_fit, covers, is_inside, is_kept, is_within, is_tree,
+  is_zoomed, scale, zoomed_keeps_ground,
 }
 import ./namelist { Namelist, SyntaxError }
 import ./planning

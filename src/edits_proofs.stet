@@ -13,7 +13,7 @@ spec fn is_reached(change: Change, grids: [Grid], at: Size) -> Bool {
   change is :move(grid, ratio, _)
     and grid < grids.size
     and ratio != grids[grid].ratio
-    and is_on_path(grids, at, grid)
+    and is_within(grids, at, grid)
 }
 
 proof fn same_parents_nest_alike(a: [Grid], b: [Grid], inner: Size, outer: Size) {

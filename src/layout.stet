@@ -222,6 +222,11 @@ pub spec fn is_inside(grids: [Grid], inner: Size, outer: Size) -> Bool {
   parent < inner and (parent == outer or is_inside(grids, parent, outer))
 }
 
+// Whether the grid at `inner` is the one at `outer`, or is inside it.
+pub spec fn is_within(grids: [Grid], inner: Size, outer: Size) -> Bool {
+  inner == outer or is_inside(grids, inner, outer)
+}
+
 // Returns the smallest span that holds both this one and `held` with a margin around it.
 fn Span.stretched(self, held: Span, margin: Margin) -> Span {
   claim succeeds == (held.low - margin >= -(1 << 60) and held.high + margin <= 1 << 60)
@@ -302,11 +307,6 @@ pub spec fn is_kept(before: [Grid], after: [Grid], at: Size, edited: Size, may_g
         and covers(after[at].area, before[at].area)))
 }
 
-// The grid at `at` is the edited one, or is around it.
-pub spec fn is_on_path(grids: [Grid], edited: Size, at: Size) -> Bool {
-  at == edited or is_inside(grids, edited, at)
-}
-
 pub spec fn fits_at(grids: [Grid], at: Size, margin: Margin) -> Bool {
   at < grids.size
     and if grids[at].parent is some(parent) {
@@ -322,7 +322,7 @@ pub spec fn makes_room(asked: [Grid], grown: [Grid], edited: Size, rules: Rules)
     and (not rules.keeps_center or is_same_center(grown[0].area, asked[0].area))
     and every at in 0..asked.size { is_kept(asked, grown, at, edited, true) }
     and every at in 0..asked.size {
-      if is_on_path(asked, edited, at) { fits_at(grown, at, rules.margin) }
+      if is_within(asked, edited, at) { fits_at(grown, at, rules.margin) }
     }
 }
 
@@ -363,7 +363,7 @@ fn Layout.with_room_for(self, index: Size, rules: Rules) -> Layout {
     invariant not rules.keeps_center or is_same_center(grids[0].area, @grids[0].area)
     invariant is_whole(grids[nest].area, grids[nest].ratio)
     invariant every at in nest + 1..grids.size {
-      if is_on_path(@grids, index, at) {
+      if is_within(@grids, index, at) {
         fits_at(grids, at, rules.margin) and grids[at].parent is some(above) and above >= nest
       }
     }
@@ -373,7 +373,7 @@ fn Layout.with_room_for(self, index: Size, rules: Rules) -> Layout {
     }
 
     proof parent_is_around(@grids, index, nest, parent)
-    prove every at in parent + 1..nest { not is_on_path(@grids, index, at) } by {
+    prove every at in parent + 1..nest { not is_within(@grids, index, at) } by {
       path_is_a_chain(@grids, index, nest, at)
     }
 

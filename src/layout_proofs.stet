@@ -22,7 +22,7 @@ proof fn parent_is_around(grids: [Grid], inner: Size, middle: Size, outer: Size)
 
 // The grids around a grid form one chain, so nothing on it lies between a grid and its parent.
 proof fn path_is_a_chain(grids: [Grid], edited: Size, inner: Size, outer: Size) {
-  require outer < inner, is_on_path(grids, edited, inner), is_on_path(grids, edited, outer)
+  require outer < inner, is_within(grids, edited, inner), is_within(grids, edited, outer)
   claim inner < grids.size and grids[inner].parent is some(parent) and outer <= parent
   decreases edited
 
@@ -34,10 +34,10 @@ proof fn path_is_a_chain(grids: [Grid], edited: Size, inner: Size, outer: Size) 
 // Making room never crowds a grid that had room.
 proof fn growth_keeps_fit(asked: [Grid], grown: [Grid], edited: Size, rules: Rules, at: Size) {
   require makes_room(asked, grown, edited, rules), at < asked.size
-  require is_on_path(asked, edited, at) or fits_at(asked, at, rules.margin)
+  require is_within(asked, edited, at) or fits_at(asked, at, rules.margin)
   claim fits_at(grown, at, rules.margin)
 
-  if not is_on_path(asked, edited, at) and asked[at].parent is some(parent) {
+  if not is_within(asked, edited, at) and asked[at].parent is some(parent) {
     prove grown[at] == asked[at] and covers(grown[parent].area, asked[parent].area)
   }
 }

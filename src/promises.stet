@@ -84,7 +84,7 @@ pub spec fn Request.index_after(self, at: Size) -> Size {
 pub spec fn Request.is_held_by(self, at: Size, grids: [Grid]) -> Bool {
   match self {
     :move(grid, _, _) => is_inside(grids, grid, at)
-    :add(parent, _, _) => is_on_path(grids, parent, at)
+    :add(parent, _, _) => is_within(grids, parent, at)
     :remove(_) => false
   }
 }

@@ -6,7 +6,7 @@ import big { Integer }
 import ./catalog { placing_lists }
 import ./change { Change }
 import ./config { Config, Direction }
-import ./layout { Area, Grid, Layout, Line, Margin, Ratio, Span, Zoom, is_on_path }
+import ./layout { Area, Grid, Layout, Line, Margin, Ratio, Span, Zoom, is_within }
 import ./values { Column, Count, Stretch, side_by_side }
 
 // A grid's i_parent_start and e_we, or its j_parent_start and e_sn.
@@ -102,7 +102,7 @@ pub spec fn Run.is_stranded_by(self, grids: [Grid], grid: Size, ratio: Ratio) ->
   moved = grids.get(grid) else return false
   zoom = Zoom { from: moved.ratio, to: ratio }
   ratio != moved.ratio
-    and is_on_path(grids, @holder, grid)
+    and is_within(grids, @holder, grid)
     and (@is_stranded(:x, grids, zoom) or @is_stranded(:y, grids, zoom))
 }
 

@@ -136,7 +136,7 @@ fn Grid.zoomed_area(self, zoom: Zoom) -> Area? {
 // Returns whether each grid is the one at `index`, or is inside it.
 pub fn Layout.family_of(self, index: Size) -> List<Bool> {
   claim result.size == @grids.size
-  claim every at in 0..@grids.size { result[at] == is_on_path(@grids, at, index) }
+  claim every at in 0..@grids.size { result[at] == is_within(@grids, at, index) }
 
   var found = List<Bool>()
   for at, grid in @grids {
