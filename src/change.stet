@@ -1,7 +1,7 @@
 // A move, an add or a remove, counted in cells, so that one claim can speak of all three.
 import ./layout {
   Area, Grid, Layout, Margin, Obstacle, Ratio, Rules, Zoom, all_fit, can_zoom, holds_nothing,
-  is_countable, is_inside, is_in_the_way, is_least_growth, is_within, is_removable, is_without,
+  is_as_asked, is_countable, is_inside, is_in_the_way, is_within, is_removable, is_without,
   prevents_removal, prevents_zoom, scaled, with_area, zoomed,
 }
 
@@ -39,12 +39,11 @@ pub spec fn Change.fits(self, grids: [Grid], margin: Margin) -> Bool {
   @as_asked(grids) is some((asked, _)) and all_fit(asked, margin)
 }
 
-// `after` is just what was asked for, apart from the least growth that makes room, if that's
-// allowed.
+// `after` is what this change makes of the grids, under these rules.
 pub spec fn Change.leads_to(self, after: [Grid], grids: [Grid], rules: Rules) -> Bool {
   if self is :remove(grid) { return is_without(after, grids, grid) }
   (asked, edited) = @as_asked(grids) else return false
-  if rules.may_grow { is_least_growth(asked, after, edited, rules) } else { after == asked }
+  is_as_asked(after, asked, edited, rules)
 }
 
 pub spec fn Change.is_blocked_by(self, obstacle: Obstacle, grids: [Grid], rules: Rules) -> Bool {

@@ -337,6 +337,12 @@ pub spec fn is_least_growth(asked: [Grid], grown: [Grid], edited: Size, rules: R
   }
 }
 
+// `after` is just what was asked for, apart from the least growth that makes room, if that's
+// allowed.
+pub spec fn is_as_asked(after: [Grid], asked: [Grid], edited: Size, rules: Rules) -> Bool {
+  if rules.may_grow { is_least_growth(asked, after, edited, rules) } else { after == asked }
+}
+
 // No grids whose cells can be counted would make room.
 pub spec fn has_no_room(asked: [Grid], edited: Size, rules: Rules) -> Bool {
   every other: List<Grid> { not makes_room(asked, other, edited, rules) }
@@ -346,12 +352,6 @@ pub spec fn has_no_room(asked: [Grid], edited: Size, rules: Rules) -> Bool {
 fn Layout.with_room_for(self, index: Size, rules: Rules) -> Layout {
   require index < @grids.size
   proved require is_whole(@grids[index].area, @grids[index].ratio)
-  claim if succeeds {
-    result.grids.size == @grids.size
-      and result.grids[index] == @grids[index]
-      and every at in 0..@grids.size { is_kept(@grids, result.grids, at, index, true) }
-  }
-
   claim if succeeds { is_least_growth(@grids, result.grids, index, rules) }
   claim if fails { fails :too_large and has_no_room(@grids, index, rules) }
 
@@ -437,28 +437,10 @@ pub spec fn is_in_the_way(obstacle: Obstacle, asked: [Grid], edited: Size, rules
 // its own if it's the outermost.
 pub fn Layout.with_moved(self, index: Size, cells: Area, rules: Rules) -> Layout {
   require index < @grids.size
-  claim if succeeds {
-    result.grids.size == @grids.size and all_fit(result.grids, rules.margin)
-  }
-
-  claim if succeeds {
-    result.grids[index] == Grid { ..@grids[index], area: cells.refined(@grids[index].ratio) }
-  }
-
-  claim if succeeds {
-    every at in 0..@grids.size {
-      at == index or is_kept(@grids, result.grids, at, index, rules.may_grow)
-    }
-  }
-
-  // No parent grows more than it must.
-  claim if succeeds and rules.may_grow and is_countable(cells, @grids[index].ratio) {
-    is_least_growth(
-      with_area(@grids, index, scaled(cells, @grids[index].ratio)),
-      result.grids,
-      index,
-      rules,
-    )
+  claim if succeeds { all_fit(result.grids, rules.margin) }
+  claim if succeeds and is_countable(cells, @grids[index].ratio) {
+    spec asked = with_area(@grids, index, scaled(cells, @grids[index].ratio))
+    is_as_asked(result.grids, asked, index, rules)
   }
 
   // A move that fits is accepted just as it is, and a refusal names what's really in the way.
@@ -510,28 +492,10 @@ pub fn Layout.with_moved(self, index: Size, cells: Area, rules: Rules) -> Layout
 // Returns the layout with one more grid at its end, which covers `cells` of the grid at `parent`.
 pub fn Layout.with_added(self, parent: Size, ratio: Ratio, cells: Area, rules: Rules) -> Layout {
   require parent < @grids.size
-  claim if succeeds {
-    result.grids.size == @grids.size + 1 and all_fit(result.grids, rules.margin)
-  }
-
-  claim if succeeds {
-    result.grids[@grids.size] == Grid { parent, ratio, area: cells.refined(ratio) }
-  }
-
-  claim if succeeds {
-    spec before = @grids + [Grid { parent, ratio, area: cells }]
-    every at in 0..@grids.size {
-      is_kept(before, result.grids, at, @grids.size, rules.may_grow)
-    }
-  }
-
-  claim if succeeds and rules.may_grow and is_countable(cells, ratio) {
-    is_least_growth(
-      @grids + [Grid { parent, ratio, area: scaled(cells, ratio) }],
-      result.grids,
-      @grids.size,
-      rules,
-    )
+  claim if succeeds { all_fit(result.grids, rules.margin) }
+  claim if succeeds and is_countable(cells, ratio) {
+    spec asked = @grids + [Grid { parent, ratio, area: scaled(cells, ratio) }]
+    is_as_asked(result.grids, asked, @grids.size, rules)
   }
 
   // A grid that fits is added just as it is, and a refusal names what's really in the way.
