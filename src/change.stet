@@ -1,7 +1,7 @@
 // A move, an add or a remove, counted in cells, so that one claim can speak of all three.
 import ./layout {
   Area, Grid, Layout, Margin, Obstacle, Ratio, Rules, Zoom, all_fit, can_zoom, holds_nothing,
-  is_as_asked, is_countable, is_inside, is_in_the_way, is_within, is_removable, is_without,
+  is_as_asked, is_countable, is_in_the_way, is_inside, is_removable, is_within, is_without,
   prevents_removal, prevents_zoom, scaled, with_area, zoomed,
 }
 

@@ -12,7 +12,7 @@ import ./ground {
   nest_just_covers, zoom_keeps_ground,
 }
 import ./layout {
-  Grid, Layout, Margin, Ratio, Rules, Zoom, all_fit, covers, is_inside, is_kept, is_within, is_tree,
+  Grid, Layout, Margin, Ratio, Rules, Zoom, all_fit, covers, is_inside, is_kept, is_tree, is_within,
   is_zoomed, scale, zoomed_keeps_ground,
 }
 import ./namelist { Namelist, SyntaxError }

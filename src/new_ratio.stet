@@ -11,9 +11,9 @@ import ./values { Column, ColumnRange, Values }
 
 // Returns the columns of the grid at `index` and of those inside it, in order. There's a range for
 // each grid that's on, and for each of the `runs` that are switched off.
-fn family_columns(grids: Layout, runs: [Run], index: Size) -> List<ColumnRange> {
+fn family_columns(before: Layout, runs: [Run], index: Size) -> List<ColumnRange> {
   var family = List<ColumnRange>()
-  is_member = grids.family_of(index)
+  is_member = before.family_of(index)
   for at in 0..is_member.size {
     if is_member[at] { family.push(ColumnRange { start: at, end: at + 1 }) }
   }
@@ -50,7 +50,7 @@ fn write_cell_sizes(
   footprints: [Footprint],
   runs: [Run],
 ) {
-  // A switched-off grid's may have thousands of digits, so none past the list's end is worked out.
+  // A switched-off grid's cell size may have thousands of digits, so this stops at the list's end.
   end = sizes.size()
   var cells = Map<Column, Fraction>()
   for at, footprint in footprints { cells[at] = direction.axis(footprint.lattice).cell }

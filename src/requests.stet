@@ -9,7 +9,7 @@ import ./config { Config, Direction, Invalid }
 import ./fraction { Fraction }
 import ./ground { Bounds, Extent, Footprint, Lattice }
 import ./layout {
-  Area, Fault, Grid, Margin, Obstacle, Ratio, Rules, all_fit, is_inside, is_within, is_same_center,
+  Area, Fault, Grid, Margin, Obstacle, Ratio, Rules, all_fit, is_inside, is_same_center, is_within,
 }
 import ./switched_off
 import ./values { Column }

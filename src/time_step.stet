@@ -16,8 +16,7 @@ fn zoomed_step(step: Integer, zoom: Zoom) -> Integer {
   if division.quotient.sign() > 0 { division.quotient } else { Integer.from_int(1) }
 }
 
-// Does that to a value in a file. Returns none for one that stays as it's written, such as
-// WRF's -1.
+// Returns a file's value for the new cells, or none if it stays as it's written, as WRF's -1 does.
 pub fn zoomed(value: Str, zoom: Zoom) -> Text? {
   step = try Integer.parse_decimal(value, value.size)
   if step.sign() <= 0 { return none }
