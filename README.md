@@ -1,24 +1,45 @@
 # nestgrid
 
-Moves, resizes, adds or removes one grid in a WRF `namelist.wps` or `namelist.input`. It snaps the
-grid to its parent's cells, works out the sizes and offsets so that the other grids stay over the
-same ground, and edits the file in place, keeping its comments and its `3*value` shorthand.
+The WRF weather model runs fine grids, called nests, inside coarser ones. Its two settings files,
+`namelist.wps` and `namelist.input`, describe them in parallel lists with one column for each grid, so
+moving one grid by hand means working out several numbers again.
+
+nestgrid does that for you. You tell it what area a grid should cover. It snaps the grid to its parent's
+cells, and works out the sizes and offsets that keep the other grids over the same ground. It can also
+add a grid, remove one, or change its resolution. It edits the file in place, and keeps your comments and
+your `3*value` shorthand. If the grid can't fit, it changes nothing and says what's in the way.
+
+It's proved that the grids which are switched on are planned to fit, and that those you didn't move keep
+their ground. The new text is checked against that plan before every save. Reading a file, choosing which
+other lists to edit, and surviving a crash are only tested.
+[The last section](#whats-proved-and-whats-tested) has the details.
 
 ## Running it
+
+Build the program, and go to a copy of the example files. The commands on this page follow on from
+each other, so run them in order.
 
     stet build -o tmp/nestgrid
     cp examples/namelist.* tmp/ && cd tmp
 
+`show` prints each grid's edges, and names any grid that doesn't fit. `move` gives a grid new edges, and
+prints the new table. Here it moves grid 2, and grid 3 stays where it was:
+
     ./nestgrid show namelist.wps
     ./nestgrid move namelist.wps 2 --west -400000 --east 700000 --south -300000 --north 500000
+
+Coordinates are in the units of `dx`, usually meters, east and north of the point that `ref_lat` and
+`ref_lon` name. That's normally the center of grid 1. In a `move`, an edge that you leave out stays where
+it is. If you move grid 1 off its center, a `namelist.wps` gains `ref_x` and `ref_y`, so that the map
+stays put. A `namelist.input` can't record that, so there it's refused without `--with`.
+
+The next commands stretch grid 3 to the west and enlarge its parent to make room, make its cells finer,
+add a fourth grid, and remove the third:
+
     ./nestgrid move namelist.wps 3 --west -600000 --grow
     ./nestgrid move namelist.wps 3 --ratio 5
     ./nestgrid add namelist.wps --parent 2 --ratio 5 --west 3e5 --east 4e5 --south 0 --north 1e5
     ./nestgrid remove namelist.wps 3
-
-Coordinates are in the units of `dx`, usually meters, east and north of the point that `ref_lat` and
-`ref_lon` name. That's normally the center of grid 1. `show` prints each grid's edges, and names any
-grid that doesn't fit. In a `move`, an edge that you leave out stays where it is.
 
 | Option | What it does |
 |-|-|
@@ -28,6 +49,19 @@ grid that doesn't fit. In a `move`, an edge that you leave out stays where it is
 | `--margin CELLS` | Sets how many parent cells must lie around a nest. The default is the file's `spec_bdy_width`, or 5. |
 | `--dry-run` | Prints the result without saving it. |
 | `--per-grid NAME`, `--leave NAME` | Tells `add` and `remove` that a setting does or doesn't have a column for each grid. |
+
+A request that can't fit changes nothing, exits with 1, and says why. Without `--grow`, the stretch
+of grid 3 above would have printed this:
+
+    nestgrid: nothing was changed: grid 3 would be 22 cells outside the west edge of grid 2, and the margin is 5 cells (--grow would enlarge grid 2)
+
+A wrong command line, or a file that can't be read, understood or saved, exits with 2. If an edit
+was saved but its summary couldn't be printed, it exits with 3, so don't run it again.
+
+## Adding and removing grids
+
+`add` puts a new grid after the last one that's on. `remove` takes out a nest that has none of its own, and
+renumbers the later grids.
 
 A new grid takes its parent's value in each list, so check choices such as `cu_physics`. Every edit
 names the settings that it changed. In a file with one grid, lists look like single settings, so
@@ -43,6 +77,12 @@ In the grids' own group, `grid_id` and the lists that place the grids (`parent_i
 `i_parent_start`, `j_parent_start`, `e_we` and `e_sn`) always follow an edit, even with `--leave`. In any
 other group they're ordinary settings, which are never renumbered and which `--leave` protects. But a
 second group with `e_we` describes grids too, so that file is refused.
+
+With `vert_refine_method = 2`, `eta_levels` holds each grid's vertical levels in turn, and the program
+doesn't edit those. So if a file has `eta_levels` and any `vert_refine_method` is 2, an add or a remove
+is refused. `--leave eta_levels` lets it go ahead, and then you have to mend the levels yourself.
+
+## Changing a grid's resolution
 
 `move --ratio N` changes a nest's resolution, with or without new edges. The grid keeps its number, its
 parent and its choices. Any `dx` and `dy` that the file lists for it become its new cell size, and its
@@ -61,6 +101,8 @@ follow the cell size, whether or not adaptive stepping is on:
 - The result is rounded down to a whole number, but never below 1. Anything but a positive whole
   number, such as WRF's -1, is copied or kept as it is.
 
+## Switched-off grids
+
 If you lower `max_dom` for a trial run, the grids past it are *switched off*. The table leaves them
 out and commands can't name them, but they keep their ground and their values:
 - When a parent is moved or enlarged, their starts change to match, even if they fall below 1. They
@@ -71,20 +113,12 @@ out and commands can't name them, but they keep their ground and their values:
 - A new grid becomes number `max_dom` + 1, and they move up one column and are renumbered.
 - To remove the parent of one, raise `max_dom` and remove that one first.
 
-With `vert_refine_method = 2`, `eta_levels` holds each grid's vertical levels in turn, and the program
-doesn't edit those. So if a file has `eta_levels` and any `vert_refine_method` is 2, an add or a remove
-is refused. `--leave eta_levels` lets it go ahead, and then you have to mend the levels yourself.
-
-A request that can't fit changes nothing, exits with 1, and says why:
-
-    nestgrid: nothing was changed: grid 3 would be 7 cells outside the west edge of grid 2, and the margin is 5 cells (--grow would enlarge grid 2)
-
-A wrong command line, or a file that can't be read, understood or saved, exits with 2. If an edit
-was saved but its summary couldn't be printed, it exits with 3, so don't run it again. A file may
-have up to 10,000 grids switched on.
-
 ## Editing both files together
 
+A run of WRF needs the same grids in both files, and `--with` makes one edit in the two together. They
+have to agree beforehand. The commands above edited only the `namelist.wps`, so start from new copies:
+
+    cp ../examples/namelist.* .
     ./nestgrid show namelist.wps --with namelist.input
     ./nestgrid move namelist.wps 1 --east 2000000 --with namelist.input
 
@@ -93,7 +127,8 @@ contents. They *agree* if they have the same `max_dom`, the same `e_we`, `e_sn`,
 grid 1, and the same parent, ratio, starts and sizes for each nest that's on. With
 `map_proj = 'lat-lon'`, `dx` and `dy` aren't compared, and each file keeps its own units.
 
-If they don't agree, every command lists the differences, changes nothing and exits with 1:
+If they don't agree, every command lists the differences, changes nothing and exits with 1. Each
+difference is a line like this:
 
     nestgrid: grid 2: e_we is 121 in namelist.wps and 124 in namelist.input
 
@@ -119,12 +154,24 @@ half written. To recover:
 One half-saved edit lists no differences: sliding grid 1 at the same size while all its nests are
 switched off. There, do step 2 if only the `namelist.input` has a new modification time.
 
+## Limits
+- Degrees given for meters shrink a nest to a cell or so, with no warning, so try `--dry-run` first.
+- A nest's wrong `dx` isn't pointed out, since cell sizes come from grid 1's and the ratios. A global
+  `'lat-lon'` file without `dx` is refused.
+- A new ratio changes how far a preset move goes, since `move_cd_x` and `move_cd_y` count cells and are
+  left as they are.
+- A switched-off grid that a move has crowded out, and that has a nest, can't be removed until it fits again.
+- A first nest gets no `starting_time_step_den` or the like, unless you name it with `--per-grid`.
+- `--with` waits silently while another program has a lock on either file.
+- `show` or a dry run exits with 101 if its output can't be written, as on a full disk.
+- A file may have up to 10,000 grids switched on.
+
 ## What's proved, and what's tested
 
-`stet prove` proves the claims, and `stet test --scripts` runs the tests. The main claims are on
-`apply` in src/edits.stet, which turns the old file's bytes and a request into the new file's, and on
-`apply` in src/pair.stet, which does that for two files. An edit reads the grids from the file, makes a
-*plan* of where each is to lie, and writes that plan into the text.
+From the project's top folder, `stet prove` proves the claims, and `stet test --scripts` runs the
+tests. The main claims are on `apply` in src/edits.stet, which turns the old file's bytes and a request
+into the new file's, and on `apply` in src/pair.stet, which does that for two files. An edit reads the
+grids from the file, makes a *plan* of where each is to lie, and writes that plan into the text.
 
 **Proved of the plan for every edit,** in exact map coordinates, for the grids up to `max_dom`:
 - Every nest covers a whole number of its parent's cells, and keeps the margin on all four sides.
@@ -199,7 +246,8 @@ that it divides.
   says that the reader accepts every good file, or that a right edit always passes the checks.
 - Which other settings count as per-grid lists. If one is wrongly taken for such a list, the checks
   above don't object.
-- The comparisons that those checks make (src/audit.stet).
+- The comparisons that those checks make (src/audit.stet). They line up lists by column with the same
+  code as an edit does.
 - A new grid's own values, the spare columns past the last grid, finding and renumbering `move_id` and
   `adaptation_domain`, a switched-off grid's `grid_id`, the shorthand in an edited list, and the
   blanks and line breaks between settings.
