@@ -202,7 +202,7 @@ fn fits(found: Map<Text, Columns>, column: Int) -> Bool {
   })
 }
 
-// The rule in NOTES.md, for the names that these files use.
+// The rule in README.md and NOTES.md, for the names that these files use.
 fn is_list(name: Str, columns: Columns, count: Int, is_input: Bool) -> Bool {
   match name {
     "eta_levels" | "fg_name" | "time_step" | "path" | "max_dom" | "ref_x" | "ref_y" => false
