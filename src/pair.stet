@@ -42,15 +42,18 @@ pub fn names(files: Both<Source>) -> Both<Text> {
   Both { wps: files.wps.name, input: files.input.name }
 }
 
-pub fn read(files: Both<Source>) -> Both<Config> {
-  (wps, input) = (files.wps.read(), files.input.read())
+fn require_one_of_each(wps: Config, input: Config) {
   if not wps.is_wps() or not input.is_input() {
     fail Invalid {
       message: "--with needs one namelist.wps, with its grids in &geogrid, and one namelist.input, "
         + "with its grids in &domains",
     }
   }
+}
 
+pub fn read(files: Both<Source>) -> Both<Config> {
+  (wps, input) = (files.wps.read(), files.input.read())
+  require_one_of_each(wps, input)
   Both { wps, input }
 }
 
@@ -66,8 +69,10 @@ pub fn Order.sorted<T>(self, take first: T, take second: T) -> Both<T> {
 
 // Tells the two files apart by their contents, and fails unless there's one of each kind.
 pub fn order_of(first: Source, second: Source) -> Order {
-  order: Order = if first.read().is_wps() { :wps_first } else { :input_first }
-  _ = read(order.sorted(first, second))
+  (one, other) = (first.read(), second.read())
+  order: Order = if one.is_wps() { :wps_first } else { :input_first }
+  settings = order.sorted(one, other)
+  require_one_of_each(settings.wps, settings.input)
   order
 }
 
